@@ -4,3 +4,22 @@ pub fn subsequences<T: Copy + Owned>(items: [T]) -> List<List<T>> {
   for item in items { found.append(found.map(shorter => shorter + [item])) }
   found
 }
+
+// Every list that can be made of some of the items, in any order.
+pub fn arrangements(items: [u8]) -> List<List<u8>> {
+  var found: List<List<u8>> = [[]]
+  for item in items {
+    found.append(found.flat_map(shorter => {
+      List.filled_by(shorter.size + 1, at => concat([shorter[..at], [item], shorter[at..]]))
+    }))
+  }
+
+  found
+}
+
+// Every largest choice of items that the list has in the base's order, found by trying them all.
+pub fn fewest_move_keeps(base: [u8], list: [u8]) -> List<List<u8>> {
+  keeps = subsequences(base).filter(kept => list.filter(item => kept.has(item)) == kept)
+  most = keeps.map(kept => kept.size).max() else panic("nothing at all is one choice")
+  keeps.filter(kept => kept.size == most)
+}
