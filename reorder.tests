@@ -1,6 +1,9 @@
-// Each letter is an item.
-fn order_of(base: Str, ours: Str, theirs: Str) -> Text {
-  merge(base.bytes, ours.bytes, theirs.bytes).order.utf8_lossy()
+// Each letter is an item. This gives the merged order, followed by the conflicts if there are any.
+fn outcome(base: Str, ours: Str, theirs: Str) -> Text {
+  merged = merge(base.bytes, ours.bytes, theirs.bytes)
+  var text = merged.order.utf8_lossy()
+  for conflict in merged.conflicts { text.add(", {Char(conflict.item)} {conflict.kind.name}") }
+  text
 }
 
 test "it says who moved what" {
@@ -18,34 +21,78 @@ test "a list with a repeated item is refused" {
 }
 
 test "lists may be empty" {
-  expect order_of("", "", "") == ""
-  expect order_of("", "ab", "cd") == "abcd"
-  expect order_of("abc", "", "cxab") == "x"
+  expect outcome("", "", "") == ""
+  expect outcome("", "ab", "cd") == "abcd"
+  expect outcome("abc", "", "cxab") == "x, c moved_and_dropped"
 }
 
 test "both sides' additions and drops are applied" {
-  expect order_of("abcde", "axbce", "bcdye") == "xbcye"
+  expect outcome("abcde", "axbce", "bcdye") == "xbcye"
 }
 
 test "a change that both sides made is applied once" {
-  expect order_of("abcde", "bcxad", "bcxad") == "bcxad"
+  expect outcome("abcde", "bcxad", "bcxad") == "bcxad"
 }
 
 test "blocks that were sent to the same place don't mix, and ours goes first" {
-  expect order_of("abcdefgh", "cdeabfgh", "abcdeghf") == "cdeabghf"
+  expect outcome("abcdefgh", "cdeabfgh", "abcdeghf") == "cdeabghf"
 }
 
 test "an item whose neighbor was dropped is tied to the next one along" {
-  expect order_of("abcdef", "bcdaef", "abcf") == "bcaf"
+  expect outcome("abcdef", "bcdaef", "abcf") == "bcaf"
 }
 
 test "an item stays beside the neighbor that didn't move" {
-  expect order_of("abcde", "abcdex", "eabcd") == "eabcdx"
+  expect outcome("abcde", "abcdex", "eabcd") == "eabcdx"
 
   // Our y is tied only to c, and their x to both a and c.
-  expect order_of("abcdef", "abycdef", "axcdefb") == "axycdefb"
+  expect outcome("abcdef", "abycdef", "axcdefb") == "axycdefb"
 }
 
 test "a block stays whole when both sides moved part of it" {
-  expect order_of("abcde", "bcxade", "bcayde") == "bcxayde"
+  expect outcome("abcde", "bcxade", "bcayde") == "bcxayde"
+}
+
+test "an item that was sent to two places is reported with both" {
+  merged = merge([1, 2, 3, 4, 5], [2, 3, 1, 4, 5], [2, 3, 4, 5, 1])
+  expect merged.order == [2, 3, 1, 4, 5]
+  expect merged.conflicts == [
+    Conflict {
+      item: 1,
+      kind: :two_places,
+      ours: Place { index: 2, after: 3, before: 4 },
+      theirs: Place { index: 4, after: 5, before: none },
+    },
+  ]
+}
+
+test "every item of a block that was sent to two places is reported" {
+  expect outcome("abcdefgh", "cdeabfgh", "cdefghab") == "cdeabfgh, a two_places, b two_places"
+}
+
+test "an item that both sides added in different places is reported" {
+  expect outcome("abc", "xabc", "abcx") == "xabc, x two_places"
+  expect outcome("ab", "axyb", "ayxb") == "axyb, x two_places, y two_places"
+}
+
+test "a nudge by one place conflicts with a move of either item" {
+  expect outcome("abcdef", "acbdef", "acdefb") == "acbdef, b two_places"
+  expect outcome("abcdef", "acbdef", "abdefc") == "acbdef, c two_places"
+  expect outcome("abc", "bac", "acb") == "bac, b two_places"
+}
+
+test "an item that was moved and dropped is left out and reported" {
+  merged = merge([1, 2, 3], [2, 3], [2, 3, 1])
+  expect merged.order == [2, 3]
+  expect merged.conflicts == [
+    Conflict {
+      item: 1,
+      kind: :moved_and_dropped,
+      ours: none,
+      theirs: Place { index: 2, after: 3, before: none },
+    },
+  ]
+
+  expect outcome("abcd", "dabc", "abc") == "abc, d moved_and_dropped"
+  expect outcome("abcd", "abc", "abc") == "abc"
 }
