@@ -9,25 +9,55 @@ pub type ConflictKind =
   | two_places
   // One side moved the item, and the other dropped it. It's left out.
   | moved_and_dropped
+  // One side moved the item between two others, and the other side's moves took one of those across
+  // it.
+  | crossed
 
 pub data Finding { id: Id, kind: ConflictKind }
 
 // Lists at most one conflict for each item, in the order of their ids.
-pub fn find_conflicts(sides: Sides, placers: [Placer]) -> List<Finding> {
+pub fn find_conflicts(sides: Sides, placers: [Placer], order: [Id]) -> List<Finding> {
+  var merged_indexes = List<Size?>.filled(placers.size, none)
+  for index, id in order { merged_indexes[id] = index }
+
+  var is_crossed = List.filled(placers.size, false)
+  mark_crossed(edit is_crossed, sides.ours, merged_indexes)
+  mark_crossed(edit is_crossed, sides.theirs, merged_indexes)
+
   var findings = List<Finding>()
   for id, placer in placers {
-    if conflict_over(id, sides, placer) is some(kind) { findings.push(Finding { id, kind }) }
+    by_both = sides.ours.has_placed(id) and sides.theirs.has_placed(id)
+    by_either = sides.ours.has_placed(id) or sides.theirs.has_placed(id)
+    if conflict(placer, by_both, by_either, is_crossed[id]) is some(kind) {
+      findings.push(Finding { id, kind })
+    }
   }
 
   findings
 }
 
-fn conflict_over(id: Id, sides: Sides, placer: Placer) -> ConflictKind? {
-  by_us = sides.ours.has_placed(id)
-  by_them = sides.theirs.has_placed(id)
-  if placer == :nobody {
-    if by_us or by_them { :moved_and_dropped } else { none }
-  } else {
-    if by_us and by_them and placer != :both { :two_places } else { none }
+table conflict(placer: Placer, by_both: Bool, by_either: Bool, is_crossed: Bool) -> ConflictKind? {
+  :nobody | _    | true | _    => :moved_and_dropped
+  :both   | true | _    | _    => none
+  _       | true | _    | _    => :two_places
+  _       | _    | _    | true => :crossed
+  _       | _    | _    | _    => none
+}
+
+// A side ties each item that it moved to the nearest survivors that it kept, to the left and the
+// right. This marks the moved items that the merged list doesn't have between those two.
+fn mark_crossed(edit is_crossed: List<Bool>, side: Side, merged_indexes: [Size?]) {
+  var left = -1
+  for id in side.list.ids {
+    index = merged_indexes[id] else continue
+    if side.changes[id] == :kept { left = index }
+    if side.changes[id] == :moved and index < left { is_crossed[id] = true }
+  }
+
+  var right = Int.max_value()
+  for _, id in reverse side.list.ids {
+    index = merged_indexes[id] else continue
+    if side.changes[id] == :kept { right = index }
+    if side.changes[id] == :moved and index > right { is_crossed[id] = true }
   }
 }

@@ -42,7 +42,7 @@ pub fn merge<T: Key + Copy + Owned>(base: [T], ours: [T], theirs: [T]) -> Merge<
   sides = compare(lists)
   placers = choose_placers(sides)
   order = weave(sides, placers)
-  findings = find_conflicts(sides, placers)
+  findings = find_conflicts(sides, placers, order)
   Merge {
     order: order.map(id => items[id]),
     conflicts: findings.map(finding => Conflict {

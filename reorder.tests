@@ -96,3 +96,18 @@ test "an item that was moved and dropped is left out and reported" {
   expect outcome("abcd", "dabc", "abc") == "abc, d moved_and_dropped"
   expect outcome("abcd", "abc", "abc") == "abc"
 }
+
+test "a move is reported if the other side took its neighbor across it" {
+  // We put a between c and d, and they put c after d.
+  expect outcome("abcdefg", "bcadefg", "abdefgc") == "badefgc, a crossed"
+
+  // We put a between f and g. Their f went the other way, so a is still between them.
+  expect outcome("abcdefgh", "bcdefagh", "abfcdegh") == "bfcdeagh"
+
+  // We put a just after f, and they put f just after a.
+  expect outcome("abcdefgh", "bcdefagh", "afbcdegh") == "fbcdeagh, f crossed"
+}
+
+test "two items that were each sent to the other are both reported" {
+  expect outcome("xabcy", "abcxy", "xyabc") == "yabcx, x crossed, y crossed"
+}
