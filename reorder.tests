@@ -111,3 +111,26 @@ test "a move is reported if the other side took its neighbor across it" {
 test "two items that were each sent to the other are both reported" {
   expect outcome("xabcy", "abcxy", "xyabc") == "yabcx, x crossed, y crossed"
 }
+
+test "an item goes along when both its neighbors moved together" {
+  expect outcome("abcdefg", "axbcdefg", "cdefgab") == "cdefgaxb"
+  expect outcome("abcdefgh", "ahbcdefg", "cdefabgh") == "cdefahbg"
+
+  // It's still between them if they were reversed.
+  expect outcome("abcde", "abxcde", "edcba") == "edcxba"
+
+  // Our x goes along with their c and d, which go along with our a and b.
+  expect outcome("abpqrcdstu", "pqrcxdstuab", "acdbpqrstu") == "pqrstuacxdb"
+}
+
+test "an item stays where it was put if its neighbors moved apart" {
+  expect outcome("pqrabstu", "pqraxbstu", "apqrstub") == "apqrxstub"
+}
+
+test "a block doesn't open for an item that has only one neighbor in it" {
+  expect outcome("pqabrstuv", "pqaxbrstuv", "bpqrstuvay") == "bpqxrstuvay"
+}
+
+test "blocks that were each sent into the other are reported" {
+  expect outcome("abpqrstcd", "pqrstcabd", "acdbpqrst") == "cabdpqrst, c crossed, d crossed"
+}

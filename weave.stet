@@ -3,6 +3,7 @@
 // It gives every survivor a slot, and sorts by those. So wherever a block goes, no item can be lost
 // or repeated, and the settled items can't change their order.
 
+import graph { UnionFind }
 import ./agreement { Gap, Placer }
 import ./blocks { Block, find_blocks }
 import ./changes { Sides }
@@ -22,15 +23,61 @@ pub fn weave(sides: Sides, placers: [Placer]) -> List<Id> {
   survivors.sorted_by(id => slots[id])
 }
 
-// Only the slots of the blocks' items mean anything.
+// Only the slots of the blocks' items mean anything. A rider has the gap and lean of what carries
+// it.
 fn block_slots(blocks: [Block], id_count: Size) -> List<Slot> {
+  chains = link(blocks, id_count)
   var slots = List<Slot>.filled(id_count, (0, 0, 0)), rank: Size = 0
-  for block in blocks {
-    for id in block.ids {
+  for index, block in blocks {
+    if chains.is_rider[index] { continue }
+    var cursor: Id? = block.ids[0]
+    while cursor is some(id) {
       slots[id] = (block.gap, block.lean, rank)
       rank += 1
+      cursor = chains.next[id]
     }
   }
 
   slots
+}
+
+// Each block as a linked list of ids. A block whose neighbors both moved in one of the other side's
+// blocks is a rider, and is spliced into that one.
+data Chains { next: List<Id?>, is_rider: List<Bool> }
+
+// Which block an item is in, and its index there.
+data Seat { block: Size, index: Size }
+
+fn link(blocks: [Block], id_count: Size) -> Chains {
+  var next = List<Id?>.filled(id_count, none), seats = List<Seat?>.filled(id_count, none)
+  for block_index, block in blocks {
+    for index, id in block.ids {
+      next[id] = block.ids.get(index + 1)
+      seats[id] = Seat { block: block_index, index }
+    }
+  }
+
+  var is_rider = List.filled(blocks.size, false), linked = UnionFind.new()
+  for index, block in blocks {
+    seat = seat_ahead_of(block, seats) else continue
+
+    // Blocks can't carry each other in a circle, so the one that would close it stays in its own
+    // gap.
+    if not linked.union(index, seat.block) { continue }
+    ahead = blocks[seat.block].ids[seat.index]
+    next[block.ids[block.ids.size - 1]] = next[ahead]
+    next[ahead] = block.ids[0]
+    is_rider[index] = true
+  }
+
+  Chains { next, is_rider }
+}
+
+// If the block's neighbors are in one block, this gives whichever comes first there. That's never
+// the last of its block, so riders can be spliced in any order.
+fn seat_ahead_of(block: Block, seats: [Seat?]) -> Seat? {
+  left = try seats[try block.left]
+  right = try seats[try block.right]
+  if left.block != right.block { return none }
+  if left.index < right.index { left } else { right }
 }
