@@ -1,0 +1,217 @@
+// Checks the rules in NOTES.md on many merges, as a caller sees them. The checks are slow and
+// plain, and use none of the package's code.
+
+import reorder { Merge, Place, merge }
+import ../helpers { arrangements, fewest_move_keeps }
+
+// One side's list, and the moves that the merge said it made.
+data Version { list: List<u8>, moves: List<u8> }
+
+data Case { base: List<u8>, ours: Version, theirs: Version, merged: Merge<u8> }
+
+fn check_merge(base: [u8], ours: [u8], theirs: [u8]) {
+  merged = merge(base, ours, theirs)
+  case = Case {
+    base,
+    ours: Version { list: ours, moves: merged.our_moves },
+    theirs: Version { list: theirs, moves: merged.their_moves },
+    merged,
+  }
+
+  case.check_survivors()
+  case.check_one_sided(ours, theirs)
+  case.check_one_sided(theirs, ours)
+  case.check_unmoved_order()
+  case.check_conflicts()
+  case.check_blocks(case.ours, case.theirs)
+  case.check_blocks(case.theirs, case.ours)
+}
+
+fn Case.survives(self, item: u8) -> Bool {
+  in_ours = @ours.list.has(item)
+  in_theirs = @theirs.list.has(item)
+  if @base.has(item) { in_ours and in_theirs } else { in_ours or in_theirs }
+}
+
+fn Case.is_placed_by(self, side: Version, item: u8) -> Bool {
+  side.moves.has(item) or (side.list.has(item) and not @base.has(item))
+}
+
+fn Case.is_unmoved(self, item: u8) -> Bool {
+  @survives(item) and not @is_placed_by(@ours, item) and not @is_placed_by(@theirs, item)
+}
+
+fn Case.all_items(self) -> List<u8> { Set.of(concat([@base, @ours.list, @theirs.list])).keys() }
+
+fn index_in(list: [u8], item: u8) -> Int { list.find(item) else panic("the list has the item") }
+
+fn precedes(list: [u8], a: u8, b: u8) -> Bool { index_in(list, a) < index_in(list, b) }
+
+fn Case.check_survivors(self) {
+  expect @merged.order.sorted() == @all_items().filter(item => @survives(item)).sorted()
+}
+
+// This goes further than the rule. The quiet side may drop items, or have made the same changes.
+fn Case.check_one_sided(self, busy: [u8], quiet: [u8]) {
+  if quiet == @base or quiet == busy { expect @merged.order == busy and @merged.conflicts == [] }
+  if quiet == @base.filter(item => quiet.has(item)) {
+    expect @merged.order == busy.filter(item => @survives(item))
+  }
+}
+
+fn Case.check_unmoved_order(self) {
+  expect @merged.order.filter(item => @is_unmoved(item)) == @base.filter(item => @is_unmoved(item))
+}
+
+fn Case.check_conflicts(self) {
+  expected = @all_items().filter_map(item => @expected_conflict(item).map(kind => (item, kind)))
+  expect @merged.conflicts.map(conflict => (conflict.item, conflict.kind)) == expected
+  for conflict in @merged.conflicts {
+    expect conflict.ours == place_in(@ours.list, conflict.item)
+    expect conflict.theirs == place_in(@theirs.list, conflict.item)
+  }
+}
+
+fn Case.expected_conflict(self, item: u8) -> reorder.ConflictKind? {
+  placers = [@ours, @theirs].filter(side => @is_placed_by(side, item))
+  if placers.is_empty() { return none }
+  if not @survives(item) { return :moved_and_dropped }
+  if placers.size == 2 {
+    return if @has_two_places(item) { :two_places } else { none }
+  }
+
+  if @base.has(item) and not @is_between_neighbors(placers[0], item) { :crossed } else { none }
+}
+
+fn Case.has_two_places(self, item: u8) -> Bool {
+  if not @has_one_gap(item) { return true }
+  @ours.list.any(other => {
+    @theirs.list.has(other)
+      and precedes(@ours.list, item, other) != precedes(@theirs.list, item, other)
+      and @has_one_gap(other)
+  })
+}
+
+// Whether both sides have the item after the same unmoved items.
+fn Case.has_one_gap(self, item: u8) -> Bool {
+  @base.all(other => {
+    not @is_unmoved(other)
+      or precedes(@ours.list, other, item) == precedes(@theirs.list, other, item)
+  })
+}
+
+fn Case.is_between_neighbors(self, side: Version, item: u8) -> Bool {
+  kept = side.list.filter(other => @survives(other) and not @is_placed_by(side, other))
+  left = kept.last_where(other => precedes(side.list, other, item))
+  right = kept.first_where(other => precedes(side.list, item, other))
+  if left is some(other) and not precedes(@merged.order, other, item) { return false }
+  if right is some(other) and not precedes(@merged.order, item, other) { return false }
+  true
+}
+
+fn place_in(list: [u8], item: u8) -> Place<u8>? {
+  index = try list.find(item)
+  Place { index, after: list[..index].last(), before: list[index + 1..].first() }
+}
+
+fn Case.check_blocks(self, side: Version, other_side: Version) {
+  survivors = side.list.filter(item => @survives(item))
+  for block in survivors.split_where(item => not @is_placed_by(side, item)) {
+    for at in 1..block.size {
+      pair = block[at - 1..at + 1]
+      if pair.any(item => @expected_conflict(item) == :two_places) { continue }
+      distance = index_in(@merged.order, pair[1]) - index_in(@merged.order, pair[0])
+      expect distance >= 1
+      if distance > 1 {
+        is_shared = pair.any(item => @is_placed_by(other_side, item))
+        expect is_shared or @has_placed_inside(other_side, block)
+      }
+    }
+  }
+}
+
+// Whether the side moved or added an item between two of the block's.
+fn Case.has_placed_inside(self, side: Version, block: [u8]) -> Bool {
+  first = side.list.find_where(item => block.has(item)) else return false
+  last = side.list.find_last_where(item => block.has(item)) else return false
+  first < last and side.list[first + 1..last].any(item => @is_placed_by(side, item))
+}
+
+test "the rules hold for every two copies of a list of four, with or without one addition" {
+  set_time_limit(120s)
+  copies = arrangements("abcdx".bytes)
+  for ours in copies {
+    for theirs in copies { check_merge("abcd".bytes, ours, theirs) }
+  }
+}
+
+// Each number is taken modulo the count of choices that there are.
+type Edit =
+  | move_run(from: u8, size: u8, to: u8)
+  | reverse_run(from: u8, size: u8)
+  | add(item: u8, at: u8)
+  | drop(at: u8)
+
+type Edits = List<Edit> where it.size <= 6
+
+// It adds only the items in `additions`.
+fn edited(base: [u8], edits: [Edit], additions: [u8]) -> List<u8> {
+  var list = copy base
+  for change in edits {
+    match change {
+      :move_run(from, size, to) => {
+        (start, end) = run_in(list, from, size)
+        rest = list[..start] + list[end..]
+        at = Int(to) % (rest.size + 1)
+        list = concat([rest[..at], list[start..end], rest[at..]])
+      }
+      :reverse_run(from, size) => {
+        (start, end) = run_in(list, from, size)
+        list[start..end].reverse()
+      }
+      :add(pick, at) => {
+        item = additions[Int(pick) % additions.size]
+        if not list.has(item) { list.insert(Int(at) % (list.size + 1), item) }
+      }
+      :drop(at) => if not list.is_empty() { _ = list.remove(Int(at) % list.size) }
+    }
+  }
+
+  list
+}
+
+fn run_in(list: [u8], from: u8, size: u8) -> (Int, Int) {
+  start = Int(from) % (list.size + 1)
+  (start, min(start + 1 + Int(size) % 4, list.size))
+}
+
+test "the rules hold after any edits of a longer list" (our_edits: Edits, their_edits: Edits) {
+  base = "abcdefghijkl".bytes
+  check_merge(base, edited(base, our_edits, "wxy".bytes), edited(base, their_edits, "xyz".bytes))
+}
+
+test "nobody is said to have moved more than it takes" (our_edits: Edits, their_edits: Edits) {
+  base = "abcdefgh".bytes
+  ours = edited(base, our_edits, "wxy".bytes)
+  theirs = edited(base, their_edits, "xyz".bytes)
+  merged = merge(base, ours, theirs)
+  for (list, moves) in [(ours, merged.our_moves), (theirs, merged.their_moves)] {
+    expect moves == list.filter(item => base.has(item) and moves.has(item))
+    expect fewest_move_keeps(base, list)
+      .has(list.filter(item => base.has(item) and not moves.has(item)))
+  }
+}
+
+test "edits of separate parts of a list are both applied, with no conflict" (
+  our_edits: Edits,
+  their_edits: Edits,
+) {
+  (morning, afternoon) = ("abcdef".bytes, "ghijkl".bytes)
+  our_morning = edited(morning, our_edits, "wx".bytes)
+  their_afternoon = edited(afternoon, their_edits, "yz".bytes)
+  base = concat([morning, "-", afternoon])
+  merged =
+    merge(base, concat([our_morning, "-", afternoon]), concat([morning, "-", their_afternoon]))
+  expect merged.order == concat([our_morning, "-", their_afternoon])
+  expect merged.conflicts == []
+}
