@@ -1,0 +1,64 @@
+// Merges lists of a million items, in the shapes that would hurt a quadratic or a recursive merge.
+
+import random
+import reorder
+
+const size = 1_000_000
+
+fn check(is_right: Bool, what: Str) {
+  if not is_right { panic("wrong: {what}") }
+}
+
+fn shuffled() {
+  base = List.filled_by(size, index => "item {index}")
+  var rng = random.new(1), ours = copy base, theirs = copy base
+  rng.shuffle(edit ours)
+  rng.shuffle(edit theirs)
+  merged = reorder.merge(base, ours, theirs)
+  check(merged.order.sorted() == base.sorted(), "two shuffles keep every item once")
+  check(merged.conflicts.size > size * 9 / 10, "two shuffles disagree about most items")
+}
+
+fn reversed() {
+  base = List.filled_by(size, index => index)
+  merged = reorder.merge(base, base.reversed(), base[..size / 2] + [-1] + base[size / 2..])
+  expected = (base[..size / 2] + [-1] + base[size / 2..]).reversed()
+  check(merged.order == expected, "an addition goes along with a reversed list")
+  check(merged.conflicts == [], "a reversal doesn't conflict with an addition")
+}
+
+// The base is in groups of five: a pair, and three items that stay. The sides take turns to move a
+// pair inside the one before it, so each pair is carried by all those before it.
+fn nested() {
+  groups = size / 5
+  base = List.filled_by(size, index => index)
+  merged = reorder.merge(base, with_pairs_moved(groups, 1), with_pairs_moved(groups, 0))
+  opens = List.filled_by(groups, group => group * 5)
+  expected = opens + opens.reversed().map(open => open + 1) + base.filter(item => item % 5 >= 2)
+  check(merged.order == expected, "each pair is inside the one before it")
+  check(merged.conflicts == [], "nested pairs don't conflict")
+}
+
+// Moves the pairs of the odd groups, or of the even ones.
+fn with_pairs_moved(groups: Int, parity: Int) -> List<Int> {
+  var list = List<Int>()
+  for group in 0..groups {
+    first = group * 5
+    if group > 0 and group % 2 == parity {
+      list.insert(list.size - 4, first)
+      list.insert(list.size - 4, first + 1)
+    } else {
+      list.extend([first, first + 1])
+    }
+
+    list.extend([first + 2, first + 3, first + 4])
+  }
+
+  list
+}
+
+fn main() {
+  shuffled()
+  reversed()
+  nested()
+}
