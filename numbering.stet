@@ -17,7 +17,11 @@ Duplicate is Shown {
 }
 
 // A list of ids, and for every id, its index in that list if it's there.
-pub data Listing { ids: List<Id>, indexes: List<Size?> }
+pub type Listing { pub readonly ids: List<Id>, pub readonly indexes: List<Size?> }
+  claim every index, id in @ids { id < @indexes.size and @indexes[id] == index }
+  claim every id, found in @indexes {
+    if found is some(index) { index < @ids.size and @ids[index] == id }
+  }
 
 pub fn Listing.has(self, id: Id) -> Bool { @indexes[id] is not none }
 
@@ -29,6 +33,15 @@ pub data Lists { base: Listing, ours: Listing, theirs: Listing }
 pub data Numbered<T: Key + Copy + Owned> { items: List<T>, lists: Lists }
 
 pub fn number<T: Key + Copy + Owned>(base: [T], ours: [T], theirs: [T]) -> Numbered<T> {
+  claim fails == (has_repeat(base) or has_repeat(ours) or has_repeat(theirs))
+  claim if succeeds { not has_repeat(result.items) }
+  claim if succeeds { stands_for(result.lists.base, result.items, base) }
+  claim if succeeds { stands_for(result.lists.ours, result.items, ours) }
+  claim if succeeds { stands_for(result.lists.theirs, result.items, theirs) }
+  claim if succeeds {
+    every item in result.items { base.has(item) or ours.has(item) or theirs.has(item) }
+  }
+
   var known = Map<T, Id>()
   base_ids = ids_of(base, edit known)
   our_ids = ids_of(ours, edit known)
@@ -44,8 +57,20 @@ pub fn number<T: Key + Copy + Owned>(base: [T], ours: [T], theirs: [T]) -> Numbe
 
 // Looks up each item's id, and gives a new item the next free one.
 fn ids_of<T: Key + Copy + Owned>(items: [T], edit known: Map<T, Id>) -> List<Id> {
+  proved require counts_up(known)
+  claim counts_up(known)
+  claim result.size == items.size
+  claim every index, item in items { known.get(item) == result[index] }
+  claim every item, id in old known { known.get(item) == id }
+  claim every item, _ in known { (old known).has(item) or items.has(item) }
+
   var ids = List<Id>()
-  for item in items {
+  for at, item in items {
+    invariant counts_up(known) and ids.size == at
+    invariant every index in 0..at { known.get(items[index]) == ids[index] }
+    invariant every other, id in old known { known.get(other) == id }
+    invariant every other, _ in known { (old known).has(other) or items.has(other) }
+
     next = known.size
     ids.push(known.get_or_insert(item, next))
   }
@@ -54,11 +79,41 @@ fn ids_of<T: Key + Copy + Owned>(items: [T], edit known: Map<T, Id>) -> List<Id>
 }
 
 fn listing(take ids: List<Id>, id_count: Size, list: Source) -> Listing {
+  proved require every id in ids { id < id_count }
+  claim fails == has_repeat(old ids)
+  claim if succeeds { result.ids == old ids and result.indexes.size == id_count }
+
   var indexes = List<Size?>.filled(id_count, none)
   for index, id in ids {
+    invariant indexes.size == id_count
+    invariant every done in 0..index { indexes[ids[done]] == done }
+    invariant every other, found in indexes {
+      if found is some(done) { done < index and ids[done] == other }
+    }
+
     if indexes[id] is some(first) { fail Duplicate { list, first, second: index } }
     indexes[id] = index
   }
 
   Listing { ids, indexes }
+}
+
+// The claims above are written in terms of these definitions, which are never compiled.
+
+pub spec fn has_repeat<T: Exact + Equal>(list: [T]) -> Bool {
+  any second in 0..list.size {
+    any first in 0..second { list[first] == list[second] }
+  }
+}
+
+// Whether the listing is this list, with each item replaced by its index in `items`.
+pub spec fn stands_for<T: Exact + Equal>(listing: Listing, items: [T], list: [T]) -> Bool {
+  listing.indexes.size == items.size
+    and listing.ids.size == list.size
+    and every index, id in listing.ids { id < items.size and items[id] == list[index] }
+}
+
+// Whether each item's id is its position in the map.
+spec fn counts_up<T: Key>(known: Map<T, Id>) -> Bool {
+  every index in 0..known.size { known.value_at(index) == index }
 }
