@@ -17,14 +17,14 @@ test "no rise is longer, or as long with more favored values" (entries: Short) {
   values = entries.map(entry => Size(entry.0 % 12))
   is_favored = entries.map(entry => entry.1)
   rises = subsequences(List.filled_by(values.size, index => Size(index)))
-    .filter(indexes => is_rise(values, indexes))
+    .filter(indexes => goes_up(values, indexes))
 
   found = longest_rise(values, is_favored)
   expect rises.has(found)
   expect rises.all(rise => merit(rise, is_favored) <= merit(found, is_favored))
 }
 
-fn is_rise(values: [Size], indexes: [Size]) -> Bool {
+fn goes_up(values: [Size], indexes: [Size]) -> Bool {
   for at in 1..indexes.size {
     if values[indexes[at - 1]] >= values[indexes[at]] { return false }
   }
