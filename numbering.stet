@@ -28,6 +28,7 @@ pub fn Listing.has(self, id: Id) -> Bool { @indexes[id] is not none }
 pub fn Listing.index(self, id: Id) -> Size { @indexes[id] else panic("the list has this item") }
 
 pub data Lists { base: Listing, ours: Listing, theirs: Listing }
+  where ours.indexes.size == base.indexes.size and theirs.indexes.size == base.indexes.size
 
 // `items` has each item of the three lists once: the base's, then our additions, and then theirs.
 pub data Numbered<T: Key + Copy + Owned> { items: List<T>, lists: Lists }
@@ -104,6 +105,15 @@ pub spec fn has_repeat<T: Exact + Equal>(list: [T]) -> Bool {
   any second in 0..list.size {
     any first in 0..second { list[first] == list[second] }
   }
+}
+
+// Whether the list has both ids, in this order.
+pub spec fn Listing.precedes(self, first: Int, second: Int) -> Bool {
+  0 <= first < @indexes.size
+    and 0 <= second < @indexes.size
+    and @indexes[first] is some(earlier)
+    and @indexes[second] is some(later)
+    and earlier < later
 }
 
 // Whether the listing is this list, with each item replaced by its index in `items`.

@@ -1,0 +1,30 @@
+// Why a longest rise of base indexes is the most that a side can have kept.
+
+part of changes
+
+spec fn is_in_order(list: Listing, ids: [Id]) -> Bool {
+  every second in 0..ids.size {
+    every first in 0..second { list.precedes(ids[first], ids[second]) }
+  }
+}
+
+proof fn filter_keeps_order(base: Listing, list: Listing, common: [Id]) {
+  require list.indexes.size == base.indexes.size
+  require common == list.ids.filter(id => base.has(id))
+  claim is_in_order(list, common)
+}
+
+// Ids that are in the same order in both lists make a rise.
+proof fn is_rise_of(base: Listing, list: Listing, common: [Id], base_indexes: [Size], ids: [Id]) {
+  require is_in_order(list, common), is_in_both(base, list, ids)
+  require every id in ids { common.has(id) }
+  require base_indexes.size == common.size
+  require every at, id in common {
+    id < base.indexes.size and base.indexes[id] == base_indexes[at]
+  }
+
+  claim any rise: List<Size> { is_rise(base_indexes, rise) and rise.size == ids.size }
+
+  rise = ids.map(id => Size(common.find(id) else 0))
+  prove is_rise(base_indexes, rise) and rise.size == ids.size
+}
