@@ -12,6 +12,8 @@ pub type Placer = both | ours | theirs | nobody
 pub type Gap = Int
 
 pub fn choose_placers(sides: Sides) -> List<Placer> {
+  claim are_placers(sides, result)
+
   is_agreed = same_places(sides)
   List.filled_by(is_agreed.size, id => {
     placer(sides.survives(id), is_agreed[id], sides.ours.has_placed(id))
@@ -29,6 +31,17 @@ table placer(survives: Bool, is_agreed: Bool, did_we_place_it: Bool) -> Placer {
 // same side of everything else that both lists have there. So it doesn't matter what just one side
 // put next to it, or took away.
 fn same_places(sides: Sides) -> List<Bool> {
+  claim result.size == sides.base.indexes.size
+  claim every id, is_agreed in result {
+    if sides.is_unmoved(id) { is_agreed }
+  }
+
+  claim every first in 0..result.size {
+    every second in 0..result.size {
+      if result[first] and result[second] { sides.agree_on_order(first, second) }
+    }
+  }
+
   ours = sides.ours.list
   theirs = sides.theirs.list
   is_unmoved = List.filled_by(ours.indexes.size, id => sides.is_unmoved(id))
@@ -36,9 +49,31 @@ fn same_places(sides: Sides) -> List<Bool> {
   their_gaps = gaps(theirs, is_unmoved, ours)
   alike = ours.ids.filter(id => theirs.has(id) and our_gaps[id] == their_gaps[id])
   is_in_order = in_order(alike.map(id => theirs.index(id)))
+  prove every second in 0..alike.size {
+    every first in 0..second { ours.precedes(alike[first], alike[second]) }
+  }
+
+  prove every id in alike {
+    every landmark in 0..is_unmoved.size {
+      if is_unmoved[landmark] {
+        sides.agree_on_order(id, landmark) and sides.agree_on_order(landmark, id)
+      }
+    }
+  }
 
   var is_agreed = is_unmoved
   for index, id in alike {
+    invariant is_agreed.size == ours.indexes.size
+    invariant every other, mark in is_agreed {
+      if sides.is_unmoved(other) { mark }
+    }
+
+    invariant every other, mark in is_agreed {
+      if mark {
+        sides.is_unmoved(other) or any at in 0..index { alike[at] == other and is_in_order[at] }
+      }
+    }
+
     if is_in_order[index] { is_agreed[id] = true }
   }
 
@@ -48,8 +83,28 @@ fn same_places(sides: Sides) -> List<Bool> {
 // Gives the gap of each id that's in the list. Both sides must have the landmarks in the same
 // order.
 pub fn gaps(list: Listing, is_landmark: [Bool], ours: Listing) -> List<Gap> {
+  claim result.size == is_landmark.size
+  claim if has_landmarks(list, is_landmark, ours) {
+    every id in list.ids { is_gap_of(result[id], id, list, is_landmark, ours) }
+  }
+
   var found = List<Gap>.filled(is_landmark.size, -1), gap: Gap = -1
-  for id in list.ids {
+  for index, id in list.ids {
+    invariant found.size == is_landmark.size
+    invariant if has_landmarks(list, is_landmark, ours) {
+      if index == 0 {
+        gap == -1
+      } else {
+        is_gap_of(gap, list.ids[index - 1], list, is_landmark, ours)
+      }
+    }
+
+    invariant if has_landmarks(list, is_landmark, ours) {
+      every done in 0..index {
+        is_gap_of(found[list.ids[done]], list.ids[done], list, is_landmark, ours)
+      }
+    }
+
     if is_landmark[id] { gap = ours.index(id) }
     found[id] = gap
   }
@@ -59,17 +114,81 @@ pub fn gaps(list: Listing, is_landmark: [Bool], ours: Listing) -> List<Gap> {
 
 // Marks each value that's above all those before it, and below all those after it.
 fn in_order(values: [Size]) -> List<Bool> {
+  claim result.size == values.size
+  claim every index, mark in result {
+    if mark {
+      every earlier in 0..index { values[earlier] < values[index] }
+    }
+  }
+
   var marks = List<Bool>(), highest = -1
-  for value in values {
+  for index, value in values {
+    invariant marks.size == index and every earlier in 0..index { values[earlier] <= highest }
+    invariant every done, mark in marks {
+      if mark {
+        every earlier in 0..done { values[earlier] < values[done] }
+      }
+    }
+
     marks.push(value > highest)
     highest = max(highest, value)
   }
 
   var lowest = Int.max_value()
   for index, value in reverse values {
+    invariant marks.size == values.size
+    invariant every other, mark in marks {
+      if mark {
+        every earlier in 0..other { values[earlier] < values[other] }
+      }
+    }
+
     if value >= lowest { marks[index] = false }
     lowest = min(lowest, value)
   }
 
   marks
+}
+
+// The claims above are written in terms of these definitions, which are never compiled.
+
+// Only dropped items go unplaced, unmoved items are settled, and both sides have the settled items
+// in one order.
+pub spec fn are_placers(sides: Sides, placers: [Placer]) -> Bool {
+  placers.size == sides.base.indexes.size
+    and (every id, chosen in placers {
+      (chosen != :nobody) == sides.survives(id) and (not sides.is_unmoved(id) or chosen == :both)
+    })
+    and every first in 0..placers.size {
+      every second in 0..placers.size {
+        if placers[first] == :both and placers[second] == :both {
+          sides.agree_on_order(first, second)
+        }
+      }
+    }
+}
+
+// Whether both lists have all the landmarks, in the same order.
+spec fn has_landmarks(list: Listing, is_landmark: [Bool], ours: Listing) -> Bool {
+  list.indexes.size == is_landmark.size
+    and ours.indexes.size == is_landmark.size
+    and (every id, mark in is_landmark {
+      if mark { list.has(id) and ours.has(id) }
+    })
+    and every first in 0..is_landmark.size {
+      every second in 0..is_landmark.size {
+        if is_landmark[first] and is_landmark[second] {
+          list.precedes(first, second) == ours.precedes(first, second)
+        }
+      }
+    }
+}
+
+// Whether the gap's number says which landmarks come after the id.
+spec fn is_gap_of(gap: Gap, id: Id, list: Listing, is_landmark: [Bool], ours: Listing) -> Bool {
+  every landmark, mark in is_landmark {
+    if mark and landmark < ours.indexes.size and ours.indexes[landmark] is some(index) {
+      (gap < index) == list.precedes(id, landmark)
+    }
+  }
 }

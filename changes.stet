@@ -119,6 +119,10 @@ fn surely_kept(base: Listing, list: Listing) -> List<Bool> {
 
 // The claims above are written in terms of these definitions, which are never compiled.
 
+pub spec fn Sides.agree_on_order(self, first: Int, second: Int) -> Bool {
+  @ours.list.precedes(first, second) == @theirs.list.precedes(first, second)
+}
+
 // Whether the side's changes turn the base into its list.
 pub spec fn explains(base: Listing, side: Side) -> Bool {
   count = base.indexes.size
