@@ -2,7 +2,7 @@
 
 part proofs/changes
 
-import ./numbering { Id, Listing, Lists }
+import ./numbering { Id, Listing, Lists, has_repeat }
 import ./rising { is_rise, longest_rise }
 
 // `unseen` is for an item that only the other side has.
@@ -17,7 +17,16 @@ pub type Sides { pub readonly base: Listing, pub readonly ours: Side, pub readon
 // Whether this side chose the item's place.
 pub fn Side.has_placed(self, id: Id) -> Bool { @changes[id] is :moved | :added }
 
-pub fn Side.moves(self) -> List<Id> { @list.ids.filter(id => @changes[id] == :moved) }
+pub fn Side.moves(self) -> List<Id> {
+  proved require @changes.size == @list.indexes.size
+  claim not has_repeat(result)
+  claim every id in result { id < @changes.size and @changes[id] == :moved }
+  claim every id in @list.ids {
+    if @changes[id] == :moved { result.has(id) }
+  }
+
+  @list.ids.filter(id => @changes[id] == :moved)
+}
 
 pub fn Sides.survives(self, id: Id) -> Bool {
   @ours.changes[id] != :dropped and @theirs.changes[id] != :dropped

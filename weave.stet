@@ -4,17 +4,37 @@
 // or repeated, and the settled items can't change their order.
 
 import graph { UnionFind }
-import ./agreement { Gap, Placer }
+import ./agreement { Gap, Placer, are_placers }
 import ./blocks { Block, find_blocks }
 import ./changes { Sides }
-import ./numbering { Id }
+import ./numbering { Id, has_repeat }
 
 // An item's gap, its block's lean, and a rank that keeps a block in order, and ours before theirs.
 type Slot = (Gap, Int, Size)
 
 pub fn weave(sides: Sides, placers: [Placer]) -> List<Id> {
+  proved require are_placers(sides, placers)
+  claim not has_repeat(result)
+  claim every id in result { id < placers.size and sides.survives(id) }
+  claim every id in 0..placers.size {
+    if sides.survives(id) { result.has(id) }
+  }
+
+  claim every second in 0..result.size {
+    every first in 0..second {
+      if sides.is_unmoved(result[first]) and sides.is_unmoved(result[second]) {
+        sides.base.precedes(result[first], result[second])
+      }
+    }
+  }
+
   var slots = block_slots(find_blocks(sides, placers), placers.size)
   for index, id in sides.ours.list.ids {
+    invariant slots.size == placers.size
+    invariant every done, other in sides.ours.list.ids[..index] {
+      if placers[other] == :both { slots[other].0 == done }
+    }
+
     // A settled item starts its gap.
     if placers[id] == :both { slots[id] = (index, Int.min_value(), 0) }
   }
@@ -26,6 +46,8 @@ pub fn weave(sides: Sides, placers: [Placer]) -> List<Id> {
 // Only the slots of the blocks' items mean anything. A rider has the gap and lean of what carries
 // it.
 fn block_slots(blocks: [Block], id_count: Size) -> List<Slot> {
+  claim result.size == id_count
+
   chains = link(blocks, id_count)
   var slots = List<Slot>.filled(id_count, (0, 0, 0)), rank: Size = 0
   for index, block in blocks {

@@ -1,0 +1,141 @@
+// Carries what's known of the ids over to the caller's items.
+
+part of reorder
+
+// Whether `list` is these ids, with each replaced by its item.
+spec fn spells<T: Key + Copy + Owned>(items: [T], ids: [Id], list: [T]) -> Bool {
+  ids.size == list.size and every index, id in ids { id < items.size and items[id] == list[index] }
+}
+
+spec fn is_numbered<T: Key + Copy + Owned>(
+  items: [T],
+  sides: Sides,
+  base: [T],
+  ours: [T],
+  theirs: [T],
+) -> Bool {
+  not has_repeat(items)
+    and stands_for(sides.base, items, base)
+    and stands_for(sides.ours.list, items, ours)
+    and stands_for(sides.theirs.list, items, theirs)
+    and every item in items { base.has(item) or ours.has(item) or theirs.has(item) }
+}
+
+proof fn same_members<T: Key + Copy + Owned>(items: [T], ids: [Id], list: [T]) {
+  require not has_repeat(items), spells(items, ids, list)
+  claim every id, item in items { list.has(item) == ids.has(id) }
+}
+
+spec fn has_indexes<T: Key + Copy + Owned>(items: [T], listing: Listing, list: [T]) -> Bool {
+  listing.indexes.size == items.size and every id, item in items {
+    if listing.indexes[id] is some(index) {
+      list.has(item) and list.find(item) == index
+    } else {
+      not list.has(item)
+    }
+  }
+}
+
+proof fn same_indexes<T: Key + Copy + Owned>(items: [T], listing: Listing, list: [T]) {
+  require not has_repeat(items), stands_for(listing, items, list)
+  claim has_indexes(items, listing, list)
+}
+
+spec fn has_changes<T: Key + Copy + Owned>(
+  items: [T],
+  sides: Sides,
+  base: [T],
+  ours: [T],
+  theirs: [T],
+  merged: Merge<T>,
+) -> Bool {
+  has_indexes(items, sides.base, base)
+    and has_indexes(items, sides.ours.list, ours)
+    and has_indexes(items, sides.theirs.list, theirs)
+    and every id, item in items {
+      merged.our_moves.has(item) == (sides.ours.changes[id] == :moved)
+        and merged.their_moves.has(item) == (sides.theirs.changes[id] == :moved)
+        and survives(item, base, ours, theirs) == sides.survives(id)
+    }
+}
+
+proof fn same_changes<T: Key + Copy + Owned>(
+  items: [T],
+  sides: Sides,
+  base: [T],
+  ours: [T],
+  theirs: [T],
+  merged: Merge<T>,
+) {
+  require is_numbered(items, sides, base, ours, theirs)
+  require spells(items, sides.ours.moves(), merged.our_moves)
+  require spells(items, sides.theirs.moves(), merged.their_moves)
+  claim has_changes(items, sides, base, ours, theirs, merged)
+
+  same_indexes(items, sides.base, base)
+  same_indexes(items, sides.ours.list, ours)
+  same_indexes(items, sides.theirs.list, theirs)
+  same_members(items, sides.ours.moves(), merged.our_moves)
+  same_members(items, sides.theirs.moves(), merged.their_moves)
+}
+
+proof fn same_survivors<T: Key + Copy + Owned>(
+  items: [T],
+  sides: Sides,
+  base: [T],
+  ours: [T],
+  theirs: [T],
+  order: [Id],
+  merged: Merge<T>,
+) {
+  require is_numbered(items, sides, base, ours, theirs),
+    has_changes(items, sides, base, ours, theirs, merged)
+  require spells(items, order, merged.order)
+  require every id in 0..items.size { order.has(id) == sides.survives(id) }
+  claim every item: T { merged.order.has(item) == survives(item, base, ours, theirs) }
+
+  same_members(items, order, merged.order)
+  prove every item: T { merged.order.has(item) == survives(item, base, ours, theirs) } by {
+    if items.find(item) is some(id) {
+      prove merged.order.has(items[id]) == survives(items[id], base, ours, theirs)
+    } else {
+      prove not merged.order.has(item) and not ours.has(item) and not theirs.has(item)
+    }
+  }
+}
+
+proof fn same_unmoved_order<T: Key + Copy + Owned>(
+  items: [T],
+  sides: Sides,
+  base: [T],
+  ours: [T],
+  theirs: [T],
+  order: [Id],
+  merged: Merge<T>,
+) {
+  require has_changes(items, sides, base, ours, theirs, merged)
+  require spells(items, order, merged.order)
+  require every id in order { sides.survives(id) }
+  require every second in 0..order.size {
+    every first in 0..second {
+      if sides.is_unmoved(order[first]) and sides.is_unmoved(order[second]) {
+        sides.base.precedes(order[first], order[second])
+      }
+    }
+  }
+
+  claim keeps_unmoved_order(base, merged)
+
+  prove every index, item in merged.order {
+    if is_unmoved(item, base, merged) { sides.is_unmoved(order[index]) }
+  }
+
+  prove every second in 0..order.size {
+    every first in 0..second {
+      if is_unmoved(merged.order[first], base, merged)
+          and is_unmoved(merged.order[second], base, merged) {
+        precedes(base, merged.order[first], merged.order[second])
+      }
+    }
+  }
+}
