@@ -17,6 +17,10 @@ pub data Finding { id: Id, kind: ConflictKind }
 
 // Lists at most one conflict for each item, in the order of their ids.
 pub fn find_conflicts(sides: Sides, placers: [Placer], order: [Id]) -> List<Finding> {
+  proved require placers.size == sides.base.indexes.size
+  claim every finding in result { finding.id < placers.size }
+  claim has_findings(sides, placers, result)
+
   var merged_indexes = List<Size?>.filled(placers.size, none)
   for index, id in order { merged_indexes[id] = index }
 
@@ -26,6 +30,9 @@ pub fn find_conflicts(sides: Sides, placers: [Placer], order: [Id]) -> List<Find
 
   var findings = List<Finding>()
   for id, placer in placers {
+    invariant every finding in findings { finding.id < placers.size }
+    invariant has_findings(sides, placers[..id], findings)
+
     by_both = sides.ours.has_placed(id) and sides.theirs.has_placed(id)
     by_either = sides.ours.has_placed(id) or sides.theirs.has_placed(id)
     if conflict(placer, by_both, by_either, is_crossed[id]) is some(kind) {
@@ -59,5 +66,23 @@ fn mark_crossed(edit is_crossed: List<Bool>, side: Side, merged_indexes: [Size?]
     index = merged_indexes[id] else continue
     if side.changes[id] == :kept { right = index }
     if side.changes[id] == :moved and index > right { is_crossed[id] = true }
+  }
+}
+
+// The claims above are written in terms of these definitions, which are never compiled.
+
+// Whether there's a finding for each item that both sides placed and that isn't settled, and for
+// each one that was placed and dropped.
+pub spec fn has_findings(sides: Sides, placers: [Placer], findings: [Finding]) -> Bool {
+  placers.size <= sides.base.indexes.size and every id, placer in placers {
+    by_us = sides.ours.changes[id] is :moved | :added
+    by_them = sides.theirs.changes[id] is :moved | :added
+    if placer == :nobody {
+      if by_us or by_them {
+        any found in findings { found.id == id and found.kind == :moved_and_dropped }
+      }
+    } else if by_us and by_them and placer != :both {
+      any found in findings { found.id == id and found.kind == :two_places }
+    }
   }
 }

@@ -5,9 +5,9 @@ pub module
 
 part proofs/reorder
 
-import ./agreement { choose_placers }
+import ./agreement { Placer, are_placers, choose_placers }
 import ./changes { Sides, compare }
-import ./conflicts { find_conflicts }
+import ./conflicts { Finding, find_conflicts, has_findings }
 import ./numbering { Id, Listing, has_repeat, stands_for }
 import ./weave { weave }
 
@@ -51,6 +51,19 @@ pub fn merge<T: Key + Copy + Owned>(base: [T], ours: [T], theirs: [T]) -> Merge<
   // Items that neither side moved keep their relative order.
   claim if succeeds { keeps_unmoved_order(base, result) }
 
+  // An item that was sent to two places is always reported, and so is one that was moved and
+  // dropped.
+  claim if succeeds { reports_two_places(base, ours, theirs, result) }
+  claim if succeeds { reports_dropped_moves(result) }
+
+  // Each conflict shows where both sides have its item.
+  claim if succeeds {
+    every conflict in result.conflicts {
+      is_place_of(conflict.item, ours, conflict.ours)
+        and is_place_of(conflict.item, theirs, conflict.theirs)
+    }
+  }
+
   numbering.Numbered { items, lists } = numbering.number(base, ours, theirs)
   sides = compare(lists)
   placers = choose_placers(sides)
@@ -71,6 +84,7 @@ pub fn merge<T: Key + Copy + Owned>(base: [T], ours: [T], theirs: [T]) -> Merge<
   proof same_changes(items, sides, base, ours, theirs, merged)
   proof same_survivors(items, sides, base, ours, theirs, order, merged)
   proof same_unmoved_order(items, sides, base, ours, theirs, order, merged)
+  proof same_conflicts(items, sides, base, ours, theirs, placers, findings, merged)
   merged
 }
 
@@ -105,6 +119,68 @@ pub spec fn is_unmoved<T: Key + Copy + Owned>(item: T, base: [T], merged: Merge<
     and merged.order.has(item)
     and not merged.our_moves.has(item)
     and not merged.their_moves.has(item)
+}
+
+// If both sides placed an item, and have it on different sides of a landmark, it's reported. A
+// landmark is an item that neither side moved, or that both placed and that isn't reported itself.
+pub spec fn reports_two_places<T: Key + Copy + Owned>(
+  base: [T],
+  ours: [T],
+  theirs: [T],
+  merged: Merge<T>,
+) -> Bool {
+  every item in ours {
+    every other in ours {
+      is_landmark = is_unmoved(other, base, merged)
+        or (is_placed_by_both(other, base, ours, theirs, merged)
+          and not is_reported(other, :two_places, merged))
+      is_disputed = is_landmark and precedes(ours, item, other) != precedes(theirs, item, other)
+      if is_disputed and is_placed_by_both(item, base, ours, theirs, merged) {
+        is_reported(item, :two_places, merged)
+      }
+    }
+  }
+}
+
+pub spec fn reports_dropped_moves<T: Key + Copy + Owned>(merged: Merge<T>) -> Bool {
+  every item in merged.our_moves + merged.their_moves {
+    merged.order.has(item) or is_reported(item, :moved_and_dropped, merged)
+  }
+}
+
+pub spec fn is_placed_by_both<T: Key + Copy + Owned>(
+  item: T,
+  base: [T],
+  ours: [T],
+  theirs: [T],
+  merged: Merge<T>,
+) -> Bool {
+  if base.has(item) {
+    merged.our_moves.has(item) and merged.their_moves.has(item)
+  } else {
+    ours.has(item) and theirs.has(item)
+  }
+}
+
+pub spec fn is_reported<T: Key + Copy + Owned>(
+  item: T,
+  kind: ConflictKind,
+  merged: Merge<T>,
+) -> Bool {
+  any conflict in merged.conflicts { conflict.item == item and conflict.kind == kind }
+}
+
+pub spec fn is_place_of<T: Key + Copy + Owned>(item: T, list: [T], place: Place<T>?) -> Bool {
+  found = place else return not list.has(item)
+  index = found.index
+  index < list.size
+    and list[index] == item
+    and (if index == 0 { found.after is none } else { found.after == list[index - 1] })
+    and (if index == list.size - 1 {
+      found.before is none
+    } else {
+      found.before == list[index + 1]
+    })
 }
 
 // Whether the list has both items, in this order.

@@ -139,3 +139,53 @@ proof fn same_unmoved_order<T: Key + Copy + Owned>(
     }
   }
 }
+
+proof fn same_conflicts<T: Key + Copy + Owned>(
+  items: [T],
+  sides: Sides,
+  base: [T],
+  ours: [T],
+  theirs: [T],
+  placers: [Placer],
+  findings: [Finding],
+  merged: Merge<T>,
+) {
+  require is_numbered(items, sides, base, ours, theirs),
+    has_changes(items, sides, base, ours, theirs, merged)
+  require every item in items { merged.order.has(item) == survives(item, base, ours, theirs) }
+  require every item in merged.our_moves + merged.their_moves { items.has(item) }
+  require are_placers(sides, placers), has_findings(sides, placers, findings)
+  require merged.conflicts.size == findings.size
+  require every index, finding in findings {
+    finding.id < items.size
+      and merged.conflicts[index].item == items[finding.id]
+      and merged.conflicts[index].kind == finding.kind
+  }
+
+  claim reports_two_places(base, ours, theirs, merged)
+  claim reports_dropped_moves(merged)
+
+  prove every id, item in items {
+    if is_unmoved(item, base, merged) { placers[id] == :both }
+  }
+
+  prove every id, item in items {
+    if is_placed_by_both(item, base, ours, theirs, merged) {
+      placers[id] == :both or is_reported(item, :two_places, merged)
+    }
+  }
+
+  prove every a in 0..items.size {
+    every b in 0..items.size {
+      if placers[a] == :both and placers[b] == :both {
+        precedes(ours, items[a], items[b]) == precedes(theirs, items[a], items[b])
+      }
+    }
+  }
+
+  prove every item in items {
+    if merged.our_moves.has(item) or merged.their_moves.has(item) {
+      merged.order.has(item) or is_reported(item, :moved_and_dropped, merged)
+    }
+  }
+}
