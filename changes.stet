@@ -58,6 +58,8 @@ fn explain(base: Listing, take list: Listing, is_favored: [Bool]) -> Side {
 
   is_kept = most_kept(base, list, is_favored)
   changes = List.filled_by(is_kept.size, id => change(base.has(id), list.has(id), is_kept[id]))
+  proof count_by_list(list, changes, changes.size)
+  prove changes.count(made => made == :kept) == is_kept.count(mark => mark)
   Side { list, changes }
 }
 
@@ -150,11 +152,11 @@ pub spec fn explains(base: Listing, side: Side) -> Bool {
     }
 }
 
+pub spec fn Side.kept_count(self) -> Int { @list.ids.count(id => @changes.get(id) == :kept) }
+
 pub spec fn has_fewest_moves(base: Listing, side: Side) -> Bool {
   every other: List<Id> {
-    if is_in_both(base, side.list, other) {
-      other.size <= side.changes.count(made => made == :kept)
-    }
+    if is_in_both(base, side.list, other) { other.size <= side.kept_count() }
   }
 }
 

@@ -6,7 +6,7 @@ pub module
 part proofs/reorder
 
 import ./agreement { Placer, are_placers, choose_placers }
-import ./changes { Sides, compare }
+import ./changes { Side, Sides, compare, explains, has_fewest_moves, is_in_both }
 import ./conflicts { Finding, find_conflicts, has_findings }
 import ./numbering { Id, Listing, has_repeat, stands_for }
 import ./weave { weave }
@@ -48,6 +48,10 @@ pub fn merge<T: Key + Copy + Owned>(base: [T], ours: [T], theirs: [T]) -> Merge<
     every item: T { result.order.has(item) == survives(item, base, ours, theirs) }
   }
 
+  // Each side's moves explain its list, and no fewer would.
+  claim if succeeds { are_fewest_moves(base, ours, result.our_moves) }
+  claim if succeeds { are_fewest_moves(base, theirs, result.their_moves) }
+
   // Items that neither side moved keep their relative order.
   claim if succeeds { keeps_unmoved_order(base, result) }
 
@@ -82,6 +86,8 @@ pub fn merge<T: Key + Copy + Owned>(base: [T], ours: [T], theirs: [T]) -> Merge<
   }
 
   proof same_changes(items, sides, base, ours, theirs, merged)
+  proof same_moves(items, sides.base, sides.ours, base, ours, merged.our_moves)
+  proof same_moves(items, sides.base, sides.theirs, base, theirs, merged.their_moves)
   proof same_survivors(items, sides, base, ours, theirs, order, merged)
   proof same_unmoved_order(items, sides, base, ours, theirs, order, merged)
   proof same_conflicts(items, sides, base, ours, theirs, placers, findings, merged)
@@ -101,6 +107,30 @@ pub spec fn survives<T: Key + Copy + Owned>(item: T, base: [T], ours: [T], their
     ours.has(item) and theirs.has(item)
   } else {
     ours.has(item) or theirs.has(item)
+  }
+}
+
+// The moves are of items that both lists have, the rest of those are in the base's order, and no
+// more of them could be.
+pub spec fn are_fewest_moves<T: Key + Copy + Owned>(base: [T], list: [T], moves: [T]) -> Bool {
+  not has_repeat(moves)
+    and (every item in moves { base.has(item) and list.has(item) })
+    and (every a in list {
+      every b in list {
+        if precedes(base, a, b) and not moves.has(a) and not moves.has(b) { precedes(list, a, b) }
+      }
+    })
+    and every kept: List<T> {
+      if is_in_order(kept, base) and is_in_order(kept, list) {
+        moves.size <= list.count(item => base.has(item)) - kept.size
+      }
+    }
+}
+
+// Whether the list has all of `part`, in that order.
+pub spec fn is_in_order<T: Key + Copy + Owned>(part: [T], list: [T]) -> Bool {
+  every second, item in part {
+    list.has(item) and every first in 0..second { precedes(list, part[first], item) }
   }
 }
 

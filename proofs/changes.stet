@@ -28,3 +28,21 @@ proof fn is_rise_of(base: Listing, list: Listing, common: [Id], base_indexes: [S
   rise = ids.map(id => Size(common.find(id) else 0))
   prove is_rise(base_indexes, rise) and rise.size == ids.size
 }
+
+// The kept ids below a limit can be counted in the list's order or in their own.
+proof fn count_by_list(list: Listing, changes: [Change], limit: Int) {
+  require changes.size == list.indexes.size, 0 <= limit <= changes.size
+  require every id, made in changes {
+    if made == :kept { list.indexes[id] is not none }
+  }
+
+  claim list.ids.count(id => id < limit and changes.get(id) == :kept)
+    == changes[..limit].count(made => made == :kept)
+
+  if limit > 0 {
+    last = limit - 1
+    count_by_list(list, changes, last)
+    prove list.ids.count(id => id == last and changes.get(id) == :kept)
+      == if changes[last] == :kept { 1 } else { 0 }
+  }
+}

@@ -189,3 +189,34 @@ proof fn same_conflicts<T: Key + Copy + Owned>(
     }
   }
 }
+
+proof fn same_moves<T: Key + Copy + Owned>(
+  items: [T],
+  base_listing: Listing,
+  side: Side,
+  base: [T],
+  list: [T],
+  moves: [T],
+) {
+  require not has_repeat(items),
+    stands_for(base_listing, items, base),
+    stands_for(side.list, items, list)
+  require explains(base_listing, side), has_fewest_moves(base_listing, side)
+  require spells(items, side.moves(), moves)
+  claim are_fewest_moves(base, list, moves)
+
+  same_indexes(items, base_listing, base)
+  same_indexes(items, side.list, list)
+  same_members(items, side.moves(), moves)
+  prove moves.size == side.list.ids.count(id => side.changes.get(id) == :moved)
+  prove list.count(item => base.has(item))
+    == side.list.ids.count(id => side.changes.get(id) == :moved or side.changes.get(id) == :kept)
+  prove list.count(item => base.has(item)) == moves.size + side.kept_count()
+  prove every kept: List<T> {
+    if is_in_order(kept, base) and is_in_order(kept, list) { kept.size <= side.kept_count() }
+  } by {
+    ids = kept.map(item => Id(items.find(item) else 0))
+    prove spells(items, ids, kept)
+    prove is_in_both(base_listing, side.list, ids)
+  }
+}
