@@ -29,7 +29,9 @@ pub fn Side.moves(self) -> List<Id> {
 }
 
 pub fn Sides.survives(self, id: Id) -> Bool {
-  @ours.changes[id] != :dropped and @theirs.changes[id] != :dropped
+  in_ours = @ours.list.has(id)
+  in_theirs = @theirs.list.has(id)
+  if @base.has(id) { in_ours and in_theirs } else { in_ours or in_theirs }
 }
 
 pub fn Sides.is_unmoved(self, id: Id) -> Bool {
@@ -43,6 +45,8 @@ pub fn compare(take lists: Lists) -> Sides {
   claim result.base == old lists.base
   claim result.ours.list == old lists.ours and result.theirs.list == old lists.theirs
   claim has_fewest_moves(result.base, result.ours) and has_fewest_moves(result.base, result.theirs)
+  claim if result.ours.list.ids == result.base.ids { result.ours.is_idle() }
+  claim if result.theirs.list.ids == result.base.ids { result.theirs.is_idle() }
 
   Lists { base, ours, theirs } = take lists
   surely_kept_by_us = surely_kept(base, ours)
@@ -55,12 +59,15 @@ pub fn compare(take lists: Lists) -> Sides {
 fn explain(base: Listing, take list: Listing, is_favored: [Bool]) -> Side {
   proved require list.indexes.size == base.indexes.size and is_favored.size == base.indexes.size
   claim result.list == old list and explains(base, result) and has_fewest_moves(base, result)
+  claim if result.list.ids == base.ids { result.is_idle() }
 
   is_kept = most_kept(base, list, is_favored)
   changes = List.filled_by(is_kept.size, id => change(base.has(id), list.has(id), is_kept[id]))
   proof count_by_list(list, changes, changes.size)
   prove changes.count(made => made == :kept) == is_kept.count(mark => mark)
-  Side { list, changes }
+  side = Side { list, changes }
+  proof unchanged_is_idle(base, side)
+  side
 }
 
 table change(is_in_base: Bool, is_in_list: Bool, is_kept: Bool) -> Change {
@@ -150,6 +157,10 @@ pub spec fn explains(base: Listing, side: Side) -> Bool {
         }
       }
     }
+}
+
+pub spec fn Side.is_idle(self) -> Bool {
+  every made in @changes { made is :kept | :unseen }
 }
 
 pub spec fn Side.kept_count(self) -> Int { @list.ids.count(id => @changes.get(id) == :kept) }

@@ -1,6 +1,6 @@
 // Finds the moves that the merged list couldn't honor.
 
-import ./agreement { Placer }
+import ./agreement { Placer, are_placers }
 import ./changes { Side, Sides }
 import ./numbering { Id }
 
@@ -17,12 +17,20 @@ pub data Finding { id: Id, kind: ConflictKind }
 
 // Lists at most one conflict for each item, in the order of their ids.
 pub fn find_conflicts(sides: Sides, placers: [Placer], order: [Id]) -> List<Finding> {
-  proved require placers.size == sides.base.indexes.size
+  proved require are_placers(sides, placers)
   claim every finding in result { finding.id < placers.size }
   claim has_findings(sides, placers, result)
+  claim if is_one_sided(sides, order) { result.is_empty() }
 
   var merged_indexes = List<Size?>.filled(placers.size, none)
-  for index, id in order { merged_indexes[id] = index }
+  for index, id in order {
+    invariant merged_indexes.size == placers.size
+    invariant every other, found in merged_indexes {
+      if found is some(at) { at < index and order[at] == other }
+    }
+
+    merged_indexes[id] = index
+  }
 
   var is_crossed = List.filled(placers.size, false)
   mark_crossed(edit is_crossed, sides.ours, merged_indexes)
@@ -31,6 +39,7 @@ pub fn find_conflicts(sides: Sides, placers: [Placer], order: [Id]) -> List<Find
   var findings = List<Finding>()
   for id, placer in placers {
     invariant every finding in findings { finding.id < placers.size }
+    invariant if is_one_sided(sides, order) { findings.is_empty() }
     invariant has_findings(sides, placers[..id], findings)
 
     by_both = sides.ours.has_placed(id) and sides.theirs.has_placed(id)
@@ -54,15 +63,25 @@ table conflict(placer: Placer, by_both: Bool, by_either: Bool, is_crossed: Bool)
 // A side ties each item that it moved to the nearest survivors that it kept, to the left and the
 // right. This marks the moved items that the merged list doesn't have between those two.
 fn mark_crossed(edit is_crossed: List<Bool>, side: Side, merged_indexes: [Size?]) {
+  claim if is_honored(side, merged_indexes) { is_crossed == old is_crossed }
+
   var left = -1
-  for id in side.list.ids {
+  for at, id in side.list.ids {
+    invariant if is_honored(side, merged_indexes) {
+      is_crossed == old is_crossed and (side.is_idle() or left < at)
+    }
+
     index = merged_indexes[id] else continue
     if side.changes[id] == :kept { left = index }
     if side.changes[id] == :moved and index < left { is_crossed[id] = true }
   }
 
   var right = Int.max_value()
-  for _, id in reverse side.list.ids {
+  for at, id in reverse side.list.ids {
+    invariant if is_honored(side, merged_indexes) {
+      is_crossed == old is_crossed and (side.is_idle() or right >= at)
+    }
+
     index = merged_indexes[id] else continue
     if side.changes[id] == :kept { right = index }
     if side.changes[id] == :moved and index > right { is_crossed[id] = true }
@@ -84,5 +103,17 @@ pub spec fn has_findings(sides: Sides, placers: [Placer], findings: [Finding]) -
     } else if by_us and by_them and placer != :both {
       any found in findings { found.id == id and found.kind == :two_places }
     }
+  }
+}
+
+pub spec fn is_one_sided(sides: Sides, order: [Id]) -> Bool {
+  (sides.theirs.is_idle() and order == sides.ours.list.ids)
+    or (sides.ours.is_idle() and order == sides.theirs.list.ids)
+}
+
+// Whether the side changed nothing, or the merged list is its own.
+spec fn is_honored(side: Side, merged_indexes: [Size?]) -> Bool {
+  side.is_idle() or every id, found in merged_indexes {
+    if found is some(index) { side.list.ids.get(index) == id }
   }
 }

@@ -48,6 +48,10 @@ pub fn merge<T: Key + Copy + Owned>(base: [T], ours: [T], theirs: [T]) -> Merge<
     every item: T { result.order.has(item) == survives(item, base, ours, theirs) }
   }
 
+  // If only one side changed anything, the result is that side's list.
+  claim if succeeds and theirs == base { result.order == ours and result.conflicts.is_empty() }
+  claim if succeeds and ours == base { result.order == theirs and result.conflicts.is_empty() }
+
   // Each side's moves explain its list, and no fewer would.
   claim if succeeds { are_fewest_moves(base, ours, result.our_moves) }
   claim if succeeds { are_fewest_moves(base, theirs, result.their_moves) }

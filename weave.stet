@@ -14,6 +14,8 @@ type Slot = (Gap, Int, Size)
 
 pub fn weave(sides: Sides, placers: [Placer]) -> List<Id> {
   proved require are_placers(sides, placers)
+  claim if sides.theirs.list.ids == sides.base.ids { result == sides.ours.list.ids }
+  claim if sides.ours.list.ids == sides.base.ids { result == sides.theirs.list.ids }
   claim not has_repeat(result)
   claim every id in result { id < placers.size and sides.survives(id) }
   claim every id in 0..placers.size {
@@ -27,6 +29,10 @@ pub fn weave(sides: Sides, placers: [Placer]) -> List<Id> {
       }
     }
   }
+
+  // If one side changed nothing, there's nothing to combine.
+  if sides.theirs.list.ids == sides.base.ids { return sides.ours.list.ids }
+  if sides.ours.list.ids == sides.base.ids { return sides.theirs.list.ids }
 
   var slots = block_slots(find_blocks(sides, placers), placers.size)
   for index, id in sides.ours.list.ids {
