@@ -31,9 +31,9 @@ pub data Lists { base: Listing, ours: Listing, theirs: Listing }
   where ours.indexes.size == base.indexes.size and theirs.indexes.size == base.indexes.size
 
 // `items` has each item of the three lists once: the base's, then our additions, and then theirs.
-pub data Numbered<T: Key + Copy + Owned> { items: List<T>, lists: Lists }
+pub data Numbered<T: Key + Copy> { items: List<T>, lists: Lists }
 
-pub fn number<T: Key + Copy + Owned>(base: [T], ours: [T], theirs: [T]) -> Numbered<T> {
+pub fn number<T: Key + Copy>(base: [T], ours: [T], theirs: [T]) -> Numbered<T> {
   claim fails == (has_repeat(base) or has_repeat(ours) or has_repeat(theirs))
   claim if succeeds { not has_repeat(result.items) }
   claim if succeeds { stands_for(result.lists.base, result.items, base) }
@@ -57,7 +57,9 @@ pub fn number<T: Key + Copy + Owned>(base: [T], ours: [T], theirs: [T]) -> Numbe
 }
 
 // Looks up each item's id, and gives a new item the next free one.
-fn ids_of<T: Key + Copy + Owned>(items: [T], edit known: Map<T, Id>) -> List<Id> {
+fn ids_of<T: Key + Copy>(items: [T], edit known: Map<T, Id>) -> List<Id> {
+  from items
+
   proved require counts_up(known)
   claim counts_up(known)
   claim result.size == items.size

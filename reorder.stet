@@ -15,7 +15,7 @@ pub type Source = numbering.Source
 pub type Duplicate = numbering.Duplicate
 pub type ConflictKind = conflicts.ConflictKind
 
-pub data Merge<T: Key + Copy + Owned> {
+pub data Merge<T: Key + Copy> {
   // Every item that neither side dropped, once.
   order: List<T>,
   // At most one for each item: the base's items in its order, and then added ones in ours.
@@ -26,20 +26,15 @@ pub data Merge<T: Key + Copy + Owned> {
 }
 
 // `ours` and `theirs` say where each side has the item, and are none if that side dropped it.
-pub data Conflict<T: Key + Copy + Owned> {
-  item: T,
-  kind: ConflictKind,
-  ours: Place<T>?,
-  theirs: Place<T>?,
-}
+pub data Conflict<T: Key + Copy> { item: T, kind: ConflictKind, ours: Place<T>?, theirs: Place<T>? }
 
 // Where an item is in one side's own list. It comes just after `after` and just before `before`,
 // which are none at the list's ends.
-pub data Place<T: Key + Copy + Owned> { index: Size, after: T?, before: T? }
+pub data Place<T: Key + Copy> { index: Size, after: T?, before: T? }
 
 // Merges `ours` and `theirs`, which both began as copies of `base`. It fails only if one of the
 // three has the same item twice. It takes O(n log n) time.
-pub fn merge<T: Key + Copy + Owned>(base: [T], ours: [T], theirs: [T]) -> Merge<T> fails Duplicate {
+pub fn merge<T: Key + Copy>(base: [T], ours: [T], theirs: [T]) -> Merge<T> fails Duplicate {
   claim fails == (has_repeat(base) or has_repeat(ours) or has_repeat(theirs))
 
   // Every surviving item appears exactly once, and nothing else appears.
@@ -98,7 +93,7 @@ pub fn merge<T: Key + Copy + Owned>(base: [T], ours: [T], theirs: [T]) -> Merge<
   merged
 }
 
-fn place_in<T: Key + Copy + Owned>(list: [T], found: Size?) -> Place<T>? {
+fn place_in<T: Key + Copy>(list: [T], found: Size?) -> Place<T>? {
   index = try found
   Place { index, after: list.get(index - 1), before: list.get(index + 1) }
 }
@@ -106,7 +101,7 @@ fn place_in<T: Key + Copy + Owned>(list: [T], found: Size?) -> Place<T>? {
 // The claims above are written in terms of these definitions, which are never compiled.
 
 // An item survives if a side added it, or if neither dropped it.
-pub spec fn survives<T: Key + Copy + Owned>(item: T, base: [T], ours: [T], theirs: [T]) -> Bool {
+pub spec fn survives<T: Key + Copy>(item: T, base: [T], ours: [T], theirs: [T]) -> Bool {
   if base.has(item) {
     ours.has(item) and theirs.has(item)
   } else {
@@ -116,7 +111,7 @@ pub spec fn survives<T: Key + Copy + Owned>(item: T, base: [T], ours: [T], their
 
 // The moves are of items that both lists have, the rest of those are in the base's order, and no
 // more of them could be.
-pub spec fn are_fewest_moves<T: Key + Copy + Owned>(base: [T], list: [T], moves: [T]) -> Bool {
+pub spec fn are_fewest_moves<T: Key + Copy>(base: [T], list: [T], moves: [T]) -> Bool {
   not has_repeat(moves)
     and (every item in moves { base.has(item) and list.has(item) })
     and (every a in list {
@@ -132,13 +127,13 @@ pub spec fn are_fewest_moves<T: Key + Copy + Owned>(base: [T], list: [T], moves:
 }
 
 // Whether the list has all of `part`, in that order.
-pub spec fn is_in_order<T: Key + Copy + Owned>(part: [T], list: [T]) -> Bool {
+pub spec fn is_in_order<T: Key + Copy>(part: [T], list: [T]) -> Bool {
   every second, item in part {
     list.has(item) and every first in 0..second { precedes(list, part[first], item) }
   }
 }
 
-pub spec fn keeps_unmoved_order<T: Key + Copy + Owned>(base: [T], merged: Merge<T>) -> Bool {
+pub spec fn keeps_unmoved_order<T: Key + Copy>(base: [T], merged: Merge<T>) -> Bool {
   every a in base {
     every b in base {
       if is_unmoved(a, base, merged) and is_unmoved(b, base, merged) {
@@ -148,7 +143,7 @@ pub spec fn keeps_unmoved_order<T: Key + Copy + Owned>(base: [T], merged: Merge<
   }
 }
 
-pub spec fn is_unmoved<T: Key + Copy + Owned>(item: T, base: [T], merged: Merge<T>) -> Bool {
+pub spec fn is_unmoved<T: Key + Copy>(item: T, base: [T], merged: Merge<T>) -> Bool {
   base.has(item)
     and merged.order.has(item)
     and not merged.our_moves.has(item)
@@ -157,7 +152,7 @@ pub spec fn is_unmoved<T: Key + Copy + Owned>(item: T, base: [T], merged: Merge<
 
 // If both sides placed an item, and have it on different sides of a landmark, it's reported. A
 // landmark is an item that neither side moved, or that both placed and that isn't reported itself.
-pub spec fn reports_two_places<T: Key + Copy + Owned>(
+pub spec fn reports_two_places<T: Key + Copy>(
   base: [T],
   ours: [T],
   theirs: [T],
@@ -176,13 +171,13 @@ pub spec fn reports_two_places<T: Key + Copy + Owned>(
   }
 }
 
-pub spec fn reports_dropped_moves<T: Key + Copy + Owned>(merged: Merge<T>) -> Bool {
+pub spec fn reports_dropped_moves<T: Key + Copy>(merged: Merge<T>) -> Bool {
   every item in merged.our_moves + merged.their_moves {
     merged.order.has(item) or is_reported(item, :moved_and_dropped, merged)
   }
 }
 
-pub spec fn is_placed_by_both<T: Key + Copy + Owned>(
+pub spec fn is_placed_by_both<T: Key + Copy>(
   item: T,
   base: [T],
   ours: [T],
@@ -196,15 +191,11 @@ pub spec fn is_placed_by_both<T: Key + Copy + Owned>(
   }
 }
 
-pub spec fn is_reported<T: Key + Copy + Owned>(
-  item: T,
-  kind: ConflictKind,
-  merged: Merge<T>,
-) -> Bool {
+pub spec fn is_reported<T: Key + Copy>(item: T, kind: ConflictKind, merged: Merge<T>) -> Bool {
   any conflict in merged.conflicts { conflict.item == item and conflict.kind == kind }
 }
 
-pub spec fn is_place_of<T: Key + Copy + Owned>(item: T, list: [T], place: Place<T>?) -> Bool {
+pub spec fn is_place_of<T: Key + Copy>(item: T, list: [T], place: Place<T>?) -> Bool {
   found = place else return not list.has(item)
   index = found.index
   index < list.size
@@ -218,6 +209,6 @@ pub spec fn is_place_of<T: Key + Copy + Owned>(item: T, list: [T], place: Place<
 }
 
 // Whether the list has both items, in this order.
-pub spec fn precedes<T: Key + Copy + Owned>(list: [T], a: T, b: T) -> Bool {
+pub spec fn precedes<T: Key + Copy>(list: [T], a: T, b: T) -> Bool {
   list.find(a) is some(first) and list.find(b) is some(second) and first < second
 }

@@ -134,3 +134,14 @@ test "a block doesn't open for an item that has only one neighbor in it" {
 test "blocks that were each sent into the other are reported" {
   expect outcome("abpqrstcd", "pqrstcabd", "acdbpqrst") == "cabdpqrst, c crossed, d crossed"
 }
+
+data Talk { room: Int, title: Text }
+
+test "items can be borrowed text, or records" {
+  expect merge("a\nb\nc".lines(), "c\na\nb".lines(), "a\nb\nx\nc".lines()).order
+    == ["c", "a", "b", "x"]
+
+  (opening, closing) = (Talk { room: 1, title: "Opening" }, Talk { room: 1, title: "Closing" })
+  expect merge([closing, opening], [opening, closing], [closing, opening]).order
+    == [opening, closing]
+}

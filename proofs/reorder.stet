@@ -3,11 +3,11 @@
 part of reorder
 
 // Whether `list` is these ids, with each replaced by its item.
-spec fn spells<T: Key + Copy + Owned>(items: [T], ids: [Id], list: [T]) -> Bool {
+spec fn spells<T: Key + Copy>(items: [T], ids: [Id], list: [T]) -> Bool {
   ids.size == list.size and every index, id in ids { id < items.size and items[id] == list[index] }
 }
 
-spec fn is_numbered<T: Key + Copy + Owned>(
+spec fn is_numbered<T: Key + Copy>(
   items: [T],
   sides: Sides,
   base: [T],
@@ -21,12 +21,12 @@ spec fn is_numbered<T: Key + Copy + Owned>(
     and every item in items { base.has(item) or ours.has(item) or theirs.has(item) }
 }
 
-proof fn same_members<T: Key + Copy + Owned>(items: [T], ids: [Id], list: [T]) {
+proof fn same_members<T: Key + Copy>(items: [T], ids: [Id], list: [T]) {
   require not has_repeat(items), spells(items, ids, list)
   claim every id, item in items { list.has(item) == ids.has(id) }
 }
 
-spec fn has_indexes<T: Key + Copy + Owned>(items: [T], listing: Listing, list: [T]) -> Bool {
+spec fn has_indexes<T: Key + Copy>(items: [T], listing: Listing, list: [T]) -> Bool {
   listing.indexes.size == items.size and every id, item in items {
     if listing.indexes[id] is some(index) {
       list.has(item) and list.find(item) == index
@@ -36,12 +36,12 @@ spec fn has_indexes<T: Key + Copy + Owned>(items: [T], listing: Listing, list: [
   }
 }
 
-proof fn same_indexes<T: Key + Copy + Owned>(items: [T], listing: Listing, list: [T]) {
+proof fn same_indexes<T: Key + Copy>(items: [T], listing: Listing, list: [T]) {
   require not has_repeat(items), stands_for(listing, items, list)
   claim has_indexes(items, listing, list)
 }
 
-spec fn has_changes<T: Key + Copy + Owned>(
+spec fn has_changes<T: Key + Copy>(
   items: [T],
   sides: Sides,
   base: [T],
@@ -59,7 +59,7 @@ spec fn has_changes<T: Key + Copy + Owned>(
     }
 }
 
-proof fn same_changes<T: Key + Copy + Owned>(
+proof fn same_changes<T: Key + Copy>(
   items: [T],
   sides: Sides,
   base: [T],
@@ -79,7 +79,7 @@ proof fn same_changes<T: Key + Copy + Owned>(
   same_members(items, sides.theirs.moves(), merged.their_moves)
 }
 
-proof fn same_survivors<T: Key + Copy + Owned>(
+proof fn same_survivors<T: Key + Copy>(
   items: [T],
   sides: Sides,
   base: [T],
@@ -104,7 +104,7 @@ proof fn same_survivors<T: Key + Copy + Owned>(
   }
 }
 
-proof fn same_unmoved_order<T: Key + Copy + Owned>(
+proof fn same_unmoved_order<T: Key + Copy>(
   items: [T],
   sides: Sides,
   base: [T],
@@ -140,7 +140,7 @@ proof fn same_unmoved_order<T: Key + Copy + Owned>(
   }
 }
 
-proof fn same_conflicts<T: Key + Copy + Owned>(
+proof fn same_conflicts<T: Key + Copy>(
   items: [T],
   sides: Sides,
   base: [T],
@@ -190,7 +190,7 @@ proof fn same_conflicts<T: Key + Copy + Owned>(
   }
 }
 
-proof fn same_moves<T: Key + Copy + Owned>(
+proof fn same_moves<T: Key + Copy>(
   items: [T],
   base_listing: Listing,
   side: Side,
