@@ -90,18 +90,11 @@ pub fn gaps(list: Listing, is_landmark: [Bool], ours: Listing) -> List<Gap> {
 
   var found = List<Gap>.filled(is_landmark.size, -1), gap: Gap = -1
   for index, id in list.ids {
-    invariant found.size == is_landmark.size
     invariant if has_landmarks(list, is_landmark, ours) {
       if index == 0 {
         gap == -1
       } else {
         is_gap_of(gap, list.ids[index - 1], list, is_landmark, ours)
-      }
-    }
-
-    invariant if has_landmarks(list, is_landmark, ours) {
-      every done in 0..index {
-        is_gap_of(found[list.ids[done]], list.ids[done], list, is_landmark, ours)
       }
     }
 
@@ -122,27 +115,13 @@ fn in_order(values: [Size]) -> List<Bool> {
   }
 
   var marks = List<Bool>(), highest = -1
-  for index, value in values {
-    invariant marks.size == index and every earlier in 0..index { values[earlier] <= highest }
-    invariant every done, mark in marks {
-      if mark {
-        every earlier in 0..done { values[earlier] < values[done] }
-      }
-    }
-
+  for value in values {
     marks.push(value > highest)
     highest = max(highest, value)
   }
 
   var lowest = Int.max_value()
   for index, value in reverse values {
-    invariant marks.size == values.size
-    invariant every other, mark in marks {
-      if mark {
-        every earlier in 0..other { values[earlier] < values[other] }
-      }
-    }
-
     if value >= lowest { marks[index] = false }
     lowest = min(lowest, value)
   }

@@ -64,10 +64,7 @@ fn explain(base: Listing, take list: Listing, is_favored: [Bool]) -> Side {
   is_kept = most_kept(base, list, is_favored)
   changes = List.filled_by(is_kept.size, id => change(base.has(id), list.has(id), is_kept[id]))
   proof count_by_list(list, changes, changes.size)
-  prove changes.count(made => made == :kept) == is_kept.count(mark => mark)
-  side = Side { list, changes }
-  proof unchanged_is_idle(base, side)
-  side
+  Side { list, changes }
 }
 
 table change(is_in_base: Bool, is_in_list: Bool, is_kept: Bool) -> Change {

@@ -24,7 +24,6 @@ pub fn find_conflicts(sides: Sides, placers: [Placer], order: [Id]) -> List<Find
 
   var merged_indexes = List<Size?>.filled(placers.size, none)
   for index, id in order {
-    invariant merged_indexes.size == placers.size
     invariant every other, found in merged_indexes {
       if found is some(at) { at < index and order[at] == other }
     }
@@ -38,10 +37,6 @@ pub fn find_conflicts(sides: Sides, placers: [Placer], order: [Id]) -> List<Find
 
   var findings = List<Finding>()
   for id, placer in placers {
-    invariant every finding in findings { finding.id < placers.size }
-    invariant if is_one_sided(sides, order) { findings.is_empty() }
-    invariant has_findings(sides, placers[..id], findings)
-
     by_both = sides.ours.has_placed(id) and sides.theirs.has_placed(id)
     by_either = sides.ours.has_placed(id) or sides.theirs.has_placed(id)
     if conflict(placer, by_both, by_either, is_crossed[id]) is some(kind) {

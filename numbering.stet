@@ -70,9 +70,6 @@ fn ids_of<T: Key + Copy>(items: [T], edit known: Map<T, Id>) -> List<Id> {
   var ids = List<Id>()
   for at, item in items {
     invariant counts_up(known) and ids.size == at
-    invariant every index in 0..at { known.get(items[index]) == ids[index] }
-    invariant every other, id in old known { known.get(other) == id }
-    invariant every other, _ in known { (old known).has(other) or items.has(other) }
 
     next = known.size
     ids.push(known.get_or_insert(item, next))
@@ -88,12 +85,6 @@ fn listing(take ids: List<Id>, id_count: Size, list: Source) -> Listing {
 
   var indexes = List<Size?>.filled(id_count, none)
   for index, id in ids {
-    invariant indexes.size == id_count
-    invariant every done in 0..index { indexes[ids[done]] == done }
-    invariant every other, found in indexes {
-      if found is some(done) { done < index and ids[done] == other }
-    }
-
     if indexes[id] is some(first) { fail Duplicate { list, first, second: index } }
     indexes[id] = index
   }

@@ -22,7 +22,11 @@ pub fn longest_rise(values: [Size], is_favored: [Bool]) -> List<Size> {
     invariant previous.size == index and levels.size == index
     invariant are_piles(piles, lowest, values, levels)
     invariant are_lowest(lowest, values, levels)
+
+    // No rise has two values from one pile, so there can't be a longer one than there are piles.
     invariant is_graded(values, levels)
+
+    // The links lead through every lower pile, so there's a rise of just that length.
     invariant is_linked(previous, values, levels)
 
     level = lowest.partition_point(low => low < value)

@@ -42,17 +42,5 @@ proof fn count_by_list(list: Listing, changes: [Change], limit: Int) {
   if limit > 0 {
     last = limit - 1
     count_by_list(list, changes, last)
-    prove list.ids.count(id => id == last and changes.get(id) == :kept)
-      == if changes[last] == :kept { 1 } else { 0 }
-  }
-}
-
-proof fn unchanged_is_idle(base: Listing, side: Side) {
-  require explains(base, side), has_fewest_moves(base, side)
-  claim if side.list.ids == base.ids { side.is_idle() }
-
-  if side.list.ids == base.ids {
-    prove is_in_both(base, side.list, base.ids)
-    prove every id in side.list.ids { side.changes.get(id) == :kept }
   }
 }

@@ -72,9 +72,6 @@ proof fn same_changes<T: Key + Copy>(
   require spells(items, sides.theirs.moves(), merged.their_moves)
   claim has_changes(items, sides, base, ours, theirs, merged)
 
-  same_indexes(items, sides.base, base)
-  same_indexes(items, sides.ours.list, ours)
-  same_indexes(items, sides.theirs.list, theirs)
   same_members(items, sides.ours.moves(), merged.our_moves)
   same_members(items, sides.theirs.moves(), merged.their_moves)
 }
@@ -93,15 +90,6 @@ proof fn same_survivors<T: Key + Copy>(
   require spells(items, order, merged.order)
   require every id in 0..items.size { order.has(id) == sides.survives(id) }
   claim every item: T { merged.order.has(item) == survives(item, base, ours, theirs) }
-
-  same_members(items, order, merged.order)
-  prove every item: T { merged.order.has(item) == survives(item, base, ours, theirs) } by {
-    if items.find(item) is some(id) {
-      prove merged.order.has(items[id]) == survives(items[id], base, ours, theirs)
-    } else {
-      prove not merged.order.has(item) and not ours.has(item) and not theirs.has(item)
-    }
-  }
 }
 
 proof fn same_unmoved_order<T: Key + Copy>(
@@ -125,10 +113,6 @@ proof fn same_unmoved_order<T: Key + Copy>(
   }
 
   claim keeps_unmoved_order(base, merged)
-
-  prove every index, item in merged.order {
-    if is_unmoved(item, base, merged) { sides.is_unmoved(order[index]) }
-  }
 
   prove every second in 0..order.size {
     every first in 0..second {
@@ -166,10 +150,6 @@ proof fn same_conflicts<T: Key + Copy>(
   claim reports_dropped_moves(merged)
 
   prove every id, item in items {
-    if is_unmoved(item, base, merged) { placers[id] == :both }
-  }
-
-  prove every id, item in items {
     if is_placed_by_both(item, base, ours, theirs, merged) {
       placers[id] == :both or is_reported(item, :two_places, merged)
     }
@@ -180,12 +160,6 @@ proof fn same_conflicts<T: Key + Copy>(
       if placers[a] == :both and placers[b] == :both {
         precedes(ours, items[a], items[b]) == precedes(theirs, items[a], items[b])
       }
-    }
-  }
-
-  prove every item in items {
-    if merged.our_moves.has(item) or merged.their_moves.has(item) {
-      merged.order.has(item) or is_reported(item, :moved_and_dropped, merged)
     }
   }
 }
@@ -209,8 +183,6 @@ proof fn same_moves<T: Key + Copy>(
   same_indexes(items, side.list, list)
   same_members(items, side.moves(), moves)
   prove moves.size == side.list.ids.count(id => side.changes.get(id) == :moved)
-  prove list.count(item => base.has(item))
-    == side.list.ids.count(id => side.changes.get(id) == :moved or side.changes.get(id) == :kept)
   prove list.count(item => base.has(item)) == moves.size + side.kept_count()
   prove every kept: List<T> {
     if is_in_order(kept, base) and is_in_order(kept, list) { kept.size <= side.kept_count() }

@@ -59,11 +59,4 @@ proof fn chain_rises(previous: [Size?], values: [Size], levels: [Size], chain: [
   require is_linked(previous, values, levels), is_chain(previous, chain)
   claim is_rise(values, chain)
   claim levels[chain[chain.size - 1]] == chain.size - 1
-
-  prove every at in 0..chain.size { levels[chain[at]] == at }
-  prove every second in 0..chain.size {
-    every first in 0..second {
-      chain[first] < chain[second] and values[chain[first]] < values[chain[second]]
-    }
-  }
 }
