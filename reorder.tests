@@ -145,3 +145,8 @@ test "items can be borrowed text, or records" {
   expect merge([closing, opening], [opening, closing], [closing, opening]).order
     == [opening, closing]
 }
+
+test "a block stays whole when one of its items ends up where the other side has it anyway" {
+  // We moved y and r together, and their x doesn't come between them.
+  expect outcome("pqabrstu", "pqyrabstu", "pqxrstuab") == "pqxyrstuab"
+}
