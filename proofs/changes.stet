@@ -17,6 +17,7 @@ proof fn filter_keeps_order(base: Listing, list: Listing, common: [Id]) {
 // Ids that are in the same order in both lists make a rise.
 proof fn is_rise_of(base: Listing, list: Listing, common: [Id], base_indexes: [Size], ids: [Id]) {
   require is_in_order(list, common), is_in_both(base, list, ids)
+  require common.size <= Size.max_items(), ids.size <= Size.max_items()
   require every id in ids { common.has(id) }
   require base_indexes.size == common.size
   require every at, id in common {
@@ -25,7 +26,7 @@ proof fn is_rise_of(base: Listing, list: Listing, common: [Id], base_indexes: [S
 
   claim any rise: List<Size> { is_rise(base_indexes, rise) and rise.size == ids.size }
 
-  rise = ids.map(id => Size(common.find(id) else 0))
+  rise = ids.map(id => index_among(common, id))
   prove is_rise(base_indexes, rise) and rise.size == ids.size
 }
 
@@ -43,4 +44,10 @@ proof fn count_by_list(list: Listing, changes: [Change], limit: Int) {
     last = limit - 1
     count_by_list(list, changes, last)
   }
+}
+
+spec fn index_among(ids: [Id], id: Id) -> Size {
+  claim if ids.has(id) and ids.size <= Size.max_items() { result < ids.size and ids[result] == id }
+
+  Size.of(ids.find(id) else 0) else 0
 }
