@@ -15,4 +15,13 @@ SPEC.md doesn't settle these, so each says what the package does today.
 4. If we sent an item to two different places, we're told, and shown both places.
 5. Nobody is said to have moved more items than it takes to explain their list.
 6. A block that I moved together stays together, unless a conflict says otherwise (but see question 4).
-7. An item that I moved ends up between the neighbors that I gave it, or I'm told.
+7. An item that only I moved ends up between the neighbors that I gave it, or I'm told.
+
+## Other rules
+- If a list has several equally short explanations, as a swap of two neighbors does, the one that's chosen blames the most items that the other side may have moved or dropped. So a doubtful case is reported as a conflict, and not passed over.
+- Both sides have an item in the same place if it's between the same two unmoved items, and on the same side of everything else that both have there. What only one side put next to it makes no difference.
+- Different items that are sent to the same place don't conflict. Ours go first, unless theirs are tied more tightly to the item before that place, or ours to the item after it.
+- If an item's new neighbor was dropped, it's tied to the next surviving item along.
+- An item that only one side added is never a conflict.
+- If two blocks were each sent inside the other, one stays where it was put and carries the other, and the moves that this breaks are reported as `crossed`.
+- Conflicts come in the base's order, followed by those over added items, in our order.
