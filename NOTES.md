@@ -6,7 +6,7 @@ SPEC.md doesn't settle these, so each says what the package does today.
 1. **Does an item survive if one side dropped it and the other moved it?** No. It's left out, and reported with its proposed place, so that the caller can put it back.
 2. **Where does an item go if it was sent to two places?** Where our side put it. To favor the other side, swap the two copies.
 3. **Does an item follow a new neighbor that the other side moved?** Only if both of its neighbors moved together. Otherwise it stays where it was put. If it's a moved item, and is then no longer between its neighbors, it's reported.
-4. **May anything get inside a block that moved together?** Only what the other side put between two of the block's items, or beside an item that both sides sent to the same place. Pushing such an item out would part it from its own neighbors.
+4. **May anything get inside a block that moved together?** Only what the other side put between two of the block's items, or beside an item that both sides sent to the same place, and whatever goes along with those by question 3, which may be an item of the block's own side. Pushing such an item out would part it from its own neighbors.
 
 ## Rules that must always hold
 1. Every surviving item appears exactly once, and nothing else appears.
@@ -14,7 +14,7 @@ SPEC.md doesn't settle these, so each says what the package does today.
 3. Items that neither of us moved stay in their original order.
 4. If we sent an item to two different places, we're told, and shown both places.
 5. Nobody is said to have moved more items than it takes to explain their list.
-6. A block that I moved together stays together, unless a conflict says otherwise (but see question 4).
+6. A block that I moved or added together stays together and in order (but see question 4). The one exception is that a block of theirs loses an item that was sent to two places, and may be split there.
 7. An item that only I moved ends up between the neighbors that I gave it, or I'm told.
 
 ## Other rules

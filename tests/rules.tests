@@ -1,6 +1,7 @@
 // Checks the rules in NOTES.md on many merges, as a caller sees them. The checks are slow and
 // plain, and use none of the package's code.
 
+import random
 import reorder { Merge, Place, merge }
 import ../helpers { arrangements, fewest_move_keeps }
 
@@ -23,8 +24,12 @@ fn check_merge(base: [u8], ours: [u8], theirs: [u8]) {
   case.check_one_sided(theirs, ours)
   case.check_unmoved_order()
   case.check_conflicts()
-  case.check_blocks(case.ours, case.theirs)
-  case.check_blocks(case.theirs, case.ours)
+
+  disputed = ours.filter(item => case.expected_conflict(item) == :two_places)
+  our_layout = case.layout(case.ours, [])
+  their_layout = case.layout(case.theirs, disputed)
+  case.check_blocks(our_layout, their_layout)
+  case.check_blocks(their_layout, our_layout)
 }
 
 fn Case.survives(self, item: u8) -> Bool {
@@ -114,27 +119,50 @@ fn place_in(list: [u8], item: u8) -> Place<u8>? {
   Place { index, after: list[..index].last(), before: list[index + 1..].first() }
 }
 
-fn Case.check_blocks(self, side: Version, other_side: Version) {
+// One side's surviving items, and the blocks of them whose place it chose.
+data Layout { survivors: List<u8>, blocks: List<List<u8>> }
+
+fn Case.layout(self, side: Version, overruled: [u8]) -> Layout {
   survivors = side.list.filter(item => @survives(item))
-  for block in survivors.split_where(item => not @is_placed_by(side, item)) {
+  runs = survivors.split_where(item => overruled.has(item) or not @is_placed_by(side, item))
+  Layout { survivors, blocks: runs.filter(run => not run.is_empty()).map(run => copy run) }
+}
+
+fn Layout.block_of(self, item: u8) -> List<u8> {
+  copy @blocks.first_where(block => block.has(item)) else []
+}
+
+// Whether this side put the item's block between two items of one of the other side's blocks, and
+// `stretch` has it between those two.
+fn Layout.is_carried(self, item: u8, other: Layout, stretch: [u8]) -> Bool {
+  block = @block_of(item)
+  left = @survivors.get(index_in(@survivors, block.first() else return false) - 1) else return false
+  right = @survivors.get(index_in(@survivors, block[block.size - 1]) + 1) else return false
+  other.block_of(left).has(right) and is_among(stretch, item, [left, right])
+}
+
+fn Case.check_blocks(self, side: Layout, other: Layout) {
+  for block in side.blocks {
     for at in 1..block.size {
-      pair = block[at - 1..at + 1]
-      if pair.any(item => @expected_conflict(item) == :two_places) { continue }
-      distance = index_in(@merged.order, pair[1]) - index_in(@merged.order, pair[0])
-      expect distance >= 1
-      if distance > 1 {
-        is_shared = pair.any(item => @is_placed_by(other_side, item))
-        expect is_shared or @has_placed_inside(other_side, block)
+      (first, second) = (block[at - 1], block[at])
+      expect precedes(@merged.order, first, second)
+      inside = @merged.order[index_in(@merged.order, first) + 1..index_in(@merged.order, second)]
+      for item in inside {
+        its_block = other.block_of(item)
+        expect (its_block.has(item) and is_among(other.survivors, item, block))
+          or its_block.has(first)
+          or its_block.has(second)
+          or side.is_carried(item, other, inside)
+          or other.is_carried(item, side, inside)
       }
     }
   }
 }
 
-// Whether the side moved or added an item between two of the block's.
-fn Case.has_placed_inside(self, side: Version, block: [u8]) -> Bool {
-  first = side.list.find_where(item => block.has(item)) else return false
-  last = side.list.find_last_where(item => block.has(item)) else return false
-  first < last and side.list[first + 1..last].any(item => @is_placed_by(side, item))
+// Whether the list has the item between two of the block's.
+fn is_among(list: [u8], item: u8, block: [u8]) -> Bool {
+  index = index_in(list, item)
+  list[..index].any(other => block.has(other)) and list[index + 1..].any(other => block.has(other))
 }
 
 test "the rules hold for every two copies of a list of four, with or without one addition" {
@@ -188,6 +216,30 @@ fn run_in(list: [u8], from: u8, size: u8) -> (Int, Int) {
 test "the rules hold after any edits of a longer list" (our_edits: Edits, their_edits: Edits) {
   base = "abcdefghijkl".bytes
   check_merge(base, edited(base, our_edits, "wxy".bytes), edited(base, their_edits, "xyz".bytes))
+}
+
+fn random_edits(edit rng: random.Rng) -> List<Edit> {
+  List.filled_by(1 + rng.below(5), _ => {
+    (a, b, c) = (u8(rng.below(256)), u8(rng.below(256)), u8(rng.below(256)))
+    match rng.below(8) {
+      0 => :drop(a)
+      1 => :reverse_run(a, b)
+      2 | 3 => :add(a, b)
+      else => :move_run(a, b, c)
+    }
+  })
+}
+
+// It takes thousands of merges to meet blocks that are carried by blocks that are carried.
+test "the rules hold when both sides are busy in one stretch of the list" {
+  set_time_limit(120s)
+  var rng = random.new(1)
+  for _ in 0..20_000 {
+    base = "abcdefghijklmn".bytes[..6 + rng.below(9)]
+    ours = edited(base, random_edits(edit rng), "wxy".bytes)
+    theirs = edited(base, random_edits(edit rng), "xyz".bytes)
+    check_merge(base, ours, theirs)
+  }
 }
 
 test "nobody is said to have moved more than it takes" (our_edits: Edits, their_edits: Edits) {
