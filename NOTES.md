@@ -16,12 +16,14 @@ SPEC.md doesn't settle these, so each says what the package does today.
 5. Nobody is said to have moved more items than it takes to explain their list.
 6. A block that I moved or added together stays together and in order (but see question 4). The one exception is that a block of theirs loses an item that was sent to two places, and may be split there.
 7. An item that only I moved ends up between the neighbors that I gave it, or I'm told.
+8. The items that I moved or added are in my order, among themselves and among the unmoved items, apart from any that went along with both their neighbors (question 3). An item that was sent to two places counts as ours.
 
 ## Other rules
 - If a list has several equally short explanations, as a swap of two neighbors does, the one that's chosen blames the most items that the other side may have moved or dropped. So a doubtful case is reported as a conflict, and not passed over.
 - Both sides have an item in the same place if it's between the same two unmoved items, and on the same side of everything else that both have there. What only one side put next to it makes no difference.
-- Different items that are sent to the same place don't conflict. Ours go first, unless theirs are tied more tightly to the item before that place, or ours to the item after it.
+- Different items that are sent to the same place don't conflict. Ours go first, unless theirs are tied more tightly to the item before that place, or ours to the item after it. A tie is tightest to an item that was moved or added along with them, and there's none to an item that has gone elsewhere.
+- An item that goes along with its neighbors lands just after whichever of them comes first. If two land after the same one, the one that's later in its own list goes first.
 - If an item's new neighbor was dropped, it's tied to the next surviving item along.
 - An item that only one side added is never a conflict.
-- If two blocks were each sent inside the other, one stays where it was put and carries the other, and the moves that this breaks are reported as `crossed`.
+- If two blocks were each sent inside the other, theirs stays where it was put and carries ours, and the moves that this breaks are reported as `crossed`.
 - Conflicts come in the base's order, followed by those over added items, in our order.

@@ -4,6 +4,7 @@
 import random
 import reorder { Merge, Place, merge }
 import ../helpers { arrangements, fewest_move_keeps }
+import ./model { Proposal, expected_order }
 
 // One side's list, and the moves that the merge said it made.
 data Version { list: List<u8>, moves: List<u8> }
@@ -30,6 +31,11 @@ fn check_merge(base: [u8], ours: [u8], theirs: [u8]) {
   their_layout = case.layout(case.theirs, disputed)
   case.check_blocks(our_layout, their_layout)
   case.check_blocks(their_layout, our_layout)
+  case.check_places(our_layout, their_layout)
+  case.check_places(their_layout, our_layout)
+
+  settled = ours.filter(item => theirs.has(item) and not case.has_two_places(item))
+  expect merged.order == expected_order(our_layout.proposal(), their_layout.proposal(), settled)
 }
 
 fn Case.survives(self, item: u8) -> Bool {
@@ -128,6 +134,10 @@ fn Case.layout(self, side: Version, overruled: [u8]) -> Layout {
   Layout { survivors, blocks: runs.filter(run => not run.is_empty()).map(run => copy run) }
 }
 
+fn Layout.proposal(self) -> Proposal {
+  Proposal { survivors: @survivors, placed: @blocks.flat_map(block => block) }
+}
+
 fn Layout.block_of(self, item: u8) -> List<u8> {
   copy @blocks.first_where(block => block.has(item)) else []
 }
@@ -139,6 +149,16 @@ fn Layout.is_carried(self, item: u8, other: Layout, stretch: [u8]) -> Bool {
   left = @survivors.get(index_in(@survivors, block.first() else return false) - 1) else return false
   right = @survivors.get(index_in(@survivors, block[block.size - 1]) + 1) else return false
   other.block_of(left).has(right) and is_among(stretch, item, [left, right])
+}
+
+// Apart from those that are carried, a side's items and the unmoved ones are in that side's order.
+fn Case.check_places(self, side: Layout, other: Layout) {
+  staying = side.survivors.filter(item => {
+    @is_unmoved(item)
+      or (side.block_of(item).has(item) and not side.is_carried(item, other, @merged.order))
+  })
+
+  expect @merged.order.filter(item => staying.has(item)) == staying
 }
 
 fn Case.check_blocks(self, side: Layout, other: Layout) {
