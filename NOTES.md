@@ -7,6 +7,7 @@ SPEC.md doesn't settle these, so each says what the package does today.
 2. **Where does an item go if it was sent to two places?** Where our side put it. To favor the other side, swap the two copies.
 3. **Does an item follow a new neighbor that the other side moved?** Only if both of its neighbors moved together. Otherwise it stays where it was put. If it's a moved item, and is then no longer between its neighbors, it's reported.
 4. **May anything get inside a block that moved together?** Only what the other side put between two of the block's items, or beside an item that both sides sent to the same place, and whatever goes along with those by question 3, which may be an item of the block's own side. Pushing such an item out would part it from its own neighbors.
+5. **Was an item "sent to two places" if that depends on how the lists are explained?** Only if the two explanations that were chosen say so, which are the ones in `our_moves` and `their_moves`. Each side's is chosen by itself (see the first of the other rules), and other pairs aren't tried. So a doubtful case can go unreported. With the base `abcdefg`, ours `abecfdg` and theirs `acbedfg`, both sides may have moved d, to different places. But they're said to have moved e past it, so the merge is `acbefdg`, with no conflict.
 
 ## Rules that must always hold
 1. Every surviving item appears exactly once, and nothing else appears.
@@ -19,7 +20,7 @@ SPEC.md doesn't settle these, so each says what the package does today.
 8. The items that I moved or added are in my order, among themselves and among the unmoved items, apart from any that went along with both their neighbors (question 3). An item that was sent to two places counts as ours.
 
 ## Other rules
-- If a list has several equally short explanations, as a swap of two neighbors does, the one that's chosen blames the most items that the other side may have moved or dropped. So a doubtful case is reported as a conflict, and not passed over.
+- If a list has several equally short explanations, as a swap of two neighbors does, the one that's chosen blames the most items that the other side dropped, or moved by any of its own shortest explanations. If that leaves a choice, it keeps the items that are latest in the side's list, comparing from the end. This brings out many doubtful conflicts, but not all (question 5).
 - Both sides have an item in the same place if it's between the same two unmoved items, and on the same side of everything else that both have there. What only one side put next to it makes no difference.
 - Different items that are sent to the same place don't conflict. Ours go first, unless theirs are tied more tightly to the item before that place, or ours to the item after it. A tie is tightest to an item that was moved or added along with them, and there's none to an item that has gone elsewhere.
 - An item that goes along with its neighbors lands just after whichever of them comes first. If two land after the same one, the one that's later in its own list goes first.

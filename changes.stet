@@ -40,7 +40,7 @@ pub fn Sides.is_unmoved(self, id: Id) -> Bool {
 
 // A list often has several explanations with equally few moves. After a swap of two neighbors, for
 // instance, either could be the one that moved. This blames the items that the other side may have
-// touched too, since blaming the rest could hide a conflict.
+// touched too, since blaming the rest is likelier to hide a conflict.
 pub fn compare(take lists: Lists) -> Sides {
   claim result.base == old lists.base
   claim result.ours.list == old lists.ours and result.theirs.list == old lists.theirs

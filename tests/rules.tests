@@ -4,6 +4,7 @@
 import random
 import reorder { Merge, Place, merge }
 import ../helpers { arrangements, fewest_move_keeps }
+import ./blame { check_blame, explained }
 import ./model { Proposal, expected_order }
 
 // One side's list, and the moves that the merge said it made.
@@ -271,6 +272,17 @@ test "nobody is said to have moved more than it takes" (our_edits: Edits, their_
     expect moves == list.filter(item => base.has(item) and moves.has(item))
     expect fewest_move_keeps(base, list)
       .has(list.filter(item => base.has(item) and not moves.has(item)))
+  }
+}
+
+test "the blame is as NOTES.md says, after any edits of a longer list" {
+  set_time_limit(120s)
+  var rng = random.new(2)
+  base = "abcdefghi".bytes
+  for _ in 0..1_000 {
+    ours = edited(base, random_edits(edit rng), "wxy".bytes)
+    theirs = edited(base, random_edits(edit rng), "xyz".bytes)
+    check_blame(base, explained(base, ours), explained(base, theirs))
   }
 }
 
