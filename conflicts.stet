@@ -2,7 +2,7 @@
 
 import ./agreement { Placer, are_placers }
 import ./changes { Side, Sides }
-import ./numbering { Id }
+import ./numbering { Id, Listing }
 
 pub type ConflictKind =
   // Both sides moved or added the item, to different places. It's at ours.
@@ -16,30 +16,21 @@ pub type ConflictKind =
 pub data Finding { id: Id, kind: ConflictKind }
 
 // Lists at most one conflict for each item, in the order of their ids.
-pub fn find_conflicts(sides: Sides, placers: [Placer], order: [Id]) -> List<Finding> {
-  proved require are_placers(sides, placers)
+pub fn find_conflicts(sides: Sides, placers: [Placer], order: Listing) -> List<Finding> {
+  proved require are_placers(sides, placers) and order.indexes.size == placers.size
+  proved require every id in order.ids { sides.survives(id) }
   claim every finding in result { finding.id < placers.size }
   claim has_findings(sides, placers, result)
-  claim if is_one_sided(sides, order) { result.is_empty() }
+  claim has_crossings(sides, order, result)
+  claim if is_one_sided(sides, order.ids) { result.is_empty() }
 
-  var merged_indexes = List<Size?>.filled(placers.size, none)
-  for index, id in order {
-    invariant every other, found in merged_indexes {
-      if found is some(at) { at < index and order[at] == other }
-    }
-
-    merged_indexes[id] = index
-  }
-
-  var is_crossed = List.filled(placers.size, false)
-  mark_crossed(edit is_crossed, sides.ours, merged_indexes)
-  mark_crossed(edit is_crossed, sides.theirs, merged_indexes)
-
+  our_crossed = crossed_moves(sides.ours, order)
+  their_crossed = crossed_moves(sides.theirs, order)
   var findings = List<Finding>()
   for id, placer in placers {
     by_both = sides.ours.has_placed(id) and sides.theirs.has_placed(id)
     by_either = sides.ours.has_placed(id) or sides.theirs.has_placed(id)
-    if conflict(placer, by_both, by_either, is_crossed[id]) is some(kind) {
+    if conflict(placer, by_both, by_either, our_crossed[id] or their_crossed[id]) is some(kind) {
       findings.push(Finding { id, kind })
     }
   }
@@ -57,30 +48,50 @@ table conflict(placer: Placer, by_both: Bool, by_either: Bool, is_crossed: Bool)
 
 // A side ties each item that it moved to the nearest survivors that it kept, to the left and the
 // right. This marks the moved items that the merged list doesn't have between those two.
-fn mark_crossed(edit is_crossed: List<Bool>, side: Side, merged_indexes: [Size?]) {
-  claim if is_honored(side, merged_indexes) { is_crossed == old is_crossed }
+fn crossed_moves(side: Side, order: Listing) -> List<Bool> {
+  proved require side.changes.size == order.indexes.size
+  proved require side.list.indexes.size == order.indexes.size
+  claim result.size == side.changes.size
+  claim every id, mark in result { mark == is_crossed(id, side, order) }
 
-  var left = -1
+  var marks = List.filled(side.changes.size, false), left: Id? = none
   for at, id in side.list.ids {
-    invariant if is_honored(side, merged_indexes) {
-      is_crossed == old is_crossed and (side.is_idle() or left < at)
+    invariant marks.size == side.changes.size
+    invariant is_last_kept(left, at, side, order)
+    invariant every other, mark in marks {
+      mark
+        == (side.list.indexes[other] is some(index)
+          and index < at
+          and crosses_left(other, side, order))
     }
 
-    index = merged_indexes[id] else continue
-    if side.changes[id] == :kept { left = index }
-    if side.changes[id] == :moved and index < left { is_crossed[id] = true }
+    index = order.indexes[id] else continue
+    if side.changes[id] == :kept { left = id }
+    if side.changes[id] == :moved and left is some(neighbor) and index < order.index(neighbor) {
+      marks[id] = true
+    }
   }
 
-  var right = Int.max_value()
+  var right: Id? = none
   for at, id in reverse side.list.ids {
-    invariant if is_honored(side, merged_indexes) {
-      is_crossed == old is_crossed and (side.is_idle() or right >= at)
+    invariant marks.size == side.changes.size
+    invariant is_first_kept(right, at, side, order)
+    invariant every other, mark in marks {
+      mark
+        == (crosses_left(other, side, order)
+          or (side.list.indexes[other] is some(index)
+            and index >= at
+            and crosses_right(other, side, order)))
     }
 
-    index = merged_indexes[id] else continue
-    if side.changes[id] == :kept { right = index }
-    if side.changes[id] == :moved and index > right { is_crossed[id] = true }
+    index = order.indexes[id] else continue
+    if side.changes[id] == :kept { right = id }
+    if side.changes[id] == :moved and right is some(neighbor) and index > order.index(neighbor) {
+      marks[id] = true
+    }
   }
+
+  marks
 }
 
 // The claims above are written in terms of these definitions, which are never compiled.
@@ -106,9 +117,71 @@ pub spec fn is_one_sided(sides: Sides, order: [Id]) -> Bool {
     or (sides.ours.is_idle() and order == sides.theirs.list.ids)
 }
 
-// Whether the side changed nothing, or the merged list is its own.
-spec fn is_honored(side: Side, merged_indexes: [Size?]) -> Bool {
-  side.is_idle() or every id, found in merged_indexes {
-    if found is some(index) { side.list.ids.get(index) == id }
+pub spec fn is_found(id: Int, kind: ConflictKind, findings: [Finding]) -> Bool {
+  any found in findings { found.id == id and found.kind == kind }
+}
+
+pub spec fn has_crossings(sides: Sides, order: Listing, findings: [Finding]) -> Bool {
+  every id in 0..sides.base.indexes.size {
+    by_both = sides.ours.changes[id] == :moved and sides.theirs.changes[id] == :moved
+    is_found(id, :crossed, findings)
+      == (not by_both
+        and (is_crossed(id, sides.ours, order) or is_crossed(id, sides.theirs, order)))
   }
+}
+
+pub spec fn is_crossed(id: Int, side: Side, order: Listing) -> Bool {
+  crosses_left(id, side, order) or crosses_right(id, side, order)
+}
+
+spec fn crosses_left(id: Int, side: Side, order: Listing) -> Bool {
+  side.changes.get(id) == :moved and any left in 0..side.changes.size {
+    is_neighbor(left, id, side, order) and side.list.precedes(left, id) and order.precedes(id, left)
+  }
+}
+
+spec fn crosses_right(id: Int, side: Side, order: Listing) -> Bool {
+  side.changes.get(id) == :moved and any right in 0..side.changes.size {
+    is_neighbor(right, id, side, order)
+      and side.list.precedes(id, right)
+      and order.precedes(right, id)
+  }
+}
+
+pub spec fn is_neighbor(neighbor: Int, id: Int, side: Side, order: Listing) -> Bool {
+  is_kept(neighbor, side, order) and every other in 0..side.changes.size {
+    not (side.list.is_between(id, other, neighbor) and is_kept(other, side, order))
+  }
+}
+
+pub spec fn is_kept(id: Int, side: Side, order: Listing) -> Bool {
+  side.changes.get(id) == :kept and order.holds(id)
+}
+
+spec fn is_last_kept(found: Id?, end: Int, side: Side, order: Listing) -> Bool {
+  (if found is some(id) {
+    is_kept(id, side, order)
+      and side.list.holds(id)
+      and side.list.indexes[id] is some(at)
+      and at < end
+  })
+    and every other, place in side.list.indexes {
+      if place is some(index) and index < end and is_kept(other, side, order) {
+        found is some(id) and not side.list.precedes(id, other)
+      }
+    }
+}
+
+spec fn is_first_kept(found: Id?, start: Int, side: Side, order: Listing) -> Bool {
+  (if found is some(id) {
+    is_kept(id, side, order)
+      and side.list.holds(id)
+      and side.list.indexes[id] is some(at)
+      and at >= start
+  })
+    and every other, place in side.list.indexes {
+      if place is some(index) and index >= start and is_kept(other, side, order) {
+        found is some(id) and not side.list.precedes(other, id)
+      }
+    }
 }

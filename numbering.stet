@@ -23,6 +23,15 @@ pub type Listing { pub readonly ids: List<Id>, pub readonly indexes: List<Size?>
     if found is some(index) { index < @ids.size and @ids[index] == id }
   }
 
+pub fn Listing.of(take ids: List<Id>, id_count: Size) -> Listing {
+  proved require not has_repeat(ids) and every id in ids { id < id_count }
+  claim result.ids == old ids and result.indexes.size == id_count
+
+  var indexes = List<Size?>.filled(id_count, none)
+  for index, id in ids { indexes[id] = index }
+  Listing { ids, indexes }
+}
+
 pub fn Listing.has(self, id: Id) -> Bool { @indexes[id] is not none }
 
 pub fn Listing.index(self, id: Id) -> Size { @indexes[id] else panic("the list has this item") }
@@ -107,6 +116,15 @@ pub spec fn Listing.precedes(self, first: Int, second: Int) -> Bool {
     and @indexes[first] is some(earlier)
     and @indexes[second] is some(later)
     and earlier < later
+}
+
+pub spec fn Listing.holds(self, id: Int) -> Bool {
+  0 <= id < @indexes.size and @indexes[id] is not none
+}
+
+// Whether the list has the id between the other two, whichever of those comes first.
+pub spec fn Listing.is_between(self, a: Int, id: Int, b: Int) -> Bool {
+  (@precedes(a, id) and @precedes(id, b)) or (@precedes(b, id) and @precedes(id, a))
 }
 
 // Whether the listing is this list, with each item replaced by its index in `items`.

@@ -192,3 +192,66 @@ proof fn same_moves<T: Key + Copy>(
     prove is_in_both(base_listing, side.list, ids)
   }
 }
+
+spec fn has_reports<T: Key + Copy>(items: [T], findings: [Finding], merged: Merge<T>) -> Bool {
+  every id, item in items {
+    is_reported(item, :two_places, merged) == is_found(id, :two_places, findings)
+      and is_reported(item, :moved_and_dropped, merged)
+        == is_found(id, :moved_and_dropped, findings)
+      and is_reported(item, :crossed, merged) == is_found(id, :crossed, findings)
+  }
+}
+
+proof fn same_reports<T: Key + Copy>(items: [T], findings: [Finding], merged: Merge<T>) {
+  require not has_repeat(items), merged.conflicts.size == findings.size
+  require every index, finding in findings {
+    finding.id < items.size
+      and merged.conflicts[index].item == items[finding.id]
+      and merged.conflicts[index].kind == finding.kind
+  }
+
+  claim has_reports(items, findings, merged)
+}
+
+proof fn same_crossings<T: Key + Copy>(
+  items: [T],
+  sides: Sides,
+  base: [T],
+  ours: [T],
+  theirs: [T],
+  order: Listing,
+  findings: [Finding],
+  merged: Merge<T>,
+) {
+  require is_numbered(items, sides, base, ours, theirs),
+    has_changes(items, sides, base, ours, theirs, merged)
+  require has_indexes(items, order, merged.order)
+  require has_reports(items, findings, merged), has_crossings(sides, order, findings)
+  claim reports_crossed_moves(base, ours, theirs, merged)
+
+  same_crossed(items, sides.ours, order, base, ours, merged.our_moves, merged.order)
+  same_crossed(items, sides.theirs, order, base, theirs, merged.their_moves, merged.order)
+}
+
+proof fn same_crossed<T: Key + Copy>(
+  items: [T],
+  side: Side,
+  order: Listing,
+  base: [T],
+  list: [T],
+  moves: [T],
+  merged: [T],
+) {
+  require stands_for(side.list, items, list), side.changes.size == items.size
+  require has_indexes(items, side.list, list), has_indexes(items, order, merged)
+  require every id, item in items {
+    moves.has(item) == (side.changes[id] == :moved)
+      and (list.has(item) and is_kept(item, base, moves, merged))
+        == conflicts.is_kept(id, side, order)
+  }
+
+  claim every id, item in items {
+    (moves.has(item) and is_crossed(item, base, list, moves, merged))
+      == conflicts.is_crossed(id, side, order)
+  }
+}

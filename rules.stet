@@ -1,0 +1,164 @@
+// The definitions that the claims on `merge` are written in. They're never compiled.
+
+part of reorder
+
+// An item survives if a side added it, or if neither dropped it.
+pub spec fn survives<T: Key + Copy>(item: T, base: [T], ours: [T], theirs: [T]) -> Bool {
+  if base.has(item) {
+    ours.has(item) and theirs.has(item)
+  } else {
+    ours.has(item) or theirs.has(item)
+  }
+}
+
+// The moves are of items that both lists have, the rest of those are in the base's order, and no
+// more of them could be.
+pub spec fn are_fewest_moves<T: Key + Copy>(base: [T], list: [T], moves: [T]) -> Bool {
+  not has_repeat(moves)
+    and (every item in moves { base.has(item) and list.has(item) })
+    and (every a in list {
+      every b in list {
+        if precedes(base, a, b) and not moves.has(a) and not moves.has(b) { precedes(list, a, b) }
+      }
+    })
+    and every kept: List<T> {
+      if is_in_order(kept, base) and is_in_order(kept, list) {
+        moves.size <= list.count(item => base.has(item)) - kept.size
+      }
+    }
+}
+
+// Whether the list has all of `part`, in that order.
+pub spec fn is_in_order<T: Key + Copy>(part: [T], list: [T]) -> Bool {
+  every second, item in part {
+    list.has(item) and every first in 0..second { precedes(list, part[first], item) }
+  }
+}
+
+pub spec fn keeps_unmoved_order<T: Key + Copy>(base: [T], merged: Merge<T>) -> Bool {
+  every a in base {
+    every b in base {
+      if is_unmoved(a, base, merged) and is_unmoved(b, base, merged) {
+        precedes(merged.order, a, b) == precedes(base, a, b)
+      }
+    }
+  }
+}
+
+pub spec fn is_unmoved<T: Key + Copy>(item: T, base: [T], merged: Merge<T>) -> Bool {
+  base.has(item)
+    and merged.order.has(item)
+    and not merged.our_moves.has(item)
+    and not merged.their_moves.has(item)
+}
+
+// If both sides placed an item, and have it on different sides of a landmark, it's reported. A
+// landmark is an item that neither side moved, or that both placed and that isn't reported itself.
+pub spec fn reports_two_places<T: Key + Copy>(
+  base: [T],
+  ours: [T],
+  theirs: [T],
+  merged: Merge<T>,
+) -> Bool {
+  every item in ours {
+    every other in ours {
+      is_landmark = is_unmoved(other, base, merged)
+        or (is_placed_by_both(other, base, ours, theirs, merged)
+          and not is_reported(other, :two_places, merged))
+      is_disputed = is_landmark and precedes(ours, item, other) != precedes(theirs, item, other)
+      if is_disputed and is_placed_by_both(item, base, ours, theirs, merged) {
+        is_reported(item, :two_places, merged)
+      }
+    }
+  }
+}
+
+pub spec fn reports_dropped_moves<T: Key + Copy>(merged: Merge<T>) -> Bool {
+  every item in merged.our_moves + merged.their_moves {
+    merged.order.has(item) or is_reported(item, :moved_and_dropped, merged)
+  }
+}
+
+// The items that are reported as crossed are just those that one side moved, and that aren't
+// between their neighbors.
+pub spec fn reports_crossed_moves<T: Key + Copy>(
+  base: [T],
+  ours: [T],
+  theirs: [T],
+  merged: Merge<T>,
+) -> Bool {
+  every item in ours + theirs {
+    by_us = merged.our_moves.has(item)
+    by_them = merged.their_moves.has(item)
+    is_reported(item, :crossed, merged)
+      == ((by_us and not by_them and is_crossed(item, base, ours, merged.our_moves, merged.order))
+        or (by_them
+          and not by_us
+          and is_crossed(item, base, theirs, merged.their_moves, merged.order)))
+  }
+}
+
+// An item's neighbors are the nearest survivors that its side kept, to its left and its right. This
+// says whether the merged order has it on the wrong side of either.
+pub spec fn is_crossed<T: Key + Copy>(
+  item: T,
+  base: [T],
+  list: [T],
+  moves: [T],
+  order: [T],
+) -> Bool {
+  any neighbor in list {
+    is_kept(neighbor, base, moves, order)
+      and (every other in list {
+        not (is_between(list, item, other, neighbor) and is_kept(other, base, moves, order))
+      })
+      and ((precedes(list, neighbor, item) and precedes(order, item, neighbor))
+        or (precedes(list, item, neighbor) and precedes(order, neighbor, item)))
+  }
+}
+
+pub spec fn is_kept<T: Key + Copy>(item: T, base: [T], moves: [T], order: [T]) -> Bool {
+  base.has(item) and order.has(item) and not moves.has(item)
+}
+
+pub spec fn is_placed_by_both<T: Key + Copy>(
+  item: T,
+  base: [T],
+  ours: [T],
+  theirs: [T],
+  merged: Merge<T>,
+) -> Bool {
+  if base.has(item) {
+    merged.our_moves.has(item) and merged.their_moves.has(item)
+  } else {
+    ours.has(item) and theirs.has(item)
+  }
+}
+
+pub spec fn is_reported<T: Key + Copy>(item: T, kind: ConflictKind, merged: Merge<T>) -> Bool {
+  any conflict in merged.conflicts { conflict.item == item and conflict.kind == kind }
+}
+
+pub spec fn is_place_of<T: Key + Copy>(item: T, list: [T], place: Place<T>?) -> Bool {
+  found = place else return not list.has(item)
+  index = found.index
+  index < list.size
+    and list[index] == item
+    and (if index == 0 { found.after is none } else { found.after == list[index - 1] })
+    and (if index == list.size - 1 {
+      found.before is none
+    } else {
+      found.before == list[index + 1]
+    })
+}
+
+// Whether the list has both items, in this order.
+pub spec fn precedes<T: Key + Copy>(list: [T], a: T, b: T) -> Bool {
+  list.find(a) is some(first) and list.find(b) is some(second) and first < second
+}
+
+// Whether the list has the item between the other two, whichever of those comes first.
+pub spec fn is_between<T: Key + Copy>(list: [T], a: T, item: T, b: T) -> Bool {
+  (precedes(list, a, item) and precedes(list, item, b))
+    or (precedes(list, b, item) and precedes(list, item, a))
+}
