@@ -32,6 +32,7 @@ table placer(survives: Bool, is_agreed: Bool, did_we_place_it: Bool) -> Placer {
 // put next to it, or took away.
 fn same_places(sides: Sides) -> List<Bool> {
   claim result.size == sides.base.indexes.size
+  claim every id, is_agreed in result { is_agreed == has_one_place(id, sides) }
   claim every id, is_agreed in result {
     if sides.is_unmoved(id) { is_agreed }
   }
@@ -53,6 +54,12 @@ fn same_places(sides: Sides) -> List<Bool> {
     every first in 0..second { ours.precedes(alike[first], alike[second]) }
   }
 
+  prove every id in 0..is_unmoved.size { alike.has(id) == has_one_gap(id, sides) }
+  prove every index, id in alike { is_in_order[index] == has_one_place(id, sides) }
+  prove every id in 0..is_unmoved.size {
+    if is_unmoved[id] { has_one_place(id, sides) }
+  }
+
   prove every id in alike {
     every landmark in 0..is_unmoved.size {
       if is_unmoved[landmark] {
@@ -72,6 +79,10 @@ fn same_places(sides: Sides) -> List<Bool> {
       if mark {
         sides.is_unmoved(other) or any at in 0..index { alike[at] == other and is_in_order[at] }
       }
+    }
+
+    invariant every at in 0..index {
+      if is_in_order[at] { is_agreed[alike[at]] }
     }
 
     if is_in_order[index] { is_agreed[id] = true }
@@ -109,20 +120,30 @@ pub fn gaps(list: Listing, is_landmark: [Bool], ours: Listing) -> List<Gap> {
 fn in_order(values: [Size]) -> List<Bool> {
   claim result.size == values.size
   claim every index, mark in result {
-    if mark {
-      every earlier in 0..index { values[earlier] < values[index] }
-    }
+    mark == (is_above_earlier(index, values) and is_below_later(index, values))
   }
 
   var marks = List<Bool>(), highest = -1
-  for value in values {
+  for at, value in values {
+    invariant marks.size == at
+      and every index, mark in marks { mark == is_above_earlier(index, values) }
+    invariant every earlier in 0..at { values[earlier] <= highest }
+    invariant highest == -1 or any earlier in 0..at { values[earlier] == highest }
+
     marks.push(value > highest)
     highest = max(highest, value)
   }
 
   var lowest = Int.max_value()
-  for index, value in reverse values {
-    if value >= lowest { marks[index] = false }
+  for at, value in reverse values {
+    invariant marks.size == values.size and every index, mark in marks {
+      mark == (is_above_earlier(index, values) and (index < at or is_below_later(index, values)))
+    }
+
+    invariant every later in at..values.size { values[later] >= lowest }
+    invariant lowest == Int.max_value() or any later in at..values.size { values[later] == lowest }
+
+    if value >= lowest { marks[at] = false }
     lowest = min(lowest, value)
   }
 
@@ -131,12 +152,16 @@ fn in_order(values: [Size]) -> List<Bool> {
 
 // The claims above are written in terms of these definitions, which are never compiled.
 
-// Only dropped items go unplaced, unmoved items are settled, and both sides have the settled items
-// in one order.
+// Only dropped items go unplaced. The settled items are those that have one place, which the
+// unmoved ones do, and both sides have them in one order. Of the rest, we get those that we placed.
 pub spec fn are_placers(sides: Sides, placers: [Placer]) -> Bool {
   placers.size == sides.base.indexes.size
     and (every id, chosen in placers {
-      (chosen != :nobody) == sides.survives(id) and (not sides.is_unmoved(id) or chosen == :both)
+      (chosen != :nobody) == sides.survives(id)
+        and (not sides.is_unmoved(id) or chosen == :both)
+        and (chosen == :both) == has_one_place(id, sides)
+        and (chosen == :ours)
+          == (chosen is not :both | :nobody and sides.ours.changes[id] is :moved | :added)
     })
     and every first in 0..placers.size {
       every second in 0..placers.size {
@@ -144,6 +169,20 @@ pub spec fn are_placers(sides: Sides, placers: [Placer]) -> Bool {
           sides.agree_on_order(first, second)
         }
       }
+    }
+}
+
+pub spec fn has_one_place(id: Int, sides: Sides) -> Bool {
+  has_one_gap(id, sides) and every other in 0..sides.base.indexes.size {
+    if has_one_gap(other, sides) { sides.agree_on_order(id, other) }
+  }
+}
+
+pub spec fn has_one_gap(id: Int, sides: Sides) -> Bool {
+  sides.ours.list.holds(id)
+    and sides.theirs.list.holds(id)
+    and every other in 0..sides.base.indexes.size {
+      if sides.is_unmoved(other) { sides.agree_on_order(id, other) }
     }
 }
 
@@ -163,11 +202,21 @@ spec fn has_landmarks(list: Listing, is_landmark: [Bool], ours: Listing) -> Bool
     }
 }
 
-// Whether the gap's number says which landmarks come after the id.
+// Whether the gap is the first or starts at a landmark, and says which landmarks come after the id.
 spec fn is_gap_of(gap: Gap, id: Id, list: Listing, is_landmark: [Bool], ours: Listing) -> Bool {
-  every landmark, mark in is_landmark {
-    if mark and landmark < ours.indexes.size and ours.indexes[landmark] is some(index) {
-      (gap < index) == list.precedes(id, landmark)
+  (gap == -1 or (ours.ids.get(gap) is some(start) and is_landmark.get(start) == true))
+    and every landmark, mark in is_landmark {
+      if mark and landmark < ours.indexes.size and ours.indexes[landmark] is some(index) {
+        (gap < index) == list.precedes(id, landmark)
+      }
     }
-  }
+}
+
+spec fn is_above_earlier(index: Int, values: [Size]) -> Bool {
+  0 <= index < values.size and every earlier in 0..index { values[earlier] < values[index] }
+}
+
+spec fn is_below_later(index: Int, values: [Size]) -> Bool {
+  0 <= index < values.size
+    and every later in index + 1..values.size { values[index] < values[later] }
 }

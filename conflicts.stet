@@ -19,7 +19,14 @@ pub data Finding { id: Id, kind: ConflictKind }
 pub fn find_conflicts(sides: Sides, placers: [Placer], order: Listing) -> List<Finding> {
   proved require are_placers(sides, placers) and order.indexes.size == placers.size
   proved require every id in order.ids { sides.survives(id) }
-  claim every finding in result { finding.id < placers.size }
+  claim every finding in result {
+    sides.ours.list.holds(finding.id) or sides.theirs.list.holds(finding.id)
+  }
+
+  claim every second in 0..result.size {
+    every first in 0..second { result[first].id < result[second].id }
+  }
+
   claim has_findings(sides, placers, result)
   claim has_crossings(sides, order, result)
   claim if is_one_sided(sides, order.ids) { result.is_empty() }
@@ -96,19 +103,14 @@ fn crossed_moves(side: Side, order: Listing) -> List<Bool> {
 
 // The claims above are written in terms of these definitions, which are never compiled.
 
-// Whether there's a finding for each item that both sides placed and that isn't settled, and for
-// each one that was placed and dropped.
+// Whether the findings of two places are the survivors that both sides placed and that aren't
+// settled, and those of a drop are the other items that were placed.
 pub spec fn has_findings(sides: Sides, placers: [Placer], findings: [Finding]) -> Bool {
   placers.size <= sides.base.indexes.size and every id, placer in placers {
     by_us = sides.ours.changes[id] is :moved | :added
     by_them = sides.theirs.changes[id] is :moved | :added
-    if placer == :nobody {
-      if by_us or by_them {
-        any found in findings { found.id == id and found.kind == :moved_and_dropped }
-      }
-    } else if by_us and by_them and placer != :both {
-      any found in findings { found.id == id and found.kind == :two_places }
-    }
+    is_found(id, :moved_and_dropped, findings) == (placer == :nobody and (by_us or by_them))
+      and is_found(id, :two_places, findings) == (placer is :ours | :theirs and by_us and by_them)
   }
 }
 

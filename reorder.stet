@@ -62,6 +62,12 @@ pub fn merge<T: Key + Copy>(base: [T], ours: [T], theirs: [T]) -> Merge<T> fails
   // An item that only one side moved is between the neighbors that it was given, or is reported.
   claim if succeeds { reports_crossed_moves(base, ours, theirs, result) }
 
+  // Nothing else is reported, and no item is reported twice.
+  claim if succeeds { reports_just_disputes(base, ours, theirs, result) }
+  claim if succeeds {
+    not has_repeat(result.conflicts.map(conflict => conflict.item))
+  }
+
   // Each conflict shows where both sides have its item.
   claim if succeeds {
     every conflict in result.conflicts {
@@ -96,6 +102,7 @@ pub fn merge<T: Key + Copy>(base: [T], ours: [T], theirs: [T]) -> Merge<T> fails
   proof same_indexes(items, order, merged.order)
   proof same_reports(items, findings, merged)
   proof same_crossings(items, sides, base, ours, theirs, order, findings, merged)
+  proof same_disputes(items, sides, base, ours, theirs, placers, findings, merged)
   merged
 }
 

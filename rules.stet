@@ -79,6 +79,54 @@ pub spec fn reports_dropped_moves<T: Key + Copy>(merged: Merge<T>) -> Bool {
   }
 }
 
+// The other two kinds of conflict are reported for just these items.
+pub spec fn reports_just_disputes<T: Key + Copy>(
+  base: [T],
+  ours: [T],
+  theirs: [T],
+  merged: Merge<T>,
+) -> Bool {
+  (every conflict in merged.conflicts { ours.has(conflict.item) or theirs.has(conflict.item) })
+    and every item in ours + theirs {
+      is_moved = merged.our_moves.has(item) or merged.their_moves.has(item)
+      is_disputed = is_placed_by_both(item, base, ours, theirs, merged)
+        and not has_one_place(item, base, ours, theirs, merged)
+      is_reported(item, :two_places, merged) == is_disputed
+        and is_reported(item, :moved_and_dropped, merged)
+          == (is_moved and not merged.order.has(item))
+    }
+}
+
+// Whether both sides have the item between the same two unmoved items, and on the same side of
+// everything else that both have there.
+pub spec fn has_one_place<T: Key + Copy>(
+  item: T,
+  base: [T],
+  ours: [T],
+  theirs: [T],
+  merged: Merge<T>,
+) -> Bool {
+  has_one_gap(item, base, ours, theirs, merged) and every other in ours {
+    if has_one_gap(other, base, ours, theirs, merged) {
+      precedes(ours, item, other) == precedes(theirs, item, other)
+    }
+  }
+}
+
+pub spec fn has_one_gap<T: Key + Copy>(
+  item: T,
+  base: [T],
+  ours: [T],
+  theirs: [T],
+  merged: Merge<T>,
+) -> Bool {
+  ours.has(item) and theirs.has(item) and every other in base {
+    if is_unmoved(other, base, merged) {
+      precedes(ours, item, other) == precedes(theirs, item, other)
+    }
+  }
+}
+
 // The items that are reported as crossed are just those that one side moved, and that aren't
 // between their neighbors.
 pub spec fn reports_crossed_moves<T: Key + Copy>(

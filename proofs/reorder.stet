@@ -255,3 +255,34 @@ proof fn same_crossed<T: Key + Copy>(
       == conflicts.is_crossed(id, side, order)
   }
 }
+
+proof fn same_disputes<T: Key + Copy>(
+  items: [T],
+  sides: Sides,
+  base: [T],
+  ours: [T],
+  theirs: [T],
+  placers: [Placer],
+  findings: [Finding],
+  merged: Merge<T>,
+) {
+  require is_numbered(items, sides, base, ours, theirs),
+    has_changes(items, sides, base, ours, theirs, merged)
+  require every item in items { merged.order.has(item) == survives(item, base, ours, theirs) }
+  require are_placers(sides, placers), has_findings(sides, placers, findings)
+  require has_reports(items, findings, merged)
+  require every conflict in merged.conflicts {
+    ours.has(conflict.item) or theirs.has(conflict.item)
+  }
+
+  claim reports_just_disputes(base, ours, theirs, merged)
+
+  prove every id, item in items { is_unmoved(item, base, merged) == sides.is_unmoved(id) }
+  prove every id, item in items {
+    has_one_gap(item, base, ours, theirs, merged) == agreement.has_one_gap(id, sides)
+  }
+
+  prove every id, item in items {
+    has_one_place(item, base, ours, theirs, merged) == agreement.has_one_place(id, sides)
+  }
+}
