@@ -30,6 +30,9 @@ pub fn find_conflicts(sides: Sides, placers: [Placer], order: Listing) -> List<F
   claim has_findings(sides, placers, result)
   claim has_crossings(sides, order, result)
   claim if is_one_sided(sides, order.ids) { result.is_empty() }
+  claim if order.ids == sides.ours.list.ids and order.ids == sides.theirs.list.ids {
+    result.is_empty()
+  }
 
   our_crossed = crossed_moves(sides.ours, order)
   their_crossed = crossed_moves(sides.theirs, order)

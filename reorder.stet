@@ -47,6 +47,9 @@ pub fn merge<T: Key + Copy>(base: [T], ours: [T], theirs: [T]) -> Merge<T> fails
   claim if succeeds and theirs == base { result.order == ours and result.conflicts.is_empty() }
   claim if succeeds and ours == base { result.order == theirs and result.conflicts.is_empty() }
 
+  // Two equal copies come back as they are.
+  claim if succeeds and ours == theirs { result.order == ours and result.conflicts.is_empty() }
+
   // Each side's moves explain its list, and no fewer would.
   claim if succeeds { are_fewest_moves(base, ours, result.our_moves) }
   claim if succeeds { are_fewest_moves(base, theirs, result.their_moves) }

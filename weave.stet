@@ -3,11 +3,13 @@
 // It gives every survivor a slot, and sorts by those. So wherever a block goes, no item can be lost
 // or repeated, and the settled items can't change their order.
 
+part proofs/weave
+
 import graph { UnionFind }
 import ./agreement { Gap, Placer, are_placers }
 import ./blocks { Block, find_blocks }
 import ./changes { Sides }
-import ./numbering { Id, has_repeat }
+import ./numbering { Id, Listing, has_repeat }
 
 // An item's gap, its block's lean, and a rank that keeps a block in order, and ours before theirs.
 type Slot = (Gap, Int, Size)
@@ -16,6 +18,7 @@ pub fn weave(sides: Sides, placers: [Placer]) -> List<Id> {
   proved require are_placers(sides, placers)
   claim if sides.theirs.list.ids == sides.base.ids { result == sides.ours.list.ids }
   claim if sides.ours.list.ids == sides.base.ids { result == sides.theirs.list.ids }
+  claim if sides.ours.list.ids == sides.theirs.list.ids { result == sides.ours.list.ids }
   claim not has_repeat(result)
   claim every id in result { id < placers.size and sides.survives(id) }
   claim every id in 0..placers.size {
@@ -43,6 +46,27 @@ pub fn weave(sides: Sides, placers: [Placer]) -> List<Id> {
 
     // A settled item starts its gap.
     if placers[id] == :both { slots[id] = (index, Int.min_value(), 0) }
+  }
+
+  order = sorted_survivors(placers, slots)
+  prove if sides.ours.list.ids == sides.theirs.list.ids { order == sides.ours.list.ids } by {
+    equal_copies_are_settled(sides, placers)
+    same_order(sides.ours.list, order)
+  }
+
+  order
+}
+
+fn sorted_survivors(placers: [Placer], slots: [Slot]) -> List<Id> {
+  proved require slots.size == placers.size
+  claim not has_repeat(result)
+  claim every id in result { id < placers.size and placers[id] != :nobody }
+  claim every id, placer in placers {
+    if placer != :nobody { result.has(id) }
+  }
+
+  claim every second in 0..result.size {
+    every first in 0..second { slots[result[first]] <= slots[result[second]] }
   }
 
   survivors = List.filled_by(placers.size, id => Id(id)).filter(id => placers[id] != :nobody)
