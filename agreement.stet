@@ -187,7 +187,7 @@ pub spec fn has_one_gap(id: Int, sides: Sides) -> Bool {
 }
 
 // Whether both lists have all the landmarks, in the same order.
-spec fn has_landmarks(list: Listing, is_landmark: [Bool], ours: Listing) -> Bool {
+pub spec fn has_landmarks(list: Listing, is_landmark: [Bool], ours: Listing) -> Bool {
   list.indexes.size == is_landmark.size
     and ours.indexes.size == is_landmark.size
     and (every id, mark in is_landmark {
@@ -203,7 +203,13 @@ spec fn has_landmarks(list: Listing, is_landmark: [Bool], ours: Listing) -> Bool
 }
 
 // Whether the gap is the first or starts at a landmark, and says which landmarks come after the id.
-spec fn is_gap_of(gap: Gap, id: Id, list: Listing, is_landmark: [Bool], ours: Listing) -> Bool {
+pub spec fn is_gap_of(
+  gap: Gap,
+  id: Int,
+  list: Listing,
+  is_landmark: [Bool],
+  ours: Listing,
+) -> Bool {
   (gap == -1 or (ours.ids.get(gap) is some(start) and is_landmark.get(start) == true))
     and every landmark, mark in is_landmark {
       if mark and landmark < ours.indexes.size and ours.indexes[landmark] is some(index) {

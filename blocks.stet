@@ -1,8 +1,8 @@
 // Groups the items that one side places into blocks, and ties each block to its neighbors.
 
-import ./agreement { Gap, Placer, gaps }
+import ./agreement { Gap, Placer, are_placers, gaps, has_landmarks, is_gap_of }
 import ./changes { Side, Sides }
-import ./numbering { Id }
+import ./numbering { Id, Listing }
 
 // Items that one side put next to each other, none of them settled. Its neighbors are the nearest
 // surviving items in that side's list, or none at an end of the list.
@@ -13,28 +13,89 @@ pub data Block { ids: List<Id>, left: Id?, right: Id?, gap: Gap, lean: Int }
 
 // Lists our blocks and then theirs, each in its own side's order.
 pub fn find_blocks(sides: Sides, placers: [Placer]) -> List<Block> {
-  is_settled = placers.map(placer => placer == :both)
-  our_gaps = gaps(sides.ours.list, is_settled, sides.ours.list)
-  their_gaps = gaps(sides.theirs.list, is_settled, sides.ours.list)
-  blocks_of(sides.ours, :ours, placers, our_gaps)
-    + blocks_of(sides.theirs, :theirs, placers, their_gaps)
+  proved require are_placers(sides, placers)
+  claim are_blocks(sides, placers, result)
+
+  blocks_of(sides.ours, :ours, placers, sides.ours.list)
+    + blocks_of(sides.theirs, :theirs, placers, sides.ours.list)
 }
 
-fn blocks_of(side: Side, own: Placer, placers: [Placer], gap_of: [Gap]) -> List<Block> {
-  survivors = side.list.ids.filter(id => placers[id] != :nobody)
-  var blocks = List<Block>(), start = 0
-  for run in survivors.chunks_by(id => placers[id]) {
-    if placers[run[0]] == own {
-      left = copy survivors.get(start - 1)
-      right = copy survivors.get(start + run.size)
-      lean = tie_to(right, side, placers).pull - tie_to(left, side, placers).pull
-      blocks.push(Block { ids: run, left, right, gap: gap_of[run[0]], lean })
+fn blocks_of(side: Side, own: Placer, placers: [Placer], ours: Listing) -> List<Block> {
+  proved require side.changes.size == placers.size and own != :nobody
+  proved require has_landmarks(side.list, placers.map(placer => placer == :both), ours)
+  claim every block in result { is_block(block, side, own, placers, ours) }
+  claim every id in side.list.ids {
+    if placers[id] == own {
+      any block in result { block.ids.has(id) }
     }
-
-    start += run.size
   }
 
-  blocks
+  claim every second in 0..result.size {
+    every first in 0..second {
+      side.list.precedes(result[first].last(), result[second].first())
+    }
+  }
+
+  gap_of = gaps(side.list, placers.map(placer => placer == :both), ours)
+  survivors = side.list.ids.filter(id => placers[id] != :nobody)
+  prove every second in 0..survivors.size {
+    every first in 0..second { side.list.precedes(survivors[first], survivors[second]) }
+  }
+
+  runs = runs_of(survivors.map(id => placers[id] == own))
+  runs.map(run => {
+    left = copy survivors.get(run.start - 1)
+    right = copy survivors.get(run.end)
+    lean = tie_to(right, side, placers).pull - tie_to(left, side, placers).pull
+    Block {
+      ids: survivors[run.start..run.end],
+      left,
+      right,
+      gap: gap_of[survivors[run.start]],
+      lean,
+    }
+  })
+}
+
+data Run { start: Size, end: Size }
+
+// Finds each stretch of marks that's as long as it can be.
+fn runs_of(marks: [Bool]) -> List<Run> {
+  claim every run in result { is_run(run, marks) }
+  claim every index, mark in marks {
+    if mark {
+      any run in result { run.start <= index < run.end }
+    }
+  }
+
+  claim every second in 0..result.size {
+    every first in 0..second { result[first].end < result[second].start }
+  }
+
+  var runs = List<Run>(), start: Size = 0
+  for at, mark in marks {
+    invariant start <= at
+      and marks.get(start - 1) != true
+      and every index in start..at { marks[index] }
+    invariant every run in runs { is_run(run, marks) and run.end <= at }
+    invariant every index in 0..at {
+      if marks[index] and (index < start or marks.get(at) != true) {
+        any run in runs { run.start <= index < run.end }
+      }
+    }
+
+    invariant every second in 0..runs.size {
+      every first in 0..second { runs[first].end < runs[second].start }
+    }
+
+    if not mark {
+      start = at + 1
+    } else if marks.get(at + 1) != true {
+      runs.push(Run { start, end: at + 1 })
+    }
+  }
+
+  runs
 }
 
 // How tightly a block is tied to a neighbor. It's `joined` to a settled item that its side moved or
@@ -48,4 +109,94 @@ table Tie | pull: Int {
 fn tie_to(neighbor: Id?, side: Side, placers: [Placer]) -> Tie {
   id = neighbor else return :plain
   if placers[id] != :both { :loose } else if side.has_placed(id) { :joined } else { :plain }
+}
+
+// The claims above are written in terms of these definitions, which are never compiled.
+
+pub spec fn Block.first(self) -> Int { @ids.first() else -1 }
+
+pub spec fn Block.last(self) -> Int { @ids.last() else -1 }
+
+pub spec fn Block.owner(self, placers: [Placer]) -> Placer { placers.get(@first()) else :nobody }
+
+pub spec fn side_of(owner: Placer, sides: Sides) -> Side {
+  if owner == :ours { sides.ours } else { sides.theirs }
+}
+
+// Whether these are all of both sides' blocks, and each side's are in its order.
+pub spec fn are_blocks(sides: Sides, placers: [Placer], blocks: [Block]) -> Bool {
+  (every block in blocks {
+    owner = block.owner(placers)
+    owner is :ours | :theirs
+      and is_block(block, side_of(owner, sides), owner, placers, sides.ours.list)
+  })
+    and (every id, placer in placers {
+      if placer is :ours | :theirs {
+        any block in blocks { block.ids.has(id) }
+      }
+    })
+    and every second in 0..blocks.size {
+      every first in 0..second {
+        owner = blocks[first].owner(placers)
+        if blocks[second].owner(placers) == owner {
+          side_of(owner, sides).list.precedes(blocks[first].last(), blocks[second].first())
+        }
+      }
+    }
+}
+
+pub spec fn is_block(
+  block: Block,
+  side: Side,
+  own: Placer,
+  placers: [Placer],
+  ours: Listing,
+) -> Bool {
+  is_whole(block, side.list, own, placers)
+    and is_gap_of(block.gap, block.first(), side.list, placers.map(placer => placer == :both), ours)
+    and block.lean == pull_of(block.right, side, placers) - pull_of(block.left, side, placers)
+}
+
+// Whether the block has just the survivors that are between its neighbors, in the list's order.
+pub spec fn is_whole(block: Block, list: Listing, own: Placer, placers: [Placer]) -> Bool {
+  block.ids.size > 0
+    and (every id in block.ids { list.holds(id) and placers.get(id) == own })
+    and (every second in 0..block.ids.size {
+      every first in 0..second { list.precedes(block.ids[first], block.ids[second]) }
+    })
+    and (if block.left is some(id) {
+      is_outsider(id, own, placers) and list.precedes(id, block.first())
+    })
+    and (if block.right is some(id) {
+      is_outsider(id, own, placers) and list.precedes(block.last(), id)
+    })
+    and every id, placer in placers {
+      if list.holds(id) and placer != :nobody {
+        block.ids.has(id)
+          or (block.left is some(left) and not list.precedes(left, id))
+          or (block.right is some(right) and not list.precedes(id, right))
+      }
+    }
+}
+
+pub spec fn is_outsider(id: Id, own: Placer, placers: [Placer]) -> Bool {
+  id < placers.size and placers[id] != own and placers[id] != :nobody
+}
+
+pub spec fn pull_of(neighbor: Id?, side: Side, placers: [Placer]) -> Int {
+  id = neighbor else return 1
+  if placers.get(id) != :both {
+    0
+  } else if side.changes.get(id) is some(:moved | :added) {
+    3
+  } else {
+    1
+  }
+}
+
+spec fn is_run(run: Run, marks: [Bool]) -> Bool {
+  run.start < run.end <= marks.size
+    and marks.get(run.start - 1) != true
+    and marks.get(run.end) != true
+    and every index in run.start..run.end { marks[index] }
 }
