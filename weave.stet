@@ -5,9 +5,9 @@
 
 part proofs/weave
 
-import graph { UnionFind }
 import ./agreement { Gap, Placer, are_placers }
-import ./blocks { Block, find_blocks }
+import ./blocks { Block, are_blocks, find_blocks }
+import ./chains { Chains, Layout, are_apart, are_chains, link, seats_of }
 import ./changes { Sides }
 import ./numbering { Id, Listing, has_repeat }
 
@@ -37,7 +37,11 @@ pub fn weave(sides: Sides, placers: [Placer]) -> List<Id> {
   if sides.theirs.list.ids == sides.base.ids { return sides.ours.list.ids }
   if sides.ours.list.ids == sides.base.ids { return sides.theirs.list.ids }
 
-  var slots = block_slots(find_blocks(sides, placers), placers.size)
+  blocks = find_blocks(sides, placers)
+  proof blocks_are_apart(sides, placers, blocks)
+  seats = seats_of(blocks, placers.size)
+  chains = link(blocks, seats)
+  var slots = block_slots(blocks, chains)
   for index, id in sides.ours.list.ids {
     invariant slots.size == placers.size
     invariant every done, other in sides.ours.list.ids[..index] {
@@ -75,61 +79,41 @@ fn sorted_survivors(placers: [Placer], slots: [Slot]) -> List<Id> {
 
 // Only the slots of the blocks' items mean anything. A rider has the gap and lean of what carries
 // it.
-fn block_slots(blocks: [Block], id_count: Size) -> List<Slot> {
-  claim result.size == id_count
+fn block_slots(blocks: [Block], chains: Chains) -> List<Slot> {
+  proved require are_apart(blocks, chains.next.size)
+  proved require are_chains(blocks, chains.next, chains.is_rider, chains.layout)
+  claim terminates
+  claim result.size == chains.next.size
+  claim are_slots(result, blocks, chains.layout)
 
-  chains = link(blocks, id_count)
-  var slots = List<Slot>.filled(id_count, (0, 0, 0)), rank: Size = 0
+  var slots = List<Slot>.filled(chains.next.size, (0, 0, 0)), rank: Size = 0
+  spec layout: Layout = chains.layout
+  spec var is_done = layout.chains.map(_ => false)
   for index, block in blocks {
+    invariant slots.size == chains.next.size and has_reached(is_done, layout, index, 0)
+    invariant are_slots_so_far(slots, blocks, layout, is_done, rank)
+    invariant rank == is_done.count(mark => mark)
+
     if chains.is_rider[index] { continue }
     var cursor: Id? = block.ids[0]
     while cursor is some(id) {
+      invariant slots.size == chains.next.size
+      invariant if cursor is some(at) {
+        layout.chain(at) == index and has_reached(is_done, layout, index, layout.step(at))
+      } else {
+        has_reached(is_done, layout, index + 1, 0)
+      }
+
+      invariant are_slots_so_far(slots, blocks, layout, is_done, rank)
+      invariant rank == is_done.count(mark => mark)
+      decreases is_done.size - rank
+
       slots[id] = (block.gap, block.lean, rank)
+      spec is_done = is_done.with_item_at(id, true)
       rank += 1
       cursor = chains.next[id]
     }
   }
 
   slots
-}
-
-// Each block as a linked list of ids. A block whose neighbors both moved in one of the other side's
-// blocks is a rider, and is spliced into that one.
-data Chains { next: List<Id?>, is_rider: List<Bool> }
-
-// Which block an item is in, and its index there.
-data Seat { block: Size, index: Size }
-
-fn link(blocks: [Block], id_count: Size) -> Chains {
-  var next = List<Id?>.filled(id_count, none), seats = List<Seat?>.filled(id_count, none)
-  for block_index, block in blocks {
-    for index, id in block.ids {
-      next[id] = block.ids.get(index + 1)
-      seats[id] = Seat { block: block_index, index }
-    }
-  }
-
-  var is_rider = List.filled(blocks.size, false), linked = UnionFind.new()
-  for index, block in blocks {
-    seat = seat_ahead_of(block, seats) else continue
-
-    // Blocks can't carry each other in a circle, so the one that would close it stays in its own
-    // gap.
-    if not linked.union(index, seat.block) { continue }
-    ahead = blocks[seat.block].ids[seat.index]
-    next[block.ids[block.ids.size - 1]] = next[ahead]
-    next[ahead] = block.ids[0]
-    is_rider[index] = true
-  }
-
-  Chains { next, is_rider }
-}
-
-// If the block's neighbors are in one block, this gives whichever comes first there. That's never
-// the last of its block, so riders can be spliced in any order.
-fn seat_ahead_of(block: Block, seats: [Seat?]) -> Seat? {
-  left = try seats[try block.left]
-  right = try seats[try block.right]
-  if left.block != right.block { return none }
-  if left.index < right.index { left } else { right }
 }

@@ -2,6 +2,48 @@
 
 part of weave
 
+// Whether each chain's ids have the gap and lean of its first block, and the ranks go up along each
+// chain, and from one to the next.
+spec fn are_slots(slots: [Slot], blocks: [Block], layout: Layout) -> Bool {
+  every id, slot in slots {
+    if blocks.get(layout.chain(id)) is some(block) {
+      slot.0 == block.gap and slot.1 == block.lean and every other, later in slots {
+        if layout.chain(id) < layout.chain(other) or layout.precedes(id, other) { slot.2 < later.2 }
+      }
+    }
+  }
+}
+
+spec fn are_slots_so_far(
+  slots: [Slot],
+  blocks: [Block],
+  layout: Layout,
+  is_done: [Bool],
+  rank: Int,
+) -> Bool {
+  is_done.size == slots.size and every id, slot in slots {
+    if is_done[id] and blocks.get(layout.chain(id)) is some(block) {
+      slot.0 == block.gap
+        and slot.1 == block.lean
+        and slot.2 < rank
+        and every other, later in slots {
+          if is_done[other]
+              and (layout.chain(id) < layout.chain(other) or layout.precedes(id, other)) {
+            slot.2 < later.2
+          }
+        }
+    }
+  }
+}
+
+// Whether the ids that are done are those before this step of this chain.
+spec fn has_reached(is_done: [Bool], layout: Layout, chain: Int, step: Int) -> Bool {
+  is_done.size == layout.chains.size and every id, mark in is_done {
+    mark
+      == (0 <= layout.chain(id) < chain or (layout.chain(id) == chain and layout.step(id) < step))
+  }
+}
+
 proof fn equal_copies_are_settled(sides: Sides, placers: [Placer]) {
   require are_placers(sides, placers), sides.ours.list.ids == sides.theirs.list.ids
   claim every id, placer in placers {
@@ -22,4 +64,9 @@ proof fn same_order(list: Listing, ids: [Id]) {
   claim ids == list.ids
 
   same_members_sorted(ids, list.ids, (a, b) => list.precedes(a, b))
+}
+
+proof fn blocks_are_apart(sides: Sides, placers: [Placer], blocks: [Block]) {
+  require are_placers(sides, placers), are_blocks(sides, placers, blocks)
+  claim are_apart(blocks, placers.size)
 }

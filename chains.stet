@@ -1,0 +1,178 @@
+// Links each block's ids into a list. A block whose neighbors both moved in one of the other side's
+// blocks is a rider, and is spliced into that one. A block and all that it carries make a chain.
+
+part proofs/chains
+
+import graph { UnionFind }
+import ./blocks { Block }
+import ./numbering { Id }
+
+pub data Chains { next: List<Id?>, is_rider: List<Bool>, layout: ProofOnly<Layout> }
+
+// Which block an item is in, and its index there.
+pub data Seat { block: Size, index: Size }
+
+pub fn seats_of(blocks: [Block], id_count: Size) -> List<Seat?> {
+  proved require are_apart(blocks, id_count)
+  claim result.size == id_count and are_seats(blocks, result)
+
+  var seats = List<Seat?>.filled(id_count, none)
+  for block_index, block in blocks {
+    invariant seats.size == id_count and are_true_seats(blocks, seats)
+    invariant every done in 0..block_index {
+      every id in blocks[done].ids { seats[id] is not none }
+    }
+
+    for index, id in block.ids {
+      invariant seats.size == id_count and are_true_seats(blocks, seats)
+      invariant every done in 0..block_index {
+        every other in blocks[done].ids { seats[other] is not none }
+      }
+
+      invariant every done in 0..index { seats[block.ids[done]] is not none }
+
+      seats[id] = Seat { block: block_index, index }
+    }
+  }
+
+  seats
+}
+
+pub fn link(blocks: [Block], seats: [Seat?]) -> Chains {
+  proved require are_apart(blocks, seats.size) and are_seats(blocks, seats)
+  claim result.next.size == seats.size
+  claim are_chains(blocks, result.next, result.is_rider, result.layout)
+  claim holds_blocks(seats, result.layout)
+
+  var next = seats.map(seat => next_in_block(seat, blocks))
+  var is_rider = List.filled(blocks.size, false), linked = UnionFind.new()
+  spec var layout = unspliced(seats)
+  proof starts_unspliced(blocks, seats, next, is_rider)
+  for index, block in blocks {
+    invariant next.size == seats.size and are_chains(blocks, next, is_rider, layout)
+    invariant holds_blocks(seats, layout)
+    invariant every later in index..blocks.size { not is_rider[later] }
+    invariant are_sets_of(linked, blocks, layout)
+
+    seat = seat_ahead_of(block, seats) else continue
+
+    // Blocks can't carry each other in a circle, so the one that would close it stays in its own
+    // gap.
+    if not linked.union(index, seat.block) { continue }
+    ahead = blocks[seat.block].ids[seat.index]
+    last = block.ids[block.ids.size - 1]
+    proof splice_keeps_chains(blocks, next, is_rider, layout, index, ahead)
+    spec layout = spliced(layout, index, block.last(), ahead)
+    next[last] = next[ahead]
+    next[ahead] = block.ids[0]
+    is_rider[index] = true
+  }
+
+  Chains { next, is_rider, layout: proof_only(layout) }
+}
+
+fn next_in_block(seat: Seat?, blocks: [Block]) -> Id? {
+  Seat { block, index } = try seat
+  blocks[block].ids.get(index + 1)
+}
+
+// If the block's neighbors are in one block, this gives whichever comes first there. That's never
+// the last of its block, so riders can be spliced in any order.
+fn seat_ahead_of(block: Block, seats: [Seat?]) -> Seat? {
+  left = try seats[try block.left]
+  right = try seats[try block.right]
+  if left.block != right.block { return none }
+  if left.index < right.index { left } else { right }
+}
+
+// The claims above are written in terms of these definitions, which are never compiled.
+
+// Whether the blocks have ids and neighbors below the count, and no id is in them twice.
+pub spec fn are_apart(blocks: [Block], id_count: Int) -> Bool {
+  (every block in blocks {
+    block.ids.size > 0
+      and (every id in block.ids { id < id_count })
+      and (if block.left is some(id) { id < id_count and block.right != id })
+      and (if block.right is some(id) { id < id_count })
+  })
+    and every a, one in blocks {
+      every b, other in blocks {
+        every i, id in one.ids {
+          every j, other_id in other.ids {
+            if id == other_id { a == b and i == j }
+          }
+        }
+      }
+    }
+}
+
+pub spec fn are_seats(blocks: [Block], seats: [Seat?]) -> Bool {
+  are_true_seats(blocks, seats) and every at, block in blocks {
+    every index, id in block.ids {
+      id < seats.size and seats[id] is some(seat) and seat.block == at and seat.index == index
+    }
+  }
+}
+
+spec fn are_true_seats(blocks: [Block], seats: [Seat?]) -> Bool {
+  every id, found in seats {
+    if found is some(seat) {
+      seat.block < blocks.size and blocks[seat.block].ids.get(seat.index) == id
+    }
+  }
+}
+
+// For each id, the index of the block that its chain starts with, or -1 if it's in no block, and
+// how many steps it is from that start.
+pub spec data Layout { chains: List<Int>, steps: List<Int> }
+
+pub spec fn Layout.chain(self, id: Int) -> Int { @chains.get(id) else -1 }
+
+pub spec fn Layout.step(self, id: Int) -> Int { @steps.get(id) else -1 }
+
+// Whether one chain has both ids, in this order.
+pub spec fn Layout.precedes(self, first: Int, second: Int) -> Bool {
+  @chain(first) >= 0 and @chain(first) == @chain(second) and @step(first) < @step(second)
+}
+
+// Whether the links lead from the first id of each block that isn't a rider to its last, by way of
+// every id of its chain.
+pub spec fn are_chains(blocks: [Block], next: [Id?], is_rider: [Bool], layout: Layout) -> Bool {
+  is_rider.size == blocks.size
+    and layout.chains.size == next.size
+    and layout.steps.size == next.size
+    and (every index, block in blocks {
+      if not is_rider[index] {
+        layout.chain(block.first()) == index
+          and layout.chain(block.last()) == index
+          and layout.step(block.first()) == 0
+      }
+    })
+    and (every id, chain in layout.chains {
+      chain == -1
+        or (0 <= chain < blocks.size
+          and not is_rider[chain]
+          and 0 <= layout.step(id) <= layout.step(blocks[chain].last())
+          and if next[id] is some(after) {
+            layout.chain(after) == chain and layout.step(after) == layout.step(id) + 1
+          } else {
+            id == blocks[chain].last()
+          })
+    })
+    and every a, chain in layout.chains {
+      every b, other in layout.chains {
+        if chain >= 0 and other == chain and layout.step(a) == layout.step(b) { a == b }
+      }
+    }
+}
+
+// Whether the chains have just the blocks' ids, and each block's in its order.
+pub spec fn holds_blocks(seats: [Seat?], layout: Layout) -> Bool {
+  every a, found in seats {
+    (layout.chain(a) >= 0) == (found is not none) and every b, other_found in seats {
+      if found is some(seat) and other_found is some(other) and seat.block == other.block {
+        layout.precedes(a, b) == (seat.index < other.index) and layout.chain(a) == layout.chain(b)
+      }
+    }
+  }
+}
