@@ -1,5 +1,7 @@
 // Finds the items whose place the two sides agree on, and decides who places each of the others.
 
+part proofs/agreement
+
 import ./changes { Sides }
 import ./numbering { Id, Listing }
 
@@ -33,80 +35,60 @@ table placer(survives: Bool, is_agreed: Bool, did_we_place_it: Bool) -> Placer {
 fn same_places(sides: Sides) -> List<Bool> {
   claim result.size == sides.base.indexes.size
   claim every id, is_agreed in result { is_agreed == has_one_place(id, sides) }
-  claim every id, is_agreed in result {
-    if sides.is_unmoved(id) { is_agreed }
+
+  alike = same_gaps(sides)
+  their_indexes = alike.map(id => sides.theirs.list.index(id))
+  is_in_order = in_order(their_indexes)
+  proof in_order_has_one_place(sides, alike, their_indexes)
+
+  var is_agreed = List.filled(sides.base.indexes.size, false)
+  for index, id in alike {
+    invariant is_agreed.size == sides.base.indexes.size
+    invariant every other, mark in is_agreed {
+      mark == (alike[..index].has(other) and has_one_place(other, sides))
+    }
+
+    is_agreed[id] = is_in_order[index]
   }
 
-  claim every first in 0..result.size {
-    every second in 0..result.size {
-      if result[first] and result[second] { sides.agree_on_order(first, second) }
-    }
-  }
+  is_agreed
+}
+
+// Lists the unmoved items, and those that both sides have between the same two, in our order.
+fn same_gaps(sides: Sides) -> List<Id> {
+  claim lists_same_gaps(sides, result)
 
   ours = sides.ours.list
   theirs = sides.theirs.list
   is_unmoved = List.filled_by(ours.indexes.size, id => sides.is_unmoved(id))
   our_gaps = gaps(ours, is_unmoved, ours)
   their_gaps = gaps(theirs, is_unmoved, ours)
-  alike = ours.ids.filter(id => theirs.has(id) and our_gaps[id] == their_gaps[id])
-  is_in_order = in_order(alike.map(id => theirs.index(id)))
-  prove every second in 0..alike.size {
-    every first in 0..second { ours.precedes(alike[first], alike[second]) }
-  }
+  is_alike = List.filled_by(is_unmoved.size, id => {
+    ours.has(id) and theirs.has(id) and our_gaps[id] == their_gaps[id]
+  })
 
-  prove every id in 0..is_unmoved.size { alike.has(id) == has_one_gap(id, sides) }
-  prove every index, id in alike { is_in_order[index] == has_one_place(id, sides) }
-  prove every id in 0..is_unmoved.size {
-    if is_unmoved[id] { has_one_place(id, sides) }
-  }
-
-  prove every id in alike {
-    every landmark in 0..is_unmoved.size {
-      if is_unmoved[landmark] {
-        sides.agree_on_order(id, landmark) and sides.agree_on_order(landmark, id)
-      }
+  prove every id in 0..is_alike.size { is_alike[id] == has_one_gap(id, sides) } by {
+    if ours.holds(id) and theirs.holds(id) {
+      equal_gaps(sides, is_unmoved, id, our_gaps[id], their_gaps[id])
     }
   }
 
-  var is_agreed = is_unmoved
-  for index, id in alike {
-    invariant is_agreed.size == ours.indexes.size
-    invariant every other, mark in is_agreed {
-      if sides.is_unmoved(other) { mark }
-    }
-
-    invariant every other, mark in is_agreed {
-      if mark {
-        sides.is_unmoved(other) or any at in 0..index { alike[at] == other and is_in_order[at] }
-      }
-    }
-
-    invariant every at in 0..index {
-      if is_in_order[at] { is_agreed[alike[at]] }
-    }
-
-    if is_in_order[index] { is_agreed[id] = true }
-  }
-
-  is_agreed
+  ours.select(is_alike)
 }
 
 // Gives the gap of each id that's in the list. Both sides must have the landmarks in the same
 // order.
 pub fn gaps(list: Listing, is_landmark: [Bool], ours: Listing) -> List<Gap> {
+  proved require has_landmarks(list, is_landmark, ours)
   claim result.size == is_landmark.size
-  claim if has_landmarks(list, is_landmark, ours) {
-    every id in list.ids { is_gap_of(result[id], id, list, is_landmark, ours) }
-  }
+  claim every id in list.ids { is_gap_of(result[id], id, list, is_landmark, ours) }
 
   var found = List<Gap>.filled(is_landmark.size, -1), gap: Gap = -1
   for index, id in list.ids {
-    invariant if has_landmarks(list, is_landmark, ours) {
-      if index == 0 {
-        gap == -1
-      } else {
-        is_gap_of(gap, list.ids[index - 1], list, is_landmark, ours)
-      }
+    invariant if index == 0 {
+      gap == -1
+    } else {
+      is_gap_of(gap, list.ids[index - 1], list, is_landmark, ours)
     }
 
     if is_landmark[id] { gap = ours.index(id) }
@@ -216,13 +198,4 @@ pub spec fn is_gap_of(
         (gap < index) == list.precedes(id, landmark)
       }
     }
-}
-
-spec fn is_above_earlier(index: Int, values: [Size]) -> Bool {
-  0 <= index < values.size and every earlier in 0..index { values[earlier] < values[index] }
-}
-
-spec fn is_below_later(index: Int, values: [Size]) -> Bool {
-  0 <= index < values.size
-    and every later in index + 1..values.size { values[index] < values[later] }
 }

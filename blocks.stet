@@ -37,11 +37,7 @@ fn blocks_of(side: Side, own: Placer, placers: [Placer], ours: Listing) -> List<
   }
 
   gap_of = gaps(side.list, placers.map(placer => placer == :both), ours)
-  survivors = side.list.ids.filter(id => placers[id] != :nobody)
-  prove every second in 0..survivors.size {
-    every first in 0..second { side.list.precedes(survivors[first], survivors[second]) }
-  }
-
+  survivors = side.list.select(placers.map(placer => placer != :nobody))
   runs = runs_of(survivors.map(id => placers[id] == own))
   runs.map(run => {
     left = copy survivors.get(run.start - 1)
@@ -107,6 +103,9 @@ table Tie | pull: Int {
 }
 
 fn tie_to(neighbor: Id?, side: Side, placers: [Placer]) -> Tie {
+  proved require side.changes.size == placers.size
+  proved require if neighbor is some(id) { id < placers.size }
+
   id = neighbor else return :plain
   if placers[id] != :both { :loose } else if side.has_placed(id) { :joined } else { :plain }
 }

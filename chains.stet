@@ -40,6 +40,7 @@ pub fn seats_of(blocks: [Block], id_count: Size) -> List<Seat?> {
 
 pub fn link(blocks: [Block], seats: [Seat?]) -> Chains {
   proved require are_apart(blocks, seats.size) and are_seats(blocks, seats)
+  proved require seats.size < 1 << 32
   claim result.next.size == seats.size
   claim are_chains(blocks, result.next, result.is_rider, result.layout)
   claim holds_blocks(seats, result.layout)
@@ -48,6 +49,9 @@ pub fn link(blocks: [Block], seats: [Seat?]) -> Chains {
   var is_rider = List.filled(blocks.size, false), linked = UnionFind.new()
   spec var layout = unspliced(seats)
   proof starts_unspliced(blocks, seats, next, is_rider)
+
+  // A UnionFind has room for 2^32 blocks, and there are no more of them than ids.
+  proof pigeonhole_in_range(blocks, block => block.first(), 0, seats.size)
   for index, block in blocks {
     invariant next.size == seats.size and are_chains(blocks, next, is_rider, layout)
     invariant holds_blocks(seats, layout)
@@ -72,6 +76,8 @@ pub fn link(blocks: [Block], seats: [Seat?]) -> Chains {
 }
 
 fn next_in_block(seat: Seat?, blocks: [Block]) -> Id? {
+  proved require if seat is some(found) { found.block < blocks.size }
+
   Seat { block, index } = try seat
   blocks[block].ids.get(index + 1)
 }
@@ -79,6 +85,9 @@ fn next_in_block(seat: Seat?, blocks: [Block]) -> Id? {
 // If the block's neighbors are in one block, this gives whichever comes first there. That's never
 // the last of its block, so riders can be spliced in any order.
 fn seat_ahead_of(block: Block, seats: [Seat?]) -> Seat? {
+  proved require if block.left is some(id) { id < seats.size }
+  proved require if block.right is some(id) { id < seats.size }
+
   left = try seats[try block.left]
   right = try seats[try block.right]
   if left.block != right.block { return none }

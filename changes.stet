@@ -15,7 +15,11 @@ pub type Sides { pub readonly base: Listing, pub readonly ours: Side, pub readon
   claim explains(@base, @ours) and explains(@base, @theirs)
 
 // Whether this side chose the item's place.
-pub fn Side.has_placed(self, id: Id) -> Bool { @changes[id] is :moved | :added }
+pub fn Side.has_placed(self, id: Id) -> Bool {
+  proved require id < @changes.size
+
+  @changes[id] is :moved | :added
+}
 
 pub fn Side.moves(self) -> List<Id> {
   proved require @changes.size == @list.indexes.size
@@ -29,12 +33,16 @@ pub fn Side.moves(self) -> List<Id> {
 }
 
 pub fn Sides.survives(self, id: Id) -> Bool {
+  proved require id < @base.indexes.size
+
   in_ours = @ours.list.has(id)
   in_theirs = @theirs.list.has(id)
   if @base.has(id) { in_ours and in_theirs } else { in_ours or in_theirs }
 }
 
 pub fn Sides.is_unmoved(self, id: Id) -> Bool {
+  proved require id < @base.indexes.size
+
   @ours.changes[id] == :kept and @theirs.changes[id] == :kept
 }
 
@@ -77,7 +85,7 @@ table change(is_in_base: Bool, is_in_list: Bool, is_kept: Bool) -> Change {
 
 // Marks as many ids as possible that are in the same order in both lists.
 fn most_kept(base: Listing, list: Listing, is_favored: [Bool]) -> List<Bool> {
-  proved require list.indexes.size == base.indexes.size and is_favored.size == base.indexes.size
+  require list.indexes.size == base.indexes.size and is_favored.size == base.indexes.size
   claim result.size == is_favored.size
   claim every id, is_kept in result {
     if is_kept { base.has(id) and list.has(id) }

@@ -32,19 +32,43 @@ pub fn Listing.of(take ids: List<Id>, id_count: Size) -> Listing {
   Listing { ids, indexes }
 }
 
-pub fn Listing.has(self, id: Id) -> Bool { @indexes[id] is not none }
+pub fn Listing.has(self, id: Id) -> Bool {
+  proved require id < @indexes.size
 
-pub fn Listing.index(self, id: Id) -> Size { @indexes[id] else panic("the list has this item") }
+  @indexes[id] is not none
+}
+
+pub fn Listing.index(self, id: Id) -> Size {
+  proved require @holds(id)
+
+  @indexes[id] else never
+}
+
+// Lists the marked ids, in this list's order.
+pub fn Listing.select(self, marks: [Bool]) -> List<Id> {
+  proved require marks.size == @indexes.size
+  claim every id in result { @holds(id) and marks[id] }
+  claim every id, mark in marks {
+    if mark and @holds(id) { result.has(id) }
+  }
+
+  claim every second in 0..result.size {
+    every first in 0..second { @precedes(result[first], result[second]) }
+  }
+
+  @ids.filter(id => marks[id])
+}
 
 pub data Lists { base: Listing, ours: Listing, theirs: Listing }
   where ours.indexes.size == base.indexes.size and theirs.indexes.size == base.indexes.size
 
 // `items` has each item of the three lists once: the base's, then our additions, and then theirs.
 pub data Numbered<T: Key + Copy> { items: List<T>, lists: Lists }
+  where lists.base.indexes.size == items.size
 
 pub fn number<T: Key + Copy>(base: [T], ours: [T], theirs: [T]) -> Numbered<T> {
   claim fails == (has_repeat(base) or has_repeat(ours) or has_repeat(theirs))
-  claim if succeeds { not has_repeat(result.items) }
+  claim if succeeds { not has_repeat(result.items) and result.items.size < 1 << 32 }
   claim if succeeds { stands_for(result.lists.base, result.items, base) }
   claim if succeeds { stands_for(result.lists.ours, result.items, ours) }
   claim if succeeds { stands_for(result.lists.theirs, result.items, theirs) }

@@ -3,13 +3,17 @@
 
 pub module
 
+must not panic
+must terminate
+
 part rules, proofs/reorder
 
-import ./agreement { Placer, are_placers, choose_placers }
-import ./changes { Side, Sides, compare, explains, has_fewest_moves, is_in_both }
-import ./conflicts { Finding, find_conflicts, has_crossings, has_findings, is_found }
+import ./agreement { Placer, are_placers }
+import ./changes { Side, Sides, explains, has_fewest_moves, is_in_both }
+import ./conflicts { Finding, has_crossings, has_findings, is_found }
 import ./numbering { Id, Listing, has_repeat, stands_for }
-import ./weave { weave }
+import ./outcome { Outcome, decide }
+import ./weave { keeps_unmoved }
 
 pub type Source = numbering.Source
 pub type Duplicate = numbering.Duplicate
@@ -80,10 +84,7 @@ pub fn merge<T: Key + Copy>(base: [T], ours: [T], theirs: [T]) -> Merge<T> fails
   }
 
   numbering.Numbered { items, lists } = numbering.number(base, ours, theirs)
-  sides = compare(lists)
-  placers = choose_placers(sides)
-  order = Listing.of(weave(sides, placers), placers.size)
-  findings = find_conflicts(sides, placers, order)
+  Outcome { sides, placers, order, findings, our_moves, their_moves, .. } = decide(lists)
   merged = Merge {
     order: order.ids.map(id => items[id]),
     conflicts: findings.map(finding => Conflict {
@@ -92,8 +93,8 @@ pub fn merge<T: Key + Copy>(base: [T], ours: [T], theirs: [T]) -> Merge<T> fails
       ours: place_in(ours, sides.ours.list.indexes[finding.id]),
       theirs: place_in(theirs, sides.theirs.list.indexes[finding.id]),
     }),
-    our_moves: sides.ours.moves().map(id => items[id]),
-    their_moves: sides.theirs.moves().map(id => items[id]),
+    our_moves: our_moves.map(id => items[id]),
+    their_moves: their_moves.map(id => items[id]),
   }
 
   proof same_changes(items, sides, base, ours, theirs, merged)

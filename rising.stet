@@ -73,7 +73,7 @@ fn add_to_pile(edit pile: List<End>, end: End) {
   pile.push(end)
 }
 
-// Lists the indexes of the rise that ends at `last`.
+// Lists the indexes of the rise that ends at `last`. Each link points back, so one pass finds them.
 fn follow_back(previous: [Size?], last: Size) -> List<Size> {
   proved require last < previous.size
   proved require every index, link in previous {
@@ -82,15 +82,22 @@ fn follow_back(previous: [Size?], last: Size) -> List<Size> {
 
   claim is_chain(previous, result) and result[result.size - 1] == last
 
-  var indexes: List<Size> = [last], index = last
-  while previous[index] is some(earlier) {
-    invariant indexes.size > 0 and indexes[0] == last and indexes[indexes.size - 1] == index
+  var indexes = List<Size>(), wanted: Size? = last
+  for index, link in reverse previous {
+    invariant if wanted is some(next) { next < index }
+    invariant if indexes.last() is some(latest) {
+      indexes[0] == last and latest < previous.size and previous[latest] == wanted
+    } else {
+      wanted == last
+    }
+
     invariant every found in indexes { found < previous.size }
     invariant every at in 1..indexes.size { previous[indexes[at - 1]] == indexes[at] }
-    decreases index
 
-    indexes.push(earlier)
-    index = earlier
+    if wanted == index {
+      indexes.push(index)
+      wanted = link
+    }
   }
 
   indexes.reversed()

@@ -15,7 +15,7 @@ import ./numbering { Id, Listing, has_repeat }
 type Slot = (Gap, Int, Size)
 
 pub fn weave(sides: Sides, placers: [Placer]) -> List<Id> {
-  proved require are_placers(sides, placers)
+  proved require are_placers(sides, placers) and placers.size < 1 << 32
   claim if sides.theirs.list.ids == sides.base.ids { result == sides.ours.list.ids }
   claim if sides.ours.list.ids == sides.base.ids { result == sides.theirs.list.ids }
   claim if sides.ours.list.ids == sides.theirs.list.ids { result == sides.ours.list.ids }
@@ -25,13 +25,7 @@ pub fn weave(sides: Sides, placers: [Placer]) -> List<Id> {
     if sides.survives(id) { result.has(id) }
   }
 
-  claim every second in 0..result.size {
-    every first in 0..second {
-      if sides.is_unmoved(result[first]) and sides.is_unmoved(result[second]) {
-        sides.base.precedes(result[first], result[second])
-      }
-    }
-  }
+  claim keeps_unmoved(sides, result)
 
   // If one side changed nothing, there's nothing to combine.
   if sides.theirs.list.ids == sides.base.ids { return sides.ours.list.ids }
@@ -82,7 +76,6 @@ fn sorted_survivors(placers: [Placer], slots: [Slot]) -> List<Id> {
 fn block_slots(blocks: [Block], chains: Chains) -> List<Slot> {
   proved require are_apart(blocks, chains.next.size)
   proved require are_chains(blocks, chains.next, chains.is_rider, chains.layout)
-  claim terminates
   claim result.size == chains.next.size
   claim are_slots(result, blocks, chains.layout)
 
@@ -96,7 +89,10 @@ fn block_slots(blocks: [Block], chains: Chains) -> List<Slot> {
 
     if chains.is_rider[index] { continue }
     var cursor: Id? = block.ids[0]
-    while cursor is some(id) {
+
+    // The claim shows that the ranks never run out. Testing for that lets an importer's compiler
+    // see that the loop ends, without a proof.
+    while cursor is some(id) and rank < slots.size {
       invariant slots.size == chains.next.size
       invariant if cursor is some(at) {
         layout.chain(at) == index and has_reached(is_done, layout, index, layout.step(at))
@@ -106,7 +102,7 @@ fn block_slots(blocks: [Block], chains: Chains) -> List<Slot> {
 
       invariant are_slots_so_far(slots, blocks, layout, is_done, rank)
       invariant rank == is_done.count(mark => mark)
-      decreases is_done.size - rank
+      decreases slots.size - rank
 
       slots[id] = (block.gap, block.lean, rank)
       spec is_done = is_done.with_item_at(id, true)
@@ -116,4 +112,16 @@ fn block_slots(blocks: [Block], chains: Chains) -> List<Slot> {
   }
 
   slots
+}
+
+// The claims above are written in terms of these definitions, which are never compiled.
+
+pub spec fn keeps_unmoved(sides: Sides, order: [Id]) -> Bool {
+  (every id in order { id < sides.base.indexes.size }) and every second in 0..order.size {
+    every first in 0..second {
+      if sides.is_unmoved(order[first]) and sides.is_unmoved(order[second]) {
+        sides.base.precedes(order[first], order[second])
+      }
+    }
+  }
 }

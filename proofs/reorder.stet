@@ -104,14 +104,7 @@ proof fn same_unmoved_order<T: Key + Copy>(
   require has_changes(items, sides, base, ours, theirs, merged)
   require spells(items, order, merged.order)
   require every id in order { sides.survives(id) }
-  require every second in 0..order.size {
-    every first in 0..second {
-      if sides.is_unmoved(order[first]) and sides.is_unmoved(order[second]) {
-        sides.base.precedes(order[first], order[second])
-      }
-    }
-  }
-
+  require keeps_unmoved(sides, order)
   claim keeps_unmoved_order(base, merged)
 
   prove every second in 0..order.size {

@@ -7,7 +7,10 @@ part of rising
 spec fn are_piles(piles: [List<End>], lowest: [Size], values: [Size], levels: [Size]) -> Bool {
   piles.size == lowest.size and levels.size <= values.size and every level, pile in piles {
     pile.size > 0 and pile[pile.size - 1].value == lowest[level] and every end in pile {
-      end.index < levels.size and values[end.index] == end.value and levels[end.index] == level
+      end.index < levels.size
+        and values[end.index] == end.value
+        and levels[end.index] == level
+        and end.score <= end.index + 1
     }
   }
 }
