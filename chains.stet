@@ -44,6 +44,7 @@ pub fn link(blocks: [Block], seats: [Seat?]) -> Chains {
   claim result.next.size == seats.size
   claim are_chains(blocks, result.next, result.is_rider, result.layout)
   claim holds_blocks(seats, result.layout)
+  claim seats_riders(blocks, seats, result.is_rider, result.layout)
 
   var next = seats.map(seat => next_in_block(seat, blocks))
   var is_rider = List.filled(blocks.size, false), linked = UnionFind.new()
@@ -55,6 +56,7 @@ pub fn link(blocks: [Block], seats: [Seat?]) -> Chains {
   for index, block in blocks {
     invariant next.size == seats.size and are_chains(blocks, next, is_rider, layout)
     invariant holds_blocks(seats, layout)
+    invariant seats_riders(blocks, seats, is_rider, layout)
     invariant every later in index..blocks.size { not is_rider[later] }
     invariant are_sets_of(linked, blocks, layout)
 
@@ -66,6 +68,7 @@ pub fn link(blocks: [Block], seats: [Seat?]) -> Chains {
     ahead = blocks[seat.block].ids[seat.index]
     last = block.ids[block.ids.size - 1]
     proof splice_keeps_chains(blocks, next, is_rider, layout, index, ahead)
+    proof splice_keeps_order(blocks, next, is_rider, layout, index, ahead)
     spec layout = spliced(layout, index, block.last(), ahead)
     next[last] = next[ahead]
     next[ahead] = block.ids[0]
@@ -182,6 +185,33 @@ pub spec fn holds_blocks(seats: [Seat?], layout: Layout) -> Bool {
       if found is some(seat) and other_found is some(other) and seat.block == other.block {
         layout.precedes(a, b) == (seat.index < other.index) and layout.chain(a) == layout.chain(b)
       }
+    }
+  }
+}
+
+pub spec fn block_of(id: Int, seats: [Seat?]) -> Int {
+  if seats.get(id) is some(some(seat)) { seat.block } else { -1 }
+}
+
+// Whether the chains have the id between the other two, whichever of those comes first.
+pub spec fn Layout.is_between(self, a: Int, id: Int, b: Int) -> Bool {
+  (@precedes(a, id) and @precedes(id, b)) or (@precedes(b, id) and @precedes(id, a))
+}
+
+// Whether each rider's neighbors are in one block, and its ids are between them.
+pub spec fn seats_riders(
+  blocks: [Block],
+  seats: [Seat?],
+  is_rider: [Bool],
+  layout: Layout,
+) -> Bool {
+  every id in 0..seats.size {
+    index = block_of(id, seats)
+    if is_rider.get(index) == true and blocks.get(index) is some(block) {
+      block.left is some(left)
+        and block.right is some(right)
+        and block_of(left, seats) == block_of(right, seats)
+        and layout.is_between(left, id, right)
     }
   }
 }

@@ -4,7 +4,7 @@ import ./agreement { Placer, are_placers, choose_placers }
 import ./changes { Sides, compare, has_fewest_moves }
 import ./conflicts { Finding, find_conflicts, has_crossings, has_findings }
 import ./numbering { Id, Listing, Lists }
-import ./weave { keeps_unmoved, weave }
+import ./weave { Woven, keeps_unmoved, weave }
 
 // `merge` is checked again for each importer's type of item, where claims can't excuse its guards.
 // So this `where` has what it needs to look the ids up.
@@ -34,7 +34,7 @@ pub fn decide(take lists: Lists) -> Outcome {
   id_count = lists.base.indexes.size
   sides = compare(lists)
   placers = choose_placers(sides)
-  order = Listing.of(weave(sides, placers), id_count)
+  order = weave(sides, placers)
   findings = find_conflicts(sides, placers, order)
   our_moves = sides.ours.moves()
   their_moves = sides.theirs.moves()
@@ -56,6 +56,7 @@ pub spec fn is_right(outcome: Outcome) -> Bool {
     and are_placers(sides, placers)
     and (every id in 0..id_count { order.holds(id) == sides.survives(id) })
     and keeps_unmoved(sides, order.ids)
+    and Woven { sides, placers, order }.is_right()
     and (if theirs == base or theirs == ours { order.ids == ours and findings.is_empty() })
     and (if ours == base { order.ids == theirs and findings.is_empty() })
     and has_findings(sides, placers, findings)

@@ -6,14 +6,14 @@ pub module
 must not panic
 must terminate
 
-part rules, proofs/reorder
+part rules, proofs/reorder, proofs/proposals
 
 import ./agreement { Placer, are_placers }
 import ./changes { Side, Sides, explains, has_fewest_moves, is_in_both }
 import ./conflicts { Finding, has_crossings, has_findings, is_found }
 import ./numbering { Id, Listing, has_repeat, stands_for }
 import ./outcome { Outcome, decide }
-import ./weave { keeps_unmoved }
+import ./weave { Woven, keeps_unmoved, opposite }
 
 pub type Source = numbering.Source
 pub type Duplicate = numbering.Duplicate
@@ -61,6 +61,13 @@ pub fn merge<T: Key + Copy>(base: [T], ours: [T], theirs: [T]) -> Merge<T> fails
   // Items that neither side moved keep their relative order.
   claim if succeeds { keeps_unmoved_order(base, result) }
 
+  // So do the items whose place one side chose, among themselves and the unmoved ones, unless they
+  // went along with both their neighbors. An item that was sent to two places counts as ours.
+  claim if succeeds {
+    (us, them) = proposals(base, ours, theirs, result)
+    us.keeps_places(them, base, result) and them.keeps_places(us, base, result)
+  }
+
   // An item that was sent to two places is always reported, and so is one that was moved and
   // dropped.
   claim if succeeds { reports_two_places(base, ours, theirs, result) }
@@ -107,6 +114,12 @@ pub fn merge<T: Key + Copy>(base: [T], ours: [T], theirs: [T]) -> Merge<T> fails
   proof same_reports(items, findings, merged)
   proof same_crossings(items, sides, base, ours, theirs, order, findings, merged)
   proof same_disputes(items, sides, base, ours, theirs, placers, findings, merged)
+
+  spec woven = Woven { sides, placers, order }
+  spec (us, them) = proposals(base, ours, theirs, merged)
+  proof same_proposals(items, woven, base, ours, theirs, findings, merged)
+  proof same_places(items, woven, :ours, us, them, base, merged)
+  proof same_places(items, woven, :theirs, them, us, base, merged)
   merged
 }
 

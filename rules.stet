@@ -52,6 +52,68 @@ pub spec fn is_unmoved<T: Key + Copy>(item: T, base: [T], merged: Merge<T>) -> B
     and not merged.their_moves.has(item)
 }
 
+// One side's list, the items whose place it chose, and the merged order. A block is a stretch
+// of chosen items, with no other survivor in it.
+pub spec data Proposal<T: Key + Copy> { list: List<T>, chosen: List<T>, order: List<T> }
+
+// Ours and theirs. A side chose the place of each survivor that it moved or added, but ours wins if
+// an item was sent to two places.
+pub spec fn proposals<T: Key + Copy>(
+  base: [T],
+  ours: [T],
+  theirs: [T],
+  merged: Merge<T>,
+) -> (Proposal<T>, Proposal<T>) {
+  Merge { order, our_moves, their_moves, .. } = merged
+  by_us = order.filter(item => our_moves.has(item) or (ours.has(item) and not base.has(item)))
+  by_them = order.filter(item => {
+    (their_moves.has(item) or (theirs.has(item) and not base.has(item)))
+      and not is_reported(item, :two_places, merged)
+  })
+
+  (Proposal { list: ours, chosen: by_us, order }, Proposal { list: theirs, chosen: by_them, order })
+}
+
+pub spec fn Proposal.keeps_places(self, other: Proposal<T>, base: [T], merged: Merge<T>) -> Bool {
+  every a in @list {
+    every b in @list {
+      if @stays(a, other, base, merged)
+          and @stays(b, other, base, merged)
+          and precedes(@list, a, b) {
+        precedes(@order, a, b)
+      }
+    }
+  }
+}
+
+pub spec fn Proposal.stays(self, item: T, other: Proposal<T>, base: [T], merged: Merge<T>) -> Bool {
+  is_unmoved(item, base, merged)
+    or (@chosen.has(item) and every left in @list {
+      every right in @list { not @is_carried(left, item, right, other) }
+    })
+}
+
+// Whether these are the neighbors of the item's block, the other side has them in one of its own
+// blocks, and the item ended up between them.
+pub spec fn Proposal.is_carried(self, left: T, item: T, right: T, other: Proposal<T>) -> Bool {
+  is_between(@list, left, item, right)
+    and not @chosen.has(left)
+    and not @chosen.has(right)
+    and @has_chosen_between(left, right)
+    and other.are_in_one_block(left, right)
+    and is_between(@order, left, item, right)
+}
+
+pub spec fn Proposal.are_in_one_block(self, a: T, b: T) -> Bool {
+  @chosen.has(a) and @chosen.has(b) and @has_chosen_between(a, b)
+}
+
+pub spec fn Proposal.has_chosen_between(self, a: T, b: T) -> Bool {
+  every item in @order {
+    if is_between(@list, a, item, b) { @chosen.has(item) }
+  }
+}
+
 // If both sides placed an item, and have it on different sides of a landmark, it's reported. A
 // landmark is an item that neither side moved, or that both placed and that isn't reported itself.
 pub spec fn reports_two_places<T: Key + Copy>(

@@ -3,56 +3,74 @@
 // It gives every survivor a slot, and sorts by those. So wherever a block goes, no item can be lost
 // or repeated, and the settled items can't change their order.
 
-part proofs/weave
+part proofs/weave, proofs/places
 
 import ./agreement { Gap, Placer, are_placers }
-import ./blocks { Block, are_blocks, find_blocks }
-import ./chains { Chains, Layout, are_apart, are_chains, link, seats_of }
+import ./blocks { Block, are_blocks, find_blocks, is_outsider, is_whole, pull_of, side_of }
+import ./chains {
+  Chains, Layout, Seat, are_apart, are_chains, are_seats, block_of, holds_blocks, link, seats_of,
+  seats_riders,
+}
 import ./changes { Sides }
 import ./numbering { Id, Listing, has_repeat }
 
 // An item's gap, its block's lean, and a rank that keeps a block in order, and ours before theirs.
 type Slot = (Gap, Int, Size)
 
-pub fn weave(sides: Sides, placers: [Placer]) -> List<Id> {
+pub fn weave(sides: Sides, placers: [Placer]) -> Listing {
   proved require are_placers(sides, placers) and placers.size < 1 << 32
-  claim if sides.theirs.list.ids == sides.base.ids { result == sides.ours.list.ids }
-  claim if sides.ours.list.ids == sides.base.ids { result == sides.theirs.list.ids }
-  claim if sides.ours.list.ids == sides.theirs.list.ids { result == sides.ours.list.ids }
-  claim not has_repeat(result)
-  claim every id in result { id < placers.size and sides.survives(id) }
-  claim every id in 0..placers.size {
-    if sides.survives(id) { result.has(id) }
-  }
-
-  claim keeps_unmoved(sides, result)
+  proved require if sides.ours.list.ids == sides.base.ids { sides.ours.is_idle() }
+  proved require if sides.theirs.list.ids == sides.base.ids { sides.theirs.is_idle() }
+  claim if sides.theirs.list.ids == sides.base.ids { result.ids == sides.ours.list.ids }
+  claim if sides.ours.list.ids == sides.base.ids { result.ids == sides.theirs.list.ids }
+  claim if sides.ours.list.ids == sides.theirs.list.ids { result.ids == sides.ours.list.ids }
+  claim result.indexes.size == placers.size
+  claim every id in 0..placers.size { result.holds(id) == sides.survives(id) }
+  claim keeps_unmoved(sides, result.ids)
+  claim Woven { sides, placers, order: result }.is_right()
 
   // If one side changed nothing, there's nothing to combine.
-  if sides.theirs.list.ids == sides.base.ids { return sides.ours.list.ids }
-  if sides.ours.list.ids == sides.base.ids { return sides.theirs.list.ids }
+  if sides.theirs.list.ids == sides.base.ids { return sides.ours.list }
+  if sides.ours.list.ids == sides.base.ids { return sides.theirs.list }
 
   blocks = find_blocks(sides, placers)
   proof blocks_are_apart(sides, placers, blocks)
   seats = seats_of(blocks, placers.size)
   chains = link(blocks, seats)
-  var slots = block_slots(blocks, chains)
-  for index, id in sides.ours.list.ids {
-    invariant slots.size == placers.size
-    invariant every done, other in sides.ours.list.ids[..index] {
-      if placers[other] == :both { slots[other].0 == done }
-    }
+  slots = with_settled(block_slots(blocks, chains), sides.ours.list, placers)
+  order = Listing.of(sorted_survivors(placers, slots), placers.size)
 
-    // A settled item starts its gap.
-    if placers[id] == :both { slots[id] = (index, Int.min_value(), 0) }
-  }
-
-  order = sorted_survivors(placers, slots)
-  prove if sides.ours.list.ids == sides.theirs.list.ids { order == sides.ours.list.ids } by {
+  spec woven = Woven { sides, placers, order }
+  spec plan = Plan { blocks, seats, is_rider: chains.is_rider, layout: chains.layout }
+  proof chains_make_plan(woven, plan, chains.next)
+  proof slots_follow_plan(woven, plan, slots)
+  proof plan_keeps_places(woven, plan, :ours)
+  proof plan_keeps_places(woven, plan, :theirs)
+  prove if sides.ours.list.ids == sides.theirs.list.ids { order.ids == sides.ours.list.ids } by {
     equal_copies_are_settled(sides, placers)
-    same_order(sides.ours.list, order)
+    same_order(sides.ours.list, order.ids)
   }
 
   order
+}
+
+// A settled item starts its gap.
+fn with_settled(take slots: List<Slot>, ours: Listing, placers: [Placer]) -> List<Slot> {
+  proved require slots.size == placers.size and ours.indexes.size == placers.size
+  claim result.size == placers.size
+  claim every id, slot in result {
+    if placers[id] == :both and ours.indexes[id] is some(index) {
+      slot.0 == index and slot.1 == Int.min_value()
+    } else {
+      slot == (old slots)[id]
+    }
+  }
+
+  for id, found in ours.indexes {
+    if placers[id] == :both and found is some(index) { slots[id] = (index, Int.min_value(), 0) }
+  }
+
+  slots
 }
 
 fn sorted_survivors(placers: [Placer], slots: [Slot]) -> List<Id> {
@@ -122,6 +140,57 @@ pub spec fn keeps_unmoved(sides: Sides, order: [Id]) -> Bool {
       if sides.is_unmoved(order[first]) and sides.is_unmoved(order[second]) {
         sides.base.precedes(order[first], order[second])
       }
+    }
+  }
+}
+
+// A merged order, and what it was made from. Its methods are those of `Proposal` in rules.stet, for
+// ids, and `own` says which side they're about.
+pub spec data Woven { sides: Sides, placers: List<Placer>, order: Listing }
+
+pub spec fn Woven.is_right(self) -> Bool { @keeps_places(:ours) and @keeps_places(:theirs) }
+
+pub spec fn opposite(own: Placer) -> Placer {
+  if own == :ours { :theirs } else { :ours }
+}
+
+pub spec fn Woven.list(self, own: Placer) -> Listing { side_of(own, @sides).list }
+
+pub spec fn Woven.has_chosen(self, own: Placer, id: Int) -> Bool {
+  @placers.get(id) == own
+    or (@placers.get(id) == :both and side_of(own, @sides).changes.get(id) is some(:moved | :added))
+}
+
+pub spec fn Woven.has_chosen_between(self, own: Placer, a: Int, b: Int) -> Bool {
+  every id in 0..@placers.size {
+    if @order.holds(id) and @list(own).is_between(a, id, b) { @has_chosen(own, id) }
+  }
+}
+
+pub spec fn Woven.are_in_one_block(self, own: Placer, a: Int, b: Int) -> Bool {
+  @has_chosen(own, a) and @has_chosen(own, b) and @has_chosen_between(own, a, b)
+}
+
+pub spec fn Woven.is_carried(self, own: Placer, left: Int, id: Int, right: Int) -> Bool {
+  @list(own).is_between(left, id, right)
+    and not @has_chosen(own, left)
+    and not @has_chosen(own, right)
+    and @has_chosen_between(own, left, right)
+    and @are_in_one_block(opposite(own), left, right)
+    and @order.is_between(left, id, right)
+}
+
+pub spec fn Woven.stays(self, own: Placer, id: Int) -> Bool {
+  (@sides.ours.changes.get(id) == :kept and @sides.theirs.changes.get(id) == :kept)
+    or (@has_chosen(own, id) and every left in 0..@placers.size {
+      every right in 0..@placers.size { not @is_carried(own, left, id, right) }
+    })
+}
+
+pub spec fn Woven.keeps_places(self, own: Placer) -> Bool {
+  every a in 0..@placers.size {
+    every b in 0..@placers.size {
+      if @stays(own, a) and @stays(own, b) and @list(own).precedes(a, b) { @order.precedes(a, b) }
     }
   }
 }

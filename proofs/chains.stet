@@ -83,3 +83,28 @@ proof fn splice_keeps_chains(
     spliced(layout, rider, blocks[rider].last(), ahead),
   )
 }
+
+// Whether `after` is the same order, with the rider's chain just after `ahead`.
+spec fn is_spliced(before: Layout, after: Layout, rider: Int, ahead: Int) -> Bool {
+  every a in 0..before.chains.size {
+    every b in 0..before.chains.size {
+      after.precedes(a, b)
+        == (before.precedes(a, b)
+          or (before.chain(b) == rider and (a == ahead or before.precedes(a, ahead)))
+          or (before.chain(a) == rider and before.precedes(ahead, b)))
+    }
+  }
+}
+
+proof fn splice_keeps_order(
+  blocks: [Block],
+  next: [Id?],
+  is_rider: [Bool],
+  layout: Layout,
+  rider: Int,
+  ahead: Id,
+) {
+  require are_chains(blocks, next, is_rider, layout), 0 <= rider < blocks.size
+  require layout.chain(ahead) >= 0 and layout.chain(ahead) != rider and not is_rider[rider]
+  claim is_spliced(layout, spliced(layout, rider, blocks[rider].last(), ahead), rider, ahead)
+}

@@ -1,0 +1,92 @@
+// Carries what's known of where the ids land over to the caller's items.
+
+part of reorder
+
+// Whether the proposal is this side's, with each id replaced by its item.
+spec fn proposes<T: Key + Copy>(items: [T], woven: Woven, own: Placer, side: Proposal<T>) -> Bool {
+  woven.placers.size == items.size
+    and has_indexes(items, woven.list(own), side.list)
+    and has_indexes(items, woven.order, side.order)
+    and (every item in side.list { items.has(item) })
+    and (every item in side.order { items.has(item) })
+    and every id, item in items { side.chosen.has(item) == woven.has_chosen(own, id) }
+}
+
+proof fn same_proposals<T: Key + Copy>(
+  items: [T],
+  woven: Woven,
+  base: [T],
+  ours: [T],
+  theirs: [T],
+  findings: [Finding],
+  merged: Merge<T>,
+) {
+  require is_numbered(items, woven.sides, base, ours, theirs)
+  require has_changes(items, woven.sides, base, ours, theirs, merged)
+  require stands_for(woven.order, items, merged.order),
+    has_indexes(items, woven.order, merged.order)
+  require every id in 0..items.size { woven.order.holds(id) == woven.sides.survives(id) }
+  require are_placers(woven.sides, woven.placers)
+  require has_findings(woven.sides, woven.placers, findings), has_reports(items, findings, merged)
+  claim proposes(items, woven, :ours, proposals(base, ours, theirs, merged).0)
+  claim proposes(items, woven, :theirs, proposals(base, ours, theirs, merged).1)
+}
+
+spec fn has_blocks<T: Key + Copy>(
+  items: [T],
+  woven: Woven,
+  own: Placer,
+  side: Proposal<T>,
+) -> Bool {
+  every a, first in items {
+    every b, second in items {
+      side.has_chosen_between(first, second) == woven.has_chosen_between(own, a, b)
+    }
+  }
+}
+
+proof fn same_blocks<T: Key + Copy>(items: [T], woven: Woven, own: Placer, side: Proposal<T>) {
+  require proposes(items, woven, own, side)
+  claim has_blocks(items, woven, own, side)
+}
+
+proof fn same_carried<T: Key + Copy>(
+  items: [T],
+  woven: Woven,
+  own: Placer,
+  side: Proposal<T>,
+  other: Proposal<T>,
+) {
+  require proposes(items, woven, own, side), proposes(items, woven, opposite(own), other)
+  claim every a, left in items {
+    every id, item in items {
+      every b, right in items {
+        side.is_carried(left, item, right, other) == woven.is_carried(own, a, id, b)
+      }
+    }
+  }
+
+  same_blocks(items, woven, own, side)
+  same_blocks(items, woven, opposite(own), other)
+}
+
+proof fn same_places<T: Key + Copy>(
+  items: [T],
+  woven: Woven,
+  own: Placer,
+  side: Proposal<T>,
+  other: Proposal<T>,
+  base: [T],
+  merged: Merge<T>,
+) {
+  require proposes(items, woven, own, side), proposes(items, woven, opposite(own), other)
+  require woven.sides.base.indexes.size == items.size
+  require every id, item in items { is_unmoved(item, base, merged) == woven.sides.is_unmoved(id) }
+  require woven.keeps_places(own)
+  claim side.keeps_places(other, base, merged)
+
+  same_carried(items, woven, own, side, other)
+  prove every id, item in items {
+    if side.stays(item, other, base, merged) { woven.stays(own, id) }
+  }
+}
