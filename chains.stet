@@ -45,6 +45,7 @@ pub fn link(blocks: [Block], seats: [Seat?]) -> Chains {
   claim are_chains(blocks, result.next, result.is_rider, result.layout)
   claim holds_blocks(seats, result.layout)
   claim seats_riders(blocks, seats, result.is_rider, result.layout)
+  claim nests_blocks(blocks, seats, result.is_rider, result.layout)
 
   var next = seats.map(seat => next_in_block(seat, blocks))
   var is_rider = List.filled(blocks.size, false), linked = UnionFind.new()
@@ -57,6 +58,7 @@ pub fn link(blocks: [Block], seats: [Seat?]) -> Chains {
     invariant next.size == seats.size and are_chains(blocks, next, is_rider, layout)
     invariant holds_blocks(seats, layout)
     invariant seats_riders(blocks, seats, is_rider, layout)
+    invariant nests_blocks(blocks, seats, is_rider, layout)
     invariant every later in index..blocks.size { not is_rider[later] }
     invariant are_sets_of(linked, blocks, layout)
 
@@ -69,7 +71,9 @@ pub fn link(blocks: [Block], seats: [Seat?]) -> Chains {
     last = block.ids[block.ids.size - 1]
     proof splice_keeps_chains(blocks, next, is_rider, layout, index, ahead)
     proof splice_keeps_order(blocks, next, is_rider, layout, index, ahead)
-    spec layout = spliced(layout, index, block.last(), ahead)
+    spec after = spliced(layout, index, block.last(), ahead)
+    proof splice_keeps_nesting(blocks, seats, is_rider, layout, after, index, ahead)
+    spec layout = after
     next[last] = next[ahead]
     next[ahead] = block.ids[0]
     is_rider[index] = true
@@ -214,4 +218,39 @@ pub spec fn seats_riders(
         and layout.is_between(left, id, right)
     }
   }
+}
+
+// Whether all that's between two ids of a block is riders, each of them whole, and each riding on
+// that block or on another that's between the two.
+pub spec fn nests_blocks(
+  blocks: [Block],
+  seats: [Seat?],
+  is_rider: [Bool],
+  layout: Layout,
+) -> Bool {
+  every a in 0..seats.size {
+    every b in 0..seats.size {
+      every id in 0..seats.size {
+        if is_inside(a, id, b, seats, layout) {
+          is_rider.get(block_of(id, seats)) == true
+            and blocks.get(block_of(id, seats))?.left is some(left)
+            and (block_of(left, seats) == block_of(a, seats)
+              or is_inside(a, left, b, seats, layout))
+            and every other in 0..seats.size {
+              if block_of(other, seats) == block_of(id, seats) {
+                is_inside(a, other, b, seats, layout)
+              }
+            }
+        }
+      }
+    }
+  }
+}
+
+// Whether the id is between two of another block's.
+pub spec fn is_inside(a: Int, id: Int, b: Int, seats: [Seat?], layout: Layout) -> Bool {
+  block_of(a, seats) == block_of(b, seats)
+    and block_of(a, seats) != block_of(id, seats)
+    and layout.precedes(a, id)
+    and layout.precedes(id, b)
 }

@@ -68,6 +68,12 @@ pub fn merge<T: Key + Copy>(base: [T], ours: [T], theirs: [T]) -> Merge<T> fails
     us.keeps_places(them, base, result) and them.keeps_places(us, base, result)
   }
 
+  // A block stays together and in order, apart from what NOTES.md's question 4 lets inside it.
+  claim if succeeds {
+    (us, them) = proposals(base, ours, theirs, result)
+    us.keeps_blocks(them) and them.keeps_blocks(us)
+  }
+
   // An item that was sent to two places is always reported, and so is one that was moved and
   // dropped.
   claim if succeeds { reports_two_places(base, ours, theirs, result) }
@@ -120,6 +126,8 @@ pub fn merge<T: Key + Copy>(base: [T], ours: [T], theirs: [T]) -> Merge<T> fails
   proof same_proposals(items, woven, base, ours, theirs, findings, merged)
   proof same_places(items, woven, :ours, us, them, base, merged)
   proof same_places(items, woven, :theirs, them, us, base, merged)
+  proof same_intruders(items, woven, :ours, us, them)
+  proof same_intruders(items, woven, :theirs, them, us)
   merged
 }
 

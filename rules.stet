@@ -93,6 +93,65 @@ pub spec fn Proposal.stays(self, item: T, other: Proposal<T>, base: [T], merged:
     })
 }
 
+pub spec fn Proposal.keeps_blocks(self, other: Proposal<T>) -> Bool {
+  every a in @list {
+    every b in @list {
+      if @are_side_by_side(a, b) {
+        precedes(@order, a, b) and every item in @order {
+          if is_between(@order, a, item, b) { @may_get_inside(a, item, b, other) }
+        }
+      }
+    }
+  }
+}
+
+pub spec fn Proposal.are_side_by_side(self, a: T, b: T) -> Bool {
+  @chosen.has(a)
+    and @chosen.has(b)
+    and precedes(@list, a, b)
+    and every item in @order { not is_between(@list, a, item, b) }
+}
+
+// An item may get between a and b if the other side put it in one block with either, which both
+// sides then sent to the same place. So may one that it put between two items of their block, and
+// one that's carried by two others that got between them.
+pub spec fn Proposal.may_get_inside(self, a: T, item: T, b: T, other: Proposal<T>) -> Bool {
+  other.are_in_one_block(a, item) or other.are_in_one_block(item, b) or any left in @order {
+    any right in @order {
+      @is_put_inside(a, left, item, right, other)
+        or @is_carried_inside(a, left, item, right, b, other)
+    }
+  }
+}
+
+pub spec fn Proposal.is_put_inside(
+  self,
+  a: T,
+  left: T,
+  item: T,
+  right: T,
+  other: Proposal<T>,
+) -> Bool {
+  @are_in_one_block(a, left)
+    and @are_in_one_block(a, right)
+    and other.chosen.has(item)
+    and is_between(other.list, left, item, right)
+}
+
+pub spec fn Proposal.is_carried_inside(
+  self,
+  a: T,
+  left: T,
+  item: T,
+  right: T,
+  b: T,
+  other: Proposal<T>,
+) -> Bool {
+  is_between(@order, a, left, b)
+    and is_between(@order, a, right, b)
+    and (@is_carried(left, item, right, other) or other.is_carried(left, item, right, self))
+}
+
 // Whether these are the neighbors of the item's block, the other side has them in one of its own
 // blocks, and the item ended up between them.
 pub spec fn Proposal.is_carried(self, left: T, item: T, right: T, other: Proposal<T>) -> Bool {

@@ -3,13 +3,13 @@
 // It gives every survivor a slot, and sorts by those. So wherever a block goes, no item can be lost
 // or repeated, and the settled items can't change their order.
 
-part proofs/weave, proofs/places
+part proofs/weave, proofs/places, proofs/together
 
 import ./agreement { Gap, Placer, are_placers }
 import ./blocks { Block, are_blocks, find_blocks, is_outsider, is_whole, pull_of, side_of }
 import ./chains {
-  Chains, Layout, Seat, are_apart, are_chains, are_seats, block_of, holds_blocks, link, seats_of,
-  seats_riders,
+  Chains, Layout, Seat, are_apart, are_chains, are_seats, block_of, holds_blocks, is_inside, link,
+  nests_blocks, seats_of, seats_riders,
 }
 import ./changes { Sides }
 import ./numbering { Id, Listing, has_repeat }
@@ -46,6 +46,8 @@ pub fn weave(sides: Sides, placers: [Placer]) -> Listing {
   proof slots_follow_plan(woven, plan, slots)
   proof plan_keeps_places(woven, plan, :ours)
   proof plan_keeps_places(woven, plan, :theirs)
+  proof plan_keeps_blocks(woven, plan, :ours)
+  proof plan_keeps_blocks(woven, plan, :theirs)
   prove if sides.ours.list.ids == sides.theirs.list.ids { order.ids == sides.ours.list.ids } by {
     equal_copies_are_settled(sides, placers)
     same_order(sides.ours.list, order.ids)
@@ -148,7 +150,12 @@ pub spec fn keeps_unmoved(sides: Sides, order: [Id]) -> Bool {
 // ids, and `own` says which side they're about.
 pub spec data Woven { sides: Sides, placers: List<Placer>, order: Listing }
 
-pub spec fn Woven.is_right(self) -> Bool { @keeps_places(:ours) and @keeps_places(:theirs) }
+pub spec fn Woven.is_right(self) -> Bool {
+  @keeps_places(:ours)
+    and @keeps_places(:theirs)
+    and @keeps_blocks(:ours)
+    and @keeps_blocks(:theirs)
+}
 
 pub spec fn opposite(own: Placer) -> Placer {
   if own == :ours { :theirs } else { :ours }
@@ -193,4 +200,55 @@ pub spec fn Woven.keeps_places(self, own: Placer) -> Bool {
       if @stays(own, a) and @stays(own, b) and @list(own).precedes(a, b) { @order.precedes(a, b) }
     }
   }
+}
+
+pub spec fn Woven.keeps_blocks(self, own: Placer) -> Bool {
+  every a in 0..@placers.size {
+    every b in 0..@placers.size {
+      if @are_side_by_side(own, a, b) {
+        @order.precedes(a, b) and every id in 0..@placers.size {
+          if @order.is_between(a, id, b) { @may_get_inside(own, a, id, b) }
+        }
+      }
+    }
+  }
+}
+
+pub spec fn Woven.are_side_by_side(self, own: Placer, a: Int, b: Int) -> Bool {
+  @has_chosen(own, a)
+    and @has_chosen(own, b)
+    and @list(own).precedes(a, b)
+    and every id in 0..@placers.size { not (@order.holds(id) and @list(own).is_between(a, id, b)) }
+}
+
+pub spec fn Woven.may_get_inside(self, own: Placer, a: Int, id: Int, b: Int) -> Bool {
+  other = opposite(own)
+  @are_in_one_block(other, a, id)
+    or @are_in_one_block(other, id, b)
+    or any left in 0..@placers.size {
+      any right in 0..@placers.size {
+        @is_put_inside(own, a, left, id, right) or @is_carried_inside(own, a, left, id, right, b)
+      }
+    }
+}
+
+pub spec fn Woven.is_put_inside(self, own: Placer, a: Int, left: Int, id: Int, right: Int) -> Bool {
+  @are_in_one_block(own, a, left)
+    and @are_in_one_block(own, a, right)
+    and @has_chosen(opposite(own), id)
+    and @list(opposite(own)).is_between(left, id, right)
+}
+
+pub spec fn Woven.is_carried_inside(
+  self,
+  own: Placer,
+  a: Int,
+  left: Int,
+  id: Int,
+  right: Int,
+  b: Int,
+) -> Bool {
+  @order.is_between(a, left, b)
+    and @order.is_between(a, right, b)
+    and (@is_carried(own, left, id, right) or @is_carried(opposite(own), left, id, right))
 }

@@ -108,3 +108,35 @@ proof fn splice_keeps_order(
   require layout.chain(ahead) >= 0 and layout.chain(ahead) != rider and not is_rider[rider]
   claim is_spliced(layout, spliced(layout, rider, blocks[rider].last(), ahead), rider, ahead)
 }
+
+proof fn splice_keeps_nesting(
+  blocks: [Block],
+  seats: [Seat?],
+  is_rider: [Bool],
+  before: Layout,
+  after: Layout,
+  rider: Int,
+  ahead: Id,
+) {
+  require is_spliced(before, after, rider, ahead), nests_blocks(blocks, seats, is_rider, before)
+  require before.chains.size == seats.size, is_rider.size == blocks.size, 0 <= rider < blocks.size
+  require before.chain(ahead) >= 0 and before.chain(ahead) != rider
+  require blocks[rider].left is some(left)
+    and left < seats.size
+    and block_of(left, seats) == block_of(ahead, seats)
+  require every a in 0..seats.size {
+    every b in 0..seats.size {
+      if block_of(a, seats) == block_of(b, seats) { before.chain(a) == before.chain(b) }
+    }
+  }
+
+  require every id in 0..seats.size {
+    if before.chain(id) == rider and block_of(id, seats) != rider {
+      is_rider.get(block_of(id, seats)) == true
+        and blocks.get(block_of(id, seats))?.left is some(host)
+        and before.chain(host) == rider
+    }
+  }
+
+  claim nests_blocks(blocks, seats, is_rider.with_item_at(rider, true), after)
+}

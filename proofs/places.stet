@@ -29,11 +29,12 @@ spec fn is_plan(woven: Woven, plan: Plan) -> Bool {
     and are_seats(blocks, seats)
     and holds_blocks(seats, layout)
     and seats_riders(blocks, seats, is_rider, layout)
+    and nests_blocks(blocks, seats, is_rider, layout)
     and has_chains(woven.placers, plan)
 }
 
 // Whether the chains have just the items that one side places, each at a step of its own, and each
-// block that isn't a rider starts one.
+// block that isn't a rider starts and ends one.
 spec fn has_chains(placers: [Placer], plan: Plan) -> Bool {
   every id, placer in placers {
     chain = plan.layout.chain(id)
@@ -41,6 +42,8 @@ spec fn has_chains(placers: [Placer], plan: Plan) -> Bool {
       0 <= plan.block(id) < plan.blocks.size
         and 0 <= chain < plan.blocks.size
         and -3 <= plan.lean(id)
+        and not plan.layout.precedes(id, plan.blocks[chain].first())
+        and not plan.layout.precedes(plan.blocks[chain].last(), id)
         and (plan.rides(id) or chain == plan.block(id))
         and every other in 0..placers.size {
           if plan.layout.chain(other) == chain and other != id {

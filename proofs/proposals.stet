@@ -9,7 +9,10 @@ spec fn proposes<T: Key + Copy>(items: [T], woven: Woven, own: Placer, side: Pro
     and has_indexes(items, woven.order, side.order)
     and (every item in side.list { items.has(item) })
     and (every item in side.order { items.has(item) })
-    and every id, item in items { side.chosen.has(item) == woven.has_chosen(own, id) }
+    and every id, item in items {
+      side.chosen.has(item) == woven.has_chosen(own, id)
+        and (woven.order.holds(id) or not side.chosen.has(item))
+    }
 }
 
 proof fn same_proposals<T: Key + Copy>(
@@ -88,5 +91,66 @@ proof fn same_places<T: Key + Copy>(
   same_carried(items, woven, own, side, other)
   prove every id, item in items {
     if side.stays(item, other, base, merged) { woven.stays(own, id) }
+  }
+}
+
+proof fn same_intruder<T: Key + Copy>(
+  items: [T],
+  woven: Woven,
+  own: Placer,
+  side: Proposal<T>,
+  other: Proposal<T>,
+  a: Int,
+  id: Int,
+  b: Int,
+) {
+  require proposes(items, woven, own, side), proposes(items, woven, opposite(own), other)
+  require own is :ours | :theirs, 0 <= a < items.size, 0 <= id < items.size, 0 <= b < items.size
+  require woven.may_get_inside(own, a, id, b)
+  claim side.may_get_inside(items[a], items[id], items[b], other)
+
+  same_blocks(items, woven, own, side)
+  same_blocks(items, woven, opposite(own), other)
+  same_carried(items, woven, own, side, other)
+  same_carried(items, woven, opposite(own), other, side)
+  prove every left in 0..items.size {
+    every right in 0..items.size {
+      if woven.is_put_inside(own, a, left, id, right)
+          or woven.is_carried_inside(own, a, left, id, right, b) {
+        side.may_get_inside(items[a], items[id], items[b], other)
+      }
+    }
+  } by {
+    prove side.order.has(items[left]) and side.order.has(items[right])
+    prove side.is_put_inside(items[a], items[left], items[id], items[right], other)
+      or side.is_carried_inside(items[a], items[left], items[id], items[right], items[b], other)
+  }
+}
+
+proof fn same_intruders<T: Key + Copy>(
+  items: [T],
+  woven: Woven,
+  own: Placer,
+  side: Proposal<T>,
+  other: Proposal<T>,
+) {
+  require proposes(items, woven, own, side), proposes(items, woven, opposite(own), other)
+  require own is :ours | :theirs, woven.keeps_blocks(own)
+  claim side.keeps_blocks(other)
+
+  prove every a, first in items {
+    every b, second in items {
+      if side.are_side_by_side(first, second) { woven.are_side_by_side(own, a, b) }
+    }
+  }
+
+  prove every a, first in items {
+    every b, second in items {
+      every id, item in items {
+        if woven.may_get_inside(own, a, id, b) { side.may_get_inside(first, item, second, other) }
+      }
+    }
+  } by {
+    same_intruder(items, woven, own, side, other, a, id, b)
   }
 }
