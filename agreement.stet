@@ -118,6 +118,7 @@ fn in_order(values: [Size]) -> List<Bool> {
 
   var lowest = Int.max_value()
   for at, value in reverse values {
+    // The marks from here on are final.
     invariant marks.size == values.size and every index, mark in marks {
       mark == (is_above_earlier(index, values) and (index < at or is_below_later(index, values)))
     }

@@ -73,15 +73,10 @@ fn runs_of(marks: [Bool]) -> List<Run> {
     invariant start <= at
       and marks.get(start - 1) != true
       and every index in start..at { marks[index] }
-    invariant every run in runs { is_run(run, marks) and run.end <= at }
     invariant every index in 0..at {
       if marks[index] and (index < start or marks.get(at) != true) {
         any run in runs { run.start <= index < run.end }
       }
-    }
-
-    invariant every second in 0..runs.size {
-      every first in 0..second { runs[first].end < runs[second].start }
     }
 
     if not mark {

@@ -18,21 +18,11 @@ pub fn seats_of(blocks: [Block], id_count: Size) -> List<Seat?> {
 
   var seats = List<Seat?>.filled(id_count, none)
   for block_index, block in blocks {
-    invariant seats.size == id_count and are_true_seats(blocks, seats)
     invariant every done in 0..block_index {
       every id in blocks[done].ids { seats[id] is not none }
     }
 
-    for index, id in block.ids {
-      invariant seats.size == id_count and are_true_seats(blocks, seats)
-      invariant every done in 0..block_index {
-        every other in blocks[done].ids { seats[other] is not none }
-      }
-
-      invariant every done in 0..index { seats[block.ids[done]] is not none }
-
-      seats[id] = Seat { block: block_index, index }
-    }
+    for index, id in block.ids { seats[id] = Seat { block: block_index, index } }
   }
 
   seats
@@ -58,6 +48,8 @@ pub fn link(blocks: [Block], seats: [Seat?]) -> Chains {
     invariant next.size == seats.size and are_chains(blocks, next, is_rider, layout)
     invariant holds_blocks(seats, layout)
     invariant seats_riders(blocks, seats, is_rider, layout)
+
+    // A rider goes in with its whole chain, so blocks nest and never overlap.
     invariant nests_blocks(blocks, seats, is_rider, layout)
     invariant every later in index..blocks.size { not is_rider[later] }
     invariant are_sets_of(linked, blocks, layout)

@@ -66,7 +66,6 @@ fn crossed_moves(side: Side, order: Listing) -> List<Bool> {
 
   var marks = List.filled(side.changes.size, false), left: Id? = none
   for at, id in side.list.ids {
-    invariant marks.size == side.changes.size
     invariant is_last_kept(left, at, side, order)
     invariant every other, mark in marks {
       mark
@@ -84,7 +83,6 @@ fn crossed_moves(side: Side, order: Listing) -> List<Bool> {
 
   var right: Id? = none
   for at, id in reverse side.list.ids {
-    invariant marks.size == side.changes.size
     invariant is_first_kept(right, at, side, order)
     invariant every other, mark in marks {
       mark

@@ -92,7 +92,6 @@ fn follow_back(previous: [Size?], last: Size) -> List<Size> {
     }
 
     invariant every found in indexes { found < previous.size }
-    invariant every at in 1..indexes.size { previous[indexes[at - 1]] == indexes[at] }
 
     if wanted == index {
       indexes.push(index)

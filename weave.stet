@@ -110,16 +110,16 @@ fn block_slots(blocks: [Block], chains: Chains) -> List<Slot> {
     if chains.is_rider[index] { continue }
     var cursor: Id? = block.ids[0]
 
-    // The claim shows that the ranks never run out. Testing for that lets an importer's compiler
-    // see that the loop ends, without a proof.
+    // The ranks are proved never to run out. Testing for that lets an importer's compiler see that
+    // the loop ends, without the proof.
     while cursor is some(id) and rank < slots.size {
-      invariant slots.size == chains.next.size
       invariant if cursor is some(at) {
         layout.chain(at) == index and has_reached(is_done, layout, index, layout.step(at))
       } else {
         has_reached(is_done, layout, index + 1, 0)
       }
 
+      // Each pass gives the next rank to an id that had none.
       invariant are_slots_so_far(slots, blocks, layout, is_done, rank)
       invariant rank == is_done.count(mark => mark)
       decreases slots.size - rank

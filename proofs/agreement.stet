@@ -21,7 +21,6 @@ spec fn is_below_later(index: Int, values: [Size]) -> Bool {
     and every later in index + 1..values.size { values[index] < values[later] }
 }
 
-// If the gaps differ, the two sides disagree about the landmark that starts the later one.
 proof fn equal_gaps(sides: Sides, is_unmoved: [Bool], id: Id, our_gap: Gap, their_gap: Gap) {
   require is_unmoved.size == sides.base.indexes.size
   require every other, mark in is_unmoved { mark == sides.is_unmoved(other) }
@@ -30,6 +29,7 @@ proof fn equal_gaps(sides: Sides, is_unmoved: [Bool], id: Id, our_gap: Gap, thei
   require is_gap_of(their_gap, id, sides.theirs.list, is_unmoved, sides.ours.list)
   claim (our_gap == their_gap) == has_one_gap(id, sides)
 
+  // If the gaps differ, the two sides disagree about the landmark that starts the later one.
   if our_gap != their_gap {
     landmark = sides.ours.list.ids[max(our_gap, their_gap)]
     prove is_unmoved[landmark] and not sides.agree_on_order(id, landmark)

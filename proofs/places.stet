@@ -80,13 +80,6 @@ proof fn chains_make_plan(woven: Woven, plan: Plan, next: [Id?]) {
   require next.size == plan.seats.size, are_chains(plan.blocks, next, plan.is_rider, plan.layout)
   require holds_blocks(plan.seats, plan.layout)
   claim has_chains(woven.placers, plan)
-
-  prove every id, placer in woven.placers { (placer is :ours | :theirs) == (plan.block(id) >= 0) }
-  prove every id in 0..next.size {
-    if plan.block(id) >= 0 and not plan.rides(id) { plan.layout.chain(id) == plan.block(id) }
-  } by {
-    prove plan.block(plan.blocks[plan.block(id)].first()) == plan.block(id)
-  }
 }
 
 proof fn slots_follow_plan(woven: Woven, plan: Plan, slots: [Slot]) {
@@ -109,12 +102,6 @@ proof fn slots_follow_plan(woven: Woven, plan: Plan, slots: [Slot]) {
   }
 
   claim follows_plan(woven, plan)
-
-  prove every a in 0..slots.size {
-    every b in 0..slots.size {
-      if woven.order.precedes(a, b) { slots[a] <= slots[b] }
-    }
-  }
 }
 
 // An id's block is one of its own side's, and all of that block is in one gap.
@@ -176,10 +163,8 @@ proof fn rider_is_carried(woven: Woven, plan: Plan, own: Placer, id: Int) {
   right = plan.blocks[plan.block(id)].right else 0
   prove plan.layout.is_between(left, id, right) and plan.block(left) == plan.block(right)
   prove woven.placers.get(left) == opposite(own)
-  is_in_its_block(woven, plan, opposite(own), left)
   is_in_its_block(woven, plan, opposite(own), right)
   prove woven.order.is_between(left, id, right)
-  prove woven.has_chosen_between(own, left, right)
   prove woven.has_chosen_between(opposite(own), left, right)
 }
 

@@ -45,7 +45,6 @@ proof fn inside_a_block(woven: Woven, plan: Plan, own: Placer, a: Int, id: Int, 
   claim woven.may_get_inside(own, a, id, b)
 
   pair_is_in_order(woven, plan, own, a, b)
-  is_in_its_block(woven, plan, own, a)
   is_in_its_block(woven, plan, own, b)
   prove woven.placers[id] is :ours | :theirs
   prove plan.layout.precedes(a, id) and plan.layout.precedes(id, b)
@@ -53,9 +52,7 @@ proof fn inside_a_block(woven: Woven, plan: Plan, own: Placer, a: Int, id: Int, 
   rider_is_carried(woven, plan, woven.placers[id], id)
   left = plan.blocks[plan.block(id)].left else 0
   right = plan.blocks[plan.block(id)].right else 0
-  prove plan.block(left) == plan.block(right)
   if plan.block(left) == plan.block(a) {
-    prove woven.placers[id] == opposite(own)
     prove woven.is_put_inside(own, a, left, id, right)
   } else {
     prove is_inside(a, left, b, plan.seats, plan.layout)
@@ -79,7 +76,6 @@ proof fn intruder_is_a_chain(woven: Woven, plan: Plan, own: Placer, a: Int, id: 
     prove woven.list(own).holds(id)
     if woven.list(own).precedes(id, a) { pair_keeps_order(woven, plan, own, id, a) }
     if woven.list(own).precedes(b, id) { pair_keeps_order(woven, plan, own, b, id) }
-    prove woven.list(own).is_between(a, id, b)
   }
 }
 

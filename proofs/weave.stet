@@ -49,8 +49,6 @@ proof fn equal_copies_are_settled(sides: Sides, placers: [Placer]) {
   claim every id, placer in placers {
     placer == if sides.ours.list.holds(id) { :both } else { :nobody }
   }
-
-  prove every id in 0..placers.size { sides.ours.list.indexes[id] == sides.theirs.list.indexes[id] }
 }
 
 // There's only one way to put all of a list's ids in its order.
