@@ -13,7 +13,7 @@ pub type Placer = both | ours | theirs | nobody
 // list. The stretch before any landmark is -1.
 pub type Gap = Int
 
-pub fn choose_placers(sides: Sides) -> List<Placer> {
+internal fn choose_placers(sides: Sides) -> List<Placer> {
   claim are_placers(sides, result)
 
   is_agreed = same_places(sides)
@@ -78,7 +78,7 @@ fn same_gaps(sides: Sides) -> List<Id> {
 
 // Gives the gap of each id that's in the list. Both sides must have the landmarks in the same
 // order.
-pub fn gaps(list: Listing, is_landmark: [Bool], ours: Listing) -> List<Gap> {
+internal fn gaps(list: Listing, is_landmark: [Bool], ours: Listing) -> List<Gap> {
   proved require has_landmarks(list, is_landmark, ours)
   claim result.size == is_landmark.size
   claim every id in list.ids { is_gap_of(result[id], id, list, is_landmark, ours) }

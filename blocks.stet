@@ -12,7 +12,7 @@ import ./numbering { Id, Listing }
 pub data Block { ids: List<Id>, left: Id?, right: Id?, gap: Gap, lean: Int }
 
 // Lists our blocks and then theirs, each in its own side's order.
-pub fn find_blocks(sides: Sides, placers: [Placer]) -> List<Block> {
+internal fn find_blocks(sides: Sides, placers: [Placer]) -> List<Block> {
   proved require are_placers(sides, placers)
   claim are_blocks(sides, placers, result)
 

@@ -12,7 +12,7 @@ pub data Chains { next: List<Id?>, is_rider: List<Bool>, layout: ProofOnly<Layou
 // Which block an item is in, and its index there.
 pub data Seat { block: Size, index: Size }
 
-pub fn seats_of(blocks: [Block], id_count: Size) -> List<Seat?> {
+internal fn seats_of(blocks: [Block], id_count: Size) -> List<Seat?> {
   proved require are_apart(blocks, id_count)
   claim result.size == id_count and are_seats(blocks, result)
 
@@ -28,7 +28,7 @@ pub fn seats_of(blocks: [Block], id_count: Size) -> List<Seat?> {
   seats
 }
 
-pub fn link(blocks: [Block], seats: [Seat?]) -> Chains {
+internal fn link(blocks: [Block], seats: [Seat?]) -> Chains {
   proved require are_apart(blocks, seats.size) and are_seats(blocks, seats)
   proved require seats.size < 1 << 32
   claim result.next.size == seats.size

@@ -15,13 +15,13 @@ pub type Sides { pub readonly base: Listing, pub readonly ours: Side, pub readon
   claim explains(@base, @ours) and explains(@base, @theirs)
 
 // Whether this side chose the item's place.
-pub fn Side.has_placed(self, id: Id) -> Bool {
+internal fn Side.has_placed(self, id: Id) -> Bool {
   proved require id < @changes.size
 
   @changes[id] is :moved | :added
 }
 
-pub fn Side.moves(self) -> List<Id> {
+internal fn Side.moves(self) -> List<Id> {
   proved require @changes.size == @list.indexes.size
   claim not has_repeat(result)
   claim every id in result { id < @changes.size and @changes[id] == :moved }
@@ -32,7 +32,7 @@ pub fn Side.moves(self) -> List<Id> {
   @list.ids.filter(id => @changes[id] == :moved)
 }
 
-pub fn Sides.survives(self, id: Id) -> Bool {
+internal fn Sides.survives(self, id: Id) -> Bool {
   proved require id < @base.indexes.size
 
   in_ours = @ours.list.has(id)
@@ -40,7 +40,7 @@ pub fn Sides.survives(self, id: Id) -> Bool {
   if @base.has(id) { in_ours and in_theirs } else { in_ours or in_theirs }
 }
 
-pub fn Sides.is_unmoved(self, id: Id) -> Bool {
+internal fn Sides.is_unmoved(self, id: Id) -> Bool {
   proved require id < @base.indexes.size
 
   @ours.changes[id] == :kept and @theirs.changes[id] == :kept
@@ -49,7 +49,7 @@ pub fn Sides.is_unmoved(self, id: Id) -> Bool {
 // A list often has several explanations with equally few moves. After a swap of two neighbors, for
 // instance, either could be the one that moved. This blames the items that the other side may have
 // touched too, since blaming the rest is likelier to hide a conflict.
-pub fn compare(take lists: Lists) -> Sides {
+internal fn compare(take lists: Lists) -> Sides {
   claim result.base == old lists.base
   claim result.ours.list == old lists.ours and result.theirs.list == old lists.theirs
   claim has_fewest_moves(result.base, result.ours) and has_fewest_moves(result.base, result.theirs)

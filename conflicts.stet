@@ -16,7 +16,7 @@ pub type ConflictKind =
 pub data Finding { id: Id, kind: ConflictKind }
 
 // Lists at most one conflict for each item, in the order of their ids.
-pub fn find_conflicts(sides: Sides, placers: [Placer], order: Listing) -> List<Finding> {
+internal fn find_conflicts(sides: Sides, placers: [Placer], order: Listing) -> List<Finding> {
   proved require are_placers(sides, placers) and order.indexes.size == placers.size
   proved require every id in order.ids { sides.survives(id) }
   claim every finding in result {

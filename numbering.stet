@@ -23,7 +23,7 @@ pub type Listing { pub readonly ids: List<Id>, pub readonly indexes: List<Size?>
     if found is some(index) { index < @ids.size and @ids[index] == id }
   }
 
-pub fn Listing.of(take ids: List<Id>, id_count: Size) -> Listing {
+internal fn Listing.of(take ids: List<Id>, id_count: Size) -> Listing {
   proved require not has_repeat(ids) and every id in ids { id < id_count }
   claim result.ids == old ids and result.indexes.size == id_count
 
@@ -32,20 +32,20 @@ pub fn Listing.of(take ids: List<Id>, id_count: Size) -> Listing {
   Listing { ids, indexes }
 }
 
-pub fn Listing.has(self, id: Id) -> Bool {
+internal fn Listing.has(self, id: Id) -> Bool {
   proved require id < @indexes.size
 
   @indexes[id] is not none
 }
 
-pub fn Listing.index(self, id: Id) -> Size {
+internal fn Listing.index(self, id: Id) -> Size {
   proved require @holds(id)
 
   @indexes[id] else never
 }
 
 // Lists the marked ids, in this list's order.
-pub fn Listing.select(self, marks: [Bool]) -> List<Id> {
+internal fn Listing.select(self, marks: [Bool]) -> List<Id> {
   proved require marks.size == @indexes.size
   claim every id in result { @holds(id) and marks[id] }
   claim every id, mark in marks {
@@ -66,7 +66,7 @@ pub data Lists { base: Listing, ours: Listing, theirs: Listing }
 pub data Numbered<T: Key + Copy> { items: List<T>, lists: Lists }
   where lists.base.indexes.size == items.size
 
-pub fn number<T: Key + Copy>(base: [T], ours: [T], theirs: [T]) -> Numbered<T> {
+internal fn number<T: Key + Copy>(base: [T], ours: [T], theirs: [T]) -> Numbered<T> {
   claim fails == (has_repeat(base) or has_repeat(ours) or has_repeat(theirs))
   claim if succeeds { not has_repeat(result.items) and result.items.size < 1 << 32 }
   claim if succeeds { stands_for(result.lists.base, result.items, base) }

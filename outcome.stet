@@ -24,7 +24,7 @@ pub data Outcome {
     and our_moves.all(id => id < id_count)
     and their_moves.all(id => id < id_count)
 
-pub fn decide(take lists: Lists) -> Outcome {
+internal fn decide(take lists: Lists) -> Outcome {
   proved require lists.base.indexes.size < 1 << 32
   claim result.id_count == old lists.base.indexes.size
   claim result.sides.base == old lists.base

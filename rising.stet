@@ -7,7 +7,7 @@ data End { index: Size, value: Size, score: Size }
 
 // Returns the indexes of a longest rise. Of several, it takes one with the most favored values, and
 // then the one that's furthest to the right.
-pub fn longest_rise(values: [Size], is_favored: [Bool]) -> List<Size> {
+internal fn longest_rise(values: [Size], is_favored: [Bool]) -> List<Size> {
   require is_favored.size == values.size
   claim is_rise(values, result)
   claim every other: List<Size> {

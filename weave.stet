@@ -17,7 +17,7 @@ import ./numbering { Id, Listing, has_repeat }
 // An item's gap, its block's lean, and a rank that keeps a block in order, and ours before theirs.
 type Slot = (Gap, Int, Size)
 
-pub fn weave(sides: Sides, placers: [Placer]) -> Listing {
+internal fn weave(sides: Sides, placers: [Placer]) -> Listing {
   proved require are_placers(sides, placers) and placers.size < 1 << 32
   proved require if sides.ours.list.ids == sides.base.ids { sides.ours.is_idle() }
   proved require if sides.theirs.list.ids == sides.base.ids { sides.theirs.is_idle() }
