@@ -16,8 +16,11 @@ SPEC.md doesn't settle these, so each says what the package does today.
 4. If we sent an item to two different places, we're told, and shown both places.
 5. Nobody is said to have moved more items than it takes to explain their list.
 6. A block that I moved or added together stays together and in order (but see question 4). The one exception is that a block of theirs loses an item that was sent to two places, and may be split there.
-7. An item that only I moved ends up between the neighbors that I gave it, or I'm told.
+7. An item that only I moved ends up between the neighbors that I gave it, or I'm told. Those are the nearest surviving items that I didn't move or add.
 8. The items that I moved or added are in my order, among themselves and among the unmoved items, apart from any that went along with both their neighbors (question 3). An item that was sent to two places counts as ours.
+9. If we made the same changes, we get that list, with no conflicts.
+10. We're told of no conflict that didn't happen, and of no item twice.
+11. A merge of lists with no repeats always gives an answer.
 
 ## Other rules
 - If a list has several equally short explanations, as a swap of two neighbors does, the one that's chosen blames the most items that the other side dropped, or moved by any of its own shortest explanations. If that leaves a choice, it keeps the items that are latest in the side's list, comparing from the end. This brings out many doubtful conflicts, but not all (question 5).

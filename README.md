@@ -46,20 +46,28 @@ demo/main.stet is a longer example.
 NOTES.md says how the finer points are decided.
 
 ## What's proved
-For every call that returns, with items that are Ints, bytes or Texts:
-- It fails if a list has a repeated item, and never otherwise.
+The claims are on `merge` in reorder.stet, and rules.stet defines their terms. They're proved for items that are Ints or Texts. "Moved" always means as `our_moves` and `their_moves` say.
+
+- A merge always ends, and doesn't panic. It fails if a list has a repeated item, and never otherwise.
 - Every surviving item appears exactly once, and nothing else appears.
-- If only one side changed anything, the result is that side's list, with no conflicts.
+- If only one side changed anything, or the two copies are equal, the result is that list, with no conflicts.
 - Each side's moves explain its list, and no fewer would.
 - Items that neither side moved keep their relative order.
-- An item that both sides moved or added is reported if they have it on different sides of an unmoved item. If they both placed two items, in opposite orders, at least one is reported.
-- An item that was moved and dropped is reported.
+- The items that a side moved or added are in its order, among themselves and the unmoved items. One is excused only if the other side placed both neighbors of its block in one block, and it ends up between those two. An item that was sent to two places counts as ours.
+- A block that a side moved or added stays in order, and nothing gets inside it but what question 4 of NOTES.md allows. A block of theirs may be split at an item that was sent to two places.
+- These items are reported, each once, and no others are:
+  - as `two_places`, one that both sides moved or added, unless they have it between the same unmoved items, and on the same side of all else that both have there
+  - as `moved_and_dropped`, one that was moved and doesn't survive
+  - as `crossed`, one that only one side moved, and that survives but isn't between its neighbors. Those are the nearest survivors that its side didn't move or add.
 - Each conflict shows where its item really is in both lists.
 
-## What's only tested
-- Where moved and added items land when both sides changed something, and that blocks stay together.
-- That `crossed` moves and the other cases of `two_places` are reported, and that nothing else is.
-- Which item is blamed when several explanations are equally short.
-- That a merge ends without a panic. Some indexes are checked at run time.
+The proofs assume what Stet's own libraries claim, and that memory doesn't run out. They don't cover hashing or comparing your own type of item. Some indexes are still checked at run time, and your release's report lists them, though they're proved never to fail.
 
-tests/rules.tests checks the rules on every two copies of a four-item list, and on generated edits of longer ones. test/large.stet merges lists of a million items.
+## What's only tested
+- Which items are blamed when several explanations are equally short. A conflict that only other explanations would show isn't reported (question 5 of NOTES.md).
+- That an item does go along when both its neighbors moved together, and just where between them it lands.
+- How our items and theirs are ordered when they're sent between the same two unmoved items, beyond the rules above.
+- The order of the conflicts and of the moves, and the indexes in a `Duplicate`.
+- Items of other types, and the time that a merge takes.
+
+tests/rules.tests checks the rules, and compares the whole order with the plain model in tests/model.tests, on every two copies of a four-item list and on 20,000 edits of longer ones. tests/blame.tests checks the blame on every two copies of a five-item list. test/large.stet merges lists of a million items, and test/importer.sh releases a program that uses the package.
