@@ -123,6 +123,19 @@ test "an item goes along when both its neighbors moved together" {
   expect outcome("abpqrcdstu", "pqrcxdstuab", "acdbpqrstu") == "pqrstuacxdb"
 }
 
+test "an item goes along even if it passed nothing but its neighbors' block" {
+  // We put a between c and d, and they moved b, c and d to the end.
+  expect outcome("abcdefgh", "bcadefgh", "aefghbcd") == "efghbcad"
+  expect outcome("abcdefgh", "aefghbcd", "bcadefgh") == "efghbcad"
+}
+
+test "an item that was sent into a block, and also to where the block was, is reported" {
+  // One side put x between a and b. The other moved those to the end, and put x between p and q.
+  expect outcome("pabqrstx", "paxbqrst", "pxqrstab") == "pqrstaxb, x two_places"
+  expect outcome("pabqrstx", "pxqrstab", "paxbqrst") == "pxqrstab, x two_places"
+  expect outcome("pabqrst", "paxbqrst", "pxqrstab") == "pqrstaxb, x two_places"
+}
+
 test "an item stays where it was put if its neighbors moved apart" {
   expect outcome("pqrabstu", "pqraxbstu", "apqrstub") == "apqrxstub"
 }
