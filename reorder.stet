@@ -79,6 +79,17 @@ pub fn merge<T: Key + Copy>(base: [T], ours: [T], theirs: [T]) -> Merge<T> fails
   claim if succeeds { reports_two_places(base, ours, theirs, result) }
   claim if succeeds { reports_dropped_moves(result) }
 
+  // That includes one that a side put inside a block which the other side moved, if the other side
+  // put it anywhere else.
+  claim if succeeds {
+    every item in ours {
+      if is_placed_by_both(item, base, ours, theirs, result)
+          and is_swept_away(item, base, ours, theirs, result) {
+        is_reported(item, :two_places, result)
+      }
+    }
+  }
+
   // An item that only one side moved is between the neighbors that it was given, or is reported.
   claim if succeeds { reports_crossed_moves(base, ours, theirs, result) }
 

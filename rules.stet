@@ -234,6 +234,46 @@ pub spec fn has_one_place<T: Key + Copy>(
   }
 }
 
+// Whether one side put the item between two that the other side moved together, and the other side
+// doesn't have it between those two.
+pub spec fn is_swept_away<T: Key + Copy>(
+  item: T,
+  base: [T],
+  ours: [T],
+  theirs: [T],
+  merged: Merge<T>,
+) -> Bool {
+  Merge { order, our_moves, their_moves, .. } = merged
+  us = Version { list: ours, kept: ours.filter(each => is_kept(each, base, our_moves, order)) }
+  them = Version {
+    list: theirs,
+    kept: theirs.filter(each => is_kept(each, base, their_moves, order)),
+  }
+
+  us.is_swept_away(item, them) or them.is_swept_away(item, us)
+}
+
+// One side's list, and the survivors in it that it didn't move or add.
+pub spec data Version<T: Key + Copy> { list: List<T>, kept: List<T> }
+
+pub spec fn Version.is_swept_away(self, item: T, other: Version<T>) -> Bool {
+  any left in @kept {
+    any right in @kept {
+      precedes(@list, left, item)
+        and precedes(@list, item, right)
+        and @keeps_nothing_between(left, right)
+        and not other.kept.has(left)
+        and not other.kept.has(right)
+        and other.keeps_nothing_between(left, right)
+        and not is_between(other.list, left, item, right)
+    }
+  }
+}
+
+pub spec fn Version.keeps_nothing_between(self, a: T, b: T) -> Bool {
+  every item in @kept { not is_between(@list, a, item, b) }
+}
+
 pub spec fn has_one_gap<T: Key + Copy>(
   item: T,
   base: [T],

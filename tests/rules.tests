@@ -34,6 +34,8 @@ fn check_merge(base: [u8], ours: [u8], theirs: [u8]) {
   case.check_blocks(their_layout, our_layout)
   case.check_places(our_layout, their_layout)
   case.check_places(their_layout, our_layout)
+  case.check_carrying(our_layout, their_layout)
+  case.check_carrying(their_layout, our_layout)
 
   settled = ours.filter(item => theirs.has(item) and not case.has_two_places(item))
   expect merged.order == expected_order(our_layout.proposal(), their_layout.proposal(), settled)
@@ -143,13 +145,32 @@ fn Layout.block_of(self, item: u8) -> List<u8> {
   copy @blocks.first_where(block => block.has(item)) else []
 }
 
-// Whether this side put the item's block between two items of one of the other side's blocks, and
-// `stretch` has it between those two.
-fn Layout.is_carried(self, item: u8, other: Layout, stretch: [u8]) -> Bool {
+// The neighbors of the item's block, if they're both in one of the other side's blocks.
+fn Layout.carriers(self, item: u8, other: Layout) -> List<u8>? {
   block = @block_of(item)
-  left = @survivors.get(index_in(@survivors, block.first() else return false) - 1) else return false
-  right = @survivors.get(index_in(@survivors, block[block.size - 1]) + 1) else return false
-  other.block_of(left).has(right) and is_among(stretch, item, [left, right])
+  left = try @survivors.get(index_in(@survivors, try block.first()) - 1)
+  right = try @survivors.get(index_in(@survivors, block[block.size - 1]) + 1)
+  if other.block_of(left).has(right) { [left, right] } else { none }
+}
+
+// Whether the item has carriers, and `stretch` has it between them.
+fn Layout.is_carried(self, item: u8, other: Layout, stretch: [u8]) -> Bool {
+  @carriers(item, other) is some(pair) and is_among(stretch, item, pair)
+}
+
+// An item goes along when its neighbors moved together. It needn't if they were sent inside a block
+// themselves, which can make a circle, or if they or what's between them is in one gap on both
+// sides. Nor need a block leave a gap where both sides have part of it, to follow a disputed item.
+fn Case.check_carrying(self, side: Layout, other: Layout) {
+  for item in side.blocks.flat_map(block => block) {
+    pair = side.carriers(item, other) else continue
+    if other.carriers(pair[0], side) is not none { continue }
+    between = other.survivors.filter(each => is_among(other.survivors, each, pair))
+    if (pair + between).any(each => @is_shared(each)) { continue }
+    is_disputed = pair.any(each => @expected_conflict(each) == :two_places)
+    if is_disputed and side.block_of(item).any(each => @is_shared(each)) { continue }
+    expect is_among(@merged.order, item, pair)
+  }
 }
 
 // Apart from those that are carried, a side's items and the unmoved ones are in that side's order.
@@ -160,6 +181,10 @@ fn Case.check_places(self, side: Layout, other: Layout) {
   })
 
   expect @merged.order.filter(item => staying.has(item)) == staying
+}
+
+fn Case.is_shared(self, item: u8) -> Bool {
+  @ours.list.has(item) and @theirs.list.has(item) and @has_one_gap(item)
 }
 
 fn Case.check_blocks(self, side: Layout, other: Layout) {
