@@ -24,7 +24,7 @@ SPEC.md doesn't settle these, so each says what the package does today.
 
 ## Other rules
 - If a list has several equally short explanations, as a swap of two neighbors does, the one that's chosen blames the most items that the other side dropped, or moved by any of its own shortest explanations. If that leaves a choice, it keeps the items that are latest in the side's list, comparing from the end. This brings out many doubtful conflicts, but not all (question 5).
-- Both sides have an item in the same place if it's between the same two unmoved items, and on the same side of everything else that both have there. What only one side put next to it makes no difference.
+- Both sides have an item in the same place if it's between the same two unmoved items, and on the same side of everything else that both have there. What only one side put next to it makes no difference. But if one side put it between two items that the other moved together, its place goes with those two, so the other side has to have it between them as well.
 - Different items that are sent to the same place don't conflict. Ours go first, unless theirs are tied more tightly to the item before that place, or ours to the item after it. A tie is tightest to an item that was moved or added along with them, and there's none to an item that has gone elsewhere.
 - An item that goes along with its neighbors lands just after whichever of them comes first. If two land after the same one, the one that's later in its own list goes first.
 - If an item's new neighbor was dropped, it's tied to the next surviving item along.

@@ -4,6 +4,7 @@ part proofs/agreement
 
 import ./changes { Sides }
 import ./numbering { Id, Listing }
+import ./sweeping { is_swept_away, swept_away }
 
 // Whose choice of place an item gets. If it's `both`, the item is called settled, and the merged
 // list is built around it. If it's `nobody`, the item was dropped.
@@ -13,12 +14,17 @@ pub type Placer = both | ours | theirs | nobody
 // list. The stretch before any landmark is -1.
 pub type Gap = Int
 
+// An item has one place if it has the same position in both lists, unless a side put it inside a
+// block that the other side took away from there.
 internal fn choose_placers(sides: Sides) -> List<Placer> {
   claim are_placers(sides, result)
 
-  is_agreed = same_places(sides)
-  List.filled_by(is_agreed.size, id => {
-    placer(sides.survives(id), is_agreed[id], sides.ours.has_placed(id))
+  is_alike = same_positions(sides)
+  ours_swept = swept_away(sides.ours, sides.theirs)
+  theirs_swept = swept_away(sides.theirs, sides.ours)
+  List.filled_by(is_alike.size, id => {
+    is_agreed = is_alike[id] and not ours_swept[id] and not theirs_swept[id]
+    placer(sides.survives(id), is_agreed, sides.ours.has_placed(id))
   })
 }
 
@@ -29,23 +35,23 @@ table placer(survives: Bool, is_agreed: Bool, did_we_place_it: Bool) -> Placer {
   true  | false | false => :theirs
 }
 
-// An item has the same place in both lists if it's between the same two unmoved items, and on the
-// same side of everything else that both lists have there. So it doesn't matter what just one side
-// put next to it, or took away.
-fn same_places(sides: Sides) -> List<Bool> {
+// An item has the same position in both lists if it's between the same two unmoved items, and on
+// the same side of everything else that both lists have there. So it doesn't matter what just one
+// side put next to it, or took away.
+fn same_positions(sides: Sides) -> List<Bool> {
   claim result.size == sides.base.indexes.size
-  claim every id, is_agreed in result { is_agreed == has_one_place(id, sides) }
+  claim every id, is_agreed in result { is_agreed == has_one_position(id, sides) }
 
   alike = same_gaps(sides)
   their_indexes = alike.map(id => sides.theirs.list.index(id))
   is_in_order = in_order(their_indexes)
-  proof in_order_has_one_place(sides, alike, their_indexes)
+  proof in_order_has_one_position(sides, alike, their_indexes)
 
   var is_agreed = List.filled(sides.base.indexes.size, false)
   for index, id in alike {
     invariant is_agreed.size == sides.base.indexes.size
     invariant every other, mark in is_agreed {
-      mark == (alike[..index].has(other) and has_one_place(other, sides))
+      mark == (alike[..index].has(other) and has_one_position(other, sides))
     }
 
     is_agreed[id] = is_in_order[index]
@@ -156,6 +162,12 @@ pub spec fn are_placers(sides: Sides, placers: [Placer]) -> Bool {
 }
 
 pub spec fn has_one_place(id: Int, sides: Sides) -> Bool {
+  has_one_position(id, sides)
+    and not is_swept_away(id, sides.ours, sides.theirs)
+    and not is_swept_away(id, sides.theirs, sides.ours)
+}
+
+pub spec fn has_one_position(id: Int, sides: Sides) -> Bool {
   has_one_gap(id, sides) and every other in 0..sides.base.indexes.size {
     if has_one_gap(other, sides) { sides.agree_on_order(id, other) }
   }

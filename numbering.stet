@@ -44,6 +44,15 @@ internal fn Listing.index(self, id: Id) -> Size {
   @indexes[id] else never
 }
 
+// Whether the list has the id between the other two, whichever of those comes first.
+internal fn Listing.has_between(self, a: Id, id: Id, b: Id) -> Bool {
+  proved require @holds(a) and @holds(b) and id < @indexes.size
+  claim result == @is_between(a, id, b)
+
+  index = @indexes[id] else return false
+  min(@index(a), @index(b)) < index < max(@index(a), @index(b))
+}
+
 // Lists the marked ids, in this list's order.
 internal fn Listing.select(self, marks: [Bool]) -> List<Id> {
   proved require marks.size == @indexes.size

@@ -13,6 +13,7 @@ import ./changes { Side, Sides, explains, has_fewest_moves, is_in_both }
 import ./conflicts { Finding, has_crossings, has_findings, is_found }
 import ./numbering { Id, Listing, has_repeat, stands_for }
 import ./outcome { Outcome, decide }
+import ./sweeping { is_anchor, keeps_nothing_between }
 import ./weave { Woven, keeps_unmoved, opposite }
 
 pub type Source = numbering.Source

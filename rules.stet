@@ -219,7 +219,7 @@ pub spec fn reports_just_disputes<T: Key + Copy>(
 }
 
 // Whether both sides have the item between the same two unmoved items, and on the same side of
-// everything else that both have there.
+// everything else that both have there, and it isn't swept away from there.
 pub spec fn has_one_place<T: Key + Copy>(
   item: T,
   base: [T],
@@ -227,11 +227,13 @@ pub spec fn has_one_place<T: Key + Copy>(
   theirs: [T],
   merged: Merge<T>,
 ) -> Bool {
-  has_one_gap(item, base, ours, theirs, merged) and every other in ours {
-    if has_one_gap(other, base, ours, theirs, merged) {
-      precedes(ours, item, other) == precedes(theirs, item, other)
+  has_one_gap(item, base, ours, theirs, merged)
+    and not is_swept_away(item, base, ours, theirs, merged)
+    and every other in ours {
+      if has_one_gap(other, base, ours, theirs, merged) {
+        precedes(ours, item, other) == precedes(theirs, item, other)
+      }
     }
-  }
 }
 
 // Whether one side put the item between two that the other side moved together, and the other side
@@ -243,31 +245,34 @@ pub spec fn is_swept_away<T: Key + Copy>(
   theirs: [T],
   merged: Merge<T>,
 ) -> Bool {
-  Merge { order, our_moves, their_moves, .. } = merged
-  us = Version { list: ours, kept: ours.filter(each => is_kept(each, base, our_moves, order)) }
-  them = Version {
-    list: theirs,
-    kept: theirs.filter(each => is_kept(each, base, their_moves, order)),
-  }
-
+  us = version(base, ours, merged.our_moves, merged.order)
+  them = version(base, theirs, merged.their_moves, merged.order)
   us.is_swept_away(item, them) or them.is_swept_away(item, us)
 }
 
 // One side's list, and the survivors in it that it didn't move or add.
 pub spec data Version<T: Key + Copy> { list: List<T>, kept: List<T> }
 
+pub spec fn version<T: Key + Copy>(base: [T], list: [T], moves: [T], order: [T]) -> Version<T> {
+  Version { list, kept: list.filter(item => is_kept(item, base, moves, order)) }
+}
+
 pub spec fn Version.is_swept_away(self, item: T, other: Version<T>) -> Bool {
-  any left in @kept {
-    any right in @kept {
-      precedes(@list, left, item)
-        and precedes(@list, item, right)
-        and @keeps_nothing_between(left, right)
-        and not other.kept.has(left)
-        and not other.kept.has(right)
-        and other.keeps_nothing_between(left, right)
-        and not is_between(other.list, left, item, right)
-    }
+  any left in @list {
+    any right in @list { @is_swept_by(left, item, right, other) }
   }
+}
+
+pub spec fn Version.is_swept_by(self, left: T, item: T, right: T, other: Version<T>) -> Bool {
+  @kept.has(left)
+    and @kept.has(right)
+    and precedes(@list, left, item)
+    and precedes(@list, item, right)
+    and @keeps_nothing_between(left, right)
+    and not other.kept.has(left)
+    and not other.kept.has(right)
+    and other.keeps_nothing_between(left, right)
+    and not is_between(other.list, left, item, right)
 }
 
 pub spec fn Version.keeps_nothing_between(self, a: T, b: T) -> Bool {

@@ -36,11 +36,11 @@ proof fn equal_gaps(sides: Sides, is_unmoved: [Bool], id: Id, our_gap: Gap, thei
   }
 }
 
-proof fn in_order_has_one_place(sides: Sides, alike: [Id], their_indexes: [Size]) {
+proof fn in_order_has_one_position(sides: Sides, alike: [Id], their_indexes: [Size]) {
   require lists_same_gaps(sides, alike), their_indexes.size == alike.size
   require every index, id in alike { sides.theirs.list.indexes[id] == their_indexes[index] }
   claim every index, id in alike {
-    has_one_place(id, sides)
+    has_one_position(id, sides)
       == (is_above_earlier(index, their_indexes) and is_below_later(index, their_indexes))
   }
 }

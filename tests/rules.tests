@@ -99,11 +99,18 @@ fn Case.expected_conflict(self, item: u8) -> reorder.ConflictKind? {
 
 fn Case.has_two_places(self, item: u8) -> Bool {
   if not @has_one_gap(item) { return true }
+  if @is_swept_away(item, @ours, @theirs) or @is_swept_away(item, @theirs, @ours) { return true }
   @ours.list.any(other => {
     @theirs.list.has(other)
       and precedes(@ours.list, item, other) != precedes(@theirs.list, item, other)
       and @has_one_gap(other)
   })
+}
+
+// Whether this side put the item inside a block of the other side's, which doesn't have it there.
+fn Case.is_swept_away(self, item: u8, side: Version, other: Version) -> Bool {
+  pair = @layout(side, []).carriers(item, @layout(other, [])) else return false
+  not is_among(other.list, item, pair)
 }
 
 // Whether both sides have the item after the same unmoved items.

@@ -1,0 +1,155 @@
+// Finds the items that one side put inside a block which the other side moved. The place that such
+// an item was given goes along with that block.
+
+import ./agreement { Gap, gaps, has_landmarks, is_gap_of }
+import ./changes { Side, Sides }
+import ./numbering { Id, Listing }
+
+// The nearest landmarks to the left and the right of an item that isn't one.
+data Neighbors { left: Id, right: Id }
+
+// Marks each item that `side` put between two which `other` moved together, unless `other` has it
+// between those two as well.
+internal fn swept_away(side: Side, other: Side) -> List<Bool> {
+  proved require are_comparable(side, other)
+  claim result.size == side.changes.size
+  claim every id, mark in result { mark == is_swept_away(id, side, other) }
+
+  neighbors = neighbors_in(side.list, anchors(side, other))
+  other_gaps = gaps(other.list, anchors(other, side), other.list)
+  List.filled_by(neighbors.size, id => {
+    Neighbors { left, right } = neighbors[id] else return false
+    other.has_placed(left)
+      and other.has_placed(right)
+      and other_gaps[left] == other_gaps[right]
+      and not other.list.has_between(left, id, right)
+  })
+}
+
+// Marks the survivors that `side` didn't move or add.
+fn anchors(side: Side, other: Side) -> List<Bool> {
+  proved require side.changes.size == other.changes.size
+  claim result.size == side.changes.size
+  claim every id, mark in result { mark == is_anchor(id, side, other) }
+
+  List.filled_by(
+    side.changes.size,
+    id => side.changes[id] == :kept and other.changes[id] != :dropped,
+  )
+}
+
+fn neighbors_in(list: Listing, is_landmark: [Bool]) -> List<Neighbors?> {
+  proved require is_landmark.size == list.indexes.size
+  claim result.size == is_landmark.size
+  claim every id, found in result { are_neighbors(found, id, list.ids.size, list, is_landmark) }
+
+  var found = List<Neighbors?>.filled(is_landmark.size, none), previous: Id? = none
+  for at, right in list.ids {
+    invariant found.size == is_landmark.size and is_last_landmark(previous, at, list, is_landmark)
+    invariant every id, pair in found { are_neighbors(pair, id, at, list, is_landmark) }
+
+    if not is_landmark[right] { continue }
+    if previous is some(left) {
+      spec before = found
+      for index in list.index(left) + 1..at {
+        invariant found.size == before.size and every id, pair in found {
+          if list.precedes(left, id) and list.precedes(id, list.ids[index]) {
+            pair is some(both) and both.left == left and both.right == right
+          } else {
+            pair == before[id]
+          }
+        }
+
+        found[list.ids[index]] = Neighbors { left, right }
+      }
+    }
+
+    previous = right
+  }
+
+  found
+}
+
+// The claims above are written in terms of these definitions, which are never compiled.
+
+spec fn surround(left: Int, id: Int, right: Int, list: Listing, is_landmark: [Bool]) -> Bool {
+  is_landmark.get(left) == true
+    and is_landmark.get(right) == true
+    and list.precedes(left, id)
+    and list.precedes(id, right)
+    and every other, mark in is_landmark { not (mark and list.is_between(left, other, right)) }
+}
+
+// Whether these are the landmarks that surround the id, of those that are before `end`.
+spec fn are_neighbors(
+  found: Neighbors?,
+  id: Int,
+  end: Int,
+  list: Listing,
+  is_landmark: [Bool],
+) -> Bool {
+  (if found is some(pair) { surround(pair.left, id, pair.right, list, is_landmark) })
+    and every left in 0..is_landmark.size {
+      every right, place in list.indexes {
+        if place is some(index) and index < end and surround(left, id, right, list, is_landmark) {
+          found is some(pair) and pair.left == left and pair.right == right
+        }
+      }
+    }
+}
+
+spec fn is_last_landmark(found: Id?, end: Int, list: Listing, is_landmark: [Bool]) -> Bool {
+  (if found is some(id) {
+    is_landmark.get(id) == true and list.holds(id) and list.indexes[id] is some(at) and at < end
+  })
+    and every other, place in list.indexes {
+      if place is some(index) and index < end and is_landmark.get(other) == true {
+        found is some(id) and not list.precedes(id, other)
+      }
+    }
+}
+
+pub spec fn are_comparable(side: Side, other: Side) -> Bool {
+  count = side.changes.size
+  other.changes.size == count
+    and side.list.indexes.size == count
+    and other.list.indexes.size == count
+    and every id in 0..count {
+      if is_anchor(id, side, other) or is_anchor(id, other, side) {
+        side.list.holds(id)
+          and other.list.holds(id)
+          and side.changes[id] is :kept | :moved
+          and other.changes[id] is :kept | :moved
+      }
+    }
+}
+
+pub spec fn is_anchor(id: Int, side: Side, other: Side) -> Bool {
+  side.changes.get(id) == :kept and other.changes.get(id) != :dropped
+}
+
+pub spec fn keeps_nothing_between(a: Int, b: Int, side: Side, other: Side) -> Bool {
+  every id in 0..side.changes.size {
+    not (is_anchor(id, side, other) and side.list.is_between(a, id, b))
+  }
+}
+
+pub spec fn is_swept_by(left: Int, id: Int, right: Int, side: Side, other: Side) -> Bool {
+  is_anchor(left, side, other)
+    and is_anchor(right, side, other)
+    and side.list.precedes(left, id)
+    and side.list.precedes(id, right)
+    and keeps_nothing_between(left, right, side, other)
+    and not is_anchor(left, other, side)
+    and not is_anchor(right, other, side)
+    and keeps_nothing_between(left, right, other, side)
+    and not other.list.is_between(left, id, right)
+}
+
+pub spec fn is_swept_away(id: Int, side: Side, other: Side) -> Bool {
+  opaque
+
+  any left in 0..side.changes.size {
+    any right in 0..side.changes.size { is_swept_by(left, id, right, side, other) }
+  }
+}
