@@ -70,6 +70,27 @@ test "every item of a block that was sent to two places is reported" {
   expect outcome("abcdefgh", "cdeabfgh", "cdefghab") == "cdeabfgh, a two_places, b two_places"
 }
 
+test "a block of theirs closes up around an item that was sent to two places" {
+  // They moved a, b and c to the end. We sent b elsewhere, and added y at the end.
+  expect outcome("abcdefghi", "acdbefghiy", "defghiabc") == "dbefghiyac, b two_places"
+
+  // It still carries what we put inside it.
+  expect outcome("abcdefghi", "aycdbefghi", "defghiabc") == "dbefghiayc, b two_places"
+
+  // And it still goes along with its own neighbors.
+  expect outcome("abcdefg", "cdetfgab", "axtybcdefg") == "cdetfgaxyb, t two_places"
+}
+
+test "an item that both sides put between the same two stays between them" {
+  expect outcome("abcdefg", "axbcdefg", "cdefgaxb") == "cdefgaxb, x two_places"
+  expect outcome("abcdefg", "cdefgaxb", "axbcdefg") == "cdefgaxb, x two_places"
+  expect outcome("abcdefg", "axybcdefg", "cdefgayxb") == "cdefgaxyb, x two_places, y two_places"
+}
+
+test "what they put inside a block that was sent to two places goes with it to ours" {
+  expect outcome("abcdefgh", "cdeabfgh", "cdefghaxb") == "cdeaxbfgh, a two_places, b two_places"
+}
+
 test "an item that both sides added in different places is reported" {
   expect outcome("abc", "xabc", "abcx") == "xabc, x two_places"
   expect outcome("ab", "axyb", "ayxb") == "axyb, x two_places, y two_places"
