@@ -52,9 +52,15 @@ pub spec fn is_unmoved<T: Key + Copy>(item: T, base: [T], merged: Merge<T>) -> B
     and not merged.their_moves.has(item)
 }
 
-// One side's list, the items whose place it chose, and the merged order. A block is a stretch
-// of chosen items, with no other survivor in it.
-pub spec data Proposal<T: Key + Copy> { list: List<T>, chosen: List<T>, order: List<T> }
+// One side's list, the items whose place it chose, those that it lost to the other side's choice,
+// and the merged order. A block is a stretch of chosen items, with no other survivor in it but lost
+// ones.
+pub spec data Proposal<T: Key + Copy> {
+  list: List<T>,
+  chosen: List<T>,
+  lost: List<T>,
+  order: List<T>,
+}
 
 // Ours and theirs. A side chose the place of each survivor that it moved or added, but ours wins if
 // an item was sent to two places.
@@ -71,7 +77,9 @@ pub spec fn proposals<T: Key + Copy>(
       and not is_reported(item, :two_places, merged)
   })
 
-  (Proposal { list: ours, chosen: by_us, order }, Proposal { list: theirs, chosen: by_them, order })
+  lost = order.filter(item => is_reported(item, :two_places, merged))
+  us = Proposal { list: ours, chosen: by_us, lost: [], order }
+  (us, Proposal { list: theirs, chosen: by_them, lost, order })
 }
 
 pub spec fn Proposal.keeps_places(self, other: Proposal<T>, base: [T], merged: Merge<T>) -> Bool {
@@ -96,7 +104,7 @@ pub spec fn Proposal.stays(self, item: T, other: Proposal<T>, base: [T], merged:
 pub spec fn Proposal.keeps_blocks(self, other: Proposal<T>) -> Bool {
   every a in @list {
     every b in @list {
-      if @are_side_by_side(a, b) {
+      if @are_side_by_side(a, b, other) {
         precedes(@order, a, b) and every item in @order {
           if is_between(@order, a, item, b) { @may_get_inside(a, item, b, other) }
         }
@@ -105,11 +113,17 @@ pub spec fn Proposal.keeps_blocks(self, other: Proposal<T>) -> Bool {
   }
 }
 
-pub spec fn Proposal.are_side_by_side(self, a: T, b: T) -> Bool {
-  @chosen.has(a)
-    and @chosen.has(b)
-    and precedes(@list, a, b)
-    and every item in @order { not is_between(@list, a, item, b) }
+// A block closes up around a lost item, unless that takes part of the block along with it.
+pub spec fn Proposal.are_side_by_side(self, a: T, b: T, other: Proposal<T>) -> Bool {
+  @chosen.has(a) and @chosen.has(b) and precedes(@list, a, b) and every item in @order {
+    if is_between(@list, a, item, b) { @lost.has(item) and not @is_carrier(item, other) }
+  }
+}
+
+pub spec fn Proposal.is_carrier(self, neighbor: T, other: Proposal<T>) -> Bool {
+  any item in @list {
+    any far_end in @list { @is_sent_between(neighbor, item, far_end, other) }
+  }
 }
 
 // An item may get between a and b if the other side put it in one block with either, which both
@@ -152,15 +166,19 @@ pub spec fn Proposal.is_carried_inside(
     and (@is_carried(left, item, right, other) or other.is_carried(left, item, right, self))
 }
 
-// Whether these are the neighbors of the item's block, the other side has them in one of its own
-// blocks, and the item ended up between them.
 pub spec fn Proposal.is_carried(self, left: T, item: T, right: T, other: Proposal<T>) -> Bool {
-  is_between(@list, left, item, right)
+  @is_sent_between(left, item, right, other) and is_between(@order, left, item, right)
+}
+
+// Whether these are the neighbors of the item's block, or of its part of the block, and the other
+// side has them in one of its own blocks.
+pub spec fn Proposal.is_sent_between(self, left: T, item: T, right: T, other: Proposal<T>) -> Bool {
+  @chosen.has(item)
+    and is_between(@list, left, item, right)
     and not @chosen.has(left)
     and not @chosen.has(right)
     and @has_chosen_between(left, right)
     and other.are_in_one_block(left, right)
-    and is_between(@order, left, item, right)
 }
 
 pub spec fn Proposal.are_in_one_block(self, a: T, b: T) -> Bool {
@@ -169,7 +187,7 @@ pub spec fn Proposal.are_in_one_block(self, a: T, b: T) -> Bool {
 
 pub spec fn Proposal.has_chosen_between(self, a: T, b: T) -> Bool {
   every item in @order {
-    if is_between(@list, a, item, b) { @chosen.has(item) }
+    if is_between(@list, a, item, b) { @chosen.has(item) or @lost.has(item) }
   }
 }
 

@@ -139,7 +139,7 @@ proof fn same_intruders<T: Key + Copy>(
 
   prove every a, first in items {
     every b, second in items {
-      if side.are_side_by_side(first, second) { woven.are_side_by_side(own, a, b) }
+      if side.are_side_by_side(first, second, other) { woven.are_side_by_side(own, a, b) }
     }
   }
 
