@@ -15,7 +15,7 @@ SPEC.md doesn't settle these, so each says what the package does today.
 3. Items that neither of us moved stay in their original order.
 4. If we sent an item to two different places, we're told, and shown both places.
 5. Nobody is said to have moved more items than it takes to explain their list.
-6. A block that I moved or added together stays together and in order (but see question 4). The one exception is that a block of theirs loses an item that was sent to two places, and may be split there.
+6. A block that I moved or added together stays together and in order (but see question 4). A block of theirs loses an item that was sent to two places, and closes up around it. It's split there only if the part beside that item goes along with it, because we have both of that part's neighbors in one block.
 7. An item that only I moved ends up between the neighbors that I gave it, or I'm told. Those are the nearest surviving items that I didn't move or add.
 8. The items that I moved or added are in my order, among themselves and among the unmoved items, apart from any that went along with both their neighbors (question 3). An item that was sent to two places counts as ours.
 9. If we made the same changes, we get that list, with no conflicts.

@@ -54,7 +54,7 @@ The claims are on `merge` in reorder.stet, and rules.stet defines their terms. T
 - Each side's moves explain its list, and no fewer would.
 - Items that neither side moved keep their relative order.
 - The items that a side moved or added are in its order, among themselves and the unmoved items. One is excused only if the other side placed both neighbors of its block in one block, and it ends up between those two. An item that was sent to two places counts as ours.
-- A block that a side moved or added stays in order, and nothing gets inside it but what question 4 of NOTES.md allows. A block of theirs may be split at an item that was sent to two places.
+- A block that a side moved or added stays in order, and nothing gets inside it but what question 4 of NOTES.md allows. A block of theirs closes up around an item that was sent to two places, unless they put part of the block between that item and another, and we have those two in one block.
 - These items are reported, each once, and no others are:
   - as `two_places`, one that both sides moved or added, unless they have it between the same unmoved items, and on the same side of all else that both have there. Even then it's reported if one side put it between two items that the other moved together, and the other didn't.
   - as `moved_and_dropped`, one that was moved and doesn't survive

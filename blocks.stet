@@ -1,5 +1,7 @@
 // Groups the items that one side places into blocks, and ties each block to its neighbors.
 
+part proofs/blocks
+
 import ./agreement { Gap, Placer, are_placers, gaps, has_landmarks, is_gap_of }
 import ./changes { Side, Sides }
 import ./numbering { Id, Listing }
@@ -12,12 +14,42 @@ import ./numbering { Id, Listing }
 pub data Block { ids: List<Id>, left: Id?, right: Id?, gap: Gap, lean: Int }
 
 // Lists our blocks and then theirs, each in its own side's order.
-internal fn find_blocks(sides: Sides, placers: [Placer]) -> List<Block> {
-  proved require are_placers(sides, placers)
-  claim are_blocks(sides, placers, result)
+internal fn find_blocks(sides: Sides, placers: [Placer], their_view: [Placer]) -> List<Block> {
+  proved require are_placers(sides, placers) and is_their_view(their_view, sides, placers)
+  claim are_blocks(sides, placers, their_view, result)
 
   blocks_of(sides.ours, :ours, placers, sides.ours.list)
-    + blocks_of(sides.theirs, :theirs, placers, sides.ours.list)
+    + blocks_of(sides.theirs, :theirs, their_view, sides.ours.list)
+}
+
+// Gives the placers that their blocks are found by. They lose each item that was sent to two
+// places, so it's taken as dropped, and its block closes up. But it's still a neighbor to a part of
+// the block that can go along with it.
+internal fn without_lost(sides: Sides, placers: [Placer]) -> List<Placer> {
+  proved require are_placers(sides, placers)
+  claim is_their_view(result, sides, placers)
+
+  ours = sides.ours.list
+  var view = List.filled_by(placers.size, id => {
+    if placers[id] == :ours and sides.theirs.has_placed(id) { Placer.nobody } else { placers[id] }
+  })
+
+  // Two of our items are in one block if no other survivor is between them.
+  ends_block = List.filled_by(placers.size, id => ours.has(id) and placers[id] is :both | :theirs)
+  our_gaps = gaps(ours, ends_block, ours)
+  for piece in blocks_of(sides.theirs, :theirs, placers, ours) {
+    invariant is_their_view(view, sides, placers)
+
+    left = piece.left else continue
+    right = piece.right else continue
+    if placers[left] == :ours and placers[right] == :ours and our_gaps[left] == our_gaps[right] {
+      proof neighbors_carry(piece, left, right, sides, placers, ends_block, our_gaps[left])
+      view[left] = :ours
+      view[right] = :ours
+    }
+  }
+
+  view
 }
 
 fn blocks_of(side: Side, own: Placer, placers: [Placer], ours: Listing) -> List<Block> {
@@ -117,12 +149,61 @@ pub spec fn side_of(owner: Placer, sides: Sides) -> Side {
   if owner == :ours { sides.ours } else { sides.theirs }
 }
 
+pub spec fn is_lost(id: Int, sides: Sides, placers: [Placer]) -> Bool {
+  placers.get(id) == :ours and sides.theirs.changes.get(id) is some(:moved | :added)
+}
+
+// Whether they have nothing but items that they place between these two, which are in one of our
+// blocks, and the id is one of those.
+pub spec fn is_sent_between(a: Int, id: Int, b: Int, sides: Sides, placers: [Placer]) -> Bool {
+  placers.get(a) == :ours
+    and placers.get(b) == :ours
+    and placers.get(id) == :theirs
+    and sides.theirs.list.is_between(a, id, b)
+    and every other, placer in placers {
+      (placer is :theirs | :nobody or not sides.theirs.list.is_between(a, other, b))
+        and (placer is :ours | :nobody or not sides.ours.list.is_between(a, other, b))
+    }
+}
+
+pub spec fn is_carrier(neighbor: Int, sides: Sides, placers: [Placer]) -> Bool {
+  any id in 0..placers.size {
+    any far_end in 0..placers.size { is_sent_between(neighbor, id, far_end, sides, placers) }
+  }
+}
+
+// Whether the view leaves out only lost items, and all of those that carry nothing.
+pub spec fn is_their_view(view: [Placer], sides: Sides, placers: [Placer]) -> Bool {
+  view.size == placers.size and every id, seen in view {
+    if is_lost(id, sides, placers) {
+      seen == :nobody or (seen == :ours and is_carrier(id, sides, placers))
+    } else {
+      seen == placers[id]
+    }
+  }
+}
+
+pub spec fn view_of(owner: Placer, placers: [Placer], their_view: [Placer]) -> [Placer] {
+  if owner == :ours { placers } else { their_view }
+}
+
 // Whether these are all of both sides' blocks, and each side's are in its order.
-pub spec fn are_blocks(sides: Sides, placers: [Placer], blocks: [Block]) -> Bool {
+pub spec fn are_blocks(
+  sides: Sides,
+  placers: [Placer],
+  their_view: [Placer],
+  blocks: [Block],
+) -> Bool {
   (every block in blocks {
     owner = block.owner(placers)
     owner is :ours | :theirs
-      and is_block(block, side_of(owner, sides), owner, placers, sides.ours.list)
+      and is_block(
+        block,
+        side_of(owner, sides),
+        owner,
+        view_of(owner, placers, their_view),
+        sides.ours.list,
+      )
   })
     and (every id, placer in placers {
       if placer is :ours | :theirs {

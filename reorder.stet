@@ -9,6 +9,7 @@ must terminate
 part rules, proofs/reorder, proofs/proposals
 
 import ./agreement { Placer, are_placers }
+import ./blocks { is_carrier, is_sent_between }
 import ./changes { Side, Sides, explains, has_fewest_moves, is_in_both }
 import ./conflicts { Finding, has_crossings, has_findings, is_found }
 import ./numbering { Id, Listing, has_repeat, stands_for }

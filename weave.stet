@@ -6,7 +6,10 @@
 part proofs/weave, proofs/places, proofs/together
 
 import ./agreement { Gap, Placer, are_placers }
-import ./blocks { Block, are_blocks, find_blocks, is_outsider, is_whole, pull_of, side_of }
+import ./blocks {
+  Block, are_blocks, find_blocks, is_carrier, is_lost, is_outsider, is_their_view, is_whole,
+  pull_of, side_of, view_of, without_lost,
+}
 import ./chains {
   Chains, Layout, Seat, are_apart, are_chains, are_seats, block_of, holds_blocks, is_inside, link,
   nests_blocks, seats_of, seats_riders,
@@ -33,15 +36,16 @@ internal fn weave(sides: Sides, placers: [Placer]) -> Listing {
   if sides.theirs.list.ids == sides.base.ids { return sides.ours.list }
   if sides.ours.list.ids == sides.base.ids { return sides.theirs.list }
 
-  blocks = find_blocks(sides, placers)
-  proof blocks_are_apart(sides, placers, blocks)
+  their_view = without_lost(sides, placers)
+  blocks = find_blocks(sides, placers, their_view)
+  proof blocks_are_apart(sides, placers, their_view, blocks)
   seats = seats_of(blocks, placers.size)
   chains = link(blocks, seats)
   slots = with_settled(block_slots(blocks, chains), sides.ours.list, placers)
   order = Listing.of(sorted_survivors(placers, slots), placers.size)
 
   spec woven = Woven { sides, placers, order }
-  spec plan = Plan { blocks, seats, is_rider: chains.is_rider, layout: chains.layout }
+  spec plan = Plan { their_view, blocks, seats, is_rider: chains.is_rider, layout: chains.layout }
   proof chains_make_plan(woven, plan, chains.next)
   proof slots_follow_plan(woven, plan, slots)
   proof plan_keeps_places(woven, plan, :ours)
@@ -168,9 +172,15 @@ pub spec fn Woven.has_chosen(self, own: Placer, id: Int) -> Bool {
     or (@placers.get(id) == :both and side_of(own, @sides).changes.get(id) is some(:moved | :added))
 }
 
+pub spec fn Woven.has_lost(self, own: Placer, id: Int) -> Bool {
+  own == :theirs and is_lost(id, @sides, @placers)
+}
+
 pub spec fn Woven.has_chosen_between(self, own: Placer, a: Int, b: Int) -> Bool {
   every id in 0..@placers.size {
-    if @order.holds(id) and @list(own).is_between(a, id, b) { @has_chosen(own, id) }
+    if @order.holds(id) and @list(own).is_between(a, id, b) {
+      @has_chosen(own, id) or @has_lost(own, id)
+    }
   }
 }
 
@@ -179,7 +189,8 @@ pub spec fn Woven.are_in_one_block(self, own: Placer, a: Int, b: Int) -> Bool {
 }
 
 pub spec fn Woven.is_carried(self, own: Placer, left: Int, id: Int, right: Int) -> Bool {
-  @list(own).is_between(left, id, right)
+  @has_chosen(own, id)
+    and @list(own).is_between(left, id, right)
     and not @has_chosen(own, left)
     and not @has_chosen(own, right)
     and @has_chosen_between(own, left, right)
@@ -218,7 +229,11 @@ pub spec fn Woven.are_side_by_side(self, own: Placer, a: Int, b: Int) -> Bool {
   @has_chosen(own, a)
     and @has_chosen(own, b)
     and @list(own).precedes(a, b)
-    and every id in 0..@placers.size { not (@order.holds(id) and @list(own).is_between(a, id, b)) }
+    and every id in 0..@placers.size {
+      if @order.holds(id) and @list(own).is_between(a, id, b) {
+        @has_lost(own, id) and not is_carrier(id, @sides, @placers)
+      }
+    }
 }
 
 pub spec fn Woven.may_get_inside(self, own: Placer, a: Int, id: Int, b: Int) -> Bool {

@@ -3,7 +3,13 @@
 part of weave
 
 // The blocks, and the chains that they make.
-spec data Plan { blocks: List<Block>, seats: List<Seat?>, is_rider: List<Bool>, layout: Layout }
+spec data Plan {
+  their_view: List<Placer>,
+  blocks: List<Block>,
+  seats: List<Seat?>,
+  is_rider: List<Bool>,
+  layout: Layout,
+}
 
 spec fn Plan.block(self, id: Int) -> Int { block_of(id, @seats) }
 
@@ -21,9 +27,10 @@ spec fn Plan.goes_first(self, a: Int, b: Int) -> Bool {
 }
 
 spec fn is_plan(woven: Woven, plan: Plan) -> Bool {
-  Plan { blocks, seats, is_rider, layout } = plan
+  Plan { their_view, blocks, seats, is_rider, layout } = plan
   are_placers(woven.sides, woven.placers)
-    and are_blocks(woven.sides, woven.placers, blocks)
+    and is_their_view(their_view, woven.sides, woven.placers)
+    and are_blocks(woven.sides, woven.placers, their_view, blocks)
     and seats.size == woven.placers.size
     and is_rider.size == blocks.size
     and are_seats(blocks, seats)
@@ -75,7 +82,8 @@ spec fn follows_plan(woven: Woven, plan: Plan) -> Bool {
 
 proof fn chains_make_plan(woven: Woven, plan: Plan, next: [Id?]) {
   require are_placers(woven.sides, woven.placers)
-  require are_blocks(woven.sides, woven.placers, plan.blocks)
+  require is_their_view(plan.their_view, woven.sides, woven.placers)
+  require are_blocks(woven.sides, woven.placers, plan.their_view, plan.blocks)
   require plan.seats.size == woven.placers.size, are_seats(plan.blocks, plan.seats)
   require next.size == plan.seats.size, are_chains(plan.blocks, next, plan.is_rider, plan.layout)
   require holds_blocks(plan.seats, plan.layout)
@@ -112,7 +120,7 @@ proof fn is_in_its_block(woven: Woven, plan: Plan, own: Placer, id: Int) {
   block = plan.blocks[plan.block(id)]
   list = woven.list(own)
   prove block.owner(woven.placers) == own
-  prove is_whole(block, list, own, woven.placers)
+  prove is_whole(block, list, own, view_of(own, woven.placers, plan.their_view))
   prove every other in 0..woven.placers.size {
     (plan.block(other) == plan.block(id)) == block.ids.has(other)
   }
@@ -121,7 +129,8 @@ proof fn is_in_its_block(woven: Woven, plan: Plan, own: Placer, id: Int) {
 // Whether the id's block has just the survivors between its neighbors, and the gap and the lean
 // that go with those.
 spec fn fills(block: Block, woven: Woven, plan: Plan, own: Placer, id: Int) -> Bool {
-  Woven { sides, placers, .. } = woven
+  sides = woven.sides
+  placers = view_of(own, woven.placers, plan.their_view)
   side = side_of(own, sides)
   list = side.list
   list.holds(id)

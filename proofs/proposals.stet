@@ -11,6 +11,7 @@ spec fn proposes<T: Key + Copy>(items: [T], woven: Woven, own: Placer, side: Pro
     and (every item in side.order { items.has(item) })
     and every id, item in items {
       side.chosen.has(item) == woven.has_chosen(own, id)
+        and side.lost.has(item) == woven.has_lost(own, id)
         and (woven.order.holds(id) or not side.chosen.has(item))
     }
 }
@@ -71,6 +72,34 @@ proof fn same_carried<T: Key + Copy>(
 
   same_blocks(items, woven, own, side)
   same_blocks(items, woven, opposite(own), other)
+}
+
+proof fn same_carriers<T: Key + Copy>(
+  items: [T],
+  woven: Woven,
+  own: Placer,
+  side: Proposal<T>,
+  other: Proposal<T>,
+) {
+  require proposes(items, woven, own, side), proposes(items, woven, opposite(own), other)
+  require every id, placer in woven.placers { woven.order.holds(id) == (placer != :nobody) }
+  claim every id, item in items {
+    if own == :theirs and is_carrier(id, woven.sides, woven.placers) {
+      side.is_carrier(item, other)
+    }
+  }
+
+  same_blocks(items, woven, own, side)
+  same_blocks(items, woven, opposite(own), other)
+  prove every a, left in items {
+    every id, item in items {
+      every b, right in items {
+        if own == :theirs and is_sent_between(a, id, b, woven.sides, woven.placers) {
+          side.is_sent_between(left, item, right, other)
+        }
+      }
+    }
+  }
 }
 
 proof fn same_places<T: Key + Copy>(
@@ -134,9 +163,11 @@ proof fn same_intruders<T: Key + Copy>(
   other: Proposal<T>,
 ) {
   require proposes(items, woven, own, side), proposes(items, woven, opposite(own), other)
+  require every id, placer in woven.placers { woven.order.holds(id) == (placer != :nobody) }
   require own is :ours | :theirs, woven.keeps_blocks(own)
   claim side.keeps_blocks(other)
 
+  same_carriers(items, woven, own, side, other)
   prove every a, first in items {
     every b, second in items {
       if side.are_side_by_side(first, second, other) { woven.are_side_by_side(own, a, b) }

@@ -64,7 +64,8 @@ proof fn same_order(list: Listing, ids: [Id]) {
   same_members_sorted(ids, list.ids, (a, b) => list.precedes(a, b))
 }
 
-proof fn blocks_are_apart(sides: Sides, placers: [Placer], blocks: [Block]) {
-  require are_placers(sides, placers), are_blocks(sides, placers, blocks)
+proof fn blocks_are_apart(sides: Sides, placers: [Placer], their_view: [Placer], blocks: [Block]) {
+  require are_placers(sides, placers), is_their_view(their_view, sides, placers)
+  require are_blocks(sides, placers, their_view, blocks)
   claim are_apart(blocks, placers.size)
 }

@@ -33,6 +33,18 @@ pub fn expected_order(ours: Proposal, theirs: Proposal, settled: [u8]) -> List<u
   order
 }
 
+// Their proposal, without the items that they lost. One stays if it's a neighbor of a run that was
+// sent into one of ours.
+pub fn Proposal.without(self, lost: [u8], ours: Proposal, settled: [u8]) -> Proposal {
+  our_runs = ours.runs(settled)
+  sent = @runs(settled).filter(run => our_runs.any(other => run.is_sent_into(other)))
+  survivors = @survivors.filter(item => {
+    not lost.has(item) or sent.any(run => run.left == item or run.right == item)
+  })
+
+  Proposal { survivors, placed: @placed }
+}
+
 fn Proposal.runs(self, settled: [u8]) -> List<Run> {
   @survivors
     .split_where(item => settled.has(item) or not @placed.has(item))

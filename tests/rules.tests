@@ -28,17 +28,17 @@ fn check_merge(base: [u8], ours: [u8], theirs: [u8]) {
   case.check_conflicts()
 
   disputed = ours.filter(item => case.expected_conflict(item) == :two_places)
-  our_layout = case.layout(case.ours, [])
-  their_layout = case.layout(case.theirs, disputed)
+  settled = ours.filter(item => theirs.has(item) and not case.has_two_places(item))
+  our_proposal = case.proposal(case.ours, [])
+  their_proposal = case.proposal(case.theirs, disputed).without(disputed, our_proposal, settled)
+  (our_layout, their_layout) = (layout(our_proposal), layout(their_proposal))
   case.check_blocks(our_layout, their_layout)
   case.check_blocks(their_layout, our_layout)
   case.check_places(our_layout, their_layout)
   case.check_places(their_layout, our_layout)
   case.check_carrying(our_layout, their_layout)
   case.check_carrying(their_layout, our_layout)
-
-  settled = ours.filter(item => theirs.has(item) and not case.has_two_places(item))
-  expect merged.order == expected_order(our_layout.proposal(), their_layout.proposal(), settled)
+  expect merged.order == expected_order(our_proposal, their_proposal, settled)
 }
 
 fn Case.survives(self, item: u8) -> Bool {
@@ -109,7 +109,7 @@ fn Case.has_two_places(self, item: u8) -> Bool {
 
 // Whether this side put the item inside a block of the other side's, which doesn't have it there.
 fn Case.is_swept_away(self, item: u8, side: Version, other: Version) -> Bool {
-  pair = @layout(side, []).carriers(item, @layout(other, [])) else return false
+  pair = layout(@proposal(side, [])).carriers(item, layout(@proposal(other, []))) else return false
   not is_among(other.list, item, pair)
 }
 
@@ -138,14 +138,18 @@ fn place_in(list: [u8], item: u8) -> Place<u8>? {
 // One side's surviving items, and the blocks of them whose place it chose.
 data Layout { survivors: List<u8>, blocks: List<List<u8>> }
 
-fn Case.layout(self, side: Version, overruled: [u8]) -> Layout {
+fn Case.proposal(self, side: Version, lost: [u8]) -> Proposal {
   survivors = side.list.filter(item => @survives(item))
-  runs = survivors.split_where(item => overruled.has(item) or not @is_placed_by(side, item))
-  Layout { survivors, blocks: runs.filter(run => not run.is_empty()).map(run => copy run) }
+  Proposal {
+    survivors,
+    placed: survivors.filter(item => @is_placed_by(side, item) and not lost.has(item)),
+  }
 }
 
-fn Layout.proposal(self) -> Proposal {
-  Proposal { survivors: @survivors, placed: @blocks.flat_map(block => block) }
+fn layout(proposal: Proposal) -> Layout {
+  runs = proposal.survivors.split_where(item => not proposal.placed.has(item))
+  blocks = runs.filter(run => not run.is_empty()).map(run => copy run)
+  Layout { survivors: proposal.survivors, blocks }
 }
 
 fn Layout.block_of(self, item: u8) -> List<u8> {
