@@ -3,16 +3,13 @@
 part proofs/agreement
 
 import ./changes { Sides }
+import ./landmarks { Gap, gaps, is_gap_of }
 import ./numbering { Id, Listing }
 import ./sweeping { is_swept_away, swept_away }
 
 // Whose choice of place an item gets. If it's `both`, the item is called settled, and the merged
 // list is built around it. If it's `nobody`, the item was dropped.
 pub type Placer = both | ours | theirs | nobody
-
-// Names the stretch of a list from one landmark up to the next, by the first one's index in our
-// list. The stretch before any landmark is -1.
-pub type Gap = Int
 
 // An item has one place if it has the same position in both lists, unless a side put it inside a
 // block that the other side took away from there.
@@ -40,24 +37,24 @@ table placer(survives: Bool, is_agreed: Bool, did_we_place_it: Bool) -> Placer {
 // side put next to it, or took away.
 fn same_positions(sides: Sides) -> List<Bool> {
   claim result.size == sides.base.indexes.size
-  claim every id, is_agreed in result { is_agreed == has_one_position(id, sides) }
+  claim every id, mark in result { mark == has_one_position(id, sides) }
 
   alike = same_gaps(sides)
   their_indexes = alike.map(id => sides.theirs.list.index(id))
   is_in_order = in_order(their_indexes)
   proof in_order_has_one_position(sides, alike, their_indexes)
 
-  var is_agreed = List.filled(sides.base.indexes.size, false)
+  var marks = List.filled(sides.base.indexes.size, false)
   for index, id in alike {
-    invariant is_agreed.size == sides.base.indexes.size
-    invariant every other, mark in is_agreed {
+    invariant marks.size == sides.base.indexes.size
+    invariant every other, mark in marks {
       mark == (alike[..index].has(other) and has_one_position(other, sides))
     }
 
-    is_agreed[id] = is_in_order[index]
+    marks[id] = is_in_order[index]
   }
 
-  is_agreed
+  marks
 }
 
 // Lists the unmoved items, and those that both sides have between the same two, in our order.
@@ -80,28 +77,6 @@ fn same_gaps(sides: Sides) -> List<Id> {
   }
 
   ours.select(is_alike)
-}
-
-// Gives the gap of each id that's in the list. Both sides must have the landmarks in the same
-// order.
-internal fn gaps(list: Listing, is_landmark: [Bool], ours: Listing) -> List<Gap> {
-  proved require has_landmarks(list, is_landmark, ours)
-  claim result.size == is_landmark.size
-  claim every id in list.ids { is_gap_of(result[id], id, list, is_landmark, ours) }
-
-  var found = List<Gap>.filled(is_landmark.size, -1), gap: Gap = -1
-  for index, id in list.ids {
-    invariant if index == 0 {
-      gap == -1
-    } else {
-      is_gap_of(gap, list.ids[index - 1], list, is_landmark, ours)
-    }
-
-    if is_landmark[id] { gap = ours.index(id) }
-    found[id] = gap
-  }
-
-  found
 }
 
 // Marks each value that's above all those before it, and below all those after it.
@@ -178,37 +153,5 @@ pub spec fn has_one_gap(id: Int, sides: Sides) -> Bool {
     and sides.theirs.list.holds(id)
     and every other in 0..sides.base.indexes.size {
       if sides.is_unmoved(other) { sides.agree_on_order(id, other) }
-    }
-}
-
-// Whether both lists have all the landmarks, in the same order.
-pub spec fn has_landmarks(list: Listing, is_landmark: [Bool], ours: Listing) -> Bool {
-  list.indexes.size == is_landmark.size
-    and ours.indexes.size == is_landmark.size
-    and (every id, mark in is_landmark {
-      if mark { list.has(id) and ours.has(id) }
-    })
-    and every first in 0..is_landmark.size {
-      every second in 0..is_landmark.size {
-        if is_landmark[first] and is_landmark[second] {
-          list.precedes(first, second) == ours.precedes(first, second)
-        }
-      }
-    }
-}
-
-// Whether the gap is the first or starts at a landmark, and says which landmarks come after the id.
-pub spec fn is_gap_of(
-  gap: Gap,
-  id: Int,
-  list: Listing,
-  is_landmark: [Bool],
-  ours: Listing,
-) -> Bool {
-  (gap == -1 or (ours.ids.get(gap) is some(start) and is_landmark.get(start) == true))
-    and every landmark, mark in is_landmark {
-      if mark and landmark < ours.indexes.size and ours.indexes[landmark] is some(index) {
-        (gap < index) == list.precedes(id, landmark)
-      }
     }
 }

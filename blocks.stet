@@ -2,12 +2,14 @@
 
 part proofs/blocks
 
-import ./agreement { Gap, Placer, are_placers, gaps, has_landmarks, is_gap_of }
+import ./agreement { Placer, are_placers }
 import ./changes { Side, Sides }
+import ./landmarks { Gap, gaps, has_landmarks, is_gap_of }
 import ./numbering { Id, Listing }
 
 // Items that one side put next to each other, none of them settled. Its neighbors are the nearest
-// surviving items in that side's list, or none at an end of the list.
+// surviving items in that side's list, or none at an end of the list. `without_lost` says which
+// items of theirs don't count.
 //
 // Its gap is between settled items. Blocks in the same gap are ordered by their lean, which is
 // negative if a block is tied more tightly to the gap's start, and positive if to its end.

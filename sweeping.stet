@@ -1,8 +1,8 @@
 // Finds the items that one side put inside a block which the other side moved. The place that such
 // an item was given goes along with that block.
 
-import ./agreement { Gap, gaps, has_landmarks, is_gap_of }
-import ./changes { Side, Sides }
+import ./changes { Side }
+import ./landmarks { gaps }
 import ./numbering { Id, Listing }
 
 // The nearest landmarks to the left and the right of an item that isn't one.
@@ -32,10 +32,9 @@ fn anchors(side: Side, other: Side) -> List<Bool> {
   claim result.size == side.changes.size
   claim every id, mark in result { mark == is_anchor(id, side, other) }
 
-  List.filled_by(
-    side.changes.size,
-    id => side.changes[id] == :kept and other.changes[id] != :dropped,
-  )
+  List.filled_by(side.changes.size, id => {
+    side.changes[id] == :kept and other.changes[id] != :dropped
+  })
 }
 
 fn neighbors_in(list: Listing, is_landmark: [Bool]) -> List<Neighbors?> {

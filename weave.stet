@@ -5,7 +5,7 @@
 
 part proofs/weave, proofs/places, proofs/together
 
-import ./agreement { Gap, Placer, are_placers }
+import ./agreement { Placer, are_placers }
 import ./blocks {
   Block, are_blocks, find_blocks, is_carrier, is_lost, is_outsider, is_their_view, is_whole,
   pull_of, side_of, view_of, without_lost,
@@ -15,6 +15,7 @@ import ./chains {
   nests_blocks, seats_of, seats_riders,
 }
 import ./changes { Sides }
+import ./landmarks { Gap }
 import ./numbering { Id, Listing, has_repeat }
 
 // An item's gap, its block's lean, and a rank that keeps a block in order, and ours before theirs.
