@@ -46,7 +46,6 @@ fn same_positions(sides: Sides) -> List<Bool> {
 
   var marks = List.filled(sides.base.indexes.size, false)
   for index, id in alike {
-    invariant marks.size == sides.base.indexes.size
     invariant every other, mark in marks {
       mark == (alike[..index].has(other) and has_one_position(other, sides))
     }
@@ -88,6 +87,7 @@ fn in_order(values: [Size]) -> List<Bool> {
 
   var marks = List<Bool>(), highest = -1
   for at, value in values {
+    // This pass settles the first half of the claim.
     invariant marks.size == at
       and every index, mark in marks { mark == is_above_earlier(index, values) }
     invariant every earlier in 0..at { values[earlier] <= highest }

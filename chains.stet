@@ -18,10 +18,6 @@ internal fn seats_of(blocks: [Block], id_count: Size) -> List<Seat?> {
 
   var seats = List<Seat?>.filled(id_count, none)
   for block_index, block in blocks {
-    invariant every done in 0..block_index {
-      every id in blocks[done].ids { seats[id] is not none }
-    }
-
     for index, id in block.ids { seats[id] = Seat { block: block_index, index } }
   }
 

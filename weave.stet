@@ -109,6 +109,8 @@ fn block_slots(blocks: [Block], chains: Chains) -> List<Slot> {
   spec var is_done = layout.chains.map(_ => false)
   for index, block in blocks {
     invariant slots.size == chains.next.size and has_reached(is_done, layout, index, 0)
+
+    // The chains before this one have their final slots.
     invariant are_slots_so_far(slots, blocks, layout, is_done, rank)
     invariant rank == is_done.count(mark => mark)
 

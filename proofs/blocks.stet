@@ -24,12 +24,5 @@ proof fn neighbors_carry(
   require is_gap_of(gap, right, sides.ours.list, ends_block, sides.ours.list)
   claim is_carrier(left, sides, placers) and is_carrier(right, sides, placers)
 
-  prove every id, placer in placers {
-    if sides.ours.list.is_between(left, id, right) {
-      not ends_block[id] and placer is :ours | :nobody
-    }
-  }
-
   prove is_sent_between(left, piece.first(), right, sides, placers)
-  prove is_sent_between(right, piece.first(), left, sides, placers)
 }

@@ -73,7 +73,6 @@ proof fn intruder_is_a_chain(woven: Woven, plan: Plan, own: Placer, a: Int, id: 
   pair_is_in_order(woven, plan, own, a, b)
   if woven.placers[id] == :both or (woven.placers[id] == own and not plan.rides(id)) {
     if woven.placers[id] == own { is_in_its_block(woven, plan, own, id) }
-    prove woven.list(own).holds(id)
     if woven.list(own).precedes(id, a) { pair_keeps_order(woven, plan, own, id, a) }
     if woven.list(own).precedes(b, id) { pair_keeps_order(woven, plan, own, b, id) }
   }
