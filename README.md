@@ -41,7 +41,7 @@ demo/main.stet is a longer example.
 |-|-|-|
 | `two_places` | Both sides moved or added the item, to different places. | The item at our place. To favor the other side, swap `ours` and `theirs`. |
 | `moved_and_dropped` | One side moved the item, and the other dropped it. | It leaves the item out. |
-| `crossed` | One side moved the item between two others, and the other side's moves took one of those across it. | The item where its side put it, or with those two if they moved together. |
+| `crossed` | One side moved the item between two others, and the other side's moves took one of those across it. | The item where its side put it, or with those two if they moved together and it could follow (questions 3 and 6 of NOTES.md). |
 
 NOTES.md says how the finer points are decided.
 
@@ -53,10 +53,10 @@ The claims are on `merge` in reorder.stet, and rules.stet defines their terms. T
 - If only one side changed anything, or the two copies are equal, the result is that list, with no conflicts.
 - Each side's moves explain its list, and no fewer would.
 - Items that neither side moved keep their relative order.
-- The items that a side moved or added are in its order, among themselves and the unmoved items. One is excused only if the other side placed both neighbors of its block in one block, and it ends up between those two. An item that was sent to two places counts as ours.
+- The items that a side moved or added are in its order, among themselves and the unmoved items. One is excused only if the other side placed both its neighbors in one block, and it ends up between those two. Those are the items around its block, or around a part of it that ends at an item that was sent to two places. An item that was sent to two places counts as ours.
 - A block that a side moved or added stays in order, and nothing gets inside it but what question 4 of NOTES.md allows. A block of theirs closes up around an item that was sent to two places, unless they put part of the block between that item and another, and we have those two in one block.
 - These items are reported, each once, and no others are:
-  - as `two_places`, one that both sides moved or added, unless they have it between the same unmoved items, and on the same side of all else that both have there. Even then it's reported if one side put it between two items that the other moved together, and the other didn't.
+  - as `two_places`, one that both sides moved or added, unless they have it between the same unmoved items, and on the same side of all else that both have there. Even then it's reported if one side put it between two items that the other moved together, and the other has it elsewhere.
   - as `moved_and_dropped`, one that was moved and doesn't survive
   - as `crossed`, one that only one side moved, and that survives but isn't between its neighbors. Those are the nearest survivors that its side didn't move or add.
 - Each conflict shows where its item really is in both lists.
@@ -65,7 +65,7 @@ The proofs assume what Stet's own libraries claim, and that memory doesn't run o
 
 ## What's only tested
 - Which items are blamed when several explanations are equally short. A conflict that only other explanations would show isn't reported (question 5 of NOTES.md).
-- That an item does go along when both its neighbors moved together, and just where between them it lands.
+- That an item does go along when both its neighbors moved together, and just where between them it lands. Question 6 of NOTES.md says when it doesn't.
 - How our items and theirs are ordered when they're sent between the same two unmoved items, beyond the rules above.
 - The order of the conflicts and of the moves, and the indexes in a `Duplicate`.
 - Items of other types, and the time that a merge takes.

@@ -157,6 +157,16 @@ test "an item that was sent into a block, and also to where the block was, is re
   expect outcome("pabqrst", "paxbqrst", "pxqrstab") == "pqrstaxb, x two_places"
 }
 
+test "an item stays behind if both sides put another between its neighbors, in one place" {
+  expect outcome("abcdefg", "axbcdefg", "cdefgasb") == "cdefgaxsb"
+  expect outcome("abcdefg", "axbcdefgs", "cdefgasb") == "xcdefgasb"
+}
+
+test "the order within a gap isn't chosen to avoid a conflict" {
+  expect outcome("abcde", "dcabe", "ecdba") == "dceba, e crossed"
+  expect outcome("abcde", "ecdba", "dcabe") == "edcba"
+}
+
 test "an item stays where it was put if its neighbors moved apart" {
   expect outcome("pqrabstu", "pqraxbstu", "apqrstub") == "apqrxstub"
 }
