@@ -6,6 +6,13 @@ fn outcome(base: Str, ours: Str, theirs: Str) -> Text {
   text
 }
 
+// The outcome, which mustn't change if the two copies are swapped.
+fn either_way(base: Str, ours: Str, theirs: Str) -> Text {
+  text = outcome(base, ours, theirs)
+  expect outcome(base, theirs, ours) == text
+  text
+}
+
 test "it says who moved what" {
   base: List<Text> = ["welcome", "budget", "hiring", "roadmap", "lunch", "questions"]
   ours: List<Text> = ["budget", "hiring", "welcome", "roadmap", "lunch", "questions"]
@@ -157,9 +164,18 @@ test "an item that was sent into a block, and also to where the block was, is re
   expect outcome("pabqrst", "paxbqrst", "pxqrstab") == "pqrstaxb, x two_places"
 }
 
-test "an item stays behind if both sides put another between its neighbors, in one place" {
+test "an item goes along though both sides have part of its neighbors' block in one place" {
   expect outcome("abcdefg", "axbcdefg", "cdefgasb") == "cdefgaxsb"
-  expect outcome("abcdefg", "axbcdefgs", "cdefgasb") == "xcdefgasb"
+
+  // Both sides sent d, or s, to the end.
+  expect either_way("abcdefghi", "abfghicde", "abcxefghid") == "abfghicxde"
+  expect either_way("abcdefg", "axbcdefgs", "cdefgasb") == "cdefgaxsb"
+  expect either_way("abcdefghij", "ahbcdefgijs", "cdefghijasb") == "cdefgijahsb"
+}
+
+test "an item lands just after its first neighbor, though both sides have that one in one place" {
+  // They moved a and b to the front, and we moved c, d and e to the end, which comes to the same.
+  expect either_way("cdeabfg", "axbfgcde", "aybcde") == "axybcde"
 }
 
 test "the order within a gap isn't chosen to avoid a conflict" {
