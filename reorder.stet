@@ -70,6 +70,12 @@ pub fn merge<T: Key + Copy>(base: [T], ours: [T], theirs: [T]) -> Merge<T> fails
     us.keeps_places(them, base, result) and them.keeps_places(us, base, result)
   }
 
+  // What a side put between two items goes with them, if the other side has them in one block.
+  claim if succeeds {
+    (us, them) = proposals(base, ours, theirs, result)
+    us.goes_along(them) and them.goes_along(us)
+  }
+
   // A block stays together and in order, apart from what NOTES.md's question 4 lets inside it.
   claim if succeeds {
     (us, them) = proposals(base, ours, theirs, result)

@@ -101,6 +101,38 @@ pub spec fn Proposal.stays(self, item: T, other: Proposal<T>, base: [T], merged:
     })
 }
 
+pub spec fn Proposal.goes_along(self, other: Proposal<T>) -> Bool {
+  every left in @list {
+    every item in @list {
+      every right in @list {
+        if @must_go_along(left, item, right, other) { is_between(@order, left, item, right) }
+      }
+    }
+  }
+}
+
+// It needn't if either block is split at a disputed item. Nor need it if the other block was sent
+// inside a block too, which can make a circle.
+pub spec fn Proposal.must_go_along(self, left: T, item: T, right: T, other: Proposal<T>) -> Bool {
+  @is_sent_between(left, item, right, other)
+    and not @lost.has(left)
+    and not @lost.has(right)
+    and not @is_split_between(left, right, other)
+    and not other.is_split_between(left, right, self)
+    and not other.is_sent_inside(left, self)
+    and not other.is_sent_inside(right, self)
+}
+
+pub spec fn Proposal.is_split_between(self, a: T, b: T, other: Proposal<T>) -> Bool {
+  any item in @lost { is_between(@list, a, item, b) and @is_carrier(item, other) }
+}
+
+pub spec fn Proposal.is_sent_inside(self, item: T, other: Proposal<T>) -> Bool {
+  any left in @list {
+    any right in @list { @is_sent_between(left, item, right, other) }
+  }
+}
+
 pub spec fn Proposal.keeps_blocks(self, other: Proposal<T>) -> Bool {
   every a in @list {
     every b in @list {

@@ -170,14 +170,12 @@ fn Layout.is_carried(self, item: u8, other: Layout, stretch: [u8]) -> Bool {
 }
 
 // An item goes along when its neighbors moved together. It needn't if they were sent inside a block
-// themselves, which can make a circle, or if they or what's between them is in one gap on both
-// sides. Nor need a block leave a gap where both sides have part of it, to follow a disputed item.
+// themselves, which can make a circle. Nor need a block leave a gap where both sides have part of
+// it, to follow a disputed item.
 fn Case.check_carrying(self, side: Layout, other: Layout) {
   for item in side.blocks.flat_map(block => block) {
     pair = side.carriers(item, other) else continue
     if other.carriers(pair[0], side) is not none { continue }
-    between = other.survivors.filter(each => is_among(other.survivors, each, pair))
-    if (pair + between).any(each => @is_shared(each)) { continue }
     is_disputed = pair.any(each => @expected_conflict(each) == :two_places)
     if is_disputed and side.block_of(item).any(each => @is_shared(each)) { continue }
     expect is_among(@merged.order, item, pair)
@@ -275,8 +273,10 @@ test "the rules hold after any edits of a longer list" (our_edits: Edits, their_
   check_merge(base, edited(base, our_edits, "wxy".bytes), edited(base, their_edits, "xyz".bytes))
 }
 
-fn random_edits(edit rng: random.Rng) -> List<Edit> {
-  List.filled_by(1 + rng.below(5), _ => {
+fn random_edits(edit rng: random.Rng) -> List<Edit> { some_edits(1 + rng.below(5), edit rng) }
+
+fn some_edits(count: Size, edit rng: random.Rng) -> List<Edit> {
+  List.filled_by(count, _ => {
     (a, b, c) = (u8(rng.below(256)), u8(rng.below(256)), u8(rng.below(256)))
     match rng.below(8) {
       0 => :drop(a)
@@ -296,6 +296,44 @@ test "the rules hold when both sides are busy in one stretch of the list" {
     ours = edited(base, random_edits(edit rng), "wxy".bytes)
     theirs = edited(base, random_edits(edit rng), "xyz".bytes)
     check_merge(base, ours, theirs)
+  }
+}
+
+// The first copy moves a block, perhaps reversed, and the second doesn't. Either may put items in
+// the block, and both may put some where it goes.
+fn copies_around_a_block(base: [u8], edit rng: random.Rng) -> (List<u8>, List<u8>) {
+  start = rng.below(base.size - 3)
+  end = start + 2 + rng.below(3)
+  rest = base[..start] + base[end..]
+  to = rng.below(rest.size + 1)
+  var moved = copy base[start..end], unmoved = copy base[start..end], left_there = List<u8>()
+  if rng.below(4) == 0 { moved.reverse() }
+  for item in "stuv".bytes {
+    way = rng.below(5)
+    if way is 0 | 1 { moved.insert(rng.below(moved.size + 1), item) }
+    if way == 1 { left_there.push(item) }
+    if way == 2 { unmoved.insert(rng.below(unmoved.size + 1), item) }
+  }
+
+  stayed = if to < start {
+    concat([rest[..to], left_there, rest[to..start], unmoved, rest[start..]])
+  } else {
+    concat([rest[..start], unmoved, rest[start..to], left_there, rest[to..]])
+  }
+
+  (concat([rest[..to], moved, rest[to..]]), stayed)
+}
+
+test "the rules hold when both sides put items in a block that one of them moved" {
+  set_time_limit(120s)
+  var rng = random.new(3)
+  for _ in 0..10_000 {
+    base = "abcdefghijklmn".bytes[..7 + rng.below(8)]
+    (moved, stayed) = copies_around_a_block(base, edit rng)
+    one = edited(moved, some_edits(rng.below(3), edit rng), "wxy".bytes)
+    other = edited(stayed, some_edits(rng.below(3), edit rng), "xyz".bytes)
+    check_merge(base, one, other)
+    check_merge(base, other, one)
   }
 }
 
