@@ -31,27 +31,41 @@ internal fn without_lost(sides: Sides, placers: [Placer]) -> List<Placer> {
   proved require are_placers(sides, placers)
   claim is_their_view(result, sides, placers)
 
-  ours = sides.ours.list
   var view = List.filled_by(placers.size, id => {
     if placers[id] == :ours and sides.theirs.has_placed(id) { Placer.nobody } else { placers[id] }
   })
 
-  // Two of our items are in one block if no other survivor is between them.
-  ends_block = List.filled_by(placers.size, id => ours.has(id) and placers[id] is :both | :theirs)
-  our_gaps = gaps(ours, ends_block, ours)
-  for piece in blocks_of(sides.theirs, :theirs, placers, ours) {
+  our_groups = groups_of(sides.ours, :ours, placers)
+  for piece in blocks_of(sides.theirs, :theirs, placers, sides.ours.list) {
     invariant is_their_view(view, sides, placers)
 
     left = piece.left else continue
     right = piece.right else continue
-    if placers[left] == :ours and placers[right] == :ours and our_gaps[left] == our_gaps[right] {
-      proof neighbors_carry(piece, left, right, sides, placers, ends_block, our_gaps[left])
-      view[left] = :ours
-      view[right] = :ours
-    }
+    if our_groups[left] is none or our_groups[left] != our_groups[right] { continue }
+    if [left, right].any(id => placers[id] == :both and sides.theirs.has_placed(id)) { continue }
+    view[left] = placers[left]
+    view[right] = placers[right]
   }
 
   view
+}
+
+// A group is what a caller knows as a block: all that a side chose to put next to each other, even
+// if some of it is settled. This names the group of each item that the side chose a place for.
+internal fn groups_of(side: Side, own: Placer, view: [Placer]) -> List<Gap?> {
+  proved require side.changes.size == view.size and side.list.indexes.size == view.size
+  claim result.size == view.size
+
+  is_chosen = List.filled_by(view.size, id => {
+    view[id] == own or (view[id] == :both and side.has_placed(id))
+  })
+
+  ends_group = List.filled_by(view.size, id => {
+    side.list.has(id) and view[id] != :nobody and not is_chosen[id]
+  })
+
+  stretches = gaps(side.list, ends_group, side.list)
+  List.filled_by(view.size, id => if is_chosen[id] { stretches[id] } else { none })
 }
 
 fn blocks_of(side: Side, own: Placer, placers: [Placer], ours: Listing) -> List<Block> {

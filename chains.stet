@@ -1,5 +1,5 @@
-// Links each block's ids into a list. A block whose neighbors both moved in one of the other side's
-// blocks is a rider, and is spliced into that one. A block and all that it carries make a chain.
+// Links each block's ids into a list, and splices each rider into the block that it lands in. A
+// block and all that it carries make a chain.
 
 part proofs/chains
 
@@ -24,7 +24,7 @@ internal fn seats_of(blocks: [Block], id_count: Size) -> List<Seat?> {
   seats
 }
 
-internal fn link(blocks: [Block], seats: [Seat?]) -> Chains {
+internal fn link(blocks: [Block], seats: [Seat?], rides: [Id?]) -> Chains {
   proved require are_apart(blocks, seats.size) and are_seats(blocks, seats)
   proved require seats.size < 1 << 32
   claim result.next.size == seats.size
@@ -36,11 +36,15 @@ internal fn link(blocks: [Block], seats: [Seat?]) -> Chains {
   var next = seats.map(seat => next_in_block(seat, blocks))
   var is_rider = List.filled(blocks.size, false), linked = UnionFind.new()
   spec var layout = unspliced(seats)
+
+  // A rider can land at the end of a chain. So these keep each chain's last id, and its chain.
+  var lasts = blocks.map(block => block.ids[block.ids.size - 1])
+  var ended = seats.map(seat => seat?.block else 0)
   proof starts_unspliced(blocks, seats, next, is_rider)
 
   // A UnionFind has room for 2^32 blocks, and there are no more of them than ids.
   proof pigeonhole_in_range(blocks, block => block.first(), 0, seats.size)
-  for index, block in blocks {
+  for index, ride in rides {
     invariant next.size == seats.size and are_chains(blocks, next, is_rider, layout)
     invariant holds_blocks(seats, layout)
     invariant seats_riders(blocks, seats, is_rider, layout)
@@ -50,20 +54,21 @@ internal fn link(blocks: [Block], seats: [Seat?]) -> Chains {
     invariant every later in index..blocks.size { not is_rider[later] }
     invariant are_sets_of(linked, blocks, layout)
 
-    seat = seat_ahead_of(block, seats) else continue
+    ahead = ride else continue
+    seat = seats[ahead] else continue
 
     // Blocks can't carry each other in a circle, so the one that would close it stays in its own
     // gap.
     if not linked.union(index, seat.block) { continue }
-    ahead = blocks[seat.block].ids[seat.index]
-    last = block.ids[block.ids.size - 1]
-    proof splice_keeps_chains(blocks, next, is_rider, layout, index, ahead)
-    proof splice_keeps_order(blocks, next, is_rider, layout, index, ahead)
-    spec after = spliced(layout, index, block.last(), ahead)
-    proof splice_keeps_nesting(blocks, seats, is_rider, layout, after, index, ahead)
-    spec layout = after
+    last = lasts[index]
+    spec layout = spliced(layout, index, last, ahead)
+    if next[ahead] is none {
+      lasts[ended[ahead]] = last
+      ended[last] = ended[ahead]
+    }
+
     next[last] = next[ahead]
-    next[ahead] = block.ids[0]
+    next[ahead] = blocks[index].ids[0]
     is_rider[index] = true
   }
 
@@ -75,18 +80,6 @@ fn next_in_block(seat: Seat?, blocks: [Block]) -> Id? {
 
   Seat { block, index } = try seat
   blocks[block].ids.get(index + 1)
-}
-
-// If the block's neighbors are in one block, this gives whichever comes first there. That's never
-// the last of its block, so riders can be spliced in any order.
-fn seat_ahead_of(block: Block, seats: [Seat?]) -> Seat? {
-  proved require if block.left is some(id) { id < seats.size }
-  proved require if block.right is some(id) { id < seats.size }
-
-  left = try seats[try block.left]
-  right = try seats[try block.right]
-  if left.block != right.block { return none }
-  if left.index < right.index { left } else { right }
 }
 
 // The claims above are written in terms of these definitions, which are never compiled.

@@ -160,7 +160,7 @@ pub spec fn Proposal.is_carrier(self, neighbor: T, other: Proposal<T>) -> Bool {
 
 // An item may get between a and b if the other side put it in one block with either, which both
 // sides then sent to the same place. So may one that it put between two items of their block, and
-// one that's carried by two others that got between them.
+// one that's carried by two others, if one of those got between them.
 pub spec fn Proposal.may_get_inside(self, a: T, item: T, b: T, other: Proposal<T>) -> Bool {
   other.are_in_one_block(a, item) or other.are_in_one_block(item, b) or any left in @order {
     any right in @order {
@@ -194,7 +194,6 @@ pub spec fn Proposal.is_carried_inside(
   other: Proposal<T>,
 ) -> Bool {
   is_between(@order, a, left, b)
-    and is_between(@order, a, right, b)
     and (@is_carried(left, item, right, other) or other.is_carried(left, item, right, self))
 }
 

@@ -10,6 +10,7 @@ import ./blocks {
   Block, are_blocks, find_blocks, is_carrier, is_lost, is_outsider, is_their_view, is_whole,
   pull_of, side_of, view_of, without_lost,
 }
+import ./carrying { find_rides }
 import ./chains {
   Chains, Layout, Seat, are_apart, are_chains, are_seats, block_of, holds_blocks, is_inside, link,
   nests_blocks, seats_of, seats_riders,
@@ -20,6 +21,12 @@ import ./numbering { Id, Listing, has_repeat }
 
 // An item's gap, its block's lean, and a rank that keeps a block in order, and ours before theirs.
 type Slot = (Gap, Int, Size)
+
+// The gap and the lean that a chain gets from its first block.
+data Spot { gap: Gap, lean: Int }
+
+// This is tighter than any tie.
+const riding_lean = -4
 
 internal fn weave(sides: Sides, placers: [Placer]) -> Listing {
   proved require are_placers(sides, placers) and placers.size < 1 << 32
@@ -41,8 +48,13 @@ internal fn weave(sides: Sides, placers: [Placer]) -> Listing {
   blocks = find_blocks(sides, placers, their_view)
   proof blocks_are_apart(sides, placers, their_view, blocks)
   seats = seats_of(blocks, placers.size)
-  chains = link(blocks, seats)
-  slots = with_settled(block_slots(blocks, chains), sides.ours.list, placers)
+  rides = find_rides(sides, placers, their_view, blocks)
+  chains = link(blocks, seats, rides)
+  spots = List.filled_by(blocks.size, index => {
+    spot_of(blocks[index], rides[index], sides.ours.list, placers)
+  })
+
+  slots = with_settled(block_slots(blocks, spots, chains), sides.ours.list, placers)
   order = Listing.of(sorted_survivors(placers, slots), placers.size)
 
   spec woven = Woven { sides, placers, order }
@@ -59,6 +71,15 @@ internal fn weave(sides: Sides, placers: [Placer]) -> Listing {
   }
 
   order
+}
+
+// A settled item is in no chain, so a block that lands just after one goes first in that gap.
+fn spot_of(block: Block, ride: Id?, ours: Listing, placers: [Placer]) -> Spot {
+  if ride is some(ahead) and placers[ahead] == :both {
+    Spot { gap: ours.index(ahead), lean: riding_lean }
+  } else {
+    Spot { gap: block.gap, lean: block.lean }
+  }
 }
 
 // A settled item starts its gap.
@@ -98,7 +119,7 @@ fn sorted_survivors(placers: [Placer], slots: [Slot]) -> List<Id> {
 
 // Only the slots of the blocks' items mean anything. A rider has the gap and lean of what carries
 // it.
-fn block_slots(blocks: [Block], chains: Chains) -> List<Slot> {
+fn block_slots(blocks: [Block], spots: [Spot], chains: Chains) -> List<Slot> {
   proved require are_apart(blocks, chains.next.size)
   proved require are_chains(blocks, chains.next, chains.is_rider, chains.layout)
   claim result.size == chains.next.size
@@ -131,7 +152,7 @@ fn block_slots(blocks: [Block], chains: Chains) -> List<Slot> {
       invariant rank == is_done.count(mark => mark)
       decreases slots.size - rank
 
-      slots[id] = (block.gap, block.lean, rank)
+      slots[id] = (spots[index].gap, spots[index].lean, rank)
       spec is_done = is_done.with_item_at(id, true)
       rank += 1
       cursor = chains.next[id]
@@ -267,6 +288,5 @@ pub spec fn Woven.is_carried_inside(
   b: Int,
 ) -> Bool {
   @order.is_between(a, left, b)
-    and @order.is_between(a, right, b)
     and (@is_carried(own, left, id, right) or @is_carried(opposite(own), left, id, right))
 }

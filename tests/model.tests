@@ -5,39 +5,39 @@
 pub data Proposal { survivors: List<u8>, placed: List<u8> }
 
 // Items that one side put next to each other, none of which has the same place on both sides.
-// `follows` is the nearest item before them that does.
-data Run { items: List<u8>, left: u8?, right: u8?, follows: u8?, lean: Int }
+// `follows` is the nearest item before them that does. If they go along with their neighbors, they
+// land just after `ahead`.
+data Run { items: List<u8>, left: u8?, right: u8?, follows: u8?, lean: Int, ahead: u8? }
 
 // `settled` has the items that both sides have in the same place.
 pub fn expected_order(ours: Proposal, theirs: Proposal, settled: [u8]) -> List<u8> {
-  runs = ours.runs(settled) + theirs.runs(settled)
+  runs = ours.runs(theirs, settled) + theirs.runs(ours, settled)
 
-  // The index of the run that each one goes along with.
-  var carriers = List<Int?>.filled(runs.size, none)
-  for index, run in runs {
-    carrier = runs.find_where(other => run.is_sent_into(other)) else continue
-    if outermost(carriers, carrier) != index { carriers[index] = carrier }
+  // A run stays where it was put if it would be carried by itself.
+  var riders = List<Run>(), staying = List<Run>()
+  for run in runs {
+    if run.ahead is some(ahead) and not with_riders(run.items, riders).has(ahead) {
+      riders.push(run)
+    } else {
+      staying.push(run)
+    }
   }
 
   var order = List<u8>()
   for anchor in [none] + settled.map(item => some(item)) {
     if anchor is some(item) { order.push(item) }
-    here = List
-      .filled_by(runs.size, index => index)
-      .filter(index => carriers[index] is none and runs[index].follows == anchor)
-    for index in here.sorted_by(index => runs[index].lean) {
-      order.append(with_passengers(index, runs, carriers))
+    for run in staying.filter(run => run.follows == anchor).sorted_by(run => run.lean) {
+      order.extend(run.items)
     }
   }
 
-  order
+  with_riders(order, riders)
 }
 
 // Their proposal, without the items that they lost. One stays if it's a neighbor of a run that was
 // sent into one of ours.
 pub fn Proposal.without(self, lost: [u8], ours: Proposal, settled: [u8]) -> Proposal {
-  our_runs = ours.runs(settled)
-  sent = @runs(settled).filter(run => our_runs.any(other => run.is_sent_into(other)))
+  sent = @runs(ours, settled).filter(run => run.ahead is not none)
   survivors = @survivors.filter(item => {
     not lost.has(item) or sent.any(run => run.left == item or run.right == item)
   })
@@ -45,7 +45,7 @@ pub fn Proposal.without(self, lost: [u8], ours: Proposal, settled: [u8]) -> Prop
   Proposal { survivors, placed: @placed }
 }
 
-fn Proposal.runs(self, settled: [u8]) -> List<Run> {
+fn Proposal.runs(self, other: Proposal, settled: [u8]) -> List<Run> {
   @survivors
     .split_where(item => settled.has(item) or not @placed.has(item))
     .filter(items => not items.is_empty())
@@ -54,7 +54,10 @@ fn Proposal.runs(self, settled: [u8]) -> List<Run> {
       left = copy @survivors[..start].last()
       right = copy @survivors[start + items.size..].first()
       follows = copy @survivors[..start].last_where(item => settled.has(item))
-      Run { items, left, right, follows, lean: @tie(right, settled) - @tie(left, settled) }
+      lean = @tie(right, settled) - @tie(left, settled)
+      is_whole_block = not @placed.any(item => left == item or right == item)
+      ahead = if is_whole_block { other.first_in_one_block(left, right) } else { none }
+      Run { items, left, right, follows, lean, ahead }
     })
 }
 
@@ -64,22 +67,17 @@ fn Proposal.tie(self, neighbor: u8?, settled: [u8]) -> Int {
   if not settled.has(item) { 0 } else if @placed.has(item) { 10 } else { 1 }
 }
 
-fn Run.is_sent_into(self, other: Run) -> Bool {
-  @left is some(left) and @right is some(right) and other.items.has(left) and other.items.has(right)
+// Whichever of the two comes first, if this side placed them both and all that's between them.
+fn Proposal.first_in_one_block(self, left: u8?, right: u8?) -> u8? {
+  (a, b) = (try @survivors.find(try left), try @survivors.find(try right))
+  stretch = @survivors[min(a, b)..max(a, b) + 1]
+  if stretch.all(item => @placed.has(item)) { stretch[0] } else { none }
 }
 
-fn outermost(carriers: [Int?], index: Int) -> Int {
-  if carriers[index] is some(carrier) { outermost(carriers, carrier) } else { index }
-}
-
-// Each passenger goes just after whichever of its neighbors comes first.
-fn with_passengers(index: Int, runs: [Run], carriers: [Int?]) -> List<u8> {
-  var items = copy runs[index].items
-  for passenger, run in runs {
-    if carriers[passenger] != index { continue }
-    at = items.find_where(item => run.left == item or run.right == item) else panic("it has both")
-    items = concat([items[..at + 1], with_passengers(passenger, runs, carriers), items[at + 1..]])
-  }
-
-  items
+// Of the riders that land after one item, the last goes first.
+fn with_riders(items: [u8], riders: [Run]) -> List<u8> {
+  items.flat_map(item => {
+    landing = riders.filter(run => run.ahead == item).reversed()
+    [item] + landing.flat_map(run => with_riders(run.items, riders))
+  })
 }

@@ -164,9 +164,9 @@ fn Layout.carriers(self, item: u8, other: Layout) -> List<u8>? {
   if other.block_of(left).has(right) { [left, right] } else { none }
 }
 
-// Whether the item has carriers, and `stretch` has it between them.
-fn Layout.is_carried(self, item: u8, other: Layout, stretch: [u8]) -> Bool {
-  @carriers(item, other) is some(pair) and is_among(stretch, item, pair)
+// Whether the item has carriers, and `order` has it between them.
+fn Layout.is_carried(self, item: u8, other: Layout, order: [u8]) -> Bool {
+  @carriers(item, other) is some(pair) and is_among(order, item, pair)
 }
 
 // An item goes along when its neighbors moved together. It needn't if they were sent inside a block
@@ -207,11 +207,18 @@ fn Case.check_blocks(self, side: Layout, other: Layout) {
         expect (its_block.has(item) and is_among(other.survivors, item, block))
           or its_block.has(first)
           or its_block.has(second)
-          or side.is_carried(item, other, inside)
-          or other.is_carried(item, side, inside)
+          or @is_brought_into(inside, item, side, other)
+          or @is_brought_into(inside, item, other, side)
       }
     }
   }
+}
+
+// Whether the item went along with its neighbors, and `stretch` has the first of those.
+fn Case.is_brought_into(self, stretch: [u8], item: u8, side: Layout, other: Layout) -> Bool {
+  pair = side.carriers(item, other) else return false
+  first = @merged.order.first_where(each => pair.has(each)) else panic("neighbors survive")
+  is_among(@merged.order, item, pair) and stretch.has(first)
 }
 
 // Whether the list has the item between two of the block's.
