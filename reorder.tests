@@ -88,10 +88,45 @@ test "a block of theirs closes up around an item that was sent to two places" {
   expect outcome("abcdefg", "cdetfgab", "axtybcdefg") == "cdetfgaxyb, t two_places"
 }
 
-test "an item that both sides put between the same two stays between them" {
-  expect outcome("abcdefg", "axbcdefg", "cdefgaxb") == "cdefgaxb, x two_places"
-  expect outcome("abcdefg", "cdefgaxb", "axbcdefg") == "cdefgaxb, x two_places"
+test "an item that both sides put between the same two has one place, though one side moved those" {
+  expect either_way("abcdefg", "axbcdefg", "cdefgaxb") == "cdefgaxb"
+  expect either_way("abcdefgh", "adbcefgh", "cefghadb") == "cefghadb"
+  merged = merge("abcdefgh".bytes, "adbcefgh".bytes, "cefghadb".bytes)
+  expect merged.our_moves == "d".bytes and merged.their_moves == "adb".bytes
+
+  // The two may be reversed, or be sent inside another block.
+  expect either_way("abcdefg", "axbcdefg", "cdefgbxa") == "cdefgbxa"
+  expect either_way("abpqrcdstu", "pqrcxdstuab", "acxdbpqrstu") == "pqrstuacxdb"
+}
+
+test "such an item keeps its place in each side's block" {
+  expect either_way("abcdefg", "axzbcdefg", "cdefgayxb") == "cdefgayxzb"
+  expect either_way("abcdefg", "azxbcdefg", "cdefgayxb") == "cdefgazyxb"
+  expect either_way("abcdefg", "avxzbcdefg", "cdefgbxa") == "cdefgbvxza"
+  expect either_way("abcdefg", "axvyzbcdefg", "cdefgaxwyb") == "cdefgaxvwyzb"
+
+  // Both w and z land after b, and w doesn't part z from x.
+  expect either_way("abcdefgh", "awbzxcdefgh", "defghbxca") == "defghbwzxca"
+}
+
+test "it has two places if the other side has it elsewhere, or in another order" {
   expect outcome("abcdefg", "axybcdefg", "cdefgayxb") == "cdefgaxyb, x two_places, y two_places"
+  expect outcome("abcdefg", "axybcdefg", "cdefgbyxa") == "cdefgbxya, x two_places, y two_places"
+  expect outcome("abcdefg", "axbcdefg", "cdefgabx") == "cdefgaxb, x two_places"
+}
+
+test "if two blocks were each sent inside the other, it has to be inside both" {
+  expect outcome("abpqrstcd", "pqrstcaxbd", "acxdbpqrst") == "caxbdpqrst"
+  expect outcome("abpqrstcd", "pqrstcaxbd", "axcdbpqrst")
+    == "caxbdpqrst, c crossed, d crossed, x two_places"
+}
+
+test "a block that's split at a disputed item keeps such an item between its neighbors" {
+  expect outcome("abcdefg", "axpqbcdefg", "cdefgaxqwpb")
+    == "cdefgaxpwqb, p two_places, q two_places"
+
+  // They put a between k and t, which we have in one block, but a stays with x and b.
+  expect outcome("abcdefgkh", "ktaxbcdefgh", "cdefgkatxbh") == "ktcdefgaxbh, t two_places"
 }
 
 test "what they put inside a block that was sent to two places goes with it to ours" {
