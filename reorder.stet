@@ -88,11 +88,12 @@ pub fn merge<T: Key + Copy>(base: [T], ours: [T], theirs: [T]) -> Merge<T> fails
   claim if succeeds { reports_dropped_moves(result) }
 
   // That includes one that a side put inside a block which the other side moved, if the other side
-  // put it anywhere else.
+  // put it anywhere else, unless that's inside a block which goes there with it.
   claim if succeeds {
     every item in ours {
       if is_placed_by_both(item, base, ours, theirs, result)
-          and is_swept_away(item, base, ours, theirs, result) {
+          and is_swept_away(item, base, ours, theirs, result)
+          and not is_nested(item, base, ours, theirs, result) {
         is_reported(item, :two_places, result)
       }
     }

@@ -224,6 +224,7 @@ pub spec fn Proposal.has_chosen_between(self, a: T, b: T) -> Bool {
 
 // If both sides placed an item, and have it on different sides of a landmark, it's reported. A
 // landmark is an item that neither side moved, or that both placed and that isn't reported itself.
+// A nested item has gone along with its neighbors, so it's neither of the two.
 pub spec fn reports_two_places<T: Key + Copy>(
   base: [T],
   ours: [T],
@@ -234,10 +235,11 @@ pub spec fn reports_two_places<T: Key + Copy>(
     every other in ours {
       is_landmark = is_unmoved(other, base, merged)
         or (is_placed_by_both(other, base, ours, theirs, merged)
-          and not is_reported(other, :two_places, merged))
+          and not is_reported(other, :two_places, merged)
+          and not is_nested(other, base, ours, theirs, merged))
       is_disputed = is_landmark and precedes(ours, item, other) != precedes(theirs, item, other)
       if is_disputed and is_placed_by_both(item, base, ours, theirs, merged) {
-        is_reported(item, :two_places, merged)
+        is_reported(item, :two_places, merged) or is_nested(item, base, ours, theirs, merged)
       }
     }
   }
@@ -260,7 +262,8 @@ pub spec fn reports_just_disputes<T: Key + Copy>(
     and every item in ours + theirs {
       is_moved = merged.our_moves.has(item) or merged.their_moves.has(item)
       is_disputed = is_placed_by_both(item, base, ours, theirs, merged)
-        and not has_one_place(item, base, ours, theirs, merged)
+        and not is_settled(item, base, ours, theirs, merged)
+        and not is_nested(item, base, ours, theirs, merged)
       is_reported(item, :two_places, merged) == is_disputed
         and is_reported(item, :moved_and_dropped, merged)
           == (is_moved and not merged.order.has(item))
@@ -269,7 +272,7 @@ pub spec fn reports_just_disputes<T: Key + Copy>(
 
 // Whether both sides have the item between the same two unmoved items, and on the same side of
 // everything else that both have there, and it isn't swept away from there.
-pub spec fn has_one_place<T: Key + Copy>(
+pub spec fn is_settled<T: Key + Copy>(
   item: T,
   base: [T],
   ours: [T],
@@ -299,6 +302,21 @@ pub spec fn is_swept_away<T: Key + Copy>(
   us.is_swept_away(item, them) or them.is_swept_away(item, us)
 }
 
+// Whether one side put the item between two that the other side moved together, and the other side
+// has it in the same place between those two. If blocks were sent inside each other in a circle,
+// that has to be so for both sides.
+pub spec fn is_nested<T: Key + Copy>(
+  item: T,
+  base: [T],
+  ours: [T],
+  theirs: [T],
+  merged: Merge<T>,
+) -> Bool {
+  us = version(base, ours, merged.our_moves, merged.order)
+  them = version(base, theirs, merged.their_moves, merged.order)
+  us.is_nested(item, them) or them.is_nested(item, us)
+}
+
 // One side's list, and the survivors in it that it didn't move or add.
 pub spec data Version<T: Key + Copy> { list: List<T>, kept: List<T> }
 
@@ -313,6 +331,56 @@ pub spec fn Version.is_swept_away(self, item: T, other: Version<T>) -> Bool {
 }
 
 pub spec fn Version.is_swept_by(self, left: T, item: T, right: T, other: Version<T>) -> Bool {
+  @is_sent_into(left, item, right, other) and not is_between(other.list, left, item, right)
+}
+
+pub spec fn Version.is_nested(self, item: T, other: Version<T>) -> Bool {
+  any left in @list {
+    any right in @list {
+      @is_matched_by(left, item, right, other)
+        and (not @is_in_circle(left, other) or other.is_matched(item, self))
+    }
+  }
+}
+
+pub spec fn Version.is_matched(self, item: T, other: Version<T>) -> Bool {
+  any left in @list {
+    any right in @list { @is_matched_by(left, item, right, other) }
+  }
+}
+
+// Whether the other side has the item between these two as well, and on the same side of everything
+// else that both have there.
+pub spec fn Version.is_matched_by(self, left: T, item: T, right: T, other: Version<T>) -> Bool {
+  @is_sent_into(left, item, right, other)
+    and is_between(other.list, left, item, right)
+    and every each in @list {
+      if is_between(@list, left, each, right) and is_between(other.list, left, each, right) {
+        precedes(@list, item, each) == precedes(other.list, item, each)
+      }
+    }
+}
+
+// Each block of a circle has another of them sent inside it. A block is named here by its left
+// neighbor, which is an item of the block that it was sent inside.
+pub spec fn Version.is_in_circle(self, left: T, other: Version<T>) -> Bool {
+  any circle: List<T> { circle.has(left) and @is_circle(circle, other) }
+}
+
+pub spec fn Version.is_circle(self, circle: [T], other: Version<T>) -> Bool {
+  every outer in circle {
+    any inner in circle {
+      @is_sent_after(outer, inner, other) or other.is_sent_after(outer, inner, self)
+    }
+  }
+}
+
+pub spec fn Version.is_sent_after(self, left: T, item: T, other: Version<T>) -> Bool {
+  any right in @list { @is_sent_into(left, item, right, other) }
+}
+
+// Whether these are the item's neighbors, and the other side moved them together.
+pub spec fn Version.is_sent_into(self, left: T, item: T, right: T, other: Version<T>) -> Bool {
   @kept.has(left)
     and @kept.has(right)
     and precedes(@list, left, item)
@@ -321,7 +389,6 @@ pub spec fn Version.is_swept_by(self, left: T, item: T, right: T, other: Version
     and not other.kept.has(left)
     and not other.kept.has(right)
     and other.keeps_nothing_between(left, right)
-    and not is_between(other.list, left, item, right)
 }
 
 pub spec fn Version.keeps_nothing_between(self, a: T, b: T) -> Bool {

@@ -282,7 +282,7 @@ proof fn same_disputes<T: Key + Copy>(
   }
 
   prove every id, item in items {
-    has_one_place(item, base, ours, theirs, merged) == agreement.has_one_place(id, sides)
+    is_settled(item, base, ours, theirs, merged) == agreement.has_one_place(id, sides)
   }
 }
 

@@ -1,21 +1,24 @@
 // Works out the whole merged order from NOTES.md, by searching and inserting in plain lists. It
 // uses none of the package's code.
 
-// One side's surviving items, and those of them whose place it chose.
-pub data Proposal { survivors: List<u8>, placed: List<u8> }
+// One side's surviving items, those whose place it chose, and those that it lost to the other
+// side's choice. Its guests have one place, inside a block of the other side's.
+pub data Proposal { survivors: List<u8>, placed: List<u8>, lost: List<u8>, guests: List<u8> = [] }
 
-// Items that one side put next to each other, none of which has the same place on both sides.
-// `follows` is the nearest item before them that does. If they go along with their neighbors, they
-// land just after `ahead`.
+// Items that one side put next to each other, none of them settled or a guest. `follows` is the
+// nearest settled item before them. If they go along with their neighbors, they land just after
+// `ahead`.
 data Run { items: List<u8>, left: u8?, right: u8?, follows: u8?, lean: Int, ahead: u8? }
 
 // `settled` has the items that both sides have in the same place.
 pub fn expected_order(ours: Proposal, theirs: Proposal, settled: [u8]) -> List<u8> {
   runs = ours.runs(theirs, settled) + theirs.runs(ours, settled)
 
-  // A run stays where it was put if it would be carried by itself.
+  // A run stays where it was put if it would be carried by itself. One that's beside a guest has to
+  // go with it.
+  guests = ours.guests + theirs.guests
   var riders = List<Run>(), staying = List<Run>()
-  for run in runs {
+  for run in runs.sorted_by(run => not run.is_beside(guests)) {
     if run.ahead is some(ahead) and not with_riders(run.items, riders).has(ahead) {
       riders.push(run)
     } else {
@@ -34,20 +37,19 @@ pub fn expected_order(ours: Proposal, theirs: Proposal, settled: [u8]) -> List<u
   with_riders(order, riders)
 }
 
-// Their proposal, without the items that they lost. One stays if it's a neighbor of a run that was
-// sent into one of ours.
-pub fn Proposal.without(self, lost: [u8], ours: Proposal, settled: [u8]) -> Proposal {
-  sent = @runs(ours, settled).filter(run => run.ahead is not none)
-  survivors = @survivors.filter(item => {
-    not lost.has(item) or sent.any(run => run.left == item or run.right == item)
-  })
+fn Run.is_beside(self, items: [u8]) -> Bool { items.any(item => @left == item or @right == item) }
 
-  Proposal { survivors, placed: @placed }
+// Their proposal, without the items that they lost. One stays if it's a neighbor of a run that was
+// sent into one of our blocks, as a whole.
+pub fn Proposal.closed_up(self, ours: Proposal, settled: [u8]) -> Proposal {
+  sent = @runs(ours, settled).filter(run => run.ahead is not none and not run.is_beside(@placed))
+  survivors = @survivors.filter(item => not @lost.has(item) or sent.any(run => run.is_beside([item])))
+  Proposal { ..self, survivors }
 }
 
 fn Proposal.runs(self, other: Proposal, settled: [u8]) -> List<Run> {
   @survivors
-    .split_where(item => settled.has(item) or not @placed.has(item))
+    .split_where(item => settled.has(item) or @guests.has(item) or not @placed.has(item))
     .filter(items => not items.is_empty())
     .map(items => {
       start = @survivors.find(items[0]) else panic("a run is part of the list")
@@ -55,10 +57,47 @@ fn Proposal.runs(self, other: Proposal, settled: [u8]) -> List<Run> {
       right = copy @survivors[start + items.size..].first()
       follows = copy @survivors[..start].last_where(item => settled.has(item))
       lean = @tie(right, settled) - @tie(left, settled)
-      is_whole_block = not @placed.any(item => left == item or right == item)
-      ahead = if is_whole_block { other.first_in_one_block(left, right) } else { none }
-      Run { items, left, right, follows, lean, ahead }
+      run = Run { items, left, right, follows, lean, ahead: none }
+      Run { ..run, ahead: @landing(run, other, settled) }
     })
+}
+
+fn Proposal.landing(self, run: Run, other: Proposal, settled: [u8]) -> u8? {
+  // The other side's guests that can't stay where they are without their neighbors.
+  visitors = other.guests.filter(item => not settled.has(item))
+  if not run.is_beside(@placed) {
+    if visitors.any(guest => @would_tear(run, guest, other)) { return none }
+    return other.first_in_one_block(try run.left, try run.right, [])
+  }
+
+  if not run.is_beside(@guests) { return none }
+  (left, right) = try @neighbors(run.items[0])
+  must_go = @stretch(left, right).any(item => @guests.has(item) and not settled.has(item))
+  first = try other.first_in_one_block(left, right, if must_go { other.lost } else { [] })
+  if run.left is some(guest) and @guests.has(guest) { guest } else { first }
+}
+
+// Whether the run, by going along with a lost item, would part this guest of the other side's from
+// its neighbors, or split a block that has to take all three somewhere.
+fn Proposal.would_tear(self, run: Run, guest: u8, other: Proposal) -> Bool {
+  (left, right) = other.neighbors(guest) else panic("a guest has neighbors")
+  is_sent = @neighbors(guest) is some((a, b)) and other.first_in_one_block(a, b, []) is not none
+  run.is_beside(@stretch(left, right).filter(item => @lost.has(item)))
+    and (is_sent or run.items.any(item => [left, guest, right].has(item)))
+}
+
+// The nearest survivors that this side didn't move or add.
+fn Proposal.neighbors(self, item: u8) -> (u8, u8)? {
+  at = try @survivors.find(item)
+  placed = @placed + @lost
+  left = try @survivors[..at].last_where(each => not placed.has(each))
+  (left, try @survivors[at..].first_where(each => not placed.has(each)))
+}
+
+// The survivors from one of these to the other.
+fn Proposal.stretch(self, a: u8, b: u8) -> [u8] {
+  (some(one), some(other)) = (@survivors.find(a), @survivors.find(b)) else return []
+  @survivors[min(one, other)..max(one, other) + 1]
 }
 
 // A tie to an item that was placed along with the run counts for more than two others.
@@ -67,11 +106,11 @@ fn Proposal.tie(self, neighbor: u8?, settled: [u8]) -> Int {
   if not settled.has(item) { 0 } else if @placed.has(item) { 10 } else { 1 }
 }
 
-// Whichever of the two comes first, if this side placed them both and all that's between them.
-fn Proposal.first_in_one_block(self, left: u8?, right: u8?) -> u8? {
-  (a, b) = (try @survivors.find(try left), try @survivors.find(try right))
-  stretch = @survivors[min(a, b)..max(a, b) + 1]
-  if stretch.all(item => @placed.has(item)) { stretch[0] } else { none }
+// Whichever of the two comes first, if this side placed them both, and all that's between them but
+// what's ignored.
+fn Proposal.first_in_one_block(self, a: u8, b: u8, ignored: [u8]) -> u8? {
+  stretch = @stretch(a, b)
+  if stretch.all(item => @placed.has(item) or ignored.has(item)) { stretch.first() } else { none }
 }
 
 // Of the riders that land after one item, the last goes first.

@@ -26,11 +26,19 @@ fn check_merge(base: [u8], ours: [u8], theirs: [u8]) {
   case.check_one_sided(theirs, ours)
   case.check_unmoved_order()
   case.check_conflicts()
+  case.check_choices(case.ours, case.theirs)
+  case.check_choices(case.theirs, case.ours)
 
   disputed = ours.filter(item => case.expected_conflict(item) == :two_places)
-  settled = ours.filter(item => theirs.has(item) and not case.has_two_places(item))
-  our_proposal = case.proposal(case.ours, [])
-  their_proposal = case.proposal(case.theirs, disputed).without(disputed, our_proposal, settled)
+  settled = ours.filter(item => theirs.has(item) and case.is_settled(item))
+  our_guests = ours.filter(item => case.is_nested(item, case.ours, case.theirs))
+  their_guests = theirs.filter(item => {
+    case.is_nested(item, case.theirs, case.ours) and not our_guests.has(item)
+  })
+
+  our_proposal = Proposal { ..case.proposal(case.ours, []), guests: our_guests }
+  their_whole = Proposal { ..case.proposal(case.theirs, disputed), guests: their_guests }
+  their_proposal = their_whole.closed_up(our_proposal, settled)
   (our_layout, their_layout) = (layout(our_proposal), layout(their_proposal))
   case.check_blocks(our_layout, their_layout)
   case.check_blocks(their_layout, our_layout)
@@ -86,31 +94,80 @@ fn Case.check_conflicts(self) {
   }
 }
 
+// If both places of an item are between the same two, there's nothing to choose, unless those two
+// are in doubt themselves.
+fn Case.check_choices(self, side: Version, other: Version) {
+  for conflict in @merged.conflicts {
+    (:two_places, some(ours), some(theirs)) =
+      (conflict.kind, conflict.ours, conflict.theirs) else continue
+    (some(left), some(right)) = (ours.after, ours.before) else continue
+    if theirs.after != left or theirs.before != right { continue }
+    expect [left, right].any(item => not @survives(item) or @is_placed_by(side, item))
+      or @is_in_circle(conflict.item, side, other)
+  }
+}
+
 fn Case.expected_conflict(self, item: u8) -> reorder.ConflictKind? {
   placers = [@ours, @theirs].filter(side => @is_placed_by(side, item))
   if placers.is_empty() { return none }
   if not @survives(item) { return :moved_and_dropped }
   if placers.size == 2 {
-    return if @has_two_places(item) { :two_places } else { none }
+    is_nested = @is_nested(item, @ours, @theirs) or @is_nested(item, @theirs, @ours)
+    return if is_nested or @is_settled(item) { none } else { :two_places }
   }
 
   if @base.has(item) and not @is_between_neighbors(placers[0], item) { :crossed } else { none }
 }
 
-fn Case.has_two_places(self, item: u8) -> Bool {
-  if not @has_one_gap(item) { return true }
-  if @is_swept_away(item, @ours, @theirs) or @is_swept_away(item, @theirs, @ours) { return true }
-  @ours.list.any(other => {
-    @theirs.list.has(other)
-      and precedes(@ours.list, item, other) != precedes(@theirs.list, item, other)
-      and @has_one_gap(other)
-  })
+fn Case.is_settled(self, item: u8) -> Bool {
+  if not @has_one_gap(item) { return false }
+  if @is_swept_away(item, @ours, @theirs) or @is_swept_away(item, @theirs, @ours) { return false }
+  not @ours.list.any(other => @disagrees(item, other) and @has_one_gap(other))
+}
+
+fn Case.disagrees(self, item: u8, other: u8) -> Bool {
+  @theirs.list.has(other)
+    and precedes(@ours.list, item, other) != precedes(@theirs.list, item, other)
+}
+
+// The item's neighbors on this side, if the other side has them in one block.
+fn Case.hosts(self, item: u8, side: Version, other: Version) -> List<u8>? {
+  if not @is_placed_by(side, item) { return none }
+  layout(@proposal(side, [])).carriers(item, layout(@proposal(other, [])))
 }
 
 // Whether this side put the item inside a block of the other side's, which doesn't have it there.
 fn Case.is_swept_away(self, item: u8, side: Version, other: Version) -> Bool {
-  pair = layout(@proposal(side, [])).carriers(item, layout(@proposal(other, []))) else return false
-  not is_among(other.list, item, pair)
+  @hosts(item, side, other) is some(pair) and not is_among(other.list, item, pair)
+}
+
+// Whether this side put the item inside a block of the other side's, which has it in that place.
+fn Case.is_matched(self, item: u8, side: Version, other: Version) -> Bool {
+  if not other.list.has(item) { return false }
+  pair = @hosts(item, side, other) else return false
+  there = side.list.filter(each => {
+    other.list.has(each) and is_among(side.list, each, pair) and is_among(other.list, each, pair)
+  })
+
+  there.has(item) and not there.any(each => @disagrees(item, each))
+}
+
+fn Case.is_nested(self, item: u8, side: Version, other: Version) -> Bool {
+  @is_matched(item, side, other)
+    and (not @is_in_circle(item, side, other) or @is_matched(item, other, side))
+}
+
+// Whether going from the item's block to the one that it was sent inside, and so on, leads back.
+fn Case.is_in_circle(self, item: u8, side: Version, other: Version) -> Bool {
+  start = @hosts(item, side, other) else return false
+  var pair = copy start
+  for _ in side.list {
+    outer = @hosts(pair[0], other, side) else return false
+    pair = @hosts(outer[0], side, other) else return false
+    if pair == start { return true }
+  }
+
+  false
 }
 
 // Whether both sides have the item after the same unmoved items.
@@ -143,6 +200,7 @@ fn Case.proposal(self, side: Version, lost: [u8]) -> Proposal {
   Proposal {
     survivors,
     placed: survivors.filter(item => @is_placed_by(side, item) and not lost.has(item)),
+    lost,
   }
 }
 
@@ -306,8 +364,8 @@ test "the rules hold when both sides are busy in one stretch of the list" {
   }
 }
 
-// The first copy moves a block, perhaps reversed, and the second doesn't. Either may put items in
-// the block, and both may put some where it goes.
+// The first copy moves a block, perhaps reversed, and the second doesn't. Either or both may put
+// an item in the block, and both may put one where it goes.
 fn copies_around_a_block(base: [u8], edit rng: random.Rng) -> (List<u8>, List<u8>) {
   start = rng.below(base.size - 3)
   end = start + 2 + rng.below(3)
@@ -316,10 +374,10 @@ fn copies_around_a_block(base: [u8], edit rng: random.Rng) -> (List<u8>, List<u8
   var moved = copy base[start..end], unmoved = copy base[start..end], left_there = List<u8>()
   if rng.below(4) == 0 { moved.reverse() }
   for item in "stuv".bytes {
-    way = rng.below(5)
-    if way is 0 | 1 { moved.insert(rng.below(moved.size + 1), item) }
-    if way == 1 { left_there.push(item) }
-    if way == 2 { unmoved.insert(rng.below(unmoved.size + 1), item) }
+    way = rng.below(6)
+    if way is 0 | 1 | 2 { moved.insert(rng.below(moved.size + 1), item) }
+    if way == 0 { left_there.push(item) }
+    if way is 2 | 3 { unmoved.insert(rng.below(unmoved.size + 1), item) }
   }
 
   stayed = if to < start {
