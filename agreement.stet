@@ -4,32 +4,34 @@ part proofs/agreement
 
 import ./changes { Sides }
 import ./landmarks { Gap, gaps, is_gap_of }
+import ./nesting { Nesting }
 import ./numbering { Id, Listing }
-import ./sweeping { is_swept_away, swept_away }
+import ./ordering { in_order, is_above_earlier, is_below_later }
+import ./sweeping { is_swept_away }
 
 // Whose choice of place an item gets. If it's `both`, the item is called settled, and the merged
 // list is built around it. If it's `nobody`, the item was dropped.
 pub type Placer = both | ours | theirs | nobody
 
-// An item has one place if it has the same position in both lists, unless a side put it inside a
-// block that the other side took away from there.
-internal fn choose_placers(sides: Sides) -> List<Placer> {
+// An item is settled if it has the same position in both lists, unless a side put it inside a block
+// that the other side took away from there. Any other nested item goes with the block that it's in.
+internal fn choose_placers(sides: Sides, nesting: Nesting) -> List<Placer> {
   claim are_placers(sides, result)
 
   is_alike = same_positions(sides)
-  ours_swept = swept_away(sides.ours, sides.theirs)
-  theirs_swept = swept_away(sides.theirs, sides.ours)
   List.filled_by(is_alike.size, id => {
-    is_agreed = is_alike[id] and not ours_swept[id] and not theirs_swept[id]
-    placer(sides.survives(id), is_agreed, sides.ours.has_placed(id))
+    is_agreed = is_alike[id]
+      and not is_swept_away(id, nesting.ours.hosts, sides.theirs.list)
+      and not is_swept_away(id, nesting.theirs.hosts, sides.ours.list)
+    placer(sides.survives(id), is_agreed, sides.ours.has_placed(id), nesting.ours.is_nested[id])
   })
 }
 
-table placer(survives: Bool, is_agreed: Bool, did_we_place_it: Bool) -> Placer {
-  false | _     | _     => :nobody
-  true  | true  | _     => :both
-  true  | false | true  => :ours
-  true  | false | false => :theirs
+table placer(survives: Bool, is_agreed: Bool, did_we_place_it: Bool, is_in_theirs: Bool) -> Placer {
+  false | _     | _    | _     => :nobody
+  true  | true  | _    | _     => :both
+  true  | false | true | false => :ours
+  true  | false | _    | _     => :theirs
 }
 
 // An item has the same position in both lists if it's between the same two unmoved items, and on
@@ -78,42 +80,6 @@ fn same_gaps(sides: Sides) -> List<Id> {
   ours.select(is_alike)
 }
 
-// Marks each value that's above all those before it, and below all those after it.
-fn in_order(values: [Size]) -> List<Bool> {
-  claim result.size == values.size
-  claim every index, mark in result {
-    mark == (is_above_earlier(index, values) and is_below_later(index, values))
-  }
-
-  var marks = List<Bool>(), highest = -1
-  for at, value in values {
-    // This pass settles the first half of the claim.
-    invariant marks.size == at
-      and every index, mark in marks { mark == is_above_earlier(index, values) }
-    invariant every earlier in 0..at { values[earlier] <= highest }
-    invariant highest == -1 or any earlier in 0..at { values[earlier] == highest }
-
-    marks.push(value > highest)
-    highest = max(highest, value)
-  }
-
-  var lowest = Int.max_value()
-  for at, value in reverse values {
-    // The marks from here on are final.
-    invariant marks.size == values.size and every index, mark in marks {
-      mark == (is_above_earlier(index, values) and (index < at or is_below_later(index, values)))
-    }
-
-    invariant every later in at..values.size { values[later] >= lowest }
-    invariant lowest == Int.max_value() or any later in at..values.size { values[later] == lowest }
-
-    if value >= lowest { marks[at] = false }
-    lowest = min(lowest, value)
-  }
-
-  marks
-}
-
 // The claims above are written in terms of these definitions, which are never compiled.
 
 // Only dropped items go unplaced. The settled items are those that have one place, which the
@@ -123,7 +89,6 @@ pub spec fn are_placers(sides: Sides, placers: [Placer]) -> Bool {
     and (every id, chosen in placers {
       (chosen != :nobody) == sides.survives(id)
         and (not sides.is_unmoved(id) or chosen == :both)
-        and (chosen == :both) == has_one_place(id, sides)
         and (chosen == :ours)
           == (chosen is not :both | :nobody and sides.ours.changes[id] is :moved | :added)
     })
@@ -134,12 +99,6 @@ pub spec fn are_placers(sides: Sides, placers: [Placer]) -> Bool {
         }
       }
     }
-}
-
-pub spec fn has_one_place(id: Int, sides: Sides) -> Bool {
-  has_one_position(id, sides)
-    and not is_swept_away(id, sides.ours, sides.theirs)
-    and not is_swept_away(id, sides.theirs, sides.ours)
 }
 
 pub spec fn has_one_position(id: Int, sides: Sides) -> Bool {

@@ -1,11 +1,13 @@
 import ./changes { compare }
+import ./nesting { find_nesting }
 import ./numbering { number }
 
 // The items that get their place from this placer.
 fn placed_by(wanted: Placer, base: Str, ours: Str, theirs: Str) -> Text {
   numbered = number(base.bytes, ours.bytes, theirs.bytes)
+  sides = compare(numbered.lists)
   var found = List<u8>()
-  for id, chosen in choose_placers(compare(numbered.lists)) {
+  for id, chosen in choose_placers(sides, find_nesting(sides)) {
     if chosen == wanted { found.push(numbered.items[id]) }
   }
 
@@ -30,4 +32,9 @@ test "items that were sent to different gaps aren't agreed" {
 
 test "items that were sent to one gap in different orders aren't agreed" {
   expect placed_by(:ours, "ab", "axyzb", "ayxzb") == "xy"
+}
+
+test "an item that both sides put inside a block is placed by the side that moved the block" {
+  expect placed_by(:theirs, "abcdefg", "axbcdefg", "cdefgaxb") == "abx"
+  expect placed_by(:ours, "abcdefg", "cdefgaxb", "axbcdefg") == "abx"
 }

@@ -5,7 +5,9 @@ part proofs/blocks
 import ./agreement { Placer, are_placers }
 import ./changes { Side, Sides }
 import ./landmarks { Gap, gaps, has_landmarks, is_gap_of }
+import ./nesting { Nesting }
 import ./numbering { Id, Listing }
+import ./pins { Pins }
 
 // Items that one side put next to each other, none of them settled. Its neighbors are the nearest
 // surviving items in that side's list, or none at an end of the list. `without_lost` says which
@@ -27,22 +29,29 @@ internal fn find_blocks(sides: Sides, placers: [Placer], their_view: [Placer]) -
 // Gives the placers that their blocks are found by. They lose each item that was sent to two
 // places, so it's taken as dropped, and its block closes up. But it's still a neighbor to a part of
 // the block that can go along with it.
-internal fn without_lost(sides: Sides, placers: [Placer]) -> List<Placer> {
+internal fn without_lost(
+  sides: Sides,
+  nesting: Nesting,
+  placers: [Placer],
+  pins: Pins,
+) -> List<Placer> {
   proved require are_placers(sides, placers)
   claim is_their_view(result, sides, placers)
 
-  var view = List.filled_by(placers.size, id => {
-    if placers[id] == :ours and sides.theirs.has_placed(id) { Placer.nobody } else { placers[id] }
+  lost = List.filled_by(placers.size, id => {
+    placers[id] == :ours and sides.theirs.has_placed(id) and not nesting.theirs.is_nested[id]
   })
 
-  our_groups = groups_of(sides.ours, :ours, placers)
+  var view = List.filled_by(placers.size, id => if lost[id] { Placer.nobody } else { placers[id] })
+  our_groups = groups_of(sides.ours, :ours, placers, nesting.ours.is_nested)
   for piece in blocks_of(sides.theirs, :theirs, placers, sides.ours.list) {
     invariant is_their_view(view, sides, placers)
 
     left = piece.left else continue
     right = piece.right else continue
     if our_groups[left] is none or our_groups[left] != our_groups[right] { continue }
-    if [left, right].any(id => placers[id] == :both and sides.theirs.has_placed(id)) { continue }
+    if [left, right].any(id => sides.theirs.has_placed(id) and not lost[id]) { continue }
+    if pins.hold(left, piece.ids, right) { continue }
     view[left] = placers[left]
     view[right] = placers[right]
   }
@@ -51,13 +60,14 @@ internal fn without_lost(sides: Sides, placers: [Placer]) -> List<Placer> {
 }
 
 // A group is what a caller knows as a block: all that a side chose to put next to each other, even
-// if some of it is settled. This names the group of each item that the side chose a place for.
-internal fn groups_of(side: Side, own: Placer, view: [Placer]) -> List<Gap?> {
+// if some of it is settled or nested. This names the group of each item that the side chose a place
+// for.
+internal fn groups_of(side: Side, own: Placer, view: [Placer], is_nested: [Bool]) -> List<Gap?> {
   proved require side.changes.size == view.size and side.list.indexes.size == view.size
   claim result.size == view.size
 
   is_chosen = List.filled_by(view.size, id => {
-    view[id] == own or (view[id] == :both and side.has_placed(id))
+    view[id] == own or (view[id] == :both and side.has_placed(id)) or is_nested[id]
   })
 
   ends_group = List.filled_by(view.size, id => {

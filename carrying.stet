@@ -5,38 +5,71 @@ import ./agreement { Placer, are_placers }
 import ./blocks { Block, groups_of }
 import ./changes { Sides }
 import ./landmarks { Gap }
+import ./nesting { Nesting }
 import ./numbering { Id, Listing }
+import ./pins { Pins }
+import ./sweeping { Neighbors }
 
-// For each block that's a rider, this gives the item that it lands just after.
+// A rider lands just after `ahead`. It's bound if its group has an item that's in the other side's
+// group too. Then it has to go, or it would be parted from that item.
+pub data Ride { ahead: Id, is_bound: Bool }
+
 internal fn find_rides(
   sides: Sides,
+  nesting: Nesting,
   placers: [Placer],
+  pins: Pins,
   their_view: [Placer],
   blocks: [Block],
-) -> List<Id?> {
+) -> List<Ride?> {
   proved require are_placers(sides, placers) and their_view.size == placers.size
   claim result.size == blocks.size
 
-  our_groups = groups_of(sides.ours, :ours, placers)
-  their_groups = groups_of(sides.theirs, :theirs, their_view)
+  our_groups = groups_of(sides.ours, :ours, placers, nesting.ours.is_nested)
+  their_groups = groups_of(sides.theirs, :theirs, their_view, nesting.theirs.is_nested)
   blocks.map(block => {
-    if placers[block.ids[0]] == :ours {
-      ride_of(block, our_groups, their_groups, sides.theirs.list)
+    (left, id, right) = (try block.left, block.ids[0], try block.right)
+    if placers[id] == :ours {
+      if our_groups[left] is none and our_groups[right] is none {
+        return free_ride(left, right, their_groups, sides.theirs.list)
+      }
+
+      // Their group may be split between the hosts, and then only a visitor takes the block there.
+      hosts = try nesting.ours.hosts[id]
+      if their_groups[hosts.left] != their_groups[hosts.right]
+          and not pins.has_visitor[hosts.left] {
+        return none
+      }
+
+      bound_ride(left, hosts, our_groups, sides.theirs.list)
     } else {
-      ride_of(block, their_groups, our_groups, sides.ours.list)
+      if their_groups[left] is none and their_groups[right] is none {
+        if pins.hold(left, block.ids, right) { return none }
+        return free_ride(left, right, our_groups, sides.ours.list)
+      }
+
+      // In a circle, it's theirs that stays.
+      hosts = try nesting.theirs.hosts[id]
+      if nesting.circles.is_member[hosts.left] { return none }
+      bound_ride(left, hosts, their_groups, sides.ours.list)
     }
   })
 }
 
-fn ride_of(block: Block, own_groups: [Gap?], other_groups: [Gap?], other: Listing) -> Id? {
-  left = try block.left
-  right = try block.right
-  if own_groups[left] is not none or own_groups[right] is not none { return none }
-  first_of_group(left, right, other_groups, other)
+fn free_ride(left: Id, right: Id, other_groups: [Gap?], other: Listing) -> Ride? {
+  if other_groups[left] is none or other_groups[left] != other_groups[right] { return none }
+  Ride { ahead: first_of(left, right, other), is_bound: false }
 }
 
-// If the two are in one group, this gives whichever comes first there.
-fn first_of_group(a: Id, b: Id, groups: [Gap?], list: Listing) -> Id? {
-  if groups[a] is none or groups[a] != groups[b] { return none }
+// The group's first block lands where the whole group would, and each later one follows the item
+// that it came after.
+fn bound_ride(left: Id, hosts: Neighbors, own_groups: [Gap?], other: Listing) -> Ride {
+  ahead = if own_groups[left] is none { first_of(hosts.left, hosts.right, other) } else { left }
+  Ride { ahead, is_bound: true }
+}
+
+fn first_of(a: Id, b: Id, list: Listing) -> Id {
+  proved require list.holds(a) and list.holds(b)
+
   if list.index(a) < list.index(b) { a } else { b }
 }

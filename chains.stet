@@ -5,6 +5,7 @@ part proofs/chains
 
 import graph { UnionFind }
 import ./blocks { Block }
+import ./carrying { Ride }
 import ./numbering { Id }
 
 pub data Chains { next: List<Id?>, is_rider: List<Bool>, layout: ProofOnly<Layout> }
@@ -24,7 +25,7 @@ internal fn seats_of(blocks: [Block], id_count: Size) -> List<Seat?> {
   seats
 }
 
-internal fn link(blocks: [Block], seats: [Seat?], rides: [Id?]) -> Chains {
+internal fn link(blocks: [Block], seats: [Seat?], rides: [Ride?]) -> Chains {
   proved require are_apart(blocks, seats.size) and are_seats(blocks, seats)
   proved require seats.size < 1 << 32
   claim result.next.size == seats.size
@@ -44,17 +45,21 @@ internal fn link(blocks: [Block], seats: [Seat?], rides: [Id?]) -> Chains {
 
   // A UnionFind has room for 2^32 blocks, and there are no more of them than ids.
   proof pigeonhole_in_range(blocks, block => block.first(), 0, seats.size)
-  for index, ride in rides {
+
+  // The bound riders go first, so none of them closes a circle. Nor does another rider land between
+  // one of them and the rest of its group.
+  indexes = List.filled_by(rides.size, index => index)
+  bound = indexes.filter(index => rides[index]?.is_bound == true)
+  for index in bound + indexes.filter(index => rides[index]?.is_bound == false) {
     invariant next.size == seats.size and are_chains(blocks, next, is_rider, layout)
     invariant holds_blocks(seats, layout)
     invariant seats_riders(blocks, seats, is_rider, layout)
 
     // A rider goes in with its whole chain, so blocks nest and never overlap.
     invariant nests_blocks(blocks, seats, is_rider, layout)
-    invariant every later in index..blocks.size { not is_rider[later] }
     invariant are_sets_of(linked, blocks, layout)
 
-    ahead = ride else continue
+    ahead = rides[index]?.ahead else continue
     seat = seats[ahead] else continue
 
     // Blocks can't carry each other in a circle, so the one that would close it stays in its own

@@ -2,6 +2,7 @@
 
 import ./agreement { Placer, are_placers }
 import ./changes { Side, Sides }
+import ./nesting { Nesting }
 import ./numbering { Id, Listing }
 
 pub type ConflictKind =
@@ -16,7 +17,12 @@ pub type ConflictKind =
 pub data Finding { id: Id, kind: ConflictKind }
 
 // Lists at most one conflict for each item, in the order of their ids.
-internal fn find_conflicts(sides: Sides, placers: [Placer], order: Listing) -> List<Finding> {
+internal fn find_conflicts(
+  sides: Sides,
+  nesting: Nesting,
+  placers: [Placer],
+  order: Listing,
+) -> List<Finding> {
   proved require are_placers(sides, placers) and order.indexes.size == placers.size
   proved require every id in order.ids { sides.survives(id) }
   claim every finding in result {
@@ -38,6 +44,7 @@ internal fn find_conflicts(sides: Sides, placers: [Placer], order: Listing) -> L
   their_crossed = crossed_moves(sides.theirs, order)
   var findings = List<Finding>()
   for id, placer in placers {
+    if nesting.ours.is_nested[id] or nesting.theirs.is_nested[id] { continue }
     by_both = sides.ours.has_placed(id) and sides.theirs.has_placed(id)
     by_either = sides.ours.has_placed(id) or sides.theirs.has_placed(id)
     if conflict(placer, by_both, by_either, our_crossed[id] or their_crossed[id]) is some(kind) {

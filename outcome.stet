@@ -3,6 +3,7 @@
 import ./agreement { Placer, are_placers, choose_placers }
 import ./changes { Sides, compare, has_fewest_moves }
 import ./conflicts { Finding, find_conflicts, has_crossings, has_findings }
+import ./nesting { find_nesting }
 import ./numbering { Id, Listing, Lists }
 import ./weave { Woven, keeps_unmoved, weave }
 
@@ -33,9 +34,10 @@ internal fn decide(take lists: Lists) -> Outcome {
 
   id_count = lists.base.indexes.size
   sides = compare(lists)
-  placers = choose_placers(sides)
-  order = weave(sides, placers)
-  findings = find_conflicts(sides, placers, order)
+  nesting = find_nesting(sides)
+  placers = choose_placers(sides, nesting)
+  order = weave(sides, nesting, placers)
+  findings = find_conflicts(sides, nesting, placers, order)
   our_moves = sides.ours.moves()
   their_moves = sides.theirs.moves()
 

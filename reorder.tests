@@ -116,7 +116,7 @@ test "it has two places if the other side has it elsewhere, or in another order"
 }
 
 test "if two blocks were each sent inside the other, it has to be inside both" {
-  expect outcome("abpqrstcd", "pqrstcaxbd", "acxdbpqrst") == "caxbdpqrst"
+  expect outcome("abpqrstcd", "pqrstcaxbd", "acxdbpqrst") == "caxbdpqrst, c crossed, d crossed"
   expect outcome("abpqrstcd", "pqrstcaxbd", "axcdbpqrst")
     == "caxbdpqrst, c crossed, d crossed, x two_places"
 }

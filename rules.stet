@@ -160,14 +160,31 @@ pub spec fn Proposal.is_carrier(self, neighbor: T, other: Proposal<T>) -> Bool {
 
 // An item may get between a and b if the other side put it in one block with either, which both
 // sides then sent to the same place. So may one that it put between two items of their block, and
-// one that's carried by two others, if one of those got between them.
+// one that's carried by a block, part of which got between them.
 pub spec fn Proposal.may_get_inside(self, a: T, item: T, b: T, other: Proposal<T>) -> Bool {
   other.are_in_one_block(a, item) or other.are_in_one_block(item, b) or any left in @order {
     any right in @order {
       @is_put_inside(a, left, item, right, other)
         or @is_carried_inside(a, left, item, right, b, other)
+        or other.is_carried_inside(a, left, item, right, b, self)
+        or @is_inside_host(left, item, b, right, other)
     }
   }
+}
+
+// If b is in a block of the other side's too, and went along with that one, then all that's in
+// there ahead of b is inside that block, and it's for that block's rule to allow.
+pub spec fn Proposal.is_inside_host(
+  self,
+  left: T,
+  item: T,
+  b: T,
+  right: T,
+  other: Proposal<T>,
+) -> Bool {
+  @is_carried(left, b, right, other)
+    and other.are_in_one_block(left, b)
+    and is_between(@order, left, item, b)
 }
 
 pub spec fn Proposal.is_put_inside(
@@ -193,8 +210,9 @@ pub spec fn Proposal.is_carried_inside(
   b: T,
   other: Proposal<T>,
 ) -> Bool {
-  is_between(@order, a, left, b)
-    and (@is_carried(left, item, right, other) or other.is_carried(left, item, right, self))
+  @is_carried(left, item, right, other) and any host in @order {
+    other.are_in_one_block(left, host) and is_between(@order, a, host, b)
+  }
 }
 
 pub spec fn Proposal.is_carried(self, left: T, item: T, right: T, other: Proposal<T>) -> Bool {

@@ -6,24 +6,28 @@ import ./landmarks { gaps }
 import ./numbering { Id, Listing }
 
 // The nearest landmarks to the left and the right of an item that isn't one.
-data Neighbors { left: Id, right: Id }
+pub data Neighbors { left: Id, right: Id }
 
-// Marks each item that `side` put between two which `other` moved together, unless `other` has it
-// between those two as well.
-internal fn swept_away(side: Side, other: Side) -> List<Bool> {
+// If `side` put an item between two which `other` moved together, those two are its hosts.
+internal fn hosts_of(side: Side, other: Side) -> List<Neighbors?> {
   proved require are_comparable(side, other)
-  claim result.size == side.changes.size
-  claim every id, mark in result { mark == is_swept_away(id, side, other) }
+  claim are_hosts(result, side, other)
 
-  neighbors = neighbors_in(side.list, anchors(side, other))
   other_gaps = gaps(other.list, anchors(other, side), other.list)
-  List.filled_by(neighbors.size, id => {
-    Neighbors { left, right } = neighbors[id] else return false
-    other.has_placed(left)
-      and other.has_placed(right)
-      and other_gaps[left] == other_gaps[right]
-      and not other.list.has_between(left, id, right)
+  neighbors_in(side.list, anchors(side, other)).map(found => {
+    Neighbors { left, right } = try found
+    is_one_block =
+      other.has_placed(left) and other.has_placed(right) and other_gaps[left] == other_gaps[right]
+    if is_one_block { found } else { none }
   })
+}
+
+// Whether the item has hosts, and the other side doesn't have it between them as well.
+internal fn is_swept_away(id: Id, hosts: [Neighbors?], other: Listing) -> Bool {
+  proved require id < hosts.size and hosts.size == other.indexes.size
+  proved require if hosts[id] is some(pair) { other.holds(pair.left) and other.holds(pair.right) }
+
+  hosts[id] is some(pair) and not other.has_between(pair.left, id, pair.right)
 }
 
 // Marks the survivors that `side` didn't move or add.
@@ -133,7 +137,7 @@ pub spec fn keeps_nothing_between(a: Int, b: Int, side: Side, other: Side) -> Bo
   }
 }
 
-pub spec fn is_swept_by(left: Int, id: Int, right: Int, side: Side, other: Side) -> Bool {
+pub spec fn is_sent_into(left: Int, id: Int, right: Int, side: Side, other: Side) -> Bool {
   is_anchor(left, side, other)
     and is_anchor(right, side, other)
     and side.list.precedes(left, id)
@@ -142,13 +146,17 @@ pub spec fn is_swept_by(left: Int, id: Int, right: Int, side: Side, other: Side)
     and not is_anchor(left, other, side)
     and not is_anchor(right, other, side)
     and keeps_nothing_between(left, right, other, side)
-    and not other.list.is_between(left, id, right)
 }
 
-pub spec fn is_swept_away(id: Int, side: Side, other: Side) -> Bool {
-  opaque
-
-  any left in 0..side.changes.size {
-    any right in 0..side.changes.size { is_swept_by(left, id, right, side, other) }
+pub spec fn are_hosts(hosts: [Neighbors?], side: Side, other: Side) -> Bool {
+  hosts.size == side.changes.size and every id, found in hosts {
+    (if found is some(pair) { is_sent_into(pair.left, id, pair.right, side, other) })
+      and every left in 0..hosts.size {
+        every right in 0..hosts.size {
+          if is_sent_into(left, id, right, side, other) {
+            found is some(pair) and pair.left == left and pair.right == right
+          }
+        }
+      }
   }
 }

@@ -10,14 +10,16 @@ import ./blocks {
   Block, are_blocks, find_blocks, is_carrier, is_lost, is_outsider, is_their_view, is_whole,
   pull_of, side_of, view_of, without_lost,
 }
-import ./carrying { find_rides }
+import ./carrying { Ride, find_rides }
 import ./chains {
   Chains, Layout, Seat, are_apart, are_chains, are_seats, block_of, holds_blocks, is_inside, link,
   nests_blocks, seats_of, seats_riders,
 }
 import ./changes { Sides }
 import ./landmarks { Gap }
+import ./nesting { Nesting }
 import ./numbering { Id, Listing, has_repeat }
+import ./pins { find_pins }
 
 // An item's gap, its block's lean, and a rank that keeps a block in order, and ours before theirs.
 type Slot = (Gap, Int, Size)
@@ -28,7 +30,7 @@ data Spot { gap: Gap, lean: Int }
 // This is tighter than any tie.
 const riding_lean = -4
 
-internal fn weave(sides: Sides, placers: [Placer]) -> Listing {
+internal fn weave(sides: Sides, nesting: Nesting, placers: [Placer]) -> Listing {
   proved require are_placers(sides, placers) and placers.size < 1 << 32
   proved require if sides.ours.list.ids == sides.base.ids { sides.ours.is_idle() }
   proved require if sides.theirs.list.ids == sides.base.ids { sides.theirs.is_idle() }
@@ -44,11 +46,12 @@ internal fn weave(sides: Sides, placers: [Placer]) -> Listing {
   if sides.theirs.list.ids == sides.base.ids { return sides.ours.list }
   if sides.ours.list.ids == sides.base.ids { return sides.theirs.list }
 
-  their_view = without_lost(sides, placers)
+  pins = find_pins(sides.theirs.list, nesting, placers)
+  their_view = without_lost(sides, nesting, placers, pins)
   blocks = find_blocks(sides, placers, their_view)
   proof blocks_are_apart(sides, placers, their_view, blocks)
   seats = seats_of(blocks, placers.size)
-  rides = find_rides(sides, placers, their_view, blocks)
+  rides = find_rides(sides, nesting, placers, pins, their_view, blocks)
   chains = link(blocks, seats, rides)
   spots = List.filled_by(blocks.size, index => {
     spot_of(blocks[index], rides[index], sides.ours.list, placers)
@@ -74,8 +77,8 @@ internal fn weave(sides: Sides, placers: [Placer]) -> Listing {
 }
 
 // A settled item is in no chain, so a block that lands just after one goes first in that gap.
-fn spot_of(block: Block, ride: Id?, ours: Listing, placers: [Placer]) -> Spot {
-  if ride is some(ahead) and placers[ahead] == :both {
+fn spot_of(block: Block, ride: Ride?, ours: Listing, placers: [Placer]) -> Spot {
+  if ride?.ahead is some(ahead) and placers[ahead] == :both {
     Spot { gap: ours.index(ahead), lean: riding_lean }
   } else {
     Spot { gap: block.gap, lean: block.lean }

@@ -12,15 +12,6 @@ spec fn lists_same_gaps(sides: Sides, alike: [Id]) -> Bool {
     }
 }
 
-spec fn is_above_earlier(index: Int, values: [Size]) -> Bool {
-  0 <= index < values.size and every earlier in 0..index { values[earlier] < values[index] }
-}
-
-spec fn is_below_later(index: Int, values: [Size]) -> Bool {
-  0 <= index < values.size
-    and every later in index + 1..values.size { values[index] < values[later] }
-}
-
 proof fn equal_gaps(sides: Sides, is_unmoved: [Bool], id: Id, our_gap: Gap, their_gap: Gap) {
   require is_unmoved.size == sides.base.indexes.size
   require every other, mark in is_unmoved { mark == sides.is_unmoved(other) }

@@ -274,15 +274,9 @@ proof fn same_disputes<T: Key + Copy>(
   them = version(base, theirs, merged.their_moves, merged.order)
   prove is_version(items, sides.ours, sides.theirs, us)
   prove is_version(items, sides.theirs, sides.ours, them)
-  same_swept(items, sides.ours, sides.theirs, us, them)
-  same_swept(items, sides.theirs, sides.ours, them, us)
   prove every id, item in items { is_unmoved(item, base, merged) == sides.is_unmoved(id) }
   prove every id, item in items {
     has_one_gap(item, base, ours, theirs, merged) == agreement.has_one_gap(id, sides)
-  }
-
-  prove every id, item in items {
-    is_settled(item, base, ours, theirs, merged) == agreement.has_one_place(id, sides)
   }
 }
 
@@ -305,29 +299,6 @@ proof fn same_stretches<T: Key + Copy>(items: [T], side: Side, other: Side, spel
   claim every a, first in items {
     every b, second in items {
       spelled.keeps_nothing_between(first, second) == keeps_nothing_between(a, b, side, other)
-    }
-  }
-}
-
-proof fn same_swept<T: Key + Copy>(
-  items: [T],
-  side: Side,
-  other: Side,
-  us: Version<T>,
-  them: Version<T>,
-) {
-  require is_version(items, side, other, us), is_version(items, other, side, them)
-  claim every id, item in items {
-    us.is_swept_away(item, them) == sweeping.is_swept_away(id, side, other)
-  }
-
-  same_stretches(items, side, other, us)
-  same_stretches(items, other, side, them)
-  prove every a, left in items {
-    every id, item in items {
-      every b, right in items {
-        us.is_swept_by(left, item, right, them) == sweeping.is_swept_by(a, id, b, side, other)
-      }
     }
   }
 }

@@ -43,7 +43,8 @@ fn Run.is_beside(self, items: [u8]) -> Bool { items.any(item => @left == item or
 // sent into one of our blocks, as a whole.
 pub fn Proposal.closed_up(self, ours: Proposal, settled: [u8]) -> Proposal {
   sent = @runs(ours, settled).filter(run => run.ahead is not none and not run.is_beside(@placed))
-  survivors = @survivors.filter(item => not @lost.has(item) or sent.any(run => run.is_beside([item])))
+  survivors =
+    @survivors.filter(item => not @lost.has(item) or sent.any(run => run.is_beside([item])))
   Proposal { ..self, survivors }
 }
 
@@ -87,7 +88,7 @@ fn Proposal.would_tear(self, run: Run, guest: u8, other: Proposal) -> Bool {
 }
 
 // The nearest survivors that this side didn't move or add.
-fn Proposal.neighbors(self, item: u8) -> (u8, u8)? {
+pub fn Proposal.neighbors(self, item: u8) -> (u8, u8)? {
   at = try @survivors.find(item)
   placed = @placed + @lost
   left = try @survivors[..at].last_where(each => not placed.has(each))

@@ -193,7 +193,7 @@ fn place_in(list: [u8], item: u8) -> Place<u8>? {
 }
 
 // One side's surviving items, and the blocks of them whose place it chose.
-data Layout { survivors: List<u8>, blocks: List<List<u8>> }
+data Layout { survivors: List<u8>, blocks: List<List<u8>>, proposal: Proposal }
 
 fn Case.proposal(self, side: Version, lost: [u8]) -> Proposal {
   survivors = side.list.filter(item => @survives(item))
@@ -207,16 +207,22 @@ fn Case.proposal(self, side: Version, lost: [u8]) -> Proposal {
 fn layout(proposal: Proposal) -> Layout {
   runs = proposal.survivors.split_where(item => not proposal.placed.has(item))
   blocks = runs.filter(run => not run.is_empty()).map(run => copy run)
-  Layout { survivors: proposal.survivors, blocks }
+  Layout { survivors: proposal.survivors, blocks, proposal }
 }
 
 fn Layout.block_of(self, item: u8) -> List<u8> {
   copy @blocks.first_where(block => block.has(item)) else []
 }
 
-// The neighbors of the item's block, if they're both in one of the other side's blocks.
+// The neighbors of the item's block, if they're both in one of the other side's blocks. A block
+// with a guest goes by that one's neighbors, wherever either block is split.
 fn Layout.carriers(self, item: u8, other: Layout) -> List<u8>? {
   block = @block_of(item)
+  if block.any(each => @proposal.guests.has(each)) {
+    (left, right) = try @proposal.neighbors(item)
+    return [left, right]
+  }
+
   left = try @survivors.get(index_in(@survivors, try block.first()) - 1)
   right = try @survivors.get(index_in(@survivors, block[block.size - 1]) + 1)
   if other.block_of(left).has(right) { [left, right] } else { none }
@@ -260,6 +266,10 @@ fn Case.check_blocks(self, side: Layout, other: Layout) {
       (first, second) = (block[at - 1], block[at])
       expect precedes(@merged.order, first, second)
       inside = @merged.order[index_in(@merged.order, first) + 1..index_in(@merged.order, second)]
+
+      // Before a guest comes all that the other side's block has there, which is checked for that
+      // one.
+      if side.proposal.guests.has(second) { continue }
       for item in inside {
         its_block = other.block_of(item)
         expect (its_block.has(item) and is_among(other.survivors, item, block))
@@ -272,11 +282,13 @@ fn Case.check_blocks(self, side: Layout, other: Layout) {
   }
 }
 
-// Whether the item went along with its neighbors, and `stretch` has the first of those.
+// Whether the item went along with its neighbors, and `stretch` has the first of those, or a guest
+// that's in the item's block.
 fn Case.is_brought_into(self, stretch: [u8], item: u8, side: Layout, other: Layout) -> Bool {
   pair = side.carriers(item, other) else return false
   first = @merged.order.first_where(each => pair.has(each)) else panic("neighbors survive")
-  is_among(@merged.order, item, pair) and stretch.has(first)
+  guests = side.block_of(item).filter(each => side.proposal.guests.has(each))
+  is_among(@merged.order, item, pair) and (guests + [first]).any(each => stretch.has(each))
 }
 
 // Whether the list has the item between two of the block's.
