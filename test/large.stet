@@ -57,8 +57,23 @@ fn with_pairs_moved(groups: Int, parity: Int) -> List<Int> {
   list
 }
 
+// They move a third of the list to the end. Both sides add the same item after each of its items
+// but the last, with one of their own on either side of that.
+fn shared_additions() {
+  third = size / 3
+  base = List.filled_by(size, index => index)
+  (start, last, rest) = (base[..third - 1], [third - 1], base[third..])
+  ours = start.flat_map(item => [item, size + item, 2 * size + item]) + last + rest
+  theirs = rest + start.flat_map(item => [item, 3 * size + item, size + item]) + last
+  merged = reorder.merge(base, ours, theirs)
+  moved = start.flat_map(item => [item, 3 * size + item, size + item, 2 * size + item])
+  check(merged.order == rest + moved + last, "a shared addition keeps its place in both blocks")
+  check(merged.conflicts == [], "additions in one place don't conflict")
+}
+
 fn main() {
   shuffled()
   reversed()
   nested()
+  shared_additions()
 }
