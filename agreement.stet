@@ -4,10 +4,10 @@ part proofs/agreement
 
 import ./changes { Sides }
 import ./landmarks { Gap, gaps, is_gap_of }
-import ./nesting { Nesting }
+import ./nesting { Nesting, is_nesting }
 import ./numbering { Id, Listing }
 import ./ordering { in_order, is_above_earlier, is_below_later }
-import ./sweeping { is_swept_away }
+import ./sweeping { is_swept_away, is_swept }
 
 // Whose choice of place an item gets. If it's `both`, the item is called settled, and the merged
 // list is built around it. If it's `nobody`, the item was dropped.
@@ -16,7 +16,8 @@ pub type Placer = both | ours | theirs | nobody
 // An item is settled if it has the same position in both lists, unless a side put it inside a block
 // that the other side took away from there. Any other nested item goes with the block that it's in.
 internal fn choose_placers(sides: Sides, nesting: Nesting) -> List<Placer> {
-  claim are_placers(sides, result)
+  proved require is_nesting(nesting, sides)
+  claim is_agreement(sides, nesting, result)
 
   is_alike = same_positions(sides)
   List.filled_by(is_alike.size, id => {
@@ -82,15 +83,31 @@ fn same_gaps(sides: Sides) -> List<Id> {
 
 // The claims above are written in terms of these definitions, which are never compiled.
 
-// Only dropped items go unplaced. The settled items are those that have one place, which the
-// unmoved ones do, and both sides have them in one order. Of the rest, we get those that we placed.
+// The settled items are those that have one position, and aren't swept away from it. Of the rest,
+// we get those that we placed, unless they're nested in a block of theirs.
+pub spec fn is_agreement(sides: Sides, nesting: Nesting, placers: [Placer]) -> Bool {
+  is_nesting(nesting, sides) and are_placers(sides, placers) and every id, chosen in placers {
+    (chosen == :both)
+        == (has_one_position(id, sides)
+          and not is_swept(id, nesting.ours.hosts, sides.theirs.list)
+          and not is_swept(id, nesting.theirs.hosts, sides.ours.list))
+      and if chosen is :ours | :theirs {
+        (chosen == :ours)
+          == (sides.ours.changes[id] is :moved | :added and not nesting.ours.is_nested[id])
+      }
+  }
+}
+
+// Only dropped items go unplaced. The unmoved items are settled, and both sides have the settled
+// ones in one order. Any other item is placed by a side that moved or added it.
 pub spec fn are_placers(sides: Sides, placers: [Placer]) -> Bool {
   placers.size == sides.base.indexes.size
     and (every id, chosen in placers {
       (chosen != :nobody) == sides.survives(id)
         and (not sides.is_unmoved(id) or chosen == :both)
-        and (chosen == :ours)
-          == (chosen is not :both | :nobody and sides.ours.changes[id] is :moved | :added)
+        and (chosen != :both or (sides.ours.list.holds(id) and sides.theirs.list.holds(id)))
+        and (chosen != :ours or sides.ours.changes[id] is :moved | :added)
+        and (chosen != :theirs or sides.theirs.changes[id] is :moved | :added)
     })
     and every first in 0..placers.size {
       every second in 0..placers.size {
@@ -102,6 +119,8 @@ pub spec fn are_placers(sides: Sides, placers: [Placer]) -> Bool {
 }
 
 pub spec fn has_one_position(id: Int, sides: Sides) -> Bool {
+  opaque
+
   has_one_gap(id, sides) and every other in 0..sides.base.indexes.size {
     if has_one_gap(other, sides) { sides.agree_on_order(id, other) }
   }

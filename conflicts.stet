@@ -1,8 +1,8 @@
 // Finds the moves that the merged list couldn't honor.
 
-import ./agreement { Placer, are_placers }
+import ./agreement { Placer, equal_copies_are_settled, is_agreement }
 import ./changes { Side, Sides }
-import ./nesting { Nesting }
+import ./nesting { Nesting, nested_is_shared }
 import ./numbering { Id, Listing }
 
 pub type ConflictKind =
@@ -23,7 +23,7 @@ internal fn find_conflicts(
   placers: [Placer],
   order: Listing,
 ) -> List<Finding> {
-  proved require are_placers(sides, placers) and order.indexes.size == placers.size
+  proved require is_agreement(sides, nesting, placers) and order.indexes.size == placers.size
   proved require every id in order.ids { sides.survives(id) }
   claim every finding in result {
     sides.ours.list.holds(finding.id) or sides.theirs.list.holds(finding.id)
@@ -33,11 +33,18 @@ internal fn find_conflicts(
     every first in 0..second { result[first].id < result[second].id }
   }
 
-  claim has_findings(sides, placers, result)
+  claim has_findings(sides, nesting, placers, result)
   claim has_crossings(sides, order, result)
   claim if is_one_sided(sides, order.ids) { result.is_empty() }
   claim if order.ids == sides.ours.list.ids and order.ids == sides.theirs.list.ids {
     result.is_empty()
+  }
+
+  proof nested_is_shared(sides, nesting)
+  prove if sides.ours.list.ids == sides.theirs.list.ids {
+    every placer in placers { placer is :both | :nobody }
+  } by {
+    equal_copies_are_settled(sides, nesting, placers)
   }
 
   our_crossed = crossed_moves(sides.ours, order)
@@ -112,13 +119,20 @@ fn crossed_moves(side: Side, order: Listing) -> List<Bool> {
 // The claims above are written in terms of these definitions, which are never compiled.
 
 // Whether the findings of two places are the survivors that both sides placed and that aren't
-// settled, and those of a drop are the other items that were placed.
-pub spec fn has_findings(sides: Sides, placers: [Placer], findings: [Finding]) -> Bool {
+// settled or nested, and those of a drop are the other items that were placed.
+pub spec fn has_findings(
+  sides: Sides,
+  nesting: Nesting,
+  placers: [Placer],
+  findings: [Finding],
+) -> Bool {
   placers.size <= sides.base.indexes.size and every id, placer in placers {
     by_us = sides.ours.changes[id] is :moved | :added
     by_them = sides.theirs.changes[id] is :moved | :added
+    is_nested = nesting.ours.is_nested.get(id) == true or nesting.theirs.is_nested.get(id) == true
     is_found(id, :moved_and_dropped, findings) == (placer == :nobody and (by_us or by_them))
-      and is_found(id, :two_places, findings) == (placer is :ours | :theirs and by_us and by_them)
+      and is_found(id, :two_places, findings)
+        == (placer is :ours | :theirs and by_us and by_them and not is_nested)
   }
 }
 

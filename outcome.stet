@@ -1,9 +1,9 @@
 // Does all of a merge that can be done on ids.
 
-import ./agreement { Placer, are_placers, choose_placers }
+import ./agreement { Placer, is_agreement, choose_placers }
 import ./changes { Sides, compare, has_fewest_moves }
 import ./conflicts { Finding, find_conflicts, has_crossings, has_findings }
-import ./nesting { find_nesting }
+import ./nesting { Nesting, find_nesting }
 import ./numbering { Id, Listing, Lists }
 import ./weave { Woven, keeps_unmoved, weave }
 
@@ -12,6 +12,7 @@ import ./weave { Woven, keeps_unmoved, weave }
 pub data Outcome {
   id_count: Size,
   sides: Sides,
+  nesting: Nesting,
   placers: List<Placer>,
   order: Listing,
   findings: List<Finding>,
@@ -42,26 +43,26 @@ internal fn decide(take lists: Lists) -> Outcome {
   their_moves = sides.theirs.moves()
 
   // allow(slow-guard): the `where` is tested just once for each merge.
-  Outcome { id_count, sides, placers, order, findings, our_moves, their_moves }
+  Outcome { id_count, sides, nesting, placers, order, findings, our_moves, their_moves }
 }
 
 // The claims above are written in terms of this definition, which is never compiled.
 
 pub spec fn is_right(outcome: Outcome) -> Bool {
-  Outcome { id_count, sides, placers, order, findings, our_moves, their_moves } = outcome
+  Outcome { id_count, sides, nesting, placers, order, findings, our_moves, their_moves } = outcome
   (base, ours, theirs) = (sides.base.ids, sides.ours.list.ids, sides.theirs.list.ids)
   order.indexes.size == id_count
     and has_fewest_moves(sides.base, sides.ours)
     and has_fewest_moves(sides.base, sides.theirs)
     and our_moves == sides.ours.moves()
     and their_moves == sides.theirs.moves()
-    and are_placers(sides, placers)
+    and is_agreement(sides, nesting, placers)
     and (every id in 0..id_count { order.holds(id) == sides.survives(id) })
     and keeps_unmoved(sides, order.ids)
-    and Woven { sides, placers, order }.is_right()
+    and Woven { sides, nesting, placers, order }.is_right()
     and (if theirs == base or theirs == ours { order.ids == ours and findings.is_empty() })
     and (if ours == base { order.ids == theirs and findings.is_empty() })
-    and has_findings(sides, placers, findings)
+    and has_findings(sides, nesting, placers, findings)
     and has_crossings(sides, order, findings)
     and (every found in findings {
       sides.ours.list.holds(found.id) or sides.theirs.list.holds(found.id)

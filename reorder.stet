@@ -6,15 +6,17 @@ pub module
 must not panic
 must terminate
 
-part rules, proofs/reorder, proofs/proposals
+part rules, proofs/reorder, proofs/versions, proofs/proposals
 
-import ./agreement { Placer, are_placers }
+import ./agreement { Placer, are_placers, is_agreement }
 import ./blocks { is_carrier, is_sent_between }
 import ./changes { Side, Sides, explains, has_fewest_moves, is_in_both }
+import ./circles { Circles, are_circles }
 import ./conflicts { Finding, has_crossings, has_findings, is_found }
+import ./nesting { Nesting, agrees_between, has_match, is_nesting, nested_is_shared }
 import ./numbering { Id, Listing, has_repeat, stands_for }
 import ./outcome { Outcome, decide }
-import ./sweeping { is_anchor, keeps_nothing_between }
+import ./sweeping { Neighbors, are_hosts, is_anchor, is_sent_into, is_swept, keeps_nothing_between }
 import ./weave { Woven, keeps_unmoved, opposite }
 
 pub type Source = numbering.Source
@@ -117,7 +119,7 @@ pub fn merge<T: Key + Copy>(base: [T], ours: [T], theirs: [T]) -> Merge<T> fails
   }
 
   numbering.Numbered { items, lists } = numbering.number(base, ours, theirs)
-  Outcome { sides, placers, order, findings, our_moves, their_moves, .. } = decide(lists)
+  Outcome { sides, nesting, placers, order, findings, our_moves, their_moves, .. } = decide(lists)
   merged = Merge {
     order: order.ids.map(id => items[id]),
     conflicts: findings.map(finding => Conflict {
@@ -135,13 +137,14 @@ pub fn merge<T: Key + Copy>(base: [T], ours: [T], theirs: [T]) -> Merge<T> fails
   proof same_moves(items, sides.base, sides.theirs, base, theirs, merged.their_moves)
   proof same_survivors(items, sides, base, ours, theirs, order.ids, merged)
   proof same_unmoved_order(items, sides, base, ours, theirs, order.ids, merged)
-  proof same_conflicts(items, sides, base, ours, theirs, placers, findings, merged)
+  proof same_nesting(items, sides, base, ours, theirs, nesting, merged)
+  proof same_conflicts(items, sides, base, ours, theirs, nesting, placers, findings, merged)
   proof same_indexes(items, order, merged.order)
   proof same_reports(items, findings, merged)
   proof same_crossings(items, sides, base, ours, theirs, order, findings, merged)
-  proof same_disputes(items, sides, base, ours, theirs, placers, findings, merged)
+  proof same_disputes(items, sides, base, ours, theirs, nesting, placers, findings, merged)
 
-  spec woven = Woven { sides, placers, order }
+  spec woven = Woven { sides, nesting, placers, order }
   spec (us, them) = proposals(base, ours, theirs, merged)
   proof same_proposals(items, woven, base, ours, theirs, findings, merged)
   proof same_places(items, woven, :ours, us, them, base, merged)

@@ -26,6 +26,7 @@ internal fn hosts_of(side: Side, other: Side) -> List<Neighbors?> {
 internal fn is_swept_away(id: Id, hosts: [Neighbors?], other: Listing) -> Bool {
   proved require id < hosts.size and hosts.size == other.indexes.size
   proved require if hosts[id] is some(pair) { other.holds(pair.left) and other.holds(pair.right) }
+  claim result == is_swept(id, hosts, other)
 
   hosts[id] is some(pair) and not other.has_between(pair.left, id, pair.right)
 }
@@ -159,4 +160,8 @@ pub spec fn are_hosts(hosts: [Neighbors?], side: Side, other: Side) -> Bool {
         }
       }
   }
+}
+
+pub spec fn is_swept(id: Int, hosts: [Neighbors?], other: Listing) -> Bool {
+  hosts.get(id) is some(some(pair)) and not other.is_between(pair.left, id, pair.right)
 }

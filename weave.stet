@@ -5,7 +5,7 @@
 
 part proofs/weave, proofs/places, proofs/together
 
-import ./agreement { Placer, are_placers }
+import ./agreement { Placer, are_placers, equal_copies_are_settled, is_agreement }
 import ./blocks {
   Block, are_blocks, find_blocks, is_carrier, is_lost, is_outsider, is_their_view, is_whole,
   pull_of, side_of, view_of, without_lost,
@@ -31,7 +31,7 @@ data Spot { gap: Gap, lean: Int }
 const riding_lean = -4
 
 internal fn weave(sides: Sides, nesting: Nesting, placers: [Placer]) -> Listing {
-  proved require are_placers(sides, placers) and placers.size < 1 << 32
+  proved require is_agreement(sides, nesting, placers) and placers.size < 1 << 32
   proved require if sides.ours.list.ids == sides.base.ids { sides.ours.is_idle() }
   proved require if sides.theirs.list.ids == sides.base.ids { sides.theirs.is_idle() }
   claim if sides.theirs.list.ids == sides.base.ids { result.ids == sides.ours.list.ids }
@@ -40,13 +40,13 @@ internal fn weave(sides: Sides, nesting: Nesting, placers: [Placer]) -> Listing 
   claim result.indexes.size == placers.size
   claim every id in 0..placers.size { result.holds(id) == sides.survives(id) }
   claim keeps_unmoved(sides, result.ids)
-  claim Woven { sides, placers, order: result }.is_right()
+  claim Woven { sides, nesting, placers, order: result }.is_right()
 
   // If one side changed nothing, there's nothing to combine.
   if sides.theirs.list.ids == sides.base.ids { return sides.ours.list }
   if sides.ours.list.ids == sides.base.ids { return sides.theirs.list }
 
-  pins = find_pins(sides.theirs.list, nesting, placers)
+  pins = find_pins(sides, nesting, placers)
   their_view = without_lost(sides, nesting, placers, pins)
   blocks = find_blocks(sides, placers, their_view)
   proof blocks_are_apart(sides, placers, their_view, blocks)
@@ -60,7 +60,7 @@ internal fn weave(sides: Sides, nesting: Nesting, placers: [Placer]) -> Listing 
   slots = with_settled(block_slots(blocks, spots, chains), sides.ours.list, placers)
   order = Listing.of(sorted_survivors(placers, slots), placers.size)
 
-  spec woven = Woven { sides, placers, order }
+  spec woven = Woven { sides, nesting, placers, order }
   spec plan = Plan { their_view, blocks, seats, is_rider: chains.is_rider, layout: chains.layout }
   proof chains_make_plan(woven, plan, chains.next)
   proof slots_follow_plan(woven, plan, slots)
@@ -69,7 +69,7 @@ internal fn weave(sides: Sides, nesting: Nesting, placers: [Placer]) -> Listing 
   proof plan_keeps_blocks(woven, plan, :ours)
   proof plan_keeps_blocks(woven, plan, :theirs)
   prove if sides.ours.list.ids == sides.theirs.list.ids { order.ids == sides.ours.list.ids } by {
-    equal_copies_are_settled(sides, placers)
+    equal_copies_are_settled(sides, nesting, placers)
     same_order(sides.ours.list, order.ids)
   }
 
@@ -179,7 +179,7 @@ pub spec fn keeps_unmoved(sides: Sides, order: [Id]) -> Bool {
 
 // A merged order, and what it was made from. Its methods are those of `Proposal` in rules.stet, for
 // ids, and `own` says which side they're about.
-pub spec data Woven { sides: Sides, placers: List<Placer>, order: Listing }
+pub spec data Woven { sides: Sides, nesting: Nesting, placers: List<Placer>, order: Listing }
 
 pub spec fn Woven.is_right(self) -> Bool {
   @keeps_places(:ours)

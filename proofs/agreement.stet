@@ -35,3 +35,13 @@ proof fn in_order_has_one_position(sides: Sides, alike: [Id], their_indexes: [Si
       == (is_above_earlier(index, their_indexes) and is_below_later(index, their_indexes))
   }
 }
+
+pub proof fn equal_copies_are_settled(sides: Sides, nesting: Nesting, placers: [Placer]) {
+  require is_agreement(sides, nesting, placers), sides.ours.list.ids == sides.theirs.list.ids
+  claim every id, placer in placers {
+    placer == if sides.ours.list.holds(id) { :both } else { :nobody }
+  }
+
+  prove every id in 0..placers.size { sides.ours.list.indexes[id] == sides.theirs.list.indexes[id] }
+  prove every id in 0..placers.size { has_one_position(id, sides) == sides.ours.list.holds(id) }
+}

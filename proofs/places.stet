@@ -65,7 +65,7 @@ spec fn has_chains(placers: [Placer], plan: Plan) -> Bool {
 
 // Whether the order has the settled items as we do, and the chains in their gaps.
 spec fn follows_plan(woven: Woven, plan: Plan) -> Bool {
-  Woven { sides, placers, order } = woven
+  Woven { sides, placers, order, .. } = woven
   order.indexes.size == placers.size and every a, placer in placers {
     order.holds(a) == (placer != :nobody) and every b, other in placers {
       if placer == :both and other == :both {

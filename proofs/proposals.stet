@@ -31,7 +31,8 @@ proof fn same_proposals<T: Key + Copy>(
     has_indexes(items, woven.order, merged.order)
   require every id in 0..items.size { woven.order.holds(id) == woven.sides.survives(id) }
   require are_placers(woven.sides, woven.placers)
-  require has_findings(woven.sides, woven.placers, findings), has_reports(items, findings, merged)
+  require has_findings(woven.sides, woven.nesting, woven.placers, findings),
+    has_reports(items, findings, merged)
   claim proposes(items, woven, :ours, proposals(base, ours, theirs, merged).0)
   claim proposes(items, woven, :theirs, proposals(base, ours, theirs, merged).1)
 }

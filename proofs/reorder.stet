@@ -123,6 +123,7 @@ proof fn same_conflicts<T: Key + Copy>(
   base: [T],
   ours: [T],
   theirs: [T],
+  nesting: Nesting,
   placers: [Placer],
   findings: [Finding],
   merged: Merge<T>,
@@ -131,7 +132,8 @@ proof fn same_conflicts<T: Key + Copy>(
     has_changes(items, sides, base, ours, theirs, merged)
   require every item in items { merged.order.has(item) == survives(item, base, ours, theirs) }
   require every item in merged.our_moves + merged.their_moves { items.has(item) }
-  require are_placers(sides, placers), has_findings(sides, placers, findings)
+  require are_placers(sides, placers), has_findings(sides, nesting, placers, findings)
+  require has_nesting(items, sides, base, ours, theirs, nesting, merged)
   require merged.conflicts.size == findings.size
   require every index, finding in findings {
     finding.id < items.size
@@ -144,7 +146,9 @@ proof fn same_conflicts<T: Key + Copy>(
 
   prove every id, item in items {
     if is_placed_by_both(item, base, ours, theirs, merged) {
-      placers[id] == :both or is_reported(item, :two_places, merged)
+      placers[id] == :both
+        or is_reported(item, :two_places, merged)
+        or is_nested(item, base, ours, theirs, merged)
     }
   }
 
@@ -255,6 +259,7 @@ proof fn same_disputes<T: Key + Copy>(
   base: [T],
   ours: [T],
   theirs: [T],
+  nesting: Nesting,
   placers: [Placer],
   findings: [Finding],
   merged: Merge<T>,
@@ -262,7 +267,8 @@ proof fn same_disputes<T: Key + Copy>(
   require is_numbered(items, sides, base, ours, theirs),
     has_changes(items, sides, base, ours, theirs, merged)
   require every item in items { merged.order.has(item) == survives(item, base, ours, theirs) }
-  require are_placers(sides, placers), has_findings(sides, placers, findings)
+  require is_agreement(sides, nesting, placers), has_findings(sides, nesting, placers, findings)
+  require has_nesting(items, sides, base, ours, theirs, nesting, merged)
   require has_reports(items, findings, merged)
   require every conflict in merged.conflicts {
     ours.has(conflict.item) or theirs.has(conflict.item)
@@ -270,35 +276,23 @@ proof fn same_disputes<T: Key + Copy>(
 
   claim reports_just_disputes(base, ours, theirs, merged)
 
-  us = version(base, ours, merged.our_moves, merged.order)
-  them = version(base, theirs, merged.their_moves, merged.order)
-  prove is_version(items, sides.ours, sides.theirs, us)
-  prove is_version(items, sides.theirs, sides.ours, them)
   prove every id, item in items { is_unmoved(item, base, merged) == sides.is_unmoved(id) }
   prove every id, item in items {
     has_one_gap(item, base, ours, theirs, merged) == agreement.has_one_gap(id, sides)
   }
-}
 
-// Whether the version is this side's, with each id replaced by its item.
-spec fn is_version<T: Key + Copy>(
-  items: [T],
-  side: Side,
-  other: Side,
-  spelled: Version<T>,
-) -> Bool {
-  side.changes.size == items.size
-    and has_indexes(items, side.list, spelled.list)
-    and (every item in spelled.list { items.has(item) })
-    and (every item in spelled.kept { items.has(item) })
-    and every id, item in items { spelled.kept.has(item) == is_anchor(id, side, other) }
-}
+  prove every id, item in items {
+    agreement.has_one_position(id, sides)
+      == (has_one_gap(item, base, ours, theirs, merged) and every other in ours {
+        if has_one_gap(other, base, ours, theirs, merged) {
+          precedes(ours, item, other) == precedes(theirs, item, other)
+        }
+      })
+  } by {
+    unfold agreement.has_one_position(id, sides)
+  }
 
-proof fn same_stretches<T: Key + Copy>(items: [T], side: Side, other: Side, spelled: Version<T>) {
-  require is_version(items, side, other, spelled)
-  claim every a, first in items {
-    every b, second in items {
-      spelled.keeps_nothing_between(first, second) == keeps_nothing_between(a, b, side, other)
-    }
+  prove every id, item in items {
+    is_settled(item, base, ours, theirs, merged) == (placers[id] == :both)
   }
 }

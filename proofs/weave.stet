@@ -44,13 +44,6 @@ spec fn has_reached(is_done: [Bool], layout: Layout, chain: Int, step: Int) -> B
   }
 }
 
-proof fn equal_copies_are_settled(sides: Sides, placers: [Placer]) {
-  require are_placers(sides, placers), sides.ours.list.ids == sides.theirs.list.ids
-  claim every id, placer in placers {
-    placer == if sides.ours.list.holds(id) { :both } else { :nobody }
-  }
-}
-
 // There's only one way to put all of a list's ids in its order.
 proof fn same_order(list: Listing, ids: [Id]) {
   require every id in list.ids { ids.has(id) }
