@@ -2,12 +2,14 @@
 
 part proofs/blocks
 
-import ./agreement { Placer, are_placers }
+import ./agreement { Placer, are_placers, is_agreement }
 import ./changes { Side, Sides }
+import ./groups { Stance, groups_of }
 import ./landmarks { Gap, gaps, has_landmarks, is_gap_of }
-import ./nesting { Nesting }
+import ./nesting { Guests, Nesting, nested_is_shared }
 import ./numbering { Id, Listing }
-import ./pins { Pins }
+import ./pins { Pins, are_pins }
+import ./sweeping { same_hosts }
 
 // Items that one side put next to each other, none of them settled. Its neighbors are the nearest
 // surviving items in that side's list, or none at an end of the list. `without_lost` says which
@@ -19,7 +21,7 @@ pub data Block { ids: List<Id>, left: Id?, right: Id?, gap: Gap, lean: Int }
 
 // Lists our blocks and then theirs, each in its own side's order.
 internal fn find_blocks(sides: Sides, placers: [Placer], their_view: [Placer]) -> List<Block> {
-  proved require are_placers(sides, placers) and is_their_view(their_view, sides, placers)
+  proved require are_placers(sides, placers) and is_view_of(their_view, placers)
   claim are_blocks(sides, placers, their_view, result)
 
   blocks_of(sides.ours, :ours, placers, sides.ours.list)
@@ -35,9 +37,10 @@ internal fn without_lost(
   placers: [Placer],
   pins: Pins,
 ) -> List<Placer> {
-  proved require are_placers(sides, placers)
-  claim is_their_view(result, sides, placers)
+  proved require is_agreement(sides, nesting, placers) and are_pins(pins, sides, nesting, placers)
+  claim is_their_view(result, sides, nesting, placers, pins)
 
+  proof nested_is_shared(sides, nesting)
   lost = List.filled_by(placers.size, id => {
     placers[id] == :ours and sides.theirs.has_placed(id) and not nesting.theirs.is_nested[id]
   })
@@ -45,37 +48,20 @@ internal fn without_lost(
   var view = List.filled_by(placers.size, id => if lost[id] { Placer.nobody } else { placers[id] })
   our_groups = groups_of(sides.ours, :ours, placers, nesting.ours.is_nested)
   for piece in blocks_of(sides.theirs, :theirs, placers, sides.ours.list) {
-    invariant is_their_view(view, sides, placers)
+    invariant is_their_view(view, sides, nesting, placers, pins)
 
     left = piece.left else continue
     right = piece.right else continue
     if our_groups[left] is none or our_groups[left] != our_groups[right] { continue }
     if [left, right].any(id => sides.theirs.has_placed(id) and not lost[id]) { continue }
     if pins.hold(left, piece.ids, right) { continue }
+    proof neighbors_carry(piece, left, right, sides, nesting, placers)
+    proof spanned_piece_is_free(piece, left, right, sides, nesting, placers, pins)
     view[left] = placers[left]
     view[right] = placers[right]
   }
 
   view
-}
-
-// A group is what a caller knows as a block: all that a side chose to put next to each other, even
-// if some of it is settled or nested. This names the group of each item that the side chose a place
-// for.
-internal fn groups_of(side: Side, own: Placer, view: [Placer], is_nested: [Bool]) -> List<Gap?> {
-  proved require side.changes.size == view.size and side.list.indexes.size == view.size
-  claim result.size == view.size
-
-  is_chosen = List.filled_by(view.size, id => {
-    view[id] == own or (view[id] == :both and side.has_placed(id)) or is_nested[id]
-  })
-
-  ends_group = List.filled_by(view.size, id => {
-    side.list.has(id) and view[id] != :nobody and not is_chosen[id]
-  })
-
-  stretches = gaps(side.list, ends_group, side.list)
-  List.filled_by(view.size, id => if is_chosen[id] { stretches[id] } else { none })
 }
 
 fn blocks_of(side: Side, own: Placer, placers: [Placer], ours: Listing) -> List<Block> {
@@ -175,37 +161,78 @@ pub spec fn side_of(owner: Placer, sides: Sides) -> Side {
   if owner == :ours { sides.ours } else { sides.theirs }
 }
 
-pub spec fn is_lost(id: Int, sides: Sides, placers: [Placer]) -> Bool {
-  placers.get(id) == :ours and sides.theirs.changes.get(id) is some(:moved | :added)
+pub spec fn guests_of(owner: Placer, nesting: Nesting) -> Guests {
+  if owner == :ours { nesting.ours } else { nesting.theirs }
+}
+
+pub spec fn stance_of(own: Placer, sides: Sides, nesting: Nesting, view: [Placer]) -> Stance {
+  Stance { side: side_of(own, sides), own, view, is_nested: guests_of(own, nesting).is_nested }
+}
+
+pub spec fn is_lost(id: Int, sides: Sides, nesting: Nesting, placers: [Placer]) -> Bool {
+  placers.get(id) == :ours
+    and sides.theirs.changes.get(id) is some(:moved | :added)
+    and nesting.theirs.is_nested.get(id) != true
 }
 
 // Whether they have nothing but items that they place between these two, which are in one of our
-// blocks, and the id is one of those.
-pub spec fn is_sent_between(a: Int, id: Int, b: Int, sides: Sides, placers: [Placer]) -> Bool {
-  placers.get(a) == :ours
-    and placers.get(b) == :ours
+// groups and none of theirs, and the id is one of those.
+pub spec fn is_sent_between(
+  a: Int,
+  id: Int,
+  b: Int,
+  sides: Sides,
+  nesting: Nesting,
+  placers: [Placer],
+) -> Bool {
+  stance_of(:ours, sides, nesting, placers).has_grouped(a, b)
+    and not stance_of(:theirs, sides, nesting, placers).has_chosen(a)
+    and not stance_of(:theirs, sides, nesting, placers).has_chosen(b)
     and placers.get(id) == :theirs
     and sides.theirs.list.is_between(a, id, b)
     and every other, placer in placers {
-      (placer is :theirs | :nobody or not sides.theirs.list.is_between(a, other, b))
-        and (placer is :ours | :nobody or not sides.ours.list.is_between(a, other, b))
+      placer is :theirs | :nobody or not sides.theirs.list.is_between(a, other, b)
     }
 }
 
-pub spec fn is_carrier(neighbor: Int, sides: Sides, placers: [Placer]) -> Bool {
+pub spec fn is_carrier(neighbor: Int, sides: Sides, nesting: Nesting, placers: [Placer]) -> Bool {
+  opaque
+
   any id in 0..placers.size {
-    any far_end in 0..placers.size { is_sent_between(neighbor, id, far_end, sides, placers) }
+    any far_end in 0..placers.size {
+      is_sent_between(neighbor, id, far_end, sides, nesting, placers)
+    }
   }
 }
 
-// Whether the view leaves out only lost items, and all of those that carry nothing.
-pub spec fn is_their_view(view: [Placer], sides: Sides, placers: [Placer]) -> Bool {
+// Whether the view leaves out only lost items, and all of those that carry nothing. One that has
+// hosts is left out of a visitor's span as well.
+pub spec fn is_their_view(
+  view: [Placer],
+  sides: Sides,
+  nesting: Nesting,
+  placers: [Placer],
+  pins: Pins,
+) -> Bool {
   view.size == placers.size and every id, seen in view {
-    if is_lost(id, sides, placers) {
-      seen == :nobody or (seen == :ours and is_carrier(id, sides, placers))
+    if is_lost(id, sides, nesting, placers) {
+      seen == :nobody
+        or (seen == :ours
+          and is_carrier(id, sides, nesting, placers)
+          and may_split(id, nesting, pins))
     } else {
       seen == placers[id]
     }
+  }
+}
+
+pub spec fn may_split(id: Int, nesting: Nesting, pins: Pins) -> Bool {
+  pins.is_spanned.get(id) != true or nesting.theirs.hosts.get(id) is not some(some(_))
+}
+
+pub spec fn is_view_of(view: [Placer], placers: [Placer]) -> Bool {
+  view.size == placers.size and every id, seen in view {
+    seen == placers[id] or (seen == :nobody and placers[id] == :ours)
   }
 }
 

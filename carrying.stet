@@ -1,14 +1,17 @@
 // Finds the blocks that go along with their neighbors, because the other side has both of those in
 // one group. Such a block is a rider.
 
-import ./agreement { Placer, are_placers }
-import ./blocks { Block, groups_of }
+part proofs/carrying
+
+import ./agreement { Placer, is_agreement }
+import ./blocks { Block, are_blocks, guests_of, is_their_view, side_of, stance_of, view_of }
 import ./changes { Sides }
+import ./groups { Stance, groups_of }
 import ./landmarks { Gap }
-import ./nesting { Nesting }
+import ./nesting { Nesting, agrees_between, nested_is_shared }
 import ./numbering { Id, Listing }
-import ./pins { Pins }
-import ./sweeping { Neighbors }
+import ./pins { Pins, are_pins }
+import ./sweeping { Neighbors, is_anchor, is_sent_into, keeps_nothing_between, same_hosts }
 
 // A rider lands just after `ahead`. It's bound if its group has an item that's in the other side's
 // group too. Then it has to go, or it would be parted from that item.
@@ -22,9 +25,14 @@ internal fn find_rides(
   their_view: [Placer],
   blocks: [Block],
 ) -> List<Ride?> {
-  proved require are_placers(sides, placers) and their_view.size == placers.size
+  proved require Setting { sides, nesting, placers, pins, their_view }.is_valid()
+  proved require are_blocks(sides, placers, their_view, blocks)
   claim result.size == blocks.size
+  claim every index, block in blocks {
+    Setting { sides, nesting, placers, pins, their_view }.is_ride(result[index], block)
+  }
 
+  proof nested_is_shared(sides, nesting)
   our_groups = groups_of(sides.ours, :ours, placers, nesting.ours.is_nested)
   their_groups = groups_of(sides.theirs, :theirs, their_view, nesting.theirs.is_nested)
   blocks.map(block => {
@@ -57,6 +65,9 @@ internal fn find_rides(
 }
 
 fn free_ride(left: Id, right: Id, other_groups: [Gap?], other: Listing) -> Ride? {
+  proved require left < other_groups.size and right < other_groups.size
+  proved require every id, group in other_groups { group is none or other.holds(id) }
+
   if other_groups[left] is none or other_groups[left] != other_groups[right] { return none }
   Ride { ahead: first_of(left, right, other), is_bound: false }
 }
@@ -64,6 +75,8 @@ fn free_ride(left: Id, right: Id, other_groups: [Gap?], other: Listing) -> Ride?
 // The group's first block lands where the whole group would, and each later one follows the item
 // that it came after.
 fn bound_ride(left: Id, hosts: Neighbors, own_groups: [Gap?], other: Listing) -> Ride {
+  proved require left < own_groups.size and other.holds(hosts.left) and other.holds(hosts.right)
+
   ahead = if own_groups[left] is none { first_of(hosts.left, hosts.right, other) } else { left }
   Ride { ahead, is_bound: true }
 }
@@ -72,4 +85,67 @@ fn first_of(a: Id, b: Id, list: Listing) -> Id {
   proved require list.holds(a) and list.holds(b)
 
   if list.index(a) < list.index(b) { a } else { b }
+}
+
+// The claims above are written in terms of these definitions, which are never compiled.
+
+// All that the rides depend on. In its methods, `own` says which side they're about.
+pub spec data Setting {
+  sides: Sides,
+  nesting: Nesting,
+  placers: List<Placer>,
+  pins: Pins,
+  their_view: List<Placer>,
+}
+
+pub spec fn opposite(own: Placer) -> Placer {
+  if own == :ours { :theirs } else { :ours }
+}
+
+pub spec fn Setting.is_valid(self) -> Bool {
+  is_agreement(@sides, @nesting, @placers)
+    and are_pins(@pins, @sides, @nesting, @placers)
+    and is_their_view(@their_view, @sides, @nesting, @placers, @pins)
+}
+
+pub spec fn Setting.list(self, own: Placer) -> Listing { side_of(own, @sides).list }
+
+pub spec fn Setting.stance(self, own: Placer) -> Stance {
+  stance_of(own, @sides, @nesting, view_of(own, @placers, @their_view))
+}
+
+pub spec fn Setting.hosts(self, own: Placer, id: Int) -> Neighbors? {
+  guests_of(own, @nesting).hosts.get(id) else none
+}
+
+// Whether the id has hosts, and would be bound to them if it shared its group.
+pub spec fn Setting.goes(self, own: Placer, id: Int) -> Bool {
+  @hosts(own, id) is some(pair)
+    and if own == :ours {
+      @stance(:theirs).has_grouped(pair.left, pair.right)
+        or @pins.has_visitor.get(pair.left) == true
+    } else {
+      @nesting.circles.is_member.get(pair.left) != true
+    }
+}
+
+pub spec fn Setting.first(self, own: Placer, a: Int, b: Int) -> Int {
+  if @list(own).precedes(a, b) { a } else { b }
+}
+
+pub spec fn Setting.is_ride(self, ride: Ride?, block: Block) -> Bool {
+  own = block.owner(@placers)
+  other = opposite(own)
+  left = block.left else return ride is none
+  right = block.right else return ride is none
+  if not @stance(own).has_chosen(left) and not @stance(own).has_chosen(right) {
+    is_held = own == :theirs and @pins.holds(left, block.ids, right)
+    if is_held or not @stance(other).has_grouped(left, right) { return ride is none }
+    ride is some(found) and not found.is_bound and found.ahead == @first(other, left, right)
+  } else if @hosts(own, block.first()) is some(pair) and @goes(own, block.first()) {
+    ahead = if @stance(own).has_chosen(left) { left } else { @first(other, pair.left, pair.right) }
+    ride is some(found) and found.is_bound and found.ahead == ahead
+  } else {
+    ride is none
+  }
 }

@@ -6,7 +6,7 @@ part proofs/chains
 import graph { UnionFind }
 import ./blocks { Block }
 import ./carrying { Ride }
-import ./numbering { Id }
+import ./numbering { Id, has_repeat }
 
 pub data Chains { next: List<Id?>, is_rider: List<Bool>, layout: ProofOnly<Layout> }
 
@@ -25,59 +25,105 @@ internal fn seats_of(blocks: [Block], id_count: Size) -> List<Seat?> {
   seats
 }
 
-internal fn link(blocks: [Block], seats: [Seat?], rides: [Ride?]) -> Chains {
+// A bound rider's height is below that of the block that it lands in.
+internal fn link(
+  blocks: [Block],
+  seats: [Seat?],
+  rides: [Ride?],
+  heights: ProofOnly<List<Int>>,
+) -> Chains {
   proved require are_apart(blocks, seats.size) and are_seats(blocks, seats)
-  proved require seats.size < 1 << 32
+  proved require seats.size < 1 << 32 and rides.size == blocks.size
+  proved require are_heights(heights, seats, rides)
   claim result.next.size == seats.size
   claim are_chains(blocks, result.next, result.is_rider, result.layout)
   claim holds_blocks(seats, result.layout)
-  claim seats_riders(blocks, seats, result.is_rider, result.layout)
-  claim nests_blocks(blocks, seats, result.is_rider, result.layout)
+  claim seats_riders(seats, rides, result.is_rider, result.layout)
+  claim nests_blocks(seats, rides, result.is_rider, result.layout)
+  claim every index in 0..rides.size { has_had_its_turn(index, seats, rides, result.is_rider) }
 
   var next = seats.map(seat => next_in_block(seat, blocks))
   var is_rider = List.filled(blocks.size, false), linked = UnionFind.new()
   spec var layout = unspliced(seats)
+  var ends = Ends {
+    lasts: blocks.map(block => block.ids[block.ids.size - 1]),
+    chains: seats.map(seat => seat?.block else 0),
+  }
 
-  // A rider can land at the end of a chain. So these keep each chain's last id, and its chain.
-  var lasts = blocks.map(block => block.ids[block.ids.size - 1])
-  var ended = seats.map(seat => seat?.block else 0)
   proof starts_unspliced(blocks, seats, next, is_rider)
 
   // A UnionFind has room for 2^32 blocks, and there are no more of them than ids.
   proof pigeonhole_in_range(blocks, block => block.first(), 0, seats.size)
-
-  // The bound riders go first, so none of them closes a circle. Nor does another rider land between
-  // one of them and the rest of its group.
-  indexes = List.filled_by(rides.size, index => index)
-  bound = indexes.filter(index => rides[index]?.is_bound == true)
-  for index in bound + indexes.filter(index => rides[index]?.is_bound == false) {
+  queue = bound_first(rides)
+  for at, index in queue {
     invariant next.size == seats.size and are_chains(blocks, next, is_rider, layout)
+    invariant are_ends(ends.lasts, ends.chains, next, is_rider, layout)
     invariant holds_blocks(seats, layout)
-    invariant seats_riders(blocks, seats, is_rider, layout)
+    invariant seats_riders(seats, rides, is_rider, layout)
 
     // A rider goes in with its whole chain, so blocks nest and never overlap.
-    invariant nests_blocks(blocks, seats, is_rider, layout)
+    invariant nests_blocks(seats, rides, is_rider, layout)
+    invariant every later in at..queue.size { not is_rider[queue[later]] }
+    invariant every earlier in 0..at { has_had_its_turn(queue[earlier], seats, rides, is_rider) }
+    invariant if at < queue.size and is_bound(queue[at], rides) {
+      is_headed(heights, seats, layout)
+    }
+
     invariant are_sets_of(linked, blocks, layout)
 
     ahead = rides[index]?.ahead else continue
     seat = seats[ahead] else continue
+    proof chain_is_its_own(blocks, seats, next, is_rider, layout)
 
     // Blocks can't carry each other in a circle, so the one that would close it stays in its own
     // gap.
     if not linked.union(index, seat.block) { continue }
-    last = lasts[index]
-    spec layout = spliced(layout, index, last, ahead)
-    if next[ahead] is none {
-      lasts[ended[ahead]] = last
-      ended[last] = ended[ahead]
+    last = ends.lasts[index]
+    proof splice_keeps_chains(blocks, next, is_rider, layout, index, last, ahead)
+    proof splice_keeps_order(blocks, next, is_rider, layout, index, last, ahead)
+    spec after = spliced(layout, index, last, ahead)
+    proof splice_keeps_nesting(seats, rides, is_rider, layout, after, index, ahead)
+    proof splice_keeps_ends(blocks, ends, next, is_rider, layout, index, ahead)
+    prove every block in blocks {
+      chain = layout.chain(block.first())
+      after.chain(block.first()) == if chain == index { layout.chain(ahead) } else { chain }
     }
 
+    spec layout = after
+    if next[ahead] is none { ends.replace(ahead, last) }
     next[last] = next[ahead]
     next[ahead] = blocks[index].ids[0]
     is_rider[index] = true
   }
 
   Chains { next, is_rider, layout: proof_only(layout) }
+}
+
+// A rider can land at the end of a chain. So this has each chain's last id, and that id's chain.
+data Ends { lasts: List<Id>, chains: List<Size> }
+
+fn Ends.replace(edit self, end: Id, last: Id) {
+  proved require end < @chains.size and last < @chains.size and @chains[end] < @lasts.size
+  claim @lasts == (old @lasts).with_item_at((old @chains)[end], last)
+  claim @chains == (old @chains).with_item_at(last, (old @chains)[end])
+
+  chain = @chains[end]
+  @lasts[chain] = last
+  @chains[last] = chain
+}
+
+// Lists the riders' indexes. The bound ones go first, so none of them closes a circle. Nor does
+// another rider land between one of them and the rest of its group.
+fn bound_first(rides: [Ride?]) -> List<Size> {
+  claim not has_repeat(result) and every index in result { index < rides.size }
+  claim every index, ride in rides { ride is none or result.has(index) }
+  claim every at in 1..result.size {
+    is_bound(result[at - 1], rides) or not is_bound(result[at], rides)
+  }
+
+  indexes = List.filled_by(rides.size, index => Size(index))
+  bound = indexes.filter(index => rides[index]?.is_bound == true)
+  bound + indexes.filter(index => rides[index]?.is_bound == false)
 }
 
 fn next_in_block(seat: Seat?, blocks: [Block]) -> Id? {
@@ -137,33 +183,32 @@ pub spec fn Layout.precedes(self, first: Int, second: Int) -> Bool {
   @chain(first) >= 0 and @chain(first) == @chain(second) and @step(first) < @step(second)
 }
 
-// Whether the links lead from the first id of each block that isn't a rider to its last, by way of
-// every id of its chain.
+// Whether the links lead from the first id of each block that isn't a rider through every id of its
+// chain.
 pub spec fn are_chains(blocks: [Block], next: [Id?], is_rider: [Bool], layout: Layout) -> Bool {
   is_rider.size == blocks.size
     and layout.chains.size == next.size
     and layout.steps.size == next.size
     and (every index, block in blocks {
       if not is_rider[index] {
-        layout.chain(block.first()) == index
-          and layout.chain(block.last()) == index
-          and layout.step(block.first()) == 0
+        layout.chain(block.first()) == index and layout.step(block.first()) == 0
       }
     })
     and (every id, chain in layout.chains {
       chain == -1
         or (0 <= chain < blocks.size
           and not is_rider[chain]
-          and 0 <= layout.step(id) <= layout.step(blocks[chain].last())
+          and 0 <= layout.step(id)
           and if next[id] is some(after) {
             layout.chain(after) == chain and layout.step(after) == layout.step(id) + 1
-          } else {
-            id == blocks[chain].last()
           })
     })
     and every a, chain in layout.chains {
       every b, other in layout.chains {
-        if chain >= 0 and other == chain and layout.step(a) == layout.step(b) { a == b }
+        if chain >= 0 and other == chain and a != b {
+          layout.step(a) != layout.step(b)
+            and (next[a] is not none or layout.step(b) < layout.step(a))
+        }
       }
     }
 }
@@ -183,60 +228,70 @@ pub spec fn block_of(id: Int, seats: [Seat?]) -> Int {
   if seats.get(id) is some(some(seat)) { seat.block } else { -1 }
 }
 
-// Whether the chains have the id between the other two, whichever of those comes first.
-pub spec fn Layout.is_between(self, a: Int, id: Int, b: Int) -> Bool {
-  (@precedes(a, id) and @precedes(id, b)) or (@precedes(b, id) and @precedes(id, a))
+// The id that a block lands just after, or -1.
+pub spec fn ahead_of(index: Int, rides: [Ride?]) -> Int {
+  if rides.get(index) is some(some(ride)) { ride.ahead } else { -1 }
 }
 
-// Whether each rider's neighbors are in one block, and its ids are between them.
-pub spec fn seats_riders(
-  blocks: [Block],
-  seats: [Seat?],
-  is_rider: [Bool],
-  layout: Layout,
-) -> Bool {
-  every id in 0..seats.size {
-    index = block_of(id, seats)
-    if is_rider.get(index) == true and blocks.get(index) is some(block) {
-      block.left is some(left)
-        and block.right is some(right)
-        and block_of(left, seats) == block_of(right, seats)
-        and layout.is_between(left, id, right)
-    }
+pub spec fn is_bound(index: Int, rides: [Ride?]) -> Bool {
+  rides.get(index) is some(some(ride)) and ride.is_bound
+}
+
+pub spec fn are_heights(heights: [Int], seats: [Seat?], rides: [Ride?]) -> Bool {
+  heights.size == rides.size and every index, height in heights {
+    ahead_of(index, rides) < seats.size
+      and if is_bound(index, rides)
+          and heights.get(block_of(ahead_of(index, rides), seats)) is some(above) {
+            height < above
+          }
   }
 }
 
-// Whether all that's between two ids of a block is riders, each of them whole, and each riding on
-// that block or on another that's between the two.
-pub spec fn nests_blocks(
-  blocks: [Block],
-  seats: [Seat?],
-  is_rider: [Bool],
-  layout: Layout,
-) -> Bool {
+// Whether the block was spliced in if it lands in a block. It needn't be if it isn't bound, and
+// that block is a rider, or is itself.
+pub spec fn has_had_its_turn(index: Int, seats: [Seat?], rides: [Ride?], is_rider: [Bool]) -> Bool {
+  host = block_of(ahead_of(index, rides), seats)
+  host == -1
+    or is_rider.get(index) == true
+    or (not is_bound(index, rides) and (host == index or is_rider.get(host) == true))
+}
+
+// Whether each rider's ids come after the one that it lands after.
+pub spec fn seats_riders(seats: [Seat?], rides: [Ride?], is_rider: [Bool], layout: Layout) -> Bool {
+  every id in 0..seats.size {
+    index = block_of(id, seats)
+    if is_rider.get(index) == true { layout.precedes(ahead_of(index, rides), id) }
+  }
+}
+
+// Whether all that's between two ids of a block, or between a rider and the id that it lands after,
+// is riders that land there.
+pub spec fn nests_blocks(seats: [Seat?], rides: [Ride?], is_rider: [Bool], layout: Layout) -> Bool {
+  opaque
+
   every a in 0..seats.size {
-    every b in 0..seats.size {
-      every id in 0..seats.size {
-        if is_inside(a, id, b, seats, layout) {
-          is_rider.get(block_of(id, seats)) == true
-            and blocks.get(block_of(id, seats))?.left is some(left)
-            and (block_of(left, seats) == block_of(a, seats)
-              or is_inside(a, left, b, seats, layout))
-            and every other in 0..seats.size {
-              if block_of(other, seats) == block_of(id, seats) {
-                is_inside(a, other, b, seats, layout)
-              }
-            }
+    every id in 0..seats.size {
+      every b in 0..seats.size {
+        if layout.precedes(a, id)
+            and layout.precedes(id, b)
+            and is_tied(a, id, b, seats, rides, is_rider) {
+          ahead = ahead_of(block_of(id, seats), rides)
+          is_rider.get(block_of(id, seats)) == true and (ahead == a or layout.precedes(a, ahead))
         }
       }
     }
   }
 }
 
-// Whether the id is between two of another block's.
-pub spec fn is_inside(a: Int, id: Int, b: Int, seats: [Seat?], layout: Layout) -> Bool {
-  block_of(a, seats) == block_of(b, seats)
-    and block_of(a, seats) != block_of(id, seats)
-    and layout.precedes(a, id)
-    and layout.precedes(id, b)
+pub spec fn is_tied(
+  a: Int,
+  id: Int,
+  b: Int,
+  seats: [Seat?],
+  rides: [Ride?],
+  is_rider: [Bool],
+) -> Bool {
+  index = block_of(b, seats)
+  (block_of(a, seats) == index and block_of(id, seats) != index)
+    or (is_rider.get(index) == true and ahead_of(index, rides) == a)
 }

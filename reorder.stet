@@ -10,6 +10,7 @@ part rules, proofs/reorder, proofs/versions, proofs/proposals
 
 import ./agreement { Placer, are_placers, is_agreement }
 import ./blocks { is_carrier, is_sent_between }
+import ./carrying { opposite }
 import ./changes { Side, Sides, explains, has_fewest_moves, is_in_both }
 import ./circles { Circles, are_circles }
 import ./conflicts { Finding, has_crossings, has_findings, is_found }
@@ -17,7 +18,7 @@ import ./nesting { Nesting, agrees_between, has_match, is_nesting, nested_is_sha
 import ./numbering { Id, Listing, has_repeat, stands_for }
 import ./outcome { Outcome, decide }
 import ./sweeping { Neighbors, are_hosts, is_anchor, is_sent_into, is_swept, keeps_nothing_between }
-import ./weave { Woven, keeps_unmoved, opposite }
+import ./weave { Woven, keeps_unmoved }
 
 pub type Source = numbering.Source
 pub type Duplicate = numbering.Duplicate
@@ -149,6 +150,8 @@ pub fn merge<T: Key + Copy>(base: [T], ours: [T], theirs: [T]) -> Merge<T> fails
   proof same_proposals(items, woven, base, ours, theirs, findings, merged)
   proof same_places(items, woven, :ours, us, them, base, merged)
   proof same_places(items, woven, :theirs, them, us, base, merged)
+  proof same_riders(items, woven, :ours, us, them)
+  proof same_riders(items, woven, :theirs, them, us)
   proof same_intruders(items, woven, :ours, us, them)
   proof same_intruders(items, woven, :theirs, them, us)
   merged

@@ -105,7 +105,9 @@ pub spec fn Proposal.goes_along(self, other: Proposal<T>) -> Bool {
   every left in @list {
     every item in @list {
       every right in @list {
-        if @must_go_along(left, item, right, other) { is_between(@order, left, item, right) }
+        if @must_go_along(left, item, right, other) and precedes(@list, left, right) {
+          is_between(@order, left, item, right)
+        }
       }
     }
   }

@@ -165,3 +165,14 @@ pub spec fn are_hosts(hosts: [Neighbors?], side: Side, other: Side) -> Bool {
 pub spec fn is_swept(id: Int, hosts: [Neighbors?], other: Listing) -> Bool {
   hosts.get(id) is some(some(pair)) and not other.is_between(pair.left, id, pair.right)
 }
+
+// The items of one block have the same hosts.
+pub proof fn same_hosts(hosts: [Neighbors?], side: Side, other: Side, a: Int, b: Int) {
+  require are_comparable(side, other), are_hosts(hosts, side, other)
+  require side.list.holds(a), side.list.holds(b), keeps_nothing_between(a, b, side, other)
+  require not is_anchor(a, side, other), not is_anchor(b, side, other)
+  claim hosts[a] == hosts[b]
+
+  if hosts[a] is some(pair) { prove is_sent_into(pair.left, b, pair.right, side, other) }
+  if hosts[b] is some(pair) { prove is_sent_into(pair.left, a, pair.right, side, other) }
+}

@@ -3,23 +3,28 @@
 // It gives every survivor a slot, and sorts by those. So wherever a block goes, no item can be lost
 // or repeated, and the settled items can't change their order.
 
-part proofs/weave, proofs/places, proofs/together
+part proofs/weave, proofs/places, proofs/riders, proofs/along, proofs/together
 
 import ./agreement { Placer, are_placers, equal_copies_are_settled, is_agreement }
 import ./blocks {
-  Block, are_blocks, find_blocks, is_carrier, is_lost, is_outsider, is_their_view, is_whole,
-  pull_of, side_of, view_of, without_lost,
+  Block, are_blocks, find_blocks, is_carrier, is_lost, is_outsider, is_view_of, is_whole, pull_of,
+  side_of, stance_of, without_lost,
 }
-import ./carrying { Ride, find_rides }
+import ./carrying {
+  Ride, Setting, find_rides, group_is_one_stretch, has_its_role, hosts_are_chosen, opposite,
+  shared_keep_order, stop_is_in_host, stretch_has_one_pair,
+}
 import ./chains {
-  Chains, Layout, Seat, are_apart, are_chains, are_seats, block_of, holds_blocks, is_inside, link,
-  nests_blocks, seats_of, seats_riders,
+  Chains, Layout, Seat, ahead_of, are_apart, are_chains, are_heights, are_seats, block_of,
+  has_had_its_turn, holds_blocks, is_bound, is_tied, link, nests_blocks, seats_of, seats_riders,
 }
 import ./changes { Sides }
+import ./circles { member_leads_on }
 import ./landmarks { Gap }
-import ./nesting { Nesting }
+import ./nesting { Nesting, nested_is_shared }
 import ./numbering { Id, Listing, has_repeat }
 import ./pins { find_pins }
+import ./sweeping { Neighbors, is_sent_into, keeps_nothing_between }
 
 // An item's gap, its block's lean, and a rank that keeps a block in order, and ours before theirs.
 type Slot = (Gap, Int, Size)
@@ -42,6 +47,8 @@ internal fn weave(sides: Sides, nesting: Nesting, placers: [Placer]) -> Listing 
   claim keeps_unmoved(sides, result.ids)
   claim Woven { sides, nesting, placers, order: result }.is_right()
 
+  proof nested_is_shared(sides, nesting)
+
   // If one side changed nothing, there's nothing to combine.
   if sides.theirs.list.ids == sides.base.ids { return sides.ours.list }
   if sides.ours.list.ids == sides.base.ids { return sides.theirs.list }
@@ -52,7 +59,9 @@ internal fn weave(sides: Sides, nesting: Nesting, placers: [Placer]) -> Listing 
   proof blocks_are_apart(sides, placers, their_view, blocks)
   seats = seats_of(blocks, placers.size)
   rides = find_rides(sides, nesting, placers, pins, their_view, blocks)
-  chains = link(blocks, seats, rides)
+  spec setting = Setting { sides, nesting, placers, pins, their_view }
+  proof riders_are_lower(setting, blocks, seats, rides)
+  chains = link(blocks, seats, rides, proof_only(heights_of(setting, blocks)))
   spots = List.filled_by(blocks.size, index => {
     spot_of(blocks[index], rides[index], sides.ours.list, placers)
   })
@@ -60,14 +69,21 @@ internal fn weave(sides: Sides, nesting: Nesting, placers: [Placer]) -> Listing 
   slots = with_settled(block_slots(blocks, spots, chains), sides.ours.list, placers)
   order = Listing.of(sorted_survivors(placers, slots), placers.size)
 
-  spec woven = Woven { sides, nesting, placers, order }
-  spec plan = Plan { their_view, blocks, seats, is_rider: chains.is_rider, layout: chains.layout }
-  proof chains_make_plan(woven, plan, chains.next)
-  proof slots_follow_plan(woven, plan, slots)
-  proof plan_keeps_places(woven, plan, :ours)
-  proof plan_keeps_places(woven, plan, :theirs)
-  proof plan_keeps_blocks(woven, plan, :ours)
-  proof plan_keeps_blocks(woven, plan, :theirs)
+  spec plan = Plan {
+    setting,
+    blocks,
+    seats,
+    rides,
+    spots,
+    is_rider: chains.is_rider,
+    layout: chains.layout,
+    order,
+  }
+
+  proof chains_make_plan(plan, chains.next)
+  prove has_spots(plan)
+  proof slots_follow_plan(plan, slots)
+  proof plan_is_right(plan)
   prove if sides.ours.list.ids == sides.theirs.list.ids { order.ids == sides.ours.list.ids } by {
     equal_copies_are_settled(sides, nesting, placers)
     same_order(sides.ours.list, order.ids)
@@ -78,6 +94,10 @@ internal fn weave(sides: Sides, nesting: Nesting, placers: [Placer]) -> Listing 
 
 // A settled item is in no chain, so a block that lands just after one goes first in that gap.
 fn spot_of(block: Block, ride: Ride?, ours: Listing, placers: [Placer]) -> Spot {
+  proved require if ride is some(found) {
+    found.ahead < placers.size and (placers[found.ahead] != :both or ours.holds(found.ahead))
+  }
+
   if ride?.ahead is some(ahead) and placers[ahead] == :both {
     Spot { gap: ours.index(ahead), lean: riding_lean }
   } else {
@@ -125,8 +145,9 @@ fn sorted_survivors(placers: [Placer], slots: [Slot]) -> List<Id> {
 fn block_slots(blocks: [Block], spots: [Spot], chains: Chains) -> List<Slot> {
   proved require are_apart(blocks, chains.next.size)
   proved require are_chains(blocks, chains.next, chains.is_rider, chains.layout)
+  proved require spots.size == blocks.size
   claim result.size == chains.next.size
-  claim are_slots(result, blocks, chains.layout)
+  claim are_slots(result, spots, chains.layout)
 
   var slots = List<Slot>.filled(chains.next.size, (0, 0, 0)), rank: Size = 0
   spec layout: Layout = chains.layout
@@ -135,7 +156,7 @@ fn block_slots(blocks: [Block], spots: [Spot], chains: Chains) -> List<Slot> {
     invariant slots.size == chains.next.size and has_reached(is_done, layout, index, 0)
 
     // The chains before this one have their final slots.
-    invariant are_slots_so_far(slots, blocks, layout, is_done, rank)
+    invariant are_slots_so_far(slots, spots, layout, is_done, rank)
     invariant rank == is_done.count(mark => mark)
 
     if chains.is_rider[index] { continue }
@@ -151,7 +172,7 @@ fn block_slots(blocks: [Block], spots: [Spot], chains: Chains) -> List<Slot> {
       }
 
       // Each pass gives the next rank to an id that had none.
-      invariant are_slots_so_far(slots, blocks, layout, is_done, rank)
+      invariant are_slots_so_far(slots, spots, layout, is_done, rank)
       invariant rank == is_done.count(mark => mark)
       decreases slots.size - rank
 
@@ -184,23 +205,20 @@ pub spec data Woven { sides: Sides, nesting: Nesting, placers: List<Placer>, ord
 pub spec fn Woven.is_right(self) -> Bool {
   @keeps_places(:ours)
     and @keeps_places(:theirs)
+    and @goes_along(:ours)
+    and @goes_along(:theirs)
     and @keeps_blocks(:ours)
     and @keeps_blocks(:theirs)
-}
-
-pub spec fn opposite(own: Placer) -> Placer {
-  if own == :ours { :theirs } else { :ours }
 }
 
 pub spec fn Woven.list(self, own: Placer) -> Listing { side_of(own, @sides).list }
 
 pub spec fn Woven.has_chosen(self, own: Placer, id: Int) -> Bool {
-  @placers.get(id) == own
-    or (@placers.get(id) == :both and side_of(own, @sides).changes.get(id) is some(:moved | :added))
+  stance_of(own, @sides, @nesting, @placers).has_chosen(id)
 }
 
 pub spec fn Woven.has_lost(self, own: Placer, id: Int) -> Bool {
-  own == :theirs and is_lost(id, @sides, @placers)
+  own == :theirs and is_lost(id, @sides, @nesting, @placers)
 }
 
 pub spec fn Woven.has_chosen_between(self, own: Placer, a: Int, b: Int) -> Bool {
@@ -216,13 +234,16 @@ pub spec fn Woven.are_in_one_block(self, own: Placer, a: Int, b: Int) -> Bool {
 }
 
 pub spec fn Woven.is_carried(self, own: Placer, left: Int, id: Int, right: Int) -> Bool {
+  @is_sent_between(own, left, id, right) and @order.is_between(left, id, right)
+}
+
+pub spec fn Woven.is_sent_between(self, own: Placer, left: Int, id: Int, right: Int) -> Bool {
   @has_chosen(own, id)
     and @list(own).is_between(left, id, right)
     and not @has_chosen(own, left)
     and not @has_chosen(own, right)
     and @has_chosen_between(own, left, right)
     and @are_in_one_block(opposite(own), left, right)
-    and @order.is_between(left, id, right)
 }
 
 pub spec fn Woven.stays(self, own: Placer, id: Int) -> Bool {
@@ -237,6 +258,42 @@ pub spec fn Woven.keeps_places(self, own: Placer) -> Bool {
     every b in 0..@placers.size {
       if @stays(own, a) and @stays(own, b) and @list(own).precedes(a, b) { @order.precedes(a, b) }
     }
+  }
+}
+
+pub spec fn Woven.goes_along(self, own: Placer) -> Bool {
+  every left in 0..@placers.size {
+    every id in 0..@placers.size {
+      every right in 0..@placers.size {
+        if @must_go_along(own, left, id, right) and @list(own).precedes(left, right) {
+          @order.is_between(left, id, right)
+        }
+      }
+    }
+  }
+}
+
+pub spec fn Woven.must_go_along(self, own: Placer, left: Int, id: Int, right: Int) -> Bool {
+  @is_sent_between(own, left, id, right)
+    and not @has_lost(own, left)
+    and not @has_lost(own, right)
+    and not @is_split_between(own, left, right)
+    and not @is_split_between(opposite(own), left, right)
+    and not @is_sent_inside(opposite(own), left)
+    and not @is_sent_inside(opposite(own), right)
+}
+
+pub spec fn Woven.is_split_between(self, own: Placer, a: Int, b: Int) -> Bool {
+  any id in 0..@placers.size {
+    @has_lost(own, id)
+      and @list(own).is_between(a, id, b)
+      and is_carrier(id, @sides, @nesting, @placers)
+  }
+}
+
+pub spec fn Woven.is_sent_inside(self, own: Placer, id: Int) -> Bool {
+  any left in 0..@placers.size {
+    any right in 0..@placers.size { @is_sent_between(own, left, id, right) }
   }
 }
 
@@ -258,7 +315,7 @@ pub spec fn Woven.are_side_by_side(self, own: Placer, a: Int, b: Int) -> Bool {
     and @list(own).precedes(a, b)
     and every id in 0..@placers.size {
       if @order.holds(id) and @list(own).is_between(a, id, b) {
-        @has_lost(own, id) and not is_carrier(id, @sides, @placers)
+        @has_lost(own, id) and not is_carrier(id, @sides, @nesting, @placers)
       }
     }
 }
@@ -269,9 +326,25 @@ pub spec fn Woven.may_get_inside(self, own: Placer, a: Int, id: Int, b: Int) -> 
     or @are_in_one_block(other, id, b)
     or any left in 0..@placers.size {
       any right in 0..@placers.size {
-        @is_put_inside(own, a, left, id, right) or @is_carried_inside(own, a, left, id, right, b)
+        @is_put_inside(own, a, left, id, right)
+          or @is_carried_inside(own, a, left, id, right, b)
+          or @is_carried_inside(other, a, left, id, right, b)
+          or @is_inside_host(own, left, id, b, right)
       }
     }
+}
+
+pub spec fn Woven.is_inside_host(
+  self,
+  own: Placer,
+  left: Int,
+  id: Int,
+  b: Int,
+  right: Int,
+) -> Bool {
+  @is_carried(own, left, b, right)
+    and @are_in_one_block(opposite(own), left, b)
+    and @order.is_between(left, id, b)
 }
 
 pub spec fn Woven.is_put_inside(self, own: Placer, a: Int, left: Int, id: Int, right: Int) -> Bool {
@@ -290,6 +363,7 @@ pub spec fn Woven.is_carried_inside(
   right: Int,
   b: Int,
 ) -> Bool {
-  @order.is_between(a, left, b)
-    and (@is_carried(own, left, id, right) or @is_carried(opposite(own), left, id, right))
+  @is_carried(own, left, id, right) and any host in 0..@placers.size {
+    @are_in_one_block(opposite(own), left, host) and @order.is_between(a, host, b)
+  }
 }

@@ -7,22 +7,40 @@ proof fn neighbors_carry(
   left: Id,
   right: Id,
   sides: Sides,
+  nesting: Nesting,
   placers: [Placer],
-  ends_block: [Bool],
-  gap: Gap,
 ) {
-  require placers.size == sides.base.indexes.size, ends_block.size == placers.size
+  require placers.size == sides.base.indexes.size
   require is_whole(piece, sides.theirs.list, :theirs, placers)
   require piece.left == left, piece.right == right
-  require placers[left] == :ours, placers[right] == :ours
-  require sides.ours.list.holds(left), sides.ours.list.holds(right)
-  require every id, mark in ends_block {
-    mark == (sides.ours.list.holds(id) and placers[id] is :both | :theirs)
+  require stance_of(:ours, sides, nesting, placers).has_grouped(left, right)
+  require not stance_of(:theirs, sides, nesting, placers).has_chosen(left)
+  require not stance_of(:theirs, sides, nesting, placers).has_chosen(right)
+  claim is_carrier(left, sides, nesting, placers) and is_carrier(right, sides, nesting, placers)
+
+  prove is_sent_between(left, piece.first(), right, sides, nesting, placers)
+  prove is_sent_between(right, piece.first(), left, sides, nesting, placers)
+}
+
+// A lost neighbor has the same hosts as the piece, which would be pinned if it had any.
+proof fn spanned_piece_is_free(
+  piece: Block,
+  left: Id,
+  right: Id,
+  sides: Sides,
+  nesting: Nesting,
+  placers: [Placer],
+  pins: Pins,
+) {
+  require is_agreement(sides, nesting, placers), are_pins(pins, sides, nesting, placers)
+  require is_whole(piece, sides.theirs.list, :theirs, placers)
+  require piece.left == left, piece.right == right, not pins.holds(left, piece.ids, right)
+  claim may_split(left, nesting, pins) and may_split(right, nesting, pins)
+
+  for_first = nesting.theirs.hosts[piece.first()]
+  prove every id in [left, right] {
+    if nesting.theirs.hosts[id] is some(pair) { for_first == pair }
+  } by {
+    same_hosts(nesting.theirs.hosts, sides.theirs, sides.ours, id, piece.first())
   }
-
-  require is_gap_of(gap, left, sides.ours.list, ends_block, sides.ours.list)
-  require is_gap_of(gap, right, sides.ours.list, ends_block, sides.ours.list)
-  claim is_carrier(left, sides, placers) and is_carrier(right, sides, placers)
-
-  prove is_sent_between(left, piece.first(), right, sides, placers)
 }

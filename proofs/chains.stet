@@ -51,6 +51,48 @@ spec fn are_sets_of(linked: UnionFind, blocks: [Block], layout: Layout) -> Bool 
   }
 }
 
+spec fn are_ends(
+  lasts: [Id],
+  chains: [Size],
+  next: [Id?],
+  is_rider: [Bool],
+  layout: Layout,
+) -> Bool {
+  lasts.size == is_rider.size and chains.size == next.size and every index, last in lasts {
+    if not is_rider[index] {
+      last < next.size
+        and layout.chain(last) == index
+        and next[last] is none
+        and chains[last] == index
+    }
+  }
+}
+
+// Whether no block is higher than the first of its chain.
+spec fn is_headed(heights: [Int], seats: [Seat?], layout: Layout) -> Bool {
+  every id in 0..seats.size {
+    (heights.get(block_of(id, seats)) else 0) <= (heights.get(layout.chain(id)) else 0)
+  }
+}
+
+proof fn chain_is_its_own(
+  blocks: [Block],
+  seats: [Seat?],
+  next: [Id?],
+  is_rider: [Bool],
+  layout: Layout,
+) {
+  require are_apart(blocks, seats.size), are_seats(blocks, seats), next.size == seats.size
+  require are_chains(blocks, next, is_rider, layout), holds_blocks(seats, layout)
+  claim every id in 0..seats.size {
+    index = block_of(id, seats)
+    if index >= 0 {
+      layout.chain(id) == layout.chain(blocks[index].first())
+        and (is_rider[index] or layout.chain(id) == index)
+    }
+  }
+}
+
 proof fn starts_unspliced(blocks: [Block], seats: [Seat?], next: [Id?], is_rider: [Bool]) {
   require are_apart(blocks, seats.size), are_seats(blocks, seats)
   require is_rider.size == blocks.size, every mark in is_rider { not mark }
@@ -69,19 +111,47 @@ proof fn splice_keeps_chains(
   is_rider: [Bool],
   layout: Layout,
   rider: Int,
+  last: Id,
   ahead: Id,
 ) {
   require are_chains(blocks, next, is_rider, layout)
   require 0 <= rider < blocks.size and not is_rider[rider] and blocks[rider].ids.size > 0
-  require layout.chain(ahead) >= 0 and layout.chain(ahead) != rider and next[ahead] is not none
+  require layout.chain(last) == rider and next[last] is none
+  require layout.chain(ahead) >= 0 and layout.chain(ahead) != rider
   claim are_chains(
     blocks,
-    next
-      .with_item_at(blocks[rider].last(), next[ahead])
-      .with_item_at(ahead, some(blocks[rider].ids[0])),
+    next.with_item_at(last, next[ahead]).with_item_at(ahead, some(blocks[rider].ids[0])),
     is_rider.with_item_at(rider, true),
-    spliced(layout, rider, blocks[rider].last(), ahead),
+    spliced(layout, rider, last, ahead),
   )
+}
+
+proof fn splice_keeps_ends(
+  blocks: [Block],
+  ends: Ends,
+  next: [Id?],
+  is_rider: [Bool],
+  layout: Layout,
+  rider: Int,
+  ahead: Id,
+) {
+  require are_chains(blocks, next, is_rider, layout),
+    are_ends(ends.lasts, ends.chains, next, is_rider, layout)
+  require 0 <= rider < blocks.size and not is_rider[rider] and blocks[rider].ids.size > 0
+  require layout.chain(ahead) >= 0 and layout.chain(ahead) != rider
+
+  spec last = ends.lasts[rider]
+  spec is_end = next[ahead] is none
+  claim if is_end { ends.chains[ahead] == layout.chain(ahead) }
+  claim are_ends(
+    if is_end { ends.lasts.with_item_at(ends.chains[ahead], last) } else { ends.lasts },
+    if is_end { ends.chains.with_item_at(last, ends.chains[ahead]) } else { ends.chains },
+    next.with_item_at(last, next[ahead]).with_item_at(ahead, some(blocks[rider].ids[0])),
+    is_rider.with_item_at(rider, true),
+    spliced(layout, rider, last, ahead),
+  )
+
+  prove is_end == (ends.lasts[layout.chain(ahead)] == ahead)
 }
 
 // Whether `after` is the same order, with the rider's chain just after `ahead`.
@@ -102,41 +172,62 @@ proof fn splice_keeps_order(
   is_rider: [Bool],
   layout: Layout,
   rider: Int,
+  last: Id,
   ahead: Id,
 ) {
   require are_chains(blocks, next, is_rider, layout), 0 <= rider < blocks.size
+  require layout.chain(last) == rider and next[last] is none
   require layout.chain(ahead) >= 0 and layout.chain(ahead) != rider and not is_rider[rider]
-  claim is_spliced(layout, spliced(layout, rider, blocks[rider].last(), ahead), rider, ahead)
+  claim is_spliced(layout, spliced(layout, rider, last, ahead), rider, ahead)
+  claim is_total(layout)
+}
+
+// Whether any two ids of a chain are in one order or the other.
+spec fn is_total(layout: Layout) -> Bool {
+  every a, chain in layout.chains {
+    every b, other in layout.chains {
+      if chain >= 0 and other == chain { a == b or layout.precedes(a, b) or layout.precedes(b, a) }
+    }
+  }
 }
 
 proof fn splice_keeps_nesting(
-  blocks: [Block],
   seats: [Seat?],
+  rides: [Ride?],
   is_rider: [Bool],
   before: Layout,
   after: Layout,
   rider: Int,
   ahead: Id,
 ) {
-  require is_spliced(before, after, rider, ahead), nests_blocks(blocks, seats, is_rider, before)
-  require before.chains.size == seats.size, is_rider.size == blocks.size, 0 <= rider < blocks.size
+  require is_spliced(before, after, rider, ahead), is_total(before), holds_blocks(seats, before)
+  require nests_blocks(seats, rides, is_rider, before), seats_riders(seats, rides, is_rider, before)
+  require before.chains.size == seats.size, after.chains.size == seats.size
+  require 0 <= rider < is_rider.size, not is_rider[rider], ahead_of(rider, rides) == ahead
   require before.chain(ahead) >= 0 and before.chain(ahead) != rider
-  require blocks[rider].left is some(left)
-    and left < seats.size
-    and block_of(left, seats) == block_of(ahead, seats)
-  require every a in 0..seats.size {
-    every b in 0..seats.size {
-      if block_of(a, seats) == block_of(b, seats) { before.chain(a) == before.chain(b) }
-    }
-  }
-
   require every id in 0..seats.size {
-    if before.chain(id) == rider and block_of(id, seats) != rider {
-      is_rider.get(block_of(id, seats)) == true
-        and blocks.get(block_of(id, seats))?.left is some(host)
-        and before.chain(host) == rider
-    }
+    index = block_of(id, seats)
+    if index >= 0 and is_rider.get(index) != true { before.chain(id) == index }
   }
 
-  claim nests_blocks(blocks, seats, is_rider.with_item_at(rider, true), after)
+  claim seats_riders(seats, rides, is_rider.with_item_at(rider, true), after)
+  claim nests_blocks(seats, rides, is_rider.with_item_at(rider, true), after)
+
+  now = is_rider.with_item_at(rider, true)
+  prove every a in 0..seats.size {
+    every id in 0..seats.size {
+      every b in 0..seats.size {
+        if after.precedes(a, id)
+            and after.precedes(id, b)
+            and is_tied(a, id, b, seats, rides, now) {
+          landing = ahead_of(block_of(id, seats), rides)
+          now.get(block_of(id, seats)) == true and (landing == a or after.precedes(a, landing))
+        }
+      }
+    }
+  } by {
+    unfold nests_blocks(seats, rides, is_rider, before)
+    cases before.chain(id) == rider
+    cases block_of(b, seats) == rider
+  }
 }

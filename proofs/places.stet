@@ -1,24 +1,36 @@
-// Why sorting by slots puts each side's items where that side has them.
+// Why sorting by slots puts each block where its side has it, or just after what it rides on.
 
 part of weave
 
-// The blocks, and the chains that they make.
+// The blocks, the chains that they make, and the order that comes of those.
 spec data Plan {
-  their_view: List<Placer>,
+  setting: Setting,
   blocks: List<Block>,
   seats: List<Seat?>,
+  rides: List<Ride?>,
+  spots: List<Spot>,
   is_rider: List<Bool>,
   layout: Layout,
+  order: Listing,
 }
+
+spec fn Plan.placer(self, id: Int) -> Placer { @setting.placer(id) }
+
+spec fn Plan.list(self, own: Placer) -> Listing { @setting.list(own) }
 
 spec fn Plan.block(self, id: Int) -> Int { block_of(id, @seats) }
 
-spec fn Plan.rides(self, id: Int) -> Bool { @is_rider.get(@block(id)) == true }
+spec fn Plan.ahead(self, id: Int) -> Int { ahead_of(@block(id), @rides) }
+
+// Whether the id's block was spliced into a chain, or lands after a settled item.
+spec fn Plan.is_riding(self, id: Int) -> Bool {
+  @is_rider.get(@block(id)) == true or @placer(@ahead(id)) == :both
+}
 
 // The gap and the lean of the id's chain.
-spec fn Plan.gap(self, id: Int) -> Int { @blocks.get(@layout.chain(id))?.gap else 0 }
+spec fn Plan.gap(self, id: Int) -> Int { @spots.get(@layout.chain(id))?.gap else 0 }
 
-spec fn Plan.lean(self, id: Int) -> Int { @blocks.get(@layout.chain(id))?.lean else 0 }
+spec fn Plan.lean(self, id: Int) -> Int { @spots.get(@layout.chain(id))?.lean else 0 }
 
 spec fn Plan.goes_first(self, a: Int, b: Int) -> Bool {
   if @gap(a) != @gap(b) { return @gap(a) < @gap(b) }
@@ -26,33 +38,47 @@ spec fn Plan.goes_first(self, a: Int, b: Int) -> Bool {
   @layout.chain(a) < @layout.chain(b) or @layout.precedes(a, b)
 }
 
-spec fn is_plan(woven: Woven, plan: Plan) -> Bool {
-  Plan { their_view, blocks, seats, is_rider, layout } = plan
-  are_placers(woven.sides, woven.placers)
-    and is_their_view(their_view, woven.sides, woven.placers)
-    and are_blocks(woven.sides, woven.placers, their_view, blocks)
-    and seats.size == woven.placers.size
-    and is_rider.size == blocks.size
+spec fn is_plan(plan: Plan) -> Bool {
+  are_rides(plan.setting, plan.blocks, plan.seats, plan.rides) and is_laid_out(plan)
+}
+
+spec fn are_rides(setting: Setting, blocks: [Block], seats: [Seat?], rides: [Ride?]) -> Bool {
+  opaque
+
+  setting.is_valid()
+    and are_blocks(setting.sides, setting.placers, setting.their_view, blocks)
+    and seats.size == setting.placers.size
     and are_seats(blocks, seats)
+    and rides.size == blocks.size
+    and every index, block in blocks { setting.is_ride(rides[index], block) }
+}
+
+spec fn is_laid_out(plan: Plan) -> Bool {
+  Plan { setting, blocks, seats, rides, is_rider, layout, .. } = plan
+  are_placers(setting.sides, setting.placers)
+    and seats.size == setting.placers.size
+    and layout.chains.size == seats.size
+    and is_rider.size == blocks.size
+    and rides.size == blocks.size
     and holds_blocks(seats, layout)
-    and seats_riders(blocks, seats, is_rider, layout)
-    and nests_blocks(blocks, seats, is_rider, layout)
-    and has_chains(woven.placers, plan)
+    and seats_riders(seats, rides, is_rider, layout)
+    and nests_blocks(seats, rides, is_rider, layout)
+    and (every index in 0..rides.size { has_had_its_turn(index, seats, rides, is_rider) })
+    and has_chains(plan)
+    and has_spots(plan)
+    and follows_plan(plan)
 }
 
 // Whether the chains have just the items that one side places, each at a step of its own, and each
-// block that isn't a rider starts and ends one.
-spec fn has_chains(placers: [Placer], plan: Plan) -> Bool {
-  every id, placer in placers {
+// block that wasn't spliced in starts one.
+spec fn has_chains(plan: Plan) -> Bool {
+  every id, placer in plan.setting.placers {
     chain = plan.layout.chain(id)
     if placer is :ours | :theirs {
       0 <= plan.block(id) < plan.blocks.size
         and 0 <= chain < plan.blocks.size
-        and -3 <= plan.lean(id)
-        and not plan.layout.precedes(id, plan.blocks[chain].first())
-        and not plan.layout.precedes(plan.blocks[chain].last(), id)
-        and (plan.rides(id) or chain == plan.block(id))
-        and every other in 0..placers.size {
+        and (plan.is_rider.get(plan.block(id)) == true or chain == plan.block(id))
+        and every other in 0..plan.setting.placers.size {
           if plan.layout.chain(other) == chain and other != id {
             plan.layout.step(other) != plan.layout.step(id)
           }
@@ -63,16 +89,30 @@ spec fn has_chains(placers: [Placer], plan: Plan) -> Bool {
   }
 }
 
+spec fn has_spots(plan: Plan) -> Bool {
+  plan.spots.size == plan.blocks.size and every index, spot in plan.spots {
+    ahead = ahead_of(index, plan.rides)
+    if plan.placer(ahead) == :both {
+      plan.list(:ours).indexes.get(ahead) is some(some(start))
+        and spot.gap == start
+        and spot.lean == riding_lean
+    } else {
+      spot.gap == plan.blocks[index].gap
+        and spot.lean == plan.blocks[index].lean
+        and spot.lean > riding_lean
+    }
+  }
+}
+
 // Whether the order has the settled items as we do, and the chains in their gaps.
-spec fn follows_plan(woven: Woven, plan: Plan) -> Bool {
-  Woven { sides, placers, order, .. } = woven
+spec fn follows_plan(plan: Plan) -> Bool {
+  (placers, ours, order) = (plan.setting.placers, plan.list(:ours), plan.order)
   order.indexes.size == placers.size and every a, placer in placers {
     order.holds(a) == (placer != :nobody) and every b, other in placers {
       if placer == :both and other == :both {
-        order.precedes(a, b) == sides.ours.list.precedes(a, b)
+        order.precedes(a, b) == ours.precedes(a, b)
       } else if placer is :ours | :theirs and other == :both {
-        sides.ours.list.indexes.get(b) is some(some(index))
-          and order.precedes(a, b) == (plan.gap(a) < index)
+        ours.indexes.get(b) is some(some(index)) and order.precedes(a, b) == (plan.gap(a) < index)
       } else if placer is :ours | :theirs and other is :ours | :theirs {
         order.precedes(a, b) == plan.goes_first(a, b)
       }
@@ -80,153 +120,206 @@ spec fn follows_plan(woven: Woven, plan: Plan) -> Bool {
   }
 }
 
-proof fn chains_make_plan(woven: Woven, plan: Plan, next: [Id?]) {
-  require are_placers(woven.sides, woven.placers)
-  require is_their_view(plan.their_view, woven.sides, woven.placers)
-  require are_blocks(woven.sides, woven.placers, plan.their_view, plan.blocks)
-  require plan.seats.size == woven.placers.size, are_seats(plan.blocks, plan.seats)
+proof fn chains_make_plan(plan: Plan, next: [Id?]) {
+  require are_placers(plan.setting.sides, plan.setting.placers)
+  require are_blocks(plan.setting.sides, plan.setting.placers, plan.setting.their_view, plan.blocks)
+  require is_view_of(plan.setting.their_view, plan.setting.placers)
+  require plan.seats.size == plan.setting.placers.size, are_seats(plan.blocks, plan.seats)
   require next.size == plan.seats.size, are_chains(plan.blocks, next, plan.is_rider, plan.layout)
   require holds_blocks(plan.seats, plan.layout)
-  claim has_chains(woven.placers, plan)
+  claim has_chains(plan)
 }
 
-proof fn slots_follow_plan(woven: Woven, plan: Plan, slots: [Slot]) {
-  require are_placers(woven.sides, woven.placers), has_chains(woven.placers, plan)
-  require slots.size == woven.placers.size, woven.order.indexes.size == slots.size
-  require are_slots(slots, plan.blocks, plan.layout)
-  require every id, placer in woven.placers {
-    woven.order.holds(id) == (placer != :nobody)
+proof fn slots_follow_plan(plan: Plan, slots: [Slot]) {
+  require are_placers(plan.setting.sides, plan.setting.placers), has_chains(plan), has_spots(plan)
+  require slots.size == plan.setting.placers.size, plan.order.indexes.size == slots.size
+  require are_slots(slots, plan.spots, plan.layout)
+  require every id, placer in plan.setting.placers {
+    plan.order.holds(id) == (placer != :nobody)
       and if placer == :both {
-        woven.sides.ours.list.indexes[id] is some(index)
+        plan.list(:ours).indexes[id] is some(index)
           and slots[id].0 == index
           and slots[id].1 == Int.min_value()
       }
   }
 
-  require every second in 0..woven.order.ids.size {
+  require every second in 0..plan.order.ids.size {
     every first in 0..second {
-      slots[woven.order.ids[first]] <= slots[woven.order.ids[second]]
+      slots[plan.order.ids[first]] <= slots[plan.order.ids[second]]
     }
   }
 
-  claim follows_plan(woven, plan)
+  claim follows_plan(plan)
 }
 
 // An id's block is one of its own side's, and all of that block is in one gap.
-proof fn is_in_its_block(woven: Woven, plan: Plan, own: Placer, id: Int) {
-  require is_plan(woven, plan), own is :ours | :theirs, woven.placers.get(id) == own
-  claim fills(plan.blocks[plan.block(id)], woven, plan, own, id)
+proof fn is_in_its_block(
+  setting: Setting,
+  blocks: [Block],
+  seats: [Seat?],
+  rides: [Ride?],
+  own: Placer,
+  id: Int,
+) {
+  require are_rides(setting, blocks, seats, rides),
+    own is :ours | :theirs,
+    setting.placer(id) == own
+  claim 0 <= block_of(id, seats) < blocks.size and rides.size == blocks.size and setting.is_valid()
+  claim fills(blocks[block_of(id, seats)], setting, seats, own, id)
+  claim setting.is_ride(rides[block_of(id, seats)], blocks[block_of(id, seats)])
 
-  block = plan.blocks[plan.block(id)]
-  list = woven.list(own)
-  prove block.owner(woven.placers) == own
-  prove is_whole(block, list, own, view_of(own, woven.placers, plan.their_view))
-  prove every other in 0..woven.placers.size {
-    (plan.block(other) == plan.block(id)) == block.ids.has(other)
+  unfold are_rides(setting, blocks, seats, rides)
+  block = blocks[block_of(id, seats)]
+  prove block.owner(setting.placers) == own
+  prove is_whole(block, setting.list(own), own, setting.stance(own).view)
+  prove every other in 0..setting.placers.size {
+    (block_of(other, seats) == block_of(id, seats)) == block.ids.has(other)
   }
 }
 
 // Whether the id's block has just the survivors between its neighbors, and the gap and the lean
 // that go with those.
-spec fn fills(block: Block, woven: Woven, plan: Plan, own: Placer, id: Int) -> Bool {
-  sides = woven.sides
-  placers = view_of(own, woven.placers, plan.their_view)
-  side = side_of(own, sides)
+spec fn fills(block: Block, setting: Setting, seats: [Seat?], own: Placer, id: Int) -> Bool {
+  (view, side, ours) = (setting.stance(own).view, side_of(own, setting.sides), setting.list(:ours))
   list = side.list
   list.holds(id)
-    and (if block.left is some(left) {
-      is_outsider(left, own, placers) and list.precedes(left, id)
-    })
+    and setting.placer(block.first()) == own
+    and block_of(block.first(), seats) == block_of(id, seats)
+    and block.ids.has(id)
+    and (if block.left is some(left) { is_outsider(left, own, view) and list.precedes(left, id) })
     and (if block.right is some(right) {
-      is_outsider(right, own, placers) and list.precedes(id, right)
+      is_outsider(right, own, view) and list.precedes(id, right)
     })
-    and block.lean == pull_of(block.right, side, placers) - pull_of(block.left, side, placers)
-    and (block.gap == -1
-      or (sides.ours.list.ids.get(block.gap) is some(start) and placers.get(start) == :both))
-    and every other, placer in placers {
+    and block.lean == pull_of(block.right, side, view) - pull_of(block.left, side, view)
+    and (block.gap == -1 or (ours.ids.get(block.gap) is some(start) and view.get(start) == :both))
+    and every other, placer in view {
       is_inside = placer != :nobody
         and list.holds(other)
         and (if block.left is some(left) { list.precedes(left, other) })
         and (if block.right is some(right) { list.precedes(other, right) })
-      is_inside == (plan.block(other) == plan.block(id))
-        and (if is_inside {
-          placer == own and plan.layout.precedes(id, other) == list.precedes(id, other)
-        })
+      is_inside == (block_of(other, seats) == block_of(id, seats))
+        and (if is_inside { placer == own })
         and if placer == :both {
-          sides.ours.list.indexes.get(other) is some(some(index))
+          ours.indexes.get(other) is some(some(index))
             and list.holds(other)
             and (block.gap < index) == list.precedes(id, other)
         }
     }
 }
 
-proof fn rider_is_carried(woven: Woven, plan: Plan, own: Placer, id: Int) {
-  require is_plan(woven, plan), follows_plan(woven, plan)
-  require own is :ours | :theirs, woven.placers.get(id) == own, plan.rides(id)
-  claim plan.blocks[plan.block(id)].left is some(left)
-    and plan.blocks[plan.block(id)].right is some(right)
-    and woven.is_carried(own, left, id, right)
+proof fn sits_in_its_block(plan: Plan, own: Placer, id: Int) {
+  require is_plan(plan), own is :ours | :theirs, plan.placer(id) == own
+  claim plan.setting.is_valid()
+    and fills(plan.blocks[plan.block(id)], plan.setting, plan.seats, own, id)
 
-  is_in_its_block(woven, plan, own, id)
-  left = plan.blocks[plan.block(id)].left else 0
-  right = plan.blocks[plan.block(id)].right else 0
-  prove plan.layout.is_between(left, id, right) and plan.block(left) == plan.block(right)
-  prove woven.placers.get(left) == opposite(own)
-  is_in_its_block(woven, plan, opposite(own), right)
-  prove woven.order.is_between(left, id, right)
-  prove woven.has_chosen_between(opposite(own), left, right)
+  is_in_its_block(plan.setting, plan.blocks, plan.seats, plan.rides, own, id)
+}
+
+proof fn block_keeps_order(plan: Plan, own: Placer, a: Int, b: Int) {
+  require is_plan(plan),
+    own is :ours | :theirs,
+    plan.placer(a) == own,
+    plan.block(a) == plan.block(b)
+  claim plan.placer(b) == own and plan.order.precedes(a, b) == plan.list(own).precedes(a, b)
+
+  unfold are_rides(plan.setting, plan.blocks, plan.seats, plan.rides)
+  block = plan.blocks[plan.block(a)]
+  prove block.owner(plan.setting.placers) == own
+  prove is_whole(block, plan.list(own), own, plan.setting.stance(own).view)
+  prove plan.layout.precedes(a, b) == plan.list(own).precedes(a, b)
 }
 
 // Two blocks of one side in one gap have a loose tie toward each other, so the first leans no
 // further to the end than the second.
-proof fn blocks_keep_order(woven: Woven, plan: Plan, own: Placer, a: Int, b: Int) {
-  require is_plan(woven, plan), own is :ours | :theirs
-  require woven.placers.get(a) == own, woven.placers.get(b) == own
-  require not plan.rides(a), not plan.rides(b), woven.list(own).precedes(a, b)
+proof fn blocks_keep_order(plan: Plan, own: Placer, a: Int, b: Int) {
+  require is_plan(plan), own is :ours | :theirs, plan.placer(a) == own, plan.placer(b) == own
+  require not plan.is_riding(a), not plan.is_riding(b), plan.list(own).precedes(a, b)
+  require plan.block(a) != plan.block(b)
   claim plan.goes_first(a, b)
 
-  is_in_its_block(woven, plan, own, a)
-  is_in_its_block(woven, plan, own, b)
-  if plan.block(a) != plan.block(b) {
-    (one, other) = (plan.blocks[plan.block(a)], plan.blocks[plan.block(b)])
-    prove one.owner(woven.placers) == own and other.owner(woven.placers) == own
-    prove plan.block(a) < plan.block(b)
-    prove one.gap <= other.gap
-    prove if one.gap == other.gap { one.lean <= 0 <= other.lean }
-  }
+  sits_in_its_block(plan, own, a)
+  sits_in_its_block(plan, own, b)
+  (one, other) = (plan.blocks[plan.block(a)], plan.blocks[plan.block(b)])
+  blocks_are_listed_in_order(plan.setting, plan.blocks, plan.seats, plan.rides, own, a, b)
+  prove one.gap <= other.gap
+  prove if one.gap == other.gap { one.lean <= 0 <= other.lean }
 }
 
-proof fn pair_keeps_order(woven: Woven, plan: Plan, own: Placer, a: Int, b: Int) {
-  require is_plan(woven, plan), follows_plan(woven, plan), own is :ours | :theirs
-  require woven.placers.get(a) == :both or (woven.placers.get(a) == own and not plan.rides(a))
-  require woven.placers.get(b) == :both or (woven.placers.get(b) == own and not plan.rides(b))
-  require woven.list(own).precedes(a, b)
-  claim woven.order.precedes(a, b)
+proof fn blocks_are_listed_in_order(
+  setting: Setting,
+  blocks: [Block],
+  seats: [Seat?],
+  rides: [Ride?],
+  own: Placer,
+  a: Int,
+  b: Int,
+) {
+  require are_rides(setting, blocks, seats, rides), own is :ours | :theirs
+  require setting.placer(a) == own, setting.placer(b) == own, setting.list(own).precedes(a, b)
+  claim block_of(a, seats) <= block_of(b, seats)
 
-  if woven.placers[a] == own { is_in_its_block(woven, plan, own, a) }
-  if woven.placers[b] == own { is_in_its_block(woven, plan, own, b) }
-  if woven.placers[a] == own and woven.placers[b] == own {
-    blocks_keep_order(woven, plan, own, a, b)
-  }
+  unfold are_rides(setting, blocks, seats, rides)
+  (one, other) = (blocks[block_of(a, seats)], blocks[block_of(b, seats)])
+  prove one.owner(setting.placers) == own and other.owner(setting.placers) == own
+  prove not setting.list(own).precedes(a, one.first())
+    and not setting.list(own).precedes(other.last(), b)
 }
 
-proof fn plan_keeps_places(woven: Woven, plan: Plan, own: Placer) {
-  require is_plan(woven, plan), follows_plan(woven, plan), own is :ours | :theirs
-  claim woven.keeps_places(own)
+proof fn pair_keeps_order(plan: Plan, own: Placer, a: Int, b: Int) {
+  require is_plan(plan), own is :ours | :theirs, plan.list(own).precedes(a, b)
+  require plan.placer(a) == :both or (plan.placer(a) == own and not plan.is_riding(a))
+  require plan.placer(b) == :both or (plan.placer(b) == own and not plan.is_riding(b))
+  claim plan.order.precedes(a, b)
 
-  prove every id, placer in woven.placers {
-    if woven.stays(own, id) { placer == :both or (placer == own and not plan.rides(id)) }
-  } by {
-    if placer == own and plan.rides(id) { rider_is_carried(woven, plan, own, id) }
-  }
-
-  prove every a in 0..woven.placers.size {
-    every b in 0..woven.placers.size {
-      if woven.stays(own, a) and woven.stays(own, b) and woven.list(own).precedes(a, b) {
-        woven.order.precedes(a, b)
-      }
+  if plan.placer(a) == own { sits_in_its_block(plan, own, a) }
+  if plan.placer(b) == own { sits_in_its_block(plan, own, b) }
+  if plan.placer(a) == own and plan.placer(b) == own {
+    if plan.block(a) == plan.block(b) {
+      block_keeps_order(plan, own, a, b)
+    } else {
+      blocks_keep_order(plan, own, a, b)
     }
-  } by {
-    pair_keeps_order(woven, plan, own, a, b)
   }
+}
+
+// Whether the id is a rider that lands just after `start`, or after something later.
+spec fn Plan.rides_from(self, id: Int, start: Int) -> Bool {
+  @is_riding(id) and (@ahead(id) == start or @order.precedes(start, @ahead(id)))
+}
+
+proof fn rider_lands_after(plan: Plan, id: Int) {
+  require is_laid_out(plan), plan.is_riding(id)
+  claim plan.placer(id) is :ours | :theirs and plan.order.precedes(plan.ahead(id), id)
+}
+
+proof fn only_riders_come_first(plan: Plan, id: Int, b: Int) {
+  require is_laid_out(plan), plan.is_riding(b)
+  require plan.order.precedes(plan.ahead(b), id), plan.order.precedes(id, b)
+  claim plan.rides_from(id, plan.ahead(b))
+
+  a = plan.ahead(b)
+  rider_lands_after(plan, b)
+  if plan.is_rider[plan.block(b)] {
+    prove plan.layout.precedes(a, b)
+    only_riders_are_tied_in(plan, a, id, b)
+  } else {
+    prove plan.placer(id) is :ours | :theirs
+    prove plan.gap(id) == plan.gap(b) and plan.lean(id) == riding_lean
+    prove ahead_of(plan.layout.chain(id), plan.rides) == a
+    if plan.is_rider[plan.block(id)] { prove plan.layout.precedes(plan.ahead(id), id) }
+  }
+}
+
+proof fn only_riders_are_tied_in(plan: Plan, a: Int, id: Int, b: Int) {
+  require is_laid_out(plan), plan.order.precedes(a, id), plan.order.precedes(id, b)
+  require plan.layout.chain(a) >= 0, plan.layout.chain(a) == plan.layout.chain(b)
+  require is_tied(a, id, b, plan.seats, plan.rides, plan.is_rider)
+  claim plan.rides_from(id, a)
+
+  prove plan.placer(id) is :ours | :theirs
+  prove plan.layout.precedes(a, id) and plan.layout.precedes(id, b)
+
+  unfold nests_blocks(plan.seats, plan.rides, plan.is_rider, plan.layout)
+  prove plan.is_rider[plan.block(id)]
+    and (plan.ahead(id) == a or plan.layout.precedes(a, plan.ahead(id)))
 }

@@ -30,11 +30,13 @@ proof fn same_proposals<T: Key + Copy>(
   require stands_for(woven.order, items, merged.order),
     has_indexes(items, woven.order, merged.order)
   require every id in 0..items.size { woven.order.holds(id) == woven.sides.survives(id) }
-  require are_placers(woven.sides, woven.placers)
+  require is_agreement(woven.sides, woven.nesting, woven.placers)
   require has_findings(woven.sides, woven.nesting, woven.placers, findings),
     has_reports(items, findings, merged)
   claim proposes(items, woven, :ours, proposals(base, ours, theirs, merged).0)
   claim proposes(items, woven, :theirs, proposals(base, ours, theirs, merged).1)
+
+  nested_is_shared(woven.sides, woven.nesting)
 }
 
 spec fn has_blocks<T: Key + Copy>(
@@ -66,7 +68,8 @@ proof fn same_carried<T: Key + Copy>(
   claim every a, left in items {
     every id, item in items {
       every b, right in items {
-        side.is_carried(left, item, right, other) == woven.is_carried(own, a, id, b)
+        side.is_sent_between(left, item, right, other) == woven.is_sent_between(own, a, id, b)
+          and side.is_carried(left, item, right, other) == woven.is_carried(own, a, id, b)
       }
     }
   }
@@ -85,7 +88,7 @@ proof fn same_carriers<T: Key + Copy>(
   require proposes(items, woven, own, side), proposes(items, woven, opposite(own), other)
   require every id, placer in woven.placers { woven.order.holds(id) == (placer != :nobody) }
   claim every id, item in items {
-    if own == :theirs and is_carrier(id, woven.sides, woven.placers) {
+    if own == :theirs and is_carrier(id, woven.sides, woven.nesting, woven.placers) {
       side.is_carrier(item, other)
     }
   }
@@ -95,7 +98,7 @@ proof fn same_carriers<T: Key + Copy>(
   prove every a, left in items {
     every id, item in items {
       every b, right in items {
-        if own == :theirs and is_sent_between(a, id, b, woven.sides, woven.placers) {
+        if own == :theirs and is_sent_between(a, id, b, woven.sides, woven.nesting, woven.placers) {
           side.is_sent_between(left, item, right, other)
         }
       }
@@ -141,18 +144,105 @@ proof fn same_intruder<T: Key + Copy>(
 
   same_blocks(items, woven, own, side)
   same_blocks(items, woven, opposite(own), other)
+  same_carried(items, woven, own, side, other)
   same_carried(items, woven, opposite(own), other, side)
+  (first, item, second) = (items[a], items[id], items[b])
   prove every left in 0..items.size {
     every right in 0..items.size {
       if woven.is_put_inside(own, a, left, id, right)
-          or woven.is_carried_inside(own, a, left, id, right, b) {
-        side.may_get_inside(items[a], items[id], items[b], other)
+          or woven.is_carried_inside(own, a, left, id, right, b)
+          or woven.is_carried_inside(opposite(own), a, left, id, right, b)
+          or woven.is_inside_host(own, left, id, b, right) {
+        side.may_get_inside(first, item, second, other)
       }
     }
   } by {
     prove side.order.has(items[left]) and side.order.has(items[right])
-    prove side.is_put_inside(items[a], items[left], items[id], items[right], other)
-      or side.is_carried_inside(items[a], items[left], items[id], items[right], items[b], other)
+    if woven.is_carried_inside(own, a, left, id, right, b) {
+      same_carried_inside(items, woven, own, side, other, a, left, id, right, b)
+    } else if woven.is_carried_inside(opposite(own), a, left, id, right, b) {
+      same_carried_inside(items, woven, opposite(own), other, side, a, left, id, right, b)
+    } else if woven.is_inside_host(own, left, id, b, right) {
+      prove side.is_inside_host(items[left], item, second, items[right], other)
+    } else {
+      prove side.is_put_inside(first, items[left], item, items[right], other)
+    }
+  }
+}
+
+proof fn same_carried_inside<T: Key + Copy>(
+  items: [T],
+  woven: Woven,
+  own: Placer,
+  side: Proposal<T>,
+  other: Proposal<T>,
+  a: Int,
+  left: Int,
+  id: Int,
+  right: Int,
+  b: Int,
+) {
+  require proposes(items, woven, own, side), proposes(items, woven, opposite(own), other)
+  require every each in [a, left, id, right, b] { 0 <= each < items.size }
+  require woven.is_carried_inside(own, a, left, id, right, b)
+  claim side.is_carried_inside(items[a], items[left], items[id], items[right], items[b], other)
+
+  same_blocks(items, woven, own, side)
+  same_blocks(items, woven, opposite(own), other)
+  prove side.is_carried(items[left], items[id], items[right], other)
+  prove every host, item in items {
+    if woven.are_in_one_block(opposite(own), left, host) and woven.order.is_between(a, host, b) {
+      side.order.has(item)
+        and other.are_in_one_block(items[left], item)
+        and is_between(side.order, items[a], item, items[b])
+    }
+  }
+}
+
+proof fn same_excuses<T: Key + Copy>(
+  items: [T],
+  woven: Woven,
+  own: Placer,
+  side: Proposal<T>,
+  other: Proposal<T>,
+) {
+  require proposes(items, woven, own, side), proposes(items, woven, opposite(own), other)
+  require every id, placer in woven.placers { woven.order.holds(id) == (placer != :nobody) }
+  claim every id, item in items {
+    if woven.is_sent_inside(own, id) { side.is_sent_inside(item, other) }
+  }
+
+  claim every a, left in items {
+    every b, right in items {
+      if woven.is_split_between(own, a, b) { side.is_split_between(left, right, other) }
+    }
+  }
+
+  same_carried(items, woven, own, side, other)
+  same_carriers(items, woven, own, side, other)
+}
+
+proof fn same_riders<T: Key + Copy>(
+  items: [T],
+  woven: Woven,
+  own: Placer,
+  side: Proposal<T>,
+  other: Proposal<T>,
+) {
+  require proposes(items, woven, own, side), proposes(items, woven, opposite(own), other)
+  require every id, placer in woven.placers { woven.order.holds(id) == (placer != :nobody) }
+  require own is :ours | :theirs, woven.goes_along(own)
+  claim side.goes_along(other)
+
+  same_carried(items, woven, own, side, other)
+  same_excuses(items, woven, own, side, other)
+  same_excuses(items, woven, opposite(own), other, side)
+  prove every a, left in items {
+    every id, item in items {
+      every b, right in items {
+        if side.must_go_along(left, item, right, other) { woven.must_go_along(own, a, id, b) }
+      }
+    }
   }
 }
 

@@ -3,165 +3,252 @@
 part of weave
 
 // Whether the order has the id between a and b, which this side put side by side.
-spec fn intrudes(woven: Woven, plan: Plan, own: Placer, a: Int, id: Int, b: Int) -> Bool {
-  is_plan(woven, plan)
-    and follows_plan(woven, plan)
+spec fn intrudes(plan: Plan, own: Placer, a: Int, id: Int, b: Int) -> Bool {
+  is_plan(plan)
     and own is :ours | :theirs
-    and woven.are_side_by_side(own, a, b)
-    and woven.order.precedes(a, id)
-    and woven.order.precedes(id, b)
+    and are_adjacent(plan.setting, own, a, b)
+    and plan.order.precedes(a, id)
+    and plan.order.precedes(id, b)
 }
 
-// The pair is in one block, or else one is settled, and then the other's block can't be a rider.
-proof fn pair_is_in_order(woven: Woven, plan: Plan, own: Placer, a: Int, b: Int) {
-  require is_plan(woven, plan), follows_plan(woven, plan), own is :ours | :theirs
-  require woven.are_side_by_side(own, a, b)
-  claim woven.order.precedes(a, b)
-  claim if woven.placers[a] == own and woven.placers[b] == own {
-    plan.block(a) == plan.block(b) and plan.layout.precedes(a, b)
-  }
-
-  claim if woven.placers[a] == own and woven.placers[b] == :both {
-    block = plan.blocks[plan.block(a)]
-    not plan.rides(a) and block.right == b and block.last() == a
-  }
-
-  claim if woven.placers[a] == :both and woven.placers[b] == own {
-    block = plan.blocks[plan.block(b)]
-    not plan.rides(b) and block.left == a and block.first() == b
-  }
-
-  if woven.placers[a] == own { is_in_its_block(woven, plan, own, a) }
-  if woven.placers[b] == own { is_in_its_block(woven, plan, own, b) }
-  if woven.placers[a] == :both or woven.placers[b] == :both {
-    pair_keeps_order(woven, plan, own, a, b)
-  }
+spec fn are_adjacent(setting: Setting, own: Placer, a: Int, b: Int) -> Bool {
+  setting.has_chosen(own, a)
+    and setting.has_chosen(own, b)
+    and setting.list(own).precedes(a, b)
+    and every id, seen in setting.stance(own).view {
+      seen == :nobody or not setting.list(own).is_between(a, id, b)
+    }
 }
 
-// Only a rider gets inside a block that has no settled item there.
-proof fn inside_a_block(woven: Woven, plan: Plan, own: Placer, a: Int, id: Int, b: Int) {
-  require intrudes(woven, plan, own, a, id, b)
-  require woven.placers[a] == own and woven.placers[b] == own
-  claim woven.may_get_inside(own, a, id, b)
+proof fn pair_is_in_order(plan: Plan, own: Placer, a: Int, b: Int) {
+  require is_plan(plan), own is :ours | :theirs, plan.woven().are_side_by_side(own, a, b)
+  claim are_adjacent(plan.setting, own, a, b) and plan.order.precedes(a, b)
 
-  pair_is_in_order(woven, plan, own, a, b)
-  is_in_its_block(woven, plan, own, b)
-  prove woven.placers[id] is :ours | :theirs
-  prove plan.layout.precedes(a, id) and plan.layout.precedes(id, b)
-  prove is_inside(a, id, b, plan.seats, plan.layout)
-  rider_is_carried(woven, plan, woven.placers[id], id)
-  left = plan.blocks[plan.block(id)].left else 0
-  right = plan.blocks[plan.block(id)].right else 0
-  if plan.block(left) == plan.block(a) {
+  has_same_choices(plan)
+  prove are_adjacent(plan.setting, own, a, b)
+  group_keeps_order(plan, own, a, b)
+}
+
+// The pair is in one block, or else one of them is shared, and is the other's neighbor.
+proof fn pair_is_in_blocks(plan: Plan, own: Placer, a: Int, b: Int) {
+  require is_plan(plan), own is :ours | :theirs, are_adjacent(plan.setting, own, a, b)
+  claim if plan.placer(a) == own and plan.placer(b) == own { plan.block(a) == plan.block(b) }
+  claim if plan.placer(a) == own and plan.placer(b) != own { plan.blocks[plan.block(a)].right == b }
+  claim if plan.placer(a) != own and plan.placer(b) == own { plan.blocks[plan.block(b)].left == a }
+
+  prove plan.setting.is_valid()
+
+  has_its_role(plan.setting, own, a)
+  has_its_role(plan.setting, own, b)
+  if plan.placer(a) == own { sits_in_its_block(plan, own, a) }
+  if plan.placer(b) == own { sits_in_its_block(plan, own, b) }
+}
+
+proof fn rider_is_allowed(plan: Plan, own: Placer, a: Int, id: Int, b: Int) {
+  require intrudes(plan, own, a, id, b), plan.rides_from(id, a)
+  claim plan.woven().may_get_inside(own, a, id, b)
+
+  (woven, owner) = (plan.woven(), plan.placer(id))
+  rider_lands_after(plan, id)
+  rider_is_carried(plan, owner, id)
+  (left, right) = plan.carriers(owner, id)
+  if plan.ahead(id) != a {
+    prove woven.order.is_between(a, plan.ahead(id), b)
+    prove woven.is_carried_inside(owner, a, left, id, right, b)
+  } else if owner != own {
     prove woven.is_put_inside(own, a, left, id, right)
   } else {
-    prove is_inside(a, left, b, plan.seats, plan.layout)
-    prove is_inside(a, right, b, plan.seats, plan.layout)
-    prove woven.is_carried_inside(own, a, left, id, right, b)
+    own_rider_comes_next(plan, own, a, id, b)
   }
 }
 
-// Next to a settled item, what gets inside is one of the other side's blocks, with all its riders.
-proof fn intruder_is_a_chain(woven: Woven, plan: Plan, own: Placer, a: Int, id: Int, b: Int) {
-  require intrudes(woven, plan, own, a, id, b)
-  require woven.placers[a] == :both or woven.placers[b] == :both
-  claim plan.rides(id) or woven.placers[id] == opposite(own)
-  claim woven.placers[id] is :ours | :theirs
-  claim plan.layout.chain(id) != plan.layout.chain(a)
-    and plan.layout.chain(id) != plan.layout.chain(b)
+// The only block of a side's that lands after an item of its own is the next one.
+proof fn own_rider_comes_next(plan: Plan, own: Placer, a: Int, id: Int, b: Int) {
+  require is_plan(plan), own is :ours | :theirs, are_adjacent(plan.setting, own, a, b)
+  require plan.placer(id) == own, plan.ahead(id) == a
+  claim not plan.order.precedes(id, b)
 
-  pair_is_in_order(woven, plan, own, a, b)
-  if woven.placers[id] == :both or (woven.placers[id] == own and not plan.rides(id)) {
-    if woven.placers[id] == own { is_in_its_block(woven, plan, own, id) }
-    if woven.list(own).precedes(id, a) { pair_keeps_order(woven, plan, own, id, a) }
-    if woven.list(own).precedes(b, id) { pair_keeps_order(woven, plan, own, b, id) }
-  }
+  sits_in_its_block(plan, own, id)
+  has_its_role(plan.setting, own, b)
+  has_its_ride(plan.setting, plan.blocks, plan.seats, plan.rides, own, id)
+  if plan.setting.hosts(own, id) is some(pair) { hosts_are_chosen(plan.setting, own, id, pair) }
+  prove plan.blocks[plan.block(id)].left == a
+  prove plan.block(b) == plan.block(id)
+  block_keeps_order(plan, own, id, b)
 }
 
-proof fn rider_beside_settled(woven: Woven, plan: Plan, own: Placer, a: Int, id: Int, b: Int) {
-  require intrudes(woven, plan, own, a, id, b), plan.rides(id)
-  require woven.placers[a] == :both or woven.placers[b] == :both
-  claim woven.may_get_inside(own, a, id, b)
+// Whether the id is a block's, and all three are where their sides put them.
+spec fn stays_between(plan: Plan, own: Placer, a: Int, id: Int, b: Int) -> Bool {
+  intrudes(plan, own, a, id, b)
+    and plan.is_grounded(own, a)
+    and plan.is_grounded(own, b)
+    and not plan.is_riding(id)
+}
 
-  intruder_is_a_chain(woven, plan, own, a, id, b)
-  rider_is_carried(woven, plan, woven.placers[id], id)
-  left = plan.blocks[plan.block(id)].left else 0
-  right = plan.blocks[plan.block(id)].right else 0
-  prove plan.layout.is_between(left, id, right)
-  prove woven.order.is_between(a, left, b) and woven.order.is_between(a, right, b)
-  prove woven.is_carried_inside(own, a, left, id, right, b)
+proof fn intruder_is_the_other_sides(plan: Plan, own: Placer, a: Int, id: Int, b: Int) {
+  require stays_between(plan, own, a, id, b)
+  claim plan.placer(id) == opposite(own)
+
+  prove plan.setting.is_valid()
+
+  if plan.is_grounded(own, id) {
+    if plan.placer(id) == own { sits_in_its_block(plan, own, id) }
+    if plan.list(own).precedes(id, a) { pair_keeps_order(plan, own, id, a) }
+    if plan.list(own).precedes(b, id) { pair_keeps_order(plan, own, b, id) }
+  }
 }
 
 // A block that's joined to the start of its gap leans there. Only one that's joined there too can
 // go before it, unless it's joined at both ends.
-proof fn block_after_settled(woven: Woven, plan: Plan, own: Placer, a: Int, id: Int, b: Int) {
-  require intrudes(woven, plan, own, a, id, b), not plan.rides(id)
-  require woven.placers[a] == :both and woven.placers[b] == own
-  claim woven.may_get_inside(own, a, id, b)
+proof fn block_after_settled(plan: Plan, own: Placer, a: Int, id: Int, b: Int) {
+  require stays_between(plan, own, a, id, b), plan.placer(a) == :both, plan.placer(b) == own
+  claim plan.woven().may_get_inside(own, a, id, b)
 
-  pair_is_in_order(woven, plan, own, a, b)
-  intruder_is_a_chain(woven, plan, own, a, id, b)
-  is_in_its_block(woven, plan, own, b)
-  is_in_its_block(woven, plan, opposite(own), id)
+  (woven, other) = (plan.woven(), opposite(own))
+  has_same_choices(plan)
+  pair_is_in_blocks(plan, own, a, b)
+  intruder_is_the_other_sides(plan, own, a, id, b)
+  sits_in_its_block(plan, own, b)
+  sits_in_its_block(plan, other, id)
   (block, intruder) = (plan.blocks[plan.block(b)], plan.blocks[plan.block(id)])
+  prove plan.list(:ours).indexes[a] == block.gap
   prove intruder.gap == block.gap and intruder.lean <= block.lean
-  if block.right is some(end) and woven.has_chosen(own, end) {
+  if block.right is some(end) and plan.placer(end) == :both and plan.setting.has_chosen(own, end) {
+    prove plan.list(other).is_between(a, id, end)
+    prove woven.are_in_one_block(own, a, end)
     prove woven.is_put_inside(own, a, a, id, end)
   } else {
+    nested_is_shared(plan.setting.sides, plan.setting.nesting)
+    prove block.lean <= -2
+    prove intruder.left is some(start)
+      and plan.placer(start) == :both
+      and plan.setting.has_chosen(other, start)
     prove intruder.left == a
-    prove woven.are_in_one_block(opposite(own), a, id)
+    prove woven.are_in_one_block(other, a, id)
   }
 }
 
 // The same holds at the end of a gap.
-proof fn block_before_settled(woven: Woven, plan: Plan, own: Placer, a: Int, id: Int, b: Int) {
-  require intrudes(woven, plan, own, a, id, b), not plan.rides(id)
-  require woven.placers[a] == own and woven.placers[b] == :both
-  claim woven.may_get_inside(own, a, id, b)
+proof fn block_before_settled(plan: Plan, own: Placer, a: Int, id: Int, b: Int) {
+  require stays_between(plan, own, a, id, b), plan.placer(a) == own, plan.placer(b) == :both
+  claim plan.woven().may_get_inside(own, a, id, b)
 
-  pair_is_in_order(woven, plan, own, a, b)
-  intruder_is_a_chain(woven, plan, own, a, id, b)
-  is_in_its_block(woven, plan, own, a)
-  is_in_its_block(woven, plan, opposite(own), id)
+  (woven, other) = (plan.woven(), opposite(own))
+  has_same_choices(plan)
+  pair_is_in_blocks(plan, own, a, b)
+  intruder_is_the_other_sides(plan, own, a, id, b)
+  sits_in_its_block(plan, own, a)
+  sits_in_its_block(plan, other, id)
   (block, intruder) = (plan.blocks[plan.block(a)], plan.blocks[plan.block(id)])
   prove intruder.gap == block.gap and intruder.lean >= block.lean
-  if block.left is some(start) and woven.has_chosen(own, start) {
+  if block.left is some(start)
+      and plan.placer(start) == :both
+      and plan.setting.has_chosen(own, start) {
+    prove plan.list(other).is_between(start, id, b)
+    prove woven.are_in_one_block(own, a, start) and woven.are_in_one_block(own, a, b)
     prove woven.is_put_inside(own, a, start, id, b)
   } else {
+    prove block.lean >= 2
+    prove intruder.right is some(end)
+      and plan.placer(end) == :both
+      and plan.setting.has_chosen(other, end)
     prove intruder.right == b
-    prove woven.are_in_one_block(opposite(own), id, b)
+    prove woven.are_in_one_block(other, id, b)
   }
 }
 
-proof fn intruder_is_allowed(woven: Woven, plan: Plan, own: Placer, a: Int, id: Int, b: Int) {
-  require intrudes(woven, plan, own, a, id, b)
-  claim woven.may_get_inside(own, a, id, b)
+proof fn block_between_settled(plan: Plan, own: Placer, a: Int, id: Int, b: Int) {
+  require stays_between(plan, own, a, id, b), plan.placer(a) == :both, plan.placer(b) == :both
+  claim plan.woven().may_get_inside(own, a, id, b)
 
-  if woven.placers[a] == own and woven.placers[b] == own {
-    inside_a_block(woven, plan, own, a, id, b)
-  } else if plan.rides(id) {
-    rider_beside_settled(woven, plan, own, a, id, b)
-  } else if woven.placers[b] == own {
-    block_after_settled(woven, plan, own, a, id, b)
-  } else if woven.placers[a] == own {
-    block_before_settled(woven, plan, own, a, id, b)
+  has_same_choices(plan)
+  intruder_is_the_other_sides(plan, own, a, id, b)
+  sits_in_its_block(plan, opposite(own), id)
+  prove plan.woven().is_put_inside(own, a, a, id, b)
+}
+
+proof fn intruder_is_inside_host(
+  plan: Plan,
+  own: Placer,
+  a: Int,
+  id: Int,
+  b: Int,
+  pair: Neighbors,
+) {
+  require intrudes(plan, own, a, id, b), plan.placer(b) != own
+  require plan.is_bound(own, a), plan.setting.hosts(own, a) == pair
+  require plan.is_bound(own, b), plan.setting.hosts(own, b) == pair
+  claim plan.woven().may_get_inside(own, a, id, b)
+
+  bound_is_carried(plan, own, a, pair)
+  bound_is_carried(plan, own, b, pair)
+  if plan.order.precedes(pair.left, a) {
+    prove plan.woven().is_inside_host(own, pair.left, id, b, pair.right)
   } else {
-    intruder_is_a_chain(woven, plan, own, a, id, b)
-    is_in_its_block(woven, plan, opposite(own), id)
-    prove woven.is_put_inside(own, a, a, id, b)
+    prove plan.woven().is_inside_host(own, pair.right, id, b, pair.left)
   }
 }
 
-proof fn plan_keeps_blocks(woven: Woven, plan: Plan, own: Placer) {
-  require is_plan(woven, plan), follows_plan(woven, plan), own is :ours | :theirs
-  claim woven.keeps_blocks(own)
+proof fn intruder_is_allowed(plan: Plan, own: Placer, a: Int, id: Int, b: Int) {
+  require intrudes(plan, own, a, id, b)
+  claim plan.woven().may_get_inside(own, a, id, b)
 
+  pair_is_in_blocks(plan, own, a, b)
+  if plan.placer(a) == own and plan.placer(b) == own {
+    intruder_is_a_rider(plan, own, a, id, b)
+    rider_is_allowed(plan, own, a, id, b)
+    return
+  }
+
+  if plan.placer(a) == own and plan.block(a) == plan.block(b) { block_keeps_order(plan, own, a, b) }
+  pair_has_one_fate(plan, own, a, b)
+  if plan.setting.goes(own, a) and plan.setting.hosts(own, a) is some(pair) {
+    if plan.placer(b) == own {
+      bound_has_a_stop(plan, own, b, pair)
+      has_its_ride(plan.setting, plan.blocks, plan.seats, plan.rides, own, b)
+      only_riders_come_first(plan, id, b)
+      rider_is_allowed(plan, own, a, id, b)
+    } else {
+      intruder_is_inside_host(plan, own, a, id, b, pair)
+    }
+  } else if plan.is_riding(id) {
+    rider_lands_after(plan, id)
+    if plan.order.precedes(plan.ahead(id), a) { only_riders_come_first(plan, a, id) }
+    rider_is_allowed(plan, own, a, id, b)
+  } else if plan.placer(b) == own {
+    block_after_settled(plan, own, a, id, b)
+  } else if plan.placer(a) == own {
+    block_before_settled(plan, own, a, id, b)
+  } else {
+    block_between_settled(plan, own, a, id, b)
+  }
+}
+
+// Only a rider gets inside a block.
+proof fn intruder_is_a_rider(plan: Plan, own: Placer, a: Int, id: Int, b: Int) {
+  require intrudes(plan, own, a, id, b), plan.placer(a) == own, plan.block(a) == plan.block(b)
+  claim plan.rides_from(id, a)
+
+  if plan.block(id) == plan.block(a) {
+    block_keeps_order(plan, own, a, id)
+    block_keeps_order(plan, own, id, b)
+    prove plan.setting.is_valid()
+  }
+
+  only_riders_are_tied_in(plan, a, id, b)
+}
+
+proof fn plan_keeps_blocks(plan: Plan, own: Placer) {
+  require is_plan(plan), own is :ours | :theirs
+  claim plan.woven().keeps_blocks(own)
+
+  woven = plan.woven()
   prove every a in 0..woven.placers.size {
     every b in 0..woven.placers.size {
       if woven.are_side_by_side(own, a, b) { woven.order.precedes(a, b) }
     }
   } by {
-    pair_is_in_order(woven, plan, own, a, b)
+    pair_is_in_order(plan, own, a, b)
   }
 
   prove every a in 0..woven.placers.size {
@@ -175,6 +262,7 @@ proof fn plan_keeps_blocks(woven: Woven, plan: Plan, own: Placer) {
       }
     }
   } by {
-    intruder_is_allowed(woven, plan, own, a, id, b)
+    pair_is_in_order(plan, own, a, b)
+    intruder_is_allowed(plan, own, a, id, b)
   }
 }

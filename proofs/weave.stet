@@ -4,10 +4,10 @@ part of weave
 
 // Whether each chain's ids have the gap and lean of its first block, and the ranks go up along each
 // chain, and from one to the next.
-spec fn are_slots(slots: [Slot], blocks: [Block], layout: Layout) -> Bool {
+spec fn are_slots(slots: [Slot], spots: [Spot], layout: Layout) -> Bool {
   every id, slot in slots {
-    if blocks.get(layout.chain(id)) is some(block) {
-      slot.0 == block.gap and slot.1 == block.lean and every other, later in slots {
+    if spots.get(layout.chain(id)) is some(spot) {
+      slot.0 == spot.gap and slot.1 == spot.lean and every other, later in slots {
         if layout.chain(id) < layout.chain(other) or layout.precedes(id, other) { slot.2 < later.2 }
       }
     }
@@ -16,22 +16,19 @@ spec fn are_slots(slots: [Slot], blocks: [Block], layout: Layout) -> Bool {
 
 spec fn are_slots_so_far(
   slots: [Slot],
-  blocks: [Block],
+  spots: [Spot],
   layout: Layout,
   is_done: [Bool],
   rank: Int,
 ) -> Bool {
   is_done.size == slots.size and every id, slot in slots {
-    if is_done[id] and blocks.get(layout.chain(id)) is some(block) {
-      slot.0 == block.gap
-        and slot.1 == block.lean
-        and slot.2 < rank
-        and every other, later in slots {
-          if is_done[other]
-              and (layout.chain(id) < layout.chain(other) or layout.precedes(id, other)) {
-            slot.2 < later.2
-          }
+    if is_done[id] and spots.get(layout.chain(id)) is some(spot) {
+      slot.0 == spot.gap and slot.1 == spot.lean and slot.2 < rank and every other, later in slots {
+        if is_done[other]
+            and (layout.chain(id) < layout.chain(other) or layout.precedes(id, other)) {
+          slot.2 < later.2
         }
+      }
     }
   }
 }
@@ -58,7 +55,19 @@ proof fn same_order(list: Listing, ids: [Id]) {
 }
 
 proof fn blocks_are_apart(sides: Sides, placers: [Placer], their_view: [Placer], blocks: [Block]) {
-  require are_placers(sides, placers), is_their_view(their_view, sides, placers)
+  require are_placers(sides, placers), is_view_of(their_view, placers)
   require are_blocks(sides, placers, their_view, blocks)
   claim are_apart(blocks, placers.size)
+}
+
+proof fn plan_is_right(plan: Plan) {
+  require is_plan(plan)
+  claim plan.woven().is_right()
+
+  plan_keeps_places(plan, :ours)
+  plan_keeps_places(plan, :theirs)
+  plan_goes_along(plan, :ours)
+  plan_goes_along(plan, :theirs)
+  plan_keeps_blocks(plan, :ours)
+  plan_keeps_blocks(plan, :theirs)
 }

@@ -1,0 +1,234 @@
+// Why just the riders, and the items that they're bound to, leave their side's order.
+
+part of weave
+
+spec fn Plan.woven(self) -> Woven {
+  Woven {
+    sides: @setting.sides,
+    nesting: @setting.nesting,
+    placers: @setting.placers,
+    order: @order,
+  }
+}
+
+proof fn has_same_choices(plan: Plan) {
+  require is_plan(plan)
+  claim plan.setting.is_valid()
+  claim every id in 0..plan.seats.size {
+    plan.woven().has_chosen(:ours, id) == plan.setting.has_chosen(:ours, id)
+      and plan.woven().has_chosen(:theirs, id) == plan.setting.has_chosen(:theirs, id)
+  }
+
+  prove plan.setting.is_valid()
+}
+
+proof fn stretch_is_one_block(plan: Plan, own: Placer, a: Int, b: Int) {
+  require is_plan(plan), own is :ours | :theirs
+  claim plan.woven().has_chosen_between(own, a, b) == keeps_nothing_between(
+    a,
+    b,
+    side_of(own, plan.setting.sides),
+    side_of(opposite(own), plan.setting.sides),
+  )
+
+  prove plan.setting.is_valid()
+  prove every id in 0..plan.seats.size {
+    if plan.list(own).holds(id) {
+      plan.setting.is_anchor(own, id)
+        == (plan.order.holds(id)
+          and not plan.woven().has_chosen(own, id)
+          and not plan.woven().has_lost(own, id))
+    }
+  } by {
+    has_its_role(plan.setting, own, id)
+  }
+}
+
+proof fn bound_is_carried(plan: Plan, own: Placer, id: Int, pair: Neighbors) {
+  require is_plan(plan),
+    own is :ours | :theirs,
+    plan.is_bound(own, id),
+    plan.setting.hosts(own, id) == pair
+  claim plan.woven().is_carried(own, pair.left, id, pair.right)
+  claim plan.woven().are_in_one_block(opposite(own), pair.left, plan.stop(own, id))
+  claim plan.woven().are_in_one_block(opposite(own), pair.right, plan.stop(own, id))
+
+  stop = plan.stop(own, id)
+  has_same_choices(plan)
+  bound_has_a_stop(plan, own, id, pair)
+  hosts_are_chosen(plan.setting, own, id, pair)
+  stop_is_in_host(plan.setting, own, id, pair, stop)
+  bound_lands_between(plan, own, id, pair)
+  stretch_is_one_block(plan, own, pair.left, pair.right)
+  stretch_is_one_block(plan, opposite(own), pair.left, pair.right)
+}
+
+// The two that a rider goes along with.
+spec fn Plan.carriers(self, own: Placer, id: Int) -> (Int, Int) {
+  if @is_bound(own, id) and @setting.hosts(own, id) is some(pair) { return (pair.left, pair.right) }
+  block = @blocks.get(@block(id)) else return (-1, -1)
+  (block.left else -1, block.right else -1)
+}
+
+proof fn rider_is_carried(plan: Plan, own: Placer, id: Int) {
+  require is_plan(plan), own is :ours | :theirs, plan.placer(id) == own, plan.is_riding(id)
+  claim plan.woven().is_carried(own, plan.carriers(own, id).0, id, plan.carriers(own, id).1)
+  claim plan.woven().are_in_one_block(opposite(own), plan.carriers(own, id).0, plan.ahead(id))
+  claim plan.woven().are_in_one_block(opposite(own), plan.carriers(own, id).1, plan.ahead(id))
+
+  if plan.is_bound(own, id) and plan.setting.hosts(own, id) is some(pair) {
+    bound_is_carried(plan, own, id, pair)
+  } else {
+    (left, right) = plan.carriers(own, id)
+    has_same_choices(plan)
+    rider_lands_after(plan, id)
+    sits_in_its_block(plan, own, id)
+    has_its_ride(plan.setting, plan.blocks, plan.seats, plan.rides, own, id)
+    prove not is_beside_shared(plan.blocks[plan.block(id)], plan.setting, own)
+    prove plan.setting.has_grouped(opposite(own), left, right)
+    free_lands_between(plan, own, id, left, right)
+    group_is_one_stretch(plan.setting, opposite(own), left, right)
+    stretch_is_one_block(plan, opposite(own), left, right)
+    prove plan.woven().has_chosen_between(own, left, right)
+  }
+}
+
+proof fn staying_is_grounded(plan: Plan, own: Placer, id: Int) {
+  require is_plan(plan), own is :ours | :theirs, plan.woven().stays(own, id)
+  claim plan.is_grounded(own, id)
+
+  has_same_choices(plan)
+  has_its_role(plan.setting, own, id)
+  if plan.placer(id) == own and plan.is_riding(id) { rider_is_carried(plan, own, id) }
+  if plan.placer(id) == opposite(own) and plan.setting.hosts(own, id) is some(pair) {
+    bound_is_carried(plan, own, id, pair)
+  }
+}
+
+proof fn plan_keeps_places(plan: Plan, own: Placer) {
+  require is_plan(plan), own is :ours | :theirs
+  claim plan.woven().keeps_places(own)
+
+  woven = plan.woven()
+  prove every a in 0..woven.placers.size {
+    every b in 0..woven.placers.size {
+      if woven.stays(own, a) and woven.stays(own, b) and woven.list(own).precedes(a, b) {
+        woven.order.precedes(a, b)
+      }
+    }
+  } by {
+    staying_is_grounded(plan, own, a)
+    staying_is_grounded(plan, own, b)
+    pair_keeps_order(plan, own, a, b)
+  }
+}
+
+// A block that was sent between two anchors has them as its hosts.
+proof fn sent_has_hosts(plan: Plan, own: Placer, left: Int, id: Int, right: Int) {
+  require is_plan(plan), own is :ours | :theirs, plan.woven().must_go_along(own, left, id, right)
+  require plan.list(own).precedes(left, right)
+  claim plan.setting.hosts(own, id) is some(pair) and pair.left == left and pair.right == right
+  claim plan.setting.has_grouped(opposite(own), left, right)
+
+  (setting, other) = (plan.setting, opposite(own))
+  has_same_choices(plan)
+  has_its_role(setting, other, left)
+  has_its_role(setting, other, right)
+  stretch_is_one_block(plan, own, left, right)
+  stretch_is_one_block(plan, other, left, right)
+  prove setting.is_anchor(own, left) and setting.is_anchor(own, right)
+  prove is_sent_into(left, id, right, side_of(own, setting.sides), side_of(other, setting.sides))
+}
+
+// A member of a circle was sent inside another block.
+proof fn sent_goes(plan: Plan, own: Placer, id: Int, pair: Neighbors) {
+  require is_plan(plan), own is :ours | :theirs, plan.setting.hosts(own, id) == pair
+  require plan.setting.has_grouped(opposite(own), pair.left, pair.right)
+  require not plan.woven().is_sent_inside(opposite(own), pair.left)
+  claim plan.setting.goes(own, id)
+
+  setting = plan.setting
+  has_same_choices(plan)
+  hosts_are_chosen(setting, own, id, pair)
+  if own == :theirs and setting.nesting.circles.is_member[pair.left] {
+    member_leads_on(setting.nesting.circles, pair.left)
+    prove setting.hosts(:theirs, pair.left) is none
+    if setting.hosts(:ours, pair.left) is some(outer) {
+      hosts_are_chosen(setting, :ours, pair.left, outer)
+      stretch_is_one_block(plan, :ours, outer.left, outer.right)
+      stretch_is_one_block(plan, :theirs, outer.left, outer.right)
+      prove plan.woven().is_sent_between(:ours, outer.left, pair.left, outer.right)
+    }
+  }
+}
+
+// A block that shares nothing has its hosts as its neighbors, unless its group is split.
+proof fn free_has_its_hosts(plan: Plan, own: Placer, id: Int, pair: Neighbors) {
+  require is_plan(plan), own is :ours | :theirs, plan.placer(id) == own
+  require plan.setting.hosts(own, id) == pair,
+    not plan.woven().is_split_between(own, pair.left, pair.right)
+  require plan.setting.has_grouped(opposite(own), pair.left, pair.right)
+  require not is_beside_shared(plan.blocks[plan.block(id)], plan.setting, own)
+  claim plan.ahead(id) == plan.setting.first(opposite(own), pair.left, pair.right)
+
+  (setting, block) = (plan.setting, plan.blocks[plan.block(id)])
+  sits_in_its_block(plan, own, id)
+  hosts_are_chosen(setting, own, id, pair)
+  has_its_role(setting, own, pair.left)
+  has_its_role(setting, own, pair.right)
+  prove every each in 0..plan.seats.size {
+    if plan.list(own).is_between(pair.left, each, pair.right) {
+      setting.stance(own).view[each] == :nobody or setting.has_chosen(own, each)
+    }
+  }
+
+  prove block.left == pair.left and block.right == pair.right
+  prove own == :ours or not setting.pins.holds(pair.left, block.ids, pair.right)
+  has_its_ride(setting, plan.blocks, plan.seats, plan.rides, own, id)
+}
+
+proof fn sent_lands_between(plan: Plan, own: Placer, left: Int, id: Int, right: Int) {
+  require is_plan(plan), own is :ours | :theirs, plan.woven().must_go_along(own, left, id, right)
+  require plan.list(own).precedes(left, right)
+  claim plan.order.is_between(left, id, right)
+
+  has_same_choices(plan)
+  sent_has_hosts(plan, own, left, id, right)
+  pair = plan.setting.hosts(own, id) else return
+  sent_goes(plan, own, id, pair)
+  if plan.is_bound(own, id) {
+    bound_lands_between(plan, own, id, pair)
+  } else {
+    prove plan.placer(id) == own
+    free_has_its_hosts(plan, own, id, pair)
+    hosts_are_chosen(plan.setting, own, id, pair)
+    ahead = plan.ahead(id)
+    has_its_role(plan.setting, opposite(own), ahead)
+    prove has_had_its_turn(plan.block(id), plan.seats, plan.rides, plan.is_rider)
+    if plan.block(ahead) == plan.block(id) { block_keeps_order(plan, own, id, ahead) }
+    if plan.placer(ahead) == opposite(own) and plan.is_riding(ahead) {
+      rider_is_carried(plan, opposite(own), ahead)
+      prove plan.woven().is_sent_inside(opposite(own), ahead)
+    }
+
+    free_lands_between(plan, own, id, left, right)
+  }
+}
+
+proof fn plan_goes_along(plan: Plan, own: Placer) {
+  require is_plan(plan), own is :ours | :theirs
+  claim plan.woven().goes_along(own)
+
+  woven = plan.woven()
+  prove every left in 0..woven.placers.size {
+    every id in 0..woven.placers.size {
+      every right in 0..woven.placers.size {
+        if woven.must_go_along(own, left, id, right) and woven.list(own).precedes(left, right) {
+          woven.order.is_between(left, id, right)
+        }
+      }
+    }
+  } by {
+    sent_lands_between(plan, own, left, id, right)
+  }
+}

@@ -1,0 +1,438 @@
+// Why a group is in order though its blocks ride on different items, and why a rider ends up
+// between its neighbors.
+
+part of weave
+
+// Whether the block is next to an item that its side shares.
+spec fn is_beside_shared(block: Block, setting: Setting, own: Placer) -> Bool {
+  (block.left is some(left) and setting.has_chosen(own, left))
+    or (block.right is some(right) and setting.has_chosen(own, right))
+}
+
+// This is `Setting.is_ride`, for any id of the block.
+proof fn has_its_ride(
+  setting: Setting,
+  blocks: [Block],
+  seats: [Seat?],
+  rides: [Ride?],
+  own: Placer,
+  id: Int,
+) {
+  require are_rides(setting, blocks, seats, rides),
+    own is :ours | :theirs,
+    setting.placer(id) == own
+  claim 0 <= block_of(id, seats) < blocks.size and rides.size == blocks.size and setting.is_valid()
+  claim setting.hosts(own, id) == setting.hosts(own, blocks[block_of(id, seats)].first())
+  claim is_ride_of(id, blocks[block_of(id, seats)], rides[block_of(id, seats)], setting, own)
+
+  is_in_its_block(setting, blocks, seats, rides, own, id)
+  block = blocks[block_of(id, seats)]
+  prove setting.has_grouped(own, id, block.first())
+  group_is_one_stretch(setting, own, id, block.first())
+  if setting.hosts(own, id) is some(pair) {
+    hosts_are_chosen(setting, own, id, pair)
+    has_its_role(setting, own, pair.left)
+    has_its_role(setting, own, pair.right)
+    prove block.left is some(left) and not setting.list(own).precedes(left, pair.left)
+    prove block.right is some(right) and not setting.list(own).precedes(pair.right, right)
+  }
+}
+
+spec fn is_ride_of(id: Int, block: Block, ride: Ride?, setting: Setting, own: Placer) -> Bool {
+  other = opposite(own)
+  if not is_beside_shared(block, setting, own) {
+    left = block.left else return ride is none
+    right = block.right else return ride is none
+    is_held = own == :theirs and setting.pins.holds(left, block.ids, right)
+    if is_held or not setting.has_grouped(other, left, right) { return ride is none }
+    ride is some(found) and not found.is_bound and found.ahead == setting.first(other, left, right)
+  } else if setting.hosts(own, id) is some(pair) and setting.goes(own, id) {
+    ride is some(found)
+      and found.is_bound
+      and setting.is_stop(own, pair, found.ahead)
+      and block.left is some(left)
+      and found.ahead
+        == if setting.has_chosen(own, left) {
+          left
+        } else {
+          setting.first(other, pair.left, pair.right)
+        }
+  } else {
+    ride is none
+  }
+}
+
+spec fn heights_of(setting: Setting, blocks: [Block]) -> List<Int> {
+  blocks.map(block => setting.height(block.owner(setting.placers), block.first()))
+}
+
+proof fn riders_are_lower(setting: Setting, blocks: [Block], seats: [Seat?], rides: [Ride?]) {
+  require are_rides(setting, blocks, seats, rides)
+  claim are_heights(heights_of(setting, blocks), seats, rides)
+
+  heights = heights_of(setting, blocks)
+  prove rides.size == blocks.size
+  prove every index, height in heights {
+    ahead_of(index, rides) < seats.size
+      and if is_bound(index, rides)
+          and heights.get(block_of(ahead_of(index, rides), seats)) is some(above) {
+            height < above
+          }
+  } by {
+    rider_is_lower(setting, blocks, seats, rides, index)
+  }
+}
+
+proof fn rider_is_lower(
+  setting: Setting,
+  blocks: [Block],
+  seats: [Seat?],
+  rides: [Ride?],
+  index: Int,
+) {
+  require are_rides(setting, blocks, seats, rides), 0 <= index < blocks.size
+  claim ahead_of(index, rides) < seats.size
+  claim if is_bound(index, rides)
+      and blocks.get(block_of(ahead_of(index, rides), seats)) is some(host) {
+    setting.height(blocks[index].owner(setting.placers), blocks[index].first())
+      < setting.height(host.owner(setting.placers), host.first())
+  }
+
+  (id, own, ahead) =
+    (blocks[index].first(), blocks[index].owner(setting.placers), ahead_of(index, rides))
+  prove own is :ours | :theirs
+    and block_of(id, seats) == index
+    and seats.size == setting.placers.size
+  has_its_ride(setting, blocks, seats, rides, own, id)
+  if is_bound(index, rides) and setting.hosts(own, id) is some(pair) {
+    stop_is_in_host(setting, own, id, pair, ahead)
+    if block_of(ahead, seats) >= 0 {
+      prove setting.placer(ahead) == opposite(own) by {
+        seated_is_placed(setting, blocks, seats, rides, ahead)
+      }
+
+      is_in_its_block(setting, blocks, seats, rides, opposite(own), ahead)
+      has_its_ride(setting, blocks, seats, rides, opposite(own), ahead)
+    }
+  }
+}
+
+proof fn seated_is_placed(
+  setting: Setting,
+  blocks: [Block],
+  seats: [Seat?],
+  rides: [Ride?],
+  id: Int,
+) {
+  require are_rides(setting, blocks, seats, rides), block_of(id, seats) >= 0
+  claim setting.placer(id) is :ours | :theirs
+}
+
+// Whether the id goes to its hosts with the rest of its group, because that shares an item.
+spec fn Plan.is_bound(self, own: Placer, id: Int) -> Bool {
+  @setting.goes(own, id)
+    and (@setting.shares(own, id)
+      or (@placer(id) == own
+        and @blocks.get(@block(id)) is some(block)
+        and is_beside_shared(block, @setting, own)))
+}
+
+// The item of the other side's group that a bound id is, or lands after.
+spec fn Plan.stop(self, own: Placer, id: Int) -> Int {
+  if @placer(id) == own { @ahead(id) } else { id }
+}
+
+proof fn bound_has_a_stop(plan: Plan, own: Placer, id: Int, pair: Neighbors) {
+  require is_plan(plan),
+    own is :ours | :theirs,
+    plan.is_bound(own, id),
+    plan.setting.hosts(own, id) == pair
+  claim plan.setting.is_valid() and plan.setting.is_stop(own, pair, plan.stop(own, id))
+  claim plan.is_riding(id) or plan.placer(id) != own
+  claim plan.stop(own, id) == plan.setting.first(opposite(own), pair.left, pair.right)
+    or (plan.setting.shares(own, plan.stop(own, id))
+      and not plan.list(own).precedes(id, plan.stop(own, id)))
+
+  prove plan.setting.is_valid()
+
+  hosts_are_chosen(plan.setting, own, id, pair)
+  if plan.placer(id) == own {
+    sits_in_its_block(plan, own, id)
+    has_its_ride(plan.setting, plan.blocks, plan.seats, plan.rides, own, id)
+    stop_is_in_host(plan.setting, own, id, pair, plan.ahead(id))
+    has_its_role(plan.setting, opposite(own), plan.ahead(id))
+    prove has_had_its_turn(plan.block(id), plan.seats, plan.rides, plan.is_rider)
+  }
+}
+
+// Whether the id is where its side put it.
+spec fn Plan.is_grounded(self, own: Placer, id: Int) -> Bool {
+  @placer(id) == :both or (@placer(id) == own and not @is_riding(id))
+}
+
+// Two ids of a group that aren't in one block are both bound, or both grounded.
+proof fn group_has_one_fate(plan: Plan, own: Placer, a: Int, b: Int) {
+  require is_plan(plan), own is :ours | :theirs, plan.setting.has_grouped(own, a, b)
+  require a != b, plan.placer(a) != own or plan.block(a) != plan.block(b)
+  claim if plan.setting.goes(own, a) { plan.is_bound(own, a) } else { plan.is_grounded(own, a) }
+  claim if plan.placer(a) == own and plan.list(own).precedes(b, a) {
+    plan.blocks[plan.block(a)].left is some(left)
+      and plan.setting.shares(own, left)
+      and not plan.list(own).precedes(left, b)
+  }
+
+  prove plan.setting.is_valid()
+
+  has_its_role(plan.setting, own, a)
+  has_its_role(plan.setting, own, b)
+  if plan.placer(a) == own {
+    sits_in_its_block(plan, own, a)
+    prove is_beside_shared(plan.blocks[plan.block(a)], plan.setting, own)
+    has_its_ride(plan.setting, plan.blocks, plan.seats, plan.rides, own, a)
+  }
+}
+
+// Whether the two are in one group, or are sure to be where their side put them.
+spec fn Plan.are_linked(self, own: Placer, a: Int, b: Int) -> Bool {
+  @list(own).precedes(a, b)
+    and (@setting.has_grouped(own, a, b) or (@is_grounded(own, a) and @is_grounded(own, b)))
+}
+
+// If their group is split between two stops, a visitor has pinned both.
+proof fn stops_are_linked(plan: Plan, own: Placer, id: Int, pair: Neighbors, a: Int, b: Int) {
+  require is_plan(plan), own is :ours | :theirs
+  require plan.setting.hosts(own, id) == pair, plan.setting.goes(own, id)
+  require plan.setting.is_stop(own, pair, a), plan.setting.is_stop(own, pair, b)
+  require plan.list(opposite(own)).precedes(a, b)
+  claim plan.are_linked(opposite(own), a, b)
+
+  setting = plan.setting
+  prove setting.is_valid()
+  hosts_are_chosen(setting, own, id, pair)
+  stop_is_in_host(setting, own, id, pair, a)
+  stop_is_in_host(setting, own, id, pair, b)
+  if not setting.has_grouped(opposite(own), a, b) {
+    prove own == :ours and not setting.has_grouped(:theirs, pair.left, pair.right)
+    prove every split in 0..setting.placers.size {
+      if setting.list(:theirs).is_between(a, split, b)
+          and setting.their_view[split] != :nobody
+          and not setting.has_chosen(:theirs, split) {
+        plan.is_grounded(:theirs, a) and plan.is_grounded(:theirs, b)
+      }
+    } by {
+      split_stop_is_grounded(plan, id, pair, a, split)
+      split_stop_is_grounded(plan, id, pair, b, split)
+    }
+  }
+}
+
+proof fn split_stop_is_grounded(plan: Plan, id: Int, pair: Neighbors, stop: Int, split: Int) {
+  require is_plan(plan), plan.setting.hosts(:ours, id) == pair, plan.setting.goes(:ours, id)
+  require plan.setting.pins.has_visitor.get(pair.left) == true,
+    plan.setting.is_stop(:ours, pair, stop)
+  require plan.list(:theirs).is_between(pair.left, split, pair.right)
+  require plan.setting.their_view.get(split) != :nobody, not plan.setting.has_chosen(:theirs, split)
+  claim plan.is_grounded(:theirs, stop)
+
+  setting = plan.setting
+  prove setting.is_valid()
+  hosts_are_chosen(setting, :ours, id, pair)
+  stop_is_in_host(setting, :ours, id, pair, stop)
+  split_has_no_hosts(setting, id, pair, stop, split)
+  has_its_role(setting, :theirs, stop)
+  if plan.placer(stop) == :theirs {
+    has_its_role(setting, :ours, stop)
+    prove setting.pins.is_pinned.get(stop) == true
+    sits_in_its_block(plan, :theirs, stop)
+    has_its_ride(setting, plan.blocks, plan.seats, plan.rides, :theirs, stop)
+    block = plan.blocks[plan.block(stop)]
+    if block.left is some(left) and block.right is some(right) {
+      prove setting.list(:theirs).is_between(pair.left, left, pair.right)
+        or setting.list(:theirs).is_between(pair.left, right, pair.right)
+      prove setting.pins.holds(left, block.ids, right)
+    }
+  }
+}
+
+proof fn split_has_no_hosts(setting: Setting, id: Int, pair: Neighbors, stop: Int, split: Int) {
+  require setting.is_valid(), setting.hosts(:ours, id) == pair
+  require setting.pins.has_visitor.get(pair.left) == true
+  require setting.are_in_one_stretch(:theirs, pair.left, stop)
+  require setting.list(:theirs).is_between(pair.left, split, pair.right)
+  require setting.their_view.get(split) != :nobody, not setting.has_chosen(:theirs, split)
+  claim setting.hosts(:theirs, stop) is none
+
+  hosts_are_chosen(setting, :ours, id, pair)
+  prove setting.are_in_one_stretch(:theirs, pair.left, split)
+  prove is_lost(split, setting.sides, setting.nesting, setting.placers)
+  prove setting.pins.is_spanned[split]
+  stretch_has_one_pair(setting, :theirs, pair.left, split)
+  stretch_has_one_pair(setting, :theirs, pair.left, stop)
+}
+
+// Whether b comes after a, and after all the riders that follow it.
+spec fn Plan.is_beyond(self, a: Int, b: Int) -> Bool {
+  opaque
+
+  any id in 0..@seats.size { @ends_riders(a, id, b) }
+}
+
+spec fn Plan.ends_riders(self, a: Int, id: Int, b: Int) -> Bool {
+  @order.precedes(a, id) and (id == b or @order.precedes(id, b)) and not @rides_from(id, a)
+}
+
+// What's beyond an id is beyond its riders too.
+proof fn is_beyond_its_riders(plan: Plan, rider: Int, beyond: Int, b: Int) {
+  require is_laid_out(plan), plan.is_riding(rider), plan.is_beyond(plan.ahead(rider), beyond)
+  require beyond == b or plan.order.precedes(beyond, b)
+  claim plan.order.precedes(rider, b) and plan.is_beyond(rider, b)
+
+  rider_lands_after(plan, rider)
+  unfold plan.is_beyond(plan.ahead(rider), beyond)
+  prove every id in 0..plan.seats.size {
+    if plan.ends_riders(plan.ahead(rider), id, beyond) { plan.ends_riders(rider, id, b) }
+  } by {
+    if plan.order.precedes(id, rider) { only_riders_come_first(plan, id, rider) }
+  }
+}
+
+// A bound group is in order because its stops are, and those are in a higher group.
+proof fn group_keeps_order(plan: Plan, own: Placer, a: Int, b: Int) {
+  require is_plan(plan), own is :ours | :theirs, plan.are_linked(own, a, b)
+  claim plan.order.precedes(a, b)
+  claim if plan.setting.is_free(own, a) { plan.is_beyond(a, b) }
+  decreases max(plan.setting.placers.size + 1 - plan.setting.height(own, a), 0)
+
+  setting = plan.setting
+  prove setting.is_valid()
+  if plan.placer(a) == own and plan.block(a) == plan.block(b) {
+    block_keeps_order(plan, own, a, b)
+    if plan.is_riding(a) { rider_lands_after(plan, a) }
+    prove plan.ends_riders(a, b, b)
+  } else if not setting.has_grouped(own, a, b) or not setting.goes(own, a) {
+    if setting.has_grouped(own, a, b) { pair_has_one_fate(plan, own, a, b) }
+    pair_keeps_order(plan, own, a, b)
+    prove plan.ends_riders(a, b, b)
+  } else if setting.hosts(own, a) is some(pair) {
+    pair_has_stops(plan, own, pair, a, b)
+    (start, end) = (plan.stop(own, a), plan.stop(own, b))
+    if a != end {
+      group_keeps_order(plan, opposite(own), start, end)
+      if plan.placer(a) == own { is_beyond_its_riders(plan, a, end, b) }
+    }
+  }
+}
+
+proof fn pair_has_one_fate(plan: Plan, own: Placer, a: Int, b: Int) {
+  require is_plan(plan), own is :ours | :theirs, plan.setting.has_grouped(own, a, b)
+  require plan.list(own).precedes(a, b), plan.placer(a) != own or plan.block(a) != plan.block(b)
+  claim plan.setting.hosts(own, a) == plan.setting.hosts(own, b)
+  claim if plan.setting.goes(own, a) {
+    plan.is_bound(own, a) and plan.is_bound(own, b)
+  } else {
+    plan.is_grounded(own, a) and plan.is_grounded(own, b)
+  }
+
+  claim if plan.placer(b) == own {
+    plan.blocks[plan.block(b)].left is some(left)
+      and plan.setting.shares(own, left)
+      and not plan.list(own).precedes(left, a)
+  }
+
+  prove plan.setting.is_valid()
+
+  group_is_one_stretch(plan.setting, own, a, b)
+  group_has_one_fate(plan, own, a, b)
+  if plan.placer(b) == own and plan.block(a) == plan.block(b) { block_keeps_order(plan, own, b, a) }
+  group_has_one_fate(plan, own, b, a)
+}
+
+proof fn pair_has_stops(plan: Plan, own: Placer, pair: Neighbors, a: Int, b: Int) {
+  require is_plan(plan), own is :ours | :theirs, plan.setting.has_grouped(own, a, b)
+  require plan.list(own).precedes(a, b), plan.placer(a) != own or plan.block(a) != plan.block(b)
+  require plan.setting.goes(own, a), plan.setting.hosts(own, a) == pair
+  claim plan.placer(a) != own or plan.is_riding(a)
+  claim plan.placer(plan.stop(own, b)) != own
+  claim plan.stop(own, b) == b or plan.order.precedes(plan.stop(own, b), b)
+  claim a == plan.stop(own, b)
+    or plan.are_linked(opposite(own), plan.stop(own, a), plan.stop(own, b))
+  claim plan.setting.is_free(opposite(own), plan.stop(own, a))
+  claim plan.setting.height(own, a)
+    < plan.setting.height(opposite(own), plan.stop(own, a))
+    <= plan.setting.placers.size + 1
+
+  setting = plan.setting
+  (start, end) = (plan.stop(own, a), plan.stop(own, b))
+  pair_has_one_fate(plan, own, a, b)
+  bound_has_a_stop(plan, own, a, pair)
+  bound_has_a_stop(plan, own, b, pair)
+  stop_is_in_host(setting, own, a, pair, start)
+  stop_is_in_host(setting, own, a, pair, end)
+  hosts_are_chosen(setting, own, a, pair)
+  if plan.placer(b) == own {
+    has_its_ride(setting, plan.blocks, plan.seats, plan.rides, own, b)
+    rider_lands_after(plan, b)
+  }
+
+  prove setting.shares(own, end) and not plan.list(own).precedes(end, a)
+  if a != end {
+    has_its_role(setting, own, end)
+    has_its_role(setting, own, start)
+    if setting.shares(own, start) { shared_keep_order(setting, own, pair, start, end) }
+    stops_are_linked(plan, own, a, pair, start, end)
+  }
+}
+
+proof fn stops_keep_order(plan: Plan, own: Placer, id: Int, pair: Neighbors, a: Int, b: Int) {
+  require is_plan(plan), own is :ours | :theirs
+  require plan.setting.hosts(own, id) == pair, plan.setting.goes(own, id)
+  require plan.setting.is_stop(own, pair, a), plan.setting.is_stop(own, pair, b)
+  require plan.list(opposite(own)).precedes(a, b)
+  claim plan.order.precedes(a, b) and plan.is_beyond(a, b)
+
+  prove plan.setting.is_valid()
+
+  stop_is_in_host(plan.setting, own, id, pair, a)
+  stops_are_linked(plan, own, id, pair, a, b)
+  group_keeps_order(plan, opposite(own), a, b)
+}
+
+proof fn bound_lands_between(plan: Plan, own: Placer, id: Int, pair: Neighbors) {
+  require is_plan(plan),
+    own is :ours | :theirs,
+    plan.is_bound(own, id),
+    plan.setting.hosts(own, id) == pair
+  claim plan.order.is_between(pair.left, id, pair.right)
+
+  setting = plan.setting
+  bound_has_a_stop(plan, own, id, pair)
+  hosts_are_chosen(setting, own, id, pair)
+  first = setting.first(opposite(own), pair.left, pair.right)
+  (stop, second) = (plan.stop(own, id), if first == pair.left { pair.right } else { pair.left })
+  stop_is_in_host(setting, own, id, pair, stop)
+  prove stop != second
+  if stop != first { stops_keep_order(plan, own, id, pair, first, stop) }
+  stops_keep_order(plan, own, id, pair, stop, second)
+  if plan.placer(id) == own {
+    rider_lands_after(plan, id)
+    is_beyond_its_riders(plan, id, second, second)
+  }
+}
+
+proof fn free_lands_between(plan: Plan, own: Placer, id: Int, left: Int, right: Int) {
+  require is_plan(plan), own is :ours | :theirs, plan.is_riding(id), left != right
+  require plan.setting.has_grouped(opposite(own), left, right)
+  require not plan.setting.has_chosen(own, left), not plan.setting.has_chosen(own, right)
+  require plan.ahead(id) == plan.setting.first(opposite(own), left, right)
+  claim plan.order.is_between(left, id, right)
+
+  (setting, first) = (plan.setting, plan.ahead(id))
+  second = if first == left { right } else { left }
+  prove setting.is_valid()
+  has_its_role(setting, opposite(own), first)
+  has_its_role(setting, opposite(own), second)
+  prove setting.is_free(opposite(own), first)
+  group_keeps_order(plan, opposite(own), first, second)
+  rider_lands_after(plan, id)
+  is_beyond_its_riders(plan, id, second, second)
+}
