@@ -13,7 +13,7 @@ internal fn find_circles(take outers: List<Id?>) -> Circles {
 
   claim result.outers == old outers and are_circles(result)
 
-  var links = copy outers, loads = List.filled(outers.size, 0)
+  var links = copy outers, loads = List<Size>.filled(outers.size, 0)
   for at, found in outers {
     invariant loads.size == outers.size and has_loads(loads, outers[..at])
 
@@ -57,7 +57,7 @@ internal fn find_circles(take outers: List<Id?>) -> Circles {
 
 spec fn leads_to(link: Id?, id: Int) -> Bool { link is some(outer) and outer == id }
 
-spec fn has_loads(loads: [Int], links: [Id?]) -> Bool {
+spec fn has_loads(loads: [Size], links: [Id?]) -> Bool {
   every id, load in loads { load == links.count(link => leads_to(link, id)) }
 }
 
