@@ -79,7 +79,7 @@ pub fn merge<T: Key + Copy>(base: [T], ours: [T], theirs: [T]) -> Merge<T> fails
     us.goes_along(them) and them.goes_along(us)
   }
 
-  // A block stays together and in order, apart from what NOTES.md's question 4 lets inside it.
+  // A block stays together and in order, apart from what NOTES.md lets inside it.
   claim if succeeds {
     (us, them) = proposals(base, ours, theirs, result)
     us.keeps_blocks(them) and them.keeps_blocks(us)

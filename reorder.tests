@@ -186,6 +186,11 @@ test "an item goes along when both its neighbors moved together" {
   expect outcome("abpqrcdstu", "pqrcxdstuab", "acdbpqrstu") == "pqrstuacxdb"
 }
 
+test "a moved item that goes along is still crossed if its neighbors were reversed" {
+  expect either_way("abcdefgh", "ahbcdefg", "cdefbagh") == "cdefbhag, h crossed"
+  expect either_way("abcdefghij", "ahbcdefgijs", "cdefghijbsa") == "cdefgijbhsa, h crossed"
+}
+
 test "an item goes along even if it passed nothing but its neighbors' block" {
   // We put a between c and d, and they moved b, c and d to the end.
   expect outcome("abcdefgh", "bcadefgh", "aefghbcd") == "efghbcad"
