@@ -11,7 +11,7 @@ import ./numbering { Id, Listing }
 import ./pins { Pins, are_pins }
 import ./sweeping { same_hosts }
 
-// Items that one side put next to each other, none of them settled. Its neighbors are the nearest
+// Items that one side put next to each other, and is the placer of. Its neighbors are the nearest
 // surviving items in that side's list, or none at an end of the list. `without_lost` says which
 // items of theirs don't count.
 //
@@ -52,8 +52,10 @@ internal fn without_lost(
 
     left = piece.left else continue
     right = piece.right else continue
-    if our_groups[left] is none or our_groups[left] != our_groups[right] { continue }
+
+    // A piece that's beside another item of their group has to stay with that one.
     if [left, right].any(id => sides.theirs.has_placed(id) and not lost[id]) { continue }
+    if our_groups[left] is none or our_groups[left] != our_groups[right] { continue }
     if pins.hold(left, piece.ids, right) { continue }
     proof neighbors_carry(piece, left, right, sides, nesting, placers)
     proof spanned_piece_is_free(piece, left, right, sides, nesting, placers, pins)

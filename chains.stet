@@ -59,7 +59,6 @@ internal fn link(
     invariant next.size == seats.size and are_chains(blocks, next, is_rider, layout)
     invariant are_ends(ends.lasts, ends.chains, next, is_rider, layout)
     invariant holds_blocks(seats, layout)
-    invariant seats_riders(seats, rides, is_rider, layout)
 
     // A rider goes in with its whole chain, so blocks nest and never overlap.
     invariant nests_blocks(seats, rides, is_rider, layout)
@@ -84,10 +83,6 @@ internal fn link(
     spec after = spliced(layout, index, last, ahead)
     proof splice_keeps_nesting(seats, rides, is_rider, layout, after, index, ahead)
     proof splice_keeps_ends(blocks, ends, next, is_rider, layout, index, ahead)
-    prove every block in blocks {
-      chain = layout.chain(block.first())
-      after.chain(block.first()) == if chain == index { layout.chain(ahead) } else { chain }
-    }
 
     spec layout = after
     if next[ahead] is none { ends.replace(ahead, last) }

@@ -31,10 +31,7 @@ internal fn find_circles(take outers: List<Id?>) -> Circles {
     // As in `block_slots`, the test of the turn is there for an importer's compiler.
     var cursor: Id? = start
     while cursor is some(id) and is_left[id] and loads[id] == 0 and turn < outers.size {
-      invariant loads.size == outers.size and has_loads(loads, links)
-      invariant are_taken_in_turn(outers, links, is_left, turns, turn)
       invariant turn == is_left.count(mark => not mark)
-      invariant if cursor is some(at) { at < outers.size }
       invariant every other in 0..start + 1 {
         loads[other] > 0 or not is_left[other] or cursor == other
       }

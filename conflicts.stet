@@ -51,6 +51,14 @@ internal fn find_conflicts(
   their_crossed = crossed_moves(sides.theirs, order)
   var findings = List<Finding>()
   for id, placer in placers {
+    // The items before this one have their findings, and no other has.
+    invariant every found in findings { found.id < id }
+    invariant every earlier in 0..id {
+      by_both = sides.ours.changes[earlier] == :moved and sides.theirs.changes[earlier] == :moved
+      is_found(earlier, :crossed, findings)
+        == (not by_both and (our_crossed[earlier] or their_crossed[earlier]))
+    }
+
     if nesting.ours.is_nested[id] or nesting.theirs.is_nested[id] { continue }
     by_both = sides.ours.has_placed(id) and sides.theirs.has_placed(id)
     by_either = sides.ours.has_placed(id) or sides.theirs.has_placed(id)

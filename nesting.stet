@@ -34,7 +34,7 @@ internal fn find_nesting(sides: Sides) -> Nesting {
 }
 
 // One of the blocks in a circle can't go along with its neighbors. So an item there has to be
-// matched whichever block that is.
+// matched from both sides, and then it doesn't matter which block that is.
 fn guests(
   take hosts: List<Neighbors?>,
   is_matched: [Bool],

@@ -103,7 +103,6 @@ fn covered(spans: [Span], size: Size) -> List<Bool> {
 
   var reaches = List<Size>.filled(size, 0)
   for at, span in spans {
-    invariant reaches.size == size
     invariant every earlier in 0..at { reaches[spans[earlier].after] >= spans[earlier].before }
     invariant every index, reach in reaches {
       reach == 0 or any each in spans { each.after == index and each.before == reach }
@@ -114,12 +113,8 @@ fn covered(spans: [Span], size: Size) -> List<Bool> {
 
   var marks = List<Bool>(), furthest: Size = 0
   for at, reach in reaches {
-    invariant marks.size == at
     invariant every earlier in 0..at { reaches[earlier] <= furthest }
     invariant furthest == 0 or any span in spans { span.after < at and span.before == furthest }
-    invariant every index, mark in marks {
-      mark == any span in spans { span.after < index < span.before }
-    }
 
     marks.push(at < furthest)
     furthest = max(furthest, reach)

@@ -172,7 +172,4 @@ pub proof fn same_hosts(hosts: [Neighbors?], side: Side, other: Side, a: Int, b:
   require side.list.holds(a), side.list.holds(b), keeps_nothing_between(a, b, side, other)
   require not is_anchor(a, side, other), not is_anchor(b, side, other)
   claim hosts[a] == hosts[b]
-
-  if hosts[a] is some(pair) { prove is_sent_into(pair.left, b, pair.right, side, other) }
-  if hosts[b] is some(pair) { prove is_sent_into(pair.left, a, pair.right, side, other) }
 }

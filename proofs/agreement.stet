@@ -41,7 +41,4 @@ pub proof fn equal_copies_are_settled(sides: Sides, nesting: Nesting, placers: [
   claim every id, placer in placers {
     placer == if sides.ours.list.holds(id) { :both } else { :nobody }
   }
-
-  prove every id in 0..placers.size { sides.ours.list.indexes[id] == sides.theirs.list.indexes[id] }
-  prove every id in 0..placers.size { has_one_position(id, sides) == sides.ours.list.holds(id) }
 }

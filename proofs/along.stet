@@ -18,8 +18,6 @@ proof fn has_same_choices(plan: Plan) {
     plan.woven().has_chosen(:ours, id) == plan.setting.has_chosen(:ours, id)
       and plan.woven().has_chosen(:theirs, id) == plan.setting.has_chosen(:theirs, id)
   }
-
-  prove plan.setting.is_valid()
 }
 
 proof fn stretch_is_one_block(plan: Plan, own: Placer, a: Int, b: Int) {
@@ -31,7 +29,6 @@ proof fn stretch_is_one_block(plan: Plan, own: Placer, a: Int, b: Int) {
     side_of(opposite(own), plan.setting.sides),
   )
 
-  prove plan.setting.is_valid()
   prove every id in 0..plan.seats.size {
     if plan.list(own).holds(id) {
       plan.setting.is_anchor(own, id)
@@ -85,7 +82,6 @@ proof fn rider_is_carried(plan: Plan, own: Placer, id: Int) {
     sits_in_its_block(plan, own, id)
     has_its_ride(plan.setting, plan.blocks, plan.seats, plan.rides, own, id)
     prove not is_beside_shared(plan.blocks[plan.block(id)], plan.setting, own)
-    prove plan.setting.has_grouped(opposite(own), left, right)
     free_lands_between(plan, own, id, left, right)
     group_is_one_stretch(plan.setting, opposite(own), left, right)
     stretch_is_one_block(plan, opposite(own), left, right)
@@ -97,7 +93,6 @@ proof fn staying_is_grounded(plan: Plan, own: Placer, id: Int) {
   require is_plan(plan), own is :ours | :theirs, plan.woven().stays(own, id)
   claim plan.is_grounded(own, id)
 
-  has_same_choices(plan)
   has_its_role(plan.setting, own, id)
   if plan.placer(id) == own and plan.is_riding(id) { rider_is_carried(plan, own, id) }
   if plan.placer(id) == opposite(own) and plan.setting.hosts(own, id) is some(pair) {

@@ -19,7 +19,6 @@ proof fn neighbors_carry(
   claim is_carrier(left, sides, nesting, placers) and is_carrier(right, sides, nesting, placers)
 
   prove is_sent_between(left, piece.first(), right, sides, nesting, placers)
-  prove is_sent_between(right, piece.first(), left, sides, nesting, placers)
 }
 
 // A lost neighbor has the same hosts as the piece, which would be pinned if it had any.

@@ -150,8 +150,6 @@ proof fn splice_keeps_ends(
     is_rider.with_item_at(rider, true),
     spliced(layout, rider, last, ahead),
   )
-
-  prove is_end == (ends.lasts[layout.chain(ahead)] == ahead)
 }
 
 // Whether `after` is the same order, with the rider's chain just after `ahead`.
@@ -212,22 +210,4 @@ proof fn splice_keeps_nesting(
 
   claim seats_riders(seats, rides, is_rider.with_item_at(rider, true), after)
   claim nests_blocks(seats, rides, is_rider.with_item_at(rider, true), after)
-
-  now = is_rider.with_item_at(rider, true)
-  prove every a in 0..seats.size {
-    every id in 0..seats.size {
-      every b in 0..seats.size {
-        if after.precedes(a, id)
-            and after.precedes(id, b)
-            and is_tied(a, id, b, seats, rides, now) {
-          landing = ahead_of(block_of(id, seats), rides)
-          now.get(block_of(id, seats)) == true and (landing == a or after.precedes(a, landing))
-        }
-      }
-    }
-  } by {
-    unfold nests_blocks(seats, rides, is_rider, before)
-    cases before.chain(id) == rider
-    cases block_of(b, seats) == rider
-  }
 }

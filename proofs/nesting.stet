@@ -42,13 +42,6 @@ proof fn in_order_has_match(
       keys[at].0 > keys[index].0
     }
   }
-
-  prove every each in 0..hosts.size {
-    if side.list.is_between(pair.left, each, pair.right)
-        and other.list.is_between(pair.left, each, pair.right) {
-      hosts[each] == pair and shared.has(each)
-    }
-  }
 }
 
 // Both sides placed a nested item.

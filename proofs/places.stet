@@ -298,16 +298,7 @@ proof fn only_riders_come_first(plan: Plan, id: Int, b: Int) {
   claim plan.rides_from(id, plan.ahead(b))
 
   a = plan.ahead(b)
-  rider_lands_after(plan, b)
-  if plan.is_rider[plan.block(b)] {
-    prove plan.layout.precedes(a, b)
-    only_riders_are_tied_in(plan, a, id, b)
-  } else {
-    prove plan.placer(id) is :ours | :theirs
-    prove plan.gap(id) == plan.gap(b) and plan.lean(id) == riding_lean
-    prove ahead_of(plan.layout.chain(id), plan.rides) == a
-    if plan.is_rider[plan.block(id)] { prove plan.layout.precedes(plan.ahead(id), id) }
-  }
+  if plan.is_rider[plan.block(b)] { only_riders_are_tied_in(plan, a, id, b) }
 }
 
 proof fn only_riders_are_tied_in(plan: Plan, a: Int, id: Int, b: Int) {
@@ -316,10 +307,5 @@ proof fn only_riders_are_tied_in(plan: Plan, a: Int, id: Int, b: Int) {
   require is_tied(a, id, b, plan.seats, plan.rides, plan.is_rider)
   claim plan.rides_from(id, a)
 
-  prove plan.placer(id) is :ours | :theirs
   prove plan.layout.precedes(a, id) and plan.layout.precedes(id, b)
-
-  unfold nests_blocks(plan.seats, plan.rides, plan.is_rider, plan.layout)
-  prove plan.is_rider[plan.block(id)]
-    and (plan.ahead(id) == a or plan.layout.precedes(a, plan.ahead(id)))
 }

@@ -144,7 +144,6 @@ proof fn same_intruder<T: Key + Copy>(
 
   same_blocks(items, woven, own, side)
   same_blocks(items, woven, opposite(own), other)
-  same_carried(items, woven, own, side, other)
   same_carried(items, woven, opposite(own), other, side)
   (first, item, second) = (items[a], items[id], items[b])
   prove every left in 0..items.size {

@@ -71,7 +71,6 @@ proof fn riders_are_lower(setting: Setting, blocks: [Block], seats: [Seat?], rid
   claim are_heights(heights_of(setting, blocks), seats, rides)
 
   heights = heights_of(setting, blocks)
-  prove rides.size == blocks.size
   prove every index, height in heights {
     ahead_of(index, rides) < seats.size
       and if is_bound(index, rides)
@@ -152,8 +151,6 @@ proof fn bound_has_a_stop(plan: Plan, own: Placer, id: Int, pair: Neighbors) {
   claim plan.stop(own, id) == plan.setting.first(opposite(own), pair.left, pair.right)
     or (plan.setting.shares(own, plan.stop(own, id))
       and not plan.list(own).precedes(id, plan.stop(own, id)))
-
-  prove plan.setting.is_valid()
 
   hosts_are_chosen(plan.setting, own, id, pair)
   if plan.placer(id) == own {
@@ -263,11 +260,7 @@ proof fn split_has_no_hosts(setting: Setting, id: Int, pair: Neighbors, stop: In
   claim setting.hosts(:theirs, stop) is none
 
   hosts_are_chosen(setting, :ours, id, pair)
-  prove setting.are_in_one_stretch(:theirs, pair.left, split)
-  prove is_lost(split, setting.sides, setting.nesting, setting.placers)
-  prove setting.pins.is_spanned[split]
   stretch_has_one_pair(setting, :theirs, pair.left, split)
-  stretch_has_one_pair(setting, :theirs, pair.left, stop)
 }
 
 // Whether b comes after a, and after all the riders that follow it.
@@ -288,7 +281,6 @@ proof fn is_beyond_its_riders(plan: Plan, rider: Int, beyond: Int, b: Int) {
   claim plan.order.precedes(rider, b) and plan.is_beyond(rider, b)
 
   rider_lands_after(plan, rider)
-  unfold plan.is_beyond(plan.ahead(rider), beyond)
   prove every id in 0..plan.seats.size {
     if plan.ends_riders(plan.ahead(rider), id, beyond) { plan.ends_riders(rider, id, b) }
   } by {
@@ -304,11 +296,9 @@ proof fn group_keeps_order(plan: Plan, own: Placer, a: Int, b: Int) {
   decreases max(plan.setting.placers.size + 1 - plan.setting.height(own, a), 0)
 
   setting = plan.setting
-  prove setting.is_valid()
   if plan.placer(a) == own and plan.block(a) == plan.block(b) {
     block_keeps_order(plan, own, a, b)
     if plan.is_riding(a) { rider_lands_after(plan, a) }
-    prove plan.ends_riders(a, b, b)
   } else if not setting.has_grouped(own, a, b) or not setting.goes(own, a) {
     if setting.has_grouped(own, a, b) { pair_has_one_fate(plan, own, a, b) }
     pair_keeps_order(plan, own, a, b)
@@ -338,8 +328,6 @@ proof fn pair_has_one_fate(plan: Plan, own: Placer, a: Int, b: Int) {
       and plan.setting.shares(own, left)
       and not plan.list(own).precedes(left, a)
   }
-
-  prove plan.setting.is_valid()
 
   group_is_one_stretch(plan.setting, own, a, b)
   group_has_one_fate(plan, own, a, b)
@@ -390,8 +378,6 @@ proof fn stops_keep_order(plan: Plan, own: Placer, id: Int, pair: Neighbors, a: 
   require plan.list(opposite(own)).precedes(a, b)
   claim plan.order.precedes(a, b) and plan.is_beyond(a, b)
 
-  prove plan.setting.is_valid()
-
   stop_is_in_host(plan.setting, own, id, pair, a)
   stops_are_linked(plan, own, id, pair, a, b)
   group_keeps_order(plan, opposite(own), a, b)
@@ -428,10 +414,8 @@ proof fn free_lands_between(plan: Plan, own: Placer, id: Int, left: Int, right: 
 
   (setting, first) = (plan.setting, plan.ahead(id))
   second = if first == left { right } else { left }
-  prove setting.is_valid()
   has_its_role(setting, opposite(own), first)
   has_its_role(setting, opposite(own), second)
-  prove setting.is_free(opposite(own), first)
   group_keeps_order(plan, opposite(own), first, second)
   rider_lands_after(plan, id)
   is_beyond_its_riders(plan, id, second, second)

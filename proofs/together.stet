@@ -189,6 +189,8 @@ proof fn intruder_is_inside_host(
   }
 }
 
+// The cases go by how the pair is held together: in one block, bound to hosts, or beside a settled
+// item.
 proof fn intruder_is_allowed(plan: Plan, own: Placer, a: Int, id: Int, b: Int) {
   require intrudes(plan, own, a, id, b)
   claim plan.woven().may_get_inside(own, a, id, b)

@@ -37,8 +37,6 @@ proof fn same_nesting<T: Key + Copy>(
 
   us = version(base, ours, merged.our_moves, merged.order)
   them = version(base, theirs, merged.their_moves, merged.order)
-  prove is_version(items, sides.ours, sides.theirs, us)
-  prove is_version(items, sides.theirs, sides.ours, them)
   same_hosts(items, sides.ours, sides.theirs, nesting.ours.hosts, us, them)
   same_hosts(items, sides.theirs, sides.ours, nesting.theirs.hosts, them, us)
   same_matches(items, sides.ours, sides.theirs, nesting.ours.hosts, us, them)
@@ -108,13 +106,6 @@ proof fn same_hosts<T: Key + Copy>(
 
   same_stretches(items, side, other, us)
   same_stretches(items, other, side, them)
-  prove every a, left in items {
-    every id, item in items {
-      every b, right in items {
-        us.is_sent_into(left, item, right, them) == is_sent_into(a, id, b, side, other)
-      }
-    }
-  }
 }
 
 proof fn same_matches<T: Key + Copy>(
@@ -146,10 +137,6 @@ proof fn same_matches<T: Key + Copy>(
     if hosts[id] is some(pair) {
       us.is_matched_by(items[pair.left], item, items[pair.right], them)
         == has_match(id, hosts, side, other)
-    }
-  } by {
-    if hosts[id] is some(pair) {
-      unfold agrees_between(pair.left, id, pair.right, side, other)
     }
   }
 }
@@ -255,7 +242,6 @@ proof fn circle_has_members<T: Key + Copy>(
       and circle.first_where(each => leads_to(each, items[id], us, them)) is some(inner) {
     prove items.has(inner) and (us.kept.has(inner) or them.kept.has(inner))
     inner_id = items.find(inner) else 0
-    prove circles.outers[inner_id] == id
     circle_has_members(items, circles, us, them, circle, inner_id)
   }
 }

@@ -60,6 +60,7 @@ proof fn blocks_are_apart(sides: Sides, placers: [Placer], their_view: [Placer],
   claim are_apart(blocks, placers.size)
 }
 
+// Each of the three rules holds for each side.
 proof fn plan_is_right(plan: Plan) {
   require is_plan(plan)
   claim plan.woven().is_right()
