@@ -80,4 +80,4 @@ The proofs assume what Stet's own libraries claim, and that memory doesn't run o
 - The order of the conflicts and of the moves, and the indexes in a `Duplicate`.
 - Items of other types, and the time that a merge takes.
 
-tests/rules.tests checks the rules, and compares the whole order with the plain model in tests/model.tests, on every two copies of a four-item list, on 20,000 edits of longer ones, and on 20,000 merges around a moved block. tests/blame.tests checks the blame on every two copies of a five-item list. test/large.stet merges lists of a million items, and test/importer.sh releases a program that uses the package.
+tests/rules.tests checks the rules, and compares the whole order with the plain model in tests/model.tests, on every two copies of a four-item list, on 20,000 edits of longer ones, and on 20,000 merges around a moved block. tests/blame.tests checks the blame on every two copies of a five-item list. test/large.stet merges lists of a million items, and slow/importer.sh releases a program that uses the package. The gate leaves that one out, so run it by hand after a change.
