@@ -60,14 +60,14 @@ The claims are on `merge` in reorder.stet, and rules.stet defines their terms. T
 - Each side's moves explain its list, and no fewer would.
 - Items that neither side moved keep their relative order.
 - The items that a side moved or added are in its order, among themselves and the unmoved items. One is excused only if the other side placed both its neighbors in one block, and it ends up between those two. Those are the items around its block, or around a part of it that ends at an item that was sent to two places. An item that was sent to two places counts as ours.
-- What a side put between two items ends up between them, if the other side has them in one block. That isn't proved where a block of theirs is split at a disputed item, or where the other side's block was itself sent inside another.
+- A block that a side moved or added ends up between its two neighbors, if the other side has them in one block. That isn't proved where a block of theirs is split at a disputed item, or has one as a neighbor, or where the other side's block was itself sent inside another.
 - A block that a side moved or added stays in order, and nothing gets inside it but what NOTES.md allows. That isn't proved of what comes just before an item that both sides have there, in a block that went along with its neighbors. A block of theirs closes up around an item that was sent to two places, unless they put part of the block between that item and another, and we have those two in one block.
 - These items are reported, each once, and no others are:
   - as `two_places`, one that both sides moved or added, unless it has one place. It has if either of these holds:
     - Both sides have it between the same unmoved items, and on the same side of all else that both have there. And if one side put it between two items that the other moved together, the other has it between those too.
     - One side put it between two items that the other moved together, and the other has it between those too, on the same side of all else that both have there. If its block is one of a circle that were each sent inside the next, that has to hold from both sides.
   - as `moved_and_dropped`, one that was moved and doesn't survive
-  - as `crossed`, one that only one side moved, and that survives but isn't between its neighbors. Those are the nearest survivors that its side didn't move or add.
+  - as `crossed`, one that only one side moved, and that survives but isn't after its left neighbor and before its right one. Those are the nearest survivors that its side didn't move or add.
 - Each conflict shows where its item really is in both lists.
 
 The proofs assume what Stet's own libraries claim, and that memory doesn't run out. They don't cover hashing or comparing your own type of item. Some indexes are still checked at run time, and your release's report lists them, though they're proved never to fail.
