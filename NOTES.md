@@ -1,9 +1,12 @@
 # Notes
 
 ## Open questions
-None.
+- When do two chosen items get "the same spot"? Today it's whenever they go between the same two remaining items, even if one goes just after the first of those, and the other just before the second or at the end of its home. So ours can get between an item of theirs and the one that it follows.
+- Is a `two_places` gone once a choice for another item has given both items the chosen side's order? Today it's reported until it has its own choice, as only `crossed` is judged again. With the base `ab`, ours `axyb` and theirs `ayxb`, theirs for x gives `ayxb`, with y still `two_places`.
 
 ## Rules that must always hold
+Of a plain merge:
+
 1. Every surviving item appears exactly once, and nothing else appears.
 2. If only one of us changed anything, we get that person's list, with no conflicts.
 3. Items that neither of us moved stay in their original order.
@@ -16,6 +19,12 @@ None.
 10. We're told of no conflict that didn't happen, and of no item twice.
 11. A merge of lists with no repeats always gives an answer.
 12. What I put between two items goes with them when the other side moves them together, even if both of us have part of that block in the same place. The exceptions are blocks that were each sent inside the other, and a block that's split at a disputed item.
+
+Of a merge with choices:
+
+13. A choice moves, restores or removes only its own item. Every other survivor appears exactly once, in the plain merge's order, and no choices give just the plain merge's result.
+14. An item that's placed afresh appears once, between the same unmoved items as in the list that I chose, unless it went along with both its neighbors.
+15. We're still told of every conflict that we haven't settled, and of none that's gone.
 
 ## Other rules
 Who moved what:
@@ -41,3 +50,13 @@ Where items land:
 - What may get inside a block is what the other side put between two of its items, or beside an item that both sides sent to the same place. So may whatever goes along with those, or is inside their block there, which may be an item of the block's own side. Pushing such an item out would part it from its own neighbors.
 - Different items that are sent to the same place don't conflict. Ours go first, unless theirs are tied more tightly to the item before that place, or ours to the item after it. A tie is tightest to an item that was moved or added along with them, and there's none to an item that has gone elsewhere. The order isn't chosen to avoid a conflict.
 - If an item's new neighbor was dropped, it's tied to the next surviving item along. So is an item of theirs whose neighbor was sent to two places, unless it goes along with that one (rule 6).
+
+Choices:
+- If one side didn't move, add or drop an item, choosing the base for it means choosing that side.
+- If the chosen list lacks the item, it's left out. If the chosen side moved or added it, and the plain merge has it, it stays put, unless the choice is theirs for a `two_places`. Otherwise it's placed afresh, even if a side dropped it.
+- All that's to be left out or placed afresh is taken out first. The unmoved items cut what remains into stretches, and the chosen list alike. An item's home is the stretch where the chosen list has it, and its neighbors are the nearest remaining items on either side of it there. The first of these that fits gives its spot:
+  1. If it has two neighbors, neither is an unmoved item, and both are now in one stretch that isn't its home, it goes just after whichever now comes first.
+  2. Just after the nearest earlier item of the chosen list that's inside its home, both in that list and in what remains.
+  3. Just before the nearest such later item.
+  4. At the end of its home.
+- Where items get the same spot, ours go first, then theirs, then the base's, each in its own list's order.
