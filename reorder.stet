@@ -120,19 +120,10 @@ pub fn merge<T: Key + Copy>(base: [T], ours: [T], theirs: [T]) -> Merge<T> fails
   }
 
   numbering.Numbered { items, lists } = numbering.number(base, ours, theirs)
-  Outcome { sides, nesting, placers, order, findings, our_moves, their_moves, .. } = decide(lists)
-  merged = Merge {
-    order: order.ids.map(id => items[id]),
-    conflicts: findings.map(finding => Conflict {
-      item: items[finding.id],
-      kind: finding.kind,
-      ours: place_in(ours, sides.ours.list.indexes[finding.id]),
-      theirs: place_in(theirs, sides.theirs.list.indexes[finding.id]),
-    }),
-    our_moves: our_moves.map(id => items[id]),
-    their_moves: their_moves.map(id => items[id]),
-  }
+  outcome = decide(lists)
+  merged = with_items(outcome, items, ours, theirs)
 
+  spec Outcome { sides, nesting, placers, order, findings, .. } = outcome
   proof same_changes(items, sides, base, ours, theirs, merged)
   proof same_moves(items, sides.base, sides.ours, base, ours, merged.our_moves)
   proof same_moves(items, sides.base, sides.theirs, base, theirs, merged.their_moves)
@@ -155,6 +146,24 @@ pub fn merge<T: Key + Copy>(base: [T], ours: [T], theirs: [T]) -> Merge<T> fails
   proof same_intruders(items, woven, :ours, us, them)
   proof same_intruders(items, woven, :theirs, them, us)
   merged
+}
+
+// Replaces each id with its item.
+fn with_items<T: Key + Copy>(outcome: Outcome, items: [T], ours: [T], theirs: [T]) -> Merge<T> {
+  require outcome.id_count == items.size
+
+  Outcome { sides, order, findings, our_moves, their_moves, .. } = outcome
+  Merge {
+    order: order.ids.map(id => items[id]),
+    conflicts: findings.map(finding => Conflict {
+      item: items[finding.id],
+      kind: finding.kind,
+      ours: place_in(ours, sides.ours.list.indexes[finding.id]),
+      theirs: place_in(theirs, sides.theirs.list.indexes[finding.id]),
+    }),
+    our_moves: our_moves.map(id => items[id]),
+    their_moves: their_moves.map(id => items[id]),
+  }
 }
 
 fn place_in<T: Key + Copy>(list: [T], found: Size?) -> Place<T>? {
