@@ -2,7 +2,7 @@
 
 part proofs/changes
 
-import ./numbering { Id, Listing, Lists, has_repeat }
+import ./numbering { Id, Listing, Lists, Source, has_repeat }
 import ./rising { is_rise, longest_rise }
 
 // `unseen` is for an item that only the other side has.
@@ -30,6 +30,14 @@ internal fn Side.moves(self) -> List<Id> {
   }
 
   @list.ids.filter(id => @changes[id] == :moved)
+}
+
+internal fn Sides.list(self, source: Source) -> read Listing {
+  match source {
+    :base => @base
+    :ours => @ours.list
+    :theirs => @theirs.list
+  }
 }
 
 internal fn Sides.survives(self, id: Id) -> Bool {

@@ -1,0 +1,54 @@
+import ./numbering { number }
+import ./outcome { decide }
+
+// Each letter is an item. This gives the fate of each chosen one.
+fn fates(base: Str, ours: Str, theirs: Str, choices: [(u8, Source)]) -> List<Fate> {
+  numbered = number(base.bytes, ours.bytes, theirs.bytes)
+  picks = choices.map(((item, list)) => Pick { id: numbered.items.find(item), list })
+  plain = decide(numbered.lists)
+  found = fates_of(plain, chosen_lists(plain, picks))
+  picks.filter_map(pick => found[try pick.id])
+}
+
+test "an item is left out if the chosen list lacks it" {
+  expect fates("abcd", "bcda", "bcd", [('a', :theirs)]) == [:left_out]
+  expect fates("abc", "xabc", "abcx", [('x', :base)]) == [:left_out]
+}
+
+test "an item stays put if the merge has it where the chosen side sent it" {
+  expect fates("abcd", "bcad", "bcda", [('a', :ours)]) == [:stays]
+  expect fates("abcd", "abcd", "bcda", [('a', :theirs)]) == [:stays]
+  expect fates("abcd", "bcda", "bcda", [('a', each(:ours, :theirs))]) == [:stays]
+}
+
+test "any other item is placed afresh, even if a side dropped it" {
+  expect fates("abcd", "bcad", "bcda", [('a', :theirs)]) == [:afresh(:theirs)]
+  expect fates("abcd", "abcd", "bcda", [('a', :ours)]) == [:afresh(:ours)]
+  expect fates("abcd", "bcda", "bcd", [('a', :ours)]) == [:afresh(:ours)]
+  expect fates("abcd", "bcda", "bcd", [('a', :base)]) == [:afresh(:base)]
+}
+
+test "choosing the base means choosing a side that left the item alone" {
+  expect fates("abcd", "abcd", "bcda", [('a', :base)]) == [:afresh(:ours)]
+  expect fates("abcd", "bcda", "abcd", [('a', :base)]) == [:afresh(:theirs)]
+}
+
+test "an item that's unmoved, only dropped, added without dispute or unknown can't be chosen" {
+  item: u8 = each('b', 'e', 'x', 'y', 'q')
+  expect fates("abcde", "xbcday", "xabcde", [('a', :ours), (item, :ours)]) fails BadChoice {
+    fault: :nothing_to_settle,
+    index: 1,
+  }
+}
+
+test "the first bad choice is the one that's reported" {
+  expect fates("abcd", "bcda", "abcd", [
+    ('a', :ours),
+    ('a', :theirs),
+    ('b', :ours),
+  ]) fails BadChoice { fault: :repeated, index: 1 }
+  expect fates("abcd", "bcda", "abcd", [('b', :ours), ('b', :ours)]) fails BadChoice {
+    fault: :nothing_to_settle,
+    index: 0,
+  }
+}
