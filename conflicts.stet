@@ -24,7 +24,6 @@ internal fn find_conflicts(
   order: Listing,
 ) -> List<Finding> {
   proved require is_agreement(sides, nesting, placers) and order.indexes.size == placers.size
-  proved require every id in order.ids { sides.survives(id) }
   claim every finding in result {
     sides.ours.list.holds(finding.id) or sides.theirs.list.holds(finding.id)
   }

@@ -1,5 +1,5 @@
 // Merges two independently rearranged copies of a list of unique items. It works out who moved
-// what, and reports the moves that contradict each other.
+// what, and reports the moves that contradict each other, which the caller can then settle.
 
 pub module
 
@@ -12,20 +12,24 @@ import ./agreement { Placer, are_placers, is_agreement }
 import ./blocks { is_carrier, is_sent_between }
 import ./carrying { opposite }
 import ./changes { Side, Sides, explains, has_fewest_moves, is_in_both }
+import ./choices as choosing { Pick }
 import ./circles { Circles, are_circles }
 import ./conflicts { Finding, has_crossings, has_findings, is_found }
 import ./nesting { Nesting, agrees_between, has_match, is_nesting, nested_is_shared }
 import ./numbering { Id, Listing, has_repeat, stands_for }
 import ./outcome { Outcome, decide }
+import ./settling { apply_choices }
 import ./sweeping { Neighbors, are_hosts, is_anchor, is_sent_into, is_swept, keeps_nothing_between }
 import ./weave { Woven, keeps_unmoved }
 
 pub type Source = numbering.Source
 pub type Duplicate = numbering.Duplicate
 pub type ConflictKind = conflicts.ConflictKind
+pub type BadChoice = choosing.BadChoice
+pub type ChoiceFault = choosing.ChoiceFault
 
 pub data Merge<T: Key + Copy> {
-  // Every item that neither side dropped, once.
+  // Every item that neither side dropped, once. A choice can restore or remove its own item.
   order: List<T>,
   // At most one for each item: the base's items in its order, and then added ones in ours.
   conflicts: List<Conflict<T>>,
@@ -40,6 +44,9 @@ pub data Conflict<T: Key + Copy> { item: T, kind: ConflictKind, ours: Place<T>?,
 // Where an item is in one side's own list. It comes just after `after` and just before `before`,
 // which are none at the list's ends.
 pub data Place<T: Key + Copy> { index: Size, after: T?, before: T? }
+
+// Says which list is right about an item.
+pub data Choice<T: Key + Copy> { item: T, list: Source }
 
 // Merges `ours` and `theirs`, which both began as copies of `base`. It fails only if one of the
 // three has the same item twice. It takes O(n log n) time.
@@ -146,6 +153,22 @@ pub fn merge<T: Key + Copy>(base: [T], ours: [T], theirs: [T]) -> Merge<T> fails
   proof same_intruders(items, woven, :ours, us, them)
   proof same_intruders(items, woven, :theirs, them, us)
   merged
+}
+
+// Merges as `merge` does, and then follows the choices. Each moves, restores or removes only its
+// own item, which `merge` must report as a conflict or name as a move. It takes O(n log n) time.
+pub fn settle<T: Key + Copy>(base: [T], ours: [T], theirs: [T], choices: [Choice<T>]) -> Merge<T>
+    fails Duplicate | BadChoice {
+  numbering.Numbered { items, lists } = numbering.number(base, ours, theirs)
+  picks = picks_of(choices, items)
+  outcome = apply_choices(decide(lists), picks)
+  with_items(outcome, items, ours, theirs)
+}
+
+fn picks_of<T: Key + Copy>(choices: [Choice<T>], items: [T]) -> List<Pick> {
+  var ids = Map<T, Id>()
+  for id, item in items { ids[item] = id }
+  choices.map(choice => Pick { id: ids.get(choice.item), list: choice.list })
 }
 
 // Replaces each id with its item.

@@ -1,0 +1,114 @@
+// Examples of settling conflicts by choice. Each letter is an item.
+
+import reorder { BadChoice, Choice, Duplicate, settle }
+
+data Copies { base: Text, ours: Text, theirs: Text }
+
+fn copies(base: Str, ours: Str, theirs: Str) -> Copies { Copies { base, ours, theirs } }
+
+// The settled order, followed by the conflicts if there are any.
+fn Copies.given(self, choices: [Choice<u8>]) -> Text {
+  settled = settle(@base.bytes, @ours.bytes, @theirs.bytes, choices)
+  var text = settled.order.utf8_lossy()
+  for conflict in settled.conflicts { text.add(", {Char(conflict.item)} {conflict.kind.name}") }
+  text
+}
+
+fn ours_for(item: u8) -> Choice<u8> { Choice { item, list: :ours } }
+fn theirs_for(item: u8) -> Choice<u8> { Choice { item, list: :theirs } }
+fn base_for(item: u8) -> Choice<u8> { Choice { item, list: :base } }
+
+test "an item that was sent to two places goes where the chosen list has it" {
+  lists = copies("abcdefgh", "acdebfgh", "acdefgbh")
+  expect lists.given([]) == "acdebfgh, b two_places"
+  expect lists.given([ours_for('b')]) == "acdebfgh"
+  expect lists.given([theirs_for('b')]) == "acdefgbh"
+  expect lists.given([base_for('b')]) == "abcdefgh"
+}
+
+test "an item that was moved and dropped can be brought back, or left out" {
+  lists = copies("abcdefgh", "acdebfh", "acdegfh")
+  expect lists.given([]) == "acdefh, b moved_and_dropped, g moved_and_dropped"
+  expect lists.given([theirs_for('g'), ours_for('b')]) == "acdebgfh"
+  expect lists.given([base_for('b'), ours_for('g')]) == "abcdefh"
+}
+
+test "each item of a disputed block needs its own choice" {
+  lists = copies("abcdefghij", "adefbcghij", "adefghibcxj")
+  expect lists.given([theirs_for('b'), theirs_for('c')]) == "adefghibcxj"
+  expect lists.given([theirs_for('c')]) == "adefbghicxj, b two_places"
+
+  // That's so even if one choice gives both items their order.
+  expect copies("ab", "axyb", "ayxb").given([theirs_for('x')]) == "ayxb, y two_places"
+}
+
+test "an item rejoins the chosen side's addition, and the other side's stays behind" {
+  lists = copies("abcdefghij", "acdebyfghzij", "acdefghbxij")
+  expect lists.given([theirs_for('b')]) == "acdeyfghzbxij"
+}
+
+test "a chosen item goes along with its neighbors, and the base removes an addition" {
+  lists = copies("abcdefg", "cdefgabx", "axbcdefg")
+  expect lists.given([]) == "cdefgabx, x two_places"
+  expect lists.given([theirs_for('x')]) == "cdefgaxb"
+  expect lists.given([base_for('x')]) == "cdefgab"
+}
+
+test "a move that's back between its neighbors is no longer reported" {
+  lists = copies("abcdefgh", "abcdghef", "abcefdgh")
+  expect lists.given([]) == "abcghefd, d crossed, g crossed, h crossed"
+  expect lists.given([ours_for('d')]) == "abcdghef"
+  expect lists.given([base_for('d')]) == "abcdghef"
+  expect lists.given([theirs_for('d')]) == "abcghefd, g crossed, h crossed"
+}
+
+test "an undisputed move can be undone, and a move which that crosses is reported" {
+  lists = copies("abcdefgh", "ahbcdefg", "cdefabgh")
+  expect lists.given([]) == "cdefahbg"
+  expect lists.given([ours_for('b')]) == "bcdefahg, h crossed"
+  expect lists.given([ours_for('b'), theirs_for('h')]) == "bcdefagh"
+
+  settled = settle(lists.base.bytes, lists.ours.bytes, lists.theirs.bytes, [ours_for('b')])
+  expect settled.our_moves == "h".bytes and settled.their_moves == "ab".bytes
+}
+
+test "in one spot, ours go first, then theirs, and then the base's" {
+  // Each of these goes at the end of the stretch between d and f.
+  lists = copies("abcdefghi", "bcdifghe", "bcdafgh")
+  expect lists.given([base_for('e'), theirs_for('a'), ours_for('i')]) == "bcdiaefgh"
+
+  // Their a goes just after x, which is the end of that stretch too.
+  after_x = copies("abcdefghi", "bcdifghe", "bcdxafgh")
+  expect after_x.given([base_for('e'), theirs_for('a'), ours_for('i')]) == "bcdxiaefgh"
+}
+
+test "a choice is refused if its item has nothing to settle, or already has a choice" {
+  lists = copies("abcdefgh", "acdebfgh", "acdefgbh")
+  expect lists.given([theirs_for('b'), ours_for(each('a', 'q'))]) fails BadChoice {
+    fault: :nothing_to_settle,
+    index: 1,
+  }
+
+  expect lists.given([theirs_for('b'), theirs_for('b')]) fails BadChoice {
+    fault: :repeated,
+    index: 1,
+  }
+}
+
+test "a repeat in a list is reported ahead of a bad choice" {
+  lists = copies("abcdefgh", "acdebfgha", "acdefgbh")
+  choices = [theirs_for('b'), each(ours_for('a'), ours_for('q'), theirs_for('b'))]
+  expect lists.given(choices) fails Duplicate { list: :ours, first: 0, second: 8 }
+}
+
+test "a bad choice's message says which fault it is, and where" {
+  expect BadChoice { fault: :nothing_to_settle, index: 1 }.text()
+    == "the choice at index 1 names an item with nothing to settle"
+  expect BadChoice { fault: :repeated, index: 2 }.text()
+    == "the choice at index 2 names the same item as an earlier one"
+}
+
+test "a choice can name borrowed text" {
+  (base, ours, theirs) = ("a\nb\nc".lines(), "b\nc\na".lines(), "b\nc".lines())
+  expect settle(base, ours, theirs, [Choice { item: "a", list: :ours }]).order == ours
+}
