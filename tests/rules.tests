@@ -65,9 +65,9 @@ fn Case.is_unmoved(self, item: u8) -> Bool {
 
 fn Case.all_items(self) -> List<u8> { Set.of(concat([@base, @ours.list, @theirs.list])).keys() }
 
-fn index_in(list: [u8], item: u8) -> Int { list.find(item) else panic("the list has the item") }
+pub fn index_in(list: [u8], item: u8) -> Int { list.find(item) else panic("the list has the item") }
 
-fn precedes(list: [u8], a: u8, b: u8) -> Bool { index_in(list, a) < index_in(list, b) }
+pub fn precedes(list: [u8], a: u8, b: u8) -> Bool { index_in(list, a) < index_in(list, b) }
 
 fn Case.check_survivors(self) {
   expect @merged.order.sorted() == @all_items().filter(item => @survives(item)).sorted()
@@ -187,7 +187,7 @@ fn Case.is_between_neighbors(self, side: Version, item: u8) -> Bool {
   true
 }
 
-fn place_in(list: [u8], item: u8) -> Place<u8>? {
+pub fn place_in(list: [u8], item: u8) -> Place<u8>? {
   index = try list.find(item)
   Place { index, after: list[..index].last(), before: list[index + 1..].first() }
 }
@@ -306,16 +306,16 @@ test "the rules hold for every two copies of a list of four, with or without one
 }
 
 // Each number is taken modulo the count of choices that there are.
-type Edit =
+pub type Edit =
   | move_run(from: u8, size: u8, to: u8)
   | reverse_run(from: u8, size: u8)
   | add(item: u8, at: u8)
   | drop(at: u8)
 
-type Edits = List<Edit> where it.size <= 6
+pub type Edits = List<Edit> where it.size <= 6
 
 // It adds only the items in `additions`.
-fn edited(base: [u8], edits: [Edit], additions: [u8]) -> List<u8> {
+pub fn edited(base: [u8], edits: [Edit], additions: [u8]) -> List<u8> {
   var list = copy base
   for change in edits {
     match change {
@@ -350,9 +350,9 @@ test "the rules hold after any edits of a longer list" (our_edits: Edits, their_
   check_merge(base, edited(base, our_edits, "wxy".bytes), edited(base, their_edits, "xyz".bytes))
 }
 
-fn random_edits(edit rng: random.Rng) -> List<Edit> { some_edits(1 + rng.below(5), edit rng) }
+pub fn random_edits(edit rng: random.Rng) -> List<Edit> { some_edits(1 + rng.below(5), edit rng) }
 
-fn some_edits(count: Size, edit rng: random.Rng) -> List<Edit> {
+pub fn some_edits(count: Size, edit rng: random.Rng) -> List<Edit> {
   List.filled_by(count, _ => {
     (a, b, c) = (u8(rng.below(256)), u8(rng.below(256)), u8(rng.below(256)))
     match rng.below(8) {
@@ -378,7 +378,7 @@ test "the rules hold when both sides are busy in one stretch of the list" {
 
 // The first copy moves a block, perhaps reversed, and the second doesn't. Either or both may put
 // an item in the block, and both may put one where it goes.
-fn copies_around_a_block(base: [u8], edit rng: random.Rng) -> (List<u8>, List<u8>) {
+pub fn copies_around_a_block(base: [u8], edit rng: random.Rng) -> (List<u8>, List<u8>) {
   start = rng.below(base.size - 3)
   end = start + 2 + rng.below(3)
   rest = base[..start] + base[end..]

@@ -1,0 +1,211 @@
+// Works out what `settle` returns from the words of NOTES.md, by searching plain lists. Of the
+// package's code, it uses only the plain merge.
+
+import random
+import reorder { Choice, Conflict, ConflictKind, Merge, Source, merge, settle }
+import ../helpers { arrangements }
+import ./rules {
+  Edits, copies_around_a_block, edited, index_in, place_in, precedes, random_edits, some_edits,
+}
+
+data Case { base: List<u8>, ours: List<u8>, theirs: List<u8>, plain: Merge<u8> }
+
+fn Case.new(base: [u8], ours: [u8], theirs: [u8]) -> Case {
+  Case { base, ours, theirs, plain: merge(base, ours, theirs) }
+}
+
+fn Case.list(self, source: Source) -> [u8] {
+  match source {
+    :base => @base
+    :ours => @ours
+    :theirs => @theirs
+  }
+}
+
+fn Case.has_moved(self, side: Source, item: u8) -> Bool {
+  (side == :ours and @plain.our_moves.has(item))
+    or (side == :theirs and @plain.their_moves.has(item))
+}
+
+fn Case.has_placed(self, side: Source, item: u8) -> Bool {
+  @has_moved(side, item) or (@list(side).has(item) and not @base.has(item))
+}
+
+fn Case.has_touched(self, side: Source, item: u8) -> Bool {
+  @has_moved(side, item) or @list(side).has(item) != @base.has(item)
+}
+
+fn Case.is_unmoved(self, item: u8) -> Bool {
+  @plain.order.has(item) and not @has_placed(:ours, item) and not @has_placed(:theirs, item)
+}
+
+fn Case.plain_conflict(self, item: u8) -> ConflictKind? {
+  @plain.conflicts.first_where(conflict => conflict.item == item)?.kind
+}
+
+fn Case.all_items(self) -> List<u8> { Set.of(concat([@base, @ours, @theirs])).keys() }
+
+fn Case.choosable(self) -> List<u8> {
+  @all_items().filter(item => {
+    @plain_conflict(item) is not none or @has_moved(:ours, item) or @has_moved(:theirs, item)
+  })
+}
+
+fn Case.meant(self, choice: Choice<u8>) -> Choice<u8> {
+  if choice.list != :base { return choice }
+  quiet = [Source.ours, Source.theirs].first_where(side => not @has_touched(side, choice.item))
+  Choice { ..choice, list: quiet else :base }
+}
+
+fn Case.stays_put(self, choice: Choice<u8>) -> Bool {
+  @has_placed(choice.list, choice.item)
+    and @plain.order.has(choice.item)
+    and not (choice.list == :theirs and @plain_conflict(choice.item) == :two_places)
+}
+
+// Names the item's stretch of the list, by how many unmoved items come before it.
+fn Case.stretch(self, list: [u8], item: u8) -> Int {
+  list[..index_in(list, item)].count(other => @is_unmoved(other))
+}
+
+fn Case.spot(self, choice: Choice<u8>, remaining: [u8]) -> Int {
+  list = @list(choice.list)
+  home = @stretch(list, choice.item)
+  at = index_in(list, choice.item)
+  earlier = list[..at].filter(item => remaining.has(item))
+  later = list[at + 1..].filter(item => remaining.has(item))
+  if earlier.last() is some(left) and later.first() is some(right) {
+    there = @stretch(remaining, left)
+    if there != home
+        and @is_inside(remaining, left, there)
+        and @is_inside(remaining, right, there) {
+      return min(index_in(remaining, left), index_in(remaining, right)) + 1
+    }
+  }
+
+  at_home = (earlier + later).filter(
+    item => @is_inside(list, item, home) and @is_inside(remaining, item, home)
+  )
+  if earlier.last_where(item => at_home.has(item)) is some(found) {
+    return index_in(remaining, found) + 1
+  }
+
+  if later.first_where(item => at_home.has(item)) is some(found) {
+    return index_in(remaining, found)
+  }
+
+  unmoved = remaining.filter(item => @is_unmoved(item))
+  if unmoved.get(home) is some(end) { index_in(remaining, end) } else { remaining.size }
+}
+
+fn Case.is_inside(self, list: [u8], item: u8, stretch: Int) -> Bool {
+  not @is_unmoved(item) and @stretch(list, item) == stretch
+}
+
+fn Case.expected_order(self, choices: [Choice<u8>]) -> List<u8> {
+  taken = choices.map(choice => @meant(choice)).filter(choice => not @stays_put(choice))
+  remaining = @plain.order.filter(item => not taken.any(choice => choice.item == item))
+  var placed = List.filled(remaining.size + 1, List<u8>())
+  for list in [Source.ours, Source.theirs, Source.base] {
+    for item in @list(list) {
+      choice = Choice { item, list }
+      if taken.has(choice) { placed[@spot(choice, remaining)].push(item) }
+    }
+  }
+
+  for at, item in remaining { placed[at].push(item) }
+  placed.flat_map(items => items)
+}
+
+fn Case.is_crossed(self, side: Source, item: u8, order: [u8]) -> Bool {
+  list = @list(side)
+  kept = list.filter(other => order.has(other) and not @has_placed(side, other))
+  left = kept.last_where(other => precedes(list, other, item))
+  right = kept.first_where(other => precedes(list, item, other))
+  if left is some(other) and precedes(order, item, other) { return true }
+  right is some(other) and precedes(order, other, item)
+}
+
+fn Case.expected_conflict(self, item: u8, order: [u8]) -> ConflictKind? {
+  if @plain_conflict(item) is some(kind) and kind != :crossed { return kind }
+  [mover] = [Source.ours, Source.theirs].filter(side => @has_moved(side, item)) else return none
+  if @is_crossed(mover, item, order) { :crossed } else { none }
+}
+
+fn Case.check(self, choices: [Choice<u8>]) {
+  order = @expected_order(choices)
+  unchosen = @all_items().filter(item => not choices.any(choice => choice.item == item))
+  conflicts = unchosen.filter_map(item => {
+    kind = try @expected_conflict(item, order)
+    Conflict { item, kind, ours: place_in(@ours, item), theirs: place_in(@theirs, item) }
+  })
+
+  expect settle(@base, @ours, @theirs, choices) == Merge { ..@plain, order, conflicts }
+}
+
+test "it matches the model for all choices on every two copies of a list of three and an addition" {
+  set_time_limit(120s)
+  copies = arrangements("abcx".bytes)
+  for ours in copies {
+    for theirs in copies {
+      case = Case("abc".bytes, ours, theirs)
+      var ways: List<List<Choice<u8>>> = [[]]
+      for item in case.choosable() {
+        ways.append(ways.flat_map(fewer => Source.all.map(list => fewer + [Choice { item, list }])))
+      }
+
+      for choices in ways { case.check(choices) }
+    }
+  }
+}
+
+// Chooses for a few of the items that can be chosen, or for most, in any order.
+fn Case.check_at_random(self, edit rng: random.Rng) {
+  var choices = @choosable().map(item => Choice { item, list: Source.all[rng.below(3)] })
+  rng.shuffle(edit choices)
+  @check(choices[..rng.below(choices.size + 1)])
+}
+
+test "it matches the model when both sides are busy in a longer list" {
+  set_time_limit(120s)
+  var rng = random.new(4)
+  for _ in 0..20_000 {
+    base = "abcdefghijklmn".bytes[..6 + rng.below(9)]
+    ours = edited(base, random_edits(edit rng), "wxy".bytes)
+    theirs = edited(base, random_edits(edit rng), "xyz".bytes)
+    Case(base, ours, theirs).check_at_random(edit rng)
+  }
+}
+
+test "it matches the model around a block that one side moved" {
+  set_time_limit(120s)
+  var rng = random.new(5)
+  for _ in 0..10_000 {
+    base = "abcdefghijklmn".bytes[..7 + rng.below(8)]
+    (moved, stayed) = copies_around_a_block(base, edit rng)
+    one = edited(moved, some_edits(rng.below(3), edit rng), "wxy".bytes)
+    other = edited(stayed, some_edits(rng.below(3), edit rng), "xyz".bytes)
+    Case(base, one, other).check_at_random(edit rng)
+    Case(base, other, one).check_at_random(edit rng)
+  }
+}
+
+test "just the conflicts and the moves can be chosen" (
+  our_edits: Edits,
+  their_edits: Edits,
+  list: Source,
+) {
+  base = "abcdefgh".bytes
+  case = Case(base, edited(base, our_edits, "wxy".bytes), edited(base, their_edits, "xyz".bytes))
+  for item in "abcdefghwxyz".bytes {
+    choices = [Choice { item, list }]
+    if case.choosable().has(item) {
+      case.check(choices)
+    } else {
+      expect settle(base, case.ours, case.theirs, choices) fails reorder.BadChoice {
+        fault: :nothing_to_settle,
+        index: 0,
+      }
+    }
+  }
+}
