@@ -71,9 +71,37 @@ fn shared_additions() {
   check(merged.conflicts == [], "additions in one place don't conflict")
 }
 
+// Two shuffles leave few items unmoved, so nearly all are placed afresh, in a few spots.
+fn all_moves_undone() {
+  base = List.filled_by(size, index => index)
+  var rng = random.new(2), ours = copy base, theirs = copy base
+  rng.shuffle(edit ours)
+  rng.shuffle(edit theirs)
+  merged = reorder.merge(base, ours, theirs)
+  moved = Set.of(merged.our_moves + merged.their_moves)
+  choices = moved.map(item => reorder.Choice { item, list: :base })
+  settled = reorder.settle(base, ours, theirs, choices)
+  check(settled.order.sorted() == base, "undoing every move keeps every item once")
+  check(settled.conflicts == [], "undoing every move leaves no conflict")
+}
+
+// The two sides send the first quarter of the list to different places, and theirs is chosen. No
+// item of that block has a remaining neighbor near it.
+fn disputed_block() {
+  base = List.filled_by(size, index => index)
+  (block, middle, end) = (base[..size / 4], base[size / 4..size * 3 / 4], base[size * 3 / 4..])
+  theirs = middle + end + block
+  choices = block.map(item => reorder.Choice { item, list: :theirs })
+  settled = reorder.settle(base, middle + block + end, theirs, choices)
+  check(settled.order == theirs, "a block goes where the chosen side sent it")
+  check(settled.conflicts == [], "a block with a choice for each item isn't reported")
+}
+
 fn main() {
   shuffled()
   reversed()
   nested()
   shared_additions()
+  all_moves_undone()
+  disputed_block()
 }
