@@ -1,6 +1,8 @@
 // Finds where an item goes when it's placed afresh, among what remains of a merged order.
 
-import ./landmarks { Gap, gaps }
+part proofs/spots
+
+import ./landmarks { Gap, gaps, has_landmarks, is_gap_of }
 import ./nearest { nearest_after, nearest_before }
 import ./numbering { Id, Listing }
 
@@ -10,6 +12,14 @@ pub type Spot = Size
 // Gives the spot of each id that `chosen` has and `remaining` doesn't. An item's home is its
 // stretch of the chosen list, from one unmoved item to the next.
 internal fn spots_of(chosen: Listing, remaining: Listing, is_unmoved: [Bool]) -> List<Spot> {
+  proved require has_landmarks(chosen, is_unmoved, remaining)
+  claim result.size == is_unmoved.size
+  claim every id, spot in result {
+    if chosen.holds(id) and not remaining.holds(id) {
+      Placing { chosen, remaining, is_unmoved }.is_spot_of(id, spot)
+    }
+  }
+
   id_count = is_unmoved.size
   homes = gaps(chosen, is_unmoved, remaining)
   stretches = gaps(remaining, is_unmoved, remaining)
@@ -21,6 +31,28 @@ internal fn spots_of(chosen: Listing, remaining: Listing, is_unmoved: [Bool]) ->
   is_at_home = List.filled_by(id_count, id => remains[id] and stretches[id] == homes[id])
   earlier = nearest_before(chosen, is_at_home)
   later = nearest_after(chosen, is_at_home)
+
+  spec placing = Placing { chosen, remaining, is_unmoved }
+  prove placing.has_gaps(homes, stretches)
+  prove every id in 0..id_count {
+    if chosen.holds(id) and not remains[id] {
+      placing.is_in_home(id, spot_at_home(earlier[id], later[id], remaining, is_unmoved))
+    }
+  }
+
+  prove every id in 0..id_count {
+    if chosen.holds(id)
+        and not remains[id]
+        and lefts[id] is some(left)
+        and rights[id] is some(right) {
+      placing.is_carried(left, id, right)
+        == (spot_along(left, right, homes[id], remaining, stretches, is_unmoved) is not none)
+    }
+  } by {
+    if lefts[id] is some(left) and rights[id] is some(right) {
+      carried_by_gaps(placing, homes, stretches, left, id, right)
+    }
+  }
 
   List.filled_by(id_count, id => {
     spot_along(lefts[id], rights[id], homes[id], remaining, stretches, is_unmoved)
@@ -37,6 +69,10 @@ fn spot_along(
   stretches: [Gap],
   is_unmoved: [Bool],
 ) -> Spot? {
+  proved require stretches.size == remaining.indexes.size and is_unmoved.size == stretches.size
+  proved require if left is some(id) { remaining.holds(id) }
+  proved require if right is some(id) { remaining.holds(id) }
+
   (a, b) = (try left, try right)
   if is_unmoved[a] or is_unmoved[b] { return none }
   if stretches[a] != stretches[b] or stretches[a] == home { return none }
@@ -45,6 +81,61 @@ fn spot_along(
 
 // If `later` is an unmoved item, or there's none, the spot before it is the end of the home.
 fn spot_at_home(earlier: Id?, later: Id?, remaining: Listing, is_unmoved: [Bool]) -> Spot {
+  proved require is_unmoved.size == remaining.indexes.size
+  proved require if earlier is some(id) { remaining.holds(id) }
+  proved require if later is some(id) { remaining.holds(id) }
+
   if earlier is some(id) and not is_unmoved[id] { return remaining.index(id) + 1 }
   if later is some(id) { remaining.index(id) } else { remaining.ids.size }
+}
+
+// The claims above are written in terms of these definitions, which are never compiled.
+
+// All that the spots of one list's items depend on.
+pub spec data Placing { chosen: Listing, remaining: Listing, is_unmoved: List<Bool> }
+
+// The spot is between the item's neighbors if they carry it, and otherwise in its home.
+pub spec fn Placing.is_spot_of(self, id: Int, spot: Int) -> Bool {
+  count = @is_unmoved.size
+  (every left in 0..count {
+    every right in 0..count {
+      if @is_carried(left, id, right) { @is_before(left, spot) != @is_before(right, spot) }
+    }
+  })
+    and (@is_in_home(id, spot) or any left in 0..count {
+      any right in 0..count { @is_carried(left, id, right) }
+    })
+}
+
+pub spec fn Placing.is_before(self, id: Int, spot: Int) -> Bool {
+  @remaining.indexes.get(id) is some(some(index)) and index < spot
+}
+
+pub spec fn Placing.is_in_home(self, id: Int, spot: Int) -> Bool {
+  every other, mark in @is_unmoved {
+    if mark { @is_before(other, spot) == @chosen.precedes(other, id) }
+  }
+}
+
+// Whether these are the item's neighbors, and they're inside one stretch that isn't its home.
+pub spec fn Placing.is_carried(self, left: Int, id: Int, right: Int) -> Bool {
+  @are_neighbors(left, id, right)
+    and @is_unmoved.get(left) == false
+    and @is_unmoved.get(right) == false
+    and (every other, mark in @is_unmoved {
+      not (mark and @remaining.is_between(left, other, right))
+    })
+    and any other, mark in @is_unmoved {
+      mark and @remaining.precedes(other, left) != @chosen.precedes(other, id)
+    }
+}
+
+pub spec fn Placing.are_neighbors(self, left: Int, id: Int, right: Int) -> Bool {
+  @remaining.holds(left)
+    and @remaining.holds(right)
+    and @chosen.precedes(left, id)
+    and @chosen.precedes(id, right)
+    and every other in 0..@is_unmoved.size {
+      not (@remaining.holds(other) and @chosen.is_between(left, other, right))
+    }
 }
