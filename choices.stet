@@ -26,30 +26,21 @@ BadChoice is Shown {
 // A choice, with its item's id. That's none if no list has the item.
 pub data Pick { id: Id?, list: Source }
 
-// An item with no choice stays as the plain merge has it, whether that's in the order or out of it.
-pub type Fate = stays | left_out | afresh(Source)
+pub type Fate = no_choice | stays_put | left_out | afresh(Source)
 
-// Gives the list that was chosen for each id.
-internal fn chosen_lists(plain: Outcome, picks: [Pick]) -> List<Source?> {
+// Gives each id's fate, or fails at the first bad choice.
+internal fn fates_of(plain: Outcome, picks: [Pick]) -> List<Fate> {
   kinds = conflict_kinds(plain)
-  var chosen = List<Source?>.filled(plain.id_count, none)
+  var fates = List<Fate>.filled(plain.id_count, :no_choice)
   for index, pick in picks {
     id = pick.id else fail BadChoice { fault: :nothing_to_settle, index }
     is_moved = plain.sides.ours.changes[id] == :moved or plain.sides.theirs.changes[id] == :moved
     if not is_moved and kinds[id] is none { fail BadChoice { fault: :nothing_to_settle, index } }
-    if chosen[id] is not none { fail BadChoice { fault: :repeated, index } }
-    chosen[id] = pick.list
+    if fates[id] != :no_choice { fail BadChoice { fault: :repeated, index } }
+    fates[id] = fate(plain, id, pick.list, kinds[id] == :two_places)
   }
 
-  chosen
-}
-
-internal fn fates_of(plain: Outcome, chosen: [Source?]) -> List<Fate> {
-  kinds = conflict_kinds(plain)
-  List.filled_by(chosen.size, id => {
-    list = chosen[id] else return :stays
-    fate(plain, id, list, kinds[id] == :two_places)
-  })
+  fates
 }
 
 fn fate(plain: Outcome, id: Id, chosen: Source, has_two_places: Bool) -> Fate {
@@ -62,7 +53,7 @@ fn fate(plain: Outcome, id: Id, chosen: Source, has_two_places: Bool) -> Fate {
     :theirs => sides.theirs.has_placed(id) and not has_two_places
   }
 
-  if has_its_way and plain.order.has(id) { :stays } else { :afresh(list) }
+  if has_its_way and plain.order.has(id) { :stays_put } else { :afresh(list) }
 }
 
 // Choosing the base means choosing a side that left the item alone, if there is one.

@@ -5,8 +5,7 @@ import ./outcome { decide }
 fn fates(base: Str, ours: Str, theirs: Str, choices: [(u8, Source)]) -> List<Fate> {
   numbered = number(base.bytes, ours.bytes, theirs.bytes)
   picks = choices.map(((item, list)) => Pick { id: numbered.items.find(item), list })
-  plain = decide(numbered.lists)
-  found = fates_of(plain, chosen_lists(plain, picks))
+  found = fates_of(decide(numbered.lists), picks)
   picks.filter_map(pick => found[try pick.id])
 }
 
@@ -16,9 +15,9 @@ test "an item is left out if the chosen list lacks it" {
 }
 
 test "an item stays put if the merge has it where the chosen side sent it" {
-  expect fates("abcd", "bcad", "bcda", [('a', :ours)]) == [:stays]
-  expect fates("abcd", "abcd", "bcda", [('a', :theirs)]) == [:stays]
-  expect fates("abcd", "bcda", "bcda", [('a', each(:ours, :theirs))]) == [:stays]
+  expect fates("abcd", "bcad", "bcda", [('a', :ours)]) == [:stays_put]
+  expect fates("abcd", "abcd", "bcda", [('a', :theirs)]) == [:stays_put]
+  expect fates("abcd", "bcda", "bcda", [('a', each(:ours, :theirs))]) == [:stays_put]
 }
 
 test "any other item is placed afresh, even if a side dropped it" {

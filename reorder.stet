@@ -12,13 +12,13 @@ import ./agreement { Placer, are_placers, is_agreement }
 import ./blocks { is_carrier, is_sent_between }
 import ./carrying { opposite }
 import ./changes { Side, Sides, explains, has_fewest_moves, is_in_both }
-import ./choices as choosing { Pick }
+import ./choices as choosing { Pick, fates_of }
 import ./circles { Circles, are_circles }
 import ./conflicts { Finding, has_crossings, has_findings, is_found }
 import ./nesting { Nesting, agrees_between, has_match, is_nesting, nested_is_shared }
 import ./numbering { Id, Listing, has_repeat, stands_for }
 import ./outcome { Outcome, decide }
-import ./settling { apply_choices }
+import ./settling { apply_fates }
 import ./sweeping { Neighbors, are_hosts, is_anchor, is_sent_into, is_swept, keeps_nothing_between }
 import ./weave { Woven, keeps_unmoved }
 
@@ -161,7 +161,9 @@ pub fn settle<T: Key + Copy>(base: [T], ours: [T], theirs: [T], choices: [Choice
     fails Duplicate | BadChoice {
   numbering.Numbered { items, lists } = numbering.number(base, ours, theirs)
   picks = picks_of(choices, items)
-  outcome = apply_choices(decide(lists), picks)
+  plain = decide(lists)
+  fates = fates_of(plain, picks)
+  outcome = apply_fates(plain, fates)
   with_items(outcome, items, ours, theirs)
 }
 
