@@ -55,7 +55,9 @@ internal fn find_conflicts(
     invariant every earlier in 0..id {
       by_both = sides.ours.changes[earlier] == :moved and sides.theirs.changes[earlier] == :moved
       is_found(earlier, :crossed, findings)
-        == (not by_both and (our_crossed[earlier] or their_crossed[earlier]))
+        == (placers[earlier] != :nobody
+          and not by_both
+          and (our_crossed[earlier] or their_crossed[earlier]))
     }
 
     if nesting.ours.is_nested[id] or nesting.theirs.is_nested[id] { continue }
@@ -156,7 +158,8 @@ pub spec fn has_crossings(sides: Sides, order: Listing, findings: [Finding]) -> 
   every id in 0..sides.base.indexes.size {
     by_both = sides.ours.changes[id] == :moved and sides.theirs.changes[id] == :moved
     is_found(id, :crossed, findings)
-      == (not by_both
+      == (sides.survives(id)
+        and not by_both
         and (is_crossed(id, sides.ours, order) or is_crossed(id, sides.theirs, order)))
   }
 }

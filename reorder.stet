@@ -168,6 +168,16 @@ pub fn settle<T: Key + Copy>(base: [T], ours: [T], theirs: [T], choices: [Choice
 }
 
 fn picks_of<T: Key + Copy>(choices: [Choice<T>], items: [T]) -> List<Pick> {
+  claim result.size == choices.size
+  claim every index, pick in result {
+    pick.list == choices[index].list
+      and if pick.id is some(id) {
+        items.get(id) == choices[index].item
+      } else {
+        not items.has(choices[index].item)
+      }
+  }
+
   var ids = Map<T, Id>()
   for id, item in items { ids[item] = id }
   choices.map(choice => Pick { id: ids.get(choice.item), list: choice.list })

@@ -1,16 +1,22 @@
 // Applies a caller's choices to the outcome of a plain merge.
 
 import ./changes { Sides }
-import ./choices { Fate }
-import ./conflicts { find_conflicts }
-import ./numbering { Id, Listing }
-import ./outcome { Outcome }
-import ./spots { Spot, spots_of }
+import ./choices { Fate, can_be_met }
+import ./conflicts { find_conflicts, is_crossed, is_found }
+import ./landmarks { has_landmarks }
+import ./numbering { Id, Listing, Source }
+import ./outcome { Outcome, is_right }
+import ./spots { Placing, Spot, spots_of }
 
 // An item's spot, its turn at that spot, and its index in the list that was chosen for it.
 type Slot = (Spot, Int, Size)
 
 internal fn apply_fates(take plain: Outcome, fates: [Fate]) -> Outcome {
+  proved require is_right(plain) and can_be_met(fates, plain.sides)
+  claim identical(result, Outcome { ..old plain, order: result.order, findings: result.findings })
+  claim is_put_back(result.order, what_remains(old plain.order, fates), result.sides, fates)
+  claim has_unsettled_findings(result, old plain, fates)
+
   order = put_back(what_remains(plain.order, fates), plain.sides, fates)
 
   // Only `crossed` depends on the order, so the other conflicts are found as they were.
@@ -21,22 +27,70 @@ internal fn apply_fates(take plain: Outcome, fates: [Fate]) -> Outcome {
   Outcome { ..plain, order, findings }
 }
 
-fn what_remains(order: Listing, fates: [Fate]) -> Listing {
+internal fn what_remains(order: Listing, fates: [Fate]) -> Listing {
+  proved require fates.size == order.indexes.size
+  claim is_remainder(result, order, fates)
+
   Listing.of(order.select(fates.map(fate => fate is :no_choice | :stays_put)), fates.size)
 }
 
 // Adds the items that are placed afresh.
 fn put_back(remaining: Listing, sides: Sides, fates: [Fate]) -> Listing {
+  proved require can_put_back(remaining, sides, fates)
+  claim is_put_back(result, remaining, sides, fates)
+
   slots = slots_of(remaining, sides, fates)
-  all_ids = List.filled_by(fates.size, id => Id(id))
-  ids = all_ids.filter(id => remaining.has(id) or fates[id] is :afresh(_))
-  Listing.of(ids.sorted_by(id => slots[id]), fates.size)
+  is_wanted = List.filled_by(fates.size, id => remaining.has(id) or fates[id] is :afresh(_))
+  order = sorted_by_slot(is_wanted, slots)
+  prove every id, fate in fates {
+    is_wanted[id] == (remaining.holds(id) or fate is :afresh(_))
+      and order.holds(id) == is_wanted[id]
+  }
+
+  prove keeps_order(order, remaining)
+  prove every id, fate in fates {
+    every other in 0..fates.size {
+      if fate is :afresh(_) and remaining.indexes[other] is some(index) {
+        order.precedes(other, id) == (index < slots[id].0)
+      }
+    }
+  }
+
+  order
+}
+
+fn sorted_by_slot(is_wanted: [Bool], slots: [Slot]) -> Listing {
+  proved require slots.size == is_wanted.size
+  claim result.indexes.size == slots.size
+  claim every id, mark in is_wanted { result.holds(id) == mark }
+  claim every a in 0..slots.size {
+    every b in 0..slots.size {
+      if is_wanted[a] and is_wanted[b] and slots[a] < slots[b] { result.precedes(a, b) }
+    }
+  }
+
+  wanted = List.filled_by(slots.size, id => Id(id)).filter(id => is_wanted[id])
+  Listing.of(wanted.sorted_by(id => slots[id]), slots.size)
 }
 
 // At one spot, ours go first, then theirs, then the base's, and then the next remaining item. Only
 // the slots of the items that remain or are placed afresh mean anything.
 fn slots_of(remaining: Listing, sides: Sides, fates: [Fate]) -> List<Slot> {
+  proved require can_put_back(remaining, sides, fates)
+  claim result.size == fates.size
+  claim every id, slot in result {
+    if remaining.indexes[id] is some(index) { slot.0 == index and slot.1 == 3 }
+  }
+
+  claim every id, slot in result {
+    if fates[id] is :afresh(source) {
+      placing_of(source, remaining, sides).is_spot_of(id, slot.0) and slot.1 < 3
+    }
+  }
+
   is_unmoved = List.filled_by(fates.size, id => sides.is_unmoved(id))
+  prove is_unmoved == unmoved_marks(sides)
+  prove has_landmarks(sides.base, is_unmoved, remaining)
   our_spots = spots_of(sides.ours.list, remaining, is_unmoved)
   their_spots = spots_of(sides.theirs.list, remaining, is_unmoved)
   base_spots = spots_of(sides.base, remaining, is_unmoved)
@@ -46,4 +100,67 @@ fn slots_of(remaining: Listing, sides: Sides, fates: [Fate]) -> List<Slot> {
     :afresh(:base) => (base_spots[id], 2, sides.base.index(id))
     :no_choice | :stays_put | :left_out => (remaining.indexes[id] else 0, 3, 0)
   })
+}
+
+// The claims above are written in terms of these definitions, which are never compiled.
+
+pub spec fn is_remainder(remaining: Listing, order: Listing, fates: [Fate]) -> Bool {
+  remaining.indexes.size == fates.size
+    and (every id, fate in fates {
+      remaining.holds(id) == (order.holds(id) and fate is :no_choice | :stays_put)
+    })
+    and keeps_order(order, remaining)
+}
+
+pub spec fn keeps_order(whole: Listing, part: Listing) -> Bool {
+  every a in 0..part.indexes.size {
+    every b in 0..part.indexes.size {
+      if part.holds(a) and part.holds(b) { whole.precedes(a, b) == part.precedes(a, b) }
+    }
+  }
+}
+
+spec fn can_put_back(remaining: Listing, sides: Sides, fates: [Fate]) -> Bool {
+  can_be_met(fates, sides)
+    and has_landmarks(sides.base, unmoved_marks(sides), remaining)
+    and every id, fate in fates { not (remaining.holds(id) and fate is :afresh(_)) }
+}
+
+pub spec fn is_put_back(order: Listing, remaining: Listing, sides: Sides, fates: [Fate]) -> Bool {
+  order.indexes.size == fates.size
+    and (every id, fate in fates {
+      order.holds(id) == (remaining.holds(id) or fate is :afresh(_))
+    })
+    and keeps_order(order, remaining)
+    and every id, fate in fates {
+      if fate is :afresh(source) { placing_of(source, remaining, sides).is_placed(id, order) }
+    }
+}
+
+pub spec fn placing_of(source: Source, remaining: Listing, sides: Sides) -> Placing {
+  Placing { chosen: sides.list(source), remaining, is_unmoved: unmoved_marks(sides) }
+}
+
+pub spec fn unmoved_marks(sides: Sides) -> List<Bool> {
+  range_list(0, sides.base.indexes.size)
+    .map(id => sides.ours.changes.get(id) == :kept and sides.theirs.changes.get(id) == :kept)
+}
+
+// An item with no choice keeps its finding, except that `crossed` goes by the new order.
+pub spec fn has_unsettled_findings(outcome: Outcome, plain: Outcome, fates: [Fate]) -> Bool {
+  Outcome { sides, order, findings, .. } = outcome
+  (every id, fate in fates {
+    is_open = fate == :no_choice
+    by_both = sides.ours.changes.get(id) == :moved and sides.theirs.changes.get(id) == :moved
+    is_found(id, :two_places, findings) == (is_open and is_found(id, :two_places, plain.findings))
+      and is_found(id, :moved_and_dropped, findings)
+        == (is_open and is_found(id, :moved_and_dropped, plain.findings))
+      and is_found(id, :crossed, findings)
+        == (is_open
+          and not by_both
+          and (is_crossed(id, sides.ours, order) or is_crossed(id, sides.theirs, order)))
+  })
+    and every second in 0..findings.size {
+      every first in 0..second { findings[first].id < findings[second].id }
+    }
 }

@@ -107,6 +107,23 @@ pub spec fn Placing.is_spot_of(self, id: Int, spot: Int) -> Bool {
     })
 }
 
+// The same, of an order that has the item.
+pub spec fn Placing.is_placed(self, id: Int, order: Listing) -> Bool {
+  count = @is_unmoved.size
+  is_in_home = every other, mark in @is_unmoved {
+    if mark { order.precedes(other, id) == @chosen.precedes(other, id) }
+  }
+
+  (every left in 0..count {
+    every right in 0..count {
+      if @is_carried(left, id, right) { order.is_between(left, id, right) }
+    }
+  })
+    and (is_in_home or any left in 0..count {
+      any right in 0..count { @is_carried(left, id, right) }
+    })
+}
+
 pub spec fn Placing.is_before(self, id: Int, spot: Int) -> Bool {
   @remaining.indexes.get(id) is some(some(index)) and index < spot
 }

@@ -222,7 +222,7 @@ proof fn same_crossings<T: Key + Copy>(
 ) {
   require is_numbered(items, sides, base, ours, theirs),
     has_changes(items, sides, base, ours, theirs, merged)
-  require has_indexes(items, order, merged.order)
+  require has_indexes(items, order, merged.order), every id in order.ids { sides.survives(id) }
   require has_reports(items, findings, merged), has_crossings(sides, order, findings)
   claim reports_crossed_moves(base, ours, theirs, merged)
 
