@@ -6,19 +6,23 @@ pub module
 must not panic
 must terminate
 
-part rules, proofs/reorder, proofs/versions, proofs/proposals
+part rules, choice_rules, proofs/reorder, proofs/versions, proofs/proposals, proofs/settle
 
 import ./agreement { Placer, are_placers, is_agreement }
 import ./blocks { is_carrier, is_sent_between }
 import ./carrying { opposite }
 import ./changes { Side, Sides, explains, has_fewest_moves, is_in_both }
-import ./choices as choosing { Pick, fates_of }
+import ./choices as choosing { Fate, Pick, are_fates, can_be_met, fates_of }
 import ./circles { Circles, are_circles }
 import ./conflicts { Finding, has_crossings, has_findings, is_found }
 import ./nesting { Nesting, agrees_between, has_match, is_nesting, nested_is_shared }
 import ./numbering { Id, Listing, has_repeat, stands_for }
 import ./outcome { Outcome, decide }
-import ./settling { apply_fates }
+import ./settling {
+  apply_fates, has_unsettled_findings, is_put_back, is_remainder, keeps_order, placing_of,
+  unmoved_marks, what_remains,
+}
+import ./spots { Placing }
 import ./sweeping { Neighbors, are_hosts, is_anchor, is_sent_into, is_swept, keeps_nothing_between }
 import ./weave { Woven, keeps_unmoved }
 
@@ -159,24 +163,76 @@ pub fn merge<T: Key + Copy>(base: [T], ours: [T], theirs: [T]) -> Merge<T> fails
 // own item, which `merge` must report as a conflict or name as a move. It takes O(n log n) time.
 pub fn settle<T: Key + Copy>(base: [T], ours: [T], theirs: [T], choices: [Choice<T>]) -> Merge<T>
     fails Duplicate | BadChoice {
+  // A repeat in a list is reported first. Otherwise it fails just at the first bad choice.
+  claim (fails Duplicate) == (has_repeat(base) or has_repeat(ours) or has_repeat(theirs))
+  claim if merge(base, ours, theirs) returns plain {
+    request = Request { base, ours, theirs, choices, plain }
+    succeeds == request.has_no_fault_before(choices.size)
+      and if fails BadChoice(bad) {
+        request.fault_at(bad.index) == bad.fault and request.has_no_fault_before(bad.index)
+      }
+  }
+
+  // No choices give the plain merge, and the moves are always that one's.
+  claim if succeeds and merge(base, ours, theirs) returns plain {
+    result.our_moves == plain.our_moves
+      and result.their_moves == plain.their_moves
+      and if choices.is_empty() { result == plain }
+  }
+
+  // A choice moves, restores or removes only its own item.
+  claim if succeeds { not has_repeat(result.order) }
+  claim if succeeds and merge(base, ours, theirs) returns plain {
+    request = Request { base, ours, theirs, choices, plain }
+    request.has_right_items(result.order) and request.keeps_what_remains(result.order)
+  }
+
+  // An item that's placed afresh is between the same unmoved items as in the chosen list, unless it
+  // went along with both its neighbors.
+  claim if succeeds and merge(base, ours, theirs) returns plain {
+    Request { base, ours, theirs, choices, plain }.places_afresh(result.order)
+  }
+
+  // Just the conflicts that are left are reported, each once, and with both its places.
+  claim if succeeds and merge(base, ours, theirs) returns plain {
+    Request { base, ours, theirs, choices, plain }.reports_the_rest(result)
+  }
+
+  claim if succeeds {
+    not has_repeat(result.conflicts.map(conflict => conflict.item))
+  }
+
+  claim if succeeds {
+    every conflict in result.conflicts {
+      is_place_of(conflict.item, ours, conflict.ours)
+        and is_place_of(conflict.item, theirs, conflict.theirs)
+    }
+  }
+
   numbering.Numbered { items, lists } = numbering.number(base, ours, theirs)
   picks = picks_of(choices, items)
-  plain = decide(lists)
-  fates = fates_of(plain, picks)
-  outcome = apply_fates(plain, fates)
-  with_items(outcome, items, ours, theirs)
+  decided = decide(lists)
+
+  spec merged = with_items(decided, items, ours, theirs)
+  spec given = Request { base, ours, theirs, choices, plain: merged }
+  prove if merge(base, ours, theirs) returns plain { plain == merged }
+  proof same_request(given, items, decided, picks)
+  proof same_faults(given, items, decided, picks)
+
+  fates = fates_of(decided, picks)
+  spec before = decided
+  applied = apply_fates(decided, fates)
+  settled = with_items(applied, items, ours, theirs)
+
+  spec remaining = what_remains(before.order, fates)
+  proof same_fates(given, items, before, picks, fates)
+  proof same_new_order(given, items, before, picks, fates, remaining, applied.order, settled.order)
+  proof same_unsettled(given, items, before, picks, fates, applied, settled)
+  settled
 }
 
 fn picks_of<T: Key + Copy>(choices: [Choice<T>], items: [T]) -> List<Pick> {
-  claim result.size == choices.size
-  claim every index, pick in result {
-    pick.list == choices[index].list
-      and if pick.id is some(id) {
-        items.get(id) == choices[index].item
-      } else {
-        not items.has(choices[index].item)
-      }
-  }
+  claim are_picks(result, choices, items)
 
   var ids = Map<T, Id>()
   for id, item in items { ids[item] = id }

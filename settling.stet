@@ -16,12 +16,29 @@ internal fn apply_fates(take plain: Outcome, fates: [Fate]) -> Outcome {
   claim identical(result, Outcome { ..old plain, order: result.order, findings: result.findings })
   claim is_put_back(result.order, what_remains(old plain.order, fates), result.sides, fates)
   claim has_unsettled_findings(result, old plain, fates)
+  claim if fates.all(fate => fate == :no_choice) {
+    result.order == old plain.order and result.findings == old plain.findings
+  }
 
   order = put_back(what_remains(plain.order, fates), plain.sides, fates)
+  prove if fates.all(fate => fate == :no_choice) { order == plain.order } by {
+    equal_listings(order, plain.order)
+  }
 
   // Only `crossed` depends on the order, so the other conflicts are found as they were.
   findings = find_conflicts(plain.sides, plain.nesting, plain.placers, order)
     .filter(finding => fates[finding.id] == :no_choice)
+  prove if fates.all(fate => fate == :no_choice) { findings == plain.findings } by {
+    prove every found in findings { is_found(found.id, found.kind, plain.findings) } by {
+      cases found.kind
+    }
+
+    prove every found in plain.findings { is_found(found.id, found.kind, findings) } by {
+      cases found.kind
+    }
+
+    same_members_sorted(findings, plain.findings, (a, b) => a.id < b.id)
+  }
 
   // allow(slow-guard): the `where` is tested just once for each call.
   Outcome { ..plain, order, findings }
@@ -160,7 +177,18 @@ pub spec fn has_unsettled_findings(outcome: Outcome, plain: Outcome, fates: [Fat
           and not by_both
           and (is_crossed(id, sides.ours, order) or is_crossed(id, sides.theirs, order)))
   })
+    and (every found in findings {
+      sides.ours.list.holds(found.id) or sides.theirs.list.holds(found.id)
+    })
     and every second in 0..findings.size {
       every first in 0..second { findings[first].id < findings[second].id }
     }
+}
+
+proof fn equal_listings(one: Listing, other: Listing) {
+  require one.indexes.size == other.indexes.size, keeps_order(one, other)
+  require every id in 0..one.indexes.size { one.holds(id) == other.holds(id) }
+  claim one == other
+
+  same_members_sorted(one.ids, other.ids, (a, b) => one.precedes(a, b))
 }

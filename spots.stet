@@ -109,6 +109,8 @@ pub spec fn Placing.is_spot_of(self, id: Int, spot: Int) -> Bool {
 
 // The same, of an order that has the item.
 pub spec fn Placing.is_placed(self, id: Int, order: Listing) -> Bool {
+  opaque
+
   count = @is_unmoved.size
   is_in_home = every other, mark in @is_unmoved {
     if mark { order.precedes(other, id) == @chosen.precedes(other, id) }

@@ -1,0 +1,154 @@
+// The definitions that the claims on `settle` are written in. They're never compiled.
+
+part of reorder
+
+// What `settle` was given, and the plain merge of its lists.
+pub spec data Request<T: Key + Copy> {
+  base: List<T>,
+  ours: List<T>,
+  theirs: List<T>,
+  choices: List<Choice<T>>,
+  plain: Merge<T>,
+}
+
+pub spec fn Request.fault_at(self, index: Int) -> ChoiceFault? {
+  item = (try @choices.get(index)).item
+  if not @can_be_chosen(item) { return :nothing_to_settle }
+  if any earlier in 0..index { @choices[earlier].item == item } { :repeated } else { none }
+}
+
+pub spec fn Request.has_no_fault_before(self, end: Int) -> Bool {
+  every index in 0..end { @fault_at(index) is none }
+}
+
+pub spec fn Request.can_be_chosen(self, item: T) -> Bool {
+  @plain.our_moves.has(item)
+    or @plain.their_moves.has(item)
+    or any conflict in @plain.conflicts { conflict.item == item }
+}
+
+pub spec fn Request.has_choice(self, item: T) -> Bool {
+  any choice in @choices { choice.item == item }
+}
+
+pub spec fn Request.list(self, source: Source) -> [T] {
+  match source {
+    :base => @base
+    :ours => @ours
+    :theirs => @theirs
+  }
+}
+
+// Whether that side moved or added the item.
+pub spec fn Request.has_placed(self, source: Source, item: T) -> Bool {
+  (source == :ours and @plain.our_moves.has(item))
+    or (source == :theirs and @plain.their_moves.has(item))
+    or (@list(source).has(item) and not @base.has(item))
+}
+
+// If one side didn't move, add or drop the item, choosing the base means choosing that side.
+pub spec fn Request.meant_by(self, choice: Choice<T>) -> Source {
+  Choice { item, list } = choice
+  if list == :base and @ours.has(item) and not @has_placed(:ours, item) { return :ours }
+  if list == :base and @theirs.has(item) and not @has_placed(:theirs, item) { return :theirs }
+  list
+}
+
+pub spec fn Request.stays_put(self, choice: Choice<T>) -> Bool {
+  @has_placed(choice.list, choice.item)
+    and @plain.order.has(choice.item)
+    and not (choice.list == :theirs and is_reported(choice.item, :two_places, @plain))
+}
+
+// Whether the plain merge has the item, and no choice takes it out.
+pub spec fn Request.remains(self, item: T) -> Bool {
+  @plain.order.has(item) and every choice in @choices { choice.item != item or @stays_put(choice) }
+}
+
+pub spec fn Request.has_right_items(self, order: [T]) -> Bool {
+  (every choice in @choices {
+    order.has(choice.item) == @list(choice.list).has(choice.item)
+  })
+    and every item in order + @plain.order {
+      @has_choice(item) or order.has(item) == @plain.order.has(item)
+    }
+}
+
+pub spec fn Request.keeps_what_remains(self, order: [T]) -> Bool {
+  every a in @plain.order {
+    every b in @plain.order {
+      if @remains(a) and @remains(b) { precedes(order, a, b) == precedes(@plain.order, a, b) }
+    }
+  }
+}
+
+pub spec fn Request.places_afresh(self, order: [T]) -> Bool {
+  every choice in @choices {
+    list = @list(@meant_by(choice))
+    if list.has(choice.item) and not @stays_put(choice) { @is_placed(choice.item, list, order) }
+  }
+}
+
+// The item is between its neighbors if they carry it, and otherwise in its home.
+pub spec fn Request.is_placed(self, item: T, list: [T], order: [T]) -> Bool {
+  opaque
+
+  is_in_home = every other in @base {
+    if is_unmoved(other, @base, @plain) {
+      precedes(order, other, item) == precedes(list, other, item)
+    }
+  }
+
+  (every left in list {
+    every right in list {
+      if @is_carried(left, item, right, list) { is_between(order, left, item, right) }
+    }
+  })
+    and (is_in_home or any left in list {
+      any right in list { @is_carried(left, item, right, list) }
+    })
+}
+
+// Whether these are the item's neighbors, and they're inside one stretch that isn't its home.
+pub spec fn Request.is_carried(self, left: T, item: T, right: T, list: [T]) -> Bool {
+  @are_neighbors(left, item, right, list)
+    and not is_unmoved(left, @base, @plain)
+    and not is_unmoved(right, @base, @plain)
+    and (every other in @base {
+      not (is_unmoved(other, @base, @plain) and is_between(@plain.order, left, other, right))
+    })
+    and any other in @base {
+      is_unmoved(other, @base, @plain)
+        and precedes(@plain.order, other, left) != precedes(list, other, item)
+    }
+}
+
+pub spec fn Request.are_neighbors(self, left: T, item: T, right: T, list: [T]) -> Bool {
+  @remains(left)
+    and @remains(right)
+    and precedes(list, left, item)
+    and precedes(list, item, right)
+    and every other in list {
+      not (@remains(other) and is_between(list, left, other, right))
+    }
+}
+
+// An item with a choice isn't reported. Any other keeps its conflict, except that `crossed` is
+// judged on the settled order.
+pub spec fn Request.reports_the_rest(self, settled: Merge<T>) -> Bool {
+  Merge { our_moves, their_moves, .. } = @plain
+  (every conflict in settled.conflicts { @ours.has(conflict.item) or @theirs.has(conflict.item) })
+    and every item in @ours + @theirs {
+      is_open = not @has_choice(item)
+      (by_us, by_them) = (our_moves.has(item), their_moves.has(item))
+      is_now_crossed = (by_us
+          and not by_them
+          and is_crossed(item, @base, @ours, our_moves, settled.order))
+        or (by_them and not by_us and is_crossed(item, @base, @theirs, their_moves, settled.order))
+      is_reported(item, :two_places, settled)
+          == (is_open and is_reported(item, :two_places, @plain))
+        and is_reported(item, :moved_and_dropped, settled)
+          == (is_open and is_reported(item, :moved_and_dropped, @plain))
+        and is_reported(item, :crossed, settled) == (is_open and is_now_crossed)
+    }
+}

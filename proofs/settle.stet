@@ -1,0 +1,236 @@
+// Carries what's known of the choices' ids over to the caller's items.
+
+part of reorder
+
+// Whether `merged` is the outcome, with each id replaced by its item.
+spec fn spells_outcome<T: Key + Copy>(items: [T], outcome: Outcome, merged: Merge<T>) -> Bool {
+  stands_for(outcome.order, items, merged.order)
+    and spells(items, outcome.our_moves, merged.our_moves)
+    and spells(items, outcome.their_moves, merged.their_moves)
+    and merged.conflicts.size == outcome.findings.size
+    and every index, finding in outcome.findings {
+      finding.id < items.size
+        and merged.conflicts[index].item == items[finding.id]
+        and merged.conflicts[index].kind == finding.kind
+    }
+}
+
+spec fn are_picks<T: Key + Copy>(picks: [Pick], choices: [Choice<T>], items: [T]) -> Bool {
+  picks.size == choices.size and every index, pick in picks {
+    Choice { item, list } = choices[index]
+    pick.list == list
+      and if pick.id is some(id) { items.get(id) == item } else { not items.has(item) }
+  }
+}
+
+spec fn Request.is_numbered_as(self, items: [T], plain: Outcome, picks: [Pick]) -> Bool {
+  is_numbered(items, plain.sides, @base, @ours, @theirs)
+    and has_changes(items, plain.sides, @base, @ours, @theirs, @plain)
+    and spells_outcome(items, plain, @plain)
+    and has_indexes(items, plain.order, @plain.order)
+    and has_reports(items, plain.findings, @plain)
+    and (every id in 0..items.size { plain.order.holds(id) == plain.sides.survives(id) })
+    and are_picks(picks, @choices, items)
+}
+
+proof fn same_request<T: Key + Copy>(
+  request: Request<T>,
+  items: [T],
+  plain: Outcome,
+  picks: [Pick],
+) {
+  require is_numbered(items, plain.sides, request.base, request.ours, request.theirs)
+  require outcome.is_right(plain), spells_outcome(items, plain, request.plain)
+  require are_picks(picks, request.choices, items)
+  claim request.is_numbered_as(items, plain, picks)
+
+  same_changes(items, plain.sides, request.base, request.ours, request.theirs, request.plain)
+  same_indexes(items, plain.order, request.plain.order)
+  same_reports(items, plain.findings, request.plain)
+}
+
+proof fn same_faults<T: Key + Copy>(
+  request: Request<T>,
+  items: [T],
+  plain: Outcome,
+  picks: [Pick],
+) {
+  require request.is_numbered_as(items, plain, picks)
+  claim every index in 0..picks.size {
+    request.fault_at(index) == choosing.fault_at(index, plain, picks)
+  }
+
+  prove every id, item in items {
+    request.can_be_chosen(item) == choosing.can_be_chosen(id, plain)
+  }
+}
+
+spec fn Request.has_fates(self, items: [T], fates: [Fate]) -> Bool {
+  fates.size == items.size and every id, item in items {
+    @has_choice(item) == (fates[id] != :no_choice) and every choice in @choices {
+      if choice.item == item { fates[id] == @fate_of(choice) }
+    }
+  }
+}
+
+spec fn Request.fate_of(self, choice: Choice<T>) -> Fate {
+  if not @list(choice.list).has(choice.item) { return :left_out }
+  if @stays_put(choice) { :stays_put } else { :afresh(@meant_by(choice)) }
+}
+
+proof fn same_fates<T: Key + Copy>(
+  request: Request<T>,
+  items: [T],
+  plain: Outcome,
+  picks: [Pick],
+  fates: [Fate],
+) {
+  require request.is_numbered_as(items, plain, picks), are_fates(fates, plain, picks)
+  claim request.has_fates(items, fates)
+  claim every choice in request.choices { items.has(choice.item) }
+
+  prove every index, pick in picks {
+    pick.id is some(id) and fates[id] == request.fate_of(request.choices[index])
+  }
+}
+
+spec fn Request.has_remainder(self, items: [T], remaining: Listing) -> Bool {
+  every id, item in items { @remains(item) == remaining.holds(id) }
+}
+
+proof fn same_remainder<T: Key + Copy>(
+  request: Request<T>,
+  items: [T],
+  plain: Outcome,
+  picks: [Pick],
+  fates: [Fate],
+  remaining: Listing,
+) {
+  require request.is_numbered_as(items, plain, picks), request.has_fates(items, fates)
+  require is_remainder(remaining, plain.order, fates)
+  claim request.has_remainder(items, remaining)
+}
+
+proof fn same_new_order<T: Key + Copy>(
+  request: Request<T>,
+  items: [T],
+  plain: Outcome,
+  picks: [Pick],
+  fates: [Fate],
+  remaining: Listing,
+  ids: Listing,
+  order: [T],
+) {
+  require request.is_numbered_as(items, plain, picks), request.has_fates(items, fates)
+  require every choice in request.choices { items.has(choice.item) }
+  require can_be_met(fates, plain.sides), is_remainder(remaining, plain.order, fates)
+  require is_put_back(ids, remaining, plain.sides, fates), stands_for(ids, items, order)
+  claim request.has_right_items(order)
+  claim request.keeps_what_remains(order)
+  claim request.places_afresh(order)
+
+  same_indexes(items, ids, order)
+  same_remainder(request, items, plain, picks, fates, remaining)
+  same_kept_order(request, items, plain.order, remaining, ids, order)
+  prove every id, mark in unmoved_marks(plain.sides) {
+    mark == is_unmoved(items[id], request.base, request.plain) and if mark { remaining.holds(id) }
+  }
+
+  prove every id, fate in fates {
+    if fate is :afresh(source) { request.is_placed(items[id], request.list(source), order) }
+  } by {
+    if fate is :afresh(source) {
+      placing = placing_of(source, remaining, plain.sides)
+      list = request.list(source)
+      prove stands_for(placing.chosen, items, list)
+          and has_indexes(items, placing.chosen, list) by {
+        cases source
+      }
+
+      same_placing(request, items, plain.order, placing, list, ids, order, id)
+    }
+  }
+}
+
+proof fn same_kept_order<T: Key + Copy>(
+  request: Request<T>,
+  items: [T],
+  plain: Listing,
+  remaining: Listing,
+  ids: Listing,
+  order: [T],
+) {
+  require stands_for(plain, items, request.plain.order), remaining.indexes.size == items.size
+  require has_indexes(items, plain, request.plain.order), has_indexes(items, ids, order)
+  require request.has_remainder(items, remaining),
+    keeps_order(plain, remaining),
+    keeps_order(ids, remaining)
+  claim request.keeps_what_remains(order)
+}
+
+proof fn same_placing<T: Key + Copy>(
+  request: Request<T>,
+  items: [T],
+  plain: Listing,
+  placing: Placing,
+  list: [T],
+  ids: Listing,
+  order: [T],
+  id: Id,
+) {
+  require id < items.size,
+    placing.is_unmoved.size == items.size,
+    placing.remaining.indexes.size == items.size
+  require stands_for(placing.chosen, items, list), every item in request.base { items.has(item) }
+  require has_indexes(items, plain, request.plain.order),
+    has_indexes(items, placing.chosen, list),
+    has_indexes(items, ids, order)
+  require request.has_remainder(items, placing.remaining), keeps_order(plain, placing.remaining)
+  require every other, mark in placing.is_unmoved {
+    mark == is_unmoved(items[other], request.base, request.plain)
+      and if mark { placing.remaining.holds(other) }
+  }
+
+  require placing.is_placed(id, ids)
+  claim request.is_placed(items[id], list, order)
+
+  prove every left in 0..items.size {
+    every right in 0..items.size {
+      request.are_neighbors(items[left], items[id], items[right], list)
+        == placing.are_neighbors(left, id, right)
+    }
+  }
+
+  prove every left in 0..items.size {
+    every right in 0..items.size {
+      request.is_carried(items[left], items[id], items[right], list)
+        == placing.is_carried(left, id, right)
+    }
+  }
+}
+
+proof fn same_unsettled<T: Key + Copy>(
+  request: Request<T>,
+  items: [T],
+  plain: Outcome,
+  picks: [Pick],
+  fates: [Fate],
+  applied: Outcome,
+  settled: Merge<T>,
+) {
+  require request.is_numbered_as(items, plain, picks), request.has_fates(items, fates)
+  require applied.sides == plain.sides, has_unsettled_findings(applied, plain, fates)
+  require spells_outcome(items, applied, settled)
+  claim request.reports_the_rest(settled)
+
+  Request { base, ours, theirs, .. } = request
+  same_indexes(items, applied.order, settled.order)
+  same_reports(items, applied.findings, settled)
+  same_crossed(
+    items, plain.sides.ours, applied.order, base, ours, request.plain.our_moves, settled.order,
+  )
+  same_crossed(
+    items, plain.sides.theirs, applied.order, base, theirs, request.plain.their_moves,
+    settled.order,
+  )
+}
