@@ -1,6 +1,6 @@
 // Two organizers each rearrange the same agenda, and disagree about where the budget goes.
 
-import reorder { Conflict, Place }
+import reorder { Choice, Conflict, Place }
 
 fn describe(place: Place<Text>?) -> Text {
   found = place else return "dropped it"
@@ -39,4 +39,7 @@ fn main() {
   Console.print("Bo moved: {merged.their_moves.join(", ")}")
   Console.print("Agenda: {merged.order.join(", ")}")
   for conflict in merged.conflicts { print_conflict(conflict) }
+
+  settled = reorder.settle(base, ann, bo, [Choice { item: "budget", list: :theirs }])
+  Console.print("Bo's way: {settled.order.join(", ")}")
 }

@@ -11,5 +11,6 @@ test "the poll goes along with the demo, and the budget is disputed" {
     "Conflict: budget was sent to two places.",
     "  Ann has it between hiring and legal.",
     "  Bo has it last.",
+    "Bo's way: welcome, hiring, lunch, roadmap, demo, poll, feedback, wrap-up, budget",
   ]
 }

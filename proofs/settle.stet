@@ -207,6 +207,23 @@ proof fn same_placing<T: Key + Copy>(
         == placing.is_carried(left, id, right)
     }
   }
+
+  // These are the two halves of the claim, which is slow to prove without them.
+  prove every left in list {
+    every right in list {
+      if request.is_carried(left, items[id], right, list) {
+        is_between(order, left, items[id], right)
+      }
+    }
+  } by {
+    unfold placing.is_placed(id, ids)
+  }
+
+  prove every left in 0..items.size {
+    every right in 0..items.size {
+      if placing.is_carried(left, id, right) { list.has(items[left]) and list.has(items[right]) }
+    }
+  }
 }
 
 proof fn same_unsettled<T: Key + Copy>(

@@ -25,6 +25,12 @@ fn main() {
   Console.print("{reorder.merge([talk], [talk], []).order.size}")
   topic = Topic.group([:single(1)])
   Console.print("{reorder.merge([], [topic], [topic]).order.size}")
+  undone = reorder.settle(["a", "b", "c"], ["b", "c", "a"], ["a", "b", "x", "c"], [
+    reorder.Choice { item: "a", list: :base },
+  ])
+  Console.print(undone.order.join(""))
+  Console.print("{reorder.settle([talk], [talk], [talk], []).order.size}")
+  Console.print("{reorder.settle([topic], [], [topic], []).order.size}")
 }
 END
 
@@ -32,4 +38,4 @@ END
 # takes a minute. So the helpers are `internal`.
 stet release > ../released 2>&1 || { cat ../released; exit 1; }
 if grep "^Proved .* claims" ../released; then exit 1; fi
-test "$(out/main | tr '\n' ' ')" = "bxca 0 1 "
+test "$(out/main | tr '\n' ' ')" = "bxca 0 1 abxc 1 0 "
