@@ -1,5 +1,5 @@
 # reorder
-A Stet package that merges two independently rearranged copies of a list of unique items, such as an agenda or a playlist. It finds the fewest items that each side moved, ties those to their new neighbors, and combines the results. You get one order, and the moves that contradict each other.
+A Stet package that merges two independently rearranged copies of a list of unique items, such as an agenda or a playlist. It finds the fewest items that each side moved, ties those to their new neighbors, and combines the results. You get one order, and the moves that contradict each other, which you can then settle one by one.
 
 Add it to your project with `stet add PATH/TO/THIS/FOLDER local/reorder`.
 
@@ -28,7 +28,7 @@ budget: ours at 3, theirs at 4
 ```
 demo/main.stet is a longer example.
 
-## The call
+## Merging
 `merge(base, ours, theirs)` takes items of any type that can be copied and be a Map's key. It compares whole items, so if their contents get edited too, merge their ids. It fails with `Duplicate` if a list has the same item twice. It takes O(n log n) time, which is a few seconds for a million items.
 
 | The result's field | What it has |
@@ -39,21 +39,55 @@ demo/main.stet is a longer example.
 
 | A conflict's kind | What happened | What `order` has |
 |-|-|-|
-| `two_places` | Both sides moved or added the item, to different places. | The item at our place. To favor the other side, swap `ours` and `theirs`. |
+| `two_places` | Both sides moved or added the item, to different places. | The item at our place. |
 | `moved_and_dropped` | One side moved the item, and the other dropped it. | It leaves the item out. |
 | `crossed` | One side moved the item between two others, and the other side's moves took one of those across it. | The item where its side put it, or between those two if they moved together and were reversed. |
 
 An item goes along with its two neighbors when the other side moves them together, and that isn't a conflict unless a moved item's neighbors were reversed. Nor is it one if both sides put the item in the same place between them. NOTES.md says how the finer points are decided.
 
+## Settling a conflict
+`settle(base, ours, theirs, choices)` returns what `merge` does, with your choices followed, and also takes O(n log n) time. A choice names an `item`, and the `list` that's right about it: `:ours`, `:theirs` or `:base`. This goes on from the example above:
+
+```stet
+  settled = reorder.settle(base, ours, theirs, [reorder.Choice { item: "budget", list: :theirs }])
+  Console.print(settled.order.join(", "))
+  Console.print("{settled.conflicts.size} conflicts")
+```
+```
+welcome, hiring, roadmap, lunch, budget, drinks
+0 conflicts
+```
+
+The item must be one that `merge` reports as a conflict or names as a move, so you can undo an undisputed move too. The call fails with `BadChoice` at the first choice that names any other item, or an earlier choice's. That has the choice's `index`, and its `fault`, which is `nothing_to_settle` or `repeated`. A `Duplicate` is reported ahead of that. Otherwise the order of the choices doesn't matter.
+
+- If one side didn't move, add or drop the item, choosing the base means choosing that side.
+- If the chosen list lacks the item, it's left out.
+- If the chosen side moved or added it, and the merge has it, it stays put, unless the choice is theirs for a `two_places`.
+- Otherwise it's placed afresh, even if a side dropped it. It goes between the same unmoved items as in the chosen list, unless it goes along with both its neighbors. NOTES.md gives the exact spot.
+
+The moves are the plain merge's, and an item with a choice isn't reported. The other conflicts remain, except that `crossed` is judged again on the settled order. So a move that's back between its neighbors is no longer reported, and one that a choice has crossed is.
+
+A choice overrides these rules of a merge, which have their numbers from NOTES.md:
+
+| The rule | What a choice can do |
+|-|-|
+| Just the items that neither side dropped appear (1). | Bring back an item that a side dropped, or remove one that both added. |
+| If only one side changed anything, or both made the same changes, you get that list (2, 9). | Undo one of its moves. |
+| An item that was sent to two places goes to ours, and every conflict is reported (4, 7). | Send its item elsewhere, and end the report of it, even if it isn't between its neighbors. |
+| A block stays together, and a side's items keep that side's order (6, 8). | Take its item out of a block or out of that order, or put it inside a block. |
+| An item goes along with two neighbors that moved together (12). | Move the item without them, or one of them without the item. |
+
 ## Limits
 Each letter here is an item.
 
+- A choice moves only its own item, so an addition beside it stays behind. With the base `abcdefghij`, ours `acdebyfghzij` and theirs `acdefghbxij`, theirs for b gives `acdeyfghzbxij`, where b has left y.
 - Conflicts are judged by the moves that the result names, so one that only another equally short explanation would show isn't reported. With the base `abcdefg`, ours `abecfdg` and theirs `acbedfg`, both sides may have moved d, to different places, but they're said to have moved e past it, so the merge is `acbefdg`, with no conflict.
 - Swapping the copies can change whether a move is `crossed`. With the base `abcde`, ours `dcabe` and theirs `ecdba`, the merge is `dceba` and e is `crossed`, but swapped it's `edcba`, with no conflict.
 
 ## What's proved
-The claims are on `merge` in reorder.stet, and rules.stet defines their terms. They're proved for items that are Ints or Texts. "Moved" always means as `our_moves` and `their_moves` say.
+The claims are on `merge` and `settle` in reorder.stet, and rules.stet and choice_rules.stet define their terms. They're proved for items that are Ints or Texts. "Moved" always means as `our_moves` and `their_moves` say.
 
+Of `merge`:
 - A merge always ends, and doesn't panic. It fails if a list has a repeated item, and never otherwise.
 - Every surviving item appears exactly once, and nothing else appears.
 - If only one side changed anything, or the two copies are equal, the result is that list, with no conflicts.
@@ -70,6 +104,14 @@ The claims are on `merge` in reorder.stet, and rules.stet defines their terms. T
   - as `crossed`, one that only one side moved, and that survives but isn't after its left neighbor and before its right one. Those are the nearest survivors that its side didn't move or add.
 - Each conflict shows where its item really is in both lists.
 
+Of `settle`:
+- It always ends, and doesn't panic. It fails with `Duplicate` if a list has a repeated item. Otherwise it fails just if there's a bad choice, and gives the first one's fault and index.
+- No choices give just the plain merge's result, and the moves are always the plain merge's.
+- No item appears twice. One with a choice appears just if the chosen list has it, and any other just if the plain merge has it.
+- The items that have no choice, or that stay put, are in the plain merge's order.
+- An item that's placed afresh ends up between its two neighbors, if neither is an unmoved item and both are now in one stretch that isn't its home. Otherwise it's between the same unmoved items as in the chosen list.
+- An item with a choice isn't reported. Any other is reported as `two_places` or `moved_and_dropped` just if the plain merge reports it so, and as `crossed` just if the rule above holds of the settled order. None is reported twice, and each conflict shows where its item really is in both lists.
+
 The proofs assume what Stet's own libraries claim, and that memory doesn't run out. They don't cover hashing or comparing your own type of item. Some indexes are still checked at run time, and your release's report lists them, though they're proved never to fail.
 
 ## What's only tested
@@ -77,7 +119,9 @@ The proofs assume what Stet's own libraries claim, and that memory doesn't run o
 - That an item goes along with a block that was itself sent inside another, or with a disputed item, and just where between its neighbors it lands.
 - What gets in just before an item that both sides put inside a moved block.
 - How our items and theirs are ordered when they're sent between the same two unmoved items, beyond the rules above.
+- Just where an item that's placed afresh lands, between those unmoved items or neighbors, and the order of those that get one spot.
+- That the order of the choices doesn't matter.
 - The order of the conflicts and of the moves, and the indexes in a `Duplicate`.
 - Items of other types, and the time that a merge takes.
 
-tests/rules.tests checks the rules, and compares the whole order with the plain model in tests/model.tests, on every two copies of a four-item list, on 20,000 edits of longer ones, and on 20,000 merges around a moved block. tests/blame.tests checks the blame on every two copies of a five-item list. test/large.stet merges lists of a million items, and slow/importer.sh releases a program that uses the package. The gate leaves that one out, so run it by hand after a change.
+tests/rules.tests checks the rules, and compares the whole order with the plain model in tests/model.tests, on every two copies of a four-item list, on 20,000 edits of longer ones, and on 20,000 merges around a moved block. tests/blame.tests checks the blame on every two copies of a five-item list. tests/choice_model.tests compares the whole result of `settle` with a plain model, for all choices on every two copies of a three-item list, and for random ones on 40,000 longer merges. test/large.stet merges and settles lists of a million items, and slow/importer.sh releases a program that uses the package. The gate leaves that one out, so run it by hand after a change.
