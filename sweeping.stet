@@ -3,6 +3,7 @@
 
 import ./changes { Side }
 import ./landmarks { gaps }
+import ./nearest { is_last_mark }
 import ./numbering { Id, Listing }
 
 // The nearest landmarks to the left and the right of an item that isn't one.
@@ -49,7 +50,7 @@ fn neighbors_in(list: Listing, is_landmark: [Bool]) -> List<Neighbors?> {
 
   var found = List<Neighbors?>.filled(is_landmark.size, none), previous: Id? = none
   for at, right in list.ids {
-    invariant found.size == is_landmark.size and is_last_landmark(previous, at, list, is_landmark)
+    invariant found.size == is_landmark.size and is_last_mark(previous, at, list, is_landmark)
     invariant every id, pair in found { are_neighbors(pair, id, at, list, is_landmark) }
 
     if not is_landmark[right] { continue }
@@ -98,17 +99,6 @@ spec fn are_neighbors(
         if place is some(index) and index < end and surround(left, id, right, list, is_landmark) {
           found is some(pair) and pair.left == left and pair.right == right
         }
-      }
-    }
-}
-
-spec fn is_last_landmark(found: Id?, end: Int, list: Listing, is_landmark: [Bool]) -> Bool {
-  (if found is some(id) {
-    is_landmark.get(id) == true and list.holds(id) and list.indexes[id] is some(at) and at < end
-  })
-    and every other, place in list.indexes {
-      if place is some(index) and index < end and is_landmark.get(other) == true {
-        found is some(id) and not list.precedes(id, other)
       }
     }
 }
