@@ -107,7 +107,6 @@ fn slots_of(remaining: Listing, sides: Sides, fates: [Fate]) -> List<Slot> {
 
   is_unmoved = List.filled_by(fates.size, id => sides.is_unmoved(id))
   prove is_unmoved == unmoved_marks(sides)
-  prove has_landmarks(sides.base, is_unmoved, remaining)
   our_spots = spots_of(sides.ours.list, remaining, is_unmoved)
   their_spots = spots_of(sides.theirs.list, remaining, is_unmoved)
   base_spots = spots_of(sides.base, remaining, is_unmoved)

@@ -59,10 +59,6 @@ proof fn same_faults<T: Key + Copy>(
   claim every index in 0..picks.size {
     request.fault_at(index) == choosing.fault_at(index, plain, picks)
   }
-
-  prove every id, item in items {
-    request.can_be_chosen(item) == choosing.can_be_chosen(id, plain)
-  }
 }
 
 spec fn Request.has_fates(self, items: [T], fates: [Fate]) -> Bool {
@@ -88,10 +84,6 @@ proof fn same_fates<T: Key + Copy>(
   require request.is_numbered_as(items, plain, picks), are_fates(fates, plain, picks)
   claim request.has_fates(items, fates)
   claim every choice in request.choices { items.has(choice.item) }
-
-  prove every index, pick in picks {
-    pick.id is some(id) and fates[id] == request.fate_of(request.choices[index])
-  }
 }
 
 spec fn Request.has_remainder(self, items: [T], remaining: Listing) -> Bool {
@@ -208,20 +200,12 @@ proof fn same_placing<T: Key + Copy>(
     }
   }
 
-  // These are the two halves of the claim, which is slow to prove without them.
+  // This is the first half of the claim, which is slow to prove without it.
   prove every left in list {
     every right in list {
       if request.is_carried(left, items[id], right, list) {
         is_between(order, left, items[id], right)
       }
-    }
-  } by {
-    unfold placing.is_placed(id, ids)
-  }
-
-  prove every left in 0..items.size {
-    every right in 0..items.size {
-      if placing.is_carried(left, id, right) { list.has(items[left]) and list.has(items[right]) }
     }
   }
 }
