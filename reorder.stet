@@ -132,9 +132,9 @@ pub fn merge<T: Key + Copy>(base: [T], ours: [T], theirs: [T]) -> Merge<T> fails
 
   numbering.Numbered { items, lists } = numbering.number(base, ours, theirs)
   outcome = decide(lists)
+  spec Outcome { sides, nesting, placers, order, findings, .. } = outcome
   merged = with_items(outcome, items, ours, theirs)
 
-  spec Outcome { sides, nesting, placers, order, findings, .. } = outcome
   proof same_changes(items, sides, base, ours, theirs, merged)
   proof same_moves(items, sides.base, sides.ours, base, ours, merged.our_moves)
   proof same_moves(items, sides.base, sides.theirs, base, theirs, merged.their_moves)
@@ -222,12 +222,13 @@ pub fn settle<T: Key + Copy>(base: [T], ours: [T], theirs: [T], choices: [Choice
   fates = fates_of(decided, picks)
   spec before = decided
   applied = apply_fates(decided, fates)
+  spec after = applied
   settled = with_items(applied, items, ours, theirs)
 
   spec remaining = what_remains(before.order, fates)
   proof same_fates(given, items, before, picks, fates)
-  proof same_new_order(given, items, before, picks, fates, remaining, applied.order, settled.order)
-  proof same_unsettled(given, items, before, picks, fates, applied, settled)
+  proof same_new_order(given, items, before, picks, fates, remaining, after.order, settled.order)
+  proof same_unsettled(given, items, before, picks, fates, after, settled)
   settled
 }
 
@@ -239,11 +240,17 @@ fn picks_of<T: Key + Copy>(choices: [Choice<T>], items: [T]) -> List<Pick> {
   choices.map(choice => Pick { id: ids.get(choice.item), list: choice.list })
 }
 
-// Replaces each id with its item.
-fn with_items<T: Key + Copy>(outcome: Outcome, items: [T], ours: [T], theirs: [T]) -> Merge<T> {
+// Replaces each id with its item. Taking the outcome apart frees what isn't needed, before the
+// items are copied.
+fn with_items<T: Key + Copy>(
+  take outcome: Outcome,
+  items: [T],
+  ours: [T],
+  theirs: [T],
+) -> Merge<T> {
   require outcome.id_count == items.size
 
-  Outcome { sides, order, findings, our_moves, their_moves, .. } = outcome
+  Outcome { sides, order, findings, our_moves, their_moves, .. } = take outcome
   Merge {
     order: order.ids.map(id => items[id]),
     conflicts: findings.map(finding => Conflict {
