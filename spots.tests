@@ -1,11 +1,18 @@
 // Each letter is an item, and the capitals are the unmoved ones. This puts x among what remains.
 fn with_x(chosen: Str, remaining: Str) -> Text {
-  is_unmoved = List.filled_by(128, id => u8(id) is 'A'..='Z')
+  require is_unique(chosen) and is_unique(remaining)
+  require chosen.bytes.filter(is_capital) == remaining.bytes.filter(is_capital)
+
+  is_unmoved = List.filled_by(256, id => is_capital(u8(id)))
   spot = spots_of(listing(chosen), listing(remaining), is_unmoved)['x']
-  "{remaining[..spot]}x{remaining[spot..]}"
+  concat([remaining.bytes[..spot], "x", remaining.bytes[spot..]]).utf8_lossy()
 }
 
-fn listing(letters: Str) -> Listing { Listing.of(letters.bytes.map(letter => Id(letter)), 128) }
+fn is_unique(letters: Str) -> Bool { Set.of(letters.bytes).size == letters.size }
+
+fn is_capital(letter: u8) -> Bool { letter is 'A'..='Z' }
+
+fn listing(letters: Str) -> Listing { Listing.of(letters.bytes.map(letter => Id(letter)), 256) }
 
 test "an item goes along with two neighbors that are in another stretch, just after the first" {
   expect with_x("ApxqB", "ABprq") == "ABpxrq"
