@@ -109,7 +109,7 @@ Of `settle`:
 - No choices give just the plain merge's result, and the moves are always the plain merge's.
 - No item appears twice. One with a choice appears just if the chosen list has it, and any other just if the plain merge has it.
 - The items that have no choice, or that stay put, are in the plain merge's order.
-- An item that's placed afresh ends up between its two neighbors, if neither is an unmoved item and both are now in one stretch that isn't its home. Otherwise it's between the same unmoved items as in the chosen list.
+- An item that's placed afresh ends up between its two neighbors, if neither is an unmoved item, no unmoved item now parts them, and they aren't between the unmoved items that it has around it in the chosen list. Otherwise it ends up between those unmoved items. Its neighbors are the nearest items of that list that the plain merge has and no choice takes out.
 - An item with a choice isn't reported. Any other is reported as `two_places` or `moved_and_dropped` just if the plain merge reports it so, and as `crossed` just if the rule above holds of the settled order. None is reported twice, and each conflict shows where its item really is in both lists.
 
 The proofs assume what Stet's own libraries claim, and that memory doesn't run out. They don't cover hashing or comparing your own type of item. Some indexes are still checked at run time, and your release's report lists them, though they're proved never to fail.
