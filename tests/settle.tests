@@ -82,6 +82,36 @@ test "in one spot, ours go first, then theirs, and then the base's" {
   expect after_x.given([base_for('e'), theirs_for('a'), ours_for('i')]) == "bcdxiaefgh"
 }
 
+test "two undone moves come back in the base's order" {
+  lists = copies("abcdefgh", "acdebfgh", "abdefgch")
+  expect lists.given([base_for('b'), base_for('c')]) == "abcdefgh"
+  expect lists.given([theirs_for('b'), ours_for('c')]) == "abcdefgh"
+}
+
+test "an undone block keeps its order, though the other side dropped its first item" {
+  choices = [base_for('b'), base_for('c')]
+  expect copies("abcdefgh", "adefbcgh", "acdefgh").given(choices) == "abcdefgh"
+  expect copies("abcdefgh", "adefbcgh", "acxdefgh").given(choices) == "abcxdefgh"
+}
+
+test "an item takes the earlier spot of one that it must precede" {
+  lists = copies("abcdefghij", "acxdefbghij", "abydefghcij")
+  expect lists.given([base_for('b'), base_for('c')]) == "abcxydefghij"
+}
+
+test "in one spot, ours go first only when nothing there must precede them" {
+  (base, ours) = ("abcdefghij", "acdefgbhj")
+  choices = [base_for('b'), base_for('c'), theirs_for('i')]
+  expect copies(base, ours, "abidefghcj").given(choices) == "abcidefghj"
+  expect copies(base, ours, "aibdefghcj").given(choices) == "aibcdefghj"
+}
+
+test "an item that goes along with its neighbors is excused from the base's order" {
+  lists = copies("abcdefg", "abcxdyefg", "edcabgf")
+  expect lists.given([]) == "eydxcabgf"
+  expect lists.given("cdeg".bytes.map(base_for)) == "ydxabcefg"
+}
+
 test "a choice is refused if its item has nothing to settle, or already has a choice" {
   lists = copies("abcdefgh", "acdebfgh", "acdefgbh")
   expect lists.given([theirs_for('b'), ours_for(each('a', 'q'))]) fails BadChoice {
