@@ -25,6 +25,7 @@ Of a merge with choices:
 13. A choice moves, restores or removes only its own item. Every other survivor appears exactly once, in the plain merge's order, and no choices give just the plain merge's result.
 14. An item that's placed afresh appears once, between the same unmoved items as in the list that I chose, unless it went along with both its neighbors.
 15. We're still told of every conflict that we haven't settled, and of none that's gone.
+16. Two items that go back are in the base's order, and two that are placed afresh from one list are in its order, unless one went along with both its neighbors. An item goes back if its chosen list has it, and didn't move or add it.
 
 ## Other rules
 Who moved what:

@@ -82,10 +82,42 @@ pub spec fn Request.keeps_what_remains(self, order: [T]) -> Bool {
   }
 }
 
+pub spec fn Request.is_afresh(self, choice: Choice<T>) -> Bool {
+  @list(@meant_by(choice)).has(choice.item) and not @stays_put(choice)
+}
+
 pub spec fn Request.places_afresh(self, order: [T]) -> Bool {
   every choice in @choices {
-    list = @list(@meant_by(choice))
-    if list.has(choice.item) and not @stays_put(choice) { @is_placed(choice.item, list, order) }
+    if @is_afresh(choice) { @is_placed(choice.item, @list(@meant_by(choice)), order) }
+  }
+}
+
+pub spec fn Request.keeps_chosen_orders(self, order: [T]) -> Bool {
+  every first in @choices {
+    every second in @choices {
+      if @must_precede(first, second) and not @goes_along(first) and not @goes_along(second) {
+        precedes(order, first.item, second.item)
+      }
+    }
+  }
+}
+
+pub spec fn Request.must_precede(self, first: Choice<T>, second: Choice<T>) -> Bool {
+  (@goes_back(first) and @goes_back(second) and precedes(@base, first.item, second.item))
+    or (@is_afresh(first)
+      and @is_afresh(second)
+      and @meant_by(first) == @meant_by(second)
+      and precedes(@list(@meant_by(first)), first.item, second.item))
+}
+
+pub spec fn Request.goes_back(self, choice: Choice<T>) -> Bool {
+  @list(choice.list).has(choice.item) and not @has_placed(choice.list, choice.item)
+}
+
+pub spec fn Request.goes_along(self, choice: Choice<T>) -> Bool {
+  list = @list(@meant_by(choice))
+  any left in list {
+    any right in list { @is_carried(left, choice.item, right, list) }
   }
 }
 

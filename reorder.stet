@@ -193,6 +193,12 @@ pub fn settle<T: Key + Copy>(base: [T], ours: [T], theirs: [T], choices: [Choice
     Request { base, ours, theirs, choices, plain }.places_afresh(result.order)
   }
 
+  // Two items that go back are in the base's order, and two that are placed afresh from one list
+  // are in its order, unless one went along with both its neighbors.
+  claim if succeeds and merge(base, ours, theirs) returns plain {
+    Request { base, ours, theirs, choices, plain }.keeps_chosen_orders(result.order)
+  }
+
   // Just the conflicts that are left are reported, each once, and with both its places.
   claim if succeeds and merge(base, ours, theirs) returns plain {
     Request { base, ours, theirs, choices, plain }.reports_the_rest(result)

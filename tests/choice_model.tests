@@ -1,5 +1,6 @@
 // Works out what `settle` returns from the words of NOTES.md, by searching plain lists. Of the
-// package's code, it uses only the plain merge.
+// package's code, it uses only the plain merge. The rules on order are also checked by themselves,
+// since a model shares any fault in the words that it follows.
 
 import random
 import reorder { Choice, Conflict, ConflictKind, Merge, Source, merge, settle }
@@ -61,6 +62,10 @@ fn Case.stays_put(self, choice: Choice<u8>) -> Bool {
   @has_placed(choice.list, choice.item)
     and @plain.order.has(choice.item)
     and not (choice.list == :theirs and @plain_conflict(choice.item) == :two_places)
+}
+
+fn Case.goes_back(self, choice: Choice<u8>) -> Bool {
+  @list(choice.list).has(choice.item) and not @has_placed(choice.list, choice.item)
 }
 
 // Names the item's stretch of the list, by how many unmoved items come before it.
@@ -132,7 +137,29 @@ fn Case.expected_conflict(self, item: u8, order: [u8]) -> ConflictKind? {
   if @is_crossed(mover, item, order) { :crossed } else { none }
 }
 
+// Rule 16. Only an item that went along with its neighbors is away from its home.
+fn Case.check_chosen_orders(self, choices: [Choice<u8>], order: [u8]) {
+  at_home = choices.map(choice => @meant(choice)).filter(choice => {
+    order.has(choice.item)
+      and @stretch(order, choice.item) == @stretch(@list(choice.list), choice.item)
+  })
+
+  expect_same_order(at_home.filter(choice => @goes_back(choice)), order, @base)
+  for list in Source.all {
+    afresh = at_home.filter(choice => choice.list == list and not @stays_put(choice))
+    expect_same_order(afresh, order, @list(list))
+  }
+}
+
+fn expect_same_order(choices: [Choice<u8>], order: [u8], list: [u8]) {
+  items = choices.map(choice => choice.item)
+  expect order.filter(item => items.has(item)) == list.filter(item => items.has(item))
+}
+
 fn Case.check(self, choices: [Choice<u8>]) {
+  settled = settle(@base, @ours, @theirs, choices)
+  @check_chosen_orders(choices, settled.order)
+
   order = @expected_order(choices)
   unchosen = @all_items().filter(item => not choices.any(choice => choice.item == item))
   conflicts = unchosen.filter_map(item => {
@@ -140,7 +167,7 @@ fn Case.check(self, choices: [Choice<u8>]) {
     Conflict { item, kind, ours: place_in(@ours, item), theirs: place_in(@theirs, item) }
   })
 
-  expect settle(@base, @ours, @theirs, choices) == Merge { ..@plain, order, conflicts }
+  expect settled == Merge { ..@plain, order, conflicts }
 }
 
 test "it matches the model for all choices on every two copies of a list of three and an addition" {
