@@ -1,3 +1,5 @@
+import ./numbering { Id, Listing }
+
 // Every list that can be made by leaving out some of the items.
 pub fn subsequences<T: Copy + Owned>(items: [T]) -> List<List<T>> {
   var found: List<List<T>> = [[]]
@@ -22,4 +24,13 @@ pub fn fewest_move_keeps(base: [u8], list: [u8]) -> List<List<u8>> {
   keeps = subsequences(base).filter(kept => list.filter(item => kept.has(item)) == kept)
   most = keeps.map(kept => kept.size).max() else panic("nothing at all is one choice")
   keeps.filter(kept => kept.size == most)
+}
+
+pub fn is_unique(letters: Str) -> Bool { Set.of(letters.bytes).size == letters.size }
+
+// Each letter is an id.
+pub fn listing(letters: Str) -> Listing {
+  require is_unique(letters)
+
+  Listing.of(letters.bytes.map(letter => Id(letter)), 256)
 }

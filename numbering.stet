@@ -171,3 +171,11 @@ pub spec fn stands_for<T: Exact + Equal>(listing: Listing, items: [T], list: [T]
 spec fn counts_up<T: Key>(known: Map<T, Id>) -> Bool {
   every index in 0..known.size { known.value_at(index) == index }
 }
+
+pub spec fn keeps_order(whole: Listing, part: Listing) -> Bool {
+  every a in 0..part.indexes.size {
+    every b in 0..part.indexes.size {
+      if part.holds(a) and part.holds(b) { whole.precedes(a, b) == part.precedes(a, b) }
+    }
+  }
+}

@@ -16,11 +16,11 @@ import ./choices as choosing { Fate, Pick, are_fates, can_be_met, fates_of }
 import ./circles { Circles, are_circles }
 import ./conflicts { Finding, has_crossings, has_findings, is_found }
 import ./nesting { Nesting, agrees_between, has_match, is_nesting, nested_is_shared }
-import ./numbering { Id, Listing, has_repeat, stands_for }
+import ./numbering { Id, Listing, has_repeat, keeps_order, stands_for }
 import ./outcome { Outcome, decide }
 import ./settling {
-  apply_fates, has_unsettled_findings, is_put_back, is_remainder, keeps_order, placing_of,
-  unmoved_marks, what_remains,
+  apply_fates, has_unsettled_findings, is_put_back, is_remainder, placing_of, unmoved_marks,
+  what_remains,
 }
 import ./spots { Placing }
 import ./sweeping { Neighbors, are_hosts, is_anchor, is_sent_into, is_swept, keeps_nothing_between }

@@ -4,7 +4,7 @@ import ./changes { Sides }
 import ./choices { Fate, can_be_met }
 import ./conflicts { find_conflicts, is_crossed, is_found }
 import ./landmarks { has_landmarks }
-import ./numbering { Id, Listing, Source }
+import ./numbering { Id, Listing, Source, keeps_order }
 import ./outcome { Outcome, is_right }
 import ./spots { Placing, Spot, spots_of }
 
@@ -126,14 +126,6 @@ pub spec fn is_remainder(remaining: Listing, order: Listing, fates: [Fate]) -> B
       remaining.holds(id) == (order.holds(id) and fate is :no_choice | :stays_put)
     })
     and keeps_order(order, remaining)
-}
-
-pub spec fn keeps_order(whole: Listing, part: Listing) -> Bool {
-  every a in 0..part.indexes.size {
-    every b in 0..part.indexes.size {
-      if part.holds(a) and part.holds(b) { whole.precedes(a, b) == part.precedes(a, b) }
-    }
-  }
 }
 
 spec fn can_put_back(remaining: Listing, sides: Sides, fates: [Fate]) -> Bool {

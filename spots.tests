@@ -1,3 +1,5 @@
+import ./helpers { is_unique, listing }
+
 // Each letter is an item, and the capitals are the unmoved ones. This puts x among what remains.
 fn with_x(chosen: Str, remaining: Str) -> Text {
   require is_unique(chosen) and is_unique(remaining)
@@ -8,11 +10,7 @@ fn with_x(chosen: Str, remaining: Str) -> Text {
   concat([remaining.bytes[..spot], "x", remaining.bytes[spot..]]).utf8_lossy()
 }
 
-fn is_unique(letters: Str) -> Bool { Set.of(letters.bytes).size == letters.size }
-
 fn is_capital(letter: u8) -> Bool { letter is 'A'..='Z' }
-
-fn listing(letters: Str) -> Listing { Listing.of(letters.bytes.map(letter => Id(letter)), 256) }
 
 test "an item goes along with two neighbors that are in another stretch, just after the first" {
   expect with_x("ApxqB", "ABprq") == "ABpxrq"
