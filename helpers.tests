@@ -34,3 +34,6 @@ pub fn listing(letters: Str) -> Listing {
 
   Listing.of(letters.bytes.map(letter => Id(letter)), 256)
 }
+
+// The letters that both have, in the first one's order.
+pub fn shared(one: Str, other: Str) -> List<u8> { one.bytes.filter(letter => other.bytes.has(letter)) }

@@ -1,4 +1,4 @@
-import ./helpers { is_unique, listing }
+import ./helpers { is_unique, listing, shared }
 
 // Each letter is an id, and is its own rank.
 fn interleaved(one: Str, other: Str) -> Text {
@@ -7,8 +7,6 @@ fn interleaved(one: Str, other: Str) -> Text {
   ranks = List.filled_by(256, id => id)
   interleave(listing(one), listing(other), ranks).ids.map(id => u8(id)).utf8_lossy()
 }
-
-fn shared(one: Str, other: Str) -> List<u8> { one.bytes.filter(letter => other.bytes.has(letter)) }
 
 test "the lower rank goes first, but each list keeps its order" {
   expect interleaved("ace", "bdf") == "abcdef"
