@@ -60,4 +60,6 @@ Choices:
   2. Just after the nearest earlier item of the chosen list that's inside its home, both in that list and in what remains.
   3. Just before the nearest such later item.
   4. At the end of its home.
-- Where items get the same spot, ours go first, then theirs, then the base's, each in its own list's order.
+- Of two items that are placed afresh, one must precede the other if it's earlier in a list that's chosen for both, or if both go back and it's earlier in the base.
+- Once the spots are found, an item takes the earlier spot of any that it must precede, until none changes. The items that go along with their neighbors take no part in that.
+- At one spot, every item comes after those there that must precede it. Where that leaves a choice of which is next, ours goes first, then theirs, then the base's.

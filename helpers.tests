@@ -36,4 +36,6 @@ pub fn listing(letters: Str) -> Listing {
 }
 
 // The letters that both have, in the first one's order.
-pub fn shared(one: Str, other: Str) -> List<u8> { one.bytes.filter(letter => other.bytes.has(letter)) }
+pub fn shared(one: Str, other: Str) -> List<u8> {
+  one.bytes.filter(letter => other.bytes.has(letter))
+}

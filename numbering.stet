@@ -68,6 +68,15 @@ internal fn Listing.select(self, marks: [Bool]) -> List<Id> {
   @ids.filter(id => marks[id])
 }
 
+// The same, as a Listing.
+internal fn Listing.only(self, marks: [Bool]) -> Listing {
+  proved require marks.size == @indexes.size
+  claim result.indexes.size == marks.size and keeps_order(self, result)
+  claim every id, mark in marks { result.holds(id) == (mark and @holds(id)) }
+
+  Listing.of(@select(marks), marks.size)
+}
+
 pub data Lists { base: Listing, ours: Listing, theirs: Listing }
   where ours.indexes.size == base.indexes.size and theirs.indexes.size == base.indexes.size
 

@@ -6,10 +6,11 @@ import ./conflicts { find_conflicts, is_crossed, is_found }
 import ./landmarks { has_landmarks }
 import ./numbering { Id, Listing, Source, keeps_order }
 import ./outcome { Outcome, is_right }
-import ./spots { Placing, Spot, spots_of }
+import ./precedence { Queues }
+import ./spots { Landing, Placing, Spot, landings_of }
 
-// An item's spot, its turn at that spot, and its index in the list that was chosen for it.
-type Slot = (Spot, Int, Size)
+// An item's spot, and its turn at that spot.
+type Slot = (Spot, Size)
 
 internal fn apply_fates(take plain: Outcome, fates: [Fate]) -> Outcome {
   proved require is_right(plain) and can_be_met(fates, plain.sides)
@@ -48,7 +49,7 @@ internal fn what_remains(order: Listing, fates: [Fate]) -> Listing {
   proved require fates.size == order.indexes.size
   claim is_remainder(result, order, fates)
 
-  Listing.of(order.select(fates.map(fate => fate is :no_choice | :stays_put)), fates.size)
+  order.only(fates.map(fate => fate is :no_choice | :stays_put))
 }
 
 // Adds the items that are placed afresh.
@@ -90,32 +91,73 @@ fn sorted_by_slot(is_wanted: [Bool], slots: [Slot]) -> Listing {
   Listing.of(wanted.sorted_by(id => slots[id]), slots.size)
 }
 
-// At one spot, ours go first, then theirs, then the base's, and then the next remaining item. Only
-// the slots of the items that remain or are placed afresh mean anything.
+// A remaining item has the last turn at the spot before it. Only the slots of the items that remain
+// or are placed afresh mean anything.
 fn slots_of(remaining: Listing, sides: Sides, fates: [Fate]) -> List<Slot> {
   proved require can_put_back(remaining, sides, fates)
   claim result.size == fates.size
   claim every id, slot in result {
-    if remaining.indexes[id] is some(index) { slot.0 == index and slot.1 == 3 }
+    if remaining.indexes[id] is some(index) { slot.0 == index and slot.1 == fates.size }
   }
 
   claim every id, slot in result {
     if fates[id] is :afresh(source) {
-      placing_of(source, remaining, sides).is_spot_of(id, slot.0) and slot.1 < 3
+      placing_of(source, remaining, sides).is_spot_of(id, slot.0) and slot.1 < fates.size
+    }
+  }
+
+  landings = chosen_landings(remaining, sides, fates)
+  queues = queues_of(sides, fates)
+  spots = queues.advanced(landings.map(it => it.spot), landings.map(it => it.goes_along))
+  turns = queues.in_turn(spots)
+  List.filled_by(fates.size, id => match turns.indexes[id] {
+    some(turn) => (spots[id], turn)
+    none => (remaining.indexes[id] else 0, fates.size)
+  })
+}
+
+// Only the landings of the items that are placed afresh mean anything.
+fn chosen_landings(remaining: Listing, sides: Sides, fates: [Fate]) -> List<Landing> {
+  proved require can_put_back(remaining, sides, fates)
+  claim result.size == fates.size
+  claim every id, landing in result {
+    if fates[id] is :afresh(source) {
+      placing_of(source, remaining, sides).is_landing_of(id, landing)
     }
   }
 
   is_unmoved = List.filled_by(fates.size, id => sides.is_unmoved(id))
   prove is_unmoved == unmoved_marks(sides)
-  our_spots = spots_of(sides.ours.list, remaining, is_unmoved)
-  their_spots = spots_of(sides.theirs.list, remaining, is_unmoved)
-  base_spots = spots_of(sides.base, remaining, is_unmoved)
+  by_us = landings_of(sides.ours.list, remaining, is_unmoved)
+  by_them = landings_of(sides.theirs.list, remaining, is_unmoved)
+  by_base = landings_of(sides.base, remaining, is_unmoved)
   List.filled_by(fates.size, id => match fates[id] {
-    :afresh(:ours) => (our_spots[id], 0, sides.ours.list.index(id))
-    :afresh(:theirs) => (their_spots[id], 1, sides.theirs.list.index(id))
-    :afresh(:base) => (base_spots[id], 2, sides.base.index(id))
-    :no_choice | :stays_put | :left_out => (remaining.indexes[id] else 0, 3, 0)
+    :afresh(:ours) => by_us[id]
+    :afresh(:theirs) => by_them[id]
+    :afresh(:base) | :no_choice | :stays_put | :left_out => by_base[id]
   })
+}
+
+fn queues_of(sides: Sides, fates: [Fate]) -> Queues {
+  proved require can_be_met(fates, sides)
+  claim result.are_valid(fates.size)
+
+  Queues {
+    ours: sides.ours.list.only(fates.map(fate => fate == :afresh(:ours))),
+    theirs: sides.theirs.list.only(fates.map(fate => fate == :afresh(:theirs))),
+    back: sides.base.only(List.filled_by(fates.size, id => goes_back(id, fates[id], sides))),
+  }
+}
+
+fn goes_back(id: Id, fate: Fate, sides: Sides) -> Bool {
+  proved require id < sides.base.indexes.size
+
+  match fate {
+    :afresh(:base) => true
+    :afresh(:ours) => not sides.ours.has_placed(id)
+    :afresh(:theirs) => not sides.theirs.has_placed(id)
+    :no_choice | :stays_put | :left_out => false
+  }
 }
 
 // The claims above are written in terms of these definitions, which are never compiled.

@@ -9,14 +9,17 @@ import ./numbering { Id, Listing }
 // How many of the remaining items come before an item.
 pub type Spot = Size
 
-// Gives the spot of each id that `chosen` has and `remaining` doesn't. An item's home is its
+// The spot that an item would have by itself, and whether its neighbors took it there.
+pub data Landing { spot: Spot, goes_along: Bool }
+
+// Finds where each id lands that `chosen` has and `remaining` doesn't. An item's home is its
 // stretch of the chosen list, from one unmoved item to the next.
-internal fn spots_of(chosen: Listing, remaining: Listing, is_unmoved: [Bool]) -> List<Spot> {
+internal fn landings_of(chosen: Listing, remaining: Listing, is_unmoved: [Bool]) -> List<Landing> {
   proved require has_landmarks(chosen, is_unmoved, remaining)
   claim result.size == is_unmoved.size
-  claim every id, spot in result {
+  claim every id, landing in result {
     if chosen.holds(id) and not remaining.holds(id) {
-      Placing { chosen, remaining, is_unmoved }.is_spot_of(id, spot)
+      Placing { chosen, remaining, is_unmoved }.is_landing_of(id, landing)
     }
   }
 
@@ -55,8 +58,11 @@ internal fn spots_of(chosen: Listing, remaining: Listing, is_unmoved: [Bool]) ->
   }
 
   List.filled_by(id_count, id => {
-    spot_along(lefts[id], rights[id], homes[id], remaining, stretches, is_unmoved)
-      else spot_at_home(earlier[id], later[id], remaining, is_unmoved)
+    along = spot_along(lefts[id], rights[id], homes[id], remaining, stretches, is_unmoved)
+    Landing {
+      spot: along else spot_at_home(earlier[id], later[id], remaining, is_unmoved),
+      goes_along: along is not none,
+    }
   })
 }
 
@@ -94,6 +100,10 @@ fn spot_at_home(earlier: Id?, later: Id?, remaining: Listing, is_unmoved: [Bool]
 // All that the spots of one list's items depend on.
 pub spec data Placing { chosen: Listing, remaining: Listing, is_unmoved: List<Bool> }
 
+pub spec fn Placing.is_landing_of(self, id: Int, landing: Landing) -> Bool {
+  @is_spot_of(id, landing.spot) and landing.goes_along == @goes_along(id)
+}
+
 // The spot is between the item's neighbors if they carry it, and otherwise in its home.
 pub spec fn Placing.is_spot_of(self, id: Int, spot: Int) -> Bool {
   count = @is_unmoved.size
@@ -101,10 +111,7 @@ pub spec fn Placing.is_spot_of(self, id: Int, spot: Int) -> Bool {
     every right in 0..count {
       if @is_carried(left, id, right) { @is_before(left, spot) != @is_before(right, spot) }
     }
-  })
-    and (@is_in_home(id, spot) or any left in 0..count {
-      any right in 0..count { @is_carried(left, id, right) }
-    })
+  }) and (@is_in_home(id, spot) or @goes_along(id))
 }
 
 // The same, of an order that has the item.
@@ -120,10 +127,13 @@ pub spec fn Placing.is_placed(self, id: Int, order: Listing) -> Bool {
     every right in 0..count {
       if @is_carried(left, id, right) { order.is_between(left, id, right) }
     }
-  })
-    and (is_in_home or any left in 0..count {
-      any right in 0..count { @is_carried(left, id, right) }
-    })
+  }) and (is_in_home or @goes_along(id))
+}
+
+pub spec fn Placing.goes_along(self, id: Int) -> Bool {
+  any left in 0..@is_unmoved.size {
+    any right in 0..@is_unmoved.size { @is_carried(left, id, right) }
+  }
 }
 
 pub spec fn Placing.is_before(self, id: Int, spot: Int) -> Bool {

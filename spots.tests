@@ -6,7 +6,7 @@ fn with_x(chosen: Str, remaining: Str) -> Text {
   require chosen.bytes.filter(is_capital) == remaining.bytes.filter(is_capital)
 
   is_unmoved = List.filled_by(256, id => is_capital(u8(id)))
-  spot = spots_of(listing(chosen), listing(remaining), is_unmoved)['x']
+  spot = landings_of(listing(chosen), listing(remaining), is_unmoved)['x'].spot
   concat([remaining.bytes[..spot], "x", remaining.bytes[spot..]]).utf8_lossy()
 }
 

@@ -81,7 +81,7 @@ fn all_moves_undone() {
   moved = Set.of(merged.our_moves + merged.their_moves)
   choices = moved.map(item => reorder.Choice { item, list: :base })
   settled = reorder.settle(base, ours, theirs, choices)
-  check(settled.order.sorted() == base, "undoing every move keeps every item once")
+  check(settled.order == base, "undoing every move gives the base")
   check(settled.conflicts == [], "undoing every move leaves no conflict")
 }
 

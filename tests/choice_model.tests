@@ -73,21 +73,28 @@ fn Case.stretch(self, list: [u8], item: u8) -> Int {
   list[..index_in(list, item)].count(other => @is_unmoved(other))
 }
 
-fn Case.spot(self, choice: Choice<u8>, remaining: [u8]) -> Int {
+data Placement { choice: Choice<u8>, spot: Int, goes_along: Bool }
+
+fn Case.spot_along(self, choice: Choice<u8>, remaining: [u8]) -> Int? {
+  list = @list(choice.list)
+  at = index_in(list, choice.item)
+  left = try list[..at].last_where(item => remaining.has(item))
+  right = try list[at + 1..].first_where(item => remaining.has(item))
+  there = @stretch(remaining, left)
+  if there == @stretch(list, choice.item) { return none }
+  if not @is_inside(remaining, left, there) or not @is_inside(remaining, right, there) {
+    return none
+  }
+
+  min(index_in(remaining, left), index_in(remaining, right)) + 1
+}
+
+fn Case.spot_at_home(self, choice: Choice<u8>, remaining: [u8]) -> Int {
   list = @list(choice.list)
   home = @stretch(list, choice.item)
   at = index_in(list, choice.item)
   earlier = list[..at].filter(item => remaining.has(item))
   later = list[at + 1..].filter(item => remaining.has(item))
-  if earlier.last() is some(left) and later.first() is some(right) {
-    there = @stretch(remaining, left)
-    if there != home
-        and @is_inside(remaining, left, there)
-        and @is_inside(remaining, right, there) {
-      return min(index_in(remaining, left), index_in(remaining, right)) + 1
-    }
-  }
-
   at_home = (earlier + later).filter(
     item => @is_inside(list, item, home) and @is_inside(remaining, item, home)
   )
@@ -107,19 +114,58 @@ fn Case.is_inside(self, list: [u8], item: u8, stretch: Int) -> Bool {
   not @is_unmoved(item) and @stretch(list, item) == stretch
 }
 
+fn Case.must_precede(self, a: Choice<u8>, b: Choice<u8>) -> Bool {
+  (a.list == b.list and precedes(@list(a.list), a.item, b.item))
+    or (@goes_back(a) and @goes_back(b) and precedes(@base, a.item, b.item))
+}
+
+fn Case.placements(self, afresh: [Choice<u8>], remaining: [u8]) -> List<Placement> {
+  var found = afresh.map(choice => {
+    along = @spot_along(choice, remaining)
+    spot = along else @spot_at_home(choice, remaining)
+    Placement { choice, spot, goes_along: along is not none }
+  })
+
+  loop {
+    before = copy found
+    for edit one in found {
+      for other in before {
+        if not one.goes_along and not other.goes_along and @must_precede(one.choice, other.choice) {
+          one.spot = min(one.spot, other.spot)
+        }
+      }
+    }
+
+    if found == before { return found }
+  }
+}
+
+// Orders the items that have one spot.
+fn Case.in_turn(self, take waiting: List<Choice<u8>>) -> List<u8> {
+  var items = List<u8>()
+  while not waiting.is_empty() {
+    ready = waiting.filter(choice => not waiting.any(other => @must_precede(other, choice)))
+    next = ready.min_by(
+      choice => [Source.ours, Source.theirs, Source.base].find(choice.list) else never
+    ) else panic("no item must precede itself")
+    items.push(next.item)
+    waiting.retain(choice => choice != next)
+  }
+
+  items
+}
+
 fn Case.expected_order(self, choices: [Choice<u8>]) -> List<u8> {
   taken = choices.map(choice => @meant(choice)).filter(choice => not @stays_put(choice))
   remaining = @plain.order.filter(item => not taken.any(choice => choice.item == item))
-  var placed = List.filled(remaining.size + 1, List<u8>())
-  for list in [Source.ours, Source.theirs, Source.base] {
-    for item in @list(list) {
-      choice = Choice { item, list }
-      if taken.has(choice) { placed[@spot(choice, remaining)].push(item) }
-    }
+  placements = @placements(taken.filter(choice => @list(choice.list).has(choice.item)), remaining)
+  var order = List<u8>()
+  for spot in 0..=remaining.size {
+    order.append(@in_turn(placements.filter(one => one.spot == spot).map(one => one.choice)))
+    if remaining.get(spot) is some(item) { order.push(item) }
   }
 
-  for at, item in remaining { placed[at].push(item) }
-  placed.flat_map(items => items)
+  order
 }
 
 fn Case.is_crossed(self, side: Source, item: u8, order: [u8]) -> Bool {
