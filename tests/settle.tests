@@ -112,6 +112,20 @@ test "an item that goes along with its neighbors is excused from the base's orde
   expect lists.given("cdeg".bytes.map(base_for)) == "ydxabcefg"
 }
 
+test "a move that would stay put is placed afresh if a neighbor that it was given is taken out" {
+  lists = copies("abcdefgh", "ahbcdefg", "cdefabgh")
+  expect lists.given("abh".bytes.map(ours_for)) == "ahbcdefg"
+
+  // Without a choice, it never moves.
+  expect lists.given("ab".bytes.map(ours_for)) == "abcdefhg, h crossed"
+}
+
+test "so is one whose block has an item that's taken out" {
+  lists = copies("abcdefgh", "fgabcdeh", "abfdgceh")
+  expect lists.given([]) == "fdgabceh, d crossed, f two_places, g two_places"
+  expect lists.given("dfg".bytes.map(theirs_for)) == "abfdgceh"
+}
+
 test "a choice is refused if its item has nothing to settle, or already has a choice" {
   lists = copies("abcdefgh", "acdebfgh", "acdefgbh")
   expect lists.given([theirs_for('b'), ours_for(each('a', 'q'))]) fails BadChoice {
