@@ -26,6 +26,7 @@ Of a merge with choices:
 14. An item that's placed afresh appears once, between the same unmoved items as in the list that I chose, unless it went along with both its neighbors.
 15. We're still told of every conflict that we haven't settled, and of none that's gone.
 16. Two items that go back are in the base's order, and two that are placed afresh from one list are in its order, unless one went along with both its neighbors. An item goes back if its chosen list has it, and didn't move or add it.
+17. If I choose the same list for every conflict and every move, those items and the unmoved ones come in that list's order, apart from any that went along with both its neighbors.
 
 ## Other rules
 Who moved what:

@@ -232,8 +232,46 @@ test "it matches the model for all choices on every two copies of a list of thre
   }
 }
 
-// Chooses for a few of the items that can be chosen, or for most, in any order.
+// Rule 17, for each of the three lists. This doesn't use the model.
+fn Case.check_whole_lists(self) {
+  chosen = @choosable()
+  for source in Source.all {
+    list = @list(source)
+    order = settle(@base, @ours, @theirs, chosen.map(item => Choice { item, list: source })).order
+    expected = list.filter(item => {
+      @is_unmoved(item) or (chosen.has(item) and not @went_along(item, list, chosen, order))
+    })
+
+    expect order.filter(item => expected.has(item)) == expected
+  }
+}
+
+// Whether the item left its home to be between its neighbors. When every move has a choice, only
+// two additions that have none are an excuse.
+fn Case.went_along(self, item: u8, list: [u8], chosen: [u8], order: [u8]) -> Bool {
+  unchosen = list.filter(other => order.has(other) and not chosen.has(other))
+  left = unchosen.last_where(other => precedes(list, other, item)) else return false
+  right = unchosen.first_where(other => precedes(list, item, other)) else return false
+  there = @stretch(order, item)
+  there != @stretch(list, item)
+    and @is_inside(order, left, there)
+    and @is_inside(order, right, there)
+    and precedes(order, left, item) == precedes(order, item, right)
+}
+
+test "one list for every choice gives its order, on every two copies of four and an addition" {
+  set_time_limit(120s)
+  copies = arrangements("abcdx".bytes)
+  for ours in copies {
+    for theirs in copies { Case("abcd".bytes, ours, theirs).check_whole_lists() }
+  }
+}
+
+// Chooses for a few of the items that can be chosen, or for most, in any order. It also chooses
+// each list for all of them.
 fn Case.check_at_random(self, edit rng: random.Rng) {
+  @check_whole_lists()
+
   var choices = @choosable().map(item => Choice { item, list: Source.all[rng.below(3)] })
   rng.shuffle(edit choices)
   @check(choices[..rng.below(choices.size + 1)])
