@@ -56,6 +56,7 @@ Where items land:
 Choices:
 - If one side didn't move, add or drop an item, choosing the base for it means choosing that side.
 - If the chosen list lacks the item, it's left out. If the chosen side moved or added it, and the plain merge has it, it stays put, unless the choice is theirs for a `two_places`. Otherwise it's placed afresh, even if a side dropped it.
+- An item that would stay put has a span in its chosen list, from the nearest earlier survivor that its side didn't move or add to the nearest such later one, with both included. Where there's none, it runs to that end of the list. If the rule above takes any item of the span out of the plain merge's order, this item is placed afresh too. One that's taken out only for this reason doesn't count in another's span, and nor does one that the plain merge had left out already.
 - All that's to be left out or placed afresh is taken out first. The unmoved items cut what remains into stretches, and the chosen list alike. An item's home is the stretch where the chosen list has it, and its neighbors are the nearest remaining items on either side of it there. The first of these that fits gives its spot:
   1. If it has two neighbors, neither is an unmoved item, and both are now in one stretch that isn't its home, it goes just after whichever now comes first.
   2. Just after the nearest earlier item of the chosen list that's inside its home, both in that list and in what remains.

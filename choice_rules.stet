@@ -55,9 +55,33 @@ pub spec fn Request.meant_by(self, choice: Choice<T>) -> Source {
 }
 
 pub spec fn Request.stays_put(self, choice: Choice<T>) -> Bool {
+  @would_stay_put(choice) and not @has_broken_span(choice)
+}
+
+// Whether it would, if it weren't for the other choices.
+pub spec fn Request.would_stay_put(self, choice: Choice<T>) -> Bool {
   @has_placed(choice.list, choice.item)
     and @plain.order.has(choice.item)
     and not (choice.list == :theirs and is_reported(choice.item, :two_places, @plain))
+}
+
+// Whether an item of its span is taken out of the plain order, by that item's own choice.
+pub spec fn Request.has_broken_span(self, choice: Choice<T>) -> Bool {
+  any other in @choices {
+    @plain.order.has(other.item)
+      and not @would_stay_put(other)
+      and @is_in_span(other.item, choice.item, choice.list)
+  }
+}
+
+// Whether that side's list has both, and kept no survivor between them.
+pub spec fn Request.is_in_span(self, other: T, item: T, side: Source) -> Bool {
+  list = @list(side)
+  (precedes(list, other, item) or precedes(list, item, other)) and every end in list {
+    not (is_between(list, item, end, other)
+      and @plain.order.has(end)
+      and not @has_placed(side, end))
+  }
 }
 
 // Whether the plain merge has the item, and no choice takes it out.

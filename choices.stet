@@ -26,9 +26,9 @@ BadChoice is Shown {
 // A choice, with its item's id. That's none if no list has the item.
 pub data Pick { id: Id?, list: Source }
 
-pub type Fate = no_choice | stays_put | left_out | afresh(Source)
+pub type Fate = no_choice | stays_put(Source) | left_out | afresh(Source)
 
-// Gives each id's fate, or fails at the first bad choice.
+// Gives the fate that each id's own choice would give it, or fails at the first bad choice.
 internal fn fates_of(plain: Outcome, picks: [Pick]) -> List<Fate> {
   proved require is_right(plain)
   proved require every pick in picks {
@@ -73,7 +73,7 @@ fn fate(plain: Outcome, id: Id, chosen: Source, has_two_places: Bool) -> Fate {
     :theirs => sides.theirs.has_placed(id) and not has_two_places
   }
 
-  if has_its_way and plain.order.has(id) { :stays_put } else { :afresh(list) }
+  if has_its_way and plain.order.has(id) { :stays_put(list) } else { :afresh(list) }
 }
 
 // Choosing the base means choosing a side that left the item alone, if there is one.
@@ -127,10 +127,11 @@ pub spec fn are_fates(fates: [Fate], plain: Outcome, picks: [Pick]) -> Bool {
     }
 }
 
-// No unmoved item has a choice, and an item is placed afresh only from a list that has it.
+// No unmoved item has a choice, and an item stays put or is placed afresh only for a list that has
+// it.
 pub spec fn can_be_met(fates: [Fate], sides: Sides) -> Bool {
   fates.size == sides.base.indexes.size and every id, found in fates {
     (if sides.is_unmoved(id) { found == :no_choice })
-      and if found is :afresh(source) { sides.list(source).holds(id) }
+      and if found is :stays_put(source) | :afresh(source) { sides.list(source).holds(id) }
   }
 }

@@ -15,9 +15,10 @@ test "an item is left out if the chosen list lacks it" {
 }
 
 test "an item stays put if the merge has it where the chosen side sent it" {
-  expect fates("abcd", "bcad", "bcda", [('a', :ours)]) == [:stays_put]
-  expect fates("abcd", "abcd", "bcda", [('a', :theirs)]) == [:stays_put]
-  expect fates("abcd", "bcda", "bcda", [('a', each(:ours, :theirs))]) == [:stays_put]
+  expect fates("abcd", "bcad", "bcda", [('a', :ours)]) == [:stays_put(:ours)]
+  expect fates("abcd", "abcd", "bcda", [('a', :theirs)]) == [:stays_put(:theirs)]
+  side: Source = each(:ours, :theirs)
+  expect fates("abcd", "bcda", "bcda", [('a', side)]) == [:stays_put(side)]
 }
 
 test "any other item is placed afresh, even if a side dropped it" {

@@ -22,6 +22,7 @@ import ./settling {
   apply_fates, has_unsettled_findings, is_put_back, is_remainder, placing_of, unmoved_marks,
   what_remains,
 }
+import ./spans { loosen }
 import ./spots { Placing }
 import ./sweeping { Neighbors, are_hosts, is_anchor, is_sent_into, is_swept, keeps_nothing_between }
 import ./weave { Woven, keeps_unmoved }
@@ -225,14 +226,15 @@ pub fn settle<T: Key + Copy>(base: [T], ours: [T], theirs: [T], choices: [Choice
   proof same_request(given, items, decided, picks)
   proof same_faults(given, items, decided, picks)
 
-  fates = fates_of(decided, picks)
+  own_fates = fates_of(decided, picks)
+  fates = loosen(own_fates, decided)
   spec before = decided
   applied = apply_fates(decided, fates)
   spec after = applied
   settled = with_items(applied, items, ours, theirs)
 
   spec remaining = what_remains(before.order, fates)
-  proof same_fates(given, items, before, picks, fates)
+  proof same_fates(given, items, before, picks, own_fates)
   proof same_new_order(given, items, before, picks, fates, remaining, after.order, settled.order)
   proof same_unsettled(given, items, before, picks, fates, after, settled)
   settled

@@ -49,7 +49,7 @@ internal fn what_remains(order: Listing, fates: [Fate]) -> Listing {
   proved require fates.size == order.indexes.size
   claim is_remainder(result, order, fates)
 
-  order.only(fates.map(fate => fate is :no_choice | :stays_put))
+  order.only(fates.map(fate => fate is :no_choice | :stays_put(_)))
 }
 
 // Adds the items that are placed afresh.
@@ -134,7 +134,7 @@ fn chosen_landings(remaining: Listing, sides: Sides, fates: [Fate]) -> List<Land
   List.filled_by(fates.size, id => match fates[id] {
     :afresh(:ours) => by_us[id]
     :afresh(:theirs) => by_them[id]
-    :afresh(:base) | :no_choice | :stays_put | :left_out => by_base[id]
+    :afresh(:base) | :no_choice | :stays_put(_) | :left_out => by_base[id]
   })
 }
 
@@ -156,7 +156,7 @@ fn goes_back(id: Id, fate: Fate, sides: Sides) -> Bool {
     :afresh(:base) => true
     :afresh(:ours) => not sides.ours.has_placed(id)
     :afresh(:theirs) => not sides.theirs.has_placed(id)
-    :no_choice | :stays_put | :left_out => false
+    :no_choice | :stays_put(_) | :left_out => false
   }
 }
 
@@ -165,7 +165,7 @@ fn goes_back(id: Id, fate: Fate, sides: Sides) -> Bool {
 pub spec fn is_remainder(remaining: Listing, order: Listing, fates: [Fate]) -> Bool {
   remaining.indexes.size == fates.size
     and (every id, fate in fates {
-      remaining.holds(id) == (order.holds(id) and fate is :no_choice | :stays_put)
+      remaining.holds(id) == (order.holds(id) and fate is :no_choice | :stays_put(_))
     })
     and keeps_order(order, remaining)
 }

@@ -71,7 +71,7 @@ spec fn Request.has_fates(self, items: [T], fates: [Fate]) -> Bool {
 
 spec fn Request.fate_of(self, choice: Choice<T>) -> Fate {
   if not @list(choice.list).has(choice.item) { return :left_out }
-  if @stays_put(choice) { :stays_put } else { :afresh(@meant_by(choice)) }
+  if @stays_put(choice) { :stays_put(choice.list) } else { :afresh(@meant_by(choice)) }
 }
 
 proof fn same_fates<T: Key + Copy>(

@@ -58,10 +58,27 @@ fn Case.meant(self, choice: Choice<u8>) -> Choice<u8> {
   Choice { ..choice, list: quiet else :base }
 }
 
-fn Case.stays_put(self, choice: Choice<u8>) -> Bool {
+fn Case.would_stay_put(self, choice: Choice<u8>) -> Bool {
   @has_placed(choice.list, choice.item)
     and @plain.order.has(choice.item)
     and not (choice.list == :theirs and @plain_conflict(choice.item) == :two_places)
+}
+
+fn Case.span(self, choice: Choice<u8>) -> List<u8> {
+  list = @list(choice.list)
+  ends = list.filter(item => @plain.order.has(item) and not @has_placed(choice.list, item))
+  left = ends.last_where(item => precedes(list, item, choice.item)) else list[0]
+  right = ends.first_where(item => precedes(list, choice.item, item)) else list[list.size - 1]
+  copy list[index_in(list, left)..index_in(list, right) + 1]
+}
+
+// The choices whose items are left out or placed afresh, each with the list that it means.
+fn Case.taken_out(self, choices: [Choice<u8>]) -> List<Choice<u8>> {
+  meant = choices.map(choice => @meant(choice))
+  first = meant.filter(choice => @plain.order.has(choice.item) and not @would_stay_put(choice))
+  meant.filter(choice => {
+    not @would_stay_put(choice) or first.any(other => @span(choice).has(other.item))
+  })
 }
 
 fn Case.goes_back(self, choice: Choice<u8>) -> Bool {
@@ -156,7 +173,7 @@ fn Case.in_turn(self, take waiting: List<Choice<u8>>) -> List<u8> {
 }
 
 fn Case.expected_order(self, choices: [Choice<u8>]) -> List<u8> {
-  taken = choices.map(choice => @meant(choice)).filter(choice => not @stays_put(choice))
+  taken = @taken_out(choices)
   remaining = @plain.order.filter(item => not taken.any(choice => choice.item == item))
   placements = @placements(taken.filter(choice => @list(choice.list).has(choice.item)), remaining)
   var order = List<u8>()
@@ -185,15 +202,14 @@ fn Case.expected_conflict(self, item: u8, order: [u8]) -> ConflictKind? {
 
 // Rule 16. Only an item that went along with its neighbors is away from its home.
 fn Case.check_chosen_orders(self, choices: [Choice<u8>], order: [u8]) {
-  at_home = choices.map(choice => @meant(choice)).filter(choice => {
+  at_home = @taken_out(choices).filter(choice => {
     order.has(choice.item)
       and @stretch(order, choice.item) == @stretch(@list(choice.list), choice.item)
   })
 
   expect_same_order(at_home.filter(choice => @goes_back(choice)), order, @base)
   for list in Source.all {
-    afresh = at_home.filter(choice => choice.list == list and not @stays_put(choice))
-    expect_same_order(afresh, order, @list(list))
+    expect_same_order(at_home.filter(choice => choice.list == list), order, @list(list))
   }
 }
 
@@ -236,10 +252,10 @@ test "it matches the model for all choices on every two copies of a list of thre
 fn Case.check_whole_lists(self) {
   chosen = @choosable()
   for source in Source.all {
-    list = @list(source)
     order = settle(@base, @ours, @theirs, chosen.map(item => Choice { item, list: source })).order
-    expected = list.filter(item => {
-      @is_unmoved(item) or (chosen.has(item) and not @went_along(item, list, chosen, order))
+    expected = @list(source).filter(item => {
+      @is_unmoved(item)
+        or (chosen.has(item) and not @went_along(Choice { item, list: source }, chosen, order))
     })
 
     expect order.filter(item => expected.has(item)) == expected
@@ -248,7 +264,8 @@ fn Case.check_whole_lists(self) {
 
 // Whether the item left its home to be between its neighbors. When every move has a choice, only
 // two additions that have none are an excuse.
-fn Case.went_along(self, item: u8, list: [u8], chosen: [u8], order: [u8]) -> Bool {
+fn Case.went_along(self, choice: Choice<u8>, chosen: [u8], order: [u8]) -> Bool {
+  (item, list) = (choice.item, @list(@meant(choice).list))
   unchosen = list.filter(other => order.has(other) and not chosen.has(other))
   left = unchosen.last_where(other => precedes(list, other, item)) else return false
   right = unchosen.first_where(other => precedes(list, item, other)) else return false

@@ -112,6 +112,11 @@ test "an item that goes along with its neighbors is excused from the base's orde
   expect lists.given("cdeg".bytes.map(base_for)) == "ydxabcefg"
 }
 
+test "the neighbors that it goes along with are in the side's list, if the base means that side" {
+  lists = copies("abcdefghij", "abcwdefxghyij", "afghibcdej")
+  expect lists.given("fghi".bytes.map(base_for)) == "axghybcwdefij"
+}
+
 test "a move that would stay put is placed afresh if a neighbor that it was given is taken out" {
   lists = copies("abcdefgh", "ahbcdefg", "cdefabgh")
   expect lists.given("abh".bytes.map(ours_for)) == "ahbcdefg"
