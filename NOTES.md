@@ -1,9 +1,5 @@
 # Notes
 
-## Open questions
-- When do two chosen items get "the same spot"? Today it's whenever they go between the same two remaining items, even if one goes just after the first of those, and the other just before the second or at the end of its home. So ours can get between an item of theirs and the one that it follows.
-- Is a `two_places` gone once a choice for another item has given both items the chosen side's order? Today it's reported until it has its own choice, as only `crossed` is judged again. With the base `ab`, ours `axyb` and theirs `ayxb`, theirs for x gives `ayxb`, with y still `two_places`.
-
 ## Rules that must always hold
 Of a plain merge:
 
@@ -62,6 +58,8 @@ Choices:
   2. Just after the nearest earlier item of the chosen list that's inside its home, both in that list and in what remains.
   3. Just before the nearest such later item.
   4. At the end of its home.
+- Items have the same spot whenever they go between the same two remaining items, whichever of those rules led there.
 - Of two items that are placed afresh, one must precede the other if it's earlier in a list that's chosen for both, or if both go back and it's earlier in the base.
 - Once the spots are found, an item takes the earlier spot of any that it must precede, until none changes. The items that go along with their neighbors take no part in that.
 - At one spot, every item comes after those there that must precede it. Where that leaves a choice of which is next, ours goes first, then theirs, then the base's.
+- A `two_places` is reported until it has its own choice, even if another choice has given it the chosen order. Only `crossed` is judged again.

@@ -65,7 +65,7 @@ The item must be one that `merge` reports as a conflict or names as a move, so y
 - If the chosen side moved or added it, and the merge has it, it stays put, unless the choice is theirs for a `two_places`.
 - Otherwise it's placed afresh, even if a side dropped it. It goes between the same unmoved items as in the chosen list, unless it goes along with both its neighbors. NOTES.md gives the exact spot.
 
-The moves are the plain merge's, and an item with a choice isn't reported. The other conflicts remain, except that `crossed` is judged again on the settled order. So a move that's back between its neighbors is no longer reported, and one that a choice has crossed is.
+The moves are the plain merge's, and an item with a choice isn't reported. The other conflicts remain, except that `crossed` is judged again on the settled order. So a move that's back between its neighbors is no longer reported, and one that a choice has crossed is. A `two_places` is reported until it has its own choice, even if another choice has given it the chosen order, since it's still a disagreement that nobody has ruled on. With the base `ab`, ours `axyb` and theirs `ayxb`, where each letter is an item, theirs for x gives `ayxb`, with y still `two_places`.
 
 A choice overrides these rules of a merge, which have their numbers from NOTES.md:
 
