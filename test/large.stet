@@ -97,6 +97,32 @@ fn disputed_block() {
   check(settled.conflicts == [], "a block with a choice for each item isn't reported")
 }
 
+// We move a quarter of the list between two items that they moved, and ours is chosen for it all.
+// That's one long span, with only its ends taken out.
+fn broken_span() {
+  base = List.filled_by(size, index => index)
+  (middle, block) = (base[2..size * 3 / 4], base[size * 3 / 4..])
+  ours = [0] + block + [1] + middle
+  theirs = middle[..size / 2] + [0, 1] + middle[size / 2..] + block
+  choices = (block + [0, 1]).map(item => reorder.Choice { item, list: :ours })
+  settled = reorder.settle(base, ours, theirs, choices)
+  check(settled.order == ours, "a block follows its neighbors back")
+}
+
+// Every move of two shuffles gets a list at random, so all three queues are long and share spots.
+fn mixed_choices() {
+  base = List.filled_by(size, index => index)
+  var rng = random.new(3), ours = copy base, theirs = copy base
+  rng.shuffle(edit ours)
+  rng.shuffle(edit theirs)
+  merged = reorder.merge(base, ours, theirs)
+  moved = Set.of(merged.our_moves + merged.their_moves)
+  choices = moved.map(item => reorder.Choice { item, list: reorder.Source.all[rng.below(3)] })
+  settled = reorder.settle(base, ours, theirs, choices)
+  check(settled.order.sorted() == base, "mixed choices keep every item once")
+  check(settled.conflicts == [], "a choice for every move leaves no conflict")
+}
+
 fn main() {
   shuffled()
   reversed()
@@ -104,4 +130,6 @@ fn main() {
   shared_additions()
   all_moves_undone()
   disputed_block()
+  broken_span()
+  mixed_choices()
 }
