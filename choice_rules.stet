@@ -119,7 +119,9 @@ pub spec fn Request.places_afresh(self, order: [T]) -> Bool {
 pub spec fn Request.keeps_chosen_orders(self, order: [T]) -> Bool {
   every first in @choices {
     every second in @choices {
-      if @must_precede(first, second) and not @goes_along(first) and not @goes_along(second) {
+      if @must_precede(first, second)
+          and not @goes_along(first.item, @list(@meant_by(first)))
+          and not @goes_along(second.item, @list(@meant_by(second))) {
         precedes(order, first.item, second.item)
       }
     }
@@ -138,10 +140,9 @@ pub spec fn Request.goes_back(self, choice: Choice<T>) -> Bool {
   @list(choice.list).has(choice.item) and not @has_placed(choice.list, choice.item)
 }
 
-pub spec fn Request.goes_along(self, choice: Choice<T>) -> Bool {
-  list = @list(@meant_by(choice))
+pub spec fn Request.goes_along(self, item: T, list: [T]) -> Bool {
   any left in list {
-    any right in list { @is_carried(left, choice.item, right, list) }
+    any right in list { @is_carried(left, item, right, list) }
   }
 }
 
@@ -159,10 +160,7 @@ pub spec fn Request.is_placed(self, item: T, list: [T], order: [T]) -> Bool {
     every right in list {
       if @is_carried(left, item, right, list) { is_between(order, left, item, right) }
     }
-  })
-    and (is_in_home or any left in list {
-      any right in list { @is_carried(left, item, right, list) }
-    })
+  }) and (is_in_home or @goes_along(item, list))
 }
 
 // Whether these are the item's neighbors, and they're inside one stretch that isn't its home.

@@ -19,10 +19,10 @@ import ./nesting { Nesting, agrees_between, has_match, is_nesting, nested_is_sha
 import ./numbering { Id, Listing, has_repeat, keeps_order, stands_for }
 import ./outcome { Outcome, decide }
 import ./settling {
-  apply_fates, has_unsettled_findings, is_put_back, is_remainder, placing_of, unmoved_marks,
-  what_remains,
+  apply_fates, has_unsettled_findings, is_put_back, is_remainder, must_precede, placing_of,
+  unmoved_marks, what_remains,
 }
-import ./spans { loosen }
+import ./spans { are_loosened, has_broken_span, is_in_span, loosen }
 import ./spots { Placing }
 import ./sweeping { Neighbors, are_hosts, is_anchor, is_sent_into, is_swept, keeps_nothing_between }
 import ./weave { Woven, keeps_unmoved }
@@ -234,7 +234,7 @@ pub fn settle<T: Key + Copy>(base: [T], ours: [T], theirs: [T], choices: [Choice
   settled = with_items(applied, items, ours, theirs)
 
   spec remaining = what_remains(before.order, fates)
-  proof same_fates(given, items, before, picks, own_fates)
+  proof same_fates(given, items, before, picks, own_fates, fates)
   proof same_new_order(given, items, before, picks, fates, remaining, after.order, settled.order)
   proof same_unsettled(given, items, before, picks, fates, after, settled)
   settled

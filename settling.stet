@@ -1,16 +1,19 @@
 // Applies a caller's choices to the outcome of a plain merge.
 
+part proofs/settling
+
 import ./changes { Sides }
 import ./choices { Fate, can_be_met }
 import ./conflicts { find_conflicts, is_crossed, is_found }
 import ./landmarks { has_landmarks }
 import ./numbering { Id, Listing, Source, keeps_order }
 import ./outcome { Outcome, is_right }
-import ./precedence { Queues }
+import ./precedence { Queues, is_within }
 import ./spots { Landing, Placing, Spot, landings_of }
 
-// An item's spot, and its turn at that spot.
-type Slot = (Spot, Size)
+// An item's spot, whether it's the remaining item that ends that spot, and otherwise its turn
+// there.
+type Slot = (Spot, Bool, Size)
 
 internal fn apply_fates(take plain: Outcome, fates: [Fate]) -> Outcome {
   proved require is_right(plain) and can_be_met(fates, plain.sides)
@@ -91,28 +94,37 @@ fn sorted_by_slot(is_wanted: [Bool], slots: [Slot]) -> Listing {
   Listing.of(wanted.sorted_by(id => slots[id]), slots.size)
 }
 
-// A remaining item has the last turn at the spot before it. Only the slots of the items that remain
-// or are placed afresh mean anything.
+// Only the slots of the items that remain or are placed afresh mean anything.
 fn slots_of(remaining: Listing, sides: Sides, fates: [Fate]) -> List<Slot> {
   proved require can_put_back(remaining, sides, fates)
   claim result.size == fates.size
   claim every id, slot in result {
-    if remaining.indexes[id] is some(index) { slot.0 == index and slot.1 == fates.size }
+    if remaining.indexes[id] is some(index) { slot.0 == index and slot.1 }
   }
 
   claim every id, slot in result {
     if fates[id] is :afresh(source) {
-      placing_of(source, remaining, sides).is_spot_of(id, slot.0) and slot.1 < fates.size
+      placing_of(source, remaining, sides).is_spot_of(id, slot.0) and not slot.1
+    }
+  }
+
+  claim every a in 0..fates.size {
+    every b in 0..fates.size {
+      if must_stay_ahead(a, b, remaining, sides, fates) { result[a] < result[b] }
     }
   }
 
   landings = chosen_landings(remaining, sides, fates)
+  goes_along = landings.map(landing => landing.goes_along)
   queues = queues_of(sides, fates)
-  spots = queues.advanced(landings.map(it => it.spot), landings.map(it => it.goes_along))
+  spots = queues.advanced(landings.map(landing => landing.spot), goes_along)
+  spec own_spots = landings.map(landing => landing.spot)
+  proof stay_at_home(spots, own_spots, goes_along, queues, remaining, sides, fates)
+
   turns = queues.in_turn(spots)
   List.filled_by(fates.size, id => match turns.indexes[id] {
-    some(turn) => (spots[id], turn)
-    none => (remaining.indexes[id] else 0, fates.size)
+    some(turn) => (spots[id], false, turn)
+    none => (remaining.indexes[id] else 0, true, 0)
   })
 }
 
@@ -140,7 +152,7 @@ fn chosen_landings(remaining: Listing, sides: Sides, fates: [Fate]) -> List<Land
 
 fn queues_of(sides: Sides, fates: [Fate]) -> Queues {
   proved require can_be_met(fates, sides)
-  claim result.are_valid(fates.size)
+  claim are_queues(result, sides, fates)
 
   Queues {
     ours: sides.ours.list.only(fates.map(fate => fate == :afresh(:ours))),
@@ -182,8 +194,47 @@ pub spec fn is_put_back(order: Listing, remaining: Listing, sides: Sides, fates:
       order.holds(id) == (remaining.holds(id) or fate is :afresh(_))
     })
     and keeps_order(order, remaining)
-    and every id, fate in fates {
+    and (every id, fate in fates {
       if fate is :afresh(source) { placing_of(source, remaining, sides).is_placed(id, order) }
+    })
+    and every a in 0..fates.size {
+      every b in 0..fates.size {
+        if must_stay_ahead(a, b, remaining, sides, fates) { order.precedes(a, b) }
+      }
+    }
+}
+
+// Whether the first must precede the second, and neither goes along with its neighbors.
+pub spec fn must_stay_ahead(
+  a: Int,
+  b: Int,
+  remaining: Listing,
+  sides: Sides,
+  fates: [Fate],
+) -> Bool {
+  must_precede(a, b, sides, fates)
+    and fates[a] is :afresh(one)
+    and fates[b] is :afresh(other)
+    and not placing_of(one, remaining, sides).goes_along(a)
+    and not placing_of(other, remaining, sides).goes_along(b)
+}
+
+pub spec fn must_precede(a: Int, b: Int, sides: Sides, fates: [Fate]) -> Bool {
+  fates.get(a) is some(:afresh(one))
+    and fates.get(b) is some(:afresh(other))
+    and ((one == other and sides.list(one).precedes(a, b))
+      or (sides.base.precedes(a, b)
+        and goes_back(a, fates[a], sides)
+        and goes_back(b, fates[b], sides)))
+}
+
+spec fn are_queues(queues: Queues, sides: Sides, fates: [Fate]) -> Bool {
+  queues.are_valid(fates.size)
+    and (every id, fate in fates { queues.holds(id) == (fate is :afresh(_)) })
+    and every a in 0..fates.size {
+      every b in 0..fates.size {
+        queues.must_precede(a, b) == must_precede(a, b, sides, fates)
+      }
     }
 }
 

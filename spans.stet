@@ -5,18 +5,16 @@ import ./choices { Fate, can_be_met }
 import ./conflicts { is_kept }
 import ./nearest { nearest_after, nearest_before }
 import ./numbering { Listing }
-import ./outcome { Outcome, is_right }
+import ./outcome { Outcome }
 
 // An item that would stay put is placed afresh instead, if these fates take any item of its span
 // out of the plain order. That doesn't spread to other spans.
 internal fn loosen(fates: [Fate], plain: Outcome) -> List<Fate> {
-  proved require is_right(plain) and can_be_met(fates, plain.sides)
+  proved require can_be_met(fates, plain.sides) and plain.order.indexes.size == fates.size
   claim are_loosened(result, fates, plain) and can_be_met(result, plain.sides)
 
-  is_out =
-    List.filled_by(fates.size, id => plain.order.has(id) and fates[id] is :left_out | :afresh(_))
-  ours = broken_spans(plain.sides.ours, plain.order, is_out)
-  theirs = broken_spans(plain.sides.theirs, plain.order, is_out)
+  ours = broken_spans(plain.sides.ours, plain.order, fates)
+  theirs = broken_spans(plain.sides.theirs, plain.order, fates)
   List.filled_by(fates.size, id => match fates[id] {
     :stays_put(:ours) if ours[id] => :afresh(:ours)
     :stays_put(:theirs) if theirs[id] => :afresh(:theirs)
@@ -24,21 +22,22 @@ internal fn loosen(fates: [Fate], plain: Outcome) -> List<Fate> {
   })
 }
 
-// Marks the ids whose spans have another item that's out. A span runs from the nearest survivor
-// that the side kept on the left, to the nearest on the right, and includes both.
-fn broken_spans(side: Side, order: Listing, is_out: [Bool]) -> List<Bool> {
-  proved require side.changes.size == is_out.size and side.list.indexes.size == is_out.size
-  proved require order.indexes.size == is_out.size
-  claim result.size == is_out.size
-  claim every id, mark in result {
-    mark == any other, found in is_out { found and is_in_span(other, id, side, order) }
-  }
+// Marks the ids whose spans lose another item. A span runs from the nearest survivor that the side
+// kept on the left, to the nearest on the right, and includes both.
+fn broken_spans(side: Side, order: Listing, fates: [Fate]) -> List<Bool> {
+  proved require side.changes.size == fates.size and side.list.indexes.size == fates.size
+  proved require order.indexes.size == fates.size
+  claim result.size == fates.size
+  claim every id, mark in result { mark == has_broken_span(id, side, order, fates) }
 
-  stops =
-    List.filled_by(is_out.size, id => is_out[id] or (side.changes[id] == :kept and order.has(id)))
+  is_out = List.filled_by(fates.size, id => order.has(id) and fates[id] is :left_out | :afresh(_))
+  stops = List.filled_by(fates.size, id => {
+    is_out[id] or (side.changes[id] == :kept and order.has(id))
+  })
+
   lefts = nearest_before(side.list, stops)
   rights = nearest_after(side.list, stops)
-  List.filled_by(is_out.size, id => {
+  List.filled_by(fates.size, id => {
     (lefts[id] is some(left) and is_out[left]) or (rights[id] is some(right) and is_out[right])
   })
 }

@@ -61,20 +61,29 @@ proof fn same_faults<T: Key + Copy>(
   }
 }
 
-spec fn Request.has_fates(self, items: [T], fates: [Fate]) -> Bool {
+// Whether these are the fates that the choices would have, each by itself.
+spec fn Request.has_own_fates(self, items: [T], fates: [Fate]) -> Bool {
   fates.size == items.size and every id, item in items {
     @has_choice(item) == (fates[id] != :no_choice) and every choice in @choices {
-      if choice.item == item { fates[id] == @fate_of(choice) }
+      if choice.item == item { fates[id] == @fate_of(choice, @would_stay_put(choice)) }
     }
   }
 }
 
-spec fn Request.fate_of(self, choice: Choice<T>) -> Fate {
-  if not @list(choice.list).has(choice.item) { return :left_out }
-  if @stays_put(choice) { :stays_put(choice.list) } else { :afresh(@meant_by(choice)) }
+spec fn Request.has_fates(self, items: [T], fates: [Fate]) -> Bool {
+  fates.size == items.size and every id, item in items {
+    @has_choice(item) == (fates[id] != :no_choice) and every choice in @choices {
+      if choice.item == item { fates[id] == @fate_of(choice, @stays_put(choice)) }
+    }
+  }
 }
 
-proof fn same_fates<T: Key + Copy>(
+spec fn Request.fate_of(self, choice: Choice<T>, stays_put: Bool) -> Fate {
+  if not @list(choice.list).has(choice.item) { return :left_out }
+  if stays_put { :stays_put(choice.list) } else { :afresh(@meant_by(choice)) }
+}
+
+proof fn same_own_fates<T: Key + Copy>(
   request: Request<T>,
   items: [T],
   plain: Outcome,
@@ -82,8 +91,61 @@ proof fn same_fates<T: Key + Copy>(
   fates: [Fate],
 ) {
   require request.is_numbered_as(items, plain, picks), are_fates(fates, plain, picks)
+  claim request.has_own_fates(items, fates)
+  claim every choice in request.choices { items.has(choice.item) }
+}
+
+proof fn same_fates<T: Key + Copy>(
+  request: Request<T>,
+  items: [T],
+  plain: Outcome,
+  picks: [Pick],
+  own_fates: [Fate],
+  fates: [Fate],
+) {
+  require request.is_numbered_as(items, plain, picks), are_fates(own_fates, plain, picks)
+  require are_loosened(fates, own_fates, plain)
   claim request.has_fates(items, fates)
   claim every choice in request.choices { items.has(choice.item) }
+
+  same_own_fates(request, items, plain, picks, own_fates)
+  same_spans(request, items, plain.sides.ours, :ours, plain.order, own_fates)
+  same_spans(request, items, plain.sides.theirs, :theirs, plain.order, own_fates)
+}
+
+proof fn same_spans<T: Key + Copy>(
+  request: Request<T>,
+  items: [T],
+  side: Side,
+  source: Source,
+  order: Listing,
+  fates: [Fate],
+) {
+  require request.has_own_fates(items, fates), side.changes.size == items.size
+  require every choice in request.choices { items.has(choice.item) }
+  require stands_for(side.list, items, request.list(source))
+  require has_indexes(items, side.list, request.list(source))
+  require has_indexes(items, order, request.plain.order)
+  require every id, item in items {
+    if side.list.holds(id) {
+      request.has_placed(source, item) == (side.changes[id] != :kept)
+    }
+  }
+
+  require every choice in request.choices {
+    if request.would_stay_put(choice) { request.list(choice.list).has(choice.item) }
+  }
+
+  claim every id, item in items {
+    request.has_broken_span(Choice { item, list: source })
+      == has_broken_span(id, side, order, fates)
+  }
+
+  prove every id in 0..items.size {
+    every other in 0..items.size {
+      request.is_in_span(items[other], items[id], source) == is_in_span(other, id, side, order)
+    }
+  }
 }
 
 spec fn Request.has_remainder(self, items: [T], remaining: Listing) -> Bool {
@@ -120,6 +182,7 @@ proof fn same_new_order<T: Key + Copy>(
   claim request.has_right_items(order)
   claim request.keeps_what_remains(order)
   claim request.places_afresh(order)
+  claim request.keeps_chosen_orders(order)
 
   same_indexes(items, ids, order)
   same_remainder(request, items, plain, picks, fates, remaining)
@@ -129,7 +192,11 @@ proof fn same_new_order<T: Key + Copy>(
   }
 
   prove every id, fate in fates {
-    if fate is :afresh(source) { request.is_placed(items[id], request.list(source), order) }
+    if fate is :afresh(source) {
+      request.is_placed(items[id], request.list(source), order)
+        and request.goes_along(items[id], request.list(source))
+          == placing_of(source, remaining, plain.sides).goes_along(id)
+    }
   } by {
     if fate is :afresh(source) {
       placing = placing_of(source, remaining, plain.sides)
@@ -140,6 +207,41 @@ proof fn same_new_order<T: Key + Copy>(
       }
 
       same_placing(request, items, plain.order, placing, list, ids, order, id)
+    }
+  }
+
+  same_chosen_orders(request, items, plain, picks, fates, remaining, ids, order)
+}
+
+proof fn same_chosen_orders<T: Key + Copy>(
+  request: Request<T>,
+  items: [T],
+  plain: Outcome,
+  picks: [Pick],
+  fates: [Fate],
+  remaining: Listing,
+  ids: Listing,
+  order: [T],
+) {
+  require request.is_numbered_as(items, plain, picks), request.has_fates(items, fates)
+  require every choice in request.choices { items.has(choice.item) }
+  require is_put_back(ids, remaining, plain.sides, fates), has_indexes(items, ids, order)
+  require every id, fate in fates {
+    if fate is :afresh(source) {
+      request.goes_along(items[id], request.list(source))
+        == placing_of(source, remaining, plain.sides).goes_along(id)
+    }
+  }
+
+  claim request.keeps_chosen_orders(order)
+
+  prove every first in request.choices {
+    every second in request.choices {
+      if request.must_precede(first, second) {
+        items.find(first.item) is some(a)
+          and items.find(second.item) is some(b)
+          and must_precede(a, b, plain.sides, fates)
+      }
     }
   }
 }
@@ -185,6 +287,7 @@ proof fn same_placing<T: Key + Copy>(
 
   require placing.is_placed(id, ids)
   claim request.is_placed(items[id], list, order)
+  claim request.goes_along(items[id], list) == placing.goes_along(id)
 
   prove every left in 0..items.size {
     every right in 0..items.size {
