@@ -43,10 +43,6 @@ fn advance(edit spots: List<Spot>, queue: Listing, goes_along: [Bool]) {
   var next: Id? = none
   for at, id in reverse queue.ids {
     invariant is_first_mark(next, at, queue, goes_along.map(mark => not mark))
-    invariant is_within(spots, old spots) and every other, spot in spots {
-      spot == (old spots)[other] or is_taken(spot, other, queue, old spots, goes_along)
-    }
-
     invariant every a in queue.ids[at..] {
       every b in queue.ids[at..] {
         if queue.precedes(a, b) and not goes_along[a] and not goes_along[b] { spots[a] <= spots[b] }

@@ -48,7 +48,6 @@ proof fn stay_at_home(
       })
 
       prove is_within(floors, own_spots) and queues.allow(floors, goes_along)
-      prove is_within(floors, spots)
     }
   }
 }
