@@ -62,8 +62,10 @@ The item must be one that `merge` reports as a conflict or names as a move, so y
 
 - If one side didn't move, add or drop the item, choosing the base means choosing that side.
 - If the chosen list lacks the item, it's left out.
-- If the chosen side moved or added it, and the merge has it, it stays put, unless the choice is theirs for a `two_places`.
+- If the chosen side moved or added it, and the merge has it, it stays put, unless the choice is theirs for a `two_places`, or another choice takes an item of its *span* out of the merge's order. The span runs between the nearest survivors on either side of it that its side didn't move or add, and includes both. An item that's taken out only for its own span doesn't count.
 - Otherwise it's placed afresh, even if a side dropped it. It goes between the same unmoved items as in the chosen list, unless it goes along with both its neighbors. NOTES.md gives the exact spot.
+
+Items that go back, because their chosen list didn't move or add them, come in the base's order. Those that are placed afresh from one list come in its order. If you choose one list for every conflict and every move, those items and the unmoved ones come in that list's order. Each of these leaves out an item that went along with both its neighbors.
 
 The moves are the plain merge's, and an item with a choice isn't reported. The other conflicts remain, except that `crossed` is judged again on the settled order. So a move that's back between its neighbors is no longer reported, and one that a choice has crossed is. A `two_places` is reported until it has its own choice, even if another choice has given it the chosen order, since it's still a disagreement that nobody has ruled on. With the base `ab`, ours `axyb` and theirs `ayxb`, where each letter is an item, theirs for x gives `ayxb`, with y still `two_places`.
 
@@ -81,6 +83,7 @@ A choice overrides these rules of a merge, which have their numbers from NOTES.m
 Each letter here is an item.
 
 - A choice moves only its own item, so an addition beside it stays behind. With the base `abcdefghij`, ours `acdebyfghzij` and theirs `acdefghbxij`, theirs for b gives `acdeyfghzbxij`, where b has left y.
+- An item goes along with two additions beside it even when its move is undone. With the base `abcdefg`, ours `abcxdyefg` and theirs `edcabgf`, the base for c, d, e and g gives `ydxabcefg`, where d is still between x and y.
 - Conflicts are judged by the moves that the result names, so one that only another equally short explanation would show isn't reported. With the base `abcdefg`, ours `abecfdg` and theirs `acbedfg`, both sides may have moved d, to different places, but they're said to have moved e past it, so the merge is `acbefdg`, with no conflict.
 - Swapping the copies can change whether a move is `crossed`. With the base `abcde`, ours `dcabe` and theirs `ecdba`, the merge is `dceba` and e is `crossed`, but swapped it's `edcba`, with no conflict.
 
@@ -110,6 +113,7 @@ Of `settle`:
 - No item appears twice. One with a choice appears just if the chosen list has it, and any other just if the plain merge has it.
 - The items that have no choice, or that stay put, are in the plain merge's order.
 - An item that's placed afresh ends up between its two neighbors, if neither is an unmoved item, no unmoved item now parts them, and they aren't between the unmoved items that it has around it in the chosen list. Otherwise it ends up between those unmoved items. Its neighbors are the nearest items of that list that the plain merge has and no choice takes out.
+- Two items that go back are in the base's order, and two that are placed afresh from one list are in its order, unless one goes along with its two neighbors, as above.
 - An item with a choice isn't reported. Any other is reported as `two_places` or `moved_and_dropped` just if the plain merge reports it so, and as `crossed` just if the rule above holds of the settled order. None is reported twice, and each conflict shows where its item really is in both lists.
 
 The proofs assume what Stet's own libraries claim, and that memory doesn't run out. They don't cover hashing or comparing your own type of item. Some indexes are still checked at run time, and your release's report lists them, though they're proved never to fail.
@@ -119,9 +123,10 @@ The proofs assume what Stet's own libraries claim, and that memory doesn't run o
 - That an item goes along with a block that was itself sent inside another, or with a disputed item, and just where between its neighbors it lands.
 - What gets in just before an item that both sides put inside a moved block.
 - How our items and theirs are ordered when they're sent between the same two unmoved items, beyond the rules above.
-- Just where an item that's placed afresh lands, between those unmoved items or neighbors, and the order of those that get one spot.
+- Just where an item that's placed afresh lands, between those unmoved items or neighbors, and the order of those that get one spot, beyond the rules above.
+- That choosing one list for every conflict and every move gives that list's order.
 - That the order of the choices doesn't matter.
 - The order of the conflicts and of the moves, and the indexes in a `Duplicate`.
 - Items of other types, and the time that a merge takes.
 
-tests/rules.tests checks the rules, and compares the whole order with the plain model in tests/model.tests, on every two copies of a four-item list, on 20,000 edits of longer ones, and on 20,000 merges around a moved block. tests/blame.tests checks the blame on every two copies of a five-item list. tests/choice_model.tests compares the whole result of `settle` with a plain model, for all choices on every two copies of a three-item list, and for random ones on 40,000 longer merges. test/large.stet merges and settles lists of a million items, and slow/importer.sh releases a program that uses the package. The gate leaves that one out, so run it by hand after a change.
+tests/rules.tests checks the rules, and compares the whole order with the plain model in tests/model.tests, on every two copies of a four-item list, on 20,000 edits of longer ones, and on 20,000 merges around a moved block. tests/blame.tests checks the blame on every two copies of a five-item list. tests/choice_model.tests compares the whole result of `settle` with a plain model, for all choices on every two copies of a three-item list, and for random ones on 40,000 longer merges. It also chooses each list for everything, on those merges and on every two copies of a four-item list. test/large.stet merges and settles lists of a million items, and slow/importer.sh releases a program that uses the package. The gate leaves that one out, so run it by hand after a change.
