@@ -1,5 +1,8 @@
 # Notes
 
+## Open question
+- Which are an entry's first and last items, for a side that has them in another order than the mover? "The entry's first item in that side's list" is read as the one that comes first in that list, and the last likewise. So `abcdefghijkl`, `aefghbcdijkl`, `aefghijkdcbl` gives `bcd` with theirs (8, k, l). Looking up the mover's first and last would give (10, c, c), which names the entry's own item as both its neighbors.
+
 ## Rules that must always hold
 Of a plain merge:
 
@@ -23,6 +26,10 @@ Of a merge with choices:
 15. We're still told of every conflict that we haven't settled, and of none that's gone.
 16. Two items that go back are in the base's order, and two that are placed afresh from one list are in its order, unless one went along with both its neighbors. An item goes back if its chosen list has it, and didn't move or add it.
 17. If I choose the same list for every conflict and every move, those items and the unmoved ones come in that list's order, apart from any that went along with both its neighbors.
+
+Of the conflicts by block, after merging or settling:
+
+18. Every item with a conflict is in exactly one entry, which has that conflict's kind, and no other item is in any.
 
 ## Other rules
 Who moved what:
@@ -63,3 +70,9 @@ Choices:
 - Once the spots are found, an item takes the earlier spot of any that it must precede, until none changes. The items that go along with their neighbors take no part in that.
 - At one spot, every item comes after those there that must precede it. Where that leaves a choice of which is next, ours goes first, then theirs, then the base's.
 - A `two_places` is reported until it has its own choice, even if another choice has given it the chosen order. Only `crossed` is judged again.
+
+Conflicts by block:
+- A conflict's mover is our side for a `two_places`, even of an item that both sides added, and otherwise the side that moved its item.
+- Conflicts of one kind with the same mover make one entry if their items come one after another in the mover's list. Any other item between them there parts them, even one that doesn't survive. The other side's list has no say.
+- An entry has its items in the mover's order. A side's place has the `index` and `after` of whichever of them comes first in that side's list, and the `before` of whichever comes last. It's none if that side dropped them.
+- Entries come in the order of their earliest conflicts in the result.
