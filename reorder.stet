@@ -18,6 +18,7 @@ import ./conflicts { Finding, has_crossings, has_findings, is_found }
 import ./nesting { Nesting, agrees_between, has_match, is_nesting, nested_is_shared }
 import ./numbering { Id, Listing, has_repeat, keeps_order, stands_for }
 import ./outcome { Outcome, decide }
+import ./runs { Move, runs_of }
 import ./settling {
   apply_fates, has_unsettled_findings, is_put_back, is_remainder, must_precede, placing_of,
   unmoved_marks, what_remains,
@@ -49,6 +50,16 @@ pub data Conflict<T: Key + Copy> { item: T, kind: ConflictKind, ours: Place<T>?,
 // Where an item is in one side's own list. It comes just after `after` and just before `before`,
 // which are none at the list's ends.
 pub data Place<T: Key + Copy> { index: Size, after: T?, before: T? }
+
+// The conflicts of one kind over items that one side has next to each other, in that side's order.
+// A side's place has the `index` and `after` of whichever item comes first in its list, and the
+// `before` of whichever comes last. It's none if that side dropped the items.
+pub data BlockConflict<T: Key + Copy> {
+  items: List<T>,
+  kind: ConflictKind,
+  ours: Place<T>?,
+  theirs: Place<T>?,
+}
 
 // Says which list is right about an item.
 pub data Choice<T: Key + Copy> { item: T, list: Source }
@@ -238,6 +249,41 @@ pub fn settle<T: Key + Copy>(base: [T], ours: [T], theirs: [T], choices: [Choice
   proof same_new_order(given, items, before, picks, fates, remaining, after.order, settled.order)
   proof same_unsettled(given, items, before, picks, fates, after, settled)
   settled
+}
+
+// Gives the conflicts of what `merge` or `settle` returned, with one entry for each block.
+// Conflicts of one kind with the same mover share an entry if their items come one after another in
+// the mover's list. Entries are in the order of their earliest conflicts. It takes O(n log n) time.
+pub fn conflicts_by_block<T: Key + Copy>(merged: Merge<T>) -> List<BlockConflict<T>> {
+  our_moves = Set.of(merged.our_moves)
+  moves = merged.conflicts.map(conflict => move_of(conflict, our_moves))
+  found = runs_of(moves)
+  found.list.map(run => entry_of(run.kind, run.members.map(member => merged.conflicts[member])))
+}
+
+// The mover is our side for a `two_places`. Just one side moved the item of any other conflict.
+fn move_of<T: Key + Copy>(conflict: Conflict<T>, our_moves: Set<T>) -> Move {
+  Conflict { item, kind, ours, theirs } = conflict
+  if kind == :two_places or our_moves.has(item) {
+    Move { kind, mover: :ours, index: ours?.index }
+  } else {
+    Move { kind, mover: :theirs, index: theirs?.index }
+  }
+}
+
+fn entry_of<T: Key + Copy>(kind: ConflictKind, members: [Conflict<T>]) -> BlockConflict<T> {
+  BlockConflict {
+    items: members.map(conflict => conflict.item),
+    kind,
+    ours: place_around(members.filter_map(conflict => conflict.ours)),
+    theirs: place_around(members.filter_map(conflict => conflict.theirs)),
+  }
+}
+
+fn place_around<T: Key + Copy>(places: [Place<T>]) -> Place<T>? {
+  first = try places.min_by(place => place.index)
+  last = try places.max_by(place => place.index)
+  Place { index: first.index, after: first.after, before: last.before }
 }
 
 fn picks_of<T: Key + Copy>(choices: [Choice<T>], items: [T]) -> List<Pick> {

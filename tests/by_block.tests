@@ -1,0 +1,96 @@
+// Examples of conflicts by block. Each letter is an item, and a place is (index, after, before).
+
+import reorder { Choice, Conflict, Merge, Place, conflicts_by_block, merge, settle }
+
+fn letter(item: u8?) -> Text {
+  if item is some(found) { "{Char(found)}" } else { "none" }
+}
+
+fn shown(place: Place<u8>?) -> Text {
+  found = place else return "none"
+  "({found.index}, {letter(found.after)}, {letter(found.before)})"
+}
+
+fn entries_of(merged: Merge<u8>) -> List<Text> {
+  conflicts_by_block(merged).map(entry => {
+    "{entry.items.utf8_lossy()} {entry.kind.name} {shown(entry.ours)} {shown(entry.theirs)}"
+  })
+}
+
+fn entries(base: Str, ours: Str, theirs: Str) -> List<Text> {
+  entries_of(merge(base.bytes, ours.bytes, theirs.bytes))
+}
+
+test "no conflicts give no entries" {
+  expect entries("", "", "") == []
+  expect entries("abcde", "cdeab", "abcdex") == []
+}
+
+test "a block that was sent to two places is one entry" {
+  expect entries("abcdefghijkl", "aefghbcdijkl", "aefghijkbcdl")
+    == ["bcd two_places (5, h, i) (8, k, l)"]
+}
+
+test "a settled item parts its block, and a settled block has no entry" {
+  (base, ours, theirs) = ("abcdefghijkl".bytes, "aefghbcdijkl".bytes, "aefghijkbcdl".bytes)
+  expect entries_of(settle(base, ours, theirs, [Choice { item: 'c', list: :ours }]))
+    == ["b two_places (5, h, c) (8, k, c)", "d two_places (7, c, i) (10, c, l)"]
+
+  choices = "bcd".bytes.map(item => Choice { item, list: :theirs })
+  expect entries_of(settle(base, ours, theirs, choices)) == []
+}
+
+test "a side that dropped the block has no place" {
+  expect entries("abcdefgh", "adefgh", "adefghbc") == ["bc moved_and_dropped none (6, h, none)"]
+}
+
+test "a crossed block is one entry, whichever side moved it" {
+  expect entries("abcdefghij", "adefbcghij", "abcdeghifj") == ["bc crossed (4, f, g) (1, a, d)"]
+  expect entries("abcdefghij", "abcdeghifj", "adefbcghij") == ["bc crossed (1, a, d) (4, f, g)"]
+}
+
+test "conflicts of different kinds don't share an entry" {
+  expect entries("abcdefghijkl", "aefghbcdijkl", "aefghijkbcl")
+    == ["bc two_places (5, h, d) (8, k, l)", "d moved_and_dropped (7, c, i) none"]
+}
+
+test "an item between two in the mover's list parts them" {
+  expect entries("abcdefgh", "adefbxcgh", "adefgh")
+    == ["b moved_and_dropped (4, f, x) none", "c moved_and_dropped (6, x, g) none"]
+}
+
+test "entries come in the order of their earliest conflicts" {
+  expect entries("abcdefghijkl", "jkadefbcghil", "adefghil")
+    == ["bc moved_and_dropped (6, f, g) none", "jk moved_and_dropped (0, none, a) none"]
+}
+
+test "an entry's items are in the mover's order" {
+  expect entries("abcdefgh", "adefcbgh", "adefgh") == ["cb moved_and_dropped (4, f, g) none"]
+}
+
+test "the other side's place is around all the items, if it reordered or parted them" {
+  expect entries("abcdefghijkl", "aefghbcdijkl", "aefghijkdcbl")
+    == ["bcd two_places (5, h, i) (8, k, l)"]
+
+  expect entries("abcdefghijkl", "aefghbcdijkl", "aefghicjkbld")
+    == ["bcd two_places (5, h, i) (6, i, none)"]
+
+  expect entries("abcdefghij", "abxcdeghifj", "adefcbghij") == ["cb crossed (1, a, d) (4, f, g)"]
+}
+
+test "our side is the mover of what both sides added" {
+  expect entries("abc", "axybc", "abyczx") == ["xy two_places (1, a, b) (2, b, none)"]
+  expect entries("abc", "abyczx", "axybc")
+    == ["y two_places (2, b, c) (2, x, b)", "x two_places (5, z, none) (1, a, y)"]
+}
+
+test "conflicts with different movers don't share an entry" {
+  expect entries("abcdefg", "cdeafg", "cdefbg")
+    == ["a moved_and_dropped (3, e, f) none", "b moved_and_dropped none (4, f, g)"]
+}
+
+test "a conflict that a caller built with no places is an entry by itself" {
+  conflicts = "ab".bytes.map(item => Conflict { item, kind: :crossed, ours: none, theirs: none })
+  expect entries_of(Merge { order: [], conflicts, our_moves: [], their_moves: [] })
+    == ["a crossed none none", "b crossed none none"]
+}
