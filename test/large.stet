@@ -17,6 +17,11 @@ fn shuffled() {
   merged = reorder.merge(base, ours, theirs)
   check(merged.order.sorted() == base.sorted(), "two shuffles keep every item once")
   check(merged.conflicts.size > size * 9 / 10, "two shuffles disagree about most items")
+
+  entries = reorder.conflicts_by_block(merged)
+  reported = merged.conflicts.map(conflict => conflict.item)
+  shown = entries.flat_map(entry => entry.items)
+  check(shown.sorted() == reported.sorted(), "each item with a conflict is in one entry")
 }
 
 fn reversed() {
@@ -123,6 +128,34 @@ fn mixed_choices() {
   check(settled.conflicts == [], "a choice for every move leaves no conflict")
 }
 
+// The two sides send the first quarter of the list to different places, and they reverse it.
+fn one_long_entry() {
+  base = List.filled_by(size, index => index)
+  (block, middle, end) = (base[..size / 4], base[size / 4..size * 3 / 4], base[size * 3 / 4..])
+  merged = reorder.merge(base, middle + block + end, middle + end + block.reversed())
+  expected = reorder.BlockConflict {
+    items: block,
+    kind: :two_places,
+    ours: reorder.Place { index: middle.size, after: middle.last(), before: end.first() },
+    theirs: reorder.Place { index: size - block.size, after: end.last(), before: none },
+  }
+
+  check(reorder.conflicts_by_block(merged) == [expected], "a disputed block is one entry")
+}
+
+// We reverse the list, and they drop every other item, so no two conflicts are next to each other.
+fn many_short_entries() {
+  base = List.filled_by(size, index => index)
+  merged = reorder.merge(base, base.reversed(), base.filter(item => item % 2 == 0))
+  expected = merged.conflicts.map(conflict => {
+    reorder.Conflict { item, kind, ours, theirs } = conflict
+    reorder.BlockConflict { items: [item], kind, ours, theirs }
+  })
+
+  check(expected.size == size / 2, "each dropped item was moved")
+  check(reorder.conflicts_by_block(merged) == expected, "each conflict is an entry by itself")
+}
+
 fn main() {
   shuffled()
   reversed()
@@ -132,4 +165,6 @@ fn main() {
   disputed_block()
   broken_span()
   mixed_choices()
+  one_long_entry()
+  many_short_entries()
 }
