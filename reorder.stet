@@ -6,7 +6,8 @@ pub module
 must not panic
 must terminate
 
-part rules, choice_rules, proofs/reorder, proofs/versions, proofs/proposals, proofs/settle
+part rules, choice_rules, by_block_rules
+part proofs/reorder, proofs/versions, proofs/proposals, proofs/settle, proofs/by_block
 
 import ./agreement { Placer, are_placers, is_agreement }
 import ./blocks { is_carrier, is_sent_between }
@@ -18,7 +19,7 @@ import ./conflicts { Finding, has_crossings, has_findings, is_found }
 import ./nesting { Nesting, agrees_between, has_match, is_nesting, nested_is_shared }
 import ./numbering { Id, Listing, has_repeat, keeps_order, stands_for }
 import ./outcome { Outcome, decide }
-import ./runs { Move, runs_of }
+import ./runs { Move, Run, are_runs, has_shared_index, runs_of }
 import ./settling {
   apply_fates, has_unsettled_findings, is_put_back, is_remainder, must_precede, placing_of,
   unmoved_marks, what_remains,
@@ -255,10 +256,41 @@ pub fn settle<T: Key + Copy>(base: [T], ours: [T], theirs: [T], choices: [Choice
 // Conflicts of one kind with the same mover share an entry if their items come one after another in
 // the mover's list. Entries are in the order of their earliest conflicts. It takes O(n log n) time.
 pub fn conflicts_by_block<T: Key + Copy>(merged: Merge<T>) -> List<BlockConflict<T>> {
+  // Every item with a conflict is in exactly one entry, which has that conflict's kind, and no
+  // other item is in any. `merge` and `settle` never report an item twice.
+  claim every conflict in merged.conflicts {
+    any entry in result {
+      entry.kind == conflict.kind and entry.items.has(conflict.item)
+    }
+  }
+
+  claim every entry in result {
+    not entry.items.is_empty()
+      and every item in entry.items { is_reported(item, entry.kind, merged) }
+  }
+
+  claim if reports_each_once(merged) { shows_each_once(result) }
+
+  // Entries come in the order of their earliest conflicts.
+  claim if reports_each_once(merged) { keeps_report_order(result, merged) }
+
+  // Each entry is a whole block of its mover's list, and shows where both sides have its items.
+  claim every copies: Copies<T> {
+    if copies.are_shown_by(merged) {
+      every entry in result { copies.is_right(entry, merged) }
+    }
+  }
+
   our_moves = Set.of(merged.our_moves)
   moves = merged.conflicts.map(conflict => move_of(conflict, our_moves))
   found = runs_of(moves)
-  found.list.map(run => entry_of(run.kind, run.members.map(member => merged.conflicts[member])))
+  entries = found.list.map(run => {
+    entry_of(run.kind, run.members.map(member => merged.conflicts[member]))
+  })
+
+  prove every at, run in found.list { is_entry_of(entries[at], run, merged) }
+  proof same_entries(entries, found.list, moves, merged)
+  entries
 }
 
 // The mover is our side for a `two_places`. Just one side moved the item of any other conflict.
@@ -272,17 +304,25 @@ fn move_of<T: Key + Copy>(conflict: Conflict<T>, our_moves: Set<T>) -> Move {
 }
 
 fn entry_of<T: Key + Copy>(kind: ConflictKind, members: [Conflict<T>]) -> BlockConflict<T> {
+  claim result.kind == kind and result.items == members.map(conflict => conflict.item)
+  claim surrounds(result.ours, members.map(conflict => conflict.ours))
+  claim surrounds(result.theirs, members.map(conflict => conflict.theirs))
+
   BlockConflict {
     items: members.map(conflict => conflict.item),
     kind,
-    ours: place_around(members.filter_map(conflict => conflict.ours)),
-    theirs: place_around(members.filter_map(conflict => conflict.theirs)),
+    ours: place_around(members.map(conflict => conflict.ours)),
+    theirs: place_around(members.map(conflict => conflict.theirs)),
   }
 }
 
-fn place_around<T: Key + Copy>(places: [Place<T>]) -> Place<T>? {
-  first = try places.min_by(place => place.index)
-  last = try places.max_by(place => place.index)
+fn place_around<T: Key + Copy>(places: [Place<T>?]) -> Place<T>? {
+  claim surrounds(result, places)
+
+  present = places.filter_map(place => place)
+  first = try present.min_by(place => place.index)
+  last = try present.max_by(place => place.index)
+  prove are_within(first.index, last.index, places)
   Place { index: first.index, after: first.after, before: last.before }
 }
 

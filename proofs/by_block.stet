@@ -1,0 +1,169 @@
+// Why what's proved of the runs holds of the entries, and of the lists that their places are in.
+
+part of reorder
+
+spec fn are_moves_of<T: Key + Copy>(moves: [Move], merged: Merge<T>) -> Bool {
+  moves.size == merged.conflicts.size and every at, conflict in merged.conflicts {
+    moves[at].kind == conflict.kind
+      and if is_our_move(conflict, merged) {
+        moves[at].mover == :ours and moves[at].index == conflict.ours?.index
+      } else {
+        moves[at].mover == :theirs and moves[at].index == conflict.theirs?.index
+      }
+  }
+}
+
+spec fn is_entry_of<T: Key + Copy>(entry: BlockConflict<T>, run: Run, merged: Merge<T>) -> Bool {
+  entry.items.size == run.members.size
+    and (every at, member in run.members {
+      member < merged.conflicts.size and entry.items[at] == merged.conflicts[member].item
+    })
+    and surrounds(entry.ours, run.members.map(member => merged.conflicts[member].ours))
+    and surrounds(entry.theirs, run.members.map(member => merged.conflicts[member].theirs))
+}
+
+spec fn surrounds<T: Key + Copy>(whole: Place<T>?, places: [Place<T>?]) -> Bool {
+  found = whole else return every place in places { place is none }
+  (any place in places {
+    place is some(first) and first.index == found.index and first.after == found.after
+  })
+    and any place in places {
+      place is some(last)
+        and last.before == found.before
+        and are_within(found.index, last.index, places)
+    }
+}
+
+spec fn are_within<T: Key + Copy>(first: Int, last: Int, places: [Place<T>?]) -> Bool {
+  every place in places {
+    if place is some(found) { first <= found.index <= last }
+  }
+}
+
+proof fn same_entries<T: Key + Copy>(
+  entries: [BlockConflict<T>],
+  list: [Run],
+  moves: [Move],
+  merged: Merge<T>,
+) {
+  require are_moves_of(moves, merged), are_runs(list, moves), entries.size == list.size
+  require every at, run in list { is_entry_of(entries[at], run, merged) }
+  require every second in 0..list.size {
+    every first in 0..second { list[first].earliest < list[second].earliest }
+  }
+
+  claim if reports_each_once(merged) { shows_each_once(entries) }
+  claim if reports_each_once(merged) { keeps_report_order(entries, merged) }
+  claim every copies: Copies<T> {
+    if copies.are_shown_by(merged) {
+      every entry in entries { copies.is_right(entry, merged) }
+    }
+  }
+
+  if not reports_each_once(merged) { return }
+  prove every at, run in list { has_items_of(entries[at], run, merged) } by {
+    same_run_items(entries[at], run, moves, merged)
+  }
+
+  prove every second in 0..list.size {
+    every first in 0..second {
+      is_reported_ahead(entries[first].items, entries[second].items, merged)
+    }
+  } by {
+    prove entries[first].items.has(merged.conflicts[list[first].earliest].item)
+  }
+
+  prove every copies: Copies<T> {
+    every at, entry in entries {
+      if copies.are_shown_by(merged) { copies.is_right(entry, merged) }
+    }
+  } by {
+    same_block(copies, entry, list[at], moves, merged)
+  }
+}
+
+spec fn has_items_of<T: Key + Copy>(entry: BlockConflict<T>, run: Run, merged: Merge<T>) -> Bool {
+  not has_repeat(entry.items) and every at, conflict in merged.conflicts {
+    entry.items.has(conflict.item) == run.members.has(at)
+  }
+}
+
+proof fn same_run_items<T: Key + Copy>(
+  entry: BlockConflict<T>,
+  run: Run,
+  moves: [Move],
+  merged: Merge<T>,
+) {
+  require reports_each_once(merged), run.is_right(moves), is_entry_of(entry, run, merged)
+  claim has_items_of(entry, run, merged)
+
+  items_differ(merged)
+}
+
+proof fn items_differ<T: Key + Copy>(merged: Merge<T>) {
+  require reports_each_once(merged)
+  claim every first, a in merged.conflicts {
+    every second, b in merged.conflicts { (a.item == b.item) == (first == second) }
+  } by {
+    items = merged.conflicts.map(conflict => conflict.item)
+    prove items[first] == a.item and items[second] == b.item
+  }
+}
+
+proof fn same_block<T: Key + Copy>(
+  copies: Copies<T>,
+  entry: BlockConflict<T>,
+  run: Run,
+  moves: [Move],
+  merged: Merge<T>,
+) {
+  require copies.are_shown_by(merged), are_moves_of(moves, merged), run.is_right(moves)
+  require is_entry_of(entry, run, merged), has_items_of(entry, run, merged)
+  claim copies.is_right(entry, merged)
+
+  same_pairs(copies, moves, merged)
+  prove every at in 1..entry.items.size {
+    copies.belong_together(
+      merged.conflicts[run.members[at - 1]],
+      merged.conflicts[run.members[at]],
+      merged,
+    )
+  }
+
+  prove copies.is_block(entry.items, merged)
+  prove copies.is_whole(entry.items, merged)
+  same_ends(
+    entry.items,
+    copies.ours,
+    entry.ours,
+    run.members.map(member => merged.conflicts[member].ours),
+  )
+  same_ends(
+    entry.items,
+    copies.theirs,
+    entry.theirs,
+    run.members.map(member => merged.conflicts[member].theirs),
+  )
+}
+
+proof fn same_pairs<T: Key + Copy>(copies: Copies<T>, moves: [Move], merged: Merge<T>) {
+  require copies.are_shown_by(merged), are_moves_of(moves, merged)
+  claim not has_shared_index(moves)
+  claim every first, a in merged.conflicts {
+    every second, b in merged.conflicts {
+      copies.belong_together(a, b, merged) == moves[second].comes_just_after(moves[first])
+    }
+  }
+
+  items_differ(merged)
+  prove every conflict in merged.conflicts {
+    copies.ours.find(conflict.item) == conflict.ours?.index
+      and copies.theirs.find(conflict.item) == conflict.theirs?.index
+  }
+}
+
+proof fn same_ends<T: Key + Copy>(items: [T], list: [T], whole: Place<T>?, places: [Place<T>?]) {
+  require not has_repeat(list), surrounds(whole, places), places.size == items.size
+  require every at, item in items { is_place_of(item, list, places[at]) }
+  claim is_place_around(items, list, whole)
+}
