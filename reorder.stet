@@ -322,7 +322,6 @@ fn place_around<T: Key + Copy>(places: [Place<T>?]) -> Place<T>? {
   present = places.filter_map(place => place)
   first = try present.min_by(place => place.index)
   last = try present.max_by(place => place.index)
-  prove are_within(first.index, last.index, places)
   Place { index: first.index, after: first.after, before: last.before }
 }
 

@@ -46,13 +46,15 @@ fn cut_into_runs(lined_up: [Size], moves: [Move]) -> List<Run> {
 
   var runs = List<Run>(), start: Size = 0
   for at, member in lined_up {
-    // The runs have just the moves before `start`, and those from there to here are in a row.
+    // The moves from `start` to here are in a row.
     invariant start <= at and (start == at or at < lined_up.size)
     invariant every later in start + 1..at + 1 {
       moves[lined_up[later]].comes_just_after(moves[lined_up[later - 1]])
     }
 
     invariant every later in start..at { moves[lined_up[later]].kind == moves[lined_up[at]].kind }
+
+    // The runs are whole, and have just the moves before `start`.
     invariant every run in runs { run.is_right(moves) }
     invariant every earlier in 0..start {
       any run in runs { run.members.has(lined_up[earlier]) }

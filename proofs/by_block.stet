@@ -61,9 +61,7 @@ proof fn same_entries<T: Key + Copy>(
   }
 
   if not reports_each_once(merged) { return }
-  prove every at, run in list { has_items_of(entries[at], run, merged) } by {
-    same_run_items(entries[at], run, moves, merged)
-  }
+  prove every at, run in list { has_items_of(entries[at], run, merged) }
 
   prove every second in 0..list.size {
     every first in 0..second {
@@ -85,28 +83,6 @@ proof fn same_entries<T: Key + Copy>(
 spec fn has_items_of<T: Key + Copy>(entry: BlockConflict<T>, run: Run, merged: Merge<T>) -> Bool {
   not has_repeat(entry.items) and every at, conflict in merged.conflicts {
     entry.items.has(conflict.item) == run.members.has(at)
-  }
-}
-
-proof fn same_run_items<T: Key + Copy>(
-  entry: BlockConflict<T>,
-  run: Run,
-  moves: [Move],
-  merged: Merge<T>,
-) {
-  require reports_each_once(merged), run.is_right(moves), is_entry_of(entry, run, merged)
-  claim has_items_of(entry, run, merged)
-
-  items_differ(merged)
-}
-
-proof fn items_differ<T: Key + Copy>(merged: Merge<T>) {
-  require reports_each_once(merged)
-  claim every first, a in merged.conflicts {
-    every second, b in merged.conflicts { (a.item == b.item) == (first == second) }
-  } by {
-    items = merged.conflicts.map(conflict => conflict.item)
-    prove items[first] == a.item and items[second] == b.item
   }
 }
 
@@ -153,12 +129,6 @@ proof fn same_pairs<T: Key + Copy>(copies: Copies<T>, moves: [Move], merged: Mer
     every second, b in merged.conflicts {
       copies.belong_together(a, b, merged) == moves[second].comes_just_after(moves[first])
     }
-  }
-
-  items_differ(merged)
-  prove every conflict in merged.conflicts {
-    copies.ours.find(conflict.item) == conflict.ours?.index
-      and copies.theirs.find(conflict.item) == conflict.theirs?.index
   }
 }
 
