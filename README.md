@@ -79,6 +79,46 @@ A choice overrides these rules of a merge, which have their numbers from NOTES.m
 | A block stays together, and a side's items keep that side's order (6, 8). | Take its item out of a block or out of that order, or put it inside a block. |
 | An item goes along with two neighbors that moved together (12). | Move the item without them, or one of them without the item. |
 
+## Showing conflicts by block
+`conflicts_by_block(merged)` takes what `merge` or `settle` returned, and gives one entry for each disputed block, in place of a conflict for each of its items. It takes O(n log n) time. This is demo/by_block.stet:
+
+```stet
+import local/reorder
+
+fn describe(place: reorder.Place<Str>?) -> Text {
+  found = place else return "dropped"
+  "between {found.after else "the start"} and {found.before else "the end"}"
+}
+
+fn main() {
+  base = ["welcome", "budget", "hiring", "legal", "demo", "lunch", "poll", "roadmap", "wrap-up"]
+  ours = ["welcome", "demo", "lunch", "poll", "roadmap", "budget", "hiring", "legal", "wrap-up"]
+  theirs = ["welcome", "demo", "lunch", "poll", "roadmap", "wrap-up", "budget", "hiring", "legal"]
+
+  merged = reorder.merge(base, ours, theirs)
+  for entry in reorder.conflicts_by_block(merged) {
+    Console.print("{entry.items.join(", ")}: {entry.kind.name}")
+    Console.print("  ours: {describe(entry.ours)}")
+    Console.print("  theirs: {describe(entry.theirs)}")
+  }
+}
+```
+```
+budget, hiring, legal: two_places
+  ours: between roadmap and wrap-up
+  theirs: between wrap-up and the end
+```
+
+A conflict's *mover* is our side for a `two_places`, and otherwise the side that moved its item. Conflicts of one kind with the same mover make one entry if their items come one after another in the mover's list. Any other conflict is an entry by itself. Entries come in the order of their earliest conflicts in `conflicts`.
+
+| A `BlockConflict`'s field | What it has |
+|-|-|
+| `items` | The entry's items, in the mover's order. |
+| `kind` | The kind of their conflicts. |
+| `ours`, `theirs` | A place, with the `index` and `after` of whichever item comes first in that side's list, and the `before` of whichever comes last. It's none if that side dropped the items. |
+
+A choice still names one item, so to settle an entry, give a choice for each of its `items`.
+
 ## Limits
 Each letter here is an item.
 
@@ -86,9 +126,10 @@ Each letter here is an item.
 - An item goes along with two additions beside it even when its move is undone. With the base `abcdefg`, ours `abcxdyefg` and theirs `edcabgf`, the base for c, d, e and g gives `ydxabcefg`, where d is still between x and y.
 - Conflicts are judged by the moves that the result names, so one that only another equally short explanation would show isn't reported. With the base `abcdefg`, ours `abecfdg` and theirs `acbedfg`, both sides may have moved d, to different places, but they're said to have moved e past it, so the merge is `acbefdg`, with no conflict.
 - Swapping the copies can change whether a move is `crossed`. With the base `abcde`, ours `dcabe` and theirs `ecdba`, the merge is `dceba` and e is `crossed`, but swapped it's `edcba`, with no conflict.
+- An entry's place doesn't show whether the side that isn't its mover has the items in another order, or has others among them. With the base `ab`, ours `axyb` and theirs `ayxb`, the entry `xy` is between a and b on both sides. `conflicts` still has each item's own places.
 
 ## What's proved
-The claims are on `merge` and `settle` in reorder.stet, and rules.stet and choice_rules.stet define their terms. They're proved for items that are Ints or Texts. "Moved" always means as `our_moves` and `their_moves` say.
+The claims are on `merge`, `settle` and `conflicts_by_block` in reorder.stet, and rules.stet, choice_rules.stet and by_block_rules.stet define their terms. They're proved for items that are Ints or Texts. "Moved" always means as `our_moves` and `their_moves` say.
 
 Of `merge`:
 - A merge always ends, and doesn't panic. It fails if a list has a repeated item, and never otherwise.
@@ -116,6 +157,13 @@ Of `settle`:
 - Two items that go back are in the base's order, and two that are placed afresh from one list are in its order, unless one goes along with its two neighbors, as above.
 - An item with a choice isn't reported. Any other is reported as `two_places` or `moved_and_dropped` just if the plain merge reports it so, and as `crossed` just if the rule above holds of the settled order. None is reported twice, and each conflict shows where its item really is in both lists.
 
+Of `conflicts_by_block`, given what `merge` or `settle` returned:
+- It always ends, and doesn't panic. That's so even for a `Merge` that you built yourself.
+- Every item with a conflict is in exactly one entry, once, and that entry has the conflict's kind. No other item is in any, and no entry is empty.
+- An entry's items have one mover, and come one after another in the mover's list. Two conflicts of one kind and one mover whose items are next to each other there are in the same entry.
+- An entry's place for a side begins at the first of its items in that side's list, and ends at the last, with their real neighbors. It's none just if that list has none of them.
+- Entries come in the order of their earliest conflicts.
+
 The proofs assume what Stet's own libraries claim, and that memory doesn't run out. They don't cover hashing or comparing your own type of item. Some indexes are still checked at run time, and your release's report lists them, though they're proved never to fail.
 
 ## What's only tested
@@ -127,6 +175,6 @@ The proofs assume what Stet's own libraries claim, and that memory doesn't run o
 - That choosing one list for every conflict and every move gives that list's order.
 - That the order of the choices doesn't matter.
 - The order of the conflicts and of the moves, and the indexes in a `Duplicate`.
-- Items of other types, and the time that a merge takes.
+- Items of other types, and the time that each call takes.
 
-tests/rules.tests checks the rules, and compares the whole order with the plain model in tests/model.tests, on every two copies of a four-item list, on 20,000 edits of longer ones, and on 20,000 merges around a moved block. tests/blame.tests checks the blame on every two copies of a five-item list. tests/choice_model.tests compares the whole result of `settle` with a plain model, for all choices on every two copies of a three-item list, and for random ones on 40,000 longer merges. It also chooses each list for everything, on those merges and on every two copies of a four-item list. test/large.stet merges and settles lists of a million items, and slow/importer.sh releases a program that uses the package. The gate leaves that one out, so run it by hand after a change.
+tests/rules.tests checks the rules, and compares the whole order with the plain model in tests/model.tests, on every two copies of a four-item list, on 20,000 edits of longer ones, and on 20,000 merges around a moved block. tests/blame.tests checks the blame on every two copies of a five-item list. tests/choice_model.tests compares the whole result of `settle` with a plain model, for all choices on every two copies of a three-item list, and for random ones on 40,000 longer merges. It also chooses each list for everything, on those merges and on every two copies of a four-item list. tests/by_block_model.tests compares the entries with a plain model, after merging and after random choices, on every two copies of a four-item list and on 20,000 longer merges. test/large.stet runs all three calls on lists of a million items, and slow/importer.sh releases a program that uses the package. The gate leaves that one out, so run it by hand after a change.

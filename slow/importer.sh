@@ -31,6 +31,10 @@ fn main() {
   Console.print(undone.order.join(""))
   Console.print("{reorder.settle([talk], [talk], [talk], []).order.size}")
   Console.print("{reorder.settle([topic], [], [topic], []).order.size}")
+  dropped = reorder.merge(["a", "b", "c", "d", "e"], ["c", "d", "e", "a", "b"], ["c", "d", "e"])
+  for entry in reorder.conflicts_by_block(dropped) { Console.print(entry.items.join("")) }
+  Console.print("{reorder.conflicts_by_block(reorder.merge([talk], [talk], [])).size}")
+  Console.print("{reorder.conflicts_by_block(reorder.merge([], [topic], [topic])).size}")
 }
 END
 
@@ -38,4 +42,4 @@ END
 # takes a minute. So the helpers are `internal`.
 stet release > ../released 2>&1 || { cat ../released; exit 1; }
 if grep "^Proved .* claims" ../released; then exit 1; fi
-test "$(out/main | tr '\n' ' ')" = "bxca 0 1 abxc 1 0 "
+test "$(out/main | tr '\n' ' ')" = "bxca 0 1 abxc 1 0 ab 0 0 "

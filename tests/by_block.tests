@@ -78,6 +78,10 @@ test "the other side's place is around all the items, if it reordered or parted 
   expect entries("abcdefghij", "abxcdeghifj", "adefcbghij") == ["cb crossed (1, a, d) (4, f, g)"]
 }
 
+test "both places are the same if the sides disagree only about the order inside a block" {
+  expect entries("ab", "axyb", "ayxb") == ["xy two_places (1, a, b) (1, a, b)"]
+}
+
 test "our side is the mover of what both sides added" {
   expect entries("abc", "axybc", "abyczx") == ["xy two_places (1, a, b) (2, b, none)"]
   expect entries("abc", "abyczx", "axybc")
