@@ -43,7 +43,7 @@ demo/main.stet is a longer example.
 | `moved_and_dropped` | One side moved the item, and the other dropped it. | It leaves the item out. |
 | `crossed` | One side moved the item between two others, and the other side's moves took one of those across it. | The item where its side put it, or between those two if they moved together and were reversed. |
 
-An item goes along with its two neighbors when the other side moves them together, and that isn't a conflict unless a moved item's neighbors were reversed. Nor is it one if both sides put the item in the same place between them. NOTES.md says how the finer points are decided.
+An item goes along with its two neighbors when the other side moves them together, and that isn't a conflict unless a moved item's neighbors were reversed. Nor is it one if both sides put the item in the same place between them. But an item that their side moved can be `crossed` when it goes along with a `two_places` item to our place. NOTES.md says how the finer points are decided.
 
 ## Settling a conflict
 `settle(base, ours, theirs, choices)` returns what `merge` does, with your choices followed, and also takes O(n log n) time. A choice names an `item`, and the `list` that's right about it: `:ours`, `:theirs` or `:base`. This goes on from the example above:
@@ -129,7 +129,12 @@ Each letter here is an item.
 - An entry's place doesn't show whether the side that isn't its mover has the items in another order, or has others among them. With the base `ab`, ours `axyb` and theirs `ayxb`, the entry `xy` is between a and b on both sides. `conflicts` still has each item's own places.
 
 ## What's proved
-The claims are on `merge`, `settle` and `conflicts_by_block` in reorder.stet, and rules.stet, choice_rules.stet and by_block_rules.stet define their terms. They're proved for items that are Ints or Texts. "Moved" always means as `our_moves` and `their_moves` say.
+The claims are on `merge`, `settle` and `conflicts_by_block` in reorder.stet, and rules.stet, choice_rules.stet and by_block_rules.stet define their terms. They're proved for items that are Ints or Texts.
+
+- *Moved* always means as `our_moves` and `their_moves` say, which may not be what a person dragged. If you drag three items past two, it's the two that moved.
+- A *survivor* is an item that neither side dropped. It's *unmoved* if neither side moved or added it, and *disputed* if it's reported as `two_places`.
+- A *block* is a run of survivors that one side moved or added, next to each other in its list. It may be a single item. Its *neighbors* are the survivors just before and after it there.
+- A disputed item counts as part of our block, and their block closes up around it. But theirs may be *split* there, if they put part of it between that item and another, and we have those two in one block.
 
 Of `merge`:
 - A merge always ends, and doesn't panic. It fails if a list has a repeated item, and never otherwise.
@@ -137,15 +142,15 @@ Of `merge`:
 - If only one side changed anything, or the two copies are equal, the result is that list, with no conflicts.
 - Each side's moves explain its list, and no fewer would.
 - Items that neither side moved keep their relative order.
-- The items that a side moved or added are in its order, among themselves and the unmoved items. One is excused only if the other side placed both its neighbors in one block, and it ends up between those two. Those are the items around its block, or around a part of it that ends at an item that was sent to two places. An item that was sent to two places counts as ours.
-- A block that a side moved or added ends up between its two neighbors, if the other side has them in one block. That isn't proved where a block of theirs is split at a disputed item, or has one as a neighbor, or where the other side's block was itself sent inside another.
-- A block that a side moved or added stays in order, and nothing gets inside it but what NOTES.md allows. That isn't proved of what comes just before an item that both sides have there, in a block that went along with its neighbors. A block of theirs closes up around an item that was sent to two places, unless they put part of the block between that item and another, and we have those two in one block.
+- The items that a side moved or added keep that side's order, among themselves and the unmoved items. The exception is a block, or a part of a split one, that went along with its neighbors: the other side has both in one block, and it ends up between them.
+- A block ends up between its two neighbors, if the other side has them in one block. That isn't proved where a block of theirs may be split, or has a disputed neighbor, or where the other side's block was itself sent inside another.
+- A block stays together and in order, except where it may be split. All that can get inside it is what the other side put between two of its items, or in a block with one of them, and what goes along with those. What gets in just before an item that both sides put inside a moved block is only tested.
 - These items are reported, each once, and no others are:
-  - as `two_places`, one that both sides moved or added, unless it has one place. It has if either of these holds:
+  - as `two_places`, one that both sides moved or added, unless they agree on its place in one of these ways:
     - Both sides have it between the same unmoved items, and on the same side of all else that both have there. And if one side put it between two items that the other moved together, the other has it between those too.
     - One side put it between two items that the other moved together, and the other has it between those too, on the same side of all else that both have there. If its block is one of a circle that were each sent inside the next, that has to hold from both sides.
-  - as `moved_and_dropped`, one that was moved and doesn't survive
-  - as `crossed`, one that only one side moved, and that survives but isn't after its left neighbor and before its right one. Those are the nearest survivors that its side didn't move or add.
+  - as `moved_and_dropped`, one that one side moved and the other dropped
+  - as `crossed`, one that only one side moved, and that survives but isn't after its left neighbor and before its right one. Those are the nearest survivors that its side didn't move or add. An item that only one side added is never reported, even if it's parted from both.
 - Each conflict shows where its item really is in both lists.
 
 Of `settle`:
@@ -153,7 +158,7 @@ Of `settle`:
 - No choices give just the plain merge's result, and the moves are always the plain merge's.
 - No item appears twice. One with a choice appears just if the chosen list has it, and any other just if the plain merge has it.
 - The items that have no choice, or that stay put, are in the plain merge's order.
-- An item that's placed afresh ends up between its two neighbors, if neither is an unmoved item, no unmoved item now parts them, and they aren't between the unmoved items that it has around it in the chosen list. Otherwise it ends up between those unmoved items. Its neighbors are the nearest items of that list that the plain merge has and no choice takes out.
+- An item that's placed afresh ends up between the same unmoved items as in the chosen list, unless it goes along with its neighbors. Here those are the nearest items on either side of it in that list that the plain merge has and no choice takes out. It goes along, and ends up between them, just if both were moved or added, and both are now in one other stretch between unmoved items.
 - Two items that go back are in the base's order, and two that are placed afresh from one list are in its order, unless one goes along with its two neighbors, as above.
 - An item with a choice isn't reported. Any other is reported as `two_places` or `moved_and_dropped` just if the plain merge reports it so, and as `crossed` just if the rule above holds of the settled order. None is reported twice, and each conflict shows where its item really is in both lists.
 
@@ -172,7 +177,7 @@ The proofs assume what Stet's own libraries claim, and that memory doesn't run o
 - What gets in just before an item that both sides put inside a moved block.
 - How our items and theirs are ordered when they're sent between the same two unmoved items, beyond the rules above.
 - Just where an item that's placed afresh lands, between those unmoved items or neighbors, and the order of those that get one spot, beyond the rules above.
-- That choosing one list for every conflict and every move gives that list's order.
+- That choosing one list for every conflict and every move puts those items and the unmoved ones in that list's order, apart from any that went along with both its neighbors. An undisputed addition can't be chosen, and may end up where neither side put it.
 - That the order of the choices doesn't matter.
 - The order of the conflicts and of the moves, and the indexes in a `Duplicate`.
 - Items of other types, and the time that each call takes.
