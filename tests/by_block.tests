@@ -68,22 +68,44 @@ test "an entry's items are in the mover's order" {
   expect entries("abcdefgh", "adefcbgh", "adefgh") == ["cb moved_and_dropped (4, f, g) none"]
 }
 
-test "the other side's place is around all the items, if it reordered or parted them" {
-  expect entries("abcdefghijkl", "aefghbcdijkl", "aefghijkdcbl")
-    == ["bcd two_places (5, h, i) (8, k, l)"]
+test "items that the other side sent to different places don't share an entry" {
+  expect entries("abcdefghijkl", "adefgbchijkl", "badefghijklc")
+    == ["b two_places (5, g, c) (0, none, a)", "c two_places (6, b, h) (11, l, none)"]
 
-  expect entries("abcdefghijkl", "aefghbcdijkl", "aefghicjkbld")
-    == ["bcd two_places (5, h, i) (6, i, none)"]
-
-  expect entries("abcdefghij", "abxcdeghifj", "adefcbghij") == ["cb crossed (1, a, d) (4, f, g)"]
+  expect entries("abcdefghijkl", "aefghbcdijkl", "aefghicjkbld") == [
+    "b two_places (5, h, c) (9, k, l)",
+    "c two_places (6, b, d) (6, i, j)",
+    "d two_places (7, c, i) (11, l, none)",
+  ]
 }
 
-test "both places are the same if the sides disagree only about the order inside a block" {
-  expect entries("ab", "axyb", "ayxb") == ["xy two_places (1, a, b) (1, a, b)"]
+test "an item between two in the other side's list parts them" {
+  expect entries("abcdefghijkl", "aefghbcdijkl", "aefghijbckdl")
+    == ["bc two_places (5, h, d) (7, j, k)", "d two_places (7, c, i) (10, k, l)"]
+
+  expect entries("abcdefghijkl", "acefgbdhijkl", "abcdefhijkgl")
+    == ["b crossed (5, g, d) (1, a, c)", "d crossed (6, b, h) (3, c, e)"]
 }
 
-test "our side is the mover of what both sides added" {
-  expect entries("abc", "axybc", "abyczx") == ["xy two_places (1, a, b) (2, b, none)"]
+test "items that the other side has in another order don't share an entry" {
+  expect entries("ab", "axyb", "ayxb")
+    == ["x two_places (1, a, y) (2, y, b)", "y two_places (2, x, b) (1, a, x)"]
+
+  expect entries("abcdefghijkl", "aefghbcdijkl", "aefghijkdcbl") == [
+    "b two_places (5, h, c) (10, c, l)",
+    "c two_places (6, b, d) (9, d, b)",
+    "d two_places (7, c, i) (8, k, c)",
+  ]
+
+  expect entries("abcdefghij", "abxcdeghifj", "adefcbghij")
+    == ["b crossed (1, a, x) (5, c, g)", "c crossed (3, x, d) (4, f, b)"]
+}
+
+test "what both sides added shares an entry only if both have it in a row" {
+  expect entries("abc", "axybc", "abcxy") == ["xy two_places (1, a, b) (3, c, none)"]
+  expect entries("abc", "axybc", "abyczx")
+    == ["x two_places (1, a, y) (5, z, none)", "y two_places (2, x, b) (2, b, c)"]
+
   expect entries("abc", "abyczx", "axybc")
     == ["y two_places (2, b, c) (2, x, b)", "x two_places (5, z, none) (1, a, y)"]
 }
