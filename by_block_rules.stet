@@ -89,15 +89,10 @@ pub spec fn is_just_before<T: Key + Copy>(list: [T], a: T, b: T) -> Bool {
   list.find(a) is some(first) and list.find(b) is some(second) and second == first + 1
 }
 
-// Whether the place begins at the first of the items in the list, and ends at the last of them.
+// Whether the list has just these items between the place's two neighbors, and in this order.
 pub spec fn is_place_around<T: Key + Copy>(items: [T], list: [T], place: Place<T>?) -> Bool {
   found = place else return every item in items { not list.has(item) }
-  found.index < list.size
-    and items.has(list[found.index])
-    and found.after == list.get(found.index - 1)
-    and any last in 0..list.size {
-      items.has(list[last]) and found.before == list.get(last + 1) and every at, item in list {
-        if items.has(item) { found.index <= at <= last }
-      }
-    }
+  found.after == list.get(found.index - 1)
+    and found.before == list.get(found.index + items.size)
+    and every at, item in items { list.get(found.index + at) == item }
 }
