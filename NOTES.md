@@ -1,8 +1,5 @@
 # Notes
 
-## Open question
-- Which are an entry's first and last items, for a side that has them in another order than the mover? "The entry's first item in that side's list" is read as the one that comes first in that list, and the last likewise. So `abcdefghijkl`, `aefghbcdijkl`, `aefghijkdcbl` gives `bcd` with theirs (8, k, l). Looking up the mover's first and last would give (10, c, c), which names the entry's own item as both its neighbors.
-
 ## Rules that must always hold
 Of a plain merge:
 
@@ -30,6 +27,7 @@ Of a merge with choices:
 Of the conflicts by block, after merging or settling:
 
 18. Every item with a conflict is in exactly one entry, which has that conflict's kind, and no other item is in any.
+19. An entry's place for a side has just the entry's items between its two neighbors, in the entry's order.
 
 ## Other rules
 Who moved what:
@@ -73,6 +71,6 @@ Choices:
 
 Conflicts by block:
 - A conflict's mover is our side for a `two_places`, even of an item that both sides added, and otherwise the side that moved its item.
-- Conflicts of one kind with the same mover make one entry if their items come one after another in the mover's list. Any other item between them there parts them, even one that doesn't survive. The other side's list has no say.
-- An entry has its items in the mover's order. A side's place has the `index` and `after` of whichever of them comes first in that side's list, and the `before` of whichever comes last. It's none if that side dropped them.
+- Conflicts of one kind with the same mover make one entry if their items come one after another in the mover's list, and either come one after another in the same order in the other side's list, or that side dropped them. Any other item between them in either list parts them, even one that doesn't survive.
+- A side's place has the `index` and `after` of the entry's first item, and the `before` of its last. It's none if that side dropped them.
 - Entries come in the order of their earliest conflicts in the result.

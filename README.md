@@ -109,13 +109,13 @@ budget, hiring, legal: two_places
   theirs: between wrap-up and the end
 ```
 
-A conflict's *mover* is our side for a `two_places`, and otherwise the side that moved its item. Conflicts of one kind with the same mover make one entry if their items come one after another in the mover's list. Any other conflict is an entry by itself. Entries come in the order of their earliest conflicts in `conflicts`.
+A conflict's *mover* is our side for a `two_places`, and otherwise the side that moved its item. Conflicts of one kind with the same mover make one entry if their items come one after another in the mover's list, and the other side either has them one after another in the same order, or dropped them. Any other conflict is an entry by itself. Entries come in the order of their earliest conflicts in `conflicts`.
 
 | A `BlockConflict`'s field | What it has |
 |-|-|
 | `items` | The entry's items, in the mover's order. |
 | `kind` | The kind of their conflicts. |
-| `ours`, `theirs` | A place, with the `index` and `after` of whichever item comes first in that side's list, and the `before` of whichever comes last. It's none if that side dropped the items. |
+| `ours`, `theirs` | A place, with the `index` and `after` of the first item in that side's list, and the `before` of the last. Just the entry's items are between those two. It's none if that side dropped the items. |
 
 A choice still names one item, so to settle an entry, give a choice for each of its `items`.
 
@@ -126,7 +126,6 @@ Each letter here is an item.
 - An item goes along with two additions beside it even when its move is undone. With the base `abcdefg`, ours `abcxdyefg` and theirs `edcabgf`, the base for c, d, e and g gives `ydxabcefg`, where d is still between x and y.
 - Conflicts are judged by the moves that the result names, so one that only another equally short explanation would show isn't reported. With the base `abcdefg`, ours `abecfdg` and theirs `acbedfg`, both sides may have moved d, to different places, but they're said to have moved e past it, so the merge is `acbefdg`, with no conflict.
 - Swapping the copies can change whether a move is `crossed`. With the base `abcde`, ours `dcabe` and theirs `ecdba`, the merge is `dceba` and e is `crossed`, but swapped it's `edcba`, with no conflict.
-- An entry's place doesn't show whether the side that isn't its mover has the items in another order, or has others among them. With the base `ab`, ours `axyb` and theirs `ayxb`, the entry `xy` is between a and b on both sides. `conflicts` still has each item's own places.
 
 ## What's proved
 The claims are on `merge`, `settle` and `conflicts_by_block` in reorder.stet, and rules.stet, choice_rules.stet and by_block_rules.stet define their terms. They're proved for items that are Ints or Texts.
@@ -165,8 +164,8 @@ Of `settle`:
 Of `conflicts_by_block`, given what `merge` or `settle` returned:
 - It always ends, and doesn't panic. That's so even for a `Merge` that you built yourself.
 - Every item with a conflict is in exactly one entry, once, and that entry has the conflict's kind. No other item is in any, and no entry is empty.
-- An entry's items have one mover, and come one after another in the mover's list. Two conflicts of one kind and one mover whose items are next to each other there are in the same entry.
-- An entry's place for a side begins at the first of its items in that side's list, and ends at the last, with their real neighbors. It's none just if that list has none of them.
+- An entry's items have one mover, and come one after another in the mover's list. Two conflicts of one kind and one mover whose items are next to each other there are in the same entry, if the other side has them next to each other in that order too, or has neither.
+- An entry's place for a side has just the entry's items between its two neighbors, in the entry's order, starting at its index. It's none just if that list has none of them.
 - Entries come in the order of their earliest conflicts.
 
 The proofs assume what Stet's own libraries claim, and that memory doesn't run out. They don't cover hashing or comparing your own type of item. Some indexes are still checked at run time, and your release's report lists them, though they're proved never to fail.

@@ -74,11 +74,14 @@ pub spec fn Copies.is_whole(self, items: [T], merged: Merge<T>) -> Bool {
   }
 }
 
-// Whether they have one kind and one mover, whose list has b's item just after a's.
+// Whether they have one kind and one mover, and both lists have b's item just after a's. The one
+// that isn't the mover's may have neither instead.
 pub spec fn Copies.belong_together(self, a: Conflict<T>, b: Conflict<T>, merged: Merge<T>) -> Bool {
+  (mover, other) = if is_our_move(a, merged) { (@ours, @theirs) } else { (@theirs, @ours) }
   a.kind == b.kind
     and is_our_move(a, merged) == is_our_move(b, merged)
-    and is_just_before(if is_our_move(a, merged) { @ours } else { @theirs }, a.item, b.item)
+    and is_just_before(mover, a.item, b.item)
+    and (is_just_before(other, a.item, b.item) or not (other.has(a.item) or other.has(b.item)))
 }
 
 pub spec fn is_our_move<T: Key + Copy>(conflict: Conflict<T>, merged: Merge<T>) -> Bool {

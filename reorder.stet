@@ -52,9 +52,9 @@ pub data Conflict<T: Key + Copy> { item: T, kind: ConflictKind, ours: Place<T>?,
 // which are none at the list's ends.
 pub data Place<T: Key + Copy> { index: Size, after: T?, before: T? }
 
-// The conflicts of one kind over items that one side has next to each other, in that side's order.
-// A side's place has the `index` and `after` of whichever item comes first in its list, and the
-// `before` of whichever comes last. It's none if that side dropped the items.
+// The conflicts of one kind over items that each side has next to each other and in this order, or
+// dropped. A side's place has the `index` and `after` of the first, and the `before` of the last.
+// It's none if that side dropped the items.
 pub data BlockConflict<T: Key + Copy> {
   items: List<T>,
   kind: ConflictKind,
@@ -254,7 +254,8 @@ pub fn settle<T: Key + Copy>(base: [T], ours: [T], theirs: [T], choices: [Choice
 
 // Gives the conflicts of what `merge` or `settle` returned, with one entry for each block.
 // Conflicts of one kind with the same mover share an entry if their items come one after another in
-// the mover's list. Entries are in the order of their earliest conflicts. It takes O(n log n) time.
+// the mover's list, and the other side has them so too or dropped them. Entries are in the order of
+// their earliest conflicts. It takes O(n log n) time.
 pub fn conflicts_by_block<T: Key + Copy>(merged: Merge<T>) -> List<BlockConflict<T>> {
   // Every item with a conflict is in exactly one entry, which has that conflict's kind, and no
   // other item is in any. `merge` and `settle` never report an item twice.
@@ -274,7 +275,7 @@ pub fn conflicts_by_block<T: Key + Copy>(merged: Merge<T>) -> List<BlockConflict
   // Entries come in the order of their earliest conflicts.
   claim if reports_each_once(merged) { keeps_report_order(result, merged) }
 
-  // Each entry is a whole block of its mover's list, and shows where both sides have its items.
+  // Each entry has all the conflicts that belong together, and its places have just its items.
   claim every copies: Copies<T> {
     if copies.are_shown_by(merged) {
       every entry in result { copies.is_right(entry, merged) }
@@ -297,9 +298,9 @@ pub fn conflicts_by_block<T: Key + Copy>(merged: Merge<T>) -> List<BlockConflict
 fn move_of<T: Key + Copy>(conflict: Conflict<T>, our_moves: Set<T>) -> Move {
   Conflict { item, kind, ours, theirs } = conflict
   if kind == :two_places or our_moves.has(item) {
-    Move { kind, mover: :ours, index: ours?.index }
+    Move { kind, mover: :ours, index: ours?.index, other_index: theirs?.index }
   } else {
-    Move { kind, mover: :theirs, index: theirs?.index }
+    Move { kind, mover: :theirs, index: theirs?.index, other_index: ours?.index }
   }
 }
 
@@ -319,9 +320,7 @@ fn entry_of<T: Key + Copy>(kind: ConflictKind, members: [Conflict<T>]) -> BlockC
 fn place_around<T: Key + Copy>(places: [Place<T>?]) -> Place<T>? {
   claim surrounds(result, places)
 
-  present = places.filter_map(place => place)
-  first = try present.min_by(place => place.index)
-  last = try present.max_by(place => place.index)
+  (some(some(first)), some(some(last))) = (places.first(), places.last()) else return none
   Place { index: first.index, after: first.after, before: last.before }
 }
 

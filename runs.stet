@@ -1,12 +1,13 @@
 // Finds the conflicts that belong together. A run is the conflicts of one kind and one mover whose
-// items come one after another in the mover's list.
+// items come one after another in both sides' lists, or in the mover's if the other dropped them.
 
 import ./conflicts { ConflictKind }
 import ./numbering { Source, has_repeat }
 
 // What decides a conflict's run. `index` is where the mover has its item. That's none only in a
-// Merge that a caller built, and such a conflict is a run by itself.
-pub data Move { kind: ConflictKind, mover: Source, index: Size? }
+// Merge that a caller built, and such a conflict is a run by itself. `other_index` is where the
+// other side has it, and is none if that side dropped it.
+pub data Move { kind: ConflictKind, mover: Source, index: Size?, other_index: Size? }
 
 // `members` has positions in the list of moves, in the mover's order, and `earliest` is the lowest.
 pub data Run { kind: ConflictKind, members: List<Size>, earliest: Size }
@@ -35,9 +36,16 @@ internal fn runs_of(moves: [Move]) -> Runs {
 // Sorting by this puts each move just after the one that it follows.
 fn Move.rank(self) -> (Int, Int, Int) { (Int(@kind), Int(@mover), @index else -1) }
 
-fn Move.follows(self, other: Move) -> Bool {
-  (some(index), some(other_index)) = (@index, other.index) else return false
-  @kind == other.kind and @mover == other.mover and index == other_index + 1
+fn Move.follows(self, previous: Move) -> Bool {
+  are_dropped = @other_index is none and previous.other_index is none
+  @kind == previous.kind
+    and @mover == previous.mover
+    and is_next(previous.index, @index)
+    and (are_dropped or is_next(previous.other_index, @other_index))
+}
+
+fn is_next(first: Size?, second: Size?) -> Bool {
+  first is some(earlier) and second is some(later) and later == earlier + 1
 }
 
 fn cut_into_runs(lined_up: [Size], moves: [Move]) -> List<Run> {
@@ -114,16 +122,21 @@ pub spec fn Run.is_right(self, moves: [Move]) -> Bool {
 // This can only be so of a Merge that a caller built.
 pub spec fn has_shared_index(moves: [Move]) -> Bool {
   any second, move in moves {
-    move.index is not none and any first in 0..second { moves[first] == move }
+    move.index is not none and any first in 0..second { moves[first].rank() == move.rank() }
   }
 }
 
-pub spec fn Move.comes_just_after(self, other: Move) -> Bool {
-  @kind == other.kind
-    and @mover == other.mover
+pub spec fn Move.comes_just_after(self, previous: Move) -> Bool {
+  @kind == previous.kind
+    and @mover == previous.mover
     and @index is some(index)
-    and other.index is some(earlier)
+    and previous.index is some(earlier)
     and index - earlier == 1
+    and if @other_index is some(other) {
+      previous.other_index is some(other_earlier) and other - other_earlier == 1
+    } else {
+      previous.other_index is none
+    }
 }
 
 spec fn is_lined_up(lined_up: [Size], moves: [Move]) -> Bool {

@@ -1,10 +1,20 @@
 fn members(moves: [Move]) -> List<List<Size>> { runs_of(moves).list.map(run => run.members) }
 
-fn ours_at(index: Size?) -> Move { Move { kind: :crossed, mover: :ours, index } }
+fn ours_at(index: Size?) -> Move {
+  Move { kind: :crossed, mover: :ours, index, other_index: none }
+}
 
 test "a run is in the mover's order, and ends at a gap" {
   expect members([]) == []
   expect members([ours_at(4), ours_at(3), ours_at(5), ours_at(7)]) == [[1, 0, 2], [3]]
+}
+
+test "the other side has a run's items one after another too, or has none of them" {
+  first = Move { ..ours_at(1), other_index: 5 }
+  expect members([first, Move { ..ours_at(2), other_index: 6 }]) == [[0, 1]]
+  other_index: Size? = each(some(4), some(7), none)
+  expect members([first, Move { ..ours_at(2), other_index }]) == [[0], [1]]
+  expect members([ours_at(0), first]) == [[0], [1]]
 }
 
 test "a run has one kind and one mover" {

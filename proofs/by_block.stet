@@ -6,9 +6,13 @@ spec fn are_moves_of<T: Key + Copy>(moves: [Move], merged: Merge<T>) -> Bool {
   moves.size == merged.conflicts.size and every at, conflict in merged.conflicts {
     moves[at].kind == conflict.kind
       and if is_our_move(conflict, merged) {
-        moves[at].mover == :ours and moves[at].index == conflict.ours?.index
+        moves[at].mover == :ours
+          and moves[at].index == conflict.ours?.index
+          and moves[at].other_index == conflict.theirs?.index
       } else {
-        moves[at].mover == :theirs and moves[at].index == conflict.theirs?.index
+        moves[at].mover == :theirs
+          and moves[at].index == conflict.theirs?.index
+          and moves[at].other_index == conflict.ours?.index
       }
   }
 }
@@ -23,20 +27,13 @@ spec fn is_entry_of<T: Key + Copy>(entry: BlockConflict<T>, run: Run, merged: Me
 }
 
 spec fn surrounds<T: Key + Copy>(whole: Place<T>?, places: [Place<T>?]) -> Bool {
-  found = whole else return every place in places { place is none }
-  (any place in places {
-    place is some(first) and first.index == found.index and first.after == found.after
-  })
-    and any place in places {
-      place is some(last)
-        and last.before == found.before
-        and are_within(found.index, last.index, places)
-    }
-}
-
-spec fn are_within<T: Key + Copy>(first: Int, last: Int, places: [Place<T>?]) -> Bool {
-  every place in places {
-    if place is some(found) { first <= found.index <= last }
+  if places.first() is some(some(first)) and places.last() is some(some(last)) {
+    whole is some(found)
+      and found.index == first.index
+      and found.after == first.after
+      and found.before == last.before
+  } else {
+    whole is none
   }
 }
 
@@ -133,7 +130,29 @@ proof fn same_pairs<T: Key + Copy>(copies: Copies<T>, moves: [Move], merged: Mer
 }
 
 proof fn same_ends<T: Key + Copy>(items: [T], list: [T], whole: Place<T>?, places: [Place<T>?]) {
-  require not has_repeat(list), surrounds(whole, places), places.size == items.size
+  require surrounds(whole, places), are_in_a_row(places), places.size == items.size
   require every at, item in items { is_place_of(item, list, places[at]) }
   claim is_place_around(items, list, whole)
+
+  prove every at, place in places { is_later_by(at, places[0], place) } by {
+    counts_from_first(places, at)
+  }
+}
+
+spec fn are_in_a_row<T: Key + Copy>(places: [Place<T>?]) -> Bool {
+  every at in 1..places.size { is_later_by(1, places[at - 1], places[at]) }
+}
+
+// Two items that were both dropped count as any distance apart.
+spec fn is_later_by<T: Key + Copy>(distance: Int, first: Place<T>?, second: Place<T>?) -> Bool {
+  earlier = first else return second is none
+  second is some(later) and later.index == earlier.index + distance
+}
+
+proof fn counts_from_first<T: Key + Copy>(places: [Place<T>?], at: Int) {
+  require are_in_a_row(places), 0 <= at < places.size
+  claim is_later_by(at, places[0], places[at])
+  decreases at
+
+  if at > 0 { counts_from_first(places, at - 1) }
 }

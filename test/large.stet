@@ -128,11 +128,11 @@ fn mixed_choices() {
   check(settled.conflicts == [], "a choice for every move leaves no conflict")
 }
 
-// The two sides send the first quarter of the list to different places, and they reverse it.
+// The two sides send the first quarter of the list to different places.
 fn one_long_entry() {
   base = List.filled_by(size, index => index)
   (block, middle, end) = (base[..size / 4], base[size / 4..size * 3 / 4], base[size * 3 / 4..])
-  merged = reorder.merge(base, middle + block + end, middle + end + block.reversed())
+  merged = reorder.merge(base, middle + block + end, middle + end + block)
   expected = reorder.BlockConflict {
     items: block,
     kind: :two_places,
@@ -141,6 +141,10 @@ fn one_long_entry() {
   }
 
   check(reorder.conflicts_by_block(merged) == [expected], "a disputed block is one entry")
+
+  reordered = reorder.merge(base, middle + block + end, middle + end + block.reversed())
+  entries = reorder.conflicts_by_block(reordered)
+  check(entries.size == block.size, "a block that they reversed has an entry for each item")
 }
 
 // We reverse the list, and they drop every other item, so no two conflicts are next to each other.

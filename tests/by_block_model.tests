@@ -25,11 +25,17 @@ fn Case.is_alike(self, item: u8, conflict: Conflict<u8>) -> Bool {
   })
 }
 
+fn Case.can_share_entry(self, items: [u8], conflict: Conflict<u8>) -> Bool {
+  other = if @mover(conflict) == :ours { @theirs } else { @ours }
+  items.all(item => @is_alike(item, conflict))
+    and (other.contains(items) or not items.any(item => other.has(item)))
+}
+
 fn Case.entry_with(self, conflict: Conflict<u8>) -> BlockConflict<u8> {
   list = if @mover(conflict) == :ours { @ours } else { @theirs }
   var start = index_in(list, conflict.item), end = start + 1
-  while start > 0 and @is_alike(list[start - 1], conflict) { start -= 1 }
-  while end < list.size and @is_alike(list[end], conflict) { end += 1 }
+  while start > 0 and @can_share_entry(list[start - 1..end], conflict) { start -= 1 }
+  while end < list.size and @can_share_entry(list[start..end + 1], conflict) { end += 1 }
   items = list[start..end]
   BlockConflict {
     items,
@@ -40,10 +46,8 @@ fn Case.entry_with(self, conflict: Conflict<u8>) -> BlockConflict<u8> {
 }
 
 fn place_of_all(items: [u8], list: [u8]) -> Place<u8>? {
-  there = list.filter(item => items.has(item))
-  expect there.is_empty() or there.size == items.size
-  first = try place_in(list, try there.first())
-  last = try place_in(list, try there.last())
+  first = try place_in(list, try items.first())
+  last = try place_in(list, try items.last())
   Place { ..first, before: last.before }
 }
 
