@@ -131,6 +131,30 @@ test "so is one whose block has an item that's taken out" {
   expect lists.given("dfg".bytes.map(theirs_for)) == "abfdgceh"
 }
 
+test "an addition comes along with a settled block only if it has a choice too" {
+  lists = copies("abcdefghij", "adefbcghij", "adefghibxcj")
+  expect lists.given("bc".bytes.map(theirs_for)) == "adefxghibcj"
+  expect lists.given("bcx".bytes.map(theirs_for)) == "adefghibxcj"
+  expect lists.given("bcx".bytes.map(ours_for)) == "adefbcghij"
+}
+
+test "an undisputed addition stays put, unless its span loses an item or the list lacks it" {
+  lists = copies("abcdefg", "axbcdefg", "cdefgab")
+  expect lists.given([ours_for('x')]) == "cdefgaxb"
+  expect lists.given("abx".bytes.map(ours_for)) == "axbcdefg"
+  expect lists.given([each(theirs_for('x'), base_for('x'))]) == "cdefgab"
+  expect lists.given([ours_for(each('c', 'q'))]) fails BadChoice {
+    fault: :nothing_to_settle,
+    index: 0,
+  }
+}
+
+test "what both sides added in one place can be kept or removed" {
+  lists = copies("ab", "axb", "axb")
+  expect lists.given([theirs_for('x')]) == "axb"
+  expect lists.given([base_for('x')]) == "ab"
+}
+
 test "a choice is refused if its item has nothing to settle, or already has a choice" {
   lists = copies("abcdefgh", "acdebfgh", "acdefgbh")
   expect lists.given([theirs_for('b'), ours_for(each('a', 'q'))]) fails BadChoice {
