@@ -23,11 +23,12 @@ Of a merge with choices:
 15. We're still told of every conflict that we haven't settled, and of none that's gone.
 16. Two items that go back are in the base's order, and two that are placed afresh from one list are in its order, unless one went along with both its neighbors. An item goes back if its chosen list has it, and didn't move or add it.
 17. If I choose the same list for every conflict and every move, those items and the unmoved ones come in that list's order, apart from any that went along with both its neighbors.
+18. If I choose one list for every conflict, move and addition, I get that list, less any items that were dropped with no conflict.
 
 Of the conflicts by block, after merging or settling:
 
-18. Every item with a conflict is in exactly one entry, which has that conflict's kind, and no other item is in any.
-19. An entry's place for a side has just the entry's items between its two neighbors, in the entry's order.
+19. Every item with a conflict is in exactly one entry, which has that conflict's kind, and no other item is in any.
+20. An entry's place for a side has just the entry's items between its two neighbors, in the entry's order.
 
 ## Other rules
 Who moved what:

@@ -22,8 +22,8 @@ pub spec fn Request.has_no_fault_before(self, end: Int) -> Bool {
 }
 
 pub spec fn Request.can_be_chosen(self, item: T) -> Bool {
-  @plain.our_moves.has(item)
-    or @plain.their_moves.has(item)
+  @has_placed(:ours, item)
+    or @has_placed(:theirs, item)
     or any conflict in @plain.conflicts { conflict.item == item }
 }
 

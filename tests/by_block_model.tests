@@ -51,7 +51,7 @@ fn place_of_all(items: [u8], list: [u8]) -> Place<u8>? {
   Place { ..first, before: last.before }
 }
 
-// Rule 18. This doesn't use the model.
+// Rule 19. This doesn't use the model.
 fn check_each_once(merged: Merge<u8>) {
   shown =
     conflicts_by_block(merged).flat_map(entry => entry.items.map(item => (item, entry.kind.name)))

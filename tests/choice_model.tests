@@ -46,11 +46,17 @@ fn Case.plain_conflict(self, item: u8) -> ConflictKind? {
 
 fn Case.all_items(self) -> List<u8> { Set.of(concat([@base, @ours, @theirs])).keys() }
 
-fn Case.choosable(self) -> List<u8> {
+fn Case.conflicts_and_moves(self) -> List<u8> {
   @all_items().filter(item => {
     @plain_conflict(item) is not none or @has_moved(:ours, item) or @has_moved(:theirs, item)
   })
 }
+
+fn Case.undisputed_additions(self) -> List<u8> {
+  @all_items().filter(item => not @base.has(item) and @plain_conflict(item) is none)
+}
+
+fn Case.choosable(self) -> List<u8> { @conflicts_and_moves() + @undisputed_additions() }
 
 fn Case.meant(self, choice: Choice<u8>) -> Choice<u8> {
   if choice.list != :base { return choice }
@@ -248,11 +254,23 @@ test "it matches the model for all choices on every two copies of a list of thre
   }
 }
 
-// Rule 17, for each of the three lists. This doesn't use the model.
+fn Case.with_one_list(self, list: Source, items: [u8]) -> Merge<u8> {
+  settle(@base, @ours, @theirs, items.map(item => Choice { item, list }))
+}
+
+// Rules 17 and 18, for each of the three lists. This doesn't use the model.
 fn Case.check_whole_lists(self) {
-  chosen = @choosable()
+  chosen = @conflicts_and_moves()
+  dropped = @base.filter(item => {
+    not (@ours.has(item) and @theirs.has(item)) and @plain_conflict(item) is none
+  })
+
   for source in Source.all {
-    order = settle(@base, @ours, @theirs, chosen.map(item => Choice { item, list: source })).order
+    whole = @with_one_list(source, @choosable())
+    expect whole.order == @list(source).filter(item => not dropped.has(item))
+    expect whole.conflicts == []
+
+    order = @with_one_list(source, chosen).order
     expected = @list(source).filter(item => {
       @is_unmoved(item)
         or (chosen.has(item) and not @went_along(Choice { item, list: source }, chosen, order))
@@ -318,7 +336,7 @@ test "it matches the model around a block that one side moved" {
   }
 }
 
-test "just the conflicts and the moves can be chosen" (
+test "just the conflicts, the moves and the additions can be chosen" (
   our_edits: Edits,
   their_edits: Edits,
   list: Source,
