@@ -56,6 +56,7 @@ Where items land:
 - If an item's new neighbor was dropped, it's tied to the next surviving item along. So is an item of theirs whose neighbor was sent to two places, unless it goes along with that one (rule 6).
 
 Choices:
+- A choice may name any item that either side moved or added, disputed or not. An addition with no choice never moves, and an undisputed one is never reported.
 - If one side didn't move, add or drop an item, choosing the base for it means choosing that side.
 - If the chosen list lacks the item, it's left out. If the chosen side moved or added it, and the plain merge has it, it stays put, unless the choice is theirs for a `two_places`. Otherwise it's placed afresh, even if a side dropped it.
 - An item that would stay put has a span in its chosen list, from the nearest earlier survivor that its side didn't move or add to the nearest such later one, with both included. Where there's none, it runs to that end of the list. If the rule above takes any item of the span out of the plain merge's order, this item is placed afresh too. One that's taken out only for this reason doesn't count in another's span, and nor does one that the plain merge had left out already.

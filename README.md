@@ -58,14 +58,14 @@ welcome, hiring, roadmap, lunch, budget, drinks
 0 conflicts
 ```
 
-The item must be one that `merge` reports as a conflict or names as a move, so you can undo an undisputed move too. The call fails with `BadChoice` at the first choice that names any other item, or an earlier choice's. That has the choice's `index`, and its `fault`, which is `nothing_to_settle` or `repeated`. A `Duplicate` is reported ahead of that. Otherwise the order of the choices doesn't matter.
+The item must be one that `merge` reports as a conflict or names as a move, or one that either side added. So you can undo an undisputed move or addition too. The call fails with `BadChoice` at the first choice that names any other item, or an earlier choice's. That has the choice's `index`, and its `fault`, which is `nothing_to_settle` or `repeated`. A `Duplicate` is reported ahead of that. Otherwise the order of the choices doesn't matter.
 
 - If one side didn't move, add or drop the item, choosing the base means choosing that side.
 - If the chosen list lacks the item, it's left out.
 - If the chosen side moved or added it, and the merge has it, it stays put, unless the choice is theirs for a `two_places`, or another choice takes an item of its *span* out of the merge's order. The span runs between the nearest survivors on either side of it that its side didn't move or add, and includes both. An item that's taken out only for its own span doesn't count.
 - Otherwise it's placed afresh, even if a side dropped it. It goes between the same unmoved items as in the chosen list, unless it goes along with both its neighbors. NOTES.md gives the exact spot.
 
-Items that go back, because their chosen list didn't move or add them, come in the base's order. Those that are placed afresh from one list come in its order. If you choose one list for every conflict and every move, those items and the unmoved ones come in that list's order. Each of these leaves out an item that went along with both its neighbors.
+Items that go back, because their chosen list didn't move or add them, come in the base's order. Those that are placed afresh from one list come in its order. If you choose one list for every conflict and every move, those items and the unmoved ones come in that list's order. Each of these leaves out an item that went along with both its neighbors. Choose that list for every addition as well, and you get the list itself, less any items that were dropped with no conflict.
 
 The moves are the plain merge's, and an item with a choice isn't reported. The other conflicts remain, except that `crossed` is judged again on the settled order. So a move that's back between its neighbors is no longer reported, and one that a choice has crossed is. A `two_places` is reported until it has its own choice, even if another choice has given it the chosen order, since it's still a disagreement that nobody has ruled on. With the base `ab`, ours `axyb` and theirs `ayxb`, where each letter is an item, theirs for x gives `ayxb`, with y still `two_places`.
 
@@ -73,8 +73,8 @@ A choice overrides these rules of a merge, which have their numbers from NOTES.m
 
 | The rule | What a choice can do |
 |-|-|
-| Just the items that neither side dropped appear (1). | Bring back an item that a side dropped, or remove one that both added. |
-| If only one side changed anything, or both made the same changes, you get that list (2, 9). | Undo one of its moves. |
+| Just the items that neither side dropped appear (1). | Bring back an item that a side dropped, or remove one that a side added. |
+| If only one side changed anything, or both made the same changes, you get that list (2, 9). | Undo one of its moves or additions. |
 | An item that was sent to two places goes to ours, and every conflict is reported (4, 7). | Send its item elsewhere, and end the report of it, even if it isn't between its neighbors. |
 | A block stays together, and a side's items keep that side's order (6, 8). | Take its item out of a block or out of that order, or put it inside a block. |
 | An item goes along with two neighbors that moved together (12). | Move the item without them, or one of them without the item. |
@@ -122,7 +122,7 @@ A choice still names one item, so to settle an entry, give a choice for each of 
 ## Limits
 Each letter here is an item.
 
-- A choice moves only its own item, so an addition beside it stays behind. With the base `abcdefghij`, ours `acdebyfghzij` and theirs `acdefghbxij`, theirs for b gives `acdeyfghzbxij`, where b has left y.
+- A choice moves only its own item. An addition with no choice never moves, and an undisputed one is never reported, so it can be left where nobody put it. With the base `abcdefghij`, ours `adefbcghij` and theirs `adefghibxcj`, theirs for b and c gives `adefxghibcj`, with x at the place that you rejected. To bring x along, choose theirs for it too, which gives `adefghibxcj`.
 - An item goes along with two additions beside it even when its move is undone. With the base `abcdefg`, ours `abcxdyefg` and theirs `edcabgf`, the base for c, d, e and g gives `ydxabcefg`, where d is still between x and y.
 - Conflicts are judged by the moves that the result names, so one that only another equally short explanation would show isn't reported. With the base `abcdefg`, ours `abecfdg` and theirs `acbedfg`, both sides may have moved d, to different places, but they're said to have moved e past it, so the merge is `acbefdg`, with no conflict.
 - Swapping the copies can change whether a move is `crossed`. With the base `abcde`, ours `dcabe` and theirs `ecdba`, the merge is `dceba` and e is `crossed`, but swapped it's `edcba`, with no conflict.
@@ -176,7 +176,8 @@ The proofs assume what Stet's own libraries claim, and that memory doesn't run o
 - What gets in just before an item that both sides put inside a moved block.
 - How our items and theirs are ordered when they're sent between the same two unmoved items, beyond the rules above.
 - Just where an item that's placed afresh lands, between those unmoved items or neighbors, and the order of those that get one spot, beyond the rules above.
-- That choosing one list for every conflict and every move puts those items and the unmoved ones in that list's order, apart from any that went along with both its neighbors. An undisputed addition can't be chosen, and may end up where neither side put it.
+- That choosing one list for every conflict and every move puts those items and the unmoved ones in that list's order, apart from any that went along with both its neighbors.
+- That choosing one list for every conflict, move and addition gives that list, less any items that were dropped with no conflict.
 - That the order of the choices doesn't matter.
 - The order of the conflicts and of the moves, and the indexes in a `Duplicate`.
 - Items of other types, and the time that each call takes.

@@ -6,7 +6,7 @@ import ./numbering { Id, Source }
 import ./outcome { Outcome, is_right }
 
 pub type ChoiceFault =
-  // The plain merge neither reports the item as a conflict, nor names it as a move.
+  // Neither side moved or added the item, so it has no conflict either.
   | nothing_to_settle
   // An earlier choice names the same item.
   | repeated
@@ -52,8 +52,8 @@ internal fn fates_of(plain: Outcome, picks: [Pick]) -> List<Fate> {
     invariant every earlier in 0..index { fault_at(earlier, plain, picks) is none }
 
     id = pick.id else fail BadChoice { fault: :nothing_to_settle, index }
-    is_moved = plain.sides.ours.changes[id] == :moved or plain.sides.theirs.changes[id] == :moved
-    if not is_moved and kinds[id] is none { fail BadChoice { fault: :nothing_to_settle, index } }
+    is_placed = plain.sides.ours.has_placed(id) or plain.sides.theirs.has_placed(id)
+    if not is_placed { fail BadChoice { fault: :nothing_to_settle, index } }
     if fates[id] != :no_choice { fail BadChoice { fault: :repeated, index } }
     fates[id] = fate(plain, id, pick.list, kinds[id] == :two_places)
   }
@@ -109,8 +109,8 @@ pub spec fn fault_at(index: Int, plain: Outcome, picks: [Pick]) -> ChoiceFault? 
 }
 
 pub spec fn can_be_chosen(id: Int, plain: Outcome) -> Bool {
-  plain.sides.ours.changes.get(id) == :moved
-    or plain.sides.theirs.changes.get(id) == :moved
+  plain.sides.ours.changes.get(id) is some(:moved | :added)
+    or plain.sides.theirs.changes.get(id) is some(:moved | :added)
     or any finding in plain.findings { finding.id == id }
 }
 

@@ -33,8 +33,15 @@ test "choosing the base means choosing a side that left the item alone" {
   expect fates("abcd", "bcda", "abcd", [('a', :base)]) == [:afresh(:theirs)]
 }
 
-test "an item that's unmoved, only dropped, added without dispute or unknown can't be chosen" {
-  item: u8 = each('b', 'e', 'x', 'y', 'q')
+test "an undisputed addition stays put if the chosen list has it" {
+  expect fates("abcde", "xbcday", "xabcde", [('x', :theirs), ('y', :ours)])
+    == [:stays_put(:theirs), :stays_put(:ours)]
+  expect fates("abcde", "xbcday", "xabcde", [('x', :base), ('y', :theirs)])
+    == [:left_out, :left_out]
+}
+
+test "an item that's unmoved, only dropped or unknown can't be chosen" {
+  item: u8 = each('b', 'e', 'q')
   expect fates("abcde", "xbcday", "xabcde", [('a', :ours), (item, :ours)]) fails BadChoice {
     fault: :nothing_to_settle,
     index: 1,

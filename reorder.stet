@@ -173,7 +173,7 @@ pub fn merge<T: Key + Copy>(base: [T], ours: [T], theirs: [T]) -> Merge<T> fails
 }
 
 // Merges as `merge` does, and then follows the choices. Each moves, restores or removes only its
-// own item, which `merge` must report as a conflict or name as a move. It takes O(n log n) time.
+// own item, which must be a conflict, a move or an addition. It takes O(n log n) time.
 pub fn settle<T: Key + Copy>(base: [T], ours: [T], theirs: [T], choices: [Choice<T>]) -> Merge<T>
     fails Duplicate | BadChoice {
   // A repeat in a list is reported first. Otherwise it fails just at the first bad choice.

@@ -102,6 +102,17 @@ fn disputed_block() {
   check(settled.conflicts == [], "a block with a choice for each item isn't reported")
 }
 
+// They add an item after each of the disputed block's, and theirs is chosen for those too.
+fn additions_brought_along() {
+  base = List.filled_by(size, index => index)
+  (block, middle, end) = (base[..size / 4], base[size / 4..size * 3 / 4], base[size * 3 / 4..])
+  their_block = block.flat_map(item => [item, size + item])
+  theirs = middle + end + their_block
+  choices = their_block.map(item => reorder.Choice { item, list: :theirs })
+  settled = reorder.settle(base, middle + block + end, theirs, choices)
+  check(settled.order == theirs, "additions with a choice follow their block")
+}
+
 // We move a quarter of the list between two items that they moved, and ours is chosen for it all.
 // That's one long span, with only its ends taken out.
 fn broken_span() {
@@ -167,6 +178,7 @@ fn main() {
   shared_additions()
   all_moves_undone()
   disputed_block()
+  additions_brought_along()
   broken_span()
   mixed_choices()
   one_long_entry()

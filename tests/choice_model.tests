@@ -254,39 +254,45 @@ test "it matches the model for all choices on every two copies of a list of thre
   }
 }
 
-fn Case.with_one_list(self, list: Source, items: [u8]) -> Merge<u8> {
-  settle(@base, @ours, @theirs, items.map(item => Choice { item, list }))
+fn choices_of(list: Source, items: [u8]) -> List<Choice<u8>> {
+  items.map(item => Choice { item, list })
 }
 
-// Rules 17 and 18, for each of the three lists. This doesn't use the model.
+// Rules 17 and 18, for each of the three lists. This doesn't use the model's order.
 fn Case.check_whole_lists(self) {
-  chosen = @conflicts_and_moves()
   dropped = @base.filter(item => {
     not (@ours.has(item) and @theirs.has(item)) and @plain_conflict(item) is none
   })
 
   for source in Source.all {
-    whole = @with_one_list(source, @choosable())
+    whole = settle(@base, @ours, @theirs, choices_of(source, @choosable()))
     expect whole.order == @list(source).filter(item => not dropped.has(item))
     expect whole.conflicts == []
-
-    order = @with_one_list(source, chosen).order
-    expected = @list(source).filter(item => {
-      @is_unmoved(item)
-        or (chosen.has(item) and not @went_along(Choice { item, list: source }, chosen, order))
-    })
-
-    expect order.filter(item => expected.has(item)) == expected
+    @check_one_list(source, [])
   }
 }
 
+// Rule 17 holds whatever is chosen for the undisputed additions.
+fn Case.check_one_list(self, source: Source, for_additions: [Choice<u8>]) {
+  chosen = @conflicts_and_moves()
+  choices = choices_of(source, chosen) + for_additions
+  order = settle(@base, @ours, @theirs, choices).order
+  gone = chosen + @taken_out(choices).map(choice => choice.item)
+  expected = @list(source).filter(item => {
+    @is_unmoved(item)
+      or (chosen.has(item) and not @went_along(Choice { item, list: source }, gone, order))
+  })
+
+  expect order.filter(item => expected.has(item)) == expected
+}
+
 // Whether the item left its home to be between its neighbors. When every move has a choice, only
-// two additions that have none are an excuse.
-fn Case.went_along(self, choice: Choice<u8>, chosen: [u8], order: [u8]) -> Bool {
+// two additions that remain are an excuse.
+fn Case.went_along(self, choice: Choice<u8>, gone: [u8], order: [u8]) -> Bool {
   (item, list) = (choice.item, @list(@meant(choice).list))
-  unchosen = list.filter(other => order.has(other) and not chosen.has(other))
-  left = unchosen.last_where(other => precedes(list, other, item)) else return false
-  right = unchosen.first_where(other => precedes(list, item, other)) else return false
+  remaining = list.filter(other => order.has(other) and not gone.has(other))
+  left = remaining.last_where(other => precedes(list, other, item)) else return false
+  right = remaining.first_where(other => precedes(list, item, other)) else return false
   there = @stretch(order, item)
   there != @stretch(list, item)
     and @is_inside(order, left, there)
@@ -309,7 +315,13 @@ fn Case.check_at_random(self, edit rng: random.Rng) {
 
   var choices = @choosable().map(item => Choice { item, list: Source.all[rng.below(3)] })
   rng.shuffle(edit choices)
-  @check(choices[..rng.below(choices.size + 1)])
+  choices.truncate(rng.below(choices.size + 1))
+  @check(choices)
+
+  additions = @undisputed_additions()
+  for source in Source.all {
+    @check_one_list(source, choices.filter(choice => additions.has(choice.item)))
+  }
 }
 
 test "it matches the model when both sides are busy in a longer list" {
