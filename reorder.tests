@@ -45,6 +45,22 @@ test "blocks that were sent to the same place don't mix, and ours goes first" {
   expect outcome("abcdefgh", "cdeabfgh", "abcdeghf") == "cdeabghf"
 }
 
+test "theirs goes first if both copies have its items before ours" {
+  expect either_way("abcdefgh", "abcdhefg", "bcdaefgh") == "bcdahefg"
+
+  // Only one copy has x, which stays inside its block.
+  expect either_way("abcdefghijkl", "abcdefklghij", "cdefaxbghijkl") == "cdefaxbklghij"
+
+  // Their n only goes along with our k and l, so it has no say.
+  expect either_way("nmabcdefghijkl", "nmabcdeklfghij", "mbcdeafghijknl") == "mbcdeaknlfghij"
+}
+
+test "ours still goes first if the copies disagree, only one has an item, or the ties say so" {
+  expect outcome("abcdefghij", "abdefcghij", "bcdefaghij") == "bdefcaghij"
+  expect outcome("abcdefgh", "abcdhefg", "abcdxefgh") == "abcdhxefg"
+  expect outcome("abcdefghijk", "abcdekfghij", "bcdeaghifjk") == "bcdekaghifj"
+}
+
 test "an item whose neighbor was dropped is tied to the next one along" {
   expect outcome("abcdef", "bcdaef", "abcf") == "bcaf"
 }
