@@ -1,9 +1,11 @@
 // Works out the whole merged order from NOTES.md, by searching and inserting in plain lists. It
 // uses none of the package's code.
 
-// One side's surviving items, those whose place it chose, and those that it lost to the other
-// side's choice. Its guests have one place, inside a block of the other side's.
-pub data Proposal { survivors: List<u8>, placed: List<u8>, lost: List<u8>, guests: List<u8> = [] }
+import ./rules { precedes }
+
+// One side's list, its surviving items, those whose place it chose, and those that it lost to the
+// other side's choice. Its guests have one place, inside a block of the other side's.
+pub data Proposal { list: List<u8>, survivors: List<u8>, placed: List<u8>, lost: List<u8>, guests: List<u8> = [] }
 
 // Items that one side put next to each other, none of them settled or a guest. `follows` is the
 // nearest settled item before them. If they go along with their neighbors, they land just after
@@ -12,7 +14,8 @@ data Run { items: List<u8>, left: u8?, right: u8?, follows: u8?, lean: Int, ahea
 
 // `settled` has the items that both sides have in the same place.
 pub fn expected_order(ours: Proposal, theirs: Proposal, settled: [u8]) -> List<u8> {
-  runs = ours.runs(theirs, settled) + theirs.runs(ours, settled)
+  our_runs = ours.runs(theirs, settled)
+  runs = our_runs + theirs.runs(ours, settled)
 
   // A run stays where it was put if it would be carried by itself. One that's beside a guest has to
   // go with it.
@@ -29,12 +32,23 @@ pub fn expected_order(ours: Proposal, theirs: Proposal, settled: [u8]) -> List<u
   var order = List<u8>()
   for anchor in [none] + settled.map(item => some(item)) {
     if anchor is some(item) { order.push(item) }
-    for run in staying.filter(run => run.follows == anchor).sorted_by(run => run.lean) {
-      order.extend(run.items)
+    here = staying.filter(run => run.follows == anchor).sorted_by(run => run.lean)
+    for tied in here.chunks_by(run => run.lean) {
+      by_us = tied.filter(run => our_runs.has(run)).flat_map(run => run.items)
+      by_them = tied.filter(run => not our_runs.has(run)).flat_map(run => run.items)
+      is_theirs_first = do_both_have_in_order(by_them, by_us, ours.list, theirs.list)
+      order.append(if is_theirs_first { by_them + by_us } else { by_us + by_them })
     }
   }
 
   with_riders(order, riders)
+}
+
+// Whether both copies have some of the first items and some of the second, and all in that order.
+fn do_both_have_in_order(firsts: [u8], seconds: [u8], ours: [u8], theirs: [u8]) -> Bool {
+  common = ours.filter(item => theirs.has(item))
+  pairs = firsts.flat_map(a => seconds.map(b => (a, b))).filter(((a, b)) => common.has(a) and common.has(b))
+  not pairs.is_empty() and pairs.all(((a, b)) => precedes(ours, a, b) and precedes(theirs, a, b))
 }
 
 fn Run.is_beside(self, items: [u8]) -> Bool { items.any(item => @left == item or @right == item) }

@@ -198,6 +198,7 @@ data Layout { survivors: List<u8>, blocks: List<List<u8>>, proposal: Proposal }
 fn Case.proposal(self, side: Version, lost: [u8]) -> Proposal {
   survivors = side.list.filter(item => @survives(item))
   Proposal {
+    list: side.list,
     survivors,
     placed: survivors.filter(item => @is_placed_by(side, item) and not lost.has(item)),
     lost,
@@ -411,6 +412,29 @@ test "the rules hold when both sides put items in a block that one of them moved
     other = edited(stayed, some_edits(rng.below(3), edit rng), "xyz".bytes)
     check_merge(base, one, other)
     check_merge(base, other, one)
+  }
+}
+
+// Moves the run to just after `target`, with an addition after its first item if there is one.
+fn dragged(base: [u8], run: [u8], target: u8, added: [u8]) -> List<u8> {
+  rest = base.filter(item => not run.has(item))
+  at = index_in(rest, target) + 1
+  concat([rest[..at], run[..1], added, run[1..], rest[at..]])
+}
+
+// Each run passes enough items to count as the move, and the ties to m and n favor neither side.
+test "two runs that were dragged to one place reverse no pair that both copies agree on" {
+  base = "abcdefghijklmnopqrstuvwxyz".bytes
+  runs = ["a", "ab", "abc", "bc", "d", "de", "def", "u", "uv", "uvw", "vw", "x", "xy", "xyz"]
+  (our_run, their_run) = (each(runs).bytes, each(runs).bytes)
+  if our_run.any(item => their_run.has(item)) { return }
+  ours = dragged(base, our_run, 'm', each("", "+"))
+  theirs = dragged(base, their_run, 'm', each("", "*"))
+  order = merge(base, ours, theirs).order
+  for a in base {
+    for b in base {
+      if precedes(ours, a, b) and precedes(theirs, a, b) { expect precedes(order, a, b) }
+    }
   }
 }
 
