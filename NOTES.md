@@ -52,7 +52,8 @@ Where items land:
 - Their block isn't split between such an item's neighbors if that would part it from either of them, or if their block was itself sent inside another. It closes up there instead.
 - If two blocks were each sent inside the other, theirs stays where it was put and carries ours, and the moves that this breaks are reported as `crossed`.
 - What may get inside a block is what the other side put between two of its items, or beside an item that both sides sent to the same place. So may whatever goes along with those, or is inside their block there, which may be an item of the block's own side. Pushing such an item out would part it from its own neighbors.
-- Different items that are sent to the same place don't conflict. Ours go first, unless theirs are tied more tightly to the item before that place, or ours to the item after it. A tie is tightest to an item that was moved or added along with them, and there's none to an item that has gone elsewhere. The order isn't chosen to avoid a conflict.
+- Different items that are sent to the same place don't conflict. A side's go first if they're tied more tightly to the item before that place, or the other side's to the item after it. A tie is tightest to an item that was moved or added along with them, and there's none to an item that has gone elsewhere. The order isn't chosen to avoid a conflict.
+- If the ties favor neither side's items, it goes by those of them that both copies have, leaving aside any that only went along with them. If each side has some, and both copies have all of theirs before all of ours, theirs go first. Otherwise ours do. Blocks stay whole.
 - If an item's new neighbor was dropped, it's tied to the next surviving item along. So is an item of theirs whose neighbor was sent to two places, unless it goes along with that one (rule 6).
 
 Choices:

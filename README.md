@@ -125,6 +125,7 @@ Each letter here is an item.
 - A choice moves only its own item. An addition with no choice never moves, and an undisputed one is never reported, so it can be left where nobody put it. With the base `abcdefghij`, ours `adefbcghij` and theirs `adefghibxcj`, theirs for b and c gives `adefxghibcj`, with x at the place that you rejected. To bring x along, choose theirs for it too, which gives `adefghibxcj`.
 - An item goes along with two additions beside it even when its move is undone. With the base `abcdefg`, ours `abcxdyefg` and theirs `edcabgf`, the base for c, d, e and g gives `ydxabcefg`, where d is still between x and y.
 - Conflicts are judged by the moves that the result names, so one that only another equally short explanation would show isn't reported. With the base `abcdefg`, ours `abecfdg` and theirs `acbedfg`, both sides may have moved d, to different places, but they're said to have moved e past it, so the merge is `acbefdg`, with no conflict.
+- Where both sides send items to one place, and their ties to its neighbors favor neither, theirs go first if both copies have all of theirs before all of ours. In other cases, a merge can reverse a pair that all three lists agree on, with no conflict. With the base `abcdefghijk`, ours `abcdekfghij` and theirs `bcdeaghifjk`, a is tied to g and k isn't, so the merge is `bcdekaghifj`, with k before a.
 - Swapping the copies can change whether a move is `crossed`. With the base `abcde`, ours `dcabe` and theirs `ecdba`, the merge is `dceba` and e is `crossed`, but swapped it's `edcba`, with no conflict.
 
 ## What's proved

@@ -25,12 +25,14 @@ import ./nesting { Nesting, nested_is_shared }
 import ./numbering { Id, Listing, has_repeat }
 import ./pins { find_pins }
 import ./sweeping { Neighbors, is_sent_into, keeps_nothing_between }
+import ./yielding { Destination, find_yields }
 
-// An item's gap, its block's lean, and a rank that keeps a block in order, and ours before theirs.
-type Slot = (Gap, Int, Size)
+// An item's spot, and a rank that keeps a block in order, and ours before theirs.
+type Slot = (Gap, Int, Bool, Size)
 
-// The gap and the lean that a chain gets from its first block.
-data Spot { gap: Gap, lean: Int }
+// What a chain gets from its first block. One of ours yields if it follows theirs that have the
+// same gap and lean.
+data Spot { gap: Gap, lean: Int, yields: Bool }
 
 // This is tighter than any tie.
 const riding_lean = -4
@@ -62,8 +64,13 @@ internal fn weave(sides: Sides, nesting: Nesting, placers: [Placer]) -> Listing 
   spec setting = Setting { sides, nesting, placers, pins, their_view }
   proof riders_are_lower(setting, blocks, seats, rides)
   chains = link(blocks, seats, rides, proof_only(heights_of(setting, blocks)))
+  is_riding = List.filled_by(blocks.size, index => {
+    chains.is_rider[index] or (rides[index] is some(ride) and placers[ride.ahead] == :both)
+  })
+
+  yielded = find_yields(sides, placers, blocks, seats, is_riding)
   spots = List.filled_by(blocks.size, index => {
-    spot_of(blocks[index], rides[index], sides.ours.list, placers)
+    spot_of(blocks[index], rides[index], sides.ours.list, placers, yielded)
   })
 
   slots = with_settled(block_slots(blocks, spots, chains), sides.ours.list, placers)
@@ -74,6 +81,7 @@ internal fn weave(sides: Sides, nesting: Nesting, placers: [Placer]) -> Listing 
     blocks,
     seats,
     rides,
+    yielded,
     spots,
     is_rider: chains.is_rider,
     layout: chains.layout,
@@ -93,15 +101,23 @@ internal fn weave(sides: Sides, nesting: Nesting, placers: [Placer]) -> Listing 
 }
 
 // A settled item is in no chain, so a block that lands just after one goes first in that gap.
-fn spot_of(block: Block, ride: Ride?, ours: Listing, placers: [Placer]) -> Spot {
+fn spot_of(
+  block: Block,
+  ride: Ride?,
+  ours: Listing,
+  placers: [Placer],
+  yielded: Set<Destination>,
+) -> Spot {
+  proved require 0 <= block.first() < placers.size
   proved require if ride is some(found) {
     found.ahead < placers.size and (placers[found.ahead] != :both or ours.holds(found.ahead))
   }
 
   if ride?.ahead is some(ahead) and placers[ahead] == :both {
-    Spot { gap: ours.index(ahead), lean: riding_lean }
+    Spot { gap: ours.index(ahead), lean: riding_lean, yields: false }
   } else {
-    Spot { gap: block.gap, lean: block.lean }
+    yields = placers[block.ids[0]] == :ours and yielded.has((block.gap, block.lean))
+    Spot { gap: block.gap, lean: block.lean, yields }
   }
 }
 
@@ -118,7 +134,9 @@ fn with_settled(take slots: List<Slot>, ours: Listing, placers: [Placer]) -> Lis
   }
 
   for id, found in ours.indexes {
-    if placers[id] == :both and found is some(index) { slots[id] = (index, Int.min_value(), 0) }
+    if placers[id] == :both and found is some(index) {
+      slots[id] = (index, Int.min_value(), false, 0)
+    }
   }
 
   slots
@@ -140,8 +158,7 @@ fn sorted_survivors(placers: [Placer], slots: [Slot]) -> List<Id> {
   survivors.sorted_by(id => slots[id])
 }
 
-// Only the slots of the blocks' items mean anything. A rider has the gap and lean of what carries
-// it.
+// Only the slots of the blocks' items mean anything. A rider has the spot of what carries it.
 fn block_slots(blocks: [Block], spots: [Spot], chains: Chains) -> List<Slot> {
   proved require are_apart(blocks, chains.next.size)
   proved require are_chains(blocks, chains.next, chains.is_rider, chains.layout)
@@ -149,7 +166,7 @@ fn block_slots(blocks: [Block], spots: [Spot], chains: Chains) -> List<Slot> {
   claim result.size == chains.next.size
   claim are_slots(result, spots, chains.layout)
 
-  var slots = List<Slot>.filled(chains.next.size, (0, 0, 0)), rank: Size = 0
+  var slots = List<Slot>.filled(chains.next.size, (0, 0, false, 0)), rank: Size = 0
   spec layout: Layout = chains.layout
   spec var is_done = layout.chains.map(_ => false)
   for index, block in blocks {
@@ -176,7 +193,7 @@ fn block_slots(blocks: [Block], spots: [Spot], chains: Chains) -> List<Slot> {
       invariant rank == is_done.count(mark => mark)
       decreases slots.size - rank
 
-      slots[id] = (spots[index].gap, spots[index].lean, rank)
+      slots[id] = (spots[index].gap, spots[index].lean, spots[index].yields, rank)
       spec is_done = is_done.with_item_at(id, true)
       rank += 1
       cursor = chains.next[id]

@@ -8,6 +8,7 @@ spec data Plan {
   blocks: List<Block>,
   seats: List<Seat?>,
   rides: List<Ride?>,
+  yielded: Set<Destination>,
   spots: List<Spot>,
   is_rider: List<Bool>,
   layout: Layout,
@@ -27,14 +28,17 @@ spec fn Plan.is_riding(self, id: Int) -> Bool {
   @is_rider.get(@block(id)) == true or @placer(@ahead(id)) == :both
 }
 
-// The gap and the lean of the id's chain.
+// The spot of the id's chain.
 spec fn Plan.gap(self, id: Int) -> Int { @spots.get(@layout.chain(id))?.gap else 0 }
 
 spec fn Plan.lean(self, id: Int) -> Int { @spots.get(@layout.chain(id))?.lean else 0 }
 
+spec fn Plan.yields(self, id: Int) -> Bool { @spots.get(@layout.chain(id))?.yields else false }
+
 spec fn Plan.goes_first(self, a: Int, b: Int) -> Bool {
   if @gap(a) != @gap(b) { return @gap(a) < @gap(b) }
   if @lean(a) != @lean(b) { return @lean(a) < @lean(b) }
+  if @yields(a) != @yields(b) { return @yields(b) }
   @layout.chain(a) < @layout.chain(b) or @layout.precedes(a, b)
 }
 
@@ -100,6 +104,9 @@ spec fn has_spots(plan: Plan) -> Bool {
       spot.gap == plan.blocks[index].gap
         and spot.lean == plan.blocks[index].lean
         and spot.lean > riding_lean
+        and spot.yields
+          == (plan.placer(plan.blocks[index].first()) == :ours
+            and plan.yielded.has((spot.gap, spot.lean)))
     }
   }
 }

@@ -2,14 +2,19 @@
 
 part of weave
 
-// Whether each chain's ids have the gap and lean of its first block, and the ranks go up along each
-// chain, and from one to the next.
+// Whether each chain's ids have the spot of its first block, and the ranks go up along each chain,
+// and from one to the next.
 spec fn are_slots(slots: [Slot], spots: [Spot], layout: Layout) -> Bool {
   every id, slot in slots {
     if spots.get(layout.chain(id)) is some(spot) {
-      slot.0 == spot.gap and slot.1 == spot.lean and every other, later in slots {
-        if layout.chain(id) < layout.chain(other) or layout.precedes(id, other) { slot.2 < later.2 }
-      }
+      slot.0 == spot.gap
+        and slot.1 == spot.lean
+        and slot.2 == spot.yields
+        and every other, later in slots {
+          if layout.chain(id) < layout.chain(other) or layout.precedes(id, other) {
+            slot.3 < later.3
+          }
+        }
     }
   }
 }
@@ -23,12 +28,16 @@ spec fn are_slots_so_far(
 ) -> Bool {
   is_done.size == slots.size and every id, slot in slots {
     if is_done[id] and spots.get(layout.chain(id)) is some(spot) {
-      slot.0 == spot.gap and slot.1 == spot.lean and slot.2 < rank and every other, later in slots {
-        if is_done[other]
-            and (layout.chain(id) < layout.chain(other) or layout.precedes(id, other)) {
-          slot.2 < later.2
+      slot.0 == spot.gap
+        and slot.1 == spot.lean
+        and slot.2 == spot.yields
+        and slot.3 < rank
+        and every other, later in slots {
+          if is_done[other]
+              and (layout.chain(id) < layout.chain(other) or layout.precedes(id, other)) {
+            slot.3 < later.3
+          }
         }
-      }
     }
   }
 }

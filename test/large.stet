@@ -76,6 +76,20 @@ fn shared_additions() {
   check(merged.conflicts == [], "additions in one place don't conflict")
 }
 
+// The base is in groups of eight. They move each one's first item to its middle, and we its last.
+fn many_shared_places() {
+  base = List.filled_by(size, index => index)
+  ours = in_each_group([0, 1, 2, 3, 7, 4, 5, 6])
+  theirs = in_each_group([1, 2, 3, 0, 4, 5, 6, 7])
+  merged = reorder.merge(base, ours, theirs)
+  check(merged.order == in_each_group([1, 2, 3, 0, 7, 4, 5, 6]), "each pair keeps its order")
+  check(merged.conflicts == [], "moves to one place don't conflict")
+}
+
+fn in_each_group(order: [Int]) -> List<Int> {
+  List.filled_by(size, index => index - index % order.size + order[index % order.size])
+}
+
 // Two shuffles leave few items unmoved, so nearly all are placed afresh, in a few spots.
 fn all_moves_undone() {
   base = List.filled_by(size, index => index)
@@ -176,6 +190,7 @@ fn main() {
   reversed()
   nested()
   shared_additions()
+  many_shared_places()
   all_moves_undone()
   disputed_block()
   additions_brought_along()

@@ -5,7 +5,13 @@ import ./rules { precedes }
 
 // One side's list, its surviving items, those whose place it chose, and those that it lost to the
 // other side's choice. Its guests have one place, inside a block of the other side's.
-pub data Proposal { list: List<u8>, survivors: List<u8>, placed: List<u8>, lost: List<u8>, guests: List<u8> = [] }
+pub data Proposal {
+  list: List<u8>,
+  survivors: List<u8>,
+  placed: List<u8>,
+  lost: List<u8>,
+  guests: List<u8> = [],
+}
 
 // Items that one side put next to each other, none of them settled or a guest. `follows` is the
 // nearest settled item before them. If they go along with their neighbors, they land just after
@@ -47,7 +53,9 @@ pub fn expected_order(ours: Proposal, theirs: Proposal, settled: [u8]) -> List<u
 // Whether both copies have some of the first items and some of the second, and all in that order.
 fn do_both_have_in_order(firsts: [u8], seconds: [u8], ours: [u8], theirs: [u8]) -> Bool {
   common = ours.filter(item => theirs.has(item))
-  pairs = firsts.flat_map(a => seconds.map(b => (a, b))).filter(((a, b)) => common.has(a) and common.has(b))
+  pairs = firsts
+    .flat_map(a => seconds.map(b => (a, b)))
+    .filter(((a, b)) => common.has(a) and common.has(b))
   not pairs.is_empty() and pairs.all(((a, b)) => precedes(ours, a, b) and precedes(theirs, a, b))
 }
 
