@@ -104,6 +104,19 @@ test "a block of theirs closes up around an item that was sent to two places" {
   expect outcome("abcdefg", "cdetfgab", "axtybcdefg") == "cdetfgaxyb, t two_places"
 }
 
+test "a block of theirs closes up if the part beside a disputed item doesn't go along with it" {
+  // Their b and c can't go along with x and y, which we put between those two.
+  expect outcome("abcdefg", "azbxycdefg", "defgaxbcy") == "defgazbxyc, x two_places, y two_places"
+  expect outcome("abcdefg", "abxycdefgz", "defgaxbcy") == "defgzabxyc, x two_places, y two_places"
+  expect outcome("abcdefgh", "afbxycdegh", "defghaxbcy") == "deghafbxyc, x two_places, y two_places"
+  expect outcome("abcdefghijkl", "azbghcdefijkl", "defijklagbch")
+    == "defijklazbghc, g two_places, h two_places"
+
+  // Their s still goes along with y and w.
+  expect outcome("abcdefg", "azbxywcdefg", "defgaxbcysw")
+    == "defgazbxyswc, x two_places, y two_places, w two_places"
+}
+
 test "an item that both sides put between the same two has one place, though one side moved those" {
   expect either_way("abcdefg", "axbcdefg", "cdefgaxb") == "cdefgaxb"
   expect either_way("abcdefgh", "adbcefgh", "cefghadb") == "cefghadb"
