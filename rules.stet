@@ -129,9 +129,13 @@ pub spec fn Proposal.is_split_between(self, a: T, b: T, other: Proposal<T>) -> B
   any item in @lost { is_between(@list, a, item, b) and @is_carrier(item, other) }
 }
 
+// A part of a block, which has a lost neighbor, counts only if it went there.
 pub spec fn Proposal.is_sent_inside(self, item: T, other: Proposal<T>) -> Bool {
   any left in @list {
-    any right in @list { @is_sent_between(left, item, right, other) }
+    any right in @list {
+      @is_carried(left, item, right, other)
+        or (@is_sent_between(left, item, right, other) and not @lost.has(left) and not @lost.has(right))
+    }
   }
 }
 
@@ -156,7 +160,7 @@ pub spec fn Proposal.are_side_by_side(self, a: T, b: T, other: Proposal<T>) -> B
 
 pub spec fn Proposal.is_carrier(self, neighbor: T, other: Proposal<T>) -> Bool {
   any item in @list {
-    any far_end in @list { @is_sent_between(neighbor, item, far_end, other) }
+    any far_end in @list { @is_carried(neighbor, item, far_end, other) }
   }
 }
 

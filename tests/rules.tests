@@ -40,6 +40,7 @@ fn check_merge(base: [u8], ours: [u8], theirs: [u8]) {
   their_whole = Proposal { ..case.proposal(case.theirs, disputed), guests: their_guests }
   their_proposal = their_whole.closed_up(our_proposal, settled)
   (our_layout, their_layout) = (layout(our_proposal), layout(their_proposal))
+  case.check_splits(their_layout, our_layout)
   case.check_blocks(our_layout, their_layout)
   case.check_blocks(their_layout, our_layout)
   case.check_places(our_layout, their_layout)
@@ -234,6 +235,15 @@ fn Layout.is_carried(self, item: u8, other: Layout, order: [u8]) -> Bool {
   @carriers(item, other) is some(pair) and is_among(order, item, pair)
 }
 
+// The other checks let a block be split at these items, so each has to have taken a part along.
+fn Case.check_splits(self, side: Layout, other: Layout) {
+  for at, item in side.survivors {
+    if not side.proposal.lost.has(item) { continue }
+    beside = [at - 1, at + 1].filter_map(index => copy side.survivors.get(index))
+    expect beside.any(each => side.is_carried(each, other, @merged.order))
+  }
+}
+
 // An item goes along when its neighbors moved together. It needn't if they were sent inside a block
 // themselves, which can make a circle. Nor need a block leave a gap where both sides have part of
 // it, to follow a disputed item.
@@ -412,6 +422,25 @@ test "the rules hold when both sides put items in a block that one of them moved
     other = edited(stayed, some_edits(rng.below(3), edit rng), "xyz".bytes)
     check_merge(base, one, other)
     check_merge(base, other, one)
+  }
+}
+
+// Both sides add the same items in or beside a block that they moved, so most are disputed.
+test "the rules hold when a block of theirs has several disputed items" {
+  set_time_limit(120s)
+  var rng = random.new(8)
+  base = "abcdefghijklmn".bytes
+  for _ in 0..10_000 {
+    size = 2 + rng.below(4)
+    var moved = copy base[..size], unmoved = copy base[..size]
+    for item in "stuv".bytes[..2 + rng.below(3)] {
+      moved.insert(rng.below(moved.size + 1), item)
+      unmoved.insert(rng.below(unmoved.size + 1), item)
+    }
+
+    ours = edited(unmoved + base[size..], some_edits(rng.below(4), edit rng), "wxy".bytes)
+    theirs = edited(base[size..] + moved, some_edits(rng.below(2), edit rng), "xyz".bytes)
+    check_merge(base, ours, theirs)
   }
 }
 
