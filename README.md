@@ -134,7 +134,7 @@ The claims are on `merge`, `settle` and `conflicts_by_block` in reorder.stet, an
 - *Moved* always means as `our_moves` and `their_moves` say, which may not be what a person dragged. If you drag three items past two, it's the two that moved.
 - A *survivor* is an item that neither side dropped. It's *unmoved* if neither side moved or added it, and *disputed* if it's reported as `two_places`.
 - A *block* is a run of survivors that one side moved or added, next to each other in its list. It may be a single item. Its *neighbors* are the survivors just before and after it there.
-- A disputed item counts as part of our block, and their block closes up around it. But theirs may be *split* there, if they put part of it between that item and another, and we have those two in one block.
+- A disputed item counts as part of our block, and their block closes up around it. But theirs is *split* there if part of it went along with that item: they put the part between that item and another, we have those two in one block, and it ends up between them.
 
 Of `merge`:
 - A merge always ends, and doesn't panic. It fails if a list has a repeated item, and never otherwise.
@@ -143,8 +143,8 @@ Of `merge`:
 - Each side's moves explain its list, and no fewer would.
 - Items that neither side moved keep their relative order.
 - The items that a side moved or added keep that side's order, among themselves and the unmoved items. The exception is a block, or a part of a split one, that went along with its neighbors: the other side has both in one block, and it ends up between them.
-- A block ends up between its two neighbors, if the other side has them in one block. That isn't proved where a block of theirs may be split, or has a disputed neighbor, or where the other side's block was itself sent inside another.
-- A block stays together and in order, except where it may be split. All that can get inside it is what the other side put between two of its items, or in a block with one of them, and what goes along with those. What gets in just before an item that both sides put inside a moved block is only tested.
+- A block ends up between its two neighbors, if the other side has them in one block. That isn't proved where a block of theirs is split, or for a part that has a disputed neighbor. Nor is it where the other side's block was itself sent inside another, or either neighbor is in a part that went along.
+- A block stays together and in order, except where it's split. All that can get inside it is what the other side put between two of its items, or in a block with one of them, and what goes along with those. What gets in just before an item that both sides put inside a moved block is only tested.
 - These items are reported, each once, and no others are:
   - as `two_places`, one that both sides moved or added, unless they agree on its place in one of these ways:
     - Both sides have it between the same unmoved items, and on the same side of all else that both have there. And if one side put it between two items that the other moved together, the other has it between those too.

@@ -29,27 +29,56 @@ internal fn find_blocks(sides: Sides, placers: [Placer], their_view: [Placer]) -
 }
 
 // Gives the placers that their blocks are found by. They lose each item that was sent to two
-// places, so it's taken as dropped, and its block closes up. But it's still a neighbor to a part of
-// the block that can go along with it.
+// places, so it's taken as dropped, and its block closes up. But a split is still a neighbor to the
+// parts on either side of it.
 internal fn without_lost(
   sides: Sides,
   nesting: Nesting,
   placers: [Placer],
-  pins: Pins,
+  splits: [Id],
 ) -> List<Placer> {
-  proved require is_agreement(sides, nesting, placers) and are_pins(pins, sides, nesting, placers)
-  claim is_their_view(result, sides, nesting, placers, pins)
+  proved require is_agreement(sides, nesting, placers) and every id in splits { id < placers.size }
+  claim result.size == placers.size
+  claim every id, seen in result {
+    seen
+      == if is_lost(id, sides, nesting, placers) and not splits.has(id) {
+        :nobody
+      } else {
+        placers[id]
+      }
+  }
 
-  proof nested_is_shared(sides, nesting)
-  lost = List.filled_by(placers.size, id => {
-    placers[id] == :ours and sides.theirs.has_placed(id) and not nesting.theirs.is_nested[id]
+  var view = List.filled_by(placers.size, id => {
+    if have_they_lost(id, sides, nesting, placers) { Placer.nobody } else { placers[id] }
   })
 
-  var view = List.filled_by(placers.size, id => if lost[id] { Placer.nobody } else { placers[id] })
-  our_groups = groups_of(sides.ours, :ours, placers, nesting.ours.is_nested)
-  for piece in blocks_of(sides.theirs, :theirs, placers, sides.ours.list) {
-    invariant is_their_view(view, sides, nesting, placers, pins)
+  for id in splits { view[id] = placers[id] }
+  view
+}
 
+fn have_they_lost(id: Id, sides: Sides, nesting: Nesting, placers: [Placer]) -> Bool {
+  proved require is_agreement(sides, nesting, placers) and id < placers.size
+
+  placers[id] == :ours and sides.theirs.has_placed(id) and not nesting.theirs.is_nested[id]
+}
+
+// Lists the lost items that a part of their block would go along with, if no circle stopped it.
+internal fn possible_splits(
+  sides: Sides,
+  nesting: Nesting,
+  placers: [Placer],
+  pins: Pins,
+) -> List<Id> {
+  proved require is_agreement(sides, nesting, placers) and are_pins(pins, sides, nesting, placers)
+  claim every id in result {
+    is_lost(id, sides, nesting, placers) and may_split(id, nesting, pins)
+  }
+
+  proof nested_is_shared(sides, nesting)
+  lost = List.filled_by(placers.size, id => have_they_lost(id, sides, nesting, placers))
+  our_groups = groups_of(sides.ours, :ours, placers, nesting.ours.is_nested)
+  var splits = List<Id>()
+  for piece in blocks_of(sides.theirs, :theirs, placers, sides.ours.list) {
     left = piece.left else continue
     right = piece.right else continue
 
@@ -57,13 +86,12 @@ internal fn without_lost(
     if [left, right].any(id => sides.theirs.has_placed(id) and not lost[id]) { continue }
     if our_groups[left] is none or our_groups[left] != our_groups[right] { continue }
     if pins.hold(left, piece.ids, right) { continue }
-    proof neighbors_carry(piece, left, right, sides, nesting, placers)
     proof spanned_piece_is_free(piece, left, right, sides, nesting, placers, pins)
-    view[left] = placers[left]
-    view[right] = placers[right]
+    if lost[left] { splits.push(left) }
+    if lost[right] { splits.push(right) }
   }
 
-  view
+  splits
 }
 
 fn blocks_of(side: Side, own: Placer, placers: [Placer], ours: Listing) -> List<Block> {
@@ -159,6 +187,10 @@ pub spec fn Block.last(self) -> Int { @ids.last() else -1 }
 
 pub spec fn Block.owner(self, placers: [Placer]) -> Placer { placers.get(@first()) else :nobody }
 
+pub spec fn Block.is_beside(self, id: Int) -> Bool {
+  (@left is some(left) and left == id) or (@right is some(right) and right == id)
+}
+
 pub spec fn side_of(owner: Placer, sides: Sides) -> Side {
   if owner == :ours { sides.ours } else { sides.theirs }
 }
@@ -177,38 +209,8 @@ pub spec fn is_lost(id: Int, sides: Sides, nesting: Nesting, placers: [Placer]) 
     and nesting.theirs.is_nested.get(id) != true
 }
 
-// Whether they have nothing but items that they place between these two, which are in one of our
-// groups and none of theirs, and the id is one of those.
-pub spec fn is_sent_between(
-  a: Int,
-  id: Int,
-  b: Int,
-  sides: Sides,
-  nesting: Nesting,
-  placers: [Placer],
-) -> Bool {
-  stance_of(:ours, sides, nesting, placers).has_grouped(a, b)
-    and not stance_of(:theirs, sides, nesting, placers).has_chosen(a)
-    and not stance_of(:theirs, sides, nesting, placers).has_chosen(b)
-    and placers.get(id) == :theirs
-    and sides.theirs.list.is_between(a, id, b)
-    and every other, placer in placers {
-      placer is :theirs | :nobody or not sides.theirs.list.is_between(a, other, b)
-    }
-}
-
-pub spec fn is_carrier(neighbor: Int, sides: Sides, nesting: Nesting, placers: [Placer]) -> Bool {
-  opaque
-
-  any id in 0..placers.size {
-    any far_end in 0..placers.size {
-      is_sent_between(neighbor, id, far_end, sides, nesting, placers)
-    }
-  }
-}
-
-// Whether the view leaves out only lost items, and all of those that carry nothing. One that has
-// hosts is left out of a visitor's span as well.
+// Whether the view leaves out only lost items, and all of those that have hosts and are in a
+// visitor's span.
 pub spec fn is_their_view(
   view: [Placer],
   sides: Sides,
@@ -218,10 +220,7 @@ pub spec fn is_their_view(
 ) -> Bool {
   view.size == placers.size and every id, seen in view {
     if is_lost(id, sides, nesting, placers) {
-      seen == :nobody
-        or (seen == :ours
-          and is_carrier(id, sides, nesting, placers)
-          and may_split(id, nesting, pins))
+      seen == :nobody or (seen == :ours and may_split(id, nesting, pins))
     } else {
       seen == placers[id]
     }

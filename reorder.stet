@@ -10,7 +10,6 @@ part rules, choice_rules, by_block_rules
 part proofs/reorder, proofs/versions, proofs/proposals, proofs/settle, proofs/by_block
 
 import ./agreement { Placer, are_placers, is_agreement }
-import ./blocks { is_carrier, is_sent_between }
 import ./carrying { opposite }
 import ./changes { Side, Sides, explains, has_fewest_moves, is_in_both }
 import ./choices as choosing { Fate, Pick, are_fates, can_be_met, fates_of }

@@ -112,6 +112,9 @@ test "a block of theirs closes up if the part beside a disputed item doesn't go 
   expect outcome("abcdefghijkl", "azbghcdefijkl", "defijklagbch")
     == "defijklazbghc, g two_places, h two_places"
 
+  // Nor can a and b go along with c and f, so they're tied to e instead of c.
+  expect outcome("abcdef", "acfbdew", "decabf") == "deacfbw, b crossed, c two_places"
+
   // Their s still goes along with y and w.
   expect outcome("abcdefg", "azbxywcdefg", "defgaxbcysw")
     == "defgazbxyswc, x two_places, y two_places, w two_places"

@@ -134,7 +134,9 @@ pub spec fn Proposal.is_sent_inside(self, item: T, other: Proposal<T>) -> Bool {
   any left in @list {
     any right in @list {
       @is_carried(left, item, right, other)
-        or (@is_sent_between(left, item, right, other) and not @lost.has(left) and not @lost.has(right))
+        or (@is_sent_between(left, item, right, other)
+          and not @lost.has(left)
+          and not @lost.has(right))
     }
   }
 }

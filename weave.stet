@@ -7,8 +7,8 @@ part proofs/weave, proofs/places, proofs/riders, proofs/along, proofs/together
 
 import ./agreement { Placer, are_placers, equal_copies_are_settled, is_agreement }
 import ./blocks {
-  Block, are_blocks, find_blocks, is_carrier, is_lost, is_outsider, is_view_of, is_whole, pull_of,
-  side_of, stance_of, without_lost,
+  Block, are_blocks, find_blocks, is_lost, is_outsider, is_view_of, is_whole, may_split,
+  possible_splits, pull_of, side_of, stance_of, without_lost,
 }
 import ./carrying {
   Ride, Setting, find_rides, group_is_one_stretch, has_its_role, hosts_are_chosen, opposite,
@@ -23,7 +23,7 @@ import ./circles { member_leads_on }
 import ./landmarks { Gap }
 import ./nesting { Nesting, nested_is_shared }
 import ./numbering { Id, Listing, has_repeat }
-import ./pins { find_pins }
+import ./pins { Pins, are_pins, find_pins }
 import ./sweeping { Neighbors, is_sent_into, keeps_nothing_between }
 import ./yielding { Destination, find_yields }
 
@@ -56,18 +56,9 @@ internal fn weave(sides: Sides, nesting: Nesting, placers: [Placer]) -> Listing 
   if sides.ours.list.ids == sides.base.ids { return sides.theirs.list }
 
   pins = find_pins(sides, nesting, placers)
-  their_view = without_lost(sides, nesting, placers, pins)
-  blocks = find_blocks(sides, placers, their_view)
-  proof blocks_are_apart(sides, placers, their_view, blocks)
-  seats = seats_of(blocks, placers.size)
-  rides = find_rides(sides, nesting, placers, pins, their_view, blocks)
+  Arrangement { their_view, blocks, seats, rides, chains, is_riding } =
+    arrange(sides, nesting, placers, pins)
   spec setting = Setting { sides, nesting, placers, pins, their_view }
-  proof riders_are_lower(setting, blocks, seats, rides)
-  chains = link(blocks, seats, rides, proof_only(heights_of(setting, blocks)))
-  is_riding = List.filled_by(blocks.size, index => {
-    chains.is_rider[index] or (rides[index] is some(ride) and placers[ride.ahead] == :both)
-  })
-
   yielded = find_yields(sides, placers, blocks, seats, is_riding)
   spots = List.filled_by(blocks.size, index => {
     spot_of(blocks[index], rides[index], sides.ours.list, placers, yielded)
@@ -98,6 +89,92 @@ internal fn weave(sides: Sides, nesting: Nesting, placers: [Placer]) -> Listing 
   }
 
   order
+}
+
+// Both sides' blocks, and what carries what. A block is riding if it was spliced into a chain, or
+// lands after a settled item.
+data Arrangement {
+  their_view: List<Placer>,
+  blocks: List<Block>,
+  seats: List<Seat?>,
+  rides: List<Ride?>,
+  chains: Chains,
+  is_riding: List<Bool>,
+}
+
+// A part can't go along with a block that it carries, and only linking shows which those are. So
+// this closes each split that no part went along with, and links again.
+fn arrange(sides: Sides, nesting: Nesting, placers: [Placer], pins: Pins) -> Arrangement {
+  proved require is_agreement(sides, nesting, placers) and placers.size < 1 << 32
+  proved require are_pins(pins, sides, nesting, placers)
+  claim result.is_right(sides, nesting, placers, pins)
+  claim every id, seen in result.their_view {
+    if seen != :nobody and is_lost(id, sides, nesting, placers) {
+      result.carries_a_part(id, placers)
+    }
+  }
+
+  var splits = possible_splits(sides, nesting, placers, pins)
+  loop {
+    invariant every id in splits { id < placers.size and may_split(id, nesting, pins) }
+    decreases splits.size
+
+    attempt = split_at(splits, sides, nesting, placers, pins)
+    is_carrier = attempt.carriers(placers)
+    kept = splits.filter(id => is_carrier[id])
+    if kept.size == splits.size { return attempt }
+    splits = kept
+  }
+}
+
+fn split_at(
+  splits: [Id],
+  sides: Sides,
+  nesting: Nesting,
+  placers: [Placer],
+  pins: Pins,
+) -> Arrangement {
+  proved require is_agreement(sides, nesting, placers) and placers.size < 1 << 32
+  proved require are_pins(pins, sides, nesting, placers)
+  proved require every id in splits { id < placers.size and may_split(id, nesting, pins) }
+  claim result.is_right(sides, nesting, placers, pins)
+  claim every id, seen in result.their_view {
+    if seen != :nobody and is_lost(id, sides, nesting, placers) { splits.has(id) }
+  }
+
+  their_view = without_lost(sides, nesting, placers, splits)
+  blocks = find_blocks(sides, placers, their_view)
+  proof blocks_are_apart(sides, placers, their_view, blocks)
+  seats = seats_of(blocks, placers.size)
+  rides = find_rides(sides, nesting, placers, pins, their_view, blocks)
+  spec setting = Setting { sides, nesting, placers, pins, their_view }
+  proof riders_are_lower(setting, blocks, seats, rides)
+  chains = link(blocks, seats, rides, proof_only(heights_of(setting, blocks)))
+  is_riding = List.filled_by(blocks.size, index => {
+    chains.is_rider[index] or (rides[index] is some(ride) and placers[ride.ahead] == :both)
+  })
+
+  Arrangement { their_view, blocks, seats, rides, chains, is_riding }
+}
+
+// Marks both neighbors of each block of theirs that went along with those.
+fn Arrangement.carriers(self, placers: [Placer]) -> List<Bool> {
+  proved require are_apart(@blocks, placers.size)
+  proved require @rides.size == @blocks.size and @is_riding.size == @blocks.size
+  claim result.size == placers.size
+  claim every id, mark in result {
+    if mark { @carries_a_part(id, placers) }
+  }
+
+  var marks = List.filled(placers.size, false)
+  for index, block in @blocks {
+    if placers[block.ids[0]] == :theirs and @is_riding[index] and @rides[index]?.is_bound == false {
+      if block.left is some(id) { marks[id] = true }
+      if block.right is some(id) { marks[id] = true }
+    }
+  }
+
+  marks
 }
 
 // A settled item is in no chain, so a block that lands just after one goes first in that gap.
@@ -205,6 +282,40 @@ fn block_slots(blocks: [Block], spots: [Spot], chains: Chains) -> List<Slot> {
 
 // The claims above are written in terms of these definitions, which are never compiled.
 
+spec fn Arrangement.is_right(
+  self,
+  sides: Sides,
+  nesting: Nesting,
+  placers: [Placer],
+  pins: Pins,
+) -> Bool {
+  setting = Setting { sides, nesting, placers, pins, their_view: @their_view }
+  is_rider = @chains.is_rider
+  layout: Layout = @chains.layout
+  are_rides(setting, @blocks, @seats, @rides)
+    and are_apart(@blocks, placers.size)
+    and @chains.next.size == placers.size
+    and are_chains(@blocks, @chains.next, is_rider, layout)
+    and holds_blocks(@seats, layout)
+    and seats_riders(@seats, @rides, is_rider, layout)
+    and nests_blocks(@seats, @rides, is_rider, layout)
+    and @is_riding.size == @blocks.size
+    and every index, mark in @is_riding {
+      ahead_of(index, @rides) < placers.size
+        and has_had_its_turn(index, @seats, @rides, is_rider)
+        and mark == (is_rider[index] or placers.get(ahead_of(index, @rides)) == :both)
+    }
+}
+
+spec fn Arrangement.carries_a_part(self, id: Int, placers: [Placer]) -> Bool {
+  any index, block in @blocks {
+    block.owner(placers) == :theirs
+      and @is_riding.get(index) == true
+      and not is_bound(index, @rides)
+      and block.is_beside(id)
+  }
+}
+
 pub spec fn keeps_unmoved(sides: Sides, order: [Id]) -> Bool {
   (every id in order { id < sides.base.indexes.size }) and every second in 0..order.size {
     every first in 0..second {
@@ -302,15 +413,26 @@ pub spec fn Woven.must_go_along(self, own: Placer, left: Int, id: Int, right: In
 
 pub spec fn Woven.is_split_between(self, own: Placer, a: Int, b: Int) -> Bool {
   any id in 0..@placers.size {
-    @has_lost(own, id)
-      and @list(own).is_between(a, id, b)
-      and is_carrier(id, @sides, @nesting, @placers)
+    @has_lost(own, id) and @list(own).is_between(a, id, b) and @is_carrier(own, id)
+  }
+}
+
+pub spec fn Woven.is_carrier(self, own: Placer, neighbor: Int) -> Bool {
+  opaque
+
+  any id in 0..@placers.size {
+    any far_end in 0..@placers.size { @is_carried(own, neighbor, id, far_end) }
   }
 }
 
 pub spec fn Woven.is_sent_inside(self, own: Placer, id: Int) -> Bool {
   any left in 0..@placers.size {
-    any right in 0..@placers.size { @is_sent_between(own, left, id, right) }
+    any right in 0..@placers.size {
+      @is_carried(own, left, id, right)
+        or (@is_sent_between(own, left, id, right)
+          and not @has_lost(own, left)
+          and not @has_lost(own, right))
+    }
   }
 }
 
@@ -332,7 +454,7 @@ pub spec fn Woven.are_side_by_side(self, own: Placer, a: Int, b: Int) -> Bool {
     and @list(own).precedes(a, b)
     and every id in 0..@placers.size {
       if @order.holds(id) and @list(own).is_between(a, id, b) {
-        @has_lost(own, id) and not is_carrier(id, @sides, @nesting, @placers)
+        @has_lost(own, id) and not @is_carrier(own, id)
       }
     }
 }

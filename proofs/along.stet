@@ -89,6 +89,36 @@ proof fn rider_is_carried(plan: Plan, own: Placer, id: Int) {
   }
 }
 
+proof fn splits_are_carriers(plan: Plan) {
+  require is_plan(plan)
+  claim every split, seen in plan.setting.their_view {
+    if seen != :nobody and plan.woven().has_lost(:theirs, split) {
+      plan.woven().is_carrier(:theirs, split)
+    }
+  }
+
+  unfold has_no_idle_split(plan)
+  prove every split in 0..plan.seats.size {
+    every id in 0..plan.seats.size {
+      if plan.goes_with(id, split) { plan.woven().is_carrier(:theirs, split) }
+    }
+  } by {
+    neighbor_is_carrier(plan, id, split)
+  }
+}
+
+proof fn neighbor_is_carrier(plan: Plan, id: Int, neighbor: Int) {
+  require is_plan(plan), plan.goes_with(id, neighbor)
+  claim plan.woven().is_carrier(:theirs, neighbor)
+
+  rider_lands_after(plan, id)
+  has_its_ride(plan.setting, plan.blocks, plan.seats, plan.rides, :theirs, id)
+  prove not plan.is_bound(:theirs, id)
+  rider_is_carried(plan, :theirs, id)
+  (left, right) = plan.carriers(:theirs, id)
+  prove plan.woven().is_carried(:theirs, right, id, left)
+}
+
 proof fn staying_is_grounded(plan: Plan, own: Placer, id: Int) {
   require is_plan(plan), own is :ours | :theirs, plan.woven().stays(own, id)
   claim plan.is_grounded(own, id)
@@ -127,6 +157,7 @@ proof fn sent_has_hosts(plan: Plan, own: Placer, left: Int, id: Int, right: Int)
 
   (setting, other) = (plan.setting, opposite(own))
   has_same_choices(plan)
+  splits_are_carriers(plan)
   has_its_role(setting, other, left)
   has_its_role(setting, other, right)
   stretch_is_one_block(plan, own, left, right)
@@ -171,6 +202,7 @@ proof fn free_has_its_hosts(plan: Plan, own: Placer, id: Int, pair: Neighbors) {
   hosts_are_chosen(setting, own, id, pair)
   has_its_role(setting, own, pair.left)
   has_its_role(setting, own, pair.right)
+  splits_are_carriers(plan)
   prove every each in 0..plan.seats.size {
     if plan.list(own).is_between(pair.left, each, pair.right) {
       setting.stance(own).view[each] == :nobody or setting.has_chosen(own, each)

@@ -1,25 +1,6 @@
-// Why a lost item that stays in their view is a carrier.
+// Why no possible split parts a visitor from its hosts.
 
 part of blocks
-
-proof fn neighbors_carry(
-  piece: Block,
-  left: Id,
-  right: Id,
-  sides: Sides,
-  nesting: Nesting,
-  placers: [Placer],
-) {
-  require placers.size == sides.base.indexes.size
-  require is_whole(piece, sides.theirs.list, :theirs, placers)
-  require piece.left == left, piece.right == right
-  require stance_of(:ours, sides, nesting, placers).has_grouped(left, right)
-  require not stance_of(:theirs, sides, nesting, placers).has_chosen(left)
-  require not stance_of(:theirs, sides, nesting, placers).has_chosen(right)
-  claim is_carrier(left, sides, nesting, placers) and is_carrier(right, sides, nesting, placers)
-
-  prove is_sent_between(left, piece.first(), right, sides, nesting, placers)
-}
 
 // A lost neighbor has the same hosts as the piece, which would be pinned if it had any.
 proof fn spanned_piece_is_free(

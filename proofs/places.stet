@@ -43,7 +43,29 @@ spec fn Plan.goes_first(self, a: Int, b: Int) -> Bool {
 }
 
 spec fn is_plan(plan: Plan) -> Bool {
-  are_rides(plan.setting, plan.blocks, plan.seats, plan.rides) and is_laid_out(plan)
+  are_rides(plan.setting, plan.blocks, plan.seats, plan.rides)
+    and is_laid_out(plan)
+    and has_no_idle_split(plan)
+}
+
+spec fn has_no_idle_split(plan: Plan) -> Bool {
+  opaque
+
+  Setting { sides, nesting, placers, their_view, .. } = plan.setting
+  every split, seen in their_view {
+    if seen != :nobody and is_lost(split, sides, nesting, placers) {
+      any id in 0..placers.size { plan.goes_with(id, split) }
+    }
+  }
+}
+
+// Whether the id's block is theirs, and went along with its neighbors, of which this is one.
+spec fn Plan.goes_with(self, id: Int, neighbor: Int) -> Bool {
+  @placer(id) == :theirs
+    and @is_riding(id)
+    and not is_bound(@block(id), @rides)
+    and @blocks.get(@block(id)) is some(block)
+    and block.is_beside(neighbor)
 }
 
 spec fn are_rides(setting: Setting, blocks: [Block], seats: [Seat?], rides: [Ride?]) -> Bool {

@@ -86,24 +86,11 @@ proof fn same_carriers<T: Key + Copy>(
   other: Proposal<T>,
 ) {
   require proposes(items, woven, own, side), proposes(items, woven, opposite(own), other)
-  require every id, placer in woven.placers { woven.order.holds(id) == (placer != :nobody) }
   claim every id, item in items {
-    if own == :theirs and is_carrier(id, woven.sides, woven.nesting, woven.placers) {
-      side.is_carrier(item, other)
-    }
+    if woven.is_carrier(own, id) { side.is_carrier(item, other) }
   }
 
-  same_blocks(items, woven, own, side)
-  same_blocks(items, woven, opposite(own), other)
-  prove every a, left in items {
-    every id, item in items {
-      every b, right in items {
-        if own == :theirs and is_sent_between(a, id, b, woven.sides, woven.nesting, woven.placers) {
-          side.is_sent_between(left, item, right, other)
-        }
-      }
-    }
-  }
+  same_carried(items, woven, own, side, other)
 }
 
 proof fn same_places<T: Key + Copy>(
@@ -206,7 +193,6 @@ proof fn same_excuses<T: Key + Copy>(
   other: Proposal<T>,
 ) {
   require proposes(items, woven, own, side), proposes(items, woven, opposite(own), other)
-  require every id, placer in woven.placers { woven.order.holds(id) == (placer != :nobody) }
   claim every id, item in items {
     if woven.is_sent_inside(own, id) { side.is_sent_inside(item, other) }
   }
@@ -229,7 +215,6 @@ proof fn same_riders<T: Key + Copy>(
   other: Proposal<T>,
 ) {
   require proposes(items, woven, own, side), proposes(items, woven, opposite(own), other)
-  require every id, placer in woven.placers { woven.order.holds(id) == (placer != :nobody) }
   require own is :ours | :theirs, woven.goes_along(own)
   claim side.goes_along(other)
 
@@ -253,7 +238,6 @@ proof fn same_intruders<T: Key + Copy>(
   other: Proposal<T>,
 ) {
   require proposes(items, woven, own, side), proposes(items, woven, opposite(own), other)
-  require every id, placer in woven.placers { woven.order.holds(id) == (placer != :nobody) }
   require own is :ours | :theirs, woven.keeps_blocks(own)
   claim side.keeps_blocks(other)
 

@@ -25,6 +25,7 @@ proof fn pair_is_in_order(plan: Plan, own: Placer, a: Int, b: Int) {
   claim are_adjacent(plan.setting, own, a, b) and plan.order.precedes(a, b)
 
   has_same_choices(plan)
+  splits_are_carriers(plan)
   prove are_adjacent(plan.setting, own, a, b)
   group_keeps_order(plan, own, a, b)
 }
@@ -140,7 +141,7 @@ proof fn block_before_settled(plan: Plan, own: Placer, a: Int, id: Int, b: Int) 
   sits_in_its_block(plan, own, a)
   sits_in_its_block(plan, other, id)
   (block, intruder) = (plan.blocks[plan.block(a)], plan.blocks[plan.block(id)])
-  prove intruder.gap == block.gap and intruder.lean >= block.lean
+  intruder_leans_later(plan, own, a, id, b)
   if block.left is some(start)
       and plan.placer(start) == :both
       and plan.setting.has_chosen(own, start) {
@@ -152,9 +153,32 @@ proof fn block_before_settled(plan: Plan, own: Placer, a: Int, id: Int, b: Int) 
     prove intruder.right is some(end)
       and plan.placer(end) == :both
       and plan.setting.has_chosen(other, end)
-    prove intruder.right == b
+    prove intruder.right == b by {
+      if intruder.right is some(end) {
+        prove plan.list(other).precedes(id, b) and plan.list(own).precedes(a, end)
+        prove not plan.list(other).precedes(b, end) and not plan.list(own).precedes(end, b)
+        prove plan.setting.sides.agree_on_order(b, end)
+          and plan.setting.sides.agree_on_order(end, b)
+      }
+    }
+
     prove woven.are_in_one_block(other, id, b)
   }
+}
+
+proof fn intruder_leans_later(plan: Plan, own: Placer, a: Int, id: Int, b: Int) {
+  require stays_between(plan, own, a, id, b), plan.placer(a) == own, plan.placer(b) == :both
+  require plan.placer(id) == opposite(own)
+
+  spec (block, intruder) = (plan.blocks[plan.block(a)], plan.blocks[plan.block(id)])
+  claim intruder.gap == block.gap and intruder.lean >= block.lean
+
+  prove plan.goes_first(a, id)
+  prove plan.gap(a) == block.gap and plan.lean(a) == block.lean
+  prove plan.gap(id) == intruder.gap and plan.lean(id) == intruder.lean
+  prove plan.list(:ours).indexes[b] is some(end) and intruder.gap < end
+  sits_in_its_block(plan, own, a)
+  sits_in_its_block(plan, opposite(own), id)
 }
 
 proof fn block_between_settled(plan: Plan, own: Placer, a: Int, id: Int, b: Int) {

@@ -21,20 +21,7 @@ data Run { items: List<u8>, left: u8?, right: u8?, follows: u8?, lean: Int, ahea
 // `settled` has the items that both sides have in the same place.
 pub fn expected_order(ours: Proposal, theirs: Proposal, settled: [u8]) -> List<u8> {
   our_runs = ours.runs(theirs, settled)
-  runs = our_runs + theirs.runs(ours, settled)
-
-  // A run stays where it was put if it would be carried by itself. One that's beside a guest has to
-  // go with it.
-  guests = ours.guests + theirs.guests
-  var riders = List<Run>(), staying = List<Run>()
-  for run in runs.sorted_by(run => not run.is_beside(guests)) {
-    if run.ahead is some(ahead) and not with_riders(run.items, riders).has(ahead) {
-      riders.push(run)
-    } else {
-      staying.push(run)
-    }
-  }
-
+  (riders, staying) = riders_and_rest(ours, theirs, settled)
   var order = List<u8>()
   for anchor in [none] + settled.map(item => some(item)) {
     if anchor is some(item) { order.push(item) }
@@ -50,6 +37,23 @@ pub fn expected_order(ours: Proposal, theirs: Proposal, settled: [u8]) -> List<u
   with_riders(order, riders)
 }
 
+// A run stays where it was put if it would be carried by itself. One that's beside a guest has to
+// go with it.
+fn riders_and_rest(ours: Proposal, theirs: Proposal, settled: [u8]) -> (List<Run>, List<Run>) {
+  runs = ours.runs(theirs, settled) + theirs.runs(ours, settled)
+  guests = ours.guests + theirs.guests
+  var riders = List<Run>(), staying = List<Run>()
+  for run in runs.sorted_by(run => not run.is_beside(guests)) {
+    if run.ahead is some(ahead) and not with_riders(run.items, riders).has(ahead) {
+      riders.push(run)
+    } else {
+      staying.push(run)
+    }
+  }
+
+  (riders, staying)
+}
+
 // Whether both copies have some of the first items and some of the second, and all in that order.
 fn do_both_have_in_order(firsts: [u8], seconds: [u8], ours: [u8], theirs: [u8]) -> Bool {
   common = ours.filter(item => theirs.has(item))
@@ -62,11 +66,21 @@ fn do_both_have_in_order(firsts: [u8], seconds: [u8], ours: [u8], theirs: [u8]) 
 fn Run.is_beside(self, items: [u8]) -> Bool { items.any(item => @left == item or @right == item) }
 
 // Their proposal, without the items that they lost. One stays if it's a neighbor of a run that was
-// sent into one of our blocks, as a whole.
+// sent into one of our blocks, as a whole, and such a run goes along with it.
 pub fn Proposal.closed_up(self, ours: Proposal, settled: [u8]) -> Proposal {
-  sent = @runs(ours, settled).filter(run => run.ahead is not none and not run.is_beside(@placed))
+  var theirs = @split_beside(@runs(ours, settled).filter(run => run.ahead is not none))
+  loop {
+    (riders, _) = riders_and_rest(ours, theirs, settled)
+    closed = theirs.split_beside(riders)
+    if closed == theirs { return closed }
+    theirs = closed
+  }
+}
+
+fn Proposal.split_beside(self, runs: [Run]) -> Proposal {
+  whole = runs.filter(run => not run.is_beside(@placed))
   survivors =
-    @survivors.filter(item => not @lost.has(item) or sent.any(run => run.is_beside([item])))
+    @survivors.filter(item => not @lost.has(item) or whole.any(run => run.is_beside([item])))
   Proposal { ..self, survivors }
 }
 
