@@ -51,6 +51,7 @@ Where items land:
 - An item that has one place inside a moved block keeps its place in each side's block. What the other side put after it lands just after it. What that side put before it lands just after the first neighbor, behind any other block that lands there.
 - Their block isn't split between such an item's neighbors if that would part it from either of them, or if their block was itself sent inside another. It closes up there instead.
 - If two blocks were each sent inside the other, theirs stays where it was put and carries ours, and the moves that this breaks are reported as `crossed`. Likewise, part of their block doesn't go along with a disputed item that it carries, and so the block closes up around that item.
+- In a longer circle, it's the last of their blocks or parts that stays. So a block that closes up can make a new circle, and close another. If that's still going on after four rounds, then to keep the time to O(n log n), no part goes along with a disputed item among all the blocks that lead both to and from that circle. A block leads to any that it, or a part of it, was sent inside.
 - What may get inside a block is what the other side put between two of its items, or beside an item that both sides sent to the same place. So may whatever goes along with those, or is inside their block there, which may be an item of the block's own side. Pushing such an item out would part it from its own neighbors.
 - Different items that are sent to the same place don't conflict. A side's go first if they're tied more tightly to the item before that place, or the other side's to the item after it. A tie is tightest to an item that was moved or added along with them, and there's none to an item that has gone elsewhere. The order isn't chosen to avoid a conflict.
 - If the ties favor neither side's items, it goes by those of them that both copies have, leaving aside any that only went along with them. If each side has some, and both copies have all of theirs before all of ours, theirs go first. Otherwise ours do. Blocks stay whole.

@@ -33,7 +33,7 @@ internal fn is_swept_away(id: Id, hosts: [Neighbors?], other: Listing) -> Bool {
 }
 
 // Marks the survivors that `side` didn't move or add.
-fn anchors(side: Side, other: Side) -> List<Bool> {
+internal fn anchors(side: Side, other: Side) -> List<Bool> {
   proved require side.changes.size == other.changes.size
   claim result.size == side.changes.size
   claim every id, mark in result { mark == is_anchor(id, side, other) }

@@ -25,6 +25,7 @@ import ./nesting { Nesting, nested_is_shared }
 import ./numbering { Id, Listing, has_repeat }
 import ./pins { Pins, are_pins, find_pins }
 import ./sweeping { Neighbors, is_sent_into, keeps_nothing_between }
+import ./tangles { untangled }
 import ./yielding { Destination, find_yields }
 
 // An item's spot, and a rank that keeps a block in order, and ours before theirs.
@@ -36,6 +37,11 @@ data Spot { gap: Gap, lean: Int, yields: Bool }
 
 // This is tighter than any tie.
 const riding_lean = -4
+
+// Closing a split can make a new circle, which leaves another idle, and so on. Following that one
+// step at a time could take quadratic time, so after this many rounds a whole tangle closes at
+// once. Any circle is inside one tangle, so the round after that is the last.
+const stepwise_rounds = 4
 
 internal fn weave(sides: Sides, nesting: Nesting, placers: [Placer]) -> Listing {
   proved require is_agreement(sides, nesting, placers) and placers.size < 1 << 32
@@ -114,7 +120,7 @@ fn arrange(sides: Sides, nesting: Nesting, placers: [Placer], pins: Pins) -> Arr
     }
   }
 
-  var splits = possible_splits(sides, nesting, placers, pins)
+  var splits = possible_splits(sides, nesting, placers, pins), rounds = 0
   loop {
     invariant every id in splits { id < placers.size and may_split(id, nesting, pins) }
     decreases splits.size
@@ -123,7 +129,12 @@ fn arrange(sides: Sides, nesting: Nesting, placers: [Placer], pins: Pins) -> Arr
     is_carrier = attempt.carriers(placers)
     kept = splits.filter(id => is_carrier[id])
     if kept.size == splits.size { return attempt }
-    splits = kept
+    if rounds < stepwise_rounds {
+      splits = kept
+      rounds += 1
+    } else {
+      splits = untangled(kept, splits.filter(id => not is_carrier[id]), sides, nesting)
+    }
   }
 }
 

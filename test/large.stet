@@ -62,6 +62,28 @@ fn with_pairs_moved(groups: Int, parity: Int) -> List<Int> {
   list
 }
 
+// This is `chain_of_circles` in tests/rules.tests. The base is in groups of ten, and each block of
+// theirs has to close up only once the one before it has.
+fn chain_of_circles() {
+  base = List.filled_by(size, index => index)
+  var ours = List<Int>(), theirs = List<Int>()
+  for b in 0..size by 10 {
+    (c, d, e, x, y) = (b + 1, b + 5, b + 6, size + b, size + b + 1)
+    theirs.extend([b + 2, b + 3, b + 4, d, x, b, c, y, e, b + 7, b + 8, b + 9])
+    ours.extend(if b == 0 { [b, x, y] } else { [b, d - 10, e - 10] })
+    if b + 10 < size { ours.extend([x + 10, y + 10]) }
+    ours.extend([c, b + 2, b + 3, b + 4])
+    if b + 10 == size { ours.extend([d, e]) }
+    ours.extend([b + 7, b + 8, b + 9])
+  }
+
+  order = reorder.merge(base, ours, theirs).order
+  starts = base.filter(item => item % 10 == 0)
+  expected = starts.reversed() + starts.map(start => start + 1)
+  pairs = order.filter(item => item < size and item % 10 < 2)
+  check(pairs == expected, "each block closes up, and goes inside the next")
+}
+
 // They move a third of the list to the end. Both sides add the same item after each of its items
 // but the last, with one of their own on either side of that.
 fn shared_additions() {
@@ -189,6 +211,7 @@ fn main() {
   shuffled()
   reversed()
   nested()
+  chain_of_circles()
   shared_additions()
   many_shared_places()
   all_moves_undone()

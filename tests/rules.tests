@@ -444,6 +444,42 @@ test "the rules hold when a block of theirs has several disputed items" {
   }
 }
 
+// Each step has the items `bcpqrdestu` of the base. They make a block `xbcy` between d and e.
+// Between b and c, we put the last step's d and e, and the next one's x and y. So when one of their
+// blocks closes up, it makes a circle through the next. The first closes if we put its own x and y
+// there.
+fn chain_of_circles(first: Int, steps: Int, is_set_off: Bool) -> (List<u8>, List<u8>, List<u8>) {
+  var base = List<u8>(), ours = List<u8>(), theirs = List<u8>()
+  for step in first..first + steps {
+    base.append(items_of(step, "bcpqrdestu"))
+    theirs.append(items_of(step, "pqrdxbcyestu"))
+    if step == first {
+      ours.append(items_of(step, if is_set_off { "bxy" } else { "xyb" }))
+    } else {
+      ours.append(items_of(step, "b") + items_of(step - 1, "de"))
+    }
+
+    if step == first + steps - 1 {
+      ours.append(items_of(step, "cpqrdestu"))
+    } else {
+      ours.append(items_of(step + 1, "xy") + items_of(step, "cpqrstu"))
+    }
+  }
+
+  (base, ours, theirs)
+}
+
+fn items_of(step: Int, letters: Str) -> List<u8> {
+  letters.bytes.map(letter => u8(step * 12 + index_in("bcpqrdestuxy".bytes, letter)))
+}
+
+// The longer chains close at once, which has to leave another chain alone.
+test "the rules hold when each block that closes up makes the next one close" {
+  (base, ours, theirs) = chain_of_circles(0, each(1..=10), true)
+  other = chain_of_circles(10, each(1, 8), each(false, true))
+  check_merge(base + other.0, ours + other.1, theirs + other.2)
+}
+
 // Moves the run to just after `target`, with an addition after its first item if there is one.
 fn dragged(base: [u8], run: [u8], target: u8, added: [u8]) -> List<u8> {
   rest = base.filter(item => not run.has(item))
