@@ -47,7 +47,7 @@ One place or two:
 Where items land:
 - An item follows its new neighbors only if the other side has both of them in one block. Otherwise it stays where it was put. If it's a moved item, and is then no longer between its neighbors, it's reported.
 - An item that goes along with its neighbors lands just after whichever of them comes first. If two land after the same one, the one that's later in its own list goes first.
-- A moved item that goes along isn't `crossed`, unless the other side also reversed its two neighbors, which takes each of them across it.
+- A moved item that goes along with two neighbors that its side didn't move or add isn't `crossed`, unless the other side also reversed those two, which takes each of them across it. One that goes along with a disputed item is `crossed` if that takes it from between the neighbors of rule 7.
 - An item that has one place inside a moved block keeps its place in each side's block. What the other side put after it lands just after it. What that side put before it lands just after the first neighbor, behind any other block that lands there.
 - Their block isn't split between such an item's neighbors if that would part it from either of them, or if their block was itself sent inside another. It closes up there instead.
 - If two blocks were each sent inside the other, theirs stays where it was put and carries ours, and the moves that this breaks are reported as `crossed`. Likewise, part of their block doesn't go along with a disputed item that it carries, and so the block closes up around that item.

@@ -223,6 +223,12 @@ test "a moved item that goes along is still crossed if its neighbors were revers
   expect either_way("abcdefghij", "ahbcdefgijs", "cdefghijbsa") == "cdefgijbhsa, h crossed"
 }
 
+test "a moved item that goes along with a disputed one is crossed if it leaves its neighbors" {
+  // Their k goes with b and c, and so is no longer between i and j.
+  expect outcome("abcdefghijk", "adefbcghijk", "adefghibkcj")
+    == "adefbkcghij, b two_places, c two_places, k crossed"
+}
+
 test "an item goes along even if it passed nothing but its neighbors' block" {
   // We put a between c and d, and they moved b, c and d to the end.
   expect outcome("abcdefgh", "bcadefgh", "aefghbcd") == "efghbcad"

@@ -254,6 +254,9 @@ fn Case.check_carrying(self, side: Layout, other: Layout) {
     is_disputed = pair.any(each => @expected_conflict(each) == :two_places)
     if is_disputed and side.block_of(item).any(each => @is_shared(each)) { continue }
     expect is_among(@merged.order, item, pair)
+    if not is_disputed and precedes(other.survivors, pair[0], pair[1]) {
+      expect not @merged.conflicts.any(found => found.item == item and found.kind == :crossed)
+    }
   }
 }
 
