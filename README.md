@@ -160,6 +160,7 @@ Of `settle`:
 - The items that have no choice, or that stay put, are in the plain merge's order.
 - An item that's placed afresh ends up between the same unmoved items as in the chosen list, unless it goes along with its neighbors. Here those are the nearest items on either side of it in that list that the plain merge has and no choice takes out. It goes along, and ends up between them, just if both were moved or added, and both are now in one other stretch between unmoved items.
 - Two items that go back are in the base's order, and two that are placed afresh from one list are in its order, unless one goes along with its two neighbors, as above.
+- Choosing one list for every conflict, move and addition gives that list, less any items that were dropped with no conflict.
 - An item with a choice isn't reported. Any other is reported as `two_places` or `moved_and_dropped` just if the plain merge reports it so, and as `crossed` just if the rule above holds of the settled order. None is reported twice, and each conflict shows where its item really is in both lists.
 
 Of `conflicts_by_block`, given what `merge` or `settle` returned:
@@ -178,7 +179,6 @@ The proofs assume what Stet's own libraries claim, and that memory doesn't run o
 - How our items and theirs are ordered when they're sent between the same two unmoved items, beyond the rules above.
 - Just where an item that's placed afresh lands, between those unmoved items or neighbors, and the order of those that get one spot, beyond the rules above.
 - That choosing one list for every conflict and every move puts those items and the unmoved ones in that list's order, apart from any that went along with both its neighbors.
-- That choosing one list for every conflict, move and addition gives that list, less any items that were dropped with no conflict.
 - That the order of the choices doesn't matter.
 - The order of the conflicts and of the moves, and the indexes in a `Duplicate`.
 - Items of other types, and the time that each call takes.

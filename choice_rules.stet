@@ -187,6 +187,26 @@ pub spec fn Request.are_neighbors(self, left: T, item: T, right: T, list: [T]) -
     }
 }
 
+pub spec fn Request.follows_one_list(self, order: [T]) -> Bool {
+  every source: Source {
+    if @chooses_only(source) { @is_all_of(source, order) }
+  }
+}
+
+// Whether every item that can have a choice has one, and each is for this list.
+pub spec fn Request.chooses_only(self, source: Source) -> Bool {
+  (every choice in @choices { choice.list == source }) and every item in @ours + @theirs {
+    if @can_be_chosen(item) { @has_choice(item) }
+  }
+}
+
+// Whether the order is that list, less the items that were dropped with no conflict.
+pub spec fn Request.is_all_of(self, source: Source, order: [T]) -> Bool {
+  is_in_order(order, @list(source)) and every item in @list(source) {
+    order.has(item) == (@plain.order.has(item) or is_reported(item, :moved_and_dropped, @plain))
+  }
+}
+
 // An item with a choice isn't reported. Any other keeps its conflict, except that `crossed` is
 // judged on the settled order.
 pub spec fn Request.reports_the_rest(self, settled: Merge<T>) -> Bool {

@@ -61,7 +61,7 @@ internal fn fates_of(plain: Outcome, picks: [Pick]) -> List<Fate> {
   fates
 }
 
-fn fate(plain: Outcome, id: Id, chosen: Source, has_two_places: Bool) -> Fate {
+internal fn fate(plain: Outcome, id: Id, chosen: Source, has_two_places: Bool) -> Fate {
   proved require id < plain.sides.base.indexes.size and id < plain.order.indexes.size
 
   sides = plain.sides

@@ -7,7 +7,8 @@ must not panic
 must terminate
 
 part rules, choice_rules, by_block_rules
-part proofs/reorder, proofs/versions, proofs/proposals, proofs/settle, proofs/by_block
+part proofs/reorder, proofs/versions, proofs/proposals, proofs/settle, proofs/one_list
+part proofs/by_block
 
 import ./agreement { Placer, are_placers, is_agreement }
 import ./carrying { opposite }
@@ -20,8 +21,8 @@ import ./numbering { Id, Listing, has_repeat, keeps_order, stands_for }
 import ./outcome { Outcome, decide }
 import ./runs { Move, Run, are_runs, has_shared_index, runs_of }
 import ./settling {
-  apply_fates, has_unsettled_findings, is_put_back, is_remainder, must_precede, placing_of,
-  unmoved_marks, what_remains,
+  apply_fates, has_unsettled_findings, is_all_from, is_put_back, is_remainder, must_precede,
+  placing_of, unmoved_marks, what_remains,
 }
 import ./spans { are_loosened, has_broken_span, is_in_span, loosen }
 import ./spots { Placing }
@@ -211,6 +212,12 @@ pub fn settle<T: Key + Copy>(base: [T], ours: [T], theirs: [T], choices: [Choice
     Request { base, ours, theirs, choices, plain }.keeps_chosen_orders(result.order)
   }
 
+  // One list for every conflict, move and addition gives that list, less any items that were
+  // dropped with no conflict.
+  claim if succeeds and merge(base, ours, theirs) returns plain {
+    Request { base, ours, theirs, choices, plain }.follows_one_list(result.order)
+  }
+
   // Just the conflicts that are left are reported, each once, and with both its places.
   claim if succeeds and merge(base, ours, theirs) returns plain {
     Request { base, ours, theirs, choices, plain }.reports_the_rest(result)
@@ -248,6 +255,14 @@ pub fn settle<T: Key + Copy>(base: [T], ours: [T], theirs: [T], choices: [Choice
   proof same_fates(given, items, before, picks, own_fates, fates)
   proof same_new_order(given, items, before, picks, fates, remaining, after.order, settled.order)
   proof same_unsettled(given, items, before, picks, fates, after, settled)
+  prove every source: Source {
+    if given.chooses_only(source) { given.is_all_of(source, settled.order) }
+  } by {
+    same_one_list(
+      given, items, before, picks, own_fates, fates, remaining, after.order, settled.order, source,
+    )
+  }
+
   settled
 }
 

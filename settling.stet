@@ -114,12 +114,31 @@ fn slots_of(remaining: Listing, sides: Sides, fates: [Fate]) -> List<Slot> {
     }
   }
 
+  claim every id, slot in result {
+    if fates[id] is :afresh(source) and is_all_from(source, remaining, sides, fates) {
+      placing_of(source, remaining, sides).is_as_chosen(id, slot.0)
+        and not placing_of(source, remaining, sides).goes_along(id)
+    }
+  }
+
   landings = chosen_landings(remaining, sides, fates)
   goes_along = landings.map(landing => landing.goes_along)
   queues = queues_of(sides, fates)
   spots = queues.advanced(landings.map(landing => landing.spot), goes_along)
   spec own_spots = landings.map(landing => landing.spot)
   proof stay_at_home(spots, own_spots, goes_along, queues, remaining, sides, fates)
+
+  prove every source: Source {
+    if is_all_from(source, remaining, sides, fates) { is_within(own_spots, spots) }
+  } by {
+    prove every id, fate in fates {
+      if fate is :afresh(_) {
+        placing_of(source, remaining, sides).is_as_chosen(id, own_spots[id])
+      }
+    }
+
+    spots_are_in_order(source, own_spots, goes_along, queues, remaining, sides, fates)
+  }
 
   turns = queues.in_turn(spots)
   List.filled_by(fates.size, id => match turns.indexes[id] {
@@ -134,7 +153,11 @@ fn chosen_landings(remaining: Listing, sides: Sides, fates: [Fate]) -> List<Land
   claim result.size == fates.size
   claim every id, landing in result {
     if fates[id] is :afresh(source) {
-      placing_of(source, remaining, sides).is_landing_of(id, landing)
+      placing = placing_of(source, remaining, sides)
+      placing.is_landing_of(id, landing)
+        and if placing.agrees() {
+          not landing.goes_along and placing.is_as_chosen(id, landing.spot)
+        }
     }
   }
 
@@ -202,6 +225,16 @@ pub spec fn is_put_back(order: Listing, remaining: Listing, sides: Sides, fates:
         if must_stay_ahead(a, b, remaining, sides, fates) { order.precedes(a, b) }
       }
     }
+    and every source: Source {
+      if is_all_from(source, remaining, sides, fates) { keeps_order(sides.list(source), order) }
+    }
+}
+
+// Whether what remains is in this list's order, and no item is placed afresh from another.
+pub spec fn is_all_from(source: Source, remaining: Listing, sides: Sides, fates: [Fate]) -> Bool {
+  placing_of(source, remaining, sides).agrees() and every fate in fates {
+    if fate is :afresh(other) { other == source }
+  }
 }
 
 // Whether the first must precede the second, and neither goes along with its neighbors.

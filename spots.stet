@@ -4,7 +4,7 @@ part proofs/spots
 
 import ./landmarks { Gap, gaps, has_landmarks, is_gap_of }
 import ./nearest { nearest_after, nearest_before }
-import ./numbering { Id, Listing }
+import ./numbering { Id, Listing, keeps_order }
 
 // How many of the remaining items come before an item.
 pub type Spot = Size
@@ -16,10 +16,16 @@ pub data Landing { spot: Spot, goes_along: Bool }
 // stretch of the chosen list, from one unmoved item to the next.
 internal fn landings_of(chosen: Listing, remaining: Listing, is_unmoved: [Bool]) -> List<Landing> {
   proved require has_landmarks(chosen, is_unmoved, remaining)
+
+  spec placing = Placing { chosen, remaining, is_unmoved }
   claim result.size == is_unmoved.size
   claim every id, landing in result {
-    if chosen.holds(id) and not remaining.holds(id) {
-      Placing { chosen, remaining, is_unmoved }.is_landing_of(id, landing)
+    if chosen.holds(id) and not remaining.holds(id) { placing.is_landing_of(id, landing) }
+  }
+
+  claim every id, landing in result {
+    if placing.agrees() and chosen.holds(id) and not remaining.holds(id) {
+      not landing.goes_along and placing.is_as_chosen(id, landing.spot)
     }
   }
 
@@ -35,8 +41,26 @@ internal fn landings_of(chosen: Listing, remaining: Listing, is_unmoved: [Bool])
   earlier = nearest_before(chosen, is_at_home)
   later = nearest_after(chosen, is_at_home)
 
-  spec placing = Placing { chosen, remaining, is_unmoved }
   prove placing.has_gaps(homes, stretches)
+  prove every id in 0..id_count {
+    if placing.agrees() and remains[id] { is_at_home[id] }
+  } by {
+    if homes[id] != stretches[id] {
+      cut = remaining.ids[max(homes[id], stretches[id])]
+      prove is_unmoved[cut] and chosen.precedes(id, cut) != remaining.precedes(id, cut)
+    }
+  }
+
+  prove every id in 0..id_count {
+    if placing.agrees() { not placing.goes_along(id) }
+  }
+
+  prove every id in 0..id_count {
+    if placing.agrees() and chosen.holds(id) and not remains[id] {
+      placing.is_as_chosen(id, spot_at_home(earlier[id], later[id], remaining, is_unmoved))
+    }
+  }
+
   prove every id in 0..id_count {
     if chosen.holds(id) and not remains[id] {
       placing.is_in_home(id, spot_at_home(earlier[id], later[id], remaining, is_unmoved))
@@ -102,6 +126,20 @@ pub spec data Placing { chosen: Listing, remaining: Listing, is_unmoved: List<Bo
 
 pub spec fn Placing.is_landing_of(self, id: Int, landing: Landing) -> Bool {
   @is_spot_of(id, landing.spot) and landing.goes_along == @goes_along(id)
+}
+
+// Whether the chosen list has all that remains, and in the same order.
+pub spec fn Placing.agrees(self) -> Bool {
+  keeps_order(@chosen, @remaining) and every id in 0..@remaining.indexes.size {
+    if @remaining.holds(id) { @chosen.holds(id) }
+  }
+}
+
+// Whether the spot is after just the remaining items that the chosen list has before the id.
+pub spec fn Placing.is_as_chosen(self, id: Int, spot: Int) -> Bool {
+  spot <= @remaining.ids.size and every other in 0..@remaining.indexes.size {
+    if @remaining.holds(other) { @is_before(other, spot) == @chosen.precedes(other, id) }
+  }
 }
 
 // The spot is between the item's neighbors if they carry it, and otherwise in its home.

@@ -55,3 +55,35 @@ proof fn stay_at_home(
 spec fn belongs_after(cut: Int, id: Int, sides: Sides, fates: [Fate]) -> Bool {
   fates.get(id) is some(:afresh(source)) and sides.list(source).precedes(cut, id)
 }
+
+// Spots that follow one list are in its order already, so none of them has to change.
+proof fn spots_are_in_order(
+  source: Source,
+  spots: [Spot],
+  goes_along: [Bool],
+  queues: Queues,
+  remaining: Listing,
+  sides: Sides,
+  fates: [Fate],
+) {
+  require can_be_met(fates, sides), are_queues(queues, sides, fates)
+  require spots.size == fates.size, goes_along.size == fates.size
+  require every id, fate in fates {
+    if fate is :afresh(other) {
+      other == source and placing_of(source, remaining, sides).is_as_chosen(id, spots[id])
+    }
+  }
+
+  claim queues.allow(spots, goes_along)
+
+  prove every a in 0..fates.size {
+    every b in 0..fates.size {
+      if must_precede(a, b, sides, fates) { spots[a] <= spots[b] }
+    }
+  } by {
+    prove sides.list(source).precedes(a, b)
+    if spots[b] < spots[a] {
+      prove placing_of(source, remaining, sides).is_before(remaining.ids[spots[b]], spots[a])
+    }
+  }
+}
