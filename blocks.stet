@@ -74,7 +74,6 @@ internal fn possible_splits(
     is_lost(id, sides, nesting, placers) and may_split(id, nesting, pins)
   }
 
-  proof nested_is_shared(sides, nesting)
   lost = List.filled_by(placers.size, id => have_they_lost(id, sides, nesting, placers))
   our_groups = groups_of(sides.ours, :ours, placers, nesting.ours.is_nested)
   var splits = List<Id>()

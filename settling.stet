@@ -131,12 +131,6 @@ fn slots_of(remaining: Listing, sides: Sides, fates: [Fate]) -> List<Slot> {
   prove every source: Source {
     if is_all_from(source, remaining, sides, fates) { is_within(own_spots, spots) }
   } by {
-    prove every id, fate in fates {
-      if fate is :afresh(_) {
-        placing_of(source, remaining, sides).is_as_chosen(id, own_spots[id])
-      }
-    }
-
     spots_are_in_order(source, own_spots, goes_along, queues, remaining, sides, fates)
   }
 

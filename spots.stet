@@ -45,6 +45,7 @@ internal fn landings_of(chosen: Listing, remaining: Listing, is_unmoved: [Bool])
   prove every id in 0..id_count {
     if placing.agrees() and remains[id] { is_at_home[id] }
   } by {
+    // Otherwise the two lists would disagree about the id and an unmoved item.
     if homes[id] != stretches[id] {
       cut = remaining.ids[max(homes[id], stretches[id])]
       prove is_unmoved[cut] and chosen.precedes(id, cut) != remaining.precedes(id, cut)
@@ -53,12 +54,6 @@ internal fn landings_of(chosen: Listing, remaining: Listing, is_unmoved: [Bool])
 
   prove every id in 0..id_count {
     if placing.agrees() { not placing.goes_along(id) }
-  }
-
-  prove every id in 0..id_count {
-    if placing.agrees() and chosen.holds(id) and not remains[id] {
-      placing.is_as_chosen(id, spot_at_home(earlier[id], later[id], remaining, is_unmoved))
-    }
   }
 
   prove every id in 0..id_count {

@@ -122,7 +122,6 @@ fn arrange(sides: Sides, nesting: Nesting, placers: [Placer], pins: Pins) -> Arr
 
   var splits = possible_splits(sides, nesting, placers, pins), rounds = 0
   loop {
-    invariant every id in splits { id < placers.size and may_split(id, nesting, pins) }
     decreases splits.size
 
     attempt = split_at(splits, sides, nesting, placers, pins)

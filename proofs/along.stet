@@ -97,7 +97,6 @@ proof fn splits_are_carriers(plan: Plan) {
     }
   }
 
-  unfold has_no_idle_split(plan)
   prove every split in 0..plan.seats.size {
     every id in 0..plan.seats.size {
       if plan.goes_with(id, split) { plan.woven().is_carrier(:theirs, split) }
@@ -111,9 +110,7 @@ proof fn neighbor_is_carrier(plan: Plan, id: Int, neighbor: Int) {
   require is_plan(plan), plan.goes_with(id, neighbor)
   claim plan.woven().is_carrier(:theirs, neighbor)
 
-  rider_lands_after(plan, id)
   has_its_ride(plan.setting, plan.blocks, plan.seats, plan.rides, :theirs, id)
-  prove not plan.is_bound(:theirs, id)
   rider_is_carried(plan, :theirs, id)
   (left, right) = plan.carriers(:theirs, id)
   prove plan.woven().is_carried(:theirs, right, id, left)

@@ -149,6 +149,7 @@ spec fn is_later_by<T: Key + Copy>(distance: Int, first: Place<T>?, second: Plac
   second is some(later) and later.index == earlier.index + distance
 }
 
+// Each place is one later than the last, so by induction it's `at` later than the first.
 proof fn counts_from_first<T: Key + Copy>(places: [Place<T>?], at: Int) {
   require are_in_a_row(places), 0 <= at < places.size
   claim is_later_by(at, places[0], places[at])

@@ -46,9 +46,7 @@ proof fn same_one_list<T: Key + Copy>(
   prove keeps_order(plain.sides.list(source), ids)
   same_indexes(items, ids, order)
   prove stands_for(plain.sides.list(source), items, request.list(source))
-      and has_indexes(items, plain.sides.list(source), request.list(source)) by {
-    cases source
-  }
+    and has_indexes(items, plain.sides.list(source), request.list(source))
 }
 
 proof fn same_choices_for_all<T: Key + Copy>(
@@ -91,8 +89,6 @@ proof fn has_just_its_items(
     order.holds(id)
       == (plain.sides.list(source).holds(id)
         and (plain.order.holds(id) or is_found(id, :moved_and_dropped, plain.findings)))
-  } by {
-    cases source
   }
 }
 
@@ -191,9 +187,6 @@ proof fn rider_is_taken_out(
   prove every left in 0..fates.size {
     every right in 0..fates.size { not woven.is_sent_between(own, left, id, right) }
   } by {
-    if woven.is_sent_between(own, left, id, right) {
-      prove plain.order.holds(left) and own_fates[left] is :left_out | :afresh(_)
-      prove is_in_span(left, id, side, plain.order)
-    }
+    if woven.is_sent_between(own, left, id, right) { prove is_in_span(left, id, side, plain.order) }
   }
 }

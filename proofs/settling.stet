@@ -81,7 +81,6 @@ proof fn spots_are_in_order(
       if must_precede(a, b, sides, fates) { spots[a] <= spots[b] }
     }
   } by {
-    prove sides.list(source).precedes(a, b)
     if spots[b] < spots[a] {
       prove placing_of(source, remaining, sides).is_before(remaining.ids[spots[b]], spots[a])
     }
