@@ -1,5 +1,9 @@
 # Notes
 
+## Open questions
+- Does closing up also apply to a disputed item at the very end of their block, where nothing is split off? It's taken to, so a part that doesn't go along with that item is tied to the next survivor instead. `abcdef`, `acfbdew`, `decabf` gives `deacfbw`, with a and b tied to e. Leaving them tied to c would give `dewacfb`.
+- May a long chain of circles close at once, as "Where items land" says? That keeps the time to O(n log n), and a block is still split only where a part goes along. But a part there may stay though it could have gone. Only lists that were built for it have reached this.
+
 ## Rules that must always hold
 Of a plain merge:
 
@@ -51,10 +55,10 @@ Where items land:
 - An item that has one place inside a moved block keeps its place in each side's block. What the other side put after it lands just after it. What that side put before it lands just after the first neighbor, behind any other block that lands there.
 - Their block isn't split between such an item's neighbors if that would part it from either of them, or if their block was itself sent inside another. It closes up there instead.
 - If two blocks were each sent inside the other, theirs stays where it was put and carries ours, and the moves that this breaks are reported as `crossed`. Likewise, part of their block doesn't go along with a disputed item that it carries, and so the block closes up around that item.
-- In a longer circle, it's the last of their blocks or parts that stays. So a block that closes up can make a new circle, and close another. If that's still going on after four rounds, then to keep the time to O(n log n), no part goes along with a disputed item among all the blocks that lead both to and from that circle. A block leads to any that it, or a part of it, was sent inside.
+- In a longer circle, it's the last of their blocks or parts that stays. So a block that closes up can make a new circle, and close another. If that's still going on after four rounds, the new circle's whole tangle closes at once: no part of a block there goes along with another block there. A block leads to any that it, or a part of it, was sent inside, and a tangle is blocks that all lead to each other.
 - What may get inside a block is what the other side put between two of its items, or beside an item that both sides sent to the same place. So may whatever goes along with those, or is inside their block there, which may be an item of the block's own side. Pushing such an item out would part it from its own neighbors.
 - Different items that are sent to the same place don't conflict. A side's go first if they're tied more tightly to the item before that place, or the other side's to the item after it. A tie is tightest to an item that was moved or added along with them, and there's none to an item that has gone elsewhere. The order isn't chosen to avoid a conflict.
-- If the ties favor neither side's items, it goes by those of them that both copies have, leaving aside any that only went along with them. If each side has some, and both copies have all of theirs before all of ours, theirs go first. Otherwise ours do. Blocks stay whole.
+- If the ties favor neither side's items, it goes by those of them that both copies have, leaving aside any that only went along with them. A disputed item counts as ours. If each side has some, and both copies have all of theirs before all of ours, theirs go first. Otherwise ours do. Blocks stay whole.
 - If an item's new neighbor was dropped, it's tied to the next surviving item along. So is an item of theirs whose neighbor was sent to two places, unless it goes along with that one (rule 6).
 
 Choices:

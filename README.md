@@ -176,11 +176,11 @@ The proofs assume what Stet's own libraries claim, and that memory doesn't run o
 - Which items are blamed when several explanations are equally short.
 - That an item goes along with a block that was itself sent inside another, or with a disputed item, and just where between its neighbors it lands.
 - What gets in just before an item that both sides put inside a moved block.
-- How our items and theirs are ordered when they're sent between the same two unmoved items, beyond the rules above.
+- How our items and theirs are ordered when they're sent between the same two unmoved items, beyond the rules above. That includes theirs going first when both copies have them first.
 - Just where an item that's placed afresh lands, between those unmoved items or neighbors, and the order of those that get one spot, beyond the rules above.
 - That choosing one list for every conflict and every move puts those items and the unmoved ones in that list's order, apart from any that went along with both its neighbors.
 - That the order of the choices doesn't matter.
 - The order of the conflicts and of the moves, and the indexes in a `Duplicate`.
 - Items of other types, and the time that each call takes.
 
-tests/rules.tests checks the rules, and compares the whole order with the plain model in tests/model.tests, on every two copies of a four-item list, on 20,000 edits of longer ones, and on 20,000 merges around a moved block. tests/blame.tests checks the blame on every two copies of a five-item list. tests/choice_model.tests compares the whole result of `settle` with a plain model, for all choices on every two copies of a three-item list, and for random ones on 40,000 longer merges. It also chooses each list for everything, on those merges and on every two copies of a four-item list. tests/by_block_model.tests compares the entries with a plain model, after merging and after random choices, on every two copies of a four-item list and on 20,000 longer merges. test/large.stet runs all three calls on lists of a million items, and slow/importer.sh releases a program that uses the package. The gate leaves that one out, so run it by hand after a change.
+tests/rules.tests checks the rules, and compares the whole order with the plain model in tests/model.tests, on every two copies of a four-item list, on 20,000 edits of longer ones, on 20,000 merges around a moved block, and on 10,000 around a block with several disputed items. tests/blame.tests checks the blame on every two copies of a five-item list. tests/choice_model.tests compares the whole result of `settle` with a plain model, for all choices on every two copies of a three-item list, and for random ones on 40,000 longer merges. It also chooses each list for everything, on those merges and on every two copies of a four-item list. tests/by_block_model.tests compares the entries with a plain model, after merging and after random choices, on every two copies of a four-item list and on 20,000 longer merges. test/large.stet runs all three calls on lists of a million items, and slow/importer.sh releases a program that uses the package. The gate leaves that one out, so run it by hand after a change.

@@ -29,8 +29,8 @@ internal fn find_blocks(sides: Sides, placers: [Placer], their_view: [Placer]) -
 }
 
 // Gives the placers that their blocks are found by. They lose each item that was sent to two
-// places, so it's taken as dropped, and its block closes up. But a split is still a neighbor to the
-// parts on either side of it.
+// places, so it's taken as dropped, and its block closes up. But a lost item that's one of the
+// splits is still a neighbor to the parts on either side of it.
 internal fn without_lost(
   sides: Sides,
   nesting: Nesting,

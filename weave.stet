@@ -109,7 +109,7 @@ data Arrangement {
 }
 
 // A part can't go along with a block that it carries, and only linking shows which those are. So
-// this closes each split that no part went along with, and links again.
+// this closes each idle split, which is one that no part went along with, and links again.
 fn arrange(sides: Sides, nesting: Nesting, placers: [Placer], pins: Pins) -> Arrangement {
   proved require is_agreement(sides, nesting, placers) and placers.size < 1 << 32
   proved require are_pins(pins, sides, nesting, placers)
