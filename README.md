@@ -74,10 +74,10 @@ A choice overrides these rules of a merge, which have their numbers from NOTES.m
 | The rule | What a choice can do |
 |-|-|
 | Just the items that neither side dropped appear (1). | Bring back an item that a side dropped, or remove one that a side added. |
-| If only one side changed anything, or both made the same changes, you get that list (2, 9). | Undo one of its moves or additions. |
+| If only one side changed anything, or both made the same changes, you get that list (2). | Undo one of its moves or additions. |
 | An item that was sent to two places goes to ours, and every conflict is reported (4, 7). | Send its item elsewhere, and end the report of it, even if it isn't between its neighbors. |
 | A block stays together, and a side's items keep that side's order (6, 8). | Take its item out of a block or out of that order, or put it inside a block. |
-| An item goes along with two neighbors that moved together (12). | Move the item without them, or one of them without the item. |
+| An item goes along with two neighbors that moved together (11). | Move the item without them, or one of them without the item. |
 
 ## Showing conflicts by block
 `conflicts_by_block(merged)` takes what `merge` or `settle` returned, and gives one entry for each disputed block, in place of a conflict for each of its items. It takes O(n log n) time. This is demo/by_block.stet:

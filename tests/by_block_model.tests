@@ -1,4 +1,4 @@
-// Works out what `conflicts_by_block` returns from the words of NOTES.md. It searches the two
+// Works out what `conflicts_by_block` returns from the words of README.md. It searches the two
 // sides' lists, which the call isn't given, and doesn't use the conflicts' places.
 
 import random
@@ -51,7 +51,7 @@ fn place_of_all(items: [u8], list: [u8]) -> Place<u8>? {
   Place { ..first, before: last.before }
 }
 
-// Rule 19. This doesn't use the model.
+// Rule 18. This doesn't use the model.
 fn check_each_once(merged: Merge<u8>) {
   shown =
     conflicts_by_block(merged).flat_map(entry => entry.items.map(item => (item, entry.kind.name)))

@@ -1,6 +1,6 @@
-// Works out what `settle` returns from the words of NOTES.md, by searching plain lists. Of the
-// package's code, it uses only the plain merge. The rules on order are also checked by themselves,
-// since a model shares any fault in the words that it follows.
+// Works out what `settle` returns from the words of README.md and NOTES.md, by searching plain
+// lists. Of the package's code, it uses only the plain merge. The rules on order are also checked
+// by themselves, since a model shares any fault in the words that it follows.
 
 import random
 import reorder { Choice, Conflict, ConflictKind, Merge, Source, merge, settle }
@@ -206,7 +206,7 @@ fn Case.expected_conflict(self, item: u8, order: [u8]) -> ConflictKind? {
   if @is_crossed(mover, item, order) { :crossed } else { none }
 }
 
-// Rule 16. Only an item that went along with its neighbors is away from its home.
+// Rule 15. Only an item that went along with its neighbors is away from its home.
 fn Case.check_chosen_orders(self, choices: [Choice<u8>], order: [u8]) {
   at_home = @taken_out(choices).filter(choice => {
     order.has(choice.item)
@@ -258,7 +258,7 @@ fn choices_of(list: Source, items: [u8]) -> List<Choice<u8>> {
   items.map(item => Choice { item, list })
 }
 
-// Rules 17 and 18, for each of the three lists. This doesn't use the model's order.
+// Rules 16 and 17, for each of the three lists. This doesn't use the model's order.
 fn Case.check_whole_lists(self) {
   dropped = @base.filter(item => {
     not (@ours.has(item) and @theirs.has(item)) and @plain_conflict(item) is none
@@ -272,7 +272,7 @@ fn Case.check_whole_lists(self) {
   }
 }
 
-// Rule 17 holds whatever is chosen for the undisputed additions.
+// Rule 16 holds whatever is chosen for the undisputed additions.
 fn Case.check_one_list(self, source: Source, for_additions: [Choice<u8>]) {
   chosen = @conflicts_and_moves()
   choices = choices_of(source, chosen) + for_additions
