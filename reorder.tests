@@ -27,6 +27,11 @@ test "a list with a repeated item is refused" {
   expect merge([1, 2], [2, 1], [2, 1, 2]) fails Duplicate { list: :theirs, first: 0, second: 2 }
 }
 
+test "of several repeats, it names the first list's, at the earliest second appearance" {
+  expect outcome("aba", "aa", "bb") fails Duplicate { list: :base, first: 0, second: 2 }
+  expect outcome("ab", "baab", "bb") fails Duplicate { list: :ours, first: 1, second: 2 }
+}
+
 test "lists may be empty" {
   expect outcome("", "", "") == ""
   expect outcome("", "ab", "cd") == "abcd"
@@ -271,6 +276,33 @@ test "a block doesn't open for an item that has only one neighbor in it" {
 
 test "blocks that were each sent into the other are reported" {
   expect outcome("abpqrstcd", "pqrstcabd", "acdbpqrst") == "cabdpqrst, c crossed, d crossed"
+}
+
+test "dragging three items past two counts as moving the two, which can hide a dispute" {
+  (base, ours, theirs) = ("abcdefghijkl", "aefbcdghijkl", "aefghijkbcdl")
+  expect outcome(base, ours, theirs) == "aefghijkbcdl"
+  merged = merge(base.bytes, ours.bytes, theirs.bytes)
+  expect merged.our_moves == "ef".bytes and merged.their_moves == "bcd".bytes
+}
+
+test "an addition can be parted from its neighbors, or land between reversed ones, unreported" {
+  base = ["welcome", "keynote", "budget", "hiring", "roadmap", "lunch", "demo", "close"]
+  ours = [
+    "welcome", "keynote", "budget", "budget-qa", "hiring", "roadmap", "lunch", "demo", "close",
+  ]
+  theirs = ["welcome", "keynote", "hiring", "roadmap", "lunch", "demo", "budget", "close"]
+  merged = merge(base, ours, theirs)
+  expect merged.order
+    == ["welcome", "keynote", "budget-qa", "hiring", "roadmap", "lunch", "demo", "budget", "close"]
+  expect merged.conflicts == []
+
+  expect outcome("abcdefgh", "axbcdefgh", "cdeafghb") == "xcdeafghb"
+  expect outcome("abcdefghij", "abxcdefghij", "efghijcdab") == "efghijcxdab"
+}
+
+test "merging the same copy in again, against the old base, can change the result" {
+  expect outcome("abc", "bac", "cab") == "bca"
+  expect outcome("abc", "bca", "cab") == "cba"
 }
 
 data Talk { room: Int, title: Text }

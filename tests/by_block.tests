@@ -40,6 +40,19 @@ test "a settled item parts its block, and a settled block has no entry" {
   expect entries_of(settle(base, ours, theirs, choices)) == []
 }
 
+test "an addition parts a disputed block's entries, whatever is chosen for it" {
+  (base, ours, theirs) = ("abcdefghijkl".bytes, "aefghbcdijkl".bytes, "aefghijkbxcdl".bytes)
+  both: List<Text> = ["b two_places (5, h, c) (8, k, x)", "cd two_places (6, b, i) (10, x, l)"]
+  merged = merge(base, ours, theirs)
+  expect merged.order == "aefghbxcdijkl".bytes and entries_of(merged) == both
+
+  without_x = settle(base, ours, theirs, [Choice { item: 'x', list: :ours }])
+  expect without_x.order == "aefghbcdijkl".bytes and entries_of(without_x) == both
+
+  their_way = settle(base, ours, theirs, "xcd".bytes.map(item => Choice { item, list: :theirs }))
+  expect their_way.order == "aefghbijkxcdl".bytes and entries_of(their_way) == both[..1]
+}
+
 test "a side that dropped the block has no place" {
   expect entries("abcdefgh", "adefgh", "adefghbc") == ["bc moved_and_dropped none (6, h, none)"]
 }

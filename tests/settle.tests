@@ -62,6 +62,18 @@ test "a move that's back between its neighbors is no longer reported" {
   expect lists.given([theirs_for('d')]) == "abcghefd, g crossed, h crossed"
 }
 
+test "choosing the side that has its way may change nothing, without its neighbors that moved" {
+  crossed = copies("abcdefghij", "adefbcghij", "abcdeghifj")
+  expect crossed.given([]) == "adebcghifj, b crossed, c crossed"
+  expect crossed.given("bc".bytes.map(ours_for)) == "adebcghifj"
+  expect crossed.given("bcf".bytes.map(ours_for)) == "adefbcghij"
+
+  disputed = copies("abcdefgh", "fgbaecdh", "efgabh")
+  expect disputed.given([]) == "fgabeh, b two_places"
+  expect disputed.given([each(ours_for('b'), theirs_for('b'))]) == "fgabeh"
+  expect disputed.given("ab".bytes.map(ours_for)) == "fgbaeh"
+}
+
 test "an undisputed move can be undone, and a move which that crosses is reported" {
   lists = copies("abcdefgh", "ahbcdefg", "cdefabgh")
   expect lists.given([]) == "cdefahbg"
