@@ -9,11 +9,11 @@ import ./numbering { Id, Listing }
 import ./ordering { in_order, is_above_earlier, is_below_later }
 import ./sweeping { is_swept_away, is_swept }
 
-// Whose choice of place an item gets. If it's `both`, the item is called settled, and the merged
+// Whose choice of place an item gets. If it's `both`, the item is called agreed, and the merged
 // list is built around it. If it's `nobody`, the item was dropped.
 pub type Placer = both | ours | theirs | nobody
 
-// An item is settled if it has the same position in both lists, unless a side put it inside a block
+// An item is agreed if it has the same position in both lists, unless a side put it inside a block
 // that the other side took away from there. Any other nested item goes with the block that it's in.
 internal fn choose_placers(sides: Sides, nesting: Nesting) -> List<Placer> {
   proved require is_nesting(nesting, sides)
@@ -83,7 +83,7 @@ fn same_gaps(sides: Sides) -> List<Id> {
 
 // The claims above are written in terms of these definitions, which are never compiled.
 
-// The settled items are those that have one position, and aren't swept away from it. Of the rest,
+// The agreed items are those that have one position, and aren't swept away from it. Of the rest,
 // we get those that we placed, unless they're nested in a block of theirs.
 pub spec fn is_agreement(sides: Sides, nesting: Nesting, placers: [Placer]) -> Bool {
   is_nesting(nesting, sides) and are_placers(sides, placers) and every id, chosen in placers {
@@ -98,7 +98,7 @@ pub spec fn is_agreement(sides: Sides, nesting: Nesting, placers: [Placer]) -> B
   }
 }
 
-// Only dropped items go unplaced. The unmoved items are settled, and both sides have the settled
+// Only dropped items go unplaced. The unmoved items are agreed, and both sides have the agreed
 // ones in one order. Any other item is placed by a side that moved or added it.
 pub spec fn are_placers(sides: Sides, placers: [Placer]) -> Bool {
   placers.size == sides.base.indexes.size

@@ -15,7 +15,7 @@ import ./sweeping { same_hosts }
 // surviving items in that side's list, or none at an end of the list. `without_lost` says which
 // items of theirs don't count.
 //
-// Its gap is between settled items. Blocks in the same gap are ordered by their lean, which is
+// Its gap is between agreed items. Blocks in the same gap are ordered by their lean, which is
 // negative if a block is tied more tightly to the gap's start, and positive if to its end.
 pub data Block { ids: List<Id>, left: Id?, right: Id?, gap: Gap, lean: Int }
 
@@ -162,7 +162,7 @@ fn runs_of(marks: [Bool]) -> List<Run> {
   runs
 }
 
-// How tightly a block is tied to a neighbor. It's `joined` to a settled item that its side moved or
+// How tightly a block is tied to a neighbor. It's `joined` to an agreed item that its side moved or
 // added along with it, and that outweighs a plain tie at its other end.
 table Tie | pull: Int {
   loose   | 0

@@ -1,6 +1,6 @@
 // Finds the moves that the merged list couldn't honor.
 
-import ./agreement { Placer, equal_copies_are_settled, is_agreement }
+import ./agreement { Placer, equal_copies_are_agreed, is_agreement }
 import ./changes { Side, Sides }
 import ./nesting { Nesting, nested_is_shared }
 import ./numbering { Id, Listing }
@@ -43,7 +43,7 @@ internal fn find_conflicts(
   prove if sides.ours.list.ids == sides.theirs.list.ids {
     every placer in placers { placer is :both | :nobody }
   } by {
-    equal_copies_are_settled(sides, nesting, placers)
+    equal_copies_are_agreed(sides, nesting, placers)
   }
 
   our_crossed = crossed_moves(sides.ours, order)
@@ -128,7 +128,7 @@ fn crossed_moves(side: Side, order: Listing) -> List<Bool> {
 // The claims above are written in terms of these definitions, which are never compiled.
 
 // Whether the findings of two places are the survivors that both sides placed and that aren't
-// settled or nested, and those of a drop are the other items that were placed.
+// agreed or nested, and those of a drop are the other items that were placed.
 pub spec fn has_findings(
   sides: Sides,
   nesting: Nesting,

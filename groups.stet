@@ -1,5 +1,5 @@
 // A group is what a caller knows as a block: all that a side chose to put next to each other, even
-// if some of it is settled or nested.
+// if some of it is agreed or nested.
 
 import ./agreement { Placer }
 import ./changes { Side }

@@ -9,7 +9,7 @@ internal fn in_order<T: Ordered + Plain>(values: [T]) -> List<Bool> {
 
   var marks = List<Bool>(), highest: Size = 0
   for at, value in values {
-    // This pass settles the first half of the claim.
+    // This pass covers the first half of the claim.
     invariant marks.size == at
       and every index, mark in marks { mark == is_above_earlier(index, values) }
     invariant highest < max(at, 1) and every earlier in 0..at { values[earlier] <= values[highest] }

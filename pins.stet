@@ -7,7 +7,7 @@ import ./nesting { Nesting }
 import ./numbering { Id }
 import ./sweeping { is_anchor }
 
-// A visitor is a nested item of ours that isn't settled. Its span is what they have between its
+// A visitor is a nested item of ours that isn't agreed. Its span is what they have between its
 // hosts, and `has_visitor` marks its left host. It's pinned along with both hosts, and so is all of
 // a block of theirs that was itself sent inside another.
 pub data Pins { has_visitor: List<Bool>, is_spanned: List<Bool>, is_pinned: List<Bool> }

@@ -288,7 +288,7 @@ pub spec fn reports_just_disputes<T: Key + Copy>(
     and every item in ours + theirs {
       is_moved = merged.our_moves.has(item) or merged.their_moves.has(item)
       is_disputed = is_placed_by_both(item, base, ours, theirs, merged)
-        and not is_settled(item, base, ours, theirs, merged)
+        and not is_agreed(item, base, ours, theirs, merged)
         and not is_nested(item, base, ours, theirs, merged)
       is_reported(item, :two_places, merged) == is_disputed
         and is_reported(item, :moved_and_dropped, merged)
@@ -298,7 +298,7 @@ pub spec fn reports_just_disputes<T: Key + Copy>(
 
 // Whether both sides have the item between the same two unmoved items, and on the same side of
 // everything else that both have there, and it isn't swept away from there.
-pub spec fn is_settled<T: Key + Copy>(
+pub spec fn is_agreed<T: Key + Copy>(
   item: T,
   base: [T],
   ours: [T],

@@ -1,11 +1,11 @@
-// Combines the settled items and both sides' blocks into one order.
+// Combines the agreed items and both sides' blocks into one order.
 //
 // It gives every survivor a slot, and sorts by those. So wherever a block goes, no item can be lost
-// or repeated, and the settled items can't change their order.
+// or repeated, and the agreed items can't change their order.
 
 part proofs/weave, proofs/places, proofs/riders, proofs/along, proofs/together
 
-import ./agreement { Placer, are_placers, equal_copies_are_settled, is_agreement }
+import ./agreement { Placer, are_placers, equal_copies_are_agreed, is_agreement }
 import ./blocks {
   Block, are_blocks, find_blocks, is_lost, is_outsider, is_view_of, is_whole, may_split,
   possible_splits, pull_of, side_of, stance_of, without_lost,
@@ -70,7 +70,7 @@ internal fn weave(sides: Sides, nesting: Nesting, placers: [Placer]) -> Listing 
     spot_of(blocks[index], rides[index], sides.ours.list, placers, yielded)
   })
 
-  slots = with_settled(block_slots(blocks, spots, chains), sides.ours.list, placers)
+  slots = with_agreed(block_slots(blocks, spots, chains), sides.ours.list, placers)
   order = Listing.of(sorted_survivors(placers, slots), placers.size)
 
   spec plan = Plan {
@@ -90,7 +90,7 @@ internal fn weave(sides: Sides, nesting: Nesting, placers: [Placer]) -> Listing 
   proof slots_follow_plan(plan, slots)
   proof plan_is_right(plan)
   prove if sides.ours.list.ids == sides.theirs.list.ids { order.ids == sides.ours.list.ids } by {
-    equal_copies_are_settled(sides, nesting, placers)
+    equal_copies_are_agreed(sides, nesting, placers)
     same_order(sides.ours.list, order.ids)
   }
 
@@ -98,7 +98,7 @@ internal fn weave(sides: Sides, nesting: Nesting, placers: [Placer]) -> Listing 
 }
 
 // Both sides' blocks, and what carries what. A block is riding if it was spliced into a chain, or
-// lands after a settled item.
+// lands after an agreed item.
 data Arrangement {
   their_view: List<Placer>,
   blocks: List<Block>,
@@ -187,7 +187,7 @@ fn Arrangement.carriers(self, placers: [Placer]) -> List<Bool> {
   marks
 }
 
-// A settled item is in no chain, so a block that lands just after one goes first in that gap.
+// An agreed item is in no chain, so a block that lands just after one goes first in that gap.
 fn spot_of(
   block: Block,
   ride: Ride?,
@@ -208,8 +208,8 @@ fn spot_of(
   }
 }
 
-// A settled item starts its gap.
-fn with_settled(take slots: List<Slot>, ours: Listing, placers: [Placer]) -> List<Slot> {
+// An agreed item starts its gap.
+fn with_agreed(take slots: List<Slot>, ours: Listing, placers: [Placer]) -> List<Slot> {
   proved require slots.size == placers.size and ours.indexes.size == placers.size
   claim result.size == placers.size
   claim every id, slot in result {

@@ -36,7 +36,7 @@ proof fn in_order_has_one_position(sides: Sides, alike: [Id], their_indexes: [Si
   }
 }
 
-pub proof fn equal_copies_are_settled(sides: Sides, nesting: Nesting, placers: [Placer]) {
+pub proof fn equal_copies_are_agreed(sides: Sides, nesting: Nesting, placers: [Placer]) {
   require is_agreement(sides, nesting, placers), sides.ours.list.ids == sides.theirs.list.ids
   claim every id, placer in placers {
     placer == if sides.ours.list.holds(id) { :both } else { :nobody }

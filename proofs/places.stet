@@ -23,7 +23,7 @@ spec fn Plan.block(self, id: Int) -> Int { block_of(id, @seats) }
 
 spec fn Plan.ahead(self, id: Int) -> Int { ahead_of(@block(id), @rides) }
 
-// Whether the id's block was spliced into a chain, or lands after a settled item.
+// Whether the id's block was spliced into a chain, or lands after an agreed item.
 spec fn Plan.is_riding(self, id: Int) -> Bool {
   @is_rider.get(@block(id)) == true or @placer(@ahead(id)) == :both
 }
@@ -133,7 +133,7 @@ spec fn has_spots(plan: Plan) -> Bool {
   }
 }
 
-// Whether the order has the settled items as we do, and the chains in their gaps.
+// Whether the order has the agreed items as we do, and the chains in their gaps.
 spec fn follows_plan(plan: Plan) -> Bool {
   (placers, ours, order) = (plan.setting.placers, plan.list(:ours), plan.order)
   order.indexes.size == placers.size and every a, placer in placers {

@@ -293,6 +293,6 @@ proof fn same_disputes<T: Key + Copy>(
   }
 
   prove every id, item in items {
-    is_settled(item, base, ours, theirs, merged) == (placers[id] == :both)
+    is_agreed(item, base, ours, theirs, merged) == (placers[id] == :both)
   }
 }

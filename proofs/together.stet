@@ -101,7 +101,7 @@ proof fn intruder_is_the_other_sides(plan: Plan, own: Placer, a: Int, id: Int, b
 
 // A block that's joined to the start of its gap leans there. Only one that's joined there too can
 // go before it, unless it's joined at both ends.
-proof fn block_after_settled(plan: Plan, own: Placer, a: Int, id: Int, b: Int) {
+proof fn block_after_agreed(plan: Plan, own: Placer, a: Int, id: Int, b: Int) {
   require stays_between(plan, own, a, id, b), plan.placer(a) == :both, plan.placer(b) == own
   claim plan.woven().may_get_inside(own, a, id, b)
 
@@ -130,7 +130,7 @@ proof fn block_after_settled(plan: Plan, own: Placer, a: Int, id: Int, b: Int) {
 }
 
 // The same holds at the end of a gap.
-proof fn block_before_settled(plan: Plan, own: Placer, a: Int, id: Int, b: Int) {
+proof fn block_before_agreed(plan: Plan, own: Placer, a: Int, id: Int, b: Int) {
   require stays_between(plan, own, a, id, b), plan.placer(a) == own, plan.placer(b) == :both
   claim plan.woven().may_get_inside(own, a, id, b)
 
@@ -181,7 +181,7 @@ proof fn intruder_leans_later(plan: Plan, own: Placer, a: Int, id: Int, b: Int) 
   sits_in_its_block(plan, opposite(own), id)
 }
 
-proof fn block_between_settled(plan: Plan, own: Placer, a: Int, id: Int, b: Int) {
+proof fn block_between_agreed(plan: Plan, own: Placer, a: Int, id: Int, b: Int) {
   require stays_between(plan, own, a, id, b), plan.placer(a) == :both, plan.placer(b) == :both
   claim plan.woven().may_get_inside(own, a, id, b)
 
@@ -213,7 +213,7 @@ proof fn intruder_is_inside_host(
   }
 }
 
-// The cases go by how the pair is held together: in one block, bound to hosts, or beside a settled
+// The cases go by how the pair is held together: in one block, bound to hosts, or beside an agreed
 // item.
 proof fn intruder_is_allowed(plan: Plan, own: Placer, a: Int, id: Int, b: Int) {
   require intrudes(plan, own, a, id, b)
@@ -242,11 +242,11 @@ proof fn intruder_is_allowed(plan: Plan, own: Placer, a: Int, id: Int, b: Int) {
     if plan.order.precedes(plan.ahead(id), a) { only_riders_come_first(plan, a, id) }
     rider_is_allowed(plan, own, a, id, b)
   } else if plan.placer(b) == own {
-    block_after_settled(plan, own, a, id, b)
+    block_after_agreed(plan, own, a, id, b)
   } else if plan.placer(a) == own {
-    block_before_settled(plan, own, a, id, b)
+    block_before_agreed(plan, own, a, id, b)
   } else {
-    block_between_settled(plan, own, a, id, b)
+    block_between_agreed(plan, own, a, id, b)
   }
 }
 

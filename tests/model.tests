@@ -13,17 +13,17 @@ pub data Proposal {
   guests: List<u8> = [],
 }
 
-// Items that one side put next to each other, none of them settled or a guest. `follows` is the
-// nearest settled item before them. If they go along with their neighbors, they land just after
+// Items that one side put next to each other, none of them agreed or a guest. `follows` is the
+// nearest agreed item before them. If they go along with their neighbors, they land just after
 // `ahead`.
 data Run { items: List<u8>, left: u8?, right: u8?, follows: u8?, lean: Int, ahead: u8? }
 
-// `settled` has the items that both sides have in the same place.
-pub fn expected_order(ours: Proposal, theirs: Proposal, settled: [u8]) -> List<u8> {
-  our_runs = ours.runs(theirs, settled)
-  (riders, staying) = riders_and_rest(ours, theirs, settled)
+// `agreed` has the items that both sides have in the same place.
+pub fn expected_order(ours: Proposal, theirs: Proposal, agreed: [u8]) -> List<u8> {
+  our_runs = ours.runs(theirs, agreed)
+  (riders, staying) = riders_and_rest(ours, theirs, agreed)
   var order = List<u8>()
-  for anchor in [none] + settled.map(item => some(item)) {
+  for anchor in [none] + agreed.map(item => some(item)) {
     if anchor is some(item) { order.push(item) }
     here = staying.filter(run => run.follows == anchor).sorted_by(run => run.lean)
     for tied in here.chunks_by(run => run.lean) {
@@ -39,8 +39,8 @@ pub fn expected_order(ours: Proposal, theirs: Proposal, settled: [u8]) -> List<u
 
 // A run stays where it was put if it would be carried by itself. One that's beside a guest has to
 // go with it.
-fn riders_and_rest(ours: Proposal, theirs: Proposal, settled: [u8]) -> (List<Run>, List<Run>) {
-  runs = ours.runs(theirs, settled) + theirs.runs(ours, settled)
+fn riders_and_rest(ours: Proposal, theirs: Proposal, agreed: [u8]) -> (List<Run>, List<Run>) {
+  runs = ours.runs(theirs, agreed) + theirs.runs(ours, agreed)
   guests = ours.guests + theirs.guests
   var riders = List<Run>(), staying = List<Run>()
   for run in runs.sorted_by(run => not run.is_beside(guests)) {
@@ -67,10 +67,10 @@ fn Run.is_beside(self, items: [u8]) -> Bool { items.any(item => @left == item or
 
 // Their proposal, without the items that they lost. One stays if it's a neighbor of a run that was
 // sent into one of our blocks, as a whole, and such a run goes along with it.
-pub fn Proposal.closed_up(self, ours: Proposal, settled: [u8]) -> Proposal {
-  var theirs = @split_beside(@runs(ours, settled).filter(run => run.ahead is not none))
+pub fn Proposal.closed_up(self, ours: Proposal, agreed: [u8]) -> Proposal {
+  var theirs = @split_beside(@runs(ours, agreed).filter(run => run.ahead is not none))
   loop {
-    (riders, _) = riders_and_rest(ours, theirs, settled)
+    (riders, _) = riders_and_rest(ours, theirs, agreed)
     closed = theirs.split_beside(riders)
     if closed == theirs { return closed }
     theirs = closed
@@ -84,24 +84,24 @@ fn Proposal.split_beside(self, runs: [Run]) -> Proposal {
   Proposal { ..self, survivors }
 }
 
-fn Proposal.runs(self, other: Proposal, settled: [u8]) -> List<Run> {
+fn Proposal.runs(self, other: Proposal, agreed: [u8]) -> List<Run> {
   @survivors
-    .split_where(item => settled.has(item) or @guests.has(item) or not @placed.has(item))
+    .split_where(item => agreed.has(item) or @guests.has(item) or not @placed.has(item))
     .filter(items => not items.is_empty())
     .map(items => {
       start = @survivors.find(items[0]) else panic("a run is part of the list")
       left = copy @survivors[..start].last()
       right = copy @survivors[start + items.size..].first()
-      follows = copy @survivors[..start].last_where(item => settled.has(item))
-      lean = @tie(right, settled) - @tie(left, settled)
+      follows = copy @survivors[..start].last_where(item => agreed.has(item))
+      lean = @tie(right, agreed) - @tie(left, agreed)
       run = Run { items, left, right, follows, lean, ahead: none }
-      Run { ..run, ahead: @landing(run, other, settled) }
+      Run { ..run, ahead: @landing(run, other, agreed) }
     })
 }
 
-fn Proposal.landing(self, run: Run, other: Proposal, settled: [u8]) -> u8? {
+fn Proposal.landing(self, run: Run, other: Proposal, agreed: [u8]) -> u8? {
   // The other side's guests that can't stay where they are without their neighbors.
-  visitors = other.guests.filter(item => not settled.has(item))
+  visitors = other.guests.filter(item => not agreed.has(item))
   if not run.is_beside(@placed) {
     if visitors.any(guest => @would_tear(run, guest, other)) { return none }
     return other.first_in_one_block(try run.left, try run.right, [])
@@ -109,7 +109,7 @@ fn Proposal.landing(self, run: Run, other: Proposal, settled: [u8]) -> u8? {
 
   if not run.is_beside(@guests) { return none }
   (left, right) = try @neighbors(run.items[0])
-  must_go = @stretch(left, right).any(item => @guests.has(item) and not settled.has(item))
+  must_go = @stretch(left, right).any(item => @guests.has(item) and not agreed.has(item))
   first = try other.first_in_one_block(left, right, if must_go { other.lost } else { [] })
   if run.left is some(guest) and @guests.has(guest) { guest } else { first }
 }
@@ -138,9 +138,9 @@ fn Proposal.stretch(self, a: u8, b: u8) -> [u8] {
 }
 
 // A tie to an item that was placed along with the run counts for more than two others.
-fn Proposal.tie(self, neighbor: u8?, settled: [u8]) -> Int {
+fn Proposal.tie(self, neighbor: u8?, agreed: [u8]) -> Int {
   item = neighbor else return 1
-  if not settled.has(item) { 0 } else if @placed.has(item) { 10 } else { 1 }
+  if not agreed.has(item) { 0 } else if @placed.has(item) { 10 } else { 1 }
 }
 
 // Whichever of the two comes first, if this side placed them both, and all that's between them but

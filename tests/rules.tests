@@ -30,7 +30,7 @@ fn check_merge(base: [u8], ours: [u8], theirs: [u8]) {
   case.check_choices(case.theirs, case.ours)
 
   disputed = ours.filter(item => case.expected_conflict(item) == :two_places)
-  settled = ours.filter(item => theirs.has(item) and case.is_settled(item))
+  agreed = ours.filter(item => theirs.has(item) and case.is_agreed(item))
   our_guests = ours.filter(item => case.is_nested(item, case.ours, case.theirs))
   their_guests = theirs.filter(item => {
     case.is_nested(item, case.theirs, case.ours) and not our_guests.has(item)
@@ -38,7 +38,7 @@ fn check_merge(base: [u8], ours: [u8], theirs: [u8]) {
 
   our_proposal = Proposal { ..case.proposal(case.ours, []), guests: our_guests }
   their_whole = Proposal { ..case.proposal(case.theirs, disputed), guests: their_guests }
-  their_proposal = their_whole.closed_up(our_proposal, settled)
+  their_proposal = their_whole.closed_up(our_proposal, agreed)
   (our_layout, their_layout) = (layout(our_proposal), layout(their_proposal))
   case.check_splits(their_layout, our_layout)
   case.check_blocks(our_layout, their_layout)
@@ -47,7 +47,7 @@ fn check_merge(base: [u8], ours: [u8], theirs: [u8]) {
   case.check_places(their_layout, our_layout)
   case.check_carrying(our_layout, their_layout)
   case.check_carrying(their_layout, our_layout)
-  expect merged.order == expected_order(our_proposal, their_proposal, settled)
+  expect merged.order == expected_order(our_proposal, their_proposal, agreed)
 }
 
 fn Case.survives(self, item: u8) -> Bool {
@@ -114,13 +114,13 @@ fn Case.expected_conflict(self, item: u8) -> reorder.ConflictKind? {
   if not @survives(item) { return :moved_and_dropped }
   if placers.size == 2 {
     is_nested = @is_nested(item, @ours, @theirs) or @is_nested(item, @theirs, @ours)
-    return if is_nested or @is_settled(item) { none } else { :two_places }
+    return if is_nested or @is_agreed(item) { none } else { :two_places }
   }
 
   if @base.has(item) and not @is_between_neighbors(placers[0], item) { :crossed } else { none }
 }
 
-fn Case.is_settled(self, item: u8) -> Bool {
+fn Case.is_agreed(self, item: u8) -> Bool {
   if not @has_one_gap(item) { return false }
   if @is_swept_away(item, @ours, @theirs) or @is_swept_away(item, @theirs, @ours) { return false }
   not @ours.list.any(other => @disagrees(item, other) and @has_one_gap(other))
