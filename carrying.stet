@@ -1,20 +1,20 @@
-// Finds the blocks that go along with their neighbors, because the other side has both of those in
-// one group. Such a block is a rider.
+// Finds the pieces that go along with their neighbors, because the other side has both of those in
+// one block. Such a piece is a rider.
 
 part proofs/carrying
 
 import ./agreement { Placer, is_agreement }
-import ./blocks { Block, are_blocks, guests_of, is_their_view, side_of, stance_of, view_of }
+import ./pieces { Piece, are_pieces, guests_of, is_their_view, side_of, stance_of, view_of }
 import ./changes { Sides }
-import ./groups { Stance, groups_of }
+import ./blocks { Stance, blocks_of }
 import ./landmarks { Gap }
 import ./nesting { Nesting, agrees_between, nested_is_shared }
 import ./numbering { Id, Listing }
 import ./pins { Pins, are_pins }
 import ./sweeping { Neighbors, is_anchor, is_sent_into, keeps_nothing_between, same_hosts }
 
-// A rider lands just after `ahead`. It's bound if its group has an item that's in the other side's
-// group too. Then it has to go, or it would be parted from that item.
+// A rider lands just after `ahead`. It's bound if its block has an item that's in the other side's
+// block too. Then it has to go, or it would be parted from that item.
 pub data Ride { ahead: Id, is_bound: Bool }
 
 internal fn find_rides(
@@ -23,61 +23,61 @@ internal fn find_rides(
   placers: [Placer],
   pins: Pins,
   their_view: [Placer],
-  blocks: [Block],
+  pieces: [Piece],
 ) -> List<Ride?> {
   proved require Setting { sides, nesting, placers, pins, their_view }.is_valid()
-  proved require are_blocks(sides, placers, their_view, blocks)
-  claim result.size == blocks.size
-  claim every index, block in blocks {
-    Setting { sides, nesting, placers, pins, their_view }.is_ride(result[index], block)
+  proved require are_pieces(sides, placers, their_view, pieces)
+  claim result.size == pieces.size
+  claim every index, piece in pieces {
+    Setting { sides, nesting, placers, pins, their_view }.is_ride(result[index], piece)
   }
 
   proof nested_is_shared(sides, nesting)
-  our_groups = groups_of(sides.ours, :ours, placers, nesting.ours.is_nested)
-  their_groups = groups_of(sides.theirs, :theirs, their_view, nesting.theirs.is_nested)
-  blocks.map(block => {
-    (left, id, right) = (try block.left, block.ids[0], try block.right)
+  our_blocks = blocks_of(sides.ours, :ours, placers, nesting.ours.is_nested)
+  their_blocks = blocks_of(sides.theirs, :theirs, their_view, nesting.theirs.is_nested)
+  pieces.map(piece => {
+    (left, id, right) = (try piece.left, piece.ids[0], try piece.right)
     if placers[id] == :ours {
-      if our_groups[left] is none and our_groups[right] is none {
-        return free_ride(left, right, their_groups, sides.theirs.list)
+      if our_blocks[left] is none and our_blocks[right] is none {
+        return free_ride(left, right, their_blocks, sides.theirs.list)
       }
 
-      // Their group may be split between the hosts, and then only a visitor takes the block there.
+      // Their block may be split between the hosts, and then only a visitor takes the piece there.
       hosts = try nesting.ours.hosts[id]
-      if their_groups[hosts.left] != their_groups[hosts.right]
+      if their_blocks[hosts.left] != their_blocks[hosts.right]
           and not pins.has_visitor[hosts.left] {
         return none
       }
 
-      bound_ride(left, hosts, our_groups, sides.theirs.list)
+      bound_ride(left, hosts, our_blocks, sides.theirs.list)
     } else {
-      if their_groups[left] is none and their_groups[right] is none {
-        if pins.hold(left, block.ids, right) { return none }
-        return free_ride(left, right, our_groups, sides.ours.list)
+      if their_blocks[left] is none and their_blocks[right] is none {
+        if pins.hold(left, piece.ids, right) { return none }
+        return free_ride(left, right, our_blocks, sides.ours.list)
       }
 
       // In a circle, it's theirs that stays.
       hosts = try nesting.theirs.hosts[id]
       if nesting.circles.is_member[hosts.left] { return none }
-      bound_ride(left, hosts, their_groups, sides.ours.list)
+      bound_ride(left, hosts, their_blocks, sides.ours.list)
     }
   })
 }
 
-fn free_ride(left: Id, right: Id, other_groups: [Gap?], other: Listing) -> Ride? {
-  proved require left < other_groups.size and right < other_groups.size
-  proved require every id, group in other_groups { group is none or other.holds(id) }
+fn free_ride(left: Id, right: Id, other_blocks: [Gap?], other: Listing) -> Ride? {
+  proved require left < other_blocks.size and right < other_blocks.size
+  proved require every id, block in other_blocks { block is none or other.holds(id) }
 
-  if other_groups[left] is none or other_groups[left] != other_groups[right] { return none }
+  if other_blocks[left] is none or other_blocks[left] != other_blocks[right] { return none }
   Ride { ahead: first_of(left, right, other), is_bound: false }
 }
 
-// The group's first block lands where the whole group would, and each later one follows the item
+// The block's first piece lands where the whole block would, and each later one follows the item
 // that it came after.
-fn bound_ride(left: Id, hosts: Neighbors, own_groups: [Gap?], other: Listing) -> Ride {
-  proved require left < own_groups.size and other.holds(hosts.left) and other.holds(hosts.right)
+fn bound_ride(left: Id, hosts: Neighbors, own_blocks: [Gap?], other: Listing) -> Ride {
+  proved require left < own_blocks.size and other.holds(hosts.left) and other.holds(hosts.right)
 
-  ahead = if own_groups[left] is none { first_of(hosts.left, hosts.right, other) } else { left }
+  ahead = if own_blocks[left] is none { first_of(hosts.left, hosts.right, other) } else { left }
   Ride { ahead, is_bound: true }
 }
 
@@ -118,11 +118,11 @@ pub spec fn Setting.hosts(self, own: Placer, id: Int) -> Neighbors? {
   guests_of(own, @nesting).hosts.get(id) else none
 }
 
-// Whether the id has hosts, and would be bound to them if it shared its group.
+// Whether the id has hosts, and would be bound to them if it shared its block.
 pub spec fn Setting.goes(self, own: Placer, id: Int) -> Bool {
   @hosts(own, id) is some(pair)
     and if own == :ours {
-      @stance(:theirs).has_grouped(pair.left, pair.right)
+      @stance(:theirs).are_together(pair.left, pair.right)
         or @pins.has_visitor.get(pair.left) == true
     } else {
       @nesting.circles.is_member.get(pair.left) != true
@@ -133,16 +133,16 @@ pub spec fn Setting.first(self, own: Placer, a: Int, b: Int) -> Int {
   if @list(own).precedes(a, b) { a } else { b }
 }
 
-pub spec fn Setting.is_ride(self, ride: Ride?, block: Block) -> Bool {
-  own = block.owner(@placers)
+pub spec fn Setting.is_ride(self, ride: Ride?, piece: Piece) -> Bool {
+  own = piece.owner(@placers)
   other = opposite(own)
-  left = block.left else return ride is none
-  right = block.right else return ride is none
+  left = piece.left else return ride is none
+  right = piece.right else return ride is none
   if not @stance(own).has_chosen(left) and not @stance(own).has_chosen(right) {
-    is_held = own == :theirs and @pins.holds(left, block.ids, right)
-    if is_held or not @stance(other).has_grouped(left, right) { return ride is none }
+    is_held = own == :theirs and @pins.holds(left, piece.ids, right)
+    if is_held or not @stance(other).are_together(left, right) { return ride is none }
     ride is some(found) and not found.is_bound and found.ahead == @first(other, left, right)
-  } else if @hosts(own, block.first()) is some(pair) and @goes(own, block.first()) {
+  } else if @hosts(own, piece.first()) is some(pair) and @goes(own, piece.first()) {
     ahead = if @stance(own).has_chosen(left) { left } else { @first(other, pair.left, pair.right) }
     ride is some(found) and found.is_bound and found.ahead == ahead
   } else {

@@ -1,12 +1,11 @@
 // Finds the splits that are part of a circle. A block leads to any that it, or a part of it, was
 // sent inside, and a tangle is blocks that all lead to each other.
 
-import ./changes { Side, Sides }
+import ./blocks { whole_blocks_of }
+import ./changes { Sides }
 import ./components { components_of }
-import ./nearest { nearest_before }
 import ./nesting { Nesting, is_nesting }
 import ./numbering { Id }
-import ./sweeping { anchors }
 
 // Leaves out each of the splits that's in one tangle with an idle one. A split is in a tangle if
 // both sides' blocks that have it are.
@@ -16,8 +15,8 @@ internal fn untangled(splits: [Id], idle: [Id], sides: Sides, nesting: Nesting) 
   claim result.size <= splits.size and every id in result { splits.has(id) }
 
   per_side = sides.base.indexes.size + 1
-  ours = block_numbers(sides.ours, sides.theirs)
-  theirs = block_numbers(sides.theirs, sides.ours).map(number => per_side + number)
+  ours = whole_blocks_of(sides.ours, sides.theirs)
+  theirs = whole_blocks_of(sides.theirs, sides.ours).map(number => per_side + number)
   var leads = (splits + idle).map(id => (theirs[id], ours[id]))
   for id in 0..ours.size {
     if nesting.ours.hosts[id] is some(pair) { leads.push((ours[id], theirs[pair.left])) }
@@ -30,13 +29,4 @@ internal fn untangled(splits: [Id], idle: [Id], sides: Sides, nesting: Nesting) 
     tangle = tangles[theirs[id]]
     tangles[ours[id]] != tangle or not closing.has(tangle)
   })
-}
-
-// Numbers each id's block by the anchor before it. Here a block has its lost items too.
-fn block_numbers(side: Side, other: Side) -> List<Int> {
-  proved require side.changes.size == other.changes.size
-  proved require side.changes.size == side.list.indexes.size
-  claim result.size == side.changes.size and every number in result { 0 <= number <= result.size }
-
-  nearest_before(side.list, anchors(side, other)).map(found => found else side.changes.size)
 }

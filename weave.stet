@@ -1,22 +1,22 @@
-// Combines the agreed items and both sides' blocks into one order.
+// Combines the agreed items and both sides' pieces into one order.
 //
-// It gives every survivor a slot, and sorts by those. So wherever a block goes, no item can be lost
+// It gives every survivor a slot, and sorts by those. So wherever a piece goes, no item can be lost
 // or repeated, and the agreed items can't change their order.
 
 part proofs/weave, proofs/places, proofs/riders, proofs/along, proofs/together
 
 import ./agreement { Placer, are_placers, equal_copies_are_agreed, is_agreement }
-import ./blocks {
-  Block, are_blocks, find_blocks, is_lost, is_outsider, is_view_of, is_whole, may_split,
+import ./pieces {
+  Piece, are_pieces, find_pieces, is_lost, is_outsider, is_view_of, is_whole, may_split,
   possible_splits, pull_of, side_of, stance_of, without_lost,
 }
 import ./carrying {
-  Ride, Setting, find_rides, group_is_one_stretch, has_its_role, hosts_are_chosen, opposite,
+  Ride, Setting, find_rides, block_is_one_stretch, has_its_role, hosts_are_chosen, opposite,
   shared_keep_order, stop_is_in_host, stretch_has_one_pair,
 }
 import ./chains {
-  Chains, Layout, Seat, ahead_of, are_apart, are_chains, are_heights, are_seats, block_of,
-  has_had_its_turn, holds_blocks, is_bound, is_tied, link, nests_blocks, seats_of, seats_riders,
+  Chains, Layout, Seat, ahead_of, are_apart, are_chains, are_heights, are_seats, piece_of,
+  has_had_its_turn, holds_pieces, is_bound, is_tied, link, nests_pieces, seats_of, seats_riders,
 }
 import ./changes { Sides }
 import ./circles { member_leads_on }
@@ -28,10 +28,10 @@ import ./sweeping { Neighbors, is_sent_into, keeps_nothing_between }
 import ./tangles { untangled }
 import ./yielding { Destination, find_yields }
 
-// An item's spot, and a rank that keeps a block in order, and ours before theirs.
+// An item's spot, and a rank that keeps a piece in order, and ours before theirs.
 type Slot = (Gap, Int, Bool, Size)
 
-// What a chain gets from its first block. One of ours yields if it follows theirs that have the
+// What a chain gets from its first piece. One of ours yields if it follows theirs that have the
 // same gap and lean.
 data Spot { gap: Gap, lean: Int, yields: Bool }
 
@@ -62,20 +62,20 @@ internal fn weave(sides: Sides, nesting: Nesting, placers: [Placer]) -> Listing 
   if sides.ours.list.ids == sides.base.ids { return sides.theirs.list }
 
   pins = find_pins(sides, nesting, placers)
-  Arrangement { their_view, blocks, seats, rides, chains, is_riding } =
+  Arrangement { their_view, pieces, seats, rides, chains, is_riding } =
     arrange(sides, nesting, placers, pins)
   spec setting = Setting { sides, nesting, placers, pins, their_view }
-  yielded = find_yields(sides, placers, blocks, seats, is_riding)
-  spots = List.filled_by(blocks.size, index => {
-    spot_of(blocks[index], rides[index], sides.ours.list, placers, yielded)
+  yielded = find_yields(sides, placers, pieces, seats, is_riding)
+  spots = List.filled_by(pieces.size, index => {
+    spot_of(pieces[index], rides[index], sides.ours.list, placers, yielded)
   })
 
-  slots = with_agreed(block_slots(blocks, spots, chains), sides.ours.list, placers)
+  slots = with_agreed(piece_slots(pieces, spots, chains), sides.ours.list, placers)
   order = Listing.of(sorted_survivors(placers, slots), placers.size)
 
   spec plan = Plan {
     setting,
-    blocks,
+    pieces,
     seats,
     rides,
     yielded,
@@ -97,11 +97,11 @@ internal fn weave(sides: Sides, nesting: Nesting, placers: [Placer]) -> Listing 
   order
 }
 
-// Both sides' blocks, and what carries what. A block is riding if it was spliced into a chain, or
+// Both sides' pieces, and what carries what. A piece is riding if it was spliced into a chain, or
 // lands after an agreed item.
 data Arrangement {
   their_view: List<Placer>,
-  blocks: List<Block>,
+  pieces: List<Piece>,
   seats: List<Seat?>,
   rides: List<Ride?>,
   chains: Chains,
@@ -153,49 +153,49 @@ fn split_at(
   }
 
   their_view = without_lost(sides, nesting, placers, splits)
-  blocks = find_blocks(sides, placers, their_view)
-  proof blocks_are_apart(sides, placers, their_view, blocks)
-  seats = seats_of(blocks, placers.size)
-  rides = find_rides(sides, nesting, placers, pins, their_view, blocks)
+  pieces = find_pieces(sides, placers, their_view)
+  proof pieces_are_apart(sides, placers, their_view, pieces)
+  seats = seats_of(pieces, placers.size)
+  rides = find_rides(sides, nesting, placers, pins, their_view, pieces)
   spec setting = Setting { sides, nesting, placers, pins, their_view }
-  proof riders_are_lower(setting, blocks, seats, rides)
-  chains = link(blocks, seats, rides, proof_only(heights_of(setting, blocks)))
-  is_riding = List.filled_by(blocks.size, index => {
+  proof riders_are_lower(setting, pieces, seats, rides)
+  chains = link(pieces, seats, rides, proof_only(heights_of(setting, pieces)))
+  is_riding = List.filled_by(pieces.size, index => {
     chains.is_rider[index] or (rides[index] is some(ride) and placers[ride.ahead] == :both)
   })
 
-  Arrangement { their_view, blocks, seats, rides, chains, is_riding }
+  Arrangement { their_view, pieces, seats, rides, chains, is_riding }
 }
 
-// Marks both neighbors of each block of theirs that went along with those.
+// Marks both neighbors of each piece of theirs that went along with those.
 fn Arrangement.carriers(self, placers: [Placer]) -> List<Bool> {
-  proved require are_apart(@blocks, placers.size)
-  proved require @rides.size == @blocks.size and @is_riding.size == @blocks.size
+  proved require are_apart(@pieces, placers.size)
+  proved require @rides.size == @pieces.size and @is_riding.size == @pieces.size
   claim result.size == placers.size
   claim every id, mark in result {
     if mark { @carries_a_part(id, placers) }
   }
 
   var marks = List.filled(placers.size, false)
-  for index, block in @blocks {
-    if placers[block.ids[0]] == :theirs and @is_riding[index] and @rides[index]?.is_bound == false {
-      if block.left is some(id) { marks[id] = true }
-      if block.right is some(id) { marks[id] = true }
+  for index, piece in @pieces {
+    if placers[piece.ids[0]] == :theirs and @is_riding[index] and @rides[index]?.is_bound == false {
+      if piece.left is some(id) { marks[id] = true }
+      if piece.right is some(id) { marks[id] = true }
     }
   }
 
   marks
 }
 
-// An agreed item is in no chain, so a block that lands just after one goes first in that gap.
+// An agreed item is in no chain, so a piece that lands just after one goes first in that gap.
 fn spot_of(
-  block: Block,
+  piece: Piece,
   ride: Ride?,
   ours: Listing,
   placers: [Placer],
   yielded: Set<Destination>,
 ) -> Spot {
-  proved require 0 <= block.first() < placers.size
+  proved require 0 <= piece.first() < placers.size
   proved require if ride is some(found) {
     found.ahead < placers.size and (placers[found.ahead] != :both or ours.holds(found.ahead))
   }
@@ -203,8 +203,8 @@ fn spot_of(
   if ride?.ahead is some(ahead) and placers[ahead] == :both {
     Spot { gap: ours.index(ahead), lean: riding_lean, yields: false }
   } else {
-    yields = placers[block.ids[0]] == :ours and yielded.has((block.gap, block.lean))
-    Spot { gap: block.gap, lean: block.lean, yields }
+    yields = placers[piece.ids[0]] == :ours and yielded.has((piece.gap, piece.lean))
+    Spot { gap: piece.gap, lean: piece.lean, yields }
   }
 }
 
@@ -245,18 +245,18 @@ fn sorted_survivors(placers: [Placer], slots: [Slot]) -> List<Id> {
   survivors.sorted_by(id => slots[id])
 }
 
-// Only the slots of the blocks' items mean anything. A rider has the spot of what carries it.
-fn block_slots(blocks: [Block], spots: [Spot], chains: Chains) -> List<Slot> {
-  proved require are_apart(blocks, chains.next.size)
-  proved require are_chains(blocks, chains.next, chains.is_rider, chains.layout)
-  proved require spots.size == blocks.size
+// Only the slots of the pieces' items mean anything. A rider has the spot of what carries it.
+fn piece_slots(pieces: [Piece], spots: [Spot], chains: Chains) -> List<Slot> {
+  proved require are_apart(pieces, chains.next.size)
+  proved require are_chains(pieces, chains.next, chains.is_rider, chains.layout)
+  proved require spots.size == pieces.size
   claim result.size == chains.next.size
   claim are_slots(result, spots, chains.layout)
 
   var slots = List<Slot>.filled(chains.next.size, (0, 0, false, 0)), rank: Size = 0
   spec layout: Layout = chains.layout
   spec var is_done = layout.chains.map(_ => false)
-  for index, block in blocks {
+  for index, piece in pieces {
     invariant slots.size == chains.next.size and has_reached(is_done, layout, index, 0)
 
     // The chains before this one have their final slots.
@@ -264,7 +264,7 @@ fn block_slots(blocks: [Block], spots: [Spot], chains: Chains) -> List<Slot> {
     invariant rank == is_done.count(mark => mark)
 
     if chains.is_rider[index] { continue }
-    var cursor: Id? = block.ids[0]
+    var cursor: Id? = piece.ids[0]
 
     // The ranks are proved never to run out. Testing for that lets an importer's compiler see that
     // the loop ends, without the proof.
@@ -302,14 +302,14 @@ spec fn Arrangement.is_right(
   setting = Setting { sides, nesting, placers, pins, their_view: @their_view }
   is_rider = @chains.is_rider
   layout: Layout = @chains.layout
-  are_rides(setting, @blocks, @seats, @rides)
-    and are_apart(@blocks, placers.size)
+  are_rides(setting, @pieces, @seats, @rides)
+    and are_apart(@pieces, placers.size)
     and @chains.next.size == placers.size
-    and are_chains(@blocks, @chains.next, is_rider, layout)
-    and holds_blocks(@seats, layout)
+    and are_chains(@pieces, @chains.next, is_rider, layout)
+    and holds_pieces(@seats, layout)
     and seats_riders(@seats, @rides, is_rider, layout)
-    and nests_blocks(@seats, @rides, is_rider, layout)
-    and @is_riding.size == @blocks.size
+    and nests_pieces(@seats, @rides, is_rider, layout)
+    and @is_riding.size == @pieces.size
     and every index, mark in @is_riding {
       ahead_of(index, @rides) < placers.size
         and has_had_its_turn(index, @seats, @rides, is_rider)
@@ -318,11 +318,11 @@ spec fn Arrangement.is_right(
 }
 
 spec fn Arrangement.carries_a_part(self, id: Int, placers: [Placer]) -> Bool {
-  any index, block in @blocks {
-    block.owner(placers) == :theirs
+  any index, piece in @pieces {
+    piece.owner(placers) == :theirs
       and @is_riding.get(index) == true
       and not is_bound(index, @rides)
-      and block.is_beside(id)
+      and piece.is_beside(id)
   }
 }
 

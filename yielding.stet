@@ -1,31 +1,31 @@
-// Decides which side goes first, where both sent blocks to one place and the ties favor neither.
+// Decides which side goes first, where both sent pieces to one place and the ties favor neither.
 
 import ./agreement { Placer }
-import ./blocks { Block }
+import ./pieces { Piece }
 import ./chains { Seat, are_seats }
 import ./changes { Sides }
 import ./landmarks { Gap }
 
-// A gap, and a lean within it. The ties don't order blocks that have the same destination.
+// A gap, and a lean within it. The ties don't order pieces that have the same destination.
 pub type Destination = (Gap, Int)
 
-// Finds the destinations where our blocks follow theirs. A rider has no say.
+// Finds the destinations where our pieces follow theirs. A rider has no say.
 internal fn find_yields(
   sides: Sides,
   placers: [Placer],
-  blocks: [Block],
+  pieces: [Piece],
   seats: [Seat?],
   is_riding: [Bool],
 ) -> Set<Destination> {
   proved require placers.size == sides.base.indexes.size and seats.size == placers.size
-  proved require are_seats(blocks, seats) and is_riding.size == blocks.size
+  proved require are_seats(pieces, seats) and is_riding.size == pieces.size
 
   var by_us = List<Arrival>(), by_them = List<Arrival>()
   for id, found in seats {
     seat = found else continue
-    if is_riding[seat.block] { continue }
+    if is_riding[seat.piece] { continue }
     arrival = Arrival {
-      destination: (blocks[seat.block].gap, blocks[seat.block].lean),
+      destination: (pieces[seat.piece].gap, pieces[seat.piece].lean),
       in_ours: sides.ours.list.indexes[id] else continue,
       in_theirs: sides.theirs.list.indexes[id] else continue,
     }

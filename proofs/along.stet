@@ -63,8 +63,8 @@ proof fn bound_is_carried(plan: Plan, own: Placer, id: Int, pair: Neighbors) {
 // The two that a rider goes along with.
 spec fn Plan.carriers(self, own: Placer, id: Int) -> (Int, Int) {
   if @is_bound(own, id) and @setting.hosts(own, id) is some(pair) { return (pair.left, pair.right) }
-  block = @blocks.get(@block(id)) else return (-1, -1)
-  (block.left else -1, block.right else -1)
+  piece = @pieces.get(@piece(id)) else return (-1, -1)
+  (piece.left else -1, piece.right else -1)
 }
 
 proof fn rider_is_carried(plan: Plan, own: Placer, id: Int) {
@@ -79,11 +79,11 @@ proof fn rider_is_carried(plan: Plan, own: Placer, id: Int) {
     (left, right) = plan.carriers(own, id)
     has_same_choices(plan)
     rider_lands_after(plan, id)
-    sits_in_its_block(plan, own, id)
-    has_its_ride(plan.setting, plan.blocks, plan.seats, plan.rides, own, id)
-    prove not is_beside_shared(plan.blocks[plan.block(id)], plan.setting, own)
+    sits_in_its_piece(plan, own, id)
+    has_its_ride(plan.setting, plan.pieces, plan.seats, plan.rides, own, id)
+    prove not is_beside_shared(plan.pieces[plan.piece(id)], plan.setting, own)
     free_lands_between(plan, own, id, left, right)
-    group_is_one_stretch(plan.setting, opposite(own), left, right)
+    block_is_one_stretch(plan.setting, opposite(own), left, right)
     stretch_is_one_block(plan, opposite(own), left, right)
     prove plan.woven().has_chosen_between(own, left, right)
   }
@@ -110,7 +110,7 @@ proof fn neighbor_is_carrier(plan: Plan, id: Int, neighbor: Int) {
   require is_plan(plan), plan.goes_with(id, neighbor)
   claim plan.woven().is_carrier(:theirs, neighbor)
 
-  has_its_ride(plan.setting, plan.blocks, plan.seats, plan.rides, :theirs, id)
+  has_its_ride(plan.setting, plan.pieces, plan.seats, plan.rides, :theirs, id)
   rider_is_carried(plan, :theirs, id)
   (left, right) = plan.carriers(:theirs, id)
   prove plan.woven().is_carried(:theirs, right, id, left)
@@ -145,12 +145,12 @@ proof fn plan_keeps_places(plan: Plan, own: Placer) {
   }
 }
 
-// A block that was sent between two anchors has them as its hosts.
+// A piece that was sent between two anchors has them as its hosts.
 proof fn sent_has_hosts(plan: Plan, own: Placer, left: Int, id: Int, right: Int) {
   require is_plan(plan), own is :ours | :theirs, plan.woven().must_go_along(own, left, id, right)
   require plan.list(own).precedes(left, right)
   claim plan.setting.hosts(own, id) is some(pair) and pair.left == left and pair.right == right
-  claim plan.setting.has_grouped(opposite(own), left, right)
+  claim plan.setting.are_together(opposite(own), left, right)
 
   (setting, other) = (plan.setting, opposite(own))
   has_same_choices(plan)
@@ -166,7 +166,7 @@ proof fn sent_has_hosts(plan: Plan, own: Placer, left: Int, id: Int, right: Int)
 // A member of a circle was sent inside another block.
 proof fn sent_goes(plan: Plan, own: Placer, id: Int, pair: Neighbors) {
   require is_plan(plan), own is :ours | :theirs, plan.setting.hosts(own, id) == pair
-  require plan.setting.has_grouped(opposite(own), pair.left, pair.right)
+  require plan.setting.are_together(opposite(own), pair.left, pair.right)
   require not plan.woven().is_sent_inside(opposite(own), pair.left)
   claim plan.setting.goes(own, id)
 
@@ -185,17 +185,17 @@ proof fn sent_goes(plan: Plan, own: Placer, id: Int, pair: Neighbors) {
   }
 }
 
-// A block that shares nothing has its hosts as its neighbors, unless its group is split.
+// A piece that shares nothing has its hosts as its neighbors, unless its block is split.
 proof fn free_has_its_hosts(plan: Plan, own: Placer, id: Int, pair: Neighbors) {
   require is_plan(plan), own is :ours | :theirs, plan.placer(id) == own
   require plan.setting.hosts(own, id) == pair,
     not plan.woven().is_split_between(own, pair.left, pair.right)
-  require plan.setting.has_grouped(opposite(own), pair.left, pair.right)
-  require not is_beside_shared(plan.blocks[plan.block(id)], plan.setting, own)
+  require plan.setting.are_together(opposite(own), pair.left, pair.right)
+  require not is_beside_shared(plan.pieces[plan.piece(id)], plan.setting, own)
   claim plan.ahead(id) == plan.setting.first(opposite(own), pair.left, pair.right)
 
-  (setting, block) = (plan.setting, plan.blocks[plan.block(id)])
-  sits_in_its_block(plan, own, id)
+  (setting, piece) = (plan.setting, plan.pieces[plan.piece(id)])
+  sits_in_its_piece(plan, own, id)
   hosts_are_chosen(setting, own, id, pair)
   has_its_role(setting, own, pair.left)
   has_its_role(setting, own, pair.right)
@@ -206,9 +206,9 @@ proof fn free_has_its_hosts(plan: Plan, own: Placer, id: Int, pair: Neighbors) {
     }
   }
 
-  prove block.left == pair.left and block.right == pair.right
-  prove own == :ours or not setting.pins.holds(pair.left, block.ids, pair.right)
-  has_its_ride(setting, plan.blocks, plan.seats, plan.rides, own, id)
+  prove piece.left == pair.left and piece.right == pair.right
+  prove own == :ours or not setting.pins.holds(pair.left, piece.ids, pair.right)
+  has_its_ride(setting, plan.pieces, plan.seats, plan.rides, own, id)
 }
 
 proof fn sent_lands_between(plan: Plan, own: Placer, left: Int, id: Int, right: Int) {
@@ -228,8 +228,8 @@ proof fn sent_lands_between(plan: Plan, own: Placer, left: Int, id: Int, right: 
     hosts_are_chosen(plan.setting, own, id, pair)
     ahead = plan.ahead(id)
     has_its_role(plan.setting, opposite(own), ahead)
-    prove has_had_its_turn(plan.block(id), plan.seats, plan.rides, plan.is_rider)
-    if plan.block(ahead) == plan.block(id) { block_keeps_order(plan, own, id, ahead) }
+    prove has_had_its_turn(plan.piece(id), plan.seats, plan.rides, plan.is_rider)
+    if plan.piece(ahead) == plan.piece(id) { piece_keeps_order(plan, own, id, ahead) }
     if plan.placer(ahead) == opposite(own) and plan.is_riding(ahead) {
       rider_is_carried(plan, opposite(own), ahead)
       prove plan.woven().is_sent_inside(opposite(own), ahead)

@@ -1,5 +1,5 @@
-// Why the items that a bound rider can land after are in order in the other side's group, and why
-// that group can't be bound to the rider in turn.
+// Why the items that a bound rider can land after are in order in the other side's block, and why
+// that block can't be bound to the rider in turn.
 
 part of carrying
 
@@ -7,15 +7,15 @@ pub spec fn Setting.placer(self, id: Int) -> Placer { @placers.get(id) else :nob
 
 pub spec fn Setting.has_chosen(self, own: Placer, id: Int) -> Bool { @stance(own).has_chosen(id) }
 
-pub spec fn Setting.has_grouped(self, own: Placer, a: Int, b: Int) -> Bool {
-  @stance(own).has_grouped(a, b)
+pub spec fn Setting.are_together(self, own: Placer, a: Int, b: Int) -> Bool {
+  @stance(own).are_together(a, b)
 }
 
 pub spec fn Setting.is_anchor(self, own: Placer, id: Int) -> Bool {
   is_anchor(id, side_of(own, @sides), side_of(opposite(own), @sides))
 }
 
-// Whether the two would be in one group if nothing were lost or split.
+// Whether the two would be in one block if nothing were lost or split.
 pub spec fn Setting.are_in_one_stretch(self, own: Placer, a: Int, b: Int) -> Bool {
   @list(own).holds(a)
     and @list(own).holds(b)
@@ -24,17 +24,17 @@ pub spec fn Setting.are_in_one_stretch(self, own: Placer, a: Int, b: Int) -> Boo
     and keeps_nothing_between(a, b, side_of(own, @sides), side_of(opposite(own), @sides))
 }
 
-// Whether the id is in one of this side's groups, but in none of its blocks.
+// Whether the id is in one of this side's blocks, but in none of its pieces.
 pub spec fn Setting.shares(self, own: Placer, id: Int) -> Bool {
   @has_chosen(own, id) and @placer(id) != own
 }
 
-// Whether none of this side's own blocks can be bound to the id.
+// Whether none of this side's own pieces can be bound to the id.
 pub spec fn Setting.is_free(self, own: Placer, id: Int) -> Bool {
   @placer(id) == own or not @goes(own, id)
 }
 
-// The stops of a group are its hosts, and the items that it shares.
+// The stops of a block are its hosts, and the items that it shares.
 pub spec fn Setting.is_stop(self, own: Placer, hosts: Neighbors, id: Int) -> Bool {
   id == hosts.left
     or id == hosts.right
@@ -73,8 +73,8 @@ pub proof fn has_its_role(setting: Setting, own: Placer, id: Int) {
   nested_is_shared(setting.sides, setting.nesting)
 }
 
-pub proof fn group_is_one_stretch(setting: Setting, own: Placer, a: Int, b: Int) {
-  require setting.is_valid(), own is :ours | :theirs, setting.has_grouped(own, a, b)
+pub proof fn block_is_one_stretch(setting: Setting, own: Placer, a: Int, b: Int) {
+  require setting.is_valid(), own is :ours | :theirs, setting.are_together(own, a, b)
   claim setting.are_in_one_stretch(own, a, b) and setting.hosts(own, a) == setting.hosts(own, b)
 
   has_its_role(setting, own, a)
@@ -113,7 +113,7 @@ pub proof fn hosts_are_chosen(setting: Setting, own: Placer, id: Int, pair: Neig
       and setting.placer(host) != own
   }
 
-  claim own == :ours or setting.has_grouped(:ours, pair.left, pair.right)
+  claim own == :ours or setting.are_together(:ours, pair.left, pair.right)
 
   prove is_sent_into(
     pair.left,
@@ -166,7 +166,7 @@ pub proof fn stop_is_in_host(setting: Setting, own: Placer, id: Int, pair: Neigh
   if setting.shares(own, stop) { stretch_has_one_pair(setting, own, id, stop) }
   height_rises(setting, own, id, pair, stop)
 
-  // If each group were bound to the other, each would be the higher.
+  // If each block were bound to the other, each would be the higher.
   if not setting.is_free(other, stop) and setting.hosts(other, stop) is some(back) {
     hosts_are_chosen(setting, other, stop, back)
     prove setting.are_in_one_stretch(own, back.left, stop) and setting.shares(own, stop)

@@ -2,10 +2,10 @@
 
 part of chains
 
-// Each block is a chain of its own.
+// Each piece is a chain of its own.
 spec fn unspliced(seats: [Seat?]) -> Layout {
   Layout {
-    chains: seats.map(found => if found is some(seat) { Int(seat.block) } else { -1 }),
+    chains: seats.map(found => if found is some(seat) { Int(seat.piece) } else { -1 }),
     steps: seats.map(found => if found is some(seat) { Int(seat.index) } else { -1 }),
   }
 }
@@ -41,10 +41,10 @@ spec fn spliced(layout: Layout, rider: Int, last: Int, ahead: Int) -> Layout {
   }
 }
 
-// Whether two blocks are in one set just when they're in one chain.
-spec fn are_sets_of(linked: UnionFind, blocks: [Block], layout: Layout) -> Bool {
-  every a, one in blocks {
-    every b, other in blocks {
+// Whether two pieces are in one set just when they're in one chain.
+spec fn are_sets_of(linked: UnionFind, pieces: [Piece], layout: Layout) -> Bool {
+  every a, one in pieces {
+    every b, other in pieces {
       (linked.smallest_in_set(a) == linked.smallest_in_set(b))
         == (layout.chain(one.first()) == layout.chain(other.first()))
     }
@@ -68,45 +68,45 @@ spec fn are_ends(
   }
 }
 
-// Whether no block is higher than the first of its chain.
+// Whether no piece is higher than the first of its chain.
 spec fn is_headed(heights: [Int], seats: [Seat?], layout: Layout) -> Bool {
   every id in 0..seats.size {
-    (heights.get(block_of(id, seats)) else 0) <= (heights.get(layout.chain(id)) else 0)
+    (heights.get(piece_of(id, seats)) else 0) <= (heights.get(layout.chain(id)) else 0)
   }
 }
 
 proof fn chain_is_its_own(
-  blocks: [Block],
+  pieces: [Piece],
   seats: [Seat?],
   next: [Id?],
   is_rider: [Bool],
   layout: Layout,
 ) {
-  require are_apart(blocks, seats.size), are_seats(blocks, seats), next.size == seats.size
-  require are_chains(blocks, next, is_rider, layout), holds_blocks(seats, layout)
+  require are_apart(pieces, seats.size), are_seats(pieces, seats), next.size == seats.size
+  require are_chains(pieces, next, is_rider, layout), holds_pieces(seats, layout)
   claim every id in 0..seats.size {
-    index = block_of(id, seats)
+    index = piece_of(id, seats)
     if index >= 0 {
-      layout.chain(id) == layout.chain(blocks[index].first())
+      layout.chain(id) == layout.chain(pieces[index].first())
         and (is_rider[index] or layout.chain(id) == index)
     }
   }
 }
 
-proof fn starts_unspliced(blocks: [Block], seats: [Seat?], next: [Id?], is_rider: [Bool]) {
-  require are_apart(blocks, seats.size), are_seats(blocks, seats)
-  require is_rider.size == blocks.size, every mark in is_rider { not mark }
+proof fn starts_unspliced(pieces: [Piece], seats: [Seat?], next: [Id?], is_rider: [Bool]) {
+  require are_apart(pieces, seats.size), are_seats(pieces, seats)
+  require is_rider.size == pieces.size, every mark in is_rider { not mark }
   require next.size == seats.size,
     every id, found in seats {
-      if found is some(seat) { next[id] == blocks[seat.block].ids.get(seat.index + 1) }
+      if found is some(seat) { next[id] == pieces[seat.piece].ids.get(seat.index + 1) }
     }
 
-  claim are_chains(blocks, next, is_rider, unspliced(seats))
-  claim holds_blocks(seats, unspliced(seats))
+  claim are_chains(pieces, next, is_rider, unspliced(seats))
+  claim holds_pieces(seats, unspliced(seats))
 }
 
 proof fn splice_keeps_chains(
-  blocks: [Block],
+  pieces: [Piece],
   next: [Id?],
   is_rider: [Bool],
   layout: Layout,
@@ -114,20 +114,20 @@ proof fn splice_keeps_chains(
   last: Id,
   ahead: Id,
 ) {
-  require are_chains(blocks, next, is_rider, layout)
-  require 0 <= rider < blocks.size and not is_rider[rider] and blocks[rider].ids.size > 0
+  require are_chains(pieces, next, is_rider, layout)
+  require 0 <= rider < pieces.size and not is_rider[rider] and pieces[rider].ids.size > 0
   require layout.chain(last) == rider and next[last] is none
   require layout.chain(ahead) >= 0 and layout.chain(ahead) != rider
   claim are_chains(
-    blocks,
-    next.with_item_at(last, next[ahead]).with_item_at(ahead, some(blocks[rider].ids[0])),
+    pieces,
+    next.with_item_at(last, next[ahead]).with_item_at(ahead, some(pieces[rider].ids[0])),
     is_rider.with_item_at(rider, true),
     spliced(layout, rider, last, ahead),
   )
 }
 
 proof fn splice_keeps_ends(
-  blocks: [Block],
+  pieces: [Piece],
   ends: Ends,
   next: [Id?],
   is_rider: [Bool],
@@ -135,9 +135,9 @@ proof fn splice_keeps_ends(
   rider: Int,
   ahead: Id,
 ) {
-  require are_chains(blocks, next, is_rider, layout),
+  require are_chains(pieces, next, is_rider, layout),
     are_ends(ends.lasts, ends.chains, next, is_rider, layout)
-  require 0 <= rider < blocks.size and not is_rider[rider] and blocks[rider].ids.size > 0
+  require 0 <= rider < pieces.size and not is_rider[rider] and pieces[rider].ids.size > 0
   require layout.chain(ahead) >= 0 and layout.chain(ahead) != rider
 
   spec last = ends.lasts[rider]
@@ -146,7 +146,7 @@ proof fn splice_keeps_ends(
   claim are_ends(
     if is_end { ends.lasts.with_item_at(ends.chains[ahead], last) } else { ends.lasts },
     if is_end { ends.chains.with_item_at(last, ends.chains[ahead]) } else { ends.chains },
-    next.with_item_at(last, next[ahead]).with_item_at(ahead, some(blocks[rider].ids[0])),
+    next.with_item_at(last, next[ahead]).with_item_at(ahead, some(pieces[rider].ids[0])),
     is_rider.with_item_at(rider, true),
     spliced(layout, rider, last, ahead),
   )
@@ -165,7 +165,7 @@ spec fn is_spliced(before: Layout, after: Layout, rider: Int, ahead: Int) -> Boo
 }
 
 proof fn splice_keeps_order(
-  blocks: [Block],
+  pieces: [Piece],
   next: [Id?],
   is_rider: [Bool],
   layout: Layout,
@@ -173,7 +173,7 @@ proof fn splice_keeps_order(
   last: Id,
   ahead: Id,
 ) {
-  require are_chains(blocks, next, is_rider, layout), 0 <= rider < blocks.size
+  require are_chains(pieces, next, is_rider, layout), 0 <= rider < pieces.size
   require layout.chain(last) == rider and next[last] is none
   require layout.chain(ahead) >= 0 and layout.chain(ahead) != rider and not is_rider[rider]
   claim is_spliced(layout, spliced(layout, rider, last, ahead), rider, ahead)
@@ -198,16 +198,16 @@ proof fn splice_keeps_nesting(
   rider: Int,
   ahead: Id,
 ) {
-  require is_spliced(before, after, rider, ahead), is_total(before), holds_blocks(seats, before)
-  require nests_blocks(seats, rides, is_rider, before), seats_riders(seats, rides, is_rider, before)
+  require is_spliced(before, after, rider, ahead), is_total(before), holds_pieces(seats, before)
+  require nests_pieces(seats, rides, is_rider, before), seats_riders(seats, rides, is_rider, before)
   require before.chains.size == seats.size, after.chains.size == seats.size
   require 0 <= rider < is_rider.size, not is_rider[rider], ahead_of(rider, rides) == ahead
   require before.chain(ahead) >= 0 and before.chain(ahead) != rider
   require every id in 0..seats.size {
-    index = block_of(id, seats)
+    index = piece_of(id, seats)
     if index >= 0 and is_rider.get(index) != true { before.chain(id) == index }
   }
 
   claim seats_riders(seats, rides, is_rider.with_item_at(rider, true), after)
-  claim nests_blocks(seats, rides, is_rider.with_item_at(rider, true), after)
+  claim nests_pieces(seats, rides, is_rider.with_item_at(rider, true), after)
 }

@@ -1,11 +1,11 @@
-// Why sorting by slots puts each block where its side has it, or just after what it rides on.
+// Why sorting by slots puts each piece where its side has it, or just after what it rides on.
 
 part of weave
 
-// The blocks, the chains that they make, and the order that comes of those.
+// The pieces, the chains that they make, and the order that comes of those.
 spec data Plan {
   setting: Setting,
-  blocks: List<Block>,
+  pieces: List<Piece>,
   seats: List<Seat?>,
   rides: List<Ride?>,
   yielded: Set<Destination>,
@@ -19,13 +19,13 @@ spec fn Plan.placer(self, id: Int) -> Placer { @setting.placer(id) }
 
 spec fn Plan.list(self, own: Placer) -> Listing { @setting.list(own) }
 
-spec fn Plan.block(self, id: Int) -> Int { block_of(id, @seats) }
+spec fn Plan.piece(self, id: Int) -> Int { piece_of(id, @seats) }
 
-spec fn Plan.ahead(self, id: Int) -> Int { ahead_of(@block(id), @rides) }
+spec fn Plan.ahead(self, id: Int) -> Int { ahead_of(@piece(id), @rides) }
 
-// Whether the id's block was spliced into a chain, or lands after an agreed item.
+// Whether the id's piece was spliced into a chain, or lands after an agreed item.
 spec fn Plan.is_riding(self, id: Int) -> Bool {
-  @is_rider.get(@block(id)) == true or @placer(@ahead(id)) == :both
+  @is_rider.get(@piece(id)) == true or @placer(@ahead(id)) == :both
 }
 
 // The spot of the id's chain.
@@ -43,7 +43,7 @@ spec fn Plan.goes_first(self, a: Int, b: Int) -> Bool {
 }
 
 spec fn is_plan(plan: Plan) -> Bool {
-  are_rides(plan.setting, plan.blocks, plan.seats, plan.rides)
+  are_rides(plan.setting, plan.pieces, plan.seats, plan.rides)
     and is_laid_out(plan)
     and has_no_idle_split(plan)
 }
@@ -59,36 +59,36 @@ spec fn has_no_idle_split(plan: Plan) -> Bool {
   }
 }
 
-// Whether the id's block is theirs, and went along with its neighbors, of which this is one.
+// Whether the id's piece is theirs, and went along with its neighbors, of which this is one.
 spec fn Plan.goes_with(self, id: Int, neighbor: Int) -> Bool {
   @placer(id) == :theirs
     and @is_riding(id)
-    and not is_bound(@block(id), @rides)
-    and @blocks.get(@block(id)) is some(block)
-    and block.is_beside(neighbor)
+    and not is_bound(@piece(id), @rides)
+    and @pieces.get(@piece(id)) is some(piece)
+    and piece.is_beside(neighbor)
 }
 
-spec fn are_rides(setting: Setting, blocks: [Block], seats: [Seat?], rides: [Ride?]) -> Bool {
+spec fn are_rides(setting: Setting, pieces: [Piece], seats: [Seat?], rides: [Ride?]) -> Bool {
   opaque
 
   setting.is_valid()
-    and are_blocks(setting.sides, setting.placers, setting.their_view, blocks)
+    and are_pieces(setting.sides, setting.placers, setting.their_view, pieces)
     and seats.size == setting.placers.size
-    and are_seats(blocks, seats)
-    and rides.size == blocks.size
-    and every index, block in blocks { setting.is_ride(rides[index], block) }
+    and are_seats(pieces, seats)
+    and rides.size == pieces.size
+    and every index, piece in pieces { setting.is_ride(rides[index], piece) }
 }
 
 spec fn is_laid_out(plan: Plan) -> Bool {
-  Plan { setting, blocks, seats, rides, is_rider, layout, .. } = plan
+  Plan { setting, pieces, seats, rides, is_rider, layout, .. } = plan
   are_placers(setting.sides, setting.placers)
     and seats.size == setting.placers.size
     and layout.chains.size == seats.size
-    and is_rider.size == blocks.size
-    and rides.size == blocks.size
-    and holds_blocks(seats, layout)
+    and is_rider.size == pieces.size
+    and rides.size == pieces.size
+    and holds_pieces(seats, layout)
     and seats_riders(seats, rides, is_rider, layout)
-    and nests_blocks(seats, rides, is_rider, layout)
+    and nests_pieces(seats, rides, is_rider, layout)
     and (every index in 0..rides.size { has_had_its_turn(index, seats, rides, is_rider) })
     and has_chains(plan)
     and has_spots(plan)
@@ -96,38 +96,38 @@ spec fn is_laid_out(plan: Plan) -> Bool {
 }
 
 // Whether the chains have just the items that one side places, each at a step of its own, and each
-// block that wasn't spliced in starts one.
+// piece that wasn't spliced in starts one.
 spec fn has_chains(plan: Plan) -> Bool {
   every id, placer in plan.setting.placers {
     chain = plan.layout.chain(id)
     if placer is :ours | :theirs {
-      0 <= plan.block(id) < plan.blocks.size
-        and 0 <= chain < plan.blocks.size
-        and (plan.is_rider.get(plan.block(id)) == true or chain == plan.block(id))
+      0 <= plan.piece(id) < plan.pieces.size
+        and 0 <= chain < plan.pieces.size
+        and (plan.is_rider.get(plan.piece(id)) == true or chain == plan.piece(id))
         and every other in 0..plan.setting.placers.size {
           if plan.layout.chain(other) == chain and other != id {
             plan.layout.step(other) != plan.layout.step(id)
           }
         }
     } else {
-      plan.block(id) == -1 and chain == -1
+      plan.piece(id) == -1 and chain == -1
     }
   }
 }
 
 spec fn has_spots(plan: Plan) -> Bool {
-  plan.spots.size == plan.blocks.size and every index, spot in plan.spots {
+  plan.spots.size == plan.pieces.size and every index, spot in plan.spots {
     ahead = ahead_of(index, plan.rides)
     if plan.placer(ahead) == :both {
       plan.list(:ours).indexes.get(ahead) is some(some(start))
         and spot.gap == start
         and spot.lean == riding_lean
     } else {
-      spot.gap == plan.blocks[index].gap
-        and spot.lean == plan.blocks[index].lean
+      spot.gap == plan.pieces[index].gap
+        and spot.lean == plan.pieces[index].lean
         and spot.lean > riding_lean
         and spot.yields
-          == (plan.placer(plan.blocks[index].first()) == :ours
+          == (plan.placer(plan.pieces[index].first()) == :ours
             and plan.yielded.has((spot.gap, spot.lean)))
     }
   }
@@ -151,11 +151,11 @@ spec fn follows_plan(plan: Plan) -> Bool {
 
 proof fn chains_make_plan(plan: Plan, next: [Id?]) {
   require are_placers(plan.setting.sides, plan.setting.placers)
-  require are_blocks(plan.setting.sides, plan.setting.placers, plan.setting.their_view, plan.blocks)
+  require are_pieces(plan.setting.sides, plan.setting.placers, plan.setting.their_view, plan.pieces)
   require is_view_of(plan.setting.their_view, plan.setting.placers)
-  require plan.seats.size == plan.setting.placers.size, are_seats(plan.blocks, plan.seats)
-  require next.size == plan.seats.size, are_chains(plan.blocks, next, plan.is_rider, plan.layout)
-  require holds_blocks(plan.seats, plan.layout)
+  require plan.seats.size == plan.setting.placers.size, are_seats(plan.pieces, plan.seats)
+  require next.size == plan.seats.size, are_chains(plan.pieces, next, plan.is_rider, plan.layout)
+  require holds_pieces(plan.seats, plan.layout)
   claim has_chains(plan)
 }
 
@@ -181,114 +181,114 @@ proof fn slots_follow_plan(plan: Plan, slots: [Slot]) {
   claim follows_plan(plan)
 }
 
-// An id's block is one of its own side's, and all of that block is in one gap.
-proof fn is_in_its_block(
+// An id's piece is one of its own side's, and all of that piece is in one gap.
+proof fn is_in_its_piece(
   setting: Setting,
-  blocks: [Block],
+  pieces: [Piece],
   seats: [Seat?],
   rides: [Ride?],
   own: Placer,
   id: Int,
 ) {
-  require are_rides(setting, blocks, seats, rides),
+  require are_rides(setting, pieces, seats, rides),
     own is :ours | :theirs,
     setting.placer(id) == own
-  claim 0 <= block_of(id, seats) < blocks.size and rides.size == blocks.size and setting.is_valid()
-  claim fills(blocks[block_of(id, seats)], setting, seats, own, id)
-  claim setting.is_ride(rides[block_of(id, seats)], blocks[block_of(id, seats)])
+  claim 0 <= piece_of(id, seats) < pieces.size and rides.size == pieces.size and setting.is_valid()
+  claim fills(pieces[piece_of(id, seats)], setting, seats, own, id)
+  claim setting.is_ride(rides[piece_of(id, seats)], pieces[piece_of(id, seats)])
 
-  unfold are_rides(setting, blocks, seats, rides)
-  block = blocks[block_of(id, seats)]
-  prove block.owner(setting.placers) == own
-  prove is_whole(block, setting.list(own), own, setting.stance(own).view)
+  unfold are_rides(setting, pieces, seats, rides)
+  piece = pieces[piece_of(id, seats)]
+  prove piece.owner(setting.placers) == own
+  prove is_whole(piece, setting.list(own), own, setting.stance(own).view)
   prove every other in 0..setting.placers.size {
-    (block_of(other, seats) == block_of(id, seats)) == block.ids.has(other)
+    (piece_of(other, seats) == piece_of(id, seats)) == piece.ids.has(other)
   }
 }
 
-// Whether the id's block has just the survivors between its neighbors, and the gap and the lean
+// Whether the id's piece has just the survivors between its neighbors, and the gap and the lean
 // that go with those.
-spec fn fills(block: Block, setting: Setting, seats: [Seat?], own: Placer, id: Int) -> Bool {
+spec fn fills(piece: Piece, setting: Setting, seats: [Seat?], own: Placer, id: Int) -> Bool {
   (view, side, ours) = (setting.stance(own).view, side_of(own, setting.sides), setting.list(:ours))
   list = side.list
   list.holds(id)
-    and setting.placer(block.first()) == own
-    and block_of(block.first(), seats) == block_of(id, seats)
-    and block.ids.has(id)
-    and (if block.left is some(left) { is_outsider(left, own, view) and list.precedes(left, id) })
-    and (if block.right is some(right) {
+    and setting.placer(piece.first()) == own
+    and piece_of(piece.first(), seats) == piece_of(id, seats)
+    and piece.ids.has(id)
+    and (if piece.left is some(left) { is_outsider(left, own, view) and list.precedes(left, id) })
+    and (if piece.right is some(right) {
       is_outsider(right, own, view) and list.precedes(id, right)
     })
-    and block.lean == pull_of(block.right, side, view) - pull_of(block.left, side, view)
-    and (block.gap == -1 or (ours.ids.get(block.gap) is some(start) and view.get(start) == :both))
+    and piece.lean == pull_of(piece.right, side, view) - pull_of(piece.left, side, view)
+    and (piece.gap == -1 or (ours.ids.get(piece.gap) is some(start) and view.get(start) == :both))
     and every other, placer in view {
       is_inside = placer != :nobody
         and list.holds(other)
-        and (if block.left is some(left) { list.precedes(left, other) })
-        and (if block.right is some(right) { list.precedes(other, right) })
-      is_inside == (block_of(other, seats) == block_of(id, seats))
+        and (if piece.left is some(left) { list.precedes(left, other) })
+        and (if piece.right is some(right) { list.precedes(other, right) })
+      is_inside == (piece_of(other, seats) == piece_of(id, seats))
         and (if is_inside { placer == own })
         and if placer == :both {
           ours.indexes.get(other) is some(some(index))
             and list.holds(other)
-            and (block.gap < index) == list.precedes(id, other)
+            and (piece.gap < index) == list.precedes(id, other)
         }
     }
 }
 
-proof fn sits_in_its_block(plan: Plan, own: Placer, id: Int) {
+proof fn sits_in_its_piece(plan: Plan, own: Placer, id: Int) {
   require is_plan(plan), own is :ours | :theirs, plan.placer(id) == own
   claim plan.setting.is_valid()
-    and fills(plan.blocks[plan.block(id)], plan.setting, plan.seats, own, id)
+    and fills(plan.pieces[plan.piece(id)], plan.setting, plan.seats, own, id)
 
-  is_in_its_block(plan.setting, plan.blocks, plan.seats, plan.rides, own, id)
+  is_in_its_piece(plan.setting, plan.pieces, plan.seats, plan.rides, own, id)
 }
 
-proof fn block_keeps_order(plan: Plan, own: Placer, a: Int, b: Int) {
+proof fn piece_keeps_order(plan: Plan, own: Placer, a: Int, b: Int) {
   require is_plan(plan),
     own is :ours | :theirs,
     plan.placer(a) == own,
-    plan.block(a) == plan.block(b)
+    plan.piece(a) == plan.piece(b)
   claim plan.placer(b) == own and plan.order.precedes(a, b) == plan.list(own).precedes(a, b)
 
-  unfold are_rides(plan.setting, plan.blocks, plan.seats, plan.rides)
-  block = plan.blocks[plan.block(a)]
-  prove block.owner(plan.setting.placers) == own
-  prove is_whole(block, plan.list(own), own, plan.setting.stance(own).view)
+  unfold are_rides(plan.setting, plan.pieces, plan.seats, plan.rides)
+  piece = plan.pieces[plan.piece(a)]
+  prove piece.owner(plan.setting.placers) == own
+  prove is_whole(piece, plan.list(own), own, plan.setting.stance(own).view)
   prove plan.layout.precedes(a, b) == plan.list(own).precedes(a, b)
 }
 
-// Two blocks of one side in one gap have a loose tie toward each other, so the first leans no
+// Two pieces of one side in one gap have a loose tie toward each other, so the first leans no
 // further to the end than the second.
-proof fn blocks_keep_order(plan: Plan, own: Placer, a: Int, b: Int) {
+proof fn pieces_keep_order(plan: Plan, own: Placer, a: Int, b: Int) {
   require is_plan(plan), own is :ours | :theirs, plan.placer(a) == own, plan.placer(b) == own
   require not plan.is_riding(a), not plan.is_riding(b), plan.list(own).precedes(a, b)
-  require plan.block(a) != plan.block(b)
+  require plan.piece(a) != plan.piece(b)
   claim plan.goes_first(a, b)
 
-  sits_in_its_block(plan, own, a)
-  sits_in_its_block(plan, own, b)
-  (one, other) = (plan.blocks[plan.block(a)], plan.blocks[plan.block(b)])
-  blocks_are_listed_in_order(plan.setting, plan.blocks, plan.seats, plan.rides, own, a, b)
+  sits_in_its_piece(plan, own, a)
+  sits_in_its_piece(plan, own, b)
+  (one, other) = (plan.pieces[plan.piece(a)], plan.pieces[plan.piece(b)])
+  pieces_are_listed_in_order(plan.setting, plan.pieces, plan.seats, plan.rides, own, a, b)
   prove one.gap <= other.gap
   prove if one.gap == other.gap { one.lean <= 0 <= other.lean }
 }
 
-proof fn blocks_are_listed_in_order(
+proof fn pieces_are_listed_in_order(
   setting: Setting,
-  blocks: [Block],
+  pieces: [Piece],
   seats: [Seat?],
   rides: [Ride?],
   own: Placer,
   a: Int,
   b: Int,
 ) {
-  require are_rides(setting, blocks, seats, rides), own is :ours | :theirs
+  require are_rides(setting, pieces, seats, rides), own is :ours | :theirs
   require setting.placer(a) == own, setting.placer(b) == own, setting.list(own).precedes(a, b)
-  claim block_of(a, seats) <= block_of(b, seats)
+  claim piece_of(a, seats) <= piece_of(b, seats)
 
-  unfold are_rides(setting, blocks, seats, rides)
-  (one, other) = (blocks[block_of(a, seats)], blocks[block_of(b, seats)])
+  unfold are_rides(setting, pieces, seats, rides)
+  (one, other) = (pieces[piece_of(a, seats)], pieces[piece_of(b, seats)])
   prove one.owner(setting.placers) == own and other.owner(setting.placers) == own
   prove not setting.list(own).precedes(a, one.first())
     and not setting.list(own).precedes(other.last(), b)
@@ -300,13 +300,13 @@ proof fn pair_keeps_order(plan: Plan, own: Placer, a: Int, b: Int) {
   require plan.placer(b) == :both or (plan.placer(b) == own and not plan.is_riding(b))
   claim plan.order.precedes(a, b)
 
-  if plan.placer(a) == own { sits_in_its_block(plan, own, a) }
-  if plan.placer(b) == own { sits_in_its_block(plan, own, b) }
+  if plan.placer(a) == own { sits_in_its_piece(plan, own, a) }
+  if plan.placer(b) == own { sits_in_its_piece(plan, own, b) }
   if plan.placer(a) == own and plan.placer(b) == own {
-    if plan.block(a) == plan.block(b) {
-      block_keeps_order(plan, own, a, b)
+    if plan.piece(a) == plan.piece(b) {
+      piece_keeps_order(plan, own, a, b)
     } else {
-      blocks_keep_order(plan, own, a, b)
+      pieces_keep_order(plan, own, a, b)
     }
   }
 }
@@ -327,7 +327,7 @@ proof fn only_riders_come_first(plan: Plan, id: Int, b: Int) {
   claim plan.rides_from(id, plan.ahead(b))
 
   a = plan.ahead(b)
-  if plan.is_rider[plan.block(b)] { only_riders_are_tied_in(plan, a, id, b) }
+  if plan.is_rider[plan.piece(b)] { only_riders_are_tied_in(plan, a, id, b) }
 }
 
 proof fn only_riders_are_tied_in(plan: Plan, a: Int, id: Int, b: Int) {

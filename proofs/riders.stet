@@ -1,56 +1,56 @@
-// Why a group is in order though its blocks ride on different items, and why a rider ends up
+// Why a block is in order though its pieces ride on different items, and why a rider ends up
 // between its neighbors.
 
 part of weave
 
-// Whether the block is next to an item that its side shares.
-spec fn is_beside_shared(block: Block, setting: Setting, own: Placer) -> Bool {
-  (block.left is some(left) and setting.has_chosen(own, left))
-    or (block.right is some(right) and setting.has_chosen(own, right))
+// Whether the piece is next to an item that its side shares.
+spec fn is_beside_shared(piece: Piece, setting: Setting, own: Placer) -> Bool {
+  (piece.left is some(left) and setting.has_chosen(own, left))
+    or (piece.right is some(right) and setting.has_chosen(own, right))
 }
 
-// This is `Setting.is_ride`, for any id of the block.
+// This is `Setting.is_ride`, for any id of the piece.
 proof fn has_its_ride(
   setting: Setting,
-  blocks: [Block],
+  pieces: [Piece],
   seats: [Seat?],
   rides: [Ride?],
   own: Placer,
   id: Int,
 ) {
-  require are_rides(setting, blocks, seats, rides),
+  require are_rides(setting, pieces, seats, rides),
     own is :ours | :theirs,
     setting.placer(id) == own
-  claim 0 <= block_of(id, seats) < blocks.size and rides.size == blocks.size and setting.is_valid()
-  claim setting.hosts(own, id) == setting.hosts(own, blocks[block_of(id, seats)].first())
-  claim is_ride_of(id, blocks[block_of(id, seats)], rides[block_of(id, seats)], setting, own)
+  claim 0 <= piece_of(id, seats) < pieces.size and rides.size == pieces.size and setting.is_valid()
+  claim setting.hosts(own, id) == setting.hosts(own, pieces[piece_of(id, seats)].first())
+  claim is_ride_of(id, pieces[piece_of(id, seats)], rides[piece_of(id, seats)], setting, own)
 
-  is_in_its_block(setting, blocks, seats, rides, own, id)
-  block = blocks[block_of(id, seats)]
-  prove setting.has_grouped(own, id, block.first())
-  group_is_one_stretch(setting, own, id, block.first())
+  is_in_its_piece(setting, pieces, seats, rides, own, id)
+  piece = pieces[piece_of(id, seats)]
+  prove setting.are_together(own, id, piece.first())
+  block_is_one_stretch(setting, own, id, piece.first())
   if setting.hosts(own, id) is some(pair) {
     hosts_are_chosen(setting, own, id, pair)
     has_its_role(setting, own, pair.left)
     has_its_role(setting, own, pair.right)
-    prove block.left is some(left) and not setting.list(own).precedes(left, pair.left)
-    prove block.right is some(right) and not setting.list(own).precedes(pair.right, right)
+    prove piece.left is some(left) and not setting.list(own).precedes(left, pair.left)
+    prove piece.right is some(right) and not setting.list(own).precedes(pair.right, right)
   }
 }
 
-spec fn is_ride_of(id: Int, block: Block, ride: Ride?, setting: Setting, own: Placer) -> Bool {
+spec fn is_ride_of(id: Int, piece: Piece, ride: Ride?, setting: Setting, own: Placer) -> Bool {
   other = opposite(own)
-  if not is_beside_shared(block, setting, own) {
-    left = block.left else return ride is none
-    right = block.right else return ride is none
-    is_held = own == :theirs and setting.pins.holds(left, block.ids, right)
-    if is_held or not setting.has_grouped(other, left, right) { return ride is none }
+  if not is_beside_shared(piece, setting, own) {
+    left = piece.left else return ride is none
+    right = piece.right else return ride is none
+    is_held = own == :theirs and setting.pins.holds(left, piece.ids, right)
+    if is_held or not setting.are_together(other, left, right) { return ride is none }
     ride is some(found) and not found.is_bound and found.ahead == setting.first(other, left, right)
   } else if setting.hosts(own, id) is some(pair) and setting.goes(own, id) {
     ride is some(found)
       and found.is_bound
       and setting.is_stop(own, pair, found.ahead)
-      and block.left is some(left)
+      and piece.left is some(left)
       and found.ahead
         == if setting.has_chosen(own, left) {
           left
@@ -62,81 +62,81 @@ spec fn is_ride_of(id: Int, block: Block, ride: Ride?, setting: Setting, own: Pl
   }
 }
 
-spec fn heights_of(setting: Setting, blocks: [Block]) -> List<Int> {
-  blocks.map(block => setting.height(block.owner(setting.placers), block.first()))
+spec fn heights_of(setting: Setting, pieces: [Piece]) -> List<Int> {
+  pieces.map(piece => setting.height(piece.owner(setting.placers), piece.first()))
 }
 
-proof fn riders_are_lower(setting: Setting, blocks: [Block], seats: [Seat?], rides: [Ride?]) {
-  require are_rides(setting, blocks, seats, rides)
-  claim are_heights(heights_of(setting, blocks), seats, rides)
+proof fn riders_are_lower(setting: Setting, pieces: [Piece], seats: [Seat?], rides: [Ride?]) {
+  require are_rides(setting, pieces, seats, rides)
+  claim are_heights(heights_of(setting, pieces), seats, rides)
 
-  heights = heights_of(setting, blocks)
+  heights = heights_of(setting, pieces)
   prove every index, height in heights {
     ahead_of(index, rides) < seats.size
       and if is_bound(index, rides)
-          and heights.get(block_of(ahead_of(index, rides), seats)) is some(above) {
+          and heights.get(piece_of(ahead_of(index, rides), seats)) is some(above) {
             height < above
           }
   } by {
-    rider_is_lower(setting, blocks, seats, rides, index)
+    rider_is_lower(setting, pieces, seats, rides, index)
   }
 }
 
 proof fn rider_is_lower(
   setting: Setting,
-  blocks: [Block],
+  pieces: [Piece],
   seats: [Seat?],
   rides: [Ride?],
   index: Int,
 ) {
-  require are_rides(setting, blocks, seats, rides), 0 <= index < blocks.size
+  require are_rides(setting, pieces, seats, rides), 0 <= index < pieces.size
   claim ahead_of(index, rides) < seats.size
   claim if is_bound(index, rides)
-      and blocks.get(block_of(ahead_of(index, rides), seats)) is some(host) {
-    setting.height(blocks[index].owner(setting.placers), blocks[index].first())
+      and pieces.get(piece_of(ahead_of(index, rides), seats)) is some(host) {
+    setting.height(pieces[index].owner(setting.placers), pieces[index].first())
       < setting.height(host.owner(setting.placers), host.first())
   }
 
   (id, own, ahead) =
-    (blocks[index].first(), blocks[index].owner(setting.placers), ahead_of(index, rides))
+    (pieces[index].first(), pieces[index].owner(setting.placers), ahead_of(index, rides))
   prove own is :ours | :theirs
-    and block_of(id, seats) == index
+    and piece_of(id, seats) == index
     and seats.size == setting.placers.size
-  has_its_ride(setting, blocks, seats, rides, own, id)
+  has_its_ride(setting, pieces, seats, rides, own, id)
   if is_bound(index, rides) and setting.hosts(own, id) is some(pair) {
     stop_is_in_host(setting, own, id, pair, ahead)
-    if block_of(ahead, seats) >= 0 {
+    if piece_of(ahead, seats) >= 0 {
       prove setting.placer(ahead) == opposite(own) by {
-        seated_is_placed(setting, blocks, seats, rides, ahead)
+        seated_is_placed(setting, pieces, seats, rides, ahead)
       }
 
-      is_in_its_block(setting, blocks, seats, rides, opposite(own), ahead)
-      has_its_ride(setting, blocks, seats, rides, opposite(own), ahead)
+      is_in_its_piece(setting, pieces, seats, rides, opposite(own), ahead)
+      has_its_ride(setting, pieces, seats, rides, opposite(own), ahead)
     }
   }
 }
 
 proof fn seated_is_placed(
   setting: Setting,
-  blocks: [Block],
+  pieces: [Piece],
   seats: [Seat?],
   rides: [Ride?],
   id: Int,
 ) {
-  require are_rides(setting, blocks, seats, rides), block_of(id, seats) >= 0
+  require are_rides(setting, pieces, seats, rides), piece_of(id, seats) >= 0
   claim setting.placer(id) is :ours | :theirs
 }
 
-// Whether the id goes to its hosts with the rest of its group, because that shares an item.
+// Whether the id goes to its hosts with the rest of its block, because that shares an item.
 spec fn Plan.is_bound(self, own: Placer, id: Int) -> Bool {
   @setting.goes(own, id)
     and (@setting.shares(own, id)
       or (@placer(id) == own
-        and @blocks.get(@block(id)) is some(block)
-        and is_beside_shared(block, @setting, own)))
+        and @pieces.get(@piece(id)) is some(piece)
+        and is_beside_shared(piece, @setting, own)))
 }
 
-// The item of the other side's group that a bound id is, or lands after.
+// The item of the other side's block that a bound id is, or lands after.
 spec fn Plan.stop(self, own: Placer, id: Int) -> Int {
   if @placer(id) == own { @ahead(id) } else { id }
 }
@@ -154,11 +154,11 @@ proof fn bound_has_a_stop(plan: Plan, own: Placer, id: Int, pair: Neighbors) {
 
   hosts_are_chosen(plan.setting, own, id, pair)
   if plan.placer(id) == own {
-    sits_in_its_block(plan, own, id)
-    has_its_ride(plan.setting, plan.blocks, plan.seats, plan.rides, own, id)
+    sits_in_its_piece(plan, own, id)
+    has_its_ride(plan.setting, plan.pieces, plan.seats, plan.rides, own, id)
     stop_is_in_host(plan.setting, own, id, pair, plan.ahead(id))
     has_its_role(plan.setting, opposite(own), plan.ahead(id))
-    prove has_had_its_turn(plan.block(id), plan.seats, plan.rides, plan.is_rider)
+    prove has_had_its_turn(plan.piece(id), plan.seats, plan.rides, plan.is_rider)
   }
 }
 
@@ -167,13 +167,13 @@ spec fn Plan.is_grounded(self, own: Placer, id: Int) -> Bool {
   @placer(id) == :both or (@placer(id) == own and not @is_riding(id))
 }
 
-// Two ids of a group that aren't in one block are both bound, or both grounded.
-proof fn group_has_one_fate(plan: Plan, own: Placer, a: Int, b: Int) {
-  require is_plan(plan), own is :ours | :theirs, plan.setting.has_grouped(own, a, b)
-  require a != b, plan.placer(a) != own or plan.block(a) != plan.block(b)
+// Two ids of a block that aren't in one piece are both bound, or both grounded.
+proof fn block_has_one_fate(plan: Plan, own: Placer, a: Int, b: Int) {
+  require is_plan(plan), own is :ours | :theirs, plan.setting.are_together(own, a, b)
+  require a != b, plan.placer(a) != own or plan.piece(a) != plan.piece(b)
   claim if plan.setting.goes(own, a) { plan.is_bound(own, a) } else { plan.is_grounded(own, a) }
   claim if plan.placer(a) == own and plan.list(own).precedes(b, a) {
-    plan.blocks[plan.block(a)].left is some(left)
+    plan.pieces[plan.piece(a)].left is some(left)
       and plan.setting.shares(own, left)
       and not plan.list(own).precedes(left, b)
   }
@@ -183,19 +183,19 @@ proof fn group_has_one_fate(plan: Plan, own: Placer, a: Int, b: Int) {
   has_its_role(plan.setting, own, a)
   has_its_role(plan.setting, own, b)
   if plan.placer(a) == own {
-    sits_in_its_block(plan, own, a)
-    prove is_beside_shared(plan.blocks[plan.block(a)], plan.setting, own)
-    has_its_ride(plan.setting, plan.blocks, plan.seats, plan.rides, own, a)
+    sits_in_its_piece(plan, own, a)
+    prove is_beside_shared(plan.pieces[plan.piece(a)], plan.setting, own)
+    has_its_ride(plan.setting, plan.pieces, plan.seats, plan.rides, own, a)
   }
 }
 
-// Whether the two are in one group, or are sure to be where their side put them.
+// Whether the two are in one block, or are sure to be where their side put them.
 spec fn Plan.are_linked(self, own: Placer, a: Int, b: Int) -> Bool {
   @list(own).precedes(a, b)
-    and (@setting.has_grouped(own, a, b) or (@is_grounded(own, a) and @is_grounded(own, b)))
+    and (@setting.are_together(own, a, b) or (@is_grounded(own, a) and @is_grounded(own, b)))
 }
 
-// If their group is split between two stops, a visitor has pinned both.
+// If their block is split between two stops, a visitor has pinned both.
 proof fn stops_are_linked(plan: Plan, own: Placer, id: Int, pair: Neighbors, a: Int, b: Int) {
   require is_plan(plan), own is :ours | :theirs
   require plan.setting.hosts(own, id) == pair, plan.setting.goes(own, id)
@@ -208,8 +208,8 @@ proof fn stops_are_linked(plan: Plan, own: Placer, id: Int, pair: Neighbors, a: 
   hosts_are_chosen(setting, own, id, pair)
   stop_is_in_host(setting, own, id, pair, a)
   stop_is_in_host(setting, own, id, pair, b)
-  if not setting.has_grouped(opposite(own), a, b) {
-    prove own == :ours and not setting.has_grouped(:theirs, pair.left, pair.right)
+  if not setting.are_together(opposite(own), a, b) {
+    prove own == :ours and not setting.are_together(:theirs, pair.left, pair.right)
     prove every split in 0..setting.placers.size {
       if setting.list(:theirs).is_between(a, split, b)
           and setting.their_view[split] != :nobody
@@ -240,13 +240,13 @@ proof fn split_stop_is_grounded(plan: Plan, id: Int, pair: Neighbors, stop: Int,
   if plan.placer(stop) == :theirs {
     has_its_role(setting, :ours, stop)
     prove setting.pins.is_pinned.get(stop) == true
-    sits_in_its_block(plan, :theirs, stop)
-    has_its_ride(setting, plan.blocks, plan.seats, plan.rides, :theirs, stop)
-    block = plan.blocks[plan.block(stop)]
-    if block.left is some(left) and block.right is some(right) {
+    sits_in_its_piece(plan, :theirs, stop)
+    has_its_ride(setting, plan.pieces, plan.seats, plan.rides, :theirs, stop)
+    piece = plan.pieces[plan.piece(stop)]
+    if piece.left is some(left) and piece.right is some(right) {
       prove setting.list(:theirs).is_between(pair.left, left, pair.right)
         or setting.list(:theirs).is_between(pair.left, right, pair.right)
-      prove setting.pins.holds(left, block.ids, right)
+      prove setting.pins.holds(left, piece.ids, right)
     }
   }
 }
@@ -288,34 +288,34 @@ proof fn is_beyond_its_riders(plan: Plan, rider: Int, beyond: Int, b: Int) {
   }
 }
 
-// A bound group is in order because its stops are, and those are in a higher group.
-proof fn group_keeps_order(plan: Plan, own: Placer, a: Int, b: Int) {
+// A bound block is in order because its stops are, and those are in a higher block.
+proof fn block_keeps_order(plan: Plan, own: Placer, a: Int, b: Int) {
   require is_plan(plan), own is :ours | :theirs, plan.are_linked(own, a, b)
   claim plan.order.precedes(a, b)
   claim if plan.setting.is_free(own, a) { plan.is_beyond(a, b) }
   decreases max(plan.setting.placers.size + 1 - plan.setting.height(own, a), 0)
 
   setting = plan.setting
-  if plan.placer(a) == own and plan.block(a) == plan.block(b) {
-    block_keeps_order(plan, own, a, b)
+  if plan.placer(a) == own and plan.piece(a) == plan.piece(b) {
+    piece_keeps_order(plan, own, a, b)
     if plan.is_riding(a) { rider_lands_after(plan, a) }
-  } else if not setting.has_grouped(own, a, b) or not setting.goes(own, a) {
-    if setting.has_grouped(own, a, b) { pair_has_one_fate(plan, own, a, b) }
+  } else if not setting.are_together(own, a, b) or not setting.goes(own, a) {
+    if setting.are_together(own, a, b) { pair_has_one_fate(plan, own, a, b) }
     pair_keeps_order(plan, own, a, b)
     prove plan.ends_riders(a, b, b)
   } else if setting.hosts(own, a) is some(pair) {
     pair_has_stops(plan, own, pair, a, b)
     (start, end) = (plan.stop(own, a), plan.stop(own, b))
     if a != end {
-      group_keeps_order(plan, opposite(own), start, end)
+      block_keeps_order(plan, opposite(own), start, end)
       if plan.placer(a) == own { is_beyond_its_riders(plan, a, end, b) }
     }
   }
 }
 
 proof fn pair_has_one_fate(plan: Plan, own: Placer, a: Int, b: Int) {
-  require is_plan(plan), own is :ours | :theirs, plan.setting.has_grouped(own, a, b)
-  require plan.list(own).precedes(a, b), plan.placer(a) != own or plan.block(a) != plan.block(b)
+  require is_plan(plan), own is :ours | :theirs, plan.setting.are_together(own, a, b)
+  require plan.list(own).precedes(a, b), plan.placer(a) != own or plan.piece(a) != plan.piece(b)
   claim plan.setting.hosts(own, a) == plan.setting.hosts(own, b)
   claim if plan.setting.goes(own, a) {
     plan.is_bound(own, a) and plan.is_bound(own, b)
@@ -324,20 +324,20 @@ proof fn pair_has_one_fate(plan: Plan, own: Placer, a: Int, b: Int) {
   }
 
   claim if plan.placer(b) == own {
-    plan.blocks[plan.block(b)].left is some(left)
+    plan.pieces[plan.piece(b)].left is some(left)
       and plan.setting.shares(own, left)
       and not plan.list(own).precedes(left, a)
   }
 
-  group_is_one_stretch(plan.setting, own, a, b)
-  group_has_one_fate(plan, own, a, b)
-  if plan.placer(b) == own and plan.block(a) == plan.block(b) { block_keeps_order(plan, own, b, a) }
-  group_has_one_fate(plan, own, b, a)
+  block_is_one_stretch(plan.setting, own, a, b)
+  block_has_one_fate(plan, own, a, b)
+  if plan.placer(b) == own and plan.piece(a) == plan.piece(b) { piece_keeps_order(plan, own, b, a) }
+  block_has_one_fate(plan, own, b, a)
 }
 
 proof fn pair_has_stops(plan: Plan, own: Placer, pair: Neighbors, a: Int, b: Int) {
-  require is_plan(plan), own is :ours | :theirs, plan.setting.has_grouped(own, a, b)
-  require plan.list(own).precedes(a, b), plan.placer(a) != own or plan.block(a) != plan.block(b)
+  require is_plan(plan), own is :ours | :theirs, plan.setting.are_together(own, a, b)
+  require plan.list(own).precedes(a, b), plan.placer(a) != own or plan.piece(a) != plan.piece(b)
   require plan.setting.goes(own, a), plan.setting.hosts(own, a) == pair
   claim plan.placer(a) != own or plan.is_riding(a)
   claim plan.placer(plan.stop(own, b)) != own
@@ -358,7 +358,7 @@ proof fn pair_has_stops(plan: Plan, own: Placer, pair: Neighbors, a: Int, b: Int
   stop_is_in_host(setting, own, a, pair, end)
   hosts_are_chosen(setting, own, a, pair)
   if plan.placer(b) == own {
-    has_its_ride(setting, plan.blocks, plan.seats, plan.rides, own, b)
+    has_its_ride(setting, plan.pieces, plan.seats, plan.rides, own, b)
     rider_lands_after(plan, b)
   }
 
@@ -380,7 +380,7 @@ proof fn stops_keep_order(plan: Plan, own: Placer, id: Int, pair: Neighbors, a: 
 
   stop_is_in_host(plan.setting, own, id, pair, a)
   stops_are_linked(plan, own, id, pair, a, b)
-  group_keeps_order(plan, opposite(own), a, b)
+  block_keeps_order(plan, opposite(own), a, b)
 }
 
 proof fn bound_lands_between(plan: Plan, own: Placer, id: Int, pair: Neighbors) {
@@ -407,7 +407,7 @@ proof fn bound_lands_between(plan: Plan, own: Placer, id: Int, pair: Neighbors) 
 
 proof fn free_lands_between(plan: Plan, own: Placer, id: Int, left: Int, right: Int) {
   require is_plan(plan), own is :ours | :theirs, plan.is_riding(id), left != right
-  require plan.setting.has_grouped(opposite(own), left, right)
+  require plan.setting.are_together(opposite(own), left, right)
   require not plan.setting.has_chosen(own, left), not plan.setting.has_chosen(own, right)
   require plan.ahead(id) == plan.setting.first(opposite(own), left, right)
   claim plan.order.is_between(left, id, right)
@@ -416,7 +416,7 @@ proof fn free_lands_between(plan: Plan, own: Placer, id: Int, left: Int, right: 
   second = if first == left { right } else { left }
   has_its_role(setting, opposite(own), first)
   has_its_role(setting, opposite(own), second)
-  group_keeps_order(plan, opposite(own), first, second)
+  block_keeps_order(plan, opposite(own), first, second)
   rider_lands_after(plan, id)
   is_beyond_its_riders(plan, id, second, second)
 }

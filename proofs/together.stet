@@ -27,22 +27,22 @@ proof fn pair_is_in_order(plan: Plan, own: Placer, a: Int, b: Int) {
   has_same_choices(plan)
   splits_are_carriers(plan)
   prove are_adjacent(plan.setting, own, a, b)
-  group_keeps_order(plan, own, a, b)
+  block_keeps_order(plan, own, a, b)
 }
 
-// The pair is in one block, or else one of them is shared, and is the other's neighbor.
-proof fn pair_is_in_blocks(plan: Plan, own: Placer, a: Int, b: Int) {
+// The pair is in one piece, or else one of them is shared, and is the other's neighbor.
+proof fn pair_is_in_pieces(plan: Plan, own: Placer, a: Int, b: Int) {
   require is_plan(plan), own is :ours | :theirs, are_adjacent(plan.setting, own, a, b)
-  claim if plan.placer(a) == own and plan.placer(b) == own { plan.block(a) == plan.block(b) }
-  claim if plan.placer(a) == own and plan.placer(b) != own { plan.blocks[plan.block(a)].right == b }
-  claim if plan.placer(a) != own and plan.placer(b) == own { plan.blocks[plan.block(b)].left == a }
+  claim if plan.placer(a) == own and plan.placer(b) == own { plan.piece(a) == plan.piece(b) }
+  claim if plan.placer(a) == own and plan.placer(b) != own { plan.pieces[plan.piece(a)].right == b }
+  claim if plan.placer(a) != own and plan.placer(b) == own { plan.pieces[plan.piece(b)].left == a }
 
   prove plan.setting.is_valid()
 
   has_its_role(plan.setting, own, a)
   has_its_role(plan.setting, own, b)
-  if plan.placer(a) == own { sits_in_its_block(plan, own, a) }
-  if plan.placer(b) == own { sits_in_its_block(plan, own, b) }
+  if plan.placer(a) == own { sits_in_its_piece(plan, own, a) }
+  if plan.placer(b) == own { sits_in_its_piece(plan, own, b) }
 }
 
 proof fn rider_is_allowed(plan: Plan, own: Placer, a: Int, id: Int, b: Int) {
@@ -63,22 +63,22 @@ proof fn rider_is_allowed(plan: Plan, own: Placer, a: Int, id: Int, b: Int) {
   }
 }
 
-// The only block of a side's that lands after an item of its own is the next one.
+// The only piece of a side's that lands after an item of its own is the next one.
 proof fn own_rider_comes_next(plan: Plan, own: Placer, a: Int, id: Int, b: Int) {
   require is_plan(plan), own is :ours | :theirs, are_adjacent(plan.setting, own, a, b)
   require plan.placer(id) == own, plan.ahead(id) == a
   claim not plan.order.precedes(id, b)
 
-  sits_in_its_block(plan, own, id)
+  sits_in_its_piece(plan, own, id)
   has_its_role(plan.setting, own, b)
-  has_its_ride(plan.setting, plan.blocks, plan.seats, plan.rides, own, id)
+  has_its_ride(plan.setting, plan.pieces, plan.seats, plan.rides, own, id)
   if plan.setting.hosts(own, id) is some(pair) { hosts_are_chosen(plan.setting, own, id, pair) }
-  prove plan.blocks[plan.block(id)].left == a
-  prove plan.block(b) == plan.block(id)
-  block_keeps_order(plan, own, id, b)
+  prove plan.pieces[plan.piece(id)].left == a
+  prove plan.piece(b) == plan.piece(id)
+  piece_keeps_order(plan, own, id, b)
 }
 
-// Whether the id is a block's, and all three are where their sides put them.
+// Whether the id is a piece's, and all three are where their sides put them.
 spec fn stays_between(plan: Plan, own: Placer, a: Int, id: Int, b: Int) -> Bool {
   intrudes(plan, own, a, id, b)
     and plan.is_grounded(own, a)
@@ -93,34 +93,34 @@ proof fn intruder_is_the_other_sides(plan: Plan, own: Placer, a: Int, id: Int, b
   prove plan.setting.is_valid()
 
   if plan.is_grounded(own, id) {
-    if plan.placer(id) == own { sits_in_its_block(plan, own, id) }
+    if plan.placer(id) == own { sits_in_its_piece(plan, own, id) }
     if plan.list(own).precedes(id, a) { pair_keeps_order(plan, own, id, a) }
     if plan.list(own).precedes(b, id) { pair_keeps_order(plan, own, b, id) }
   }
 }
 
-// A block that's joined to the start of its gap leans there. Only one that's joined there too can
+// A piece that's joined to the start of its gap leans there. Only one that's joined there too can
 // go before it, unless it's joined at both ends.
-proof fn block_after_agreed(plan: Plan, own: Placer, a: Int, id: Int, b: Int) {
+proof fn piece_after_agreed(plan: Plan, own: Placer, a: Int, id: Int, b: Int) {
   require stays_between(plan, own, a, id, b), plan.placer(a) == :both, plan.placer(b) == own
   claim plan.woven().may_get_inside(own, a, id, b)
 
   (woven, other) = (plan.woven(), opposite(own))
   has_same_choices(plan)
-  pair_is_in_blocks(plan, own, a, b)
+  pair_is_in_pieces(plan, own, a, b)
   intruder_is_the_other_sides(plan, own, a, id, b)
-  sits_in_its_block(plan, own, b)
-  sits_in_its_block(plan, other, id)
-  (block, intruder) = (plan.blocks[plan.block(b)], plan.blocks[plan.block(id)])
-  prove plan.list(:ours).indexes[a] == block.gap
-  prove intruder.gap == block.gap and intruder.lean <= block.lean
-  if block.right is some(end) and plan.placer(end) == :both and plan.setting.has_chosen(own, end) {
+  sits_in_its_piece(plan, own, b)
+  sits_in_its_piece(plan, other, id)
+  (piece, intruder) = (plan.pieces[plan.piece(b)], plan.pieces[plan.piece(id)])
+  prove plan.list(:ours).indexes[a] == piece.gap
+  prove intruder.gap == piece.gap and intruder.lean <= piece.lean
+  if piece.right is some(end) and plan.placer(end) == :both and plan.setting.has_chosen(own, end) {
     prove plan.list(other).is_between(a, id, end)
     prove woven.are_in_one_block(own, a, end)
     prove woven.is_put_inside(own, a, a, id, end)
   } else {
     nested_is_shared(plan.setting.sides, plan.setting.nesting)
-    prove block.lean <= -2
+    prove piece.lean <= -2
     prove intruder.left is some(start)
       and plan.placer(start) == :both
       and plan.setting.has_chosen(other, start)
@@ -130,26 +130,26 @@ proof fn block_after_agreed(plan: Plan, own: Placer, a: Int, id: Int, b: Int) {
 }
 
 // The same holds at the end of a gap.
-proof fn block_before_agreed(plan: Plan, own: Placer, a: Int, id: Int, b: Int) {
+proof fn piece_before_agreed(plan: Plan, own: Placer, a: Int, id: Int, b: Int) {
   require stays_between(plan, own, a, id, b), plan.placer(a) == own, plan.placer(b) == :both
   claim plan.woven().may_get_inside(own, a, id, b)
 
   (woven, other) = (plan.woven(), opposite(own))
   has_same_choices(plan)
-  pair_is_in_blocks(plan, own, a, b)
+  pair_is_in_pieces(plan, own, a, b)
   intruder_is_the_other_sides(plan, own, a, id, b)
-  sits_in_its_block(plan, own, a)
-  sits_in_its_block(plan, other, id)
-  (block, intruder) = (plan.blocks[plan.block(a)], plan.blocks[plan.block(id)])
+  sits_in_its_piece(plan, own, a)
+  sits_in_its_piece(plan, other, id)
+  (piece, intruder) = (plan.pieces[plan.piece(a)], plan.pieces[plan.piece(id)])
   intruder_leans_later(plan, own, a, id, b)
-  if block.left is some(start)
+  if piece.left is some(start)
       and plan.placer(start) == :both
       and plan.setting.has_chosen(own, start) {
     prove plan.list(other).is_between(start, id, b)
     prove woven.are_in_one_block(own, a, start) and woven.are_in_one_block(own, a, b)
     prove woven.is_put_inside(own, a, start, id, b)
   } else {
-    prove block.lean >= 2
+    prove piece.lean >= 2
     prove intruder.right is some(end)
       and plan.placer(end) == :both
       and plan.setting.has_chosen(other, end)
@@ -170,24 +170,24 @@ proof fn intruder_leans_later(plan: Plan, own: Placer, a: Int, id: Int, b: Int) 
   require stays_between(plan, own, a, id, b), plan.placer(a) == own, plan.placer(b) == :both
   require plan.placer(id) == opposite(own)
 
-  spec (block, intruder) = (plan.blocks[plan.block(a)], plan.blocks[plan.block(id)])
-  claim intruder.gap == block.gap and intruder.lean >= block.lean
+  spec (piece, intruder) = (plan.pieces[plan.piece(a)], plan.pieces[plan.piece(id)])
+  claim intruder.gap == piece.gap and intruder.lean >= piece.lean
 
   prove plan.goes_first(a, id)
-  prove plan.gap(a) == block.gap and plan.lean(a) == block.lean
+  prove plan.gap(a) == piece.gap and plan.lean(a) == piece.lean
   prove plan.gap(id) == intruder.gap and plan.lean(id) == intruder.lean
   prove plan.list(:ours).indexes[b] is some(end) and intruder.gap < end
-  sits_in_its_block(plan, own, a)
-  sits_in_its_block(plan, opposite(own), id)
+  sits_in_its_piece(plan, own, a)
+  sits_in_its_piece(plan, opposite(own), id)
 }
 
-proof fn block_between_agreed(plan: Plan, own: Placer, a: Int, id: Int, b: Int) {
+proof fn piece_between_agreed(plan: Plan, own: Placer, a: Int, id: Int, b: Int) {
   require stays_between(plan, own, a, id, b), plan.placer(a) == :both, plan.placer(b) == :both
   claim plan.woven().may_get_inside(own, a, id, b)
 
   has_same_choices(plan)
   intruder_is_the_other_sides(plan, own, a, id, b)
-  sits_in_its_block(plan, opposite(own), id)
+  sits_in_its_piece(plan, opposite(own), id)
   prove plan.woven().is_put_inside(own, a, a, id, b)
 }
 
@@ -213,25 +213,25 @@ proof fn intruder_is_inside_host(
   }
 }
 
-// The cases go by how the pair is held together: in one block, bound to hosts, or beside an agreed
+// The cases go by how the pair is held together: in one piece, bound to hosts, or beside an agreed
 // item.
 proof fn intruder_is_allowed(plan: Plan, own: Placer, a: Int, id: Int, b: Int) {
   require intrudes(plan, own, a, id, b)
   claim plan.woven().may_get_inside(own, a, id, b)
 
-  pair_is_in_blocks(plan, own, a, b)
+  pair_is_in_pieces(plan, own, a, b)
   if plan.placer(a) == own and plan.placer(b) == own {
     intruder_is_a_rider(plan, own, a, id, b)
     rider_is_allowed(plan, own, a, id, b)
     return
   }
 
-  if plan.placer(a) == own and plan.block(a) == plan.block(b) { block_keeps_order(plan, own, a, b) }
+  if plan.placer(a) == own and plan.piece(a) == plan.piece(b) { piece_keeps_order(plan, own, a, b) }
   pair_has_one_fate(plan, own, a, b)
   if plan.setting.goes(own, a) and plan.setting.hosts(own, a) is some(pair) {
     if plan.placer(b) == own {
       bound_has_a_stop(plan, own, b, pair)
-      has_its_ride(plan.setting, plan.blocks, plan.seats, plan.rides, own, b)
+      has_its_ride(plan.setting, plan.pieces, plan.seats, plan.rides, own, b)
       only_riders_come_first(plan, id, b)
       rider_is_allowed(plan, own, a, id, b)
     } else {
@@ -242,22 +242,22 @@ proof fn intruder_is_allowed(plan: Plan, own: Placer, a: Int, id: Int, b: Int) {
     if plan.order.precedes(plan.ahead(id), a) { only_riders_come_first(plan, a, id) }
     rider_is_allowed(plan, own, a, id, b)
   } else if plan.placer(b) == own {
-    block_after_agreed(plan, own, a, id, b)
+    piece_after_agreed(plan, own, a, id, b)
   } else if plan.placer(a) == own {
-    block_before_agreed(plan, own, a, id, b)
+    piece_before_agreed(plan, own, a, id, b)
   } else {
-    block_between_agreed(plan, own, a, id, b)
+    piece_between_agreed(plan, own, a, id, b)
   }
 }
 
-// Only a rider gets inside a block.
+// Only a rider gets inside a piece.
 proof fn intruder_is_a_rider(plan: Plan, own: Placer, a: Int, id: Int, b: Int) {
-  require intrudes(plan, own, a, id, b), plan.placer(a) == own, plan.block(a) == plan.block(b)
+  require intrudes(plan, own, a, id, b), plan.placer(a) == own, plan.piece(a) == plan.piece(b)
   claim plan.rides_from(id, a)
 
-  if plan.block(id) == plan.block(a) {
-    block_keeps_order(plan, own, a, id)
-    block_keeps_order(plan, own, id, b)
+  if plan.piece(id) == plan.piece(a) {
+    piece_keeps_order(plan, own, a, id)
+    piece_keeps_order(plan, own, id, b)
     prove plan.setting.is_valid()
   }
 

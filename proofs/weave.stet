@@ -2,7 +2,7 @@
 
 part of weave
 
-// Whether each chain's ids have the spot of its first block, and the ranks go up along each chain,
+// Whether each chain's ids have the spot of its first piece, and the ranks go up along each chain,
 // and from one to the next.
 spec fn are_slots(slots: [Slot], spots: [Spot], layout: Layout) -> Bool {
   every id, slot in slots {
@@ -63,10 +63,10 @@ proof fn same_order(list: Listing, ids: [Id]) {
   same_members_sorted(ids, list.ids, (a, b) => list.precedes(a, b))
 }
 
-proof fn blocks_are_apart(sides: Sides, placers: [Placer], their_view: [Placer], blocks: [Block]) {
+proof fn pieces_are_apart(sides: Sides, placers: [Placer], their_view: [Placer], pieces: [Piece]) {
   require are_placers(sides, placers), is_view_of(their_view, placers)
-  require are_blocks(sides, placers, their_view, blocks)
-  claim are_apart(blocks, placers.size)
+  require are_pieces(sides, placers, their_view, pieces)
+  claim are_apart(pieces, placers.size)
 }
 
 // Each of the three rules holds for each side.

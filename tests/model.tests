@@ -16,19 +16,19 @@ pub data Proposal {
 // Items that one side put next to each other, none of them agreed or a guest. `follows` is the
 // nearest agreed item before them. If they go along with their neighbors, they land just after
 // `ahead`.
-data Run { items: List<u8>, left: u8?, right: u8?, follows: u8?, lean: Int, ahead: u8? }
+data Piece { items: List<u8>, left: u8?, right: u8?, follows: u8?, lean: Int, ahead: u8? }
 
 // `agreed` has the items that both sides have in the same place.
 pub fn expected_order(ours: Proposal, theirs: Proposal, agreed: [u8]) -> List<u8> {
-  our_runs = ours.runs(theirs, agreed)
+  our_pieces = ours.pieces(theirs, agreed)
   (riders, staying) = riders_and_rest(ours, theirs, agreed)
   var order = List<u8>()
   for anchor in [none] + agreed.map(item => some(item)) {
     if anchor is some(item) { order.push(item) }
-    here = staying.filter(run => run.follows == anchor).sorted_by(run => run.lean)
-    for tied in here.chunks_by(run => run.lean) {
-      by_us = tied.filter(run => our_runs.has(run)).flat_map(run => run.items)
-      by_them = tied.filter(run => not our_runs.has(run)).flat_map(run => run.items)
+    here = staying.filter(piece => piece.follows == anchor).sorted_by(piece => piece.lean)
+    for tied in here.chunks_by(piece => piece.lean) {
+      by_us = tied.filter(piece => our_pieces.has(piece)).flat_map(piece => piece.items)
+      by_them = tied.filter(piece => not our_pieces.has(piece)).flat_map(piece => piece.items)
       is_theirs_first = do_both_have_in_order(by_them, by_us, ours.list, theirs.list)
       order.append(if is_theirs_first { by_them + by_us } else { by_us + by_them })
     }
@@ -37,17 +37,17 @@ pub fn expected_order(ours: Proposal, theirs: Proposal, agreed: [u8]) -> List<u8
   with_riders(order, riders)
 }
 
-// A run stays where it was put if it would be carried by itself. One that's beside a guest has to
+// A piece stays where it was put if it would be carried by itself. One that's beside a guest has to
 // go with it.
-fn riders_and_rest(ours: Proposal, theirs: Proposal, agreed: [u8]) -> (List<Run>, List<Run>) {
-  runs = ours.runs(theirs, agreed) + theirs.runs(ours, agreed)
+fn riders_and_rest(ours: Proposal, theirs: Proposal, agreed: [u8]) -> (List<Piece>, List<Piece>) {
+  pieces = ours.pieces(theirs, agreed) + theirs.pieces(ours, agreed)
   guests = ours.guests + theirs.guests
-  var riders = List<Run>(), staying = List<Run>()
-  for run in runs.sorted_by(run => not run.is_beside(guests)) {
-    if run.ahead is some(ahead) and not with_riders(run.items, riders).has(ahead) {
-      riders.push(run)
+  var riders = List<Piece>(), staying = List<Piece>()
+  for piece in pieces.sorted_by(piece => not piece.is_beside(guests)) {
+    if piece.ahead is some(ahead) and not with_riders(piece.items, riders).has(ahead) {
+      riders.push(piece)
     } else {
-      staying.push(run)
+      staying.push(piece)
     }
   }
 
@@ -63,12 +63,12 @@ fn do_both_have_in_order(firsts: [u8], seconds: [u8], ours: [u8], theirs: [u8]) 
   not pairs.is_empty() and pairs.all(((a, b)) => precedes(ours, a, b) and precedes(theirs, a, b))
 }
 
-fn Run.is_beside(self, items: [u8]) -> Bool { items.any(item => @left == item or @right == item) }
+fn Piece.is_beside(self, items: [u8]) -> Bool { items.any(item => @left == item or @right == item) }
 
-// Their proposal, without the items that they lost. One stays if it's a neighbor of a run that was
-// sent into one of our blocks, as a whole, and such a run goes along with it.
+// Their proposal, without the items that they lost. One stays if it's a neighbor of a piece that
+// was sent into one of our blocks, as a whole, and such a piece goes along with it.
 pub fn Proposal.closed_up(self, ours: Proposal, agreed: [u8]) -> Proposal {
-  var theirs = @split_beside(@runs(ours, agreed).filter(run => run.ahead is not none))
+  var theirs = @split_beside(@pieces(ours, agreed).filter(piece => piece.ahead is not none))
   loop {
     (riders, _) = riders_and_rest(ours, theirs, agreed)
     closed = theirs.split_beside(riders)
@@ -77,50 +77,50 @@ pub fn Proposal.closed_up(self, ours: Proposal, agreed: [u8]) -> Proposal {
   }
 }
 
-fn Proposal.split_beside(self, runs: [Run]) -> Proposal {
-  whole = runs.filter(run => not run.is_beside(@placed))
+fn Proposal.split_beside(self, pieces: [Piece]) -> Proposal {
+  whole = pieces.filter(piece => not piece.is_beside(@placed))
   survivors =
-    @survivors.filter(item => not @lost.has(item) or whole.any(run => run.is_beside([item])))
+    @survivors.filter(item => not @lost.has(item) or whole.any(piece => piece.is_beside([item])))
   Proposal { ..self, survivors }
 }
 
-fn Proposal.runs(self, other: Proposal, agreed: [u8]) -> List<Run> {
+fn Proposal.pieces(self, other: Proposal, agreed: [u8]) -> List<Piece> {
   @survivors
     .split_where(item => agreed.has(item) or @guests.has(item) or not @placed.has(item))
     .filter(items => not items.is_empty())
     .map(items => {
-      start = @survivors.find(items[0]) else panic("a run is part of the list")
+      start = @survivors.find(items[0]) else panic("a piece is part of the list")
       left = copy @survivors[..start].last()
       right = copy @survivors[start + items.size..].first()
       follows = copy @survivors[..start].last_where(item => agreed.has(item))
       lean = @tie(right, agreed) - @tie(left, agreed)
-      run = Run { items, left, right, follows, lean, ahead: none }
-      Run { ..run, ahead: @landing(run, other, agreed) }
+      piece = Piece { items, left, right, follows, lean, ahead: none }
+      Piece { ..piece, ahead: @landing(piece, other, agreed) }
     })
 }
 
-fn Proposal.landing(self, run: Run, other: Proposal, agreed: [u8]) -> u8? {
+fn Proposal.landing(self, piece: Piece, other: Proposal, agreed: [u8]) -> u8? {
   // The other side's guests that can't stay where they are without their neighbors.
   visitors = other.guests.filter(item => not agreed.has(item))
-  if not run.is_beside(@placed) {
-    if visitors.any(guest => @would_tear(run, guest, other)) { return none }
-    return other.first_in_one_block(try run.left, try run.right, [])
+  if not piece.is_beside(@placed) {
+    if visitors.any(guest => @would_tear(piece, guest, other)) { return none }
+    return other.first_in_one_block(try piece.left, try piece.right, [])
   }
 
-  if not run.is_beside(@guests) { return none }
-  (left, right) = try @neighbors(run.items[0])
+  if not piece.is_beside(@guests) { return none }
+  (left, right) = try @neighbors(piece.items[0])
   must_go = @stretch(left, right).any(item => @guests.has(item) and not agreed.has(item))
   first = try other.first_in_one_block(left, right, if must_go { other.lost } else { [] })
-  if run.left is some(guest) and @guests.has(guest) { guest } else { first }
+  if piece.left is some(guest) and @guests.has(guest) { guest } else { first }
 }
 
-// Whether the run, by going along with a lost item, would part this guest of the other side's from
-// its neighbors, or split a block that has to take all three somewhere.
-fn Proposal.would_tear(self, run: Run, guest: u8, other: Proposal) -> Bool {
+// Whether the piece, by going along with a lost item, would part this guest of the other side's
+// from its neighbors, or split a block that has to take all three somewhere.
+fn Proposal.would_tear(self, piece: Piece, guest: u8, other: Proposal) -> Bool {
   (left, right) = other.neighbors(guest) else panic("a guest has neighbors")
   is_sent = @neighbors(guest) is some((a, b)) and other.first_in_one_block(a, b, []) is not none
-  run.is_beside(@stretch(left, right).filter(item => @lost.has(item)))
-    and (is_sent or run.items.any(item => [left, guest, right].has(item)))
+  piece.is_beside(@stretch(left, right).filter(item => @lost.has(item)))
+    and (is_sent or piece.items.any(item => [left, guest, right].has(item)))
 }
 
 // The nearest survivors that this side didn't move or add.
@@ -137,7 +137,7 @@ fn Proposal.stretch(self, a: u8, b: u8) -> [u8] {
   @survivors[min(one, other)..max(one, other) + 1]
 }
 
-// A tie to an item that was placed along with the run counts for more than two others.
+// A tie to an item that was placed along with the piece counts for more than two others.
 fn Proposal.tie(self, neighbor: u8?, agreed: [u8]) -> Int {
   item = neighbor else return 1
   if not agreed.has(item) { 0 } else if @placed.has(item) { 10 } else { 1 }
@@ -151,9 +151,9 @@ fn Proposal.first_in_one_block(self, a: u8, b: u8, ignored: [u8]) -> u8? {
 }
 
 // Of the riders that land after one item, the last goes first.
-fn with_riders(items: [u8], riders: [Run]) -> List<u8> {
+fn with_riders(items: [u8], riders: [Piece]) -> List<u8> {
   items.flat_map(item => {
-    landing = riders.filter(run => run.ahead == item).reversed()
-    [item] + landing.flat_map(run => with_riders(run.items, riders))
+    landing = riders.filter(piece => piece.ahead == item).reversed()
+    [item] + landing.flat_map(piece => with_riders(piece.items, riders))
   })
 }

@@ -1,10 +1,10 @@
 // Why no possible split parts a visitor from its hosts.
 
-part of blocks
+part of pieces
 
 // A lost neighbor has the same hosts as the piece, which would be pinned if it had any.
 proof fn spanned_piece_is_free(
-  piece: Block,
+  piece: Piece,
   left: Id,
   right: Id,
   sides: Sides,
