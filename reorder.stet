@@ -19,7 +19,7 @@ import ./conflicts { Finding, has_crossings, has_findings, is_found }
 import ./nesting { Nesting, agrees_between, has_match, is_nesting, nested_is_shared }
 import ./numbering { Id, Listing, has_repeat, keeps_order, stands_for }
 import ./outcome { Outcome, decide }
-import ./runs { Move, Run, are_runs, has_shared_index, runs_of }
+import ./entries { ConflictKey, Entry, are_entries, has_shared_index, entries_of }
 import ./settling {
   apply_fates, has_unsettled_findings, is_all_from, is_put_back, is_remainder, must_precede,
   placing_of, unmoved_marks, what_remains,
@@ -297,28 +297,28 @@ pub fn conflicts_by_block<T: Key + Copy>(merged: Merge<T>) -> List<BlockConflict
   }
 
   our_moves = Set.of(merged.our_moves)
-  moves = merged.conflicts.map(conflict => move_of(conflict, our_moves))
-  found = runs_of(moves)
-  entries = found.list.map(run => {
-    entry_of(run.kind, run.members.map(member => merged.conflicts[member]))
+  keys = merged.conflicts.map(conflict => key_of(conflict, our_moves))
+  found = entries_of(keys)
+  shown = found.list.map(entry => {
+    block_conflict(entry.kind, entry.members.map(member => merged.conflicts[member]))
   })
 
-  prove every at, run in found.list { is_entry_of(entries[at], run, merged) }
-  proof same_entries(entries, found.list, moves, merged)
-  entries
+  prove every at, entry in found.list { shows_entry(shown[at], entry, merged) }
+  proof same_entries(shown, found.list, keys, merged)
+  shown
 }
 
 // The mover is our side for a `two_places`. Just one side moved the item of any other conflict.
-fn move_of<T: Key + Copy>(conflict: Conflict<T>, our_moves: Set<T>) -> Move {
+fn key_of<T: Key + Copy>(conflict: Conflict<T>, our_moves: Set<T>) -> ConflictKey {
   Conflict { item, kind, ours, theirs } = conflict
   if kind == :two_places or our_moves.has(item) {
-    Move { kind, mover: :ours, index: ours?.index, other_index: theirs?.index }
+    ConflictKey { kind, mover: :ours, index: ours?.index, other_index: theirs?.index }
   } else {
-    Move { kind, mover: :theirs, index: theirs?.index, other_index: ours?.index }
+    ConflictKey { kind, mover: :theirs, index: theirs?.index, other_index: ours?.index }
   }
 }
 
-fn entry_of<T: Key + Copy>(kind: ConflictKind, members: [Conflict<T>]) -> BlockConflict<T> {
+fn block_conflict<T: Key + Copy>(kind: ConflictKind, members: [Conflict<T>]) -> BlockConflict<T> {
   claim result.kind == kind and result.items == members.map(conflict => conflict.item)
   claim surrounds(result.ours, members.map(conflict => conflict.ours))
   claim surrounds(result.theirs, members.map(conflict => conflict.theirs))

@@ -1,29 +1,34 @@
-// Why what's proved of the runs holds of the entries, and of the lists that their places are in.
+// Why what's proved of the entries holds of how they're shown, and of the lists that their places
+// are in.
 
 part of reorder
 
-spec fn are_moves_of<T: Key + Copy>(moves: [Move], merged: Merge<T>) -> Bool {
-  moves.size == merged.conflicts.size and every at, conflict in merged.conflicts {
-    moves[at].kind == conflict.kind
+spec fn are_keys_of<T: Key + Copy>(keys: [ConflictKey], merged: Merge<T>) -> Bool {
+  keys.size == merged.conflicts.size and every at, conflict in merged.conflicts {
+    keys[at].kind == conflict.kind
       and if is_our_move(conflict, merged) {
-        moves[at].mover == :ours
-          and moves[at].index == conflict.ours?.index
-          and moves[at].other_index == conflict.theirs?.index
+        keys[at].mover == :ours
+          and keys[at].index == conflict.ours?.index
+          and keys[at].other_index == conflict.theirs?.index
       } else {
-        moves[at].mover == :theirs
-          and moves[at].index == conflict.theirs?.index
-          and moves[at].other_index == conflict.ours?.index
+        keys[at].mover == :theirs
+          and keys[at].index == conflict.theirs?.index
+          and keys[at].other_index == conflict.ours?.index
       }
   }
 }
 
-spec fn is_entry_of<T: Key + Copy>(entry: BlockConflict<T>, run: Run, merged: Merge<T>) -> Bool {
-  entry.items.size == run.members.size
-    and (every at, member in run.members {
-      member < merged.conflicts.size and entry.items[at] == merged.conflicts[member].item
+spec fn shows_entry<T: Key + Copy>(
+  shown: BlockConflict<T>,
+  entry: Entry,
+  merged: Merge<T>,
+) -> Bool {
+  shown.items.size == entry.members.size
+    and (every at, member in entry.members {
+      member < merged.conflicts.size and shown.items[at] == merged.conflicts[member].item
     })
-    and surrounds(entry.ours, run.members.map(member => merged.conflicts[member].ours))
-    and surrounds(entry.theirs, run.members.map(member => merged.conflicts[member].theirs))
+    and surrounds(shown.ours, entry.members.map(member => merged.conflicts[member].ours))
+    and surrounds(shown.theirs, entry.members.map(member => merged.conflicts[member].theirs))
 }
 
 spec fn surrounds<T: Key + Copy>(whole: Place<T>?, places: [Place<T>?]) -> Bool {
@@ -38,93 +43,97 @@ spec fn surrounds<T: Key + Copy>(whole: Place<T>?, places: [Place<T>?]) -> Bool 
 }
 
 proof fn same_entries<T: Key + Copy>(
-  entries: [BlockConflict<T>],
-  list: [Run],
-  moves: [Move],
+  all_shown: [BlockConflict<T>],
+  list: [Entry],
+  keys: [ConflictKey],
   merged: Merge<T>,
 ) {
-  require are_moves_of(moves, merged), are_runs(list, moves), entries.size == list.size
-  require every at, run in list { is_entry_of(entries[at], run, merged) }
+  require are_keys_of(keys, merged), are_entries(list, keys), all_shown.size == list.size
+  require every at, entry in list { shows_entry(all_shown[at], entry, merged) }
   require every second in 0..list.size {
     every first in 0..second { list[first].earliest < list[second].earliest }
   }
 
-  claim if reports_each_once(merged) { shows_each_once(entries) }
-  claim if reports_each_once(merged) { keeps_report_order(entries, merged) }
+  claim if reports_each_once(merged) { shows_each_once(all_shown) }
+  claim if reports_each_once(merged) { keeps_report_order(all_shown, merged) }
   claim every copies: Copies<T> {
     if copies.are_shown_by(merged) {
-      every entry in entries { copies.is_right(entry, merged) }
+      every shown in all_shown { copies.is_right(shown, merged) }
     }
   }
 
   if not reports_each_once(merged) { return }
-  prove every at, run in list { has_items_of(entries[at], run, merged) }
+  prove every at, entry in list { has_items_of(all_shown[at], entry, merged) }
 
   prove every second in 0..list.size {
     every first in 0..second {
-      is_reported_ahead(entries[first].items, entries[second].items, merged)
+      is_reported_ahead(all_shown[first].items, all_shown[second].items, merged)
     }
   } by {
-    prove entries[first].items.has(merged.conflicts[list[first].earliest].item)
+    prove all_shown[first].items.has(merged.conflicts[list[first].earliest].item)
   }
 
   prove every copies: Copies<T> {
-    every at, entry in entries {
-      if copies.are_shown_by(merged) { copies.is_right(entry, merged) }
+    every at, shown in all_shown {
+      if copies.are_shown_by(merged) { copies.is_right(shown, merged) }
     }
   } by {
-    same_block(copies, entry, list[at], moves, merged)
+    same_block(copies, shown, list[at], keys, merged)
   }
 }
 
-spec fn has_items_of<T: Key + Copy>(entry: BlockConflict<T>, run: Run, merged: Merge<T>) -> Bool {
-  not has_repeat(entry.items) and every at, conflict in merged.conflicts {
-    entry.items.has(conflict.item) == run.members.has(at)
+spec fn has_items_of<T: Key + Copy>(
+  shown: BlockConflict<T>,
+  entry: Entry,
+  merged: Merge<T>,
+) -> Bool {
+  not has_repeat(shown.items) and every at, conflict in merged.conflicts {
+    shown.items.has(conflict.item) == entry.members.has(at)
   }
 }
 
 proof fn same_block<T: Key + Copy>(
   copies: Copies<T>,
-  entry: BlockConflict<T>,
-  run: Run,
-  moves: [Move],
+  shown: BlockConflict<T>,
+  entry: Entry,
+  keys: [ConflictKey],
   merged: Merge<T>,
 ) {
-  require copies.are_shown_by(merged), are_moves_of(moves, merged), run.is_right(moves)
-  require is_entry_of(entry, run, merged), has_items_of(entry, run, merged)
-  claim copies.is_right(entry, merged)
+  require copies.are_shown_by(merged), are_keys_of(keys, merged), entry.is_right(keys)
+  require shows_entry(shown, entry, merged), has_items_of(shown, entry, merged)
+  claim copies.is_right(shown, merged)
 
-  same_pairs(copies, moves, merged)
-  prove every at in 1..entry.items.size {
+  same_pairs(copies, keys, merged)
+  prove every at in 1..shown.items.size {
     copies.belong_together(
-      merged.conflicts[run.members[at - 1]],
-      merged.conflicts[run.members[at]],
+      merged.conflicts[entry.members[at - 1]],
+      merged.conflicts[entry.members[at]],
       merged,
     )
   }
 
-  prove copies.is_block(entry.items, merged)
-  prove copies.is_whole(entry.items, merged)
+  prove copies.is_block(shown.items, merged)
+  prove copies.is_whole(shown.items, merged)
   same_ends(
-    entry.items,
+    shown.items,
     copies.ours,
-    entry.ours,
-    run.members.map(member => merged.conflicts[member].ours),
+    shown.ours,
+    entry.members.map(member => merged.conflicts[member].ours),
   )
   same_ends(
-    entry.items,
+    shown.items,
     copies.theirs,
-    entry.theirs,
-    run.members.map(member => merged.conflicts[member].theirs),
+    shown.theirs,
+    entry.members.map(member => merged.conflicts[member].theirs),
   )
 }
 
-proof fn same_pairs<T: Key + Copy>(copies: Copies<T>, moves: [Move], merged: Merge<T>) {
-  require copies.are_shown_by(merged), are_moves_of(moves, merged)
-  claim not has_shared_index(moves)
+proof fn same_pairs<T: Key + Copy>(copies: Copies<T>, keys: [ConflictKey], merged: Merge<T>) {
+  require copies.are_shown_by(merged), are_keys_of(keys, merged)
+  claim not has_shared_index(keys)
   claim every first, a in merged.conflicts {
     every second, b in merged.conflicts {
-      copies.belong_together(a, b, merged) == moves[second].comes_just_after(moves[first])
+      copies.belong_together(a, b, merged) == keys[second].comes_just_after(keys[first])
     }
   }
 }
