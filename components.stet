@@ -16,7 +16,7 @@ internal fn components_of(node_count: Size, edges: [Edge]) -> List<Int?> {
 // The nodes in the order that a search left them, and the start that each was reached from.
 data Search { finished: List<Int>, origins: List<Int?> }
 
-data Visit { node: Int, origin: Int, is_leaving: Bool = false }
+data Step { node: Int, origin: Int, is_leaving: Bool = false }
 
 // Searches depth first from each start in turn, beginning with the last.
 fn search(node_count: Size, edges: [Edge], starts: [Int]) -> Search {
@@ -31,19 +31,19 @@ fn search(node_count: Size, edges: [Edge], starts: [Int]) -> Search {
   }
 
   var finished = List<Int>(), origins = List<Int?>.filled(node_count, none)
-  var pending = starts.map(node => Visit { node, origin: node })
+  var pending = starts.map(node => Step { node, origin: node })
 
-  // There's a visit for each start and each edge, and one to leave each node.
+  // There's a step for each start and each edge, and one to leave each node.
   for _ in 0..starts.size + edges.size + node_count {
-    invariant every visit in pending { 0 <= visit.node < node_count }
+    invariant every step in pending { 0 <= step.node < node_count }
 
-    Visit { node, origin, is_leaving } = pending.pop() else break
+    Step { node, origin, is_leaving } = pending.pop() else break
     if is_leaving {
       finished.push(node)
     } else if origins[node] is none {
       origins[node] = origin
-      pending.push(Visit { node, origin, is_leaving: true })
-      for next in successors[node] { pending.push(Visit { node: next, origin }) }
+      pending.push(Step { node, origin, is_leaving: true })
+      for next in successors[node] { pending.push(Step { node: next, origin }) }
     }
   }
 

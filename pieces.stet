@@ -29,8 +29,8 @@ internal fn find_pieces(sides: Sides, placers: [Placer], their_view: [Placer]) -
     + pieces_of(sides.theirs, :theirs, their_view, sides.ours.list)
 }
 
-// Gives the placers that their pieces are found by. They lose each item that was sent to two
-// places, so it's taken as dropped, and its block closes up. But a lost item that's one of the
+// Gives the placers that their pieces are found by. They lose each disputed item,
+// so it's taken as dropped, and its block closes up. But a disputed item that's one of the
 // splits is still a neighbor to the parts on either side of it.
 internal fn without_lost(
   sides: Sides,
@@ -42,7 +42,7 @@ internal fn without_lost(
   claim result.size == placers.size
   claim every id, seen in result {
     seen
-      == if is_lost(id, sides, nesting, placers) and not splits.has(id) {
+      == if is_disputed(id, sides, nesting, placers) and not splits.has(id) {
         :nobody
       } else {
         placers[id]
@@ -50,20 +50,20 @@ internal fn without_lost(
   }
 
   var view = List.filled_by(placers.size, id => {
-    if have_they_lost(id, sides, nesting, placers) { Placer.nobody } else { placers[id] }
+    if is_sent_to_two_places(id, sides, nesting, placers) { Placer.nobody } else { placers[id] }
   })
 
   for id in splits { view[id] = placers[id] }
   view
 }
 
-fn have_they_lost(id: Id, sides: Sides, nesting: Nesting, placers: [Placer]) -> Bool {
+fn is_sent_to_two_places(id: Id, sides: Sides, nesting: Nesting, placers: [Placer]) -> Bool {
   proved require is_agreement(sides, nesting, placers) and id < placers.size
 
   placers[id] == :ours and sides.theirs.has_placed(id) and not nesting.theirs.is_nested[id]
 }
 
-// Lists the lost items that a part of their block would go along with, if no circle stopped it.
+// Lists the disputed items that a part of their block would go along with, if no circle stopped it.
 internal fn possible_splits(
   sides: Sides,
   nesting: Nesting,
@@ -72,10 +72,10 @@ internal fn possible_splits(
 ) -> List<Id> {
   proved require is_agreement(sides, nesting, placers) and are_pins(pins, sides, nesting, placers)
   claim every id in result {
-    is_lost(id, sides, nesting, placers) and may_split(id, nesting, pins)
+    is_disputed(id, sides, nesting, placers) and may_split(id, nesting, pins)
   }
 
-  lost = List.filled_by(placers.size, id => have_they_lost(id, sides, nesting, placers))
+  disputed = List.filled_by(placers.size, id => is_sent_to_two_places(id, sides, nesting, placers))
   our_blocks = blocks_of(sides.ours, :ours, placers, nesting.ours.is_nested)
   var splits = List<Id>()
   for piece in pieces_of(sides.theirs, :theirs, placers, sides.ours.list) {
@@ -83,12 +83,12 @@ internal fn possible_splits(
     right = piece.right else continue
 
     // A piece that's beside another item of their block has to stay with that one.
-    if [left, right].any(id => sides.theirs.has_placed(id) and not lost[id]) { continue }
+    if [left, right].any(id => sides.theirs.has_placed(id) and not disputed[id]) { continue }
     if our_blocks[left] is none or our_blocks[left] != our_blocks[right] { continue }
     if pins.hold(left, piece.ids, right) { continue }
-    proof spanned_piece_is_free(piece, left, right, sides, nesting, placers, pins)
-    if lost[left] { splits.push(left) }
-    if lost[right] { splits.push(right) }
+    proof enclosed_piece_is_free(piece, left, right, sides, nesting, placers, pins)
+    if disputed[left] { splits.push(left) }
+    if disputed[right] { splits.push(right) }
   }
 
   splits
@@ -203,14 +203,14 @@ pub spec fn stance_of(own: Placer, sides: Sides, nesting: Nesting, view: [Placer
   Stance { side: side_of(own, sides), own, view, is_nested: guests_of(own, nesting).is_nested }
 }
 
-pub spec fn is_lost(id: Int, sides: Sides, nesting: Nesting, placers: [Placer]) -> Bool {
+pub spec fn is_disputed(id: Int, sides: Sides, nesting: Nesting, placers: [Placer]) -> Bool {
   placers.get(id) == :ours
     and sides.theirs.changes.get(id) is some(:moved | :added)
     and nesting.theirs.is_nested.get(id) != true
 }
 
-// Whether the view leaves out only lost items, and all of those that have hosts and are in a
-// visitor's span.
+// Whether the view leaves out only disputed items, and all of those that have hosts and are
+// enclosed by a visitor's.
 pub spec fn is_their_view(
   view: [Placer],
   sides: Sides,
@@ -219,7 +219,7 @@ pub spec fn is_their_view(
   pins: Pins,
 ) -> Bool {
   view.size == placers.size and every id, seen in view {
-    if is_lost(id, sides, nesting, placers) {
+    if is_disputed(id, sides, nesting, placers) {
       seen == :nobody or (seen == :ours and may_split(id, nesting, pins))
     } else {
       seen == placers[id]
@@ -228,7 +228,7 @@ pub spec fn is_their_view(
 }
 
 pub spec fn may_split(id: Int, nesting: Nesting, pins: Pins) -> Bool {
-  pins.is_spanned.get(id) != true or nesting.theirs.hosts.get(id) is not some(some(_))
+  pins.is_enclosed.get(id) != true or nesting.theirs.hosts.get(id) is not some(some(_))
 }
 
 pub spec fn is_view_of(view: [Placer], placers: [Placer]) -> Bool {

@@ -7,10 +7,10 @@ import ./nesting { Nesting }
 import ./numbering { Id }
 import ./sweeping { is_anchor }
 
-// A visitor is a nested item of ours that isn't agreed. Its span is what they have between its
-// hosts, and `has_visitor` marks its left host. It's pinned along with both hosts, and so is all of
-// a block of theirs that was itself sent inside another.
-pub data Pins { has_visitor: List<Bool>, is_spanned: List<Bool>, is_pinned: List<Bool> }
+// A visitor is a nested item of ours that isn't agreed. What they have between its hosts is
+// enclosed, and `has_visitor` marks its left host. It's pinned along with both hosts, and so is all
+// of a block of theirs that was itself sent inside another.
+pub data Pins { has_visitor: List<Bool>, is_enclosed: List<Bool>, is_pinned: List<Bool> }
 
 internal fn find_pins(sides: Sides, nesting: Nesting, placers: [Placer]) -> Pins {
   proved require is_agreement(sides, nesting, placers)
@@ -39,18 +39,18 @@ internal fn find_pins(sides: Sides, nesting: Nesting, placers: [Placer]) -> Pins
     is_pinned[visit.right] = true
   }
 
-  spans = visits.map(visit => {
+  intervals = visits.map(visit => {
     (a, b) = (theirs.index(visit.left), theirs.index(visit.right))
-    Span { after: min(a, b), before: max(a, b) }
+    Interval { after: min(a, b), before: max(a, b) }
   })
 
-  is_covered = covered(spans, theirs.ids.size)
-  is_spanned = theirs.indexes.map(found => found is some(index) and is_covered[index])
-  prove every id, mark in is_spanned {
+  is_covered = covered(intervals, theirs.ids.size)
+  is_enclosed = theirs.indexes.map(found => found is some(index) and is_covered[index])
+  prove every id, mark in is_enclosed {
     mark == any visit in visits { theirs.is_between(visit.left, id, visit.right) }
   }
 
-  Pins { has_visitor, is_spanned, is_pinned }
+  Pins { has_visitor, is_enclosed, is_pinned }
 }
 
 // A visitor and its hosts.
@@ -84,37 +84,41 @@ fn visits_of(sides: Sides, nesting: Nesting, placers: [Placer]) -> List<Visit> {
 
 // Whether these items of theirs have to stay, and not go along with their neighbors.
 internal fn Pins.hold(self, left: Id, ids: [Id], right: Id) -> Bool {
-  proved require left < @is_spanned.size and right < @is_spanned.size
+  proved require left < @is_enclosed.size and right < @is_enclosed.size
   proved require every id in ids { id < @is_pinned.size }
   claim result == @holds(left, ids, right)
 
-  (@is_spanned[left] or @is_spanned[right]) and ids.any(id => @is_pinned[id])
+  (@is_enclosed[left] or @is_enclosed[right]) and ids.any(id => @is_pinned[id])
 }
 
-data Span { after: Size, before: Size }
+data Interval { after: Size, before: Size }
 
-// Marks the indexes that are inside any of the spans.
-fn covered(spans: [Span], size: Size) -> List<Bool> {
-  proved require every span in spans { span.after < size }
+// Marks the indexes that are inside any of the intervals.
+fn covered(intervals: [Interval], size: Size) -> List<Bool> {
+  proved require every interval in intervals { interval.after < size }
   claim result.size == size
   claim every index, mark in result {
-    mark == any span in spans { span.after < index < span.before }
+    mark == any interval in intervals { interval.after < index < interval.before }
   }
 
   var reaches = List<Size>.filled(size, 0)
-  for at, span in spans {
-    invariant every earlier in 0..at { reaches[spans[earlier].after] >= spans[earlier].before }
-    invariant every index, reach in reaches {
-      reach == 0 or any each in spans { each.after == index and each.before == reach }
+  for at, interval in intervals {
+    invariant every earlier in 0..at {
+      reaches[intervals[earlier].after] >= intervals[earlier].before
     }
 
-    reaches[span.after] = max(reaches[span.after], span.before)
+    invariant every index, reach in reaches {
+      reach == 0 or any each in intervals { each.after == index and each.before == reach }
+    }
+
+    reaches[interval.after] = max(reaches[interval.after], interval.before)
   }
 
   var marks = List<Bool>(), furthest: Size = 0
   for at, reach in reaches {
     invariant every earlier in 0..at { reaches[earlier] <= furthest }
-    invariant furthest == 0 or any span in spans { span.after < at and span.before == furthest }
+    invariant furthest == 0
+      or any interval in intervals { interval.after < at and interval.before == furthest }
 
     marks.push(at < furthest)
     furthest = max(furthest, reach)
@@ -126,18 +130,18 @@ fn covered(spans: [Span], size: Size) -> List<Bool> {
 // The claims above are written in terms of these definitions, which are never compiled.
 
 pub spec fn Pins.holds(self, left: Int, ids: [Id], right: Int) -> Bool {
-  (@is_spanned.get(left) == true or @is_spanned.get(right) == true)
+  (@is_enclosed.get(left) == true or @is_enclosed.get(right) == true)
     and any id in ids { @is_pinned.get(id) == true }
 }
 
 pub spec fn are_pins(pins: Pins, sides: Sides, nesting: Nesting, placers: [Placer]) -> Bool {
-  Pins { has_visitor, is_spanned, is_pinned } = pins
+  Pins { has_visitor, is_enclosed, is_pinned } = pins
   count = placers.size
   has_visitor.size == count
-    and is_spanned.size == count
+    and is_enclosed.size == count
     and is_pinned.size == count
     and (every id, found in nesting.theirs.hosts { found is none or is_pinned.get(id) == true })
-    and (every id, mark in is_spanned { not (mark and is_anchor(id, sides.theirs, sides.ours)) })
+    and (every id, mark in is_enclosed { not (mark and is_anchor(id, sides.theirs, sides.ours)) })
     and every id, found in nesting.ours.hosts {
       if found is some(pair) {
         (if placers.get(id) == :theirs and nesting.ours.is_nested.get(id) == true {
@@ -146,7 +150,7 @@ pub spec fn are_pins(pins: Pins, sides: Sides, nesting: Nesting, placers: [Place
           and if has_visitor.get(pair.left) == true {
             is_pinned[pair.left]
               and is_pinned.get(pair.right) == true
-              and every each, mark in is_spanned {
+              and every each, mark in is_enclosed {
                 mark or not sides.theirs.list.is_between(pair.left, each, pair.right)
               }
           }

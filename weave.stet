@@ -7,7 +7,7 @@ part proofs/weave, proofs/places, proofs/riders, proofs/along, proofs/together
 
 import ./agreement { Placer, are_placers, equal_copies_are_agreed, is_agreement }
 import ./pieces {
-  Piece, are_pieces, find_pieces, is_lost, is_outsider, is_view_of, is_whole, may_split,
+  Piece, are_pieces, find_pieces, is_disputed, is_outsider, is_view_of, is_whole, may_split,
   possible_splits, pull_of, side_of, stance_of, without_lost,
 }
 import ./carrying {
@@ -115,7 +115,7 @@ fn arrange(sides: Sides, nesting: Nesting, placers: [Placer], pins: Pins) -> Arr
   proved require are_pins(pins, sides, nesting, placers)
   claim result.is_right(sides, nesting, placers, pins)
   claim every id, seen in result.their_view {
-    if seen != :nobody and is_lost(id, sides, nesting, placers) {
+    if seen != :nobody and is_disputed(id, sides, nesting, placers) {
       result.carries_a_part(id, placers)
     }
   }
@@ -149,7 +149,7 @@ fn split_at(
   proved require every id in splits { id < placers.size and may_split(id, nesting, pins) }
   claim result.is_right(sides, nesting, placers, pins)
   claim every id, seen in result.their_view {
-    if seen != :nobody and is_lost(id, sides, nesting, placers) { splits.has(id) }
+    if seen != :nobody and is_disputed(id, sides, nesting, placers) { splits.has(id) }
   }
 
   their_view = without_lost(sides, nesting, placers, splits)
@@ -356,7 +356,7 @@ pub spec fn Woven.has_chosen(self, own: Placer, id: Int) -> Bool {
 }
 
 pub spec fn Woven.has_lost(self, own: Placer, id: Int) -> Bool {
-  own == :theirs and is_lost(id, @sides, @nesting, @placers)
+  own == :theirs and is_disputed(id, @sides, @nesting, @placers)
 }
 
 pub spec fn Woven.has_chosen_between(self, own: Placer, a: Int, b: Int) -> Bool {

@@ -15,7 +15,7 @@ pub spec fn Setting.is_anchor(self, own: Placer, id: Int) -> Bool {
   is_anchor(id, side_of(own, @sides), side_of(opposite(own), @sides))
 }
 
-// Whether the two would be in one block if nothing were lost or split.
+// Whether the two would be in one block if nothing were disputed.
 pub spec fn Setting.are_in_one_stretch(self, own: Placer, a: Int, b: Int) -> Bool {
   @list(own).holds(a)
     and @list(own).holds(b)

@@ -2,8 +2,8 @@
 
 part of pieces
 
-// A lost neighbor has the same hosts as the piece, which would be pinned if it had any.
-proof fn spanned_piece_is_free(
+// A disputed neighbor has the same hosts as the piece, which would be pinned if it had any.
+proof fn enclosed_piece_is_free(
   piece: Piece,
   left: Id,
   right: Id,

@@ -53,7 +53,7 @@ spec fn has_no_idle_split(plan: Plan) -> Bool {
 
   Setting { sides, nesting, placers, their_view, .. } = plan.setting
   every split, seen in their_view {
-    if seen != :nobody and is_lost(split, sides, nesting, placers) {
+    if seen != :nobody and is_disputed(split, sides, nesting, placers) {
       any id in 0..placers.size { plan.goes_with(id, split) }
     }
   }
