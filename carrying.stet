@@ -1,5 +1,5 @@
-// Finds the pieces that go along with their neighbors, because the other side has both of those in
-// one block. Such a piece is a rider.
+// Finds the pieces that should go along with their neighbors, because the other side has both of
+// those in one block. Such a piece is a rider. It does go along, unless that would close a circle.
 
 part proofs/carrying
 

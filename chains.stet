@@ -8,7 +8,9 @@ import ./pieces { Piece }
 import ./carrying { Ride }
 import ./numbering { Id, has_repeat }
 
-pub data Chains { next: List<Id?>, is_rider: List<Bool>, layout: ProofOnly<Layout> }
+// A rider isn't spliced in if it lands after an agreed item, which is in no piece, or if it would
+// close a circle.
+pub data Chains { next: List<Id?>, is_spliced: List<Bool>, layout: ProofOnly<Layout> }
 
 // Which piece an item is in, and its index there.
 pub data Seat { piece: Size, index: Size }
@@ -36,34 +38,34 @@ internal fn link(
   proved require seats.size < 1 << 32 and rides.size == pieces.size
   proved require are_heights(heights, seats, rides)
   claim result.next.size == seats.size
-  claim are_chains(pieces, result.next, result.is_rider, result.layout)
+  claim are_chains(pieces, result.next, result.is_spliced, result.layout)
   claim holds_pieces(seats, result.layout)
-  claim seats_riders(seats, rides, result.is_rider, result.layout)
-  claim nests_pieces(seats, rides, result.is_rider, result.layout)
-  claim every index in 0..rides.size { has_had_its_turn(index, seats, rides, result.is_rider) }
+  claim seats_riders(seats, rides, result.is_spliced, result.layout)
+  claim nests_pieces(seats, rides, result.is_spliced, result.layout)
+  claim every index in 0..rides.size { has_had_its_turn(index, seats, rides, result.is_spliced) }
 
   var next = seats.map(seat => next_in_piece(seat, pieces))
-  var is_rider = List.filled(pieces.size, false), linked = UnionFind.new()
+  var is_spliced = List.filled(pieces.size, false), linked = UnionFind.new()
   spec var layout = unspliced(seats)
   var ends = Ends {
     lasts: pieces.map(piece => piece.ids[piece.ids.size - 1]),
     chains: seats.map(seat => seat?.piece else 0),
   }
 
-  proof starts_unspliced(pieces, seats, next, is_rider)
+  proof starts_unspliced(pieces, seats, next, is_spliced)
 
   // A UnionFind has room for 2^32 pieces, and there are no more of them than ids.
   proof pigeonhole_in_range(pieces, piece => piece.first(), 0, seats.size)
   queue = bound_first(rides)
   for at, index in queue {
-    invariant next.size == seats.size and are_chains(pieces, next, is_rider, layout)
-    invariant are_ends(ends.lasts, ends.chains, next, is_rider, layout)
+    invariant next.size == seats.size and are_chains(pieces, next, is_spliced, layout)
+    invariant are_ends(ends.lasts, ends.chains, next, is_spliced, layout)
     invariant holds_pieces(seats, layout)
 
     // A rider goes in with its whole chain, so pieces nest and never overlap.
-    invariant nests_pieces(seats, rides, is_rider, layout)
-    invariant every later in at..queue.size { not is_rider[queue[later]] }
-    invariant every earlier in 0..at { has_had_its_turn(queue[earlier], seats, rides, is_rider) }
+    invariant nests_pieces(seats, rides, is_spliced, layout)
+    invariant every later in at..queue.size { not is_spliced[queue[later]] }
+    invariant every earlier in 0..at { has_had_its_turn(queue[earlier], seats, rides, is_spliced) }
     invariant if at < queue.size and is_bound(queue[at], rides) {
       is_headed(heights, seats, layout)
     }
@@ -72,26 +74,26 @@ internal fn link(
 
     ahead = rides[index]?.ahead else continue
     seat = seats[ahead] else continue
-    proof chain_is_its_own(pieces, seats, next, is_rider, layout)
+    proof chain_is_its_own(pieces, seats, next, is_spliced, layout)
 
     // Pieces can't carry each other in a circle, so the one that would close it stays in its own
     // gap.
     if not linked.union(index, seat.piece) { continue }
     last = ends.lasts[index]
-    proof splice_keeps_chains(pieces, next, is_rider, layout, index, last, ahead)
-    proof splice_keeps_order(pieces, next, is_rider, layout, index, last, ahead)
+    proof splice_keeps_chains(pieces, next, is_spliced, layout, index, last, ahead)
+    proof splice_keeps_order(pieces, next, is_spliced, layout, index, last, ahead)
     spec after = spliced(layout, index, last, ahead)
-    proof splice_keeps_nesting(seats, rides, is_rider, layout, after, index, ahead)
-    proof splice_keeps_ends(pieces, ends, next, is_rider, layout, index, ahead)
+    proof splice_keeps_nesting(seats, rides, is_spliced, layout, after, index, ahead)
+    proof splice_keeps_ends(pieces, ends, next, is_spliced, layout, index, ahead)
 
     spec layout = after
     if next[ahead] is none { ends.replace(ahead, last) }
     next[last] = next[ahead]
     next[ahead] = pieces[index].ids[0]
-    is_rider[index] = true
+    is_spliced[index] = true
   }
 
-  Chains { next, is_rider, layout: proof_only(layout) }
+  Chains { next, is_spliced, layout: proof_only(layout) }
 }
 
 // A rider can land at the end of a chain. So this has each chain's last id, and that id's chain.
@@ -178,21 +180,21 @@ pub spec fn Layout.precedes(self, first: Int, second: Int) -> Bool {
   @chain(first) >= 0 and @chain(first) == @chain(second) and @step(first) < @step(second)
 }
 
-// Whether the links lead from the first id of each piece that isn't a rider through every id of its
-// chain.
-pub spec fn are_chains(pieces: [Piece], next: [Id?], is_rider: [Bool], layout: Layout) -> Bool {
-  is_rider.size == pieces.size
+// Whether the links lead from the first id of each piece that wasn't spliced in through every id of
+// its chain.
+pub spec fn are_chains(pieces: [Piece], next: [Id?], is_spliced: [Bool], layout: Layout) -> Bool {
+  is_spliced.size == pieces.size
     and layout.chains.size == next.size
     and layout.steps.size == next.size
     and (every index, piece in pieces {
-      if not is_rider[index] {
+      if not is_spliced[index] {
         layout.chain(piece.first()) == index and layout.step(piece.first()) == 0
       }
     })
     and (every id, chain in layout.chains {
       chain == -1
         or (0 <= chain < pieces.size
-          and not is_rider[chain]
+          and not is_spliced[chain]
           and 0 <= layout.step(id)
           and if next[id] is some(after) {
             layout.chain(after) == chain and layout.step(after) == layout.step(id) + 1
@@ -243,25 +245,40 @@ pub spec fn are_heights(heights: [Int], seats: [Seat?], rides: [Ride?]) -> Bool 
 }
 
 // Whether the piece was spliced in if it lands in a piece. It needn't be if it isn't bound, and
-// that piece is a rider, or is itself.
-pub spec fn has_had_its_turn(index: Int, seats: [Seat?], rides: [Ride?], is_rider: [Bool]) -> Bool {
+// that piece was spliced in, or is itself.
+pub spec fn has_had_its_turn(
+  index: Int,
+  seats: [Seat?],
+  rides: [Ride?],
+  is_spliced: [Bool],
+) -> Bool {
   host = piece_of(ahead_of(index, rides), seats)
   host == -1
-    or is_rider.get(index) == true
-    or (not is_bound(index, rides) and (host == index or is_rider.get(host) == true))
+    or is_spliced.get(index) == true
+    or (not is_bound(index, rides) and (host == index or is_spliced.get(host) == true))
 }
 
-// Whether each rider's ids come after the one that it lands after.
-pub spec fn seats_riders(seats: [Seat?], rides: [Ride?], is_rider: [Bool], layout: Layout) -> Bool {
+// Whether each spliced piece's ids come after the one that it lands after.
+pub spec fn seats_riders(
+  seats: [Seat?],
+  rides: [Ride?],
+  is_spliced: [Bool],
+  layout: Layout,
+) -> Bool {
   every id in 0..seats.size {
     index = piece_of(id, seats)
-    if is_rider.get(index) == true { layout.precedes(ahead_of(index, rides), id) }
+    if is_spliced.get(index) == true { layout.precedes(ahead_of(index, rides), id) }
   }
 }
 
 // Whether all that's between two ids of a piece, or between a rider and the id that it lands after,
 // is riders that land there.
-pub spec fn nests_pieces(seats: [Seat?], rides: [Ride?], is_rider: [Bool], layout: Layout) -> Bool {
+pub spec fn nests_pieces(
+  seats: [Seat?],
+  rides: [Ride?],
+  is_spliced: [Bool],
+  layout: Layout,
+) -> Bool {
   opaque
 
   every a in 0..seats.size {
@@ -269,9 +286,9 @@ pub spec fn nests_pieces(seats: [Seat?], rides: [Ride?], is_rider: [Bool], layou
       every b in 0..seats.size {
         if layout.precedes(a, id)
             and layout.precedes(id, b)
-            and is_tied(a, id, b, seats, rides, is_rider) {
+            and is_tied(a, id, b, seats, rides, is_spliced) {
           ahead = ahead_of(piece_of(id, seats), rides)
-          is_rider.get(piece_of(id, seats)) == true and (ahead == a or layout.precedes(a, ahead))
+          is_spliced.get(piece_of(id, seats)) == true and (ahead == a or layout.precedes(a, ahead))
         }
       }
     }
@@ -284,9 +301,9 @@ pub spec fn is_tied(
   b: Int,
   seats: [Seat?],
   rides: [Ride?],
-  is_rider: [Bool],
+  is_spliced: [Bool],
 ) -> Bool {
   index = piece_of(b, seats)
   (piece_of(a, seats) == index and piece_of(id, seats) != index)
-    or (is_rider.get(index) == true and ahead_of(index, rides) == a)
+    or (is_spliced.get(index) == true and ahead_of(index, rides) == a)
 }

@@ -62,10 +62,10 @@ internal fn weave(sides: Sides, nesting: Nesting, placers: [Placer]) -> Listing 
   if sides.ours.list.ids == sides.base.ids { return sides.theirs.list }
 
   pins = find_pins(sides, nesting, placers)
-  Arrangement { their_view, pieces, seats, rides, chains, is_riding } =
+  Arrangement { their_view, pieces, seats, rides, chains, went_along } =
     arrange(sides, nesting, placers, pins)
   spec setting = Setting { sides, nesting, placers, pins, their_view }
-  yielded = find_yields(sides, placers, pieces, seats, is_riding)
+  yielded = find_yields(sides, placers, pieces, seats, went_along)
   spots = List.filled_by(pieces.size, index => {
     spot_of(pieces[index], rides[index], sides.ours.list, placers, yielded)
   })
@@ -80,7 +80,7 @@ internal fn weave(sides: Sides, nesting: Nesting, placers: [Placer]) -> Listing 
     rides,
     yielded,
     spots,
-    is_rider: chains.is_rider,
+    is_spliced: chains.is_spliced,
     layout: chains.layout,
     order,
   }
@@ -97,7 +97,7 @@ internal fn weave(sides: Sides, nesting: Nesting, placers: [Placer]) -> Listing 
   order
 }
 
-// Both sides' pieces, and what carries what. A piece is riding if it was spliced into a chain, or
+// Both sides' pieces, and what carries what. A rider went along if it was spliced into a chain, or
 // lands after an agreed item.
 data Arrangement {
   their_view: List<Placer>,
@@ -105,7 +105,7 @@ data Arrangement {
   seats: List<Seat?>,
   rides: List<Ride?>,
   chains: Chains,
-  is_riding: List<Bool>,
+  went_along: List<Bool>,
 }
 
 // A part can't go along with a block that it carries, and only linking shows which those are. So
@@ -160,17 +160,17 @@ fn split_at(
   spec setting = Setting { sides, nesting, placers, pins, their_view }
   proof riders_are_lower(setting, pieces, seats, rides)
   chains = link(pieces, seats, rides, proof_only(heights_of(setting, pieces)))
-  is_riding = List.filled_by(pieces.size, index => {
-    chains.is_rider[index] or (rides[index] is some(ride) and placers[ride.ahead] == :both)
+  went_along = List.filled_by(pieces.size, index => {
+    chains.is_spliced[index] or (rides[index] is some(ride) and placers[ride.ahead] == :both)
   })
 
-  Arrangement { their_view, pieces, seats, rides, chains, is_riding }
+  Arrangement { their_view, pieces, seats, rides, chains, went_along }
 }
 
 // Marks both neighbors of each piece of theirs that went along with those.
 fn Arrangement.carriers(self, placers: [Placer]) -> List<Bool> {
   proved require are_apart(@pieces, placers.size)
-  proved require @rides.size == @pieces.size and @is_riding.size == @pieces.size
+  proved require @rides.size == @pieces.size and @went_along.size == @pieces.size
   claim result.size == placers.size
   claim every id, mark in result {
     if mark { @carries_a_part(id, placers) }
@@ -178,7 +178,9 @@ fn Arrangement.carriers(self, placers: [Placer]) -> List<Bool> {
 
   var marks = List.filled(placers.size, false)
   for index, piece in @pieces {
-    if placers[piece.ids[0]] == :theirs and @is_riding[index] and @rides[index]?.is_bound == false {
+    if placers[piece.ids[0]] == :theirs
+        and @went_along[index]
+        and @rides[index]?.is_bound == false {
       if piece.left is some(id) { marks[id] = true }
       if piece.right is some(id) { marks[id] = true }
     }
@@ -248,7 +250,7 @@ fn sorted_survivors(placers: [Placer], slots: [Slot]) -> List<Id> {
 // Only the slots of the pieces' items mean anything. A rider has the spot of what carries it.
 fn piece_slots(pieces: [Piece], spots: [Spot], chains: Chains) -> List<Slot> {
   proved require are_apart(pieces, chains.next.size)
-  proved require are_chains(pieces, chains.next, chains.is_rider, chains.layout)
+  proved require are_chains(pieces, chains.next, chains.is_spliced, chains.layout)
   proved require spots.size == pieces.size
   claim result.size == chains.next.size
   claim are_slots(result, spots, chains.layout)
@@ -263,7 +265,7 @@ fn piece_slots(pieces: [Piece], spots: [Spot], chains: Chains) -> List<Slot> {
     invariant are_slots_so_far(slots, spots, layout, is_done, rank)
     invariant rank == is_done.count(mark => mark)
 
-    if chains.is_rider[index] { continue }
+    if chains.is_spliced[index] { continue }
     var cursor: Id? = piece.ids[0]
 
     // The ranks are proved never to run out. Testing for that lets an importer's compiler see that
@@ -300,27 +302,27 @@ spec fn Arrangement.is_right(
   pins: Pins,
 ) -> Bool {
   setting = Setting { sides, nesting, placers, pins, their_view: @their_view }
-  is_rider = @chains.is_rider
+  is_spliced = @chains.is_spliced
   layout: Layout = @chains.layout
   are_rides(setting, @pieces, @seats, @rides)
     and are_apart(@pieces, placers.size)
     and @chains.next.size == placers.size
-    and are_chains(@pieces, @chains.next, is_rider, layout)
+    and are_chains(@pieces, @chains.next, is_spliced, layout)
     and holds_pieces(@seats, layout)
-    and seats_riders(@seats, @rides, is_rider, layout)
-    and nests_pieces(@seats, @rides, is_rider, layout)
-    and @is_riding.size == @pieces.size
-    and every index, mark in @is_riding {
+    and seats_riders(@seats, @rides, is_spliced, layout)
+    and nests_pieces(@seats, @rides, is_spliced, layout)
+    and @went_along.size == @pieces.size
+    and every index, mark in @went_along {
       ahead_of(index, @rides) < placers.size
-        and has_had_its_turn(index, @seats, @rides, is_rider)
-        and mark == (is_rider[index] or placers.get(ahead_of(index, @rides)) == :both)
+        and has_had_its_turn(index, @seats, @rides, is_spliced)
+        and mark == (is_spliced[index] or placers.get(ahead_of(index, @rides)) == :both)
     }
 }
 
 spec fn Arrangement.carries_a_part(self, id: Int, placers: [Placer]) -> Bool {
   any index, piece in @pieces {
     piece.owner(placers) == :theirs
-      and @is_riding.get(index) == true
+      and @went_along.get(index) == true
       and not is_bound(index, @rides)
       and piece.is_beside(id)
   }

@@ -9,21 +9,21 @@ import ./landmarks { Gap }
 // A gap, and a lean within it. The ties don't order pieces that have the same destination.
 pub type Destination = (Gap, Int)
 
-// Finds the destinations where our pieces follow theirs. A rider has no say.
+// Finds the destinations where our pieces follow theirs. A piece that went along has no say.
 internal fn find_yields(
   sides: Sides,
   placers: [Placer],
   pieces: [Piece],
   seats: [Seat?],
-  is_riding: [Bool],
+  went_along: [Bool],
 ) -> Set<Destination> {
   proved require placers.size == sides.base.indexes.size and seats.size == placers.size
-  proved require are_seats(pieces, seats) and is_riding.size == pieces.size
+  proved require are_seats(pieces, seats) and went_along.size == pieces.size
 
   var by_us = List<Arrival>(), by_them = List<Arrival>()
   for id, found in seats {
     seat = found else continue
-    if is_riding[seat.piece] { continue }
+    if went_along[seat.piece] { continue }
     arrival = Arrival {
       destination: (pieces[seat.piece].gap, pieces[seat.piece].lean),
       in_ours: sides.ours.list.indexes[id] else continue,

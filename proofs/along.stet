@@ -68,7 +68,7 @@ spec fn Plan.carriers(self, own: Placer, id: Int) -> (Int, Int) {
 }
 
 proof fn rider_is_carried(plan: Plan, own: Placer, id: Int) {
-  require is_plan(plan), own is :ours | :theirs, plan.placer(id) == own, plan.is_riding(id)
+  require is_plan(plan), own is :ours | :theirs, plan.placer(id) == own, plan.went_along(id)
   claim plan.woven().is_carried(own, plan.carriers(own, id).0, id, plan.carriers(own, id).1)
   claim plan.woven().are_in_one_block(opposite(own), plan.carriers(own, id).0, plan.ahead(id))
   claim plan.woven().are_in_one_block(opposite(own), plan.carriers(own, id).1, plan.ahead(id))
@@ -121,7 +121,7 @@ proof fn staying_is_grounded(plan: Plan, own: Placer, id: Int) {
   claim plan.is_grounded(own, id)
 
   has_its_role(plan.setting, own, id)
-  if plan.placer(id) == own and plan.is_riding(id) { rider_is_carried(plan, own, id) }
+  if plan.placer(id) == own and plan.went_along(id) { rider_is_carried(plan, own, id) }
   if plan.placer(id) == opposite(own) and plan.setting.hosts(own, id) is some(pair) {
     bound_is_carried(plan, own, id, pair)
   }
@@ -228,9 +228,9 @@ proof fn sent_lands_between(plan: Plan, own: Placer, left: Int, id: Int, right: 
     hosts_are_chosen(plan.setting, own, id, pair)
     ahead = plan.ahead(id)
     has_its_role(plan.setting, opposite(own), ahead)
-    prove has_had_its_turn(plan.piece(id), plan.seats, plan.rides, plan.is_rider)
+    prove has_had_its_turn(plan.piece(id), plan.seats, plan.rides, plan.is_spliced)
     if plan.piece(ahead) == plan.piece(id) { piece_keeps_order(plan, own, id, ahead) }
-    if plan.placer(ahead) == opposite(own) and plan.is_riding(ahead) {
+    if plan.placer(ahead) == opposite(own) and plan.went_along(ahead) {
       rider_is_carried(plan, opposite(own), ahead)
       prove plan.woven().is_sent_inside(opposite(own), ahead)
     }

@@ -55,11 +55,11 @@ spec fn are_ends(
   lasts: [Id],
   chains: [Size],
   next: [Id?],
-  is_rider: [Bool],
+  is_spliced: [Bool],
   layout: Layout,
 ) -> Bool {
-  lasts.size == is_rider.size and chains.size == next.size and every index, last in lasts {
-    if not is_rider[index] {
+  lasts.size == is_spliced.size and chains.size == next.size and every index, last in lasts {
+    if not is_spliced[index] {
       last < next.size
         and layout.chain(last) == index
         and next[last] is none
@@ -79,49 +79,49 @@ proof fn chain_is_its_own(
   pieces: [Piece],
   seats: [Seat?],
   next: [Id?],
-  is_rider: [Bool],
+  is_spliced: [Bool],
   layout: Layout,
 ) {
   require are_apart(pieces, seats.size), are_seats(pieces, seats), next.size == seats.size
-  require are_chains(pieces, next, is_rider, layout), holds_pieces(seats, layout)
+  require are_chains(pieces, next, is_spliced, layout), holds_pieces(seats, layout)
   claim every id in 0..seats.size {
     index = piece_of(id, seats)
     if index >= 0 {
       layout.chain(id) == layout.chain(pieces[index].first())
-        and (is_rider[index] or layout.chain(id) == index)
+        and (is_spliced[index] or layout.chain(id) == index)
     }
   }
 }
 
-proof fn starts_unspliced(pieces: [Piece], seats: [Seat?], next: [Id?], is_rider: [Bool]) {
+proof fn starts_unspliced(pieces: [Piece], seats: [Seat?], next: [Id?], is_spliced: [Bool]) {
   require are_apart(pieces, seats.size), are_seats(pieces, seats)
-  require is_rider.size == pieces.size, every mark in is_rider { not mark }
+  require is_spliced.size == pieces.size, every mark in is_spliced { not mark }
   require next.size == seats.size,
     every id, found in seats {
       if found is some(seat) { next[id] == pieces[seat.piece].ids.get(seat.index + 1) }
     }
 
-  claim are_chains(pieces, next, is_rider, unspliced(seats))
+  claim are_chains(pieces, next, is_spliced, unspliced(seats))
   claim holds_pieces(seats, unspliced(seats))
 }
 
 proof fn splice_keeps_chains(
   pieces: [Piece],
   next: [Id?],
-  is_rider: [Bool],
+  is_spliced: [Bool],
   layout: Layout,
   rider: Int,
   last: Id,
   ahead: Id,
 ) {
-  require are_chains(pieces, next, is_rider, layout)
-  require 0 <= rider < pieces.size and not is_rider[rider] and pieces[rider].ids.size > 0
+  require are_chains(pieces, next, is_spliced, layout)
+  require 0 <= rider < pieces.size and not is_spliced[rider] and pieces[rider].ids.size > 0
   require layout.chain(last) == rider and next[last] is none
   require layout.chain(ahead) >= 0 and layout.chain(ahead) != rider
   claim are_chains(
     pieces,
     next.with_item_at(last, next[ahead]).with_item_at(ahead, some(pieces[rider].ids[0])),
-    is_rider.with_item_at(rider, true),
+    is_spliced.with_item_at(rider, true),
     spliced(layout, rider, last, ahead),
   )
 }
@@ -130,14 +130,14 @@ proof fn splice_keeps_ends(
   pieces: [Piece],
   ends: Ends,
   next: [Id?],
-  is_rider: [Bool],
+  is_spliced: [Bool],
   layout: Layout,
   rider: Int,
   ahead: Id,
 ) {
-  require are_chains(pieces, next, is_rider, layout),
-    are_ends(ends.lasts, ends.chains, next, is_rider, layout)
-  require 0 <= rider < pieces.size and not is_rider[rider] and pieces[rider].ids.size > 0
+  require are_chains(pieces, next, is_spliced, layout),
+    are_ends(ends.lasts, ends.chains, next, is_spliced, layout)
+  require 0 <= rider < pieces.size and not is_spliced[rider] and pieces[rider].ids.size > 0
   require layout.chain(ahead) >= 0 and layout.chain(ahead) != rider
 
   spec last = ends.lasts[rider]
@@ -147,13 +147,13 @@ proof fn splice_keeps_ends(
     if is_end { ends.lasts.with_item_at(ends.chains[ahead], last) } else { ends.lasts },
     if is_end { ends.chains.with_item_at(last, ends.chains[ahead]) } else { ends.chains },
     next.with_item_at(last, next[ahead]).with_item_at(ahead, some(pieces[rider].ids[0])),
-    is_rider.with_item_at(rider, true),
+    is_spliced.with_item_at(rider, true),
     spliced(layout, rider, last, ahead),
   )
 }
 
 // Whether `after` is the same order, with the rider's chain just after `ahead`.
-spec fn is_spliced(before: Layout, after: Layout, rider: Int, ahead: Int) -> Bool {
+spec fn is_splice_of(before: Layout, after: Layout, rider: Int, ahead: Int) -> Bool {
   every a in 0..before.chains.size {
     every b in 0..before.chains.size {
       after.precedes(a, b)
@@ -167,16 +167,16 @@ spec fn is_spliced(before: Layout, after: Layout, rider: Int, ahead: Int) -> Boo
 proof fn splice_keeps_order(
   pieces: [Piece],
   next: [Id?],
-  is_rider: [Bool],
+  is_spliced: [Bool],
   layout: Layout,
   rider: Int,
   last: Id,
   ahead: Id,
 ) {
-  require are_chains(pieces, next, is_rider, layout), 0 <= rider < pieces.size
+  require are_chains(pieces, next, is_spliced, layout), 0 <= rider < pieces.size
   require layout.chain(last) == rider and next[last] is none
-  require layout.chain(ahead) >= 0 and layout.chain(ahead) != rider and not is_rider[rider]
-  claim is_spliced(layout, spliced(layout, rider, last, ahead), rider, ahead)
+  require layout.chain(ahead) >= 0 and layout.chain(ahead) != rider and not is_spliced[rider]
+  claim is_splice_of(layout, spliced(layout, rider, last, ahead), rider, ahead)
   claim is_total(layout)
 }
 
@@ -192,22 +192,23 @@ spec fn is_total(layout: Layout) -> Bool {
 proof fn splice_keeps_nesting(
   seats: [Seat?],
   rides: [Ride?],
-  is_rider: [Bool],
+  is_spliced: [Bool],
   before: Layout,
   after: Layout,
   rider: Int,
   ahead: Id,
 ) {
-  require is_spliced(before, after, rider, ahead), is_total(before), holds_pieces(seats, before)
-  require nests_pieces(seats, rides, is_rider, before), seats_riders(seats, rides, is_rider, before)
+  require is_splice_of(before, after, rider, ahead), is_total(before), holds_pieces(seats, before)
+  require nests_pieces(seats, rides, is_spliced, before),
+    seats_riders(seats, rides, is_spliced, before)
   require before.chains.size == seats.size, after.chains.size == seats.size
-  require 0 <= rider < is_rider.size, not is_rider[rider], ahead_of(rider, rides) == ahead
+  require 0 <= rider < is_spliced.size, not is_spliced[rider], ahead_of(rider, rides) == ahead
   require before.chain(ahead) >= 0 and before.chain(ahead) != rider
   require every id in 0..seats.size {
     index = piece_of(id, seats)
-    if index >= 0 and is_rider.get(index) != true { before.chain(id) == index }
+    if index >= 0 and is_spliced.get(index) != true { before.chain(id) == index }
   }
 
-  claim seats_riders(seats, rides, is_rider.with_item_at(rider, true), after)
-  claim nests_pieces(seats, rides, is_rider.with_item_at(rider, true), after)
+  claim seats_riders(seats, rides, is_spliced.with_item_at(rider, true), after)
+  claim nests_pieces(seats, rides, is_spliced.with_item_at(rider, true), after)
 }

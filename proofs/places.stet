@@ -10,7 +10,7 @@ spec data Plan {
   rides: List<Ride?>,
   yielded: Set<Destination>,
   spots: List<Spot>,
-  is_rider: List<Bool>,
+  is_spliced: List<Bool>,
   layout: Layout,
   order: Listing,
 }
@@ -24,8 +24,8 @@ spec fn Plan.piece(self, id: Int) -> Int { piece_of(id, @seats) }
 spec fn Plan.ahead(self, id: Int) -> Int { ahead_of(@piece(id), @rides) }
 
 // Whether the id's piece was spliced into a chain, or lands after an agreed item.
-spec fn Plan.is_riding(self, id: Int) -> Bool {
-  @is_rider.get(@piece(id)) == true or @placer(@ahead(id)) == :both
+spec fn Plan.went_along(self, id: Int) -> Bool {
+  @is_spliced.get(@piece(id)) == true or @placer(@ahead(id)) == :both
 }
 
 // The spot of the id's chain.
@@ -62,7 +62,7 @@ spec fn has_no_idle_split(plan: Plan) -> Bool {
 // Whether the id's piece is theirs, and went along with its neighbors, of which this is one.
 spec fn Plan.goes_with(self, id: Int, neighbor: Int) -> Bool {
   @placer(id) == :theirs
-    and @is_riding(id)
+    and @went_along(id)
     and not is_bound(@piece(id), @rides)
     and @pieces.get(@piece(id)) is some(piece)
     and piece.is_beside(neighbor)
@@ -80,16 +80,16 @@ spec fn are_rides(setting: Setting, pieces: [Piece], seats: [Seat?], rides: [Rid
 }
 
 spec fn is_laid_out(plan: Plan) -> Bool {
-  Plan { setting, pieces, seats, rides, is_rider, layout, .. } = plan
+  Plan { setting, pieces, seats, rides, is_spliced, layout, .. } = plan
   are_placers(setting.sides, setting.placers)
     and seats.size == setting.placers.size
     and layout.chains.size == seats.size
-    and is_rider.size == pieces.size
+    and is_spliced.size == pieces.size
     and rides.size == pieces.size
     and holds_pieces(seats, layout)
-    and seats_riders(seats, rides, is_rider, layout)
-    and nests_pieces(seats, rides, is_rider, layout)
-    and (every index in 0..rides.size { has_had_its_turn(index, seats, rides, is_rider) })
+    and seats_riders(seats, rides, is_spliced, layout)
+    and nests_pieces(seats, rides, is_spliced, layout)
+    and (every index in 0..rides.size { has_had_its_turn(index, seats, rides, is_spliced) })
     and has_chains(plan)
     and has_spots(plan)
     and follows_plan(plan)
@@ -103,7 +103,7 @@ spec fn has_chains(plan: Plan) -> Bool {
     if placer is :ours | :theirs {
       0 <= plan.piece(id) < plan.pieces.size
         and 0 <= chain < plan.pieces.size
-        and (plan.is_rider.get(plan.piece(id)) == true or chain == plan.piece(id))
+        and (plan.is_spliced.get(plan.piece(id)) == true or chain == plan.piece(id))
         and every other in 0..plan.setting.placers.size {
           if plan.layout.chain(other) == chain and other != id {
             plan.layout.step(other) != plan.layout.step(id)
@@ -154,7 +154,7 @@ proof fn chains_make_plan(plan: Plan, next: [Id?]) {
   require are_pieces(plan.setting.sides, plan.setting.placers, plan.setting.their_view, plan.pieces)
   require is_view_of(plan.setting.their_view, plan.setting.placers)
   require plan.seats.size == plan.setting.placers.size, are_seats(plan.pieces, plan.seats)
-  require next.size == plan.seats.size, are_chains(plan.pieces, next, plan.is_rider, plan.layout)
+  require next.size == plan.seats.size, are_chains(plan.pieces, next, plan.is_spliced, plan.layout)
   require holds_pieces(plan.seats, plan.layout)
   claim has_chains(plan)
 }
@@ -262,7 +262,7 @@ proof fn piece_keeps_order(plan: Plan, own: Placer, a: Int, b: Int) {
 // further to the end than the second.
 proof fn pieces_keep_order(plan: Plan, own: Placer, a: Int, b: Int) {
   require is_plan(plan), own is :ours | :theirs, plan.placer(a) == own, plan.placer(b) == own
-  require not plan.is_riding(a), not plan.is_riding(b), plan.list(own).precedes(a, b)
+  require not plan.went_along(a), not plan.went_along(b), plan.list(own).precedes(a, b)
   require plan.piece(a) != plan.piece(b)
   claim plan.goes_first(a, b)
 
@@ -296,8 +296,8 @@ proof fn pieces_are_listed_in_order(
 
 proof fn pair_keeps_order(plan: Plan, own: Placer, a: Int, b: Int) {
   require is_plan(plan), own is :ours | :theirs, plan.list(own).precedes(a, b)
-  require plan.placer(a) == :both or (plan.placer(a) == own and not plan.is_riding(a))
-  require plan.placer(b) == :both or (plan.placer(b) == own and not plan.is_riding(b))
+  require plan.placer(a) == :both or (plan.placer(a) == own and not plan.went_along(a))
+  require plan.placer(b) == :both or (plan.placer(b) == own and not plan.went_along(b))
   claim plan.order.precedes(a, b)
 
   if plan.placer(a) == own { sits_in_its_piece(plan, own, a) }
@@ -313,27 +313,27 @@ proof fn pair_keeps_order(plan: Plan, own: Placer, a: Int, b: Int) {
 
 // Whether the id is a rider that lands just after `start`, or after something later.
 spec fn Plan.rides_from(self, id: Int, start: Int) -> Bool {
-  @is_riding(id) and (@ahead(id) == start or @order.precedes(start, @ahead(id)))
+  @went_along(id) and (@ahead(id) == start or @order.precedes(start, @ahead(id)))
 }
 
 proof fn rider_lands_after(plan: Plan, id: Int) {
-  require is_laid_out(plan), plan.is_riding(id)
+  require is_laid_out(plan), plan.went_along(id)
   claim plan.placer(id) is :ours | :theirs and plan.order.precedes(plan.ahead(id), id)
 }
 
 proof fn only_riders_come_first(plan: Plan, id: Int, b: Int) {
-  require is_laid_out(plan), plan.is_riding(b)
+  require is_laid_out(plan), plan.went_along(b)
   require plan.order.precedes(plan.ahead(b), id), plan.order.precedes(id, b)
   claim plan.rides_from(id, plan.ahead(b))
 
   a = plan.ahead(b)
-  if plan.is_rider[plan.piece(b)] { only_riders_are_tied_in(plan, a, id, b) }
+  if plan.is_spliced[plan.piece(b)] { only_riders_are_tied_in(plan, a, id, b) }
 }
 
 proof fn only_riders_are_tied_in(plan: Plan, a: Int, id: Int, b: Int) {
   require is_laid_out(plan), plan.order.precedes(a, id), plan.order.precedes(id, b)
   require plan.layout.chain(a) >= 0, plan.layout.chain(a) == plan.layout.chain(b)
-  require is_tied(a, id, b, plan.seats, plan.rides, plan.is_rider)
+  require is_tied(a, id, b, plan.seats, plan.rides, plan.is_spliced)
   claim plan.rides_from(id, a)
 
   prove plan.layout.precedes(a, id) and plan.layout.precedes(id, b)

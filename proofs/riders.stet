@@ -147,7 +147,7 @@ proof fn bound_has_a_stop(plan: Plan, own: Placer, id: Int, pair: Neighbors) {
     plan.is_bound(own, id),
     plan.setting.hosts(own, id) == pair
   claim plan.setting.is_valid() and plan.setting.is_stop(own, pair, plan.stop(own, id))
-  claim plan.is_riding(id) or plan.placer(id) != own
+  claim plan.went_along(id) or plan.placer(id) != own
   claim plan.stop(own, id) == plan.setting.first(opposite(own), pair.left, pair.right)
     or (plan.setting.shares(own, plan.stop(own, id))
       and not plan.list(own).precedes(id, plan.stop(own, id)))
@@ -158,13 +158,13 @@ proof fn bound_has_a_stop(plan: Plan, own: Placer, id: Int, pair: Neighbors) {
     has_its_ride(plan.setting, plan.pieces, plan.seats, plan.rides, own, id)
     stop_is_in_host(plan.setting, own, id, pair, plan.ahead(id))
     has_its_role(plan.setting, opposite(own), plan.ahead(id))
-    prove has_had_its_turn(plan.piece(id), plan.seats, plan.rides, plan.is_rider)
+    prove has_had_its_turn(plan.piece(id), plan.seats, plan.rides, plan.is_spliced)
   }
 }
 
 // Whether the id is where its side put it.
 spec fn Plan.is_grounded(self, own: Placer, id: Int) -> Bool {
-  @placer(id) == :both or (@placer(id) == own and not @is_riding(id))
+  @placer(id) == :both or (@placer(id) == own and not @went_along(id))
 }
 
 // Two ids of a block that aren't in one piece are both bound, or both grounded.
@@ -276,7 +276,7 @@ spec fn Plan.ends_riders(self, a: Int, id: Int, b: Int) -> Bool {
 
 // What's beyond an id is beyond its riders too.
 proof fn is_beyond_its_riders(plan: Plan, rider: Int, beyond: Int, b: Int) {
-  require is_laid_out(plan), plan.is_riding(rider), plan.is_beyond(plan.ahead(rider), beyond)
+  require is_laid_out(plan), plan.went_along(rider), plan.is_beyond(plan.ahead(rider), beyond)
   require beyond == b or plan.order.precedes(beyond, b)
   claim plan.order.precedes(rider, b) and plan.is_beyond(rider, b)
 
@@ -298,7 +298,7 @@ proof fn block_keeps_order(plan: Plan, own: Placer, a: Int, b: Int) {
   setting = plan.setting
   if plan.placer(a) == own and plan.piece(a) == plan.piece(b) {
     piece_keeps_order(plan, own, a, b)
-    if plan.is_riding(a) { rider_lands_after(plan, a) }
+    if plan.went_along(a) { rider_lands_after(plan, a) }
   } else if not setting.are_together(own, a, b) or not setting.goes(own, a) {
     if setting.are_together(own, a, b) { pair_has_one_fate(plan, own, a, b) }
     pair_keeps_order(plan, own, a, b)
@@ -339,7 +339,7 @@ proof fn pair_has_stops(plan: Plan, own: Placer, pair: Neighbors, a: Int, b: Int
   require is_plan(plan), own is :ours | :theirs, plan.setting.are_together(own, a, b)
   require plan.list(own).precedes(a, b), plan.placer(a) != own or plan.piece(a) != plan.piece(b)
   require plan.setting.goes(own, a), plan.setting.hosts(own, a) == pair
-  claim plan.placer(a) != own or plan.is_riding(a)
+  claim plan.placer(a) != own or plan.went_along(a)
   claim plan.placer(plan.stop(own, b)) != own
   claim plan.stop(own, b) == b or plan.order.precedes(plan.stop(own, b), b)
   claim a == plan.stop(own, b)
@@ -406,7 +406,7 @@ proof fn bound_lands_between(plan: Plan, own: Placer, id: Int, pair: Neighbors) 
 }
 
 proof fn free_lands_between(plan: Plan, own: Placer, id: Int, left: Int, right: Int) {
-  require is_plan(plan), own is :ours | :theirs, plan.is_riding(id), left != right
+  require is_plan(plan), own is :ours | :theirs, plan.went_along(id), left != right
   require plan.setting.are_together(opposite(own), left, right)
   require not plan.setting.has_chosen(own, left), not plan.setting.has_chosen(own, right)
   require plan.ahead(id) == plan.setting.first(opposite(own), left, right)

@@ -83,7 +83,7 @@ spec fn stays_between(plan: Plan, own: Placer, a: Int, id: Int, b: Int) -> Bool 
   intrudes(plan, own, a, id, b)
     and plan.is_grounded(own, a)
     and plan.is_grounded(own, b)
-    and not plan.is_riding(id)
+    and not plan.went_along(id)
 }
 
 proof fn intruder_is_the_other_sides(plan: Plan, own: Placer, a: Int, id: Int, b: Int) {
@@ -237,7 +237,7 @@ proof fn intruder_is_allowed(plan: Plan, own: Placer, a: Int, id: Int, b: Int) {
     } else {
       intruder_is_inside_host(plan, own, a, id, b, pair)
     }
-  } else if plan.is_riding(id) {
+  } else if plan.went_along(id) {
     rider_lands_after(plan, id)
     if plan.order.precedes(plan.ahead(id), a) { only_riders_come_first(plan, a, id) }
     rider_is_allowed(plan, own, a, id, b)
