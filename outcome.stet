@@ -5,7 +5,8 @@ import ./changes { Sides, compare, has_fewest_moves }
 import ./conflicts { Finding, find_conflicts, has_crossings, has_findings }
 import ./nesting { Nesting, find_nesting }
 import ./numbering { Id, Listing, Lists }
-import ./weave { Woven, keeps_unmoved, weave }
+import ./weave { weave }
+import ./woven { Woven, keeps_unmoved }
 
 // `merge` is checked again for each importer's type of item, where claims can't excuse its guards.
 // So this `where` has what it needs to look the ids up.

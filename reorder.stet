@@ -27,7 +27,7 @@ import ./settling {
 import ./spans { are_loosened, has_broken_span, is_in_span, loosen }
 import ./spots { Placing }
 import ./sweeping { Neighbors, are_hosts, is_anchor, is_sent_into, is_swept, keeps_nothing_between }
-import ./weave { Woven, keeps_unmoved }
+import ./woven { Woven, keeps_unmoved }
 
 pub type Source = numbering.Source
 pub type Duplicate = numbering.Duplicate
