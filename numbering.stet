@@ -77,6 +77,21 @@ internal fn Listing.only(self, marks: [Bool]) -> Listing {
   Listing.of(@select(marks), marks.size)
 }
 
+// Lists the wanted ids, in the order of their slots.
+internal fn sorted_by_slot<Slot: Ordered + Plain>(is_wanted: [Bool], slots: [Slot]) -> Listing {
+  proved require slots.size == is_wanted.size
+  claim result.indexes.size == slots.size
+  claim every id, mark in is_wanted { result.holds(id) == mark }
+  claim every a in 0..slots.size {
+    every b in 0..slots.size {
+      if is_wanted[a] and is_wanted[b] and slots[a] < slots[b] { result.precedes(a, b) }
+    }
+  }
+
+  wanted = List.filled_by(slots.size, id => Id(id)).filter(id => is_wanted[id])
+  Listing.of(wanted.sorted_by(id => slots[id]), slots.size)
+}
+
 pub data Lists { base: Listing, ours: Listing, theirs: Listing }
   where ours.indexes.size == base.indexes.size and theirs.indexes.size == base.indexes.size
 

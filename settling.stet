@@ -6,7 +6,7 @@ import ./changes { Sides }
 import ./choices { Fate, can_be_met }
 import ./conflicts { find_conflicts, is_crossed, is_found }
 import ./landmarks { has_landmarks }
-import ./numbering { Id, Listing, Source, keeps_order }
+import ./numbering { Id, Listing, Source, keeps_order, sorted_by_slot }
 import ./outcome { Outcome, is_right }
 import ./precedence { Queues, is_within }
 import ./spots { Landing, Placing, Spot, landings_of }
@@ -78,20 +78,6 @@ fn put_back(remaining: Listing, sides: Sides, fates: [Fate]) -> Listing {
   }
 
   order
-}
-
-fn sorted_by_slot(is_wanted: [Bool], slots: [Slot]) -> Listing {
-  proved require slots.size == is_wanted.size
-  claim result.indexes.size == slots.size
-  claim every id, mark in is_wanted { result.holds(id) == mark }
-  claim every a in 0..slots.size {
-    every b in 0..slots.size {
-      if is_wanted[a] and is_wanted[b] and slots[a] < slots[b] { result.precedes(a, b) }
-    }
-  }
-
-  wanted = List.filled_by(slots.size, id => Id(id)).filter(id => is_wanted[id])
-  Listing.of(wanted.sorted_by(id => slots[id]), slots.size)
 }
 
 // Only the slots of the items that remain or are placed afresh mean anything.

@@ -18,7 +18,7 @@ import ./changes { Sides }
 import ./circles { member_leads_on }
 import ./landmarks { Gap }
 import ./nesting { Nesting, nested_is_shared }
-import ./numbering { Id, Listing, has_repeat }
+import ./numbering { Id, Listing, sorted_by_slot }
 import ./pieces {
   Piece, are_pieces, find_pieces, is_disputed, is_outsider, is_view_of, is_whole, may_split,
   possible_splits, pull_of, side_of, without_lost,
@@ -72,7 +72,7 @@ internal fn weave(sides: Sides, nesting: Nesting, placers: [Placer]) -> Listing 
   })
 
   slots = with_agreed(piece_slots(pieces, spots, chains), sides.ours.list, placers)
-  order = Listing.of(sorted_survivors(placers, slots), placers.size)
+  order = sorted_by_slot(placers.map(placer => placer != :nobody), slots)
 
   spec plan = Plan {
     setting,
@@ -230,22 +230,6 @@ fn with_agreed(take slots: List<Slot>, ours: Listing, placers: [Placer]) -> List
   }
 
   slots
-}
-
-fn sorted_survivors(placers: [Placer], slots: [Slot]) -> List<Id> {
-  proved require slots.size == placers.size
-  claim not has_repeat(result)
-  claim every id in result { id < placers.size and placers[id] != :nobody }
-  claim every id, placer in placers {
-    if placer != :nobody { result.has(id) }
-  }
-
-  claim every second in 0..result.size {
-    every first in 0..second { slots[result[first]] <= slots[result[second]] }
-  }
-
-  survivors = List.filled_by(placers.size, id => Id(id)).filter(id => placers[id] != :nobody)
-  survivors.sorted_by(id => slots[id])
 }
 
 // Only the slots of the pieces' items mean anything. A rider has the spot of what carries it.

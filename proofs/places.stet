@@ -172,9 +172,11 @@ proof fn slots_follow_plan(plan: Plan, slots: [Slot]) {
       }
   }
 
-  require every second in 0..plan.order.ids.size {
-    every first in 0..second {
-      slots[plan.order.ids[first]] <= slots[plan.order.ids[second]]
+  require every a in 0..slots.size {
+    every b in 0..slots.size {
+      if plan.order.holds(a) and plan.order.holds(b) and slots[a] < slots[b] {
+        plan.order.precedes(a, b)
+      }
     }
   }
 
