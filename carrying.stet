@@ -1,37 +1,25 @@
 // Finds the pieces that should go along with their neighbors, because the other side has both of
 // those in one block. Such a piece is a rider. It does go along, unless that would close a circle.
 
-part proofs/carrying
-
-import ./agreement { Placer, is_agreement }
-import ./pieces { Piece, are_pieces, guests_of, is_their_view, side_of, stance_of, view_of }
-import ./changes { Sides }
-import ./blocks { Stance, blocks_of }
+import ./blocks { blocks_of }
 import ./landmarks { Gap }
-import ./nesting { Nesting, agrees_between, nested_is_shared }
+import ./nesting { nested_is_shared }
 import ./numbering { Id, Listing }
-import ./pins { Pins, are_pins }
-import ./sweeping { Neighbors, is_anchor, is_sent_into, keeps_nothing_between, same_hosts }
+import ./pieces { Piece, are_pieces }
+import ./setting { Setting, opposite }
+import ./sweeping { Neighbors }
 
 // A rider lands just after `ahead`. It's bound if its block has an item that's in the other side's
 // block too. Then it has to go, or it would be parted from that item.
 pub data Ride { ahead: Id, is_bound: Bool }
 
-internal fn find_rides(
-  sides: Sides,
-  nesting: Nesting,
-  placers: [Placer],
-  pins: Pins,
-  their_view: [Placer],
-  pieces: [Piece],
-) -> List<Ride?> {
-  proved require Setting { sides, nesting, placers, pins, their_view }.is_valid()
-  proved require are_pieces(sides, placers, their_view, pieces)
+internal fn find_rides(setting: Setting, pieces: [Piece]) -> List<Ride?> {
+  proved require setting.is_valid()
+  proved require are_pieces(setting.sides, setting.placers, setting.their_view, pieces)
   claim result.size == pieces.size
-  claim every index, piece in pieces {
-    Setting { sides, nesting, placers, pins, their_view }.is_ride(result[index], piece)
-  }
+  claim every index, piece in pieces { is_ride(result[index], piece, setting) }
 
+  Setting { sides, nesting, placers, pins, their_view } = setting
   proof nested_is_shared(sides, nesting)
   our_blocks = blocks_of(sides.ours, :ours, placers, nesting.ours.is_nested)
   their_blocks = blocks_of(sides.theirs, :theirs, their_view, nesting.theirs.is_nested)
@@ -87,63 +75,24 @@ fn first_of(a: Id, b: Id, list: Listing) -> Id {
   if list.index(a) < list.index(b) { a } else { b }
 }
 
-// The claims above are written in terms of these definitions, which are never compiled.
+// The claims above are written in terms of this definition, which is never compiled.
 
-// All that the rides depend on. In its methods, `own` says which side they're about.
-pub spec data Setting {
-  sides: Sides,
-  nesting: Nesting,
-  placers: List<Placer>,
-  pins: Pins,
-  their_view: List<Placer>,
-}
-
-pub spec fn opposite(own: Placer) -> Placer {
-  if own == :ours { :theirs } else { :ours }
-}
-
-pub spec fn Setting.is_valid(self) -> Bool {
-  is_agreement(@sides, @nesting, @placers)
-    and are_pins(@pins, @sides, @nesting, @placers)
-    and is_their_view(@their_view, @sides, @nesting, @placers, @pins)
-}
-
-pub spec fn Setting.list(self, own: Placer) -> Listing { side_of(own, @sides).list }
-
-pub spec fn Setting.stance(self, own: Placer) -> Stance {
-  stance_of(own, @sides, @nesting, view_of(own, @placers, @their_view))
-}
-
-pub spec fn Setting.hosts(self, own: Placer, id: Int) -> Neighbors? {
-  guests_of(own, @nesting).hosts.get(id) else none
-}
-
-// Whether the id has hosts, and would be bound to them if it shared its block.
-pub spec fn Setting.goes(self, own: Placer, id: Int) -> Bool {
-  @hosts(own, id) is some(pair)
-    and if own == :ours {
-      @stance(:theirs).are_together(pair.left, pair.right)
-        or @pins.has_visitor.get(pair.left) == true
-    } else {
-      @nesting.circles.is_member.get(pair.left) != true
-    }
-}
-
-pub spec fn Setting.first(self, own: Placer, a: Int, b: Int) -> Int {
-  if @list(own).precedes(a, b) { a } else { b }
-}
-
-pub spec fn Setting.is_ride(self, ride: Ride?, piece: Piece) -> Bool {
-  own = piece.owner(@placers)
+pub spec fn is_ride(ride: Ride?, piece: Piece, setting: Setting) -> Bool {
+  own = piece.owner(setting.placers)
   other = opposite(own)
   left = piece.left else return ride is none
   right = piece.right else return ride is none
-  if not @stance(own).has_chosen(left) and not @stance(own).has_chosen(right) {
-    is_held = own == :theirs and @pins.holds(left, piece.ids, right)
-    if is_held or not @stance(other).are_together(left, right) { return ride is none }
-    ride is some(found) and not found.is_bound and found.ahead == @first(other, left, right)
-  } else if @hosts(own, piece.first()) is some(pair) and @goes(own, piece.first()) {
-    ahead = if @stance(own).has_chosen(left) { left } else { @first(other, pair.left, pair.right) }
+  if not setting.stance(own).has_chosen(left) and not setting.stance(own).has_chosen(right) {
+    is_held = own == :theirs and setting.pins.holds(left, piece.ids, right)
+    if is_held or not setting.stance(other).are_together(left, right) { return ride is none }
+    ride is some(found) and not found.is_bound and found.ahead == setting.first(other, left, right)
+  } else if setting.hosts(own, piece.first()) is some(pair) and setting.goes(own, piece.first()) {
+    ahead = if setting.stance(own).has_chosen(left) {
+      left
+    } else {
+      setting.first(other, pair.left, pair.right)
+    }
+
     ride is some(found) and found.is_bound and found.ahead == ahead
   } else {
     ride is none

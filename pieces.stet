@@ -1,20 +1,14 @@
 // Cuts each side's blocks into pieces, and ties each piece to its neighbors. A block is cut at each
 // item that's agreed or nested, since that one's place isn't up to this side alone.
 
-part proofs/pieces
-
-import ./agreement { Placer, are_placers, is_agreement }
+import ./agreement { Placer, are_placers }
 import ./changes { Side, Sides }
-import ./blocks { Stance, blocks_of }
 import ./landmarks { Gap, gaps, has_landmarks, is_gap_of }
-import ./nesting { Guests, Nesting, nested_is_shared }
 import ./numbering { Id, Listing }
-import ./pins { Pins, are_pins }
-import ./sweeping { same_hosts }
 
 // Items that one side put next to each other, and is the placer of. Its neighbors are the nearest
-// surviving items in that side's list, or none at an end of the list. `without_lost` says which
-// items of theirs don't count.
+// surviving items in that side's list, or none at an end of the list. A disputed item isn't a
+// neighbor of theirs if their block closes up around it.
 //
 // Its gap is between agreed items. Pieces in the same gap are ordered by their lean, which is
 // negative if a piece is tied more tightly to the gap's start, and positive if to its end.
@@ -29,72 +23,7 @@ internal fn find_pieces(sides: Sides, placers: [Placer], their_view: [Placer]) -
     + pieces_of(sides.theirs, :theirs, their_view, sides.ours.list)
 }
 
-// Gives the placers that their pieces are found by. They lose each disputed item,
-// so it's taken as dropped, and its block closes up. But a disputed item that's one of the
-// splits is still a neighbor to the parts on either side of it.
-internal fn without_lost(
-  sides: Sides,
-  nesting: Nesting,
-  placers: [Placer],
-  splits: [Id],
-) -> List<Placer> {
-  proved require is_agreement(sides, nesting, placers) and every id in splits { id < placers.size }
-  claim result.size == placers.size
-  claim every id, seen in result {
-    seen
-      == if is_disputed(id, sides, nesting, placers) and not splits.has(id) {
-        :nobody
-      } else {
-        placers[id]
-      }
-  }
-
-  var view = List.filled_by(placers.size, id => {
-    if is_sent_to_two_places(id, sides, nesting, placers) { Placer.nobody } else { placers[id] }
-  })
-
-  for id in splits { view[id] = placers[id] }
-  view
-}
-
-fn is_sent_to_two_places(id: Id, sides: Sides, nesting: Nesting, placers: [Placer]) -> Bool {
-  proved require is_agreement(sides, nesting, placers) and id < placers.size
-
-  placers[id] == :ours and sides.theirs.has_placed(id) and not nesting.theirs.is_nested[id]
-}
-
-// Lists the disputed items that a part of their block would go along with, if no circle stopped it.
-internal fn possible_splits(
-  sides: Sides,
-  nesting: Nesting,
-  placers: [Placer],
-  pins: Pins,
-) -> List<Id> {
-  proved require is_agreement(sides, nesting, placers) and are_pins(pins, sides, nesting, placers)
-  claim every id in result {
-    is_disputed(id, sides, nesting, placers) and may_split(id, nesting, pins)
-  }
-
-  disputed = List.filled_by(placers.size, id => is_sent_to_two_places(id, sides, nesting, placers))
-  our_blocks = blocks_of(sides.ours, :ours, placers, nesting.ours.is_nested)
-  var splits = List<Id>()
-  for piece in pieces_of(sides.theirs, :theirs, placers, sides.ours.list) {
-    left = piece.left else continue
-    right = piece.right else continue
-
-    // A piece that's beside another item of their block has to stay with that one.
-    if [left, right].any(id => sides.theirs.has_placed(id) and not disputed[id]) { continue }
-    if our_blocks[left] is none or our_blocks[left] != our_blocks[right] { continue }
-    if pins.hold(left, piece.ids, right) { continue }
-    proof enclosed_piece_is_free(piece, left, right, sides, nesting, placers, pins)
-    if disputed[left] { splits.push(left) }
-    if disputed[right] { splits.push(right) }
-  }
-
-  splits
-}
-
-fn pieces_of(side: Side, own: Placer, placers: [Placer], ours: Listing) -> List<Piece> {
+internal fn pieces_of(side: Side, own: Placer, placers: [Placer], ours: Listing) -> List<Piece> {
   proved require side.changes.size == placers.size and own != :nobody
   proved require has_landmarks(side.list, placers.map(placer => placer == :both), ours)
   claim every piece in result { is_piece(piece, side, own, placers, ours) }
@@ -193,42 +122,6 @@ pub spec fn Piece.is_beside(self, id: Int) -> Bool {
 
 pub spec fn side_of(owner: Placer, sides: Sides) -> Side {
   if owner == :ours { sides.ours } else { sides.theirs }
-}
-
-pub spec fn guests_of(owner: Placer, nesting: Nesting) -> Guests {
-  if owner == :ours { nesting.ours } else { nesting.theirs }
-}
-
-pub spec fn stance_of(own: Placer, sides: Sides, nesting: Nesting, view: [Placer]) -> Stance {
-  Stance { side: side_of(own, sides), own, view, is_nested: guests_of(own, nesting).is_nested }
-}
-
-pub spec fn is_disputed(id: Int, sides: Sides, nesting: Nesting, placers: [Placer]) -> Bool {
-  placers.get(id) == :ours
-    and sides.theirs.changes.get(id) is some(:moved | :added)
-    and nesting.theirs.is_nested.get(id) != true
-}
-
-// Whether the view leaves out only disputed items, and all of those that have hosts and are
-// enclosed by a visitor's.
-pub spec fn is_their_view(
-  view: [Placer],
-  sides: Sides,
-  nesting: Nesting,
-  placers: [Placer],
-  pins: Pins,
-) -> Bool {
-  view.size == placers.size and every id, seen in view {
-    if is_disputed(id, sides, nesting, placers) {
-      seen == :nobody or (seen == :ours and may_split(id, nesting, pins))
-    } else {
-      seen == placers[id]
-    }
-  }
-}
-
-pub spec fn may_split(id: Int, nesting: Nesting, pins: Pins) -> Bool {
-  pins.is_enclosed.get(id) != true or nesting.theirs.hosts.get(id) is not some(some(_))
 }
 
 pub spec fn is_view_of(view: [Placer], placers: [Placer]) -> Bool {

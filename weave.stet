@@ -4,12 +4,11 @@
 // or repeated, and the agreed items can't change their order.
 
 part proofs/weave, proofs/places, proofs/riders, proofs/along, proofs/together
+part proofs/splitting
 
 import ./agreement { Placer, are_placers, equal_copies_are_agreed, is_agreement }
-import ./carrying {
-  Ride, Setting, block_is_one_stretch, find_rides, has_its_role, hosts_are_chosen, opposite,
-  shared_keep_order, stop_is_in_host, stretch_has_one_pair,
-}
+import ./blocks { blocks_of }
+import ./carrying { Ride, find_rides, is_ride }
 import ./chains {
   Chains, Layout, Seat, ahead_of, are_apart, are_chains, are_heights, are_seats, has_had_its_turn,
   holds_pieces, is_bound, is_tied, link, nests_pieces, piece_of, seats_of, seats_riders,
@@ -20,11 +19,14 @@ import ./landmarks { Gap }
 import ./nesting { Nesting, nested_is_shared }
 import ./numbering { Id, Listing, sorted_by_slot }
 import ./pieces {
-  Piece, are_pieces, find_pieces, is_disputed, is_outsider, is_view_of, is_whole, may_split,
-  possible_splits, pull_of, side_of, without_lost,
+  Piece, are_pieces, find_pieces, is_outsider, is_view_of, is_whole, pieces_of, pull_of, side_of,
 }
-import ./pins { Pins, are_pins, find_pins }
-import ./sweeping { Neighbors, is_sent_into, keeps_nothing_between }
+import ./pins { find_pins }
+import ./setting {
+  Setting, block_is_one_stretch, has_its_role, hosts_are_chosen, is_disputed, may_split, opposite,
+  shared_keep_order, stop_is_in_host, stretch_has_one_pair,
+}
+import ./sweeping { Neighbors, is_sent_into, keeps_nothing_between, same_hosts }
 import ./tangles { untangled }
 import ./woven { Woven, keeps_unmoved }
 import ./yielding { Destination, find_yields }
@@ -35,6 +37,16 @@ type Slot = (Gap, Int, Bool, Size)
 // What a chain gets from its first piece. One of ours yields if it follows theirs that have the
 // same gap and lean.
 data Spot { gap: Gap, lean: Int, yields: Bool }
+
+// Both sides' pieces, and what carries what. A rider went along if it was spliced into a chain, or
+// lands after an agreed item.
+data Arrangement {
+  pieces: List<Piece>,
+  seats: List<Seat?>,
+  rides: List<Ride?>,
+  chains: Chains,
+  went_along: List<Bool>,
+}
 
 // This is tighter than any tie.
 const riding_lean = -4
@@ -62,10 +74,8 @@ internal fn weave(sides: Sides, nesting: Nesting, placers: [Placer]) -> Listing 
   if sides.theirs.list.ids == sides.base.ids { return sides.ours.list }
   if sides.ours.list.ids == sides.base.ids { return sides.theirs.list }
 
-  pins = find_pins(sides, nesting, placers)
-  Arrangement { their_view, pieces, seats, rides, chains, went_along } =
-    arrange(sides, nesting, placers, pins)
-  spec setting = Setting { sides, nesting, placers, pins, their_view }
+  (setting, arrangement) = split_and_arrange(sides, nesting, placers)
+  Arrangement { pieces, seats, rides, chains, went_along } = arrangement
   yielded = find_yields(sides, placers, pieces, seats, went_along)
   spots = List.filled_by(pieces.size, index => {
     spot_of(pieces[index], rides[index], sides.ours.list, placers, yielded)
@@ -98,37 +108,31 @@ internal fn weave(sides: Sides, nesting: Nesting, placers: [Placer]) -> Listing 
   order
 }
 
-// Both sides' pieces, and what carries what. A rider went along if it was spliced into a chain, or
-// lands after an agreed item.
-data Arrangement {
-  their_view: List<Placer>,
-  pieces: List<Piece>,
-  seats: List<Seat?>,
-  rides: List<Ride?>,
-  chains: Chains,
-  went_along: List<Bool>,
-}
-
 // A part can't go along with a block that it carries, and only linking shows which those are. So
 // this closes each idle split, which is one that no part went along with, and links again.
-fn arrange(sides: Sides, nesting: Nesting, placers: [Placer], pins: Pins) -> Arrangement {
+fn split_and_arrange(sides: Sides, nesting: Nesting, placers: [Placer]) -> (Setting, Arrangement) {
   proved require is_agreement(sides, nesting, placers) and placers.size < 1 << 32
-  proved require are_pins(pins, sides, nesting, placers)
-  claim result.is_right(sides, nesting, placers, pins)
-  claim every id, seen in result.their_view {
+  claim result.0.sides == sides and identical(result.0.nesting, nesting)
+  claim result.0.placers == placers
+  claim result.1.is_right(result.0)
+  claim every id, seen in result.0.their_view {
     if seen != :nobody and is_disputed(id, sides, nesting, placers) {
-      result.carries_a_part(id, placers)
+      result.1.carries_a_part(id, placers)
     }
   }
 
-  var splits = possible_splits(sides, nesting, placers, pins), rounds = 0
+  pins = find_pins(sides, nesting, placers)
+  var setting = Setting { sides, nesting, placers, pins, their_view: placers }
+  var splits = possible_splits(setting), rounds = 0
   loop {
+    invariant every id in splits { id < placers.size and may_split(id, nesting, setting.pins) }
     decreases splits.size
 
-    attempt = split_at(splits, sides, nesting, placers, pins)
-    is_carrier = attempt.carriers(placers)
+    setting.their_view = view_with(splits, setting)
+    attempt = arrange(setting)
+    is_carrier = carriers(attempt, placers)
     kept = splits.filter(id => is_carrier[id])
-    if kept.size == splits.size { return attempt }
+    if kept.size == splits.size { return (setting, attempt) }
     if rounds < stepwise_rounds {
       splits = kept
       rounds += 1
@@ -138,50 +142,92 @@ fn arrange(sides: Sides, nesting: Nesting, placers: [Placer], pins: Pins) -> Arr
   }
 }
 
-fn split_at(
-  splits: [Id],
-  sides: Sides,
-  nesting: Nesting,
-  placers: [Placer],
-  pins: Pins,
-) -> Arrangement {
-  proved require is_agreement(sides, nesting, placers) and placers.size < 1 << 32
-  proved require are_pins(pins, sides, nesting, placers)
-  proved require every id in splits { id < placers.size and may_split(id, nesting, pins) }
-  claim result.is_right(sides, nesting, placers, pins)
-  claim every id, seen in result.their_view {
-    if seen != :nobody and is_disputed(id, sides, nesting, placers) { splits.has(id) }
+// Lists the disputed items that a part of their block would go along with, if no circle stopped it.
+fn possible_splits(setting: Setting) -> List<Id> {
+  proved require setting.is_prepared()
+  claim every id in result {
+    setting.has_dispute(id) and may_split(id, setting.nesting, setting.pins)
   }
 
-  their_view = without_lost(sides, nesting, placers, splits)
+  Setting { sides, nesting, placers, pins, .. } = setting
+  disputed = List.filled_by(placers.size, id => have_they_lost(id, setting))
+  our_blocks = blocks_of(sides.ours, :ours, placers, nesting.ours.is_nested)
+  var splits = List<Id>()
+  for piece in pieces_of(sides.theirs, :theirs, placers, sides.ours.list) {
+    left = piece.left else continue
+    right = piece.right else continue
+
+    // A piece that's beside another item of their block has to stay with that one.
+    if [left, right].any(id => sides.theirs.has_placed(id) and not disputed[id]) { continue }
+    if our_blocks[left] is none or our_blocks[left] != our_blocks[right] { continue }
+    if pins.hold(left, piece.ids, right) { continue }
+    proof enclosed_piece_is_free(setting, piece, left, right)
+    if disputed[left] { splits.push(left) }
+    if disputed[right] { splits.push(right) }
+  }
+
+  splits
+}
+
+// Gives their view, if their blocks are split at just these items and close up around the rest.
+fn view_with(splits: [Id], setting: Setting) -> List<Placer> {
+  proved require setting.is_prepared() and every id in splits { id < setting.placers.size }
+  claim result.size == setting.placers.size
+  claim every id, seen in result {
+    seen
+      == if setting.has_dispute(id) and not splits.has(id) { :nobody } else { setting.placers[id] }
+  }
+
+  placers = setting.placers
+  var view = List.filled_by(placers.size, id => {
+    if have_they_lost(id, setting) { Placer.nobody } else { placers[id] }
+  })
+
+  for id in splits { view[id] = placers[id] }
+  view
+}
+
+// Whether the item is disputed, so that it goes to our place and not to theirs.
+fn have_they_lost(id: Id, setting: Setting) -> Bool {
+  proved require setting.is_prepared() and id < setting.placers.size
+
+  Setting { sides, nesting, placers, .. } = setting
+  placers[id] == :ours and sides.theirs.has_placed(id) and not nesting.theirs.is_nested[id]
+}
+
+fn arrange(setting: Setting) -> Arrangement {
+  proved require setting.is_valid() and setting.placers.size < 1 << 32
+  claim result.is_right(setting)
+
+  Setting { sides, placers, their_view, .. } = setting
   pieces = find_pieces(sides, placers, their_view)
   proof pieces_are_apart(sides, placers, their_view, pieces)
   seats = seats_of(pieces, placers.size)
-  rides = find_rides(sides, nesting, placers, pins, their_view, pieces)
-  spec setting = Setting { sides, nesting, placers, pins, their_view }
+  rides = find_rides(setting, pieces)
   proof riders_are_lower(setting, pieces, seats, rides)
   chains = link(pieces, seats, rides, proof_only(heights_of(setting, pieces)))
   went_along = List.filled_by(pieces.size, index => {
     chains.is_spliced[index] or (rides[index] is some(ride) and placers[ride.ahead] == :both)
   })
 
-  Arrangement { their_view, pieces, seats, rides, chains, went_along }
+  Arrangement { pieces, seats, rides, chains, went_along }
 }
 
 // Marks both neighbors of each piece of theirs that went along with those.
-fn Arrangement.carriers(self, placers: [Placer]) -> List<Bool> {
-  proved require are_apart(@pieces, placers.size)
-  proved require @rides.size == @pieces.size and @went_along.size == @pieces.size
+fn carriers(arrangement: Arrangement, placers: [Placer]) -> List<Bool> {
+  proved require are_apart(arrangement.pieces, placers.size)
+  proved require arrangement.rides.size == arrangement.pieces.size
+  proved require arrangement.went_along.size == arrangement.pieces.size
   claim result.size == placers.size
   claim every id, mark in result {
-    if mark { @carries_a_part(id, placers) }
+    if mark { arrangement.carries_a_part(id, placers) }
   }
 
   var marks = List.filled(placers.size, false)
-  for index, piece in @pieces {
+  for index, piece in arrangement.pieces {
     if placers[piece.ids[0]] == :theirs
-        and @went_along[index]
-        and @rides[index]?.is_bound == false {
+        and arrangement.went_along[index]
+        and arrangement.rides[index]?.is_bound == false {
       if piece.left is some(id) { marks[id] = true }
       if piece.right is some(id) { marks[id] = true }
     }
@@ -279,15 +325,8 @@ fn piece_slots(pieces: [Piece], spots: [Spot], chains: Chains) -> List<Slot> {
 
 // The claims above are written in terms of these definitions, which are never compiled.
 
-spec fn Arrangement.is_right(
-  self,
-  sides: Sides,
-  nesting: Nesting,
-  placers: [Placer],
-  pins: Pins,
-) -> Bool {
-  setting = Setting { sides, nesting, placers, pins, their_view: @their_view }
-  is_spliced = @chains.is_spliced
+spec fn Arrangement.is_right(self, setting: Setting) -> Bool {
+  (placers, is_spliced) = (setting.placers, @chains.is_spliced)
   layout: Layout = @chains.layout
   are_rides(setting, @pieces, @seats, @rides)
     and are_apart(@pieces, placers.size)

@@ -1,11 +1,11 @@
 // The definitions that the claims on `weave` are written in. They're never compiled.
 
 import ./agreement { Placer }
-import ./carrying { opposite }
 import ./changes { Sides }
 import ./nesting { Nesting }
 import ./numbering { Id, Listing }
-import ./pieces { is_disputed, side_of, stance_of }
+import ./pieces { side_of }
+import ./setting { is_disputed, opposite, stance_of }
 
 pub spec fn keeps_unmoved(sides: Sides, order: [Id]) -> Bool {
   (every id in order { id < sides.base.indexes.size }) and every second in 0..order.size {

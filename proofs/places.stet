@@ -76,7 +76,7 @@ spec fn are_rides(setting: Setting, pieces: [Piece], seats: [Seat?], rides: [Rid
     and seats.size == setting.placers.size
     and are_seats(pieces, seats)
     and rides.size == pieces.size
-    and every index, piece in pieces { setting.is_ride(rides[index], piece) }
+    and every index, piece in pieces { is_ride(rides[index], piece, setting) }
 }
 
 spec fn is_laid_out(plan: Plan) -> Bool {
@@ -197,7 +197,7 @@ proof fn is_in_its_piece(
     setting.placer(id) == own
   claim 0 <= piece_of(id, seats) < pieces.size and rides.size == pieces.size and setting.is_valid()
   claim fills(pieces[piece_of(id, seats)], setting, seats, own, id)
-  claim setting.is_ride(rides[piece_of(id, seats)], pieces[piece_of(id, seats)])
+  claim is_ride(rides[piece_of(id, seats)], pieces[piece_of(id, seats)], setting)
 
   unfold are_rides(setting, pieces, seats, rides)
   piece = pieces[piece_of(id, seats)]

@@ -9,7 +9,7 @@ spec fn is_beside_shared(piece: Piece, setting: Setting, own: Placer) -> Bool {
     or (piece.right is some(right) and setting.has_chosen(own, right))
 }
 
-// This is `Setting.is_ride`, for any id of the piece.
+// This is `is_ride`, for any id of the piece.
 proof fn has_its_ride(
   setting: Setting,
   pieces: [Piece],

@@ -1,20 +1,15 @@
 // Why no possible split parts a visitor from its hosts.
 
-part of pieces
+part of weave
 
 // A disputed neighbor has the same hosts as the piece, which would be pinned if it had any.
-proof fn enclosed_piece_is_free(
-  piece: Piece,
-  left: Id,
-  right: Id,
-  sides: Sides,
-  nesting: Nesting,
-  placers: [Placer],
-  pins: Pins,
-) {
-  require is_agreement(sides, nesting, placers), are_pins(pins, sides, nesting, placers)
-  require is_whole(piece, sides.theirs.list, :theirs, placers)
+proof fn enclosed_piece_is_free(setting: Setting, piece: Piece, left: Id, right: Id) {
+  spec (sides, nesting, placers, pins) =
+    (setting.sides, setting.nesting, setting.placers, setting.pins)
+
+  require setting.is_prepared(), is_whole(piece, sides.theirs.list, :theirs, placers)
   require piece.left == left, piece.right == right, not pins.holds(left, piece.ids, right)
+
   claim may_split(left, nesting, pins) and may_split(right, nesting, pins)
 
   for_first = nesting.theirs.hosts[piece.first()]

@@ -1,7 +1,7 @@
 // Why the items that a bound rider can land after are in order in the other side's block, and why
 // that block can't be bound to the rider in turn.
 
-part of carrying
+part of setting
 
 pub spec fn Setting.placer(self, id: Int) -> Placer { @placers.get(id) else :nobody }
 
