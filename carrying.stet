@@ -2,24 +2,24 @@
 // those in one block. Such a piece is a rider. It does go along, unless that would close a circle.
 
 import ./blocks { blocks_of }
+import ./context { Context, opposite }
 import ./landmarks { Gap }
 import ./nesting { nested_is_shared }
 import ./numbering { Id, Listing }
 import ./pieces { Piece, are_pieces }
-import ./setting { Setting, opposite }
 import ./sweeping { Neighbors }
 
 // A rider lands just after `ahead`. It's bound if its block has an item that's in the other side's
 // block too. Then it has to go, or it would be parted from that item.
 pub data Ride { ahead: Id, is_bound: Bool }
 
-internal fn find_rides(setting: Setting, pieces: [Piece]) -> List<Ride?> {
-  proved require setting.is_valid()
-  proved require are_pieces(setting.sides, setting.placers, setting.their_view, pieces)
+internal fn find_rides(context: Context, pieces: [Piece]) -> List<Ride?> {
+  proved require context.is_valid()
+  proved require are_pieces(context.sides, context.placers, context.their_view, pieces)
   claim result.size == pieces.size
-  claim every index, piece in pieces { is_ride(result[index], piece, setting) }
+  claim every index, piece in pieces { is_ride(result[index], piece, context) }
 
-  Setting { sides, nesting, placers, pins, their_view } = setting
+  Context { sides, nesting, placers, pins, their_view } = context
   proof nested_is_shared(sides, nesting)
   our_blocks = blocks_of(sides.ours, :ours, placers, nesting.ours.is_nested)
   their_blocks = blocks_of(sides.theirs, :theirs, their_view, nesting.theirs.is_nested)
@@ -77,20 +77,20 @@ fn first_of(a: Id, b: Id, list: Listing) -> Id {
 
 // The claims above are written in terms of this definition, which is never compiled.
 
-pub spec fn is_ride(ride: Ride?, piece: Piece, setting: Setting) -> Bool {
-  own = piece.owner(setting.placers)
+pub spec fn is_ride(ride: Ride?, piece: Piece, context: Context) -> Bool {
+  own = piece.owner(context.placers)
   other = opposite(own)
   left = piece.left else return ride is none
   right = piece.right else return ride is none
-  if not setting.stance(own).has_chosen(left) and not setting.stance(own).has_chosen(right) {
-    is_held = own == :theirs and setting.pins.holds(left, piece.ids, right)
-    if is_held or not setting.stance(other).are_together(left, right) { return ride is none }
-    ride is some(found) and not found.is_bound and found.ahead == setting.first(other, left, right)
-  } else if setting.hosts(own, piece.first()) is some(pair) and setting.goes(own, piece.first()) {
-    ahead = if setting.stance(own).has_chosen(left) {
+  if not context.stance(own).has_chosen(left) and not context.stance(own).has_chosen(right) {
+    is_held = own == :theirs and context.pins.holds(left, piece.ids, right)
+    if is_held or not context.stance(other).are_together(left, right) { return ride is none }
+    ride is some(found) and not found.is_bound and found.ahead == context.first(other, left, right)
+  } else if context.hosts(own, piece.first()) is some(pair) and context.goes(own, piece.first()) {
+    ahead = if context.stance(own).has_chosen(left) {
       left
     } else {
-      setting.first(other, pair.left, pair.right)
+      context.first(other, pair.left, pair.right)
     }
 
     ride is some(found) and found.is_bound and found.ahead == ahead

@@ -15,11 +15,11 @@ import ./changes { Side, Sides, explains, has_fewest_moves, is_in_both }
 import ./choices as choosing { Fate, Pick, are_fates, can_be_met, fates_of }
 import ./circles { Circles, are_circles }
 import ./conflicts { Finding, has_crossings, has_findings, is_found }
+import ./context { opposite }
+import ./entries { ConflictKey, Entry, are_entries, has_shared_index, entries_of }
 import ./nesting { Nesting, agrees_between, has_match, is_nesting, nested_is_shared }
 import ./numbering { Id, Listing, has_repeat, keeps_order, stands_for }
 import ./outcome { Outcome, decide }
-import ./entries { ConflictKey, Entry, are_entries, has_shared_index, entries_of }
-import ./setting { opposite }
 import ./settling {
   apply_fates, has_unsettled_findings, is_all_from, is_put_back, is_remainder, must_precede,
   placing_of, unmoved_marks, what_remains,

@@ -15,6 +15,10 @@ import ./chains {
 }
 import ./changes { Sides }
 import ./circles { member_leads_on }
+import ./context {
+  Context, block_is_one_stretch, has_its_role, hosts_are_chosen, is_disputed, may_split, opposite,
+  shared_keep_order, stop_is_in_host, stretch_has_one_pair,
+}
 import ./landmarks { Gap }
 import ./nesting { Nesting, nested_is_shared }
 import ./numbering { Id, Listing, sorted_by_slot }
@@ -22,10 +26,6 @@ import ./pieces {
   Piece, are_pieces, find_pieces, is_outsider, is_view_of, is_whole, pieces_of, pull_of, side_of,
 }
 import ./pins { find_pins }
-import ./setting {
-  Setting, block_is_one_stretch, has_its_role, hosts_are_chosen, is_disputed, may_split, opposite,
-  shared_keep_order, stop_is_in_host, stretch_has_one_pair,
-}
 import ./sweeping { Neighbors, is_sent_into, keeps_nothing_between, same_hosts }
 import ./tangles { untangled }
 import ./woven { Woven, keeps_unmoved }
@@ -74,7 +74,7 @@ internal fn weave(sides: Sides, nesting: Nesting, placers: [Placer]) -> Listing 
   if sides.theirs.list.ids == sides.base.ids { return sides.ours.list }
   if sides.ours.list.ids == sides.base.ids { return sides.theirs.list }
 
-  (setting, arrangement) = split_and_arrange(sides, nesting, placers)
+  (context, arrangement) = split_and_arrange(sides, nesting, placers)
   Arrangement { pieces, seats, rides, chains, went_along } = arrangement
   yielded = find_yields(sides, placers, pieces, seats, went_along)
   spots = List.filled_by(pieces.size, index => {
@@ -85,7 +85,7 @@ internal fn weave(sides: Sides, nesting: Nesting, placers: [Placer]) -> Listing 
   order = sorted_by_slot(placers.map(placer => placer != :nobody), slots)
 
   spec plan = Plan {
-    setting,
+    context,
     pieces,
     seats,
     rides,
@@ -110,7 +110,7 @@ internal fn weave(sides: Sides, nesting: Nesting, placers: [Placer]) -> Listing 
 
 // A part can't go along with a block that it carries, and only linking shows which those are. So
 // this closes each idle split, which is one that no part went along with, and links again.
-fn split_and_arrange(sides: Sides, nesting: Nesting, placers: [Placer]) -> (Setting, Arrangement) {
+fn split_and_arrange(sides: Sides, nesting: Nesting, placers: [Placer]) -> (Context, Arrangement) {
   proved require is_agreement(sides, nesting, placers) and placers.size < 1 << 32
   claim result.0.sides == sides and identical(result.0.nesting, nesting)
   claim result.0.placers == placers
@@ -122,17 +122,17 @@ fn split_and_arrange(sides: Sides, nesting: Nesting, placers: [Placer]) -> (Sett
   }
 
   pins = find_pins(sides, nesting, placers)
-  var setting = Setting { sides, nesting, placers, pins, their_view: placers }
-  var splits = possible_splits(setting), rounds = 0
+  var context = Context { sides, nesting, placers, pins, their_view: placers }
+  var splits = possible_splits(context), rounds = 0
   loop {
-    invariant every id in splits { id < placers.size and may_split(id, nesting, setting.pins) }
+    invariant every id in splits { id < placers.size and may_split(id, nesting, context.pins) }
     decreases splits.size
 
-    setting.their_view = view_with(splits, setting)
-    attempt = arrange(setting)
+    context.their_view = view_with(splits, context)
+    attempt = arrange(context)
     is_carrier = carriers(attempt, placers)
     kept = splits.filter(id => is_carrier[id])
-    if kept.size == splits.size { return (setting, attempt) }
+    if kept.size == splits.size { return (context, attempt) }
     if rounds < stepwise_rounds {
       splits = kept
       rounds += 1
@@ -143,14 +143,14 @@ fn split_and_arrange(sides: Sides, nesting: Nesting, placers: [Placer]) -> (Sett
 }
 
 // Lists the disputed items that a part of their block would go along with, if no circle stopped it.
-fn possible_splits(setting: Setting) -> List<Id> {
-  proved require setting.is_prepared()
+fn possible_splits(context: Context) -> List<Id> {
+  proved require context.is_prepared()
   claim every id in result {
-    setting.has_dispute(id) and may_split(id, setting.nesting, setting.pins)
+    context.has_dispute(id) and may_split(id, context.nesting, context.pins)
   }
 
-  Setting { sides, nesting, placers, pins, .. } = setting
-  disputed = List.filled_by(placers.size, id => have_they_lost(id, setting))
+  Context { sides, nesting, placers, pins, .. } = context
+  disputed = List.filled_by(placers.size, id => have_they_lost(id, context))
   our_blocks = blocks_of(sides.ours, :ours, placers, nesting.ours.is_nested)
   var splits = List<Id>()
   for piece in pieces_of(sides.theirs, :theirs, placers, sides.ours.list) {
@@ -161,7 +161,7 @@ fn possible_splits(setting: Setting) -> List<Id> {
     if [left, right].any(id => sides.theirs.has_placed(id) and not disputed[id]) { continue }
     if our_blocks[left] is none or our_blocks[left] != our_blocks[right] { continue }
     if pins.hold(left, piece.ids, right) { continue }
-    proof enclosed_piece_is_free(setting, piece, left, right)
+    proof enclosed_piece_is_free(context, piece, left, right)
     if disputed[left] { splits.push(left) }
     if disputed[right] { splits.push(right) }
   }
@@ -170,17 +170,17 @@ fn possible_splits(setting: Setting) -> List<Id> {
 }
 
 // Gives their view, if their blocks are split at just these items and close up around the rest.
-fn view_with(splits: [Id], setting: Setting) -> List<Placer> {
-  proved require setting.is_prepared() and every id in splits { id < setting.placers.size }
-  claim result.size == setting.placers.size
+fn view_with(splits: [Id], context: Context) -> List<Placer> {
+  proved require context.is_prepared() and every id in splits { id < context.placers.size }
+  claim result.size == context.placers.size
   claim every id, seen in result {
     seen
-      == if setting.has_dispute(id) and not splits.has(id) { :nobody } else { setting.placers[id] }
+      == if context.has_dispute(id) and not splits.has(id) { :nobody } else { context.placers[id] }
   }
 
-  placers = setting.placers
+  placers = context.placers
   var view = List.filled_by(placers.size, id => {
-    if have_they_lost(id, setting) { Placer.nobody } else { placers[id] }
+    if have_they_lost(id, context) { Placer.nobody } else { placers[id] }
   })
 
   for id in splits { view[id] = placers[id] }
@@ -188,24 +188,24 @@ fn view_with(splits: [Id], setting: Setting) -> List<Placer> {
 }
 
 // Whether the item is disputed, so that it goes to our place and not to theirs.
-fn have_they_lost(id: Id, setting: Setting) -> Bool {
-  proved require setting.is_prepared() and id < setting.placers.size
+fn have_they_lost(id: Id, context: Context) -> Bool {
+  proved require context.is_prepared() and id < context.placers.size
 
-  Setting { sides, nesting, placers, .. } = setting
+  Context { sides, nesting, placers, .. } = context
   placers[id] == :ours and sides.theirs.has_placed(id) and not nesting.theirs.is_nested[id]
 }
 
-fn arrange(setting: Setting) -> Arrangement {
-  proved require setting.is_valid() and setting.placers.size < 1 << 32
-  claim result.is_right(setting)
+fn arrange(context: Context) -> Arrangement {
+  proved require context.is_valid() and context.placers.size < 1 << 32
+  claim result.is_right(context)
 
-  Setting { sides, placers, their_view, .. } = setting
+  Context { sides, placers, their_view, .. } = context
   pieces = find_pieces(sides, placers, their_view)
   proof pieces_are_apart(sides, placers, their_view, pieces)
   seats = seats_of(pieces, placers.size)
-  rides = find_rides(setting, pieces)
-  proof riders_are_lower(setting, pieces, seats, rides)
-  chains = link(pieces, seats, rides, proof_only(heights_of(setting, pieces)))
+  rides = find_rides(context, pieces)
+  proof riders_are_lower(context, pieces, seats, rides)
+  chains = link(pieces, seats, rides, proof_only(heights_of(context, pieces)))
   went_along = List.filled_by(pieces.size, index => {
     chains.is_spliced[index] or (rides[index] is some(ride) and placers[ride.ahead] == :both)
   })
@@ -325,10 +325,10 @@ fn piece_slots(pieces: [Piece], spots: [Spot], chains: Chains) -> List<Slot> {
 
 // The claims above are written in terms of these definitions, which are never compiled.
 
-spec fn Arrangement.is_right(self, setting: Setting) -> Bool {
-  (placers, is_spliced) = (setting.placers, @chains.is_spliced)
+spec fn Arrangement.is_right(self, context: Context) -> Bool {
+  (placers, is_spliced) = (context.placers, @chains.is_spliced)
   layout: Layout = @chains.layout
-  are_rides(setting, @pieces, @seats, @rides)
+  are_rides(context, @pieces, @seats, @rides)
     and are_apart(@pieces, placers.size)
     and @chains.next.size == placers.size
     and are_chains(@pieces, @chains.next, is_spliced, layout)

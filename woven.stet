@@ -2,10 +2,10 @@
 
 import ./agreement { Placer }
 import ./changes { Sides }
+import ./context { is_disputed, opposite, stance_of }
 import ./nesting { Nesting }
 import ./numbering { Id, Listing }
 import ./pieces { side_of }
-import ./setting { is_disputed, opposite, stance_of }
 
 pub spec fn keeps_unmoved(sides: Sides, order: [Id]) -> Bool {
   (every id in order { id < sides.base.indexes.size }) and every second in 0..order.size {

@@ -4,7 +4,7 @@ part of weave
 
 // The pieces, the chains that they make, and the order that comes of those.
 spec data Plan {
-  setting: Setting,
+  context: Context,
   pieces: List<Piece>,
   seats: List<Seat?>,
   rides: List<Ride?>,
@@ -15,9 +15,9 @@ spec data Plan {
   order: Listing,
 }
 
-spec fn Plan.placer(self, id: Int) -> Placer { @setting.placer(id) }
+spec fn Plan.placer(self, id: Int) -> Placer { @context.placer(id) }
 
-spec fn Plan.list(self, own: Placer) -> Listing { @setting.list(own) }
+spec fn Plan.list(self, own: Placer) -> Listing { @context.list(own) }
 
 spec fn Plan.piece(self, id: Int) -> Int { piece_of(id, @seats) }
 
@@ -43,7 +43,7 @@ spec fn Plan.goes_first(self, a: Int, b: Int) -> Bool {
 }
 
 spec fn is_plan(plan: Plan) -> Bool {
-  are_rides(plan.setting, plan.pieces, plan.seats, plan.rides)
+  are_rides(plan.context, plan.pieces, plan.seats, plan.rides)
     and is_laid_out(plan)
     and has_no_idle_split(plan)
 }
@@ -51,7 +51,7 @@ spec fn is_plan(plan: Plan) -> Bool {
 spec fn has_no_idle_split(plan: Plan) -> Bool {
   opaque
 
-  Setting { sides, nesting, placers, their_view, .. } = plan.setting
+  Context { sides, nesting, placers, their_view, .. } = plan.context
   every split, seen in their_view {
     if seen != :nobody and is_disputed(split, sides, nesting, placers) {
       any id in 0..placers.size { plan.goes_with(id, split) }
@@ -68,21 +68,21 @@ spec fn Plan.goes_with(self, id: Int, neighbor: Int) -> Bool {
     and piece.is_beside(neighbor)
 }
 
-spec fn are_rides(setting: Setting, pieces: [Piece], seats: [Seat?], rides: [Ride?]) -> Bool {
+spec fn are_rides(context: Context, pieces: [Piece], seats: [Seat?], rides: [Ride?]) -> Bool {
   opaque
 
-  setting.is_valid()
-    and are_pieces(setting.sides, setting.placers, setting.their_view, pieces)
-    and seats.size == setting.placers.size
+  context.is_valid()
+    and are_pieces(context.sides, context.placers, context.their_view, pieces)
+    and seats.size == context.placers.size
     and are_seats(pieces, seats)
     and rides.size == pieces.size
-    and every index, piece in pieces { is_ride(rides[index], piece, setting) }
+    and every index, piece in pieces { is_ride(rides[index], piece, context) }
 }
 
 spec fn is_laid_out(plan: Plan) -> Bool {
-  Plan { setting, pieces, seats, rides, is_spliced, layout, .. } = plan
-  are_placers(setting.sides, setting.placers)
-    and seats.size == setting.placers.size
+  Plan { context, pieces, seats, rides, is_spliced, layout, .. } = plan
+  are_placers(context.sides, context.placers)
+    and seats.size == context.placers.size
     and layout.chains.size == seats.size
     and is_spliced.size == pieces.size
     and rides.size == pieces.size
@@ -98,13 +98,13 @@ spec fn is_laid_out(plan: Plan) -> Bool {
 // Whether the chains have just the items that one side places, each at a step of its own, and each
 // piece that wasn't spliced in starts one.
 spec fn has_chains(plan: Plan) -> Bool {
-  every id, placer in plan.setting.placers {
+  every id, placer in plan.context.placers {
     chain = plan.layout.chain(id)
     if placer is :ours | :theirs {
       0 <= plan.piece(id) < plan.pieces.size
         and 0 <= chain < plan.pieces.size
         and (plan.is_spliced.get(plan.piece(id)) == true or chain == plan.piece(id))
-        and every other in 0..plan.setting.placers.size {
+        and every other in 0..plan.context.placers.size {
           if plan.layout.chain(other) == chain and other != id {
             plan.layout.step(other) != plan.layout.step(id)
           }
@@ -135,7 +135,7 @@ spec fn has_spots(plan: Plan) -> Bool {
 
 // Whether the order has the agreed items as we do, and the chains in their gaps.
 spec fn follows_plan(plan: Plan) -> Bool {
-  (placers, ours, order) = (plan.setting.placers, plan.list(:ours), plan.order)
+  (placers, ours, order) = (plan.context.placers, plan.list(:ours), plan.order)
   order.indexes.size == placers.size and every a, placer in placers {
     order.holds(a) == (placer != :nobody) and every b, other in placers {
       if placer == :both and other == :both {
@@ -150,20 +150,20 @@ spec fn follows_plan(plan: Plan) -> Bool {
 }
 
 proof fn chains_make_plan(plan: Plan, next: [Id?]) {
-  require are_placers(plan.setting.sides, plan.setting.placers)
-  require are_pieces(plan.setting.sides, plan.setting.placers, plan.setting.their_view, plan.pieces)
-  require is_view_of(plan.setting.their_view, plan.setting.placers)
-  require plan.seats.size == plan.setting.placers.size, are_seats(plan.pieces, plan.seats)
+  require are_placers(plan.context.sides, plan.context.placers)
+  require are_pieces(plan.context.sides, plan.context.placers, plan.context.their_view, plan.pieces)
+  require is_view_of(plan.context.their_view, plan.context.placers)
+  require plan.seats.size == plan.context.placers.size, are_seats(plan.pieces, plan.seats)
   require next.size == plan.seats.size, are_chains(plan.pieces, next, plan.is_spliced, plan.layout)
   require holds_pieces(plan.seats, plan.layout)
   claim has_chains(plan)
 }
 
 proof fn slots_follow_plan(plan: Plan, slots: [Slot]) {
-  require are_placers(plan.setting.sides, plan.setting.placers), has_chains(plan), has_spots(plan)
-  require slots.size == plan.setting.placers.size, plan.order.indexes.size == slots.size
+  require are_placers(plan.context.sides, plan.context.placers), has_chains(plan), has_spots(plan)
+  require slots.size == plan.context.placers.size, plan.order.indexes.size == slots.size
   require are_slots(slots, plan.spots, plan.layout)
-  require every id, placer in plan.setting.placers {
+  require every id, placer in plan.context.placers {
     plan.order.holds(id) == (placer != :nobody)
       and if placer == :both {
         plan.list(:ours).indexes[id] is some(index)
@@ -185,36 +185,36 @@ proof fn slots_follow_plan(plan: Plan, slots: [Slot]) {
 
 // An id's piece is one of its own side's, and all of that piece is in one gap.
 proof fn is_in_its_piece(
-  setting: Setting,
+  context: Context,
   pieces: [Piece],
   seats: [Seat?],
   rides: [Ride?],
   own: Placer,
   id: Int,
 ) {
-  require are_rides(setting, pieces, seats, rides),
+  require are_rides(context, pieces, seats, rides),
     own is :ours | :theirs,
-    setting.placer(id) == own
-  claim 0 <= piece_of(id, seats) < pieces.size and rides.size == pieces.size and setting.is_valid()
-  claim fills(pieces[piece_of(id, seats)], setting, seats, own, id)
-  claim is_ride(rides[piece_of(id, seats)], pieces[piece_of(id, seats)], setting)
+    context.placer(id) == own
+  claim 0 <= piece_of(id, seats) < pieces.size and rides.size == pieces.size and context.is_valid()
+  claim fills(pieces[piece_of(id, seats)], context, seats, own, id)
+  claim is_ride(rides[piece_of(id, seats)], pieces[piece_of(id, seats)], context)
 
-  unfold are_rides(setting, pieces, seats, rides)
+  unfold are_rides(context, pieces, seats, rides)
   piece = pieces[piece_of(id, seats)]
-  prove piece.owner(setting.placers) == own
-  prove is_whole(piece, setting.list(own), own, setting.stance(own).view)
-  prove every other in 0..setting.placers.size {
+  prove piece.owner(context.placers) == own
+  prove is_whole(piece, context.list(own), own, context.stance(own).view)
+  prove every other in 0..context.placers.size {
     (piece_of(other, seats) == piece_of(id, seats)) == piece.ids.has(other)
   }
 }
 
 // Whether the id's piece has just the survivors between its neighbors, and the gap and the lean
 // that go with those.
-spec fn fills(piece: Piece, setting: Setting, seats: [Seat?], own: Placer, id: Int) -> Bool {
-  (view, side, ours) = (setting.stance(own).view, side_of(own, setting.sides), setting.list(:ours))
+spec fn fills(piece: Piece, context: Context, seats: [Seat?], own: Placer, id: Int) -> Bool {
+  (view, side, ours) = (context.stance(own).view, side_of(own, context.sides), context.list(:ours))
   list = side.list
   list.holds(id)
-    and setting.placer(piece.first()) == own
+    and context.placer(piece.first()) == own
     and piece_of(piece.first(), seats) == piece_of(id, seats)
     and piece.ids.has(id)
     and (if piece.left is some(left) { is_outsider(left, own, view) and list.precedes(left, id) })
@@ -240,10 +240,10 @@ spec fn fills(piece: Piece, setting: Setting, seats: [Seat?], own: Placer, id: I
 
 proof fn sits_in_its_piece(plan: Plan, own: Placer, id: Int) {
   require is_plan(plan), own is :ours | :theirs, plan.placer(id) == own
-  claim plan.setting.is_valid()
-    and fills(plan.pieces[plan.piece(id)], plan.setting, plan.seats, own, id)
+  claim plan.context.is_valid()
+    and fills(plan.pieces[plan.piece(id)], plan.context, plan.seats, own, id)
 
-  is_in_its_piece(plan.setting, plan.pieces, plan.seats, plan.rides, own, id)
+  is_in_its_piece(plan.context, plan.pieces, plan.seats, plan.rides, own, id)
 }
 
 proof fn piece_keeps_order(plan: Plan, own: Placer, a: Int, b: Int) {
@@ -253,10 +253,10 @@ proof fn piece_keeps_order(plan: Plan, own: Placer, a: Int, b: Int) {
     plan.piece(a) == plan.piece(b)
   claim plan.placer(b) == own and plan.order.precedes(a, b) == plan.list(own).precedes(a, b)
 
-  unfold are_rides(plan.setting, plan.pieces, plan.seats, plan.rides)
+  unfold are_rides(plan.context, plan.pieces, plan.seats, plan.rides)
   piece = plan.pieces[plan.piece(a)]
-  prove piece.owner(plan.setting.placers) == own
-  prove is_whole(piece, plan.list(own), own, plan.setting.stance(own).view)
+  prove piece.owner(plan.context.placers) == own
+  prove is_whole(piece, plan.list(own), own, plan.context.stance(own).view)
   prove plan.layout.precedes(a, b) == plan.list(own).precedes(a, b)
 }
 
@@ -271,13 +271,13 @@ proof fn pieces_keep_order(plan: Plan, own: Placer, a: Int, b: Int) {
   sits_in_its_piece(plan, own, a)
   sits_in_its_piece(plan, own, b)
   (one, other) = (plan.pieces[plan.piece(a)], plan.pieces[plan.piece(b)])
-  pieces_are_listed_in_order(plan.setting, plan.pieces, plan.seats, plan.rides, own, a, b)
+  pieces_are_listed_in_order(plan.context, plan.pieces, plan.seats, plan.rides, own, a, b)
   prove one.gap <= other.gap
   prove if one.gap == other.gap { one.lean <= 0 <= other.lean }
 }
 
 proof fn pieces_are_listed_in_order(
-  setting: Setting,
+  context: Context,
   pieces: [Piece],
   seats: [Seat?],
   rides: [Ride?],
@@ -285,15 +285,15 @@ proof fn pieces_are_listed_in_order(
   a: Int,
   b: Int,
 ) {
-  require are_rides(setting, pieces, seats, rides), own is :ours | :theirs
-  require setting.placer(a) == own, setting.placer(b) == own, setting.list(own).precedes(a, b)
+  require are_rides(context, pieces, seats, rides), own is :ours | :theirs
+  require context.placer(a) == own, context.placer(b) == own, context.list(own).precedes(a, b)
   claim piece_of(a, seats) <= piece_of(b, seats)
 
-  unfold are_rides(setting, pieces, seats, rides)
+  unfold are_rides(context, pieces, seats, rides)
   (one, other) = (pieces[piece_of(a, seats)], pieces[piece_of(b, seats)])
-  prove one.owner(setting.placers) == own and other.owner(setting.placers) == own
-  prove not setting.list(own).precedes(a, one.first())
-    and not setting.list(own).precedes(other.last(), b)
+  prove one.owner(context.placers) == own and other.owner(context.placers) == own
+  prove not context.list(own).precedes(a, one.first())
+    and not context.list(own).precedes(other.last(), b)
 }
 
 proof fn pair_keeps_order(plan: Plan, own: Placer, a: Int, b: Int) {

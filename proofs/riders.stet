@@ -4,73 +4,73 @@
 part of weave
 
 // Whether the piece is next to an item that its side shares.
-spec fn is_beside_shared(piece: Piece, setting: Setting, own: Placer) -> Bool {
-  (piece.left is some(left) and setting.has_chosen(own, left))
-    or (piece.right is some(right) and setting.has_chosen(own, right))
+spec fn is_beside_shared(piece: Piece, context: Context, own: Placer) -> Bool {
+  (piece.left is some(left) and context.has_chosen(own, left))
+    or (piece.right is some(right) and context.has_chosen(own, right))
 }
 
 // This is `is_ride`, for any id of the piece.
 proof fn has_its_ride(
-  setting: Setting,
+  context: Context,
   pieces: [Piece],
   seats: [Seat?],
   rides: [Ride?],
   own: Placer,
   id: Int,
 ) {
-  require are_rides(setting, pieces, seats, rides),
+  require are_rides(context, pieces, seats, rides),
     own is :ours | :theirs,
-    setting.placer(id) == own
-  claim 0 <= piece_of(id, seats) < pieces.size and rides.size == pieces.size and setting.is_valid()
-  claim setting.hosts(own, id) == setting.hosts(own, pieces[piece_of(id, seats)].first())
-  claim is_ride_of(id, pieces[piece_of(id, seats)], rides[piece_of(id, seats)], setting, own)
+    context.placer(id) == own
+  claim 0 <= piece_of(id, seats) < pieces.size and rides.size == pieces.size and context.is_valid()
+  claim context.hosts(own, id) == context.hosts(own, pieces[piece_of(id, seats)].first())
+  claim is_ride_of(id, pieces[piece_of(id, seats)], rides[piece_of(id, seats)], context, own)
 
-  is_in_its_piece(setting, pieces, seats, rides, own, id)
+  is_in_its_piece(context, pieces, seats, rides, own, id)
   piece = pieces[piece_of(id, seats)]
-  prove setting.are_together(own, id, piece.first())
-  block_is_one_stretch(setting, own, id, piece.first())
-  if setting.hosts(own, id) is some(pair) {
-    hosts_are_chosen(setting, own, id, pair)
-    has_its_role(setting, own, pair.left)
-    has_its_role(setting, own, pair.right)
-    prove piece.left is some(left) and not setting.list(own).precedes(left, pair.left)
-    prove piece.right is some(right) and not setting.list(own).precedes(pair.right, right)
+  prove context.are_together(own, id, piece.first())
+  block_is_one_stretch(context, own, id, piece.first())
+  if context.hosts(own, id) is some(pair) {
+    hosts_are_chosen(context, own, id, pair)
+    has_its_role(context, own, pair.left)
+    has_its_role(context, own, pair.right)
+    prove piece.left is some(left) and not context.list(own).precedes(left, pair.left)
+    prove piece.right is some(right) and not context.list(own).precedes(pair.right, right)
   }
 }
 
-spec fn is_ride_of(id: Int, piece: Piece, ride: Ride?, setting: Setting, own: Placer) -> Bool {
+spec fn is_ride_of(id: Int, piece: Piece, ride: Ride?, context: Context, own: Placer) -> Bool {
   other = opposite(own)
-  if not is_beside_shared(piece, setting, own) {
+  if not is_beside_shared(piece, context, own) {
     left = piece.left else return ride is none
     right = piece.right else return ride is none
-    is_held = own == :theirs and setting.pins.holds(left, piece.ids, right)
-    if is_held or not setting.are_together(other, left, right) { return ride is none }
-    ride is some(found) and not found.is_bound and found.ahead == setting.first(other, left, right)
-  } else if setting.hosts(own, id) is some(pair) and setting.goes(own, id) {
+    is_held = own == :theirs and context.pins.holds(left, piece.ids, right)
+    if is_held or not context.are_together(other, left, right) { return ride is none }
+    ride is some(found) and not found.is_bound and found.ahead == context.first(other, left, right)
+  } else if context.hosts(own, id) is some(pair) and context.goes(own, id) {
     ride is some(found)
       and found.is_bound
-      and setting.is_stop(own, pair, found.ahead)
+      and context.is_stop(own, pair, found.ahead)
       and piece.left is some(left)
       and found.ahead
-        == if setting.has_chosen(own, left) {
+        == if context.has_chosen(own, left) {
           left
         } else {
-          setting.first(other, pair.left, pair.right)
+          context.first(other, pair.left, pair.right)
         }
   } else {
     ride is none
   }
 }
 
-spec fn heights_of(setting: Setting, pieces: [Piece]) -> List<Int> {
-  pieces.map(piece => setting.height(piece.owner(setting.placers), piece.first()))
+spec fn heights_of(context: Context, pieces: [Piece]) -> List<Int> {
+  pieces.map(piece => context.height(piece.owner(context.placers), piece.first()))
 }
 
-proof fn riders_are_lower(setting: Setting, pieces: [Piece], seats: [Seat?], rides: [Ride?]) {
-  require are_rides(setting, pieces, seats, rides)
-  claim are_heights(heights_of(setting, pieces), seats, rides)
+proof fn riders_are_lower(context: Context, pieces: [Piece], seats: [Seat?], rides: [Ride?]) {
+  require are_rides(context, pieces, seats, rides)
+  claim are_heights(heights_of(context, pieces), seats, rides)
 
-  heights = heights_of(setting, pieces)
+  heights = heights_of(context, pieces)
   prove every index, height in heights {
     ahead_of(index, rides) < seats.size
       and if is_bound(index, rides)
@@ -78,62 +78,62 @@ proof fn riders_are_lower(setting: Setting, pieces: [Piece], seats: [Seat?], rid
             height < above
           }
   } by {
-    rider_is_lower(setting, pieces, seats, rides, index)
+    rider_is_lower(context, pieces, seats, rides, index)
   }
 }
 
 proof fn rider_is_lower(
-  setting: Setting,
+  context: Context,
   pieces: [Piece],
   seats: [Seat?],
   rides: [Ride?],
   index: Int,
 ) {
-  require are_rides(setting, pieces, seats, rides), 0 <= index < pieces.size
+  require are_rides(context, pieces, seats, rides), 0 <= index < pieces.size
   claim ahead_of(index, rides) < seats.size
   claim if is_bound(index, rides)
       and pieces.get(piece_of(ahead_of(index, rides), seats)) is some(host) {
-    setting.height(pieces[index].owner(setting.placers), pieces[index].first())
-      < setting.height(host.owner(setting.placers), host.first())
+    context.height(pieces[index].owner(context.placers), pieces[index].first())
+      < context.height(host.owner(context.placers), host.first())
   }
 
   (id, own, ahead) =
-    (pieces[index].first(), pieces[index].owner(setting.placers), ahead_of(index, rides))
+    (pieces[index].first(), pieces[index].owner(context.placers), ahead_of(index, rides))
   prove own is :ours | :theirs
     and piece_of(id, seats) == index
-    and seats.size == setting.placers.size
-  has_its_ride(setting, pieces, seats, rides, own, id)
-  if is_bound(index, rides) and setting.hosts(own, id) is some(pair) {
-    stop_is_in_host(setting, own, id, pair, ahead)
+    and seats.size == context.placers.size
+  has_its_ride(context, pieces, seats, rides, own, id)
+  if is_bound(index, rides) and context.hosts(own, id) is some(pair) {
+    stop_is_in_host(context, own, id, pair, ahead)
     if piece_of(ahead, seats) >= 0 {
-      prove setting.placer(ahead) == opposite(own) by {
-        seated_is_placed(setting, pieces, seats, rides, ahead)
+      prove context.placer(ahead) == opposite(own) by {
+        seated_is_placed(context, pieces, seats, rides, ahead)
       }
 
-      is_in_its_piece(setting, pieces, seats, rides, opposite(own), ahead)
-      has_its_ride(setting, pieces, seats, rides, opposite(own), ahead)
+      is_in_its_piece(context, pieces, seats, rides, opposite(own), ahead)
+      has_its_ride(context, pieces, seats, rides, opposite(own), ahead)
     }
   }
 }
 
 proof fn seated_is_placed(
-  setting: Setting,
+  context: Context,
   pieces: [Piece],
   seats: [Seat?],
   rides: [Ride?],
   id: Int,
 ) {
-  require are_rides(setting, pieces, seats, rides), piece_of(id, seats) >= 0
-  claim setting.placer(id) is :ours | :theirs
+  require are_rides(context, pieces, seats, rides), piece_of(id, seats) >= 0
+  claim context.placer(id) is :ours | :theirs
 }
 
 // Whether the id goes to its hosts with the rest of its block, because that shares an item.
 spec fn Plan.is_bound(self, own: Placer, id: Int) -> Bool {
-  @setting.goes(own, id)
-    and (@setting.shares(own, id)
+  @context.goes(own, id)
+    and (@context.shares(own, id)
       or (@placer(id) == own
         and @pieces.get(@piece(id)) is some(piece)
-        and is_beside_shared(piece, @setting, own)))
+        and is_beside_shared(piece, @context, own)))
 }
 
 // The item of the other side's block that a bound id is, or lands after.
@@ -145,19 +145,19 @@ proof fn bound_has_a_stop(plan: Plan, own: Placer, id: Int, pair: Neighbors) {
   require is_plan(plan),
     own is :ours | :theirs,
     plan.is_bound(own, id),
-    plan.setting.hosts(own, id) == pair
-  claim plan.setting.is_valid() and plan.setting.is_stop(own, pair, plan.stop(own, id))
+    plan.context.hosts(own, id) == pair
+  claim plan.context.is_valid() and plan.context.is_stop(own, pair, plan.stop(own, id))
   claim plan.went_along(id) or plan.placer(id) != own
-  claim plan.stop(own, id) == plan.setting.first(opposite(own), pair.left, pair.right)
-    or (plan.setting.shares(own, plan.stop(own, id))
+  claim plan.stop(own, id) == plan.context.first(opposite(own), pair.left, pair.right)
+    or (plan.context.shares(own, plan.stop(own, id))
       and not plan.list(own).precedes(id, plan.stop(own, id)))
 
-  hosts_are_chosen(plan.setting, own, id, pair)
+  hosts_are_chosen(plan.context, own, id, pair)
   if plan.placer(id) == own {
     sits_in_its_piece(plan, own, id)
-    has_its_ride(plan.setting, plan.pieces, plan.seats, plan.rides, own, id)
-    stop_is_in_host(plan.setting, own, id, pair, plan.ahead(id))
-    has_its_role(plan.setting, opposite(own), plan.ahead(id))
+    has_its_ride(plan.context, plan.pieces, plan.seats, plan.rides, own, id)
+    stop_is_in_host(plan.context, own, id, pair, plan.ahead(id))
+    has_its_role(plan.context, opposite(own), plan.ahead(id))
     prove has_had_its_turn(plan.piece(id), plan.seats, plan.rides, plan.is_spliced)
   }
 }
@@ -169,51 +169,51 @@ spec fn Plan.is_grounded(self, own: Placer, id: Int) -> Bool {
 
 // Two ids of a block that aren't in one piece are both bound, or both grounded.
 proof fn block_has_one_fate(plan: Plan, own: Placer, a: Int, b: Int) {
-  require is_plan(plan), own is :ours | :theirs, plan.setting.are_together(own, a, b)
+  require is_plan(plan), own is :ours | :theirs, plan.context.are_together(own, a, b)
   require a != b, plan.placer(a) != own or plan.piece(a) != plan.piece(b)
-  claim if plan.setting.goes(own, a) { plan.is_bound(own, a) } else { plan.is_grounded(own, a) }
+  claim if plan.context.goes(own, a) { plan.is_bound(own, a) } else { plan.is_grounded(own, a) }
   claim if plan.placer(a) == own and plan.list(own).precedes(b, a) {
     plan.pieces[plan.piece(a)].left is some(left)
-      and plan.setting.shares(own, left)
+      and plan.context.shares(own, left)
       and not plan.list(own).precedes(left, b)
   }
 
-  prove plan.setting.is_valid()
+  prove plan.context.is_valid()
 
-  has_its_role(plan.setting, own, a)
-  has_its_role(plan.setting, own, b)
+  has_its_role(plan.context, own, a)
+  has_its_role(plan.context, own, b)
   if plan.placer(a) == own {
     sits_in_its_piece(plan, own, a)
-    prove is_beside_shared(plan.pieces[plan.piece(a)], plan.setting, own)
-    has_its_ride(plan.setting, plan.pieces, plan.seats, plan.rides, own, a)
+    prove is_beside_shared(plan.pieces[plan.piece(a)], plan.context, own)
+    has_its_ride(plan.context, plan.pieces, plan.seats, plan.rides, own, a)
   }
 }
 
 // Whether the two are in one block, or are sure to be where their side put them.
 spec fn Plan.are_linked(self, own: Placer, a: Int, b: Int) -> Bool {
   @list(own).precedes(a, b)
-    and (@setting.are_together(own, a, b) or (@is_grounded(own, a) and @is_grounded(own, b)))
+    and (@context.are_together(own, a, b) or (@is_grounded(own, a) and @is_grounded(own, b)))
 }
 
 // If their block is split between two stops, a visitor has pinned both.
 proof fn stops_are_linked(plan: Plan, own: Placer, id: Int, pair: Neighbors, a: Int, b: Int) {
   require is_plan(plan), own is :ours | :theirs
-  require plan.setting.hosts(own, id) == pair, plan.setting.goes(own, id)
-  require plan.setting.is_stop(own, pair, a), plan.setting.is_stop(own, pair, b)
+  require plan.context.hosts(own, id) == pair, plan.context.goes(own, id)
+  require plan.context.is_stop(own, pair, a), plan.context.is_stop(own, pair, b)
   require plan.list(opposite(own)).precedes(a, b)
   claim plan.are_linked(opposite(own), a, b)
 
-  setting = plan.setting
-  prove setting.is_valid()
-  hosts_are_chosen(setting, own, id, pair)
-  stop_is_in_host(setting, own, id, pair, a)
-  stop_is_in_host(setting, own, id, pair, b)
-  if not setting.are_together(opposite(own), a, b) {
-    prove own == :ours and not setting.are_together(:theirs, pair.left, pair.right)
-    prove every split in 0..setting.placers.size {
-      if setting.list(:theirs).is_between(a, split, b)
-          and setting.their_view[split] != :nobody
-          and not setting.has_chosen(:theirs, split) {
+  context = plan.context
+  prove context.is_valid()
+  hosts_are_chosen(context, own, id, pair)
+  stop_is_in_host(context, own, id, pair, a)
+  stop_is_in_host(context, own, id, pair, b)
+  if not context.are_together(opposite(own), a, b) {
+    prove own == :ours and not context.are_together(:theirs, pair.left, pair.right)
+    prove every split in 0..context.placers.size {
+      if context.list(:theirs).is_between(a, split, b)
+          and context.their_view[split] != :nobody
+          and not context.has_chosen(:theirs, split) {
         plan.is_grounded(:theirs, a) and plan.is_grounded(:theirs, b)
       }
     } by {
@@ -224,43 +224,43 @@ proof fn stops_are_linked(plan: Plan, own: Placer, id: Int, pair: Neighbors, a: 
 }
 
 proof fn split_stop_is_grounded(plan: Plan, id: Int, pair: Neighbors, stop: Int, split: Int) {
-  require is_plan(plan), plan.setting.hosts(:ours, id) == pair, plan.setting.goes(:ours, id)
-  require plan.setting.pins.has_visitor.get(pair.left) == true,
-    plan.setting.is_stop(:ours, pair, stop)
+  require is_plan(plan), plan.context.hosts(:ours, id) == pair, plan.context.goes(:ours, id)
+  require plan.context.pins.has_visitor.get(pair.left) == true,
+    plan.context.is_stop(:ours, pair, stop)
   require plan.list(:theirs).is_between(pair.left, split, pair.right)
-  require plan.setting.their_view.get(split) != :nobody, not plan.setting.has_chosen(:theirs, split)
+  require plan.context.their_view.get(split) != :nobody, not plan.context.has_chosen(:theirs, split)
   claim plan.is_grounded(:theirs, stop)
 
-  setting = plan.setting
-  prove setting.is_valid()
-  hosts_are_chosen(setting, :ours, id, pair)
-  stop_is_in_host(setting, :ours, id, pair, stop)
-  split_has_no_hosts(setting, id, pair, stop, split)
-  has_its_role(setting, :theirs, stop)
+  context = plan.context
+  prove context.is_valid()
+  hosts_are_chosen(context, :ours, id, pair)
+  stop_is_in_host(context, :ours, id, pair, stop)
+  split_has_no_hosts(context, id, pair, stop, split)
+  has_its_role(context, :theirs, stop)
   if plan.placer(stop) == :theirs {
-    has_its_role(setting, :ours, stop)
-    prove setting.pins.is_pinned.get(stop) == true
+    has_its_role(context, :ours, stop)
+    prove context.pins.is_pinned.get(stop) == true
     sits_in_its_piece(plan, :theirs, stop)
-    has_its_ride(setting, plan.pieces, plan.seats, plan.rides, :theirs, stop)
+    has_its_ride(context, plan.pieces, plan.seats, plan.rides, :theirs, stop)
     piece = plan.pieces[plan.piece(stop)]
     if piece.left is some(left) and piece.right is some(right) {
-      prove setting.list(:theirs).is_between(pair.left, left, pair.right)
-        or setting.list(:theirs).is_between(pair.left, right, pair.right)
-      prove setting.pins.holds(left, piece.ids, right)
+      prove context.list(:theirs).is_between(pair.left, left, pair.right)
+        or context.list(:theirs).is_between(pair.left, right, pair.right)
+      prove context.pins.holds(left, piece.ids, right)
     }
   }
 }
 
-proof fn split_has_no_hosts(setting: Setting, id: Int, pair: Neighbors, stop: Int, split: Int) {
-  require setting.is_valid(), setting.hosts(:ours, id) == pair
-  require setting.pins.has_visitor.get(pair.left) == true
-  require setting.are_in_one_stretch(:theirs, pair.left, stop)
-  require setting.list(:theirs).is_between(pair.left, split, pair.right)
-  require setting.their_view.get(split) != :nobody, not setting.has_chosen(:theirs, split)
-  claim setting.hosts(:theirs, stop) is none
+proof fn split_has_no_hosts(context: Context, id: Int, pair: Neighbors, stop: Int, split: Int) {
+  require context.is_valid(), context.hosts(:ours, id) == pair
+  require context.pins.has_visitor.get(pair.left) == true
+  require context.are_in_one_stretch(:theirs, pair.left, stop)
+  require context.list(:theirs).is_between(pair.left, split, pair.right)
+  require context.their_view.get(split) != :nobody, not context.has_chosen(:theirs, split)
+  claim context.hosts(:theirs, stop) is none
 
-  hosts_are_chosen(setting, :ours, id, pair)
-  stretch_has_one_pair(setting, :theirs, pair.left, split)
+  hosts_are_chosen(context, :ours, id, pair)
+  stretch_has_one_pair(context, :theirs, pair.left, split)
 }
 
 // Whether b comes after a, and after all the riders that follow it.
@@ -292,18 +292,18 @@ proof fn is_beyond_its_riders(plan: Plan, rider: Int, beyond: Int, b: Int) {
 proof fn block_keeps_order(plan: Plan, own: Placer, a: Int, b: Int) {
   require is_plan(plan), own is :ours | :theirs, plan.are_linked(own, a, b)
   claim plan.order.precedes(a, b)
-  claim if plan.setting.is_free(own, a) { plan.is_beyond(a, b) }
-  decreases max(plan.setting.placers.size + 1 - plan.setting.height(own, a), 0)
+  claim if plan.context.is_free(own, a) { plan.is_beyond(a, b) }
+  decreases max(plan.context.placers.size + 1 - plan.context.height(own, a), 0)
 
-  setting = plan.setting
+  context = plan.context
   if plan.placer(a) == own and plan.piece(a) == plan.piece(b) {
     piece_keeps_order(plan, own, a, b)
     if plan.went_along(a) { rider_lands_after(plan, a) }
-  } else if not setting.are_together(own, a, b) or not setting.goes(own, a) {
-    if setting.are_together(own, a, b) { pair_has_one_fate(plan, own, a, b) }
+  } else if not context.are_together(own, a, b) or not context.goes(own, a) {
+    if context.are_together(own, a, b) { pair_has_one_fate(plan, own, a, b) }
     pair_keeps_order(plan, own, a, b)
     prove plan.ends_riders(a, b, b)
-  } else if setting.hosts(own, a) is some(pair) {
+  } else if context.hosts(own, a) is some(pair) {
     pair_has_stops(plan, own, pair, a, b)
     (start, end) = (plan.stop(own, a), plan.stop(own, b))
     if a != end {
@@ -314,10 +314,10 @@ proof fn block_keeps_order(plan: Plan, own: Placer, a: Int, b: Int) {
 }
 
 proof fn pair_has_one_fate(plan: Plan, own: Placer, a: Int, b: Int) {
-  require is_plan(plan), own is :ours | :theirs, plan.setting.are_together(own, a, b)
+  require is_plan(plan), own is :ours | :theirs, plan.context.are_together(own, a, b)
   require plan.list(own).precedes(a, b), plan.placer(a) != own or plan.piece(a) != plan.piece(b)
-  claim plan.setting.hosts(own, a) == plan.setting.hosts(own, b)
-  claim if plan.setting.goes(own, a) {
+  claim plan.context.hosts(own, a) == plan.context.hosts(own, b)
+  claim if plan.context.goes(own, a) {
     plan.is_bound(own, a) and plan.is_bound(own, b)
   } else {
     plan.is_grounded(own, a) and plan.is_grounded(own, b)
@@ -325,60 +325,60 @@ proof fn pair_has_one_fate(plan: Plan, own: Placer, a: Int, b: Int) {
 
   claim if plan.placer(b) == own {
     plan.pieces[plan.piece(b)].left is some(left)
-      and plan.setting.shares(own, left)
+      and plan.context.shares(own, left)
       and not plan.list(own).precedes(left, a)
   }
 
-  block_is_one_stretch(plan.setting, own, a, b)
+  block_is_one_stretch(plan.context, own, a, b)
   block_has_one_fate(plan, own, a, b)
   if plan.placer(b) == own and plan.piece(a) == plan.piece(b) { piece_keeps_order(plan, own, b, a) }
   block_has_one_fate(plan, own, b, a)
 }
 
 proof fn pair_has_stops(plan: Plan, own: Placer, pair: Neighbors, a: Int, b: Int) {
-  require is_plan(plan), own is :ours | :theirs, plan.setting.are_together(own, a, b)
+  require is_plan(plan), own is :ours | :theirs, plan.context.are_together(own, a, b)
   require plan.list(own).precedes(a, b), plan.placer(a) != own or plan.piece(a) != plan.piece(b)
-  require plan.setting.goes(own, a), plan.setting.hosts(own, a) == pair
+  require plan.context.goes(own, a), plan.context.hosts(own, a) == pair
   claim plan.placer(a) != own or plan.went_along(a)
   claim plan.placer(plan.stop(own, b)) != own
   claim plan.stop(own, b) == b or plan.order.precedes(plan.stop(own, b), b)
   claim a == plan.stop(own, b)
     or plan.are_linked(opposite(own), plan.stop(own, a), plan.stop(own, b))
-  claim plan.setting.is_free(opposite(own), plan.stop(own, a))
-  claim plan.setting.height(own, a)
-    < plan.setting.height(opposite(own), plan.stop(own, a))
-    <= plan.setting.placers.size + 1
+  claim plan.context.is_free(opposite(own), plan.stop(own, a))
+  claim plan.context.height(own, a)
+    < plan.context.height(opposite(own), plan.stop(own, a))
+    <= plan.context.placers.size + 1
 
-  setting = plan.setting
+  context = plan.context
   (start, end) = (plan.stop(own, a), plan.stop(own, b))
   pair_has_one_fate(plan, own, a, b)
   bound_has_a_stop(plan, own, a, pair)
   bound_has_a_stop(plan, own, b, pair)
-  stop_is_in_host(setting, own, a, pair, start)
-  stop_is_in_host(setting, own, a, pair, end)
-  hosts_are_chosen(setting, own, a, pair)
+  stop_is_in_host(context, own, a, pair, start)
+  stop_is_in_host(context, own, a, pair, end)
+  hosts_are_chosen(context, own, a, pair)
   if plan.placer(b) == own {
-    has_its_ride(setting, plan.pieces, plan.seats, plan.rides, own, b)
+    has_its_ride(context, plan.pieces, plan.seats, plan.rides, own, b)
     rider_lands_after(plan, b)
   }
 
-  prove setting.shares(own, end) and not plan.list(own).precedes(end, a)
+  prove context.shares(own, end) and not plan.list(own).precedes(end, a)
   if a != end {
-    has_its_role(setting, own, end)
-    has_its_role(setting, own, start)
-    if setting.shares(own, start) { shared_keep_order(setting, own, pair, start, end) }
+    has_its_role(context, own, end)
+    has_its_role(context, own, start)
+    if context.shares(own, start) { shared_keep_order(context, own, pair, start, end) }
     stops_are_linked(plan, own, a, pair, start, end)
   }
 }
 
 proof fn stops_keep_order(plan: Plan, own: Placer, id: Int, pair: Neighbors, a: Int, b: Int) {
   require is_plan(plan), own is :ours | :theirs
-  require plan.setting.hosts(own, id) == pair, plan.setting.goes(own, id)
-  require plan.setting.is_stop(own, pair, a), plan.setting.is_stop(own, pair, b)
+  require plan.context.hosts(own, id) == pair, plan.context.goes(own, id)
+  require plan.context.is_stop(own, pair, a), plan.context.is_stop(own, pair, b)
   require plan.list(opposite(own)).precedes(a, b)
   claim plan.order.precedes(a, b) and plan.is_beyond(a, b)
 
-  stop_is_in_host(plan.setting, own, id, pair, a)
+  stop_is_in_host(plan.context, own, id, pair, a)
   stops_are_linked(plan, own, id, pair, a, b)
   block_keeps_order(plan, opposite(own), a, b)
 }
@@ -387,15 +387,15 @@ proof fn bound_lands_between(plan: Plan, own: Placer, id: Int, pair: Neighbors) 
   require is_plan(plan),
     own is :ours | :theirs,
     plan.is_bound(own, id),
-    plan.setting.hosts(own, id) == pair
+    plan.context.hosts(own, id) == pair
   claim plan.order.is_between(pair.left, id, pair.right)
 
-  setting = plan.setting
+  context = plan.context
   bound_has_a_stop(plan, own, id, pair)
-  hosts_are_chosen(setting, own, id, pair)
-  first = setting.first(opposite(own), pair.left, pair.right)
+  hosts_are_chosen(context, own, id, pair)
+  first = context.first(opposite(own), pair.left, pair.right)
   (stop, second) = (plan.stop(own, id), if first == pair.left { pair.right } else { pair.left })
-  stop_is_in_host(setting, own, id, pair, stop)
+  stop_is_in_host(context, own, id, pair, stop)
   prove stop != second
   if stop != first { stops_keep_order(plan, own, id, pair, first, stop) }
   stops_keep_order(plan, own, id, pair, stop, second)
@@ -407,15 +407,15 @@ proof fn bound_lands_between(plan: Plan, own: Placer, id: Int, pair: Neighbors) 
 
 proof fn free_lands_between(plan: Plan, own: Placer, id: Int, left: Int, right: Int) {
   require is_plan(plan), own is :ours | :theirs, plan.went_along(id), left != right
-  require plan.setting.are_together(opposite(own), left, right)
-  require not plan.setting.has_chosen(own, left), not plan.setting.has_chosen(own, right)
-  require plan.ahead(id) == plan.setting.first(opposite(own), left, right)
+  require plan.context.are_together(opposite(own), left, right)
+  require not plan.context.has_chosen(own, left), not plan.context.has_chosen(own, right)
+  require plan.ahead(id) == plan.context.first(opposite(own), left, right)
   claim plan.order.is_between(left, id, right)
 
-  (setting, first) = (plan.setting, plan.ahead(id))
+  (context, first) = (plan.context, plan.ahead(id))
   second = if first == left { right } else { left }
-  has_its_role(setting, opposite(own), first)
-  has_its_role(setting, opposite(own), second)
+  has_its_role(context, opposite(own), first)
+  has_its_role(context, opposite(own), second)
   block_keeps_order(plan, opposite(own), first, second)
   rider_lands_after(plan, id)
   is_beyond_its_riders(plan, id, second, second)

@@ -3,11 +3,11 @@
 part of weave
 
 // A disputed neighbor has the same hosts as the piece, which would be pinned if it had any.
-proof fn enclosed_piece_is_free(setting: Setting, piece: Piece, left: Id, right: Id) {
+proof fn enclosed_piece_is_free(context: Context, piece: Piece, left: Id, right: Id) {
   spec (sides, nesting, placers, pins) =
-    (setting.sides, setting.nesting, setting.placers, setting.pins)
+    (context.sides, context.nesting, context.placers, context.pins)
 
-  require setting.is_prepared(), is_whole(piece, sides.theirs.list, :theirs, placers)
+  require context.is_prepared(), is_whole(piece, sides.theirs.list, :theirs, placers)
   require piece.left == left, piece.right == right, not pins.holds(left, piece.ids, right)
 
   claim may_split(left, nesting, pins) and may_split(right, nesting, pins)

@@ -6,41 +6,41 @@ part of weave
 spec fn intrudes(plan: Plan, own: Placer, a: Int, id: Int, b: Int) -> Bool {
   is_plan(plan)
     and own is :ours | :theirs
-    and are_adjacent(plan.setting, own, a, b)
+    and are_adjacent(plan.context, own, a, b)
     and plan.order.precedes(a, id)
     and plan.order.precedes(id, b)
 }
 
-spec fn are_adjacent(setting: Setting, own: Placer, a: Int, b: Int) -> Bool {
-  setting.has_chosen(own, a)
-    and setting.has_chosen(own, b)
-    and setting.list(own).precedes(a, b)
-    and every id, seen in setting.stance(own).view {
-      seen == :nobody or not setting.list(own).is_between(a, id, b)
+spec fn are_adjacent(context: Context, own: Placer, a: Int, b: Int) -> Bool {
+  context.has_chosen(own, a)
+    and context.has_chosen(own, b)
+    and context.list(own).precedes(a, b)
+    and every id, seen in context.stance(own).view {
+      seen == :nobody or not context.list(own).is_between(a, id, b)
     }
 }
 
 proof fn pair_is_in_order(plan: Plan, own: Placer, a: Int, b: Int) {
   require is_plan(plan), own is :ours | :theirs, plan.woven().are_side_by_side(own, a, b)
-  claim are_adjacent(plan.setting, own, a, b) and plan.order.precedes(a, b)
+  claim are_adjacent(plan.context, own, a, b) and plan.order.precedes(a, b)
 
   has_same_choices(plan)
   splits_are_carriers(plan)
-  prove are_adjacent(plan.setting, own, a, b)
+  prove are_adjacent(plan.context, own, a, b)
   block_keeps_order(plan, own, a, b)
 }
 
 // The pair is in one piece, or else one of them is shared, and is the other's neighbor.
 proof fn pair_is_in_pieces(plan: Plan, own: Placer, a: Int, b: Int) {
-  require is_plan(plan), own is :ours | :theirs, are_adjacent(plan.setting, own, a, b)
+  require is_plan(plan), own is :ours | :theirs, are_adjacent(plan.context, own, a, b)
   claim if plan.placer(a) == own and plan.placer(b) == own { plan.piece(a) == plan.piece(b) }
   claim if plan.placer(a) == own and plan.placer(b) != own { plan.pieces[plan.piece(a)].right == b }
   claim if plan.placer(a) != own and plan.placer(b) == own { plan.pieces[plan.piece(b)].left == a }
 
-  prove plan.setting.is_valid()
+  prove plan.context.is_valid()
 
-  has_its_role(plan.setting, own, a)
-  has_its_role(plan.setting, own, b)
+  has_its_role(plan.context, own, a)
+  has_its_role(plan.context, own, b)
   if plan.placer(a) == own { sits_in_its_piece(plan, own, a) }
   if plan.placer(b) == own { sits_in_its_piece(plan, own, b) }
 }
@@ -65,14 +65,14 @@ proof fn rider_is_allowed(plan: Plan, own: Placer, a: Int, id: Int, b: Int) {
 
 // The only piece of a side's that lands after an item of its own is the next one.
 proof fn own_rider_comes_next(plan: Plan, own: Placer, a: Int, id: Int, b: Int) {
-  require is_plan(plan), own is :ours | :theirs, are_adjacent(plan.setting, own, a, b)
+  require is_plan(plan), own is :ours | :theirs, are_adjacent(plan.context, own, a, b)
   require plan.placer(id) == own, plan.ahead(id) == a
   claim not plan.order.precedes(id, b)
 
   sits_in_its_piece(plan, own, id)
-  has_its_role(plan.setting, own, b)
-  has_its_ride(plan.setting, plan.pieces, plan.seats, plan.rides, own, id)
-  if plan.setting.hosts(own, id) is some(pair) { hosts_are_chosen(plan.setting, own, id, pair) }
+  has_its_role(plan.context, own, b)
+  has_its_ride(plan.context, plan.pieces, plan.seats, plan.rides, own, id)
+  if plan.context.hosts(own, id) is some(pair) { hosts_are_chosen(plan.context, own, id, pair) }
   prove plan.pieces[plan.piece(id)].left == a
   prove plan.piece(b) == plan.piece(id)
   piece_keeps_order(plan, own, id, b)
@@ -90,7 +90,7 @@ proof fn intruder_is_the_other_sides(plan: Plan, own: Placer, a: Int, id: Int, b
   require stays_between(plan, own, a, id, b)
   claim plan.placer(id) == opposite(own)
 
-  prove plan.setting.is_valid()
+  prove plan.context.is_valid()
 
   if plan.is_grounded(own, id) {
     if plan.placer(id) == own { sits_in_its_piece(plan, own, id) }
@@ -114,16 +114,16 @@ proof fn piece_after_agreed(plan: Plan, own: Placer, a: Int, id: Int, b: Int) {
   (piece, intruder) = (plan.pieces[plan.piece(b)], plan.pieces[plan.piece(id)])
   prove plan.list(:ours).indexes[a] == piece.gap
   prove intruder.gap == piece.gap and intruder.lean <= piece.lean
-  if piece.right is some(end) and plan.placer(end) == :both and plan.setting.has_chosen(own, end) {
+  if piece.right is some(end) and plan.placer(end) == :both and plan.context.has_chosen(own, end) {
     prove plan.list(other).is_between(a, id, end)
     prove woven.are_in_one_block(own, a, end)
     prove woven.is_put_inside(own, a, a, id, end)
   } else {
-    nested_is_shared(plan.setting.sides, plan.setting.nesting)
+    nested_is_shared(plan.context.sides, plan.context.nesting)
     prove piece.lean <= -2
     prove intruder.left is some(start)
       and plan.placer(start) == :both
-      and plan.setting.has_chosen(other, start)
+      and plan.context.has_chosen(other, start)
     prove intruder.left == a
     prove woven.are_in_one_block(other, a, id)
   }
@@ -144,7 +144,7 @@ proof fn piece_before_agreed(plan: Plan, own: Placer, a: Int, id: Int, b: Int) {
   intruder_leans_later(plan, own, a, id, b)
   if piece.left is some(start)
       and plan.placer(start) == :both
-      and plan.setting.has_chosen(own, start) {
+      and plan.context.has_chosen(own, start) {
     prove plan.list(other).is_between(start, id, b)
     prove woven.are_in_one_block(own, a, start) and woven.are_in_one_block(own, a, b)
     prove woven.is_put_inside(own, a, start, id, b)
@@ -152,13 +152,13 @@ proof fn piece_before_agreed(plan: Plan, own: Placer, a: Int, id: Int, b: Int) {
     prove piece.lean >= 2
     prove intruder.right is some(end)
       and plan.placer(end) == :both
-      and plan.setting.has_chosen(other, end)
+      and plan.context.has_chosen(other, end)
     prove intruder.right == b by {
       if intruder.right is some(end) {
         prove plan.list(other).precedes(id, b) and plan.list(own).precedes(a, end)
         prove not plan.list(other).precedes(b, end) and not plan.list(own).precedes(end, b)
-        prove plan.setting.sides.agree_on_order(b, end)
-          and plan.setting.sides.agree_on_order(end, b)
+        prove plan.context.sides.agree_on_order(b, end)
+          and plan.context.sides.agree_on_order(end, b)
       }
     }
 
@@ -200,8 +200,8 @@ proof fn intruder_is_inside_host(
   pair: Neighbors,
 ) {
   require intrudes(plan, own, a, id, b), plan.placer(b) != own
-  require plan.is_bound(own, a), plan.setting.hosts(own, a) == pair
-  require plan.is_bound(own, b), plan.setting.hosts(own, b) == pair
+  require plan.is_bound(own, a), plan.context.hosts(own, a) == pair
+  require plan.is_bound(own, b), plan.context.hosts(own, b) == pair
   claim plan.woven().may_get_inside(own, a, id, b)
 
   bound_is_carried(plan, own, a, pair)
@@ -228,10 +228,10 @@ proof fn intruder_is_allowed(plan: Plan, own: Placer, a: Int, id: Int, b: Int) {
 
   if plan.placer(a) == own and plan.piece(a) == plan.piece(b) { piece_keeps_order(plan, own, a, b) }
   pair_has_one_fate(plan, own, a, b)
-  if plan.setting.goes(own, a) and plan.setting.hosts(own, a) is some(pair) {
+  if plan.context.goes(own, a) and plan.context.hosts(own, a) is some(pair) {
     if plan.placer(b) == own {
       bound_has_a_stop(plan, own, b, pair)
-      has_its_ride(plan.setting, plan.pieces, plan.seats, plan.rides, own, b)
+      has_its_ride(plan.context, plan.pieces, plan.seats, plan.rides, own, b)
       only_riders_come_first(plan, id, b)
       rider_is_allowed(plan, own, a, id, b)
     } else {
@@ -258,7 +258,7 @@ proof fn intruder_is_a_rider(plan: Plan, own: Placer, a: Int, id: Int, b: Int) {
   if plan.piece(id) == plan.piece(a) {
     piece_keeps_order(plan, own, a, id)
     piece_keeps_order(plan, own, id, b)
-    prove plan.setting.is_valid()
+    prove plan.context.is_valid()
   }
 
   only_riders_are_tied_in(plan, a, id, b)

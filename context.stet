@@ -1,6 +1,6 @@
 // Holds what's known of both sides' blocks, before any of them is sent anywhere.
 
-part proofs/setting
+part proofs/context
 
 import ./agreement { Placer, is_agreement }
 import ./blocks { Stance }
@@ -13,7 +13,7 @@ import ./sweeping { Neighbors, is_anchor, is_sent_into, keeps_nothing_between, s
 
 // `their_view` says where their blocks are split. It has the placers that those are found by, in
 // which a disputed item is `nobody`'s if the block closes up around it, and `ours` if it's a split.
-pub data Setting {
+pub data Context {
   sides: read Sides,
   nesting: read Nesting,
   placers: [Placer],
@@ -65,30 +65,30 @@ pub spec fn opposite(own: Placer) -> Placer {
 }
 
 // This is all but the view.
-pub spec fn Setting.is_prepared(self) -> Bool {
+pub spec fn Context.is_prepared(self) -> Bool {
   is_agreement(@sides, @nesting, @placers) and are_pins(@pins, @sides, @nesting, @placers)
 }
 
-pub spec fn Setting.is_valid(self) -> Bool {
+pub spec fn Context.is_valid(self) -> Bool {
   @is_prepared() and is_their_view(@their_view, @sides, @nesting, @placers, @pins)
 }
 
-pub spec fn Setting.has_dispute(self, id: Int) -> Bool {
+pub spec fn Context.has_dispute(self, id: Int) -> Bool {
   is_disputed(id, @sides, @nesting, @placers)
 }
 
-pub spec fn Setting.list(self, own: Placer) -> Listing { side_of(own, @sides).list }
+pub spec fn Context.list(self, own: Placer) -> Listing { side_of(own, @sides).list }
 
-pub spec fn Setting.stance(self, own: Placer) -> Stance {
+pub spec fn Context.stance(self, own: Placer) -> Stance {
   stance_of(own, @sides, @nesting, view_of(own, @placers, @their_view))
 }
 
-pub spec fn Setting.hosts(self, own: Placer, id: Int) -> Neighbors? {
+pub spec fn Context.hosts(self, own: Placer, id: Int) -> Neighbors? {
   guests_of(own, @nesting).hosts.get(id) else none
 }
 
 // Whether the id has hosts, and would be bound to them if it shared its block.
-pub spec fn Setting.goes(self, own: Placer, id: Int) -> Bool {
+pub spec fn Context.goes(self, own: Placer, id: Int) -> Bool {
   @hosts(own, id) is some(pair)
     and if own == :ours {
       @stance(:theirs).are_together(pair.left, pair.right)
@@ -98,6 +98,6 @@ pub spec fn Setting.goes(self, own: Placer, id: Int) -> Bool {
     }
 }
 
-pub spec fn Setting.first(self, own: Placer, a: Int, b: Int) -> Int {
+pub spec fn Context.first(self, own: Placer, a: Int, b: Int) -> Int {
   if @list(own).precedes(a, b) { a } else { b }
 }
