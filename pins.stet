@@ -1,5 +1,6 @@
 // Finds where a block of theirs mustn't be split, because we have a nested item in it. That item
-// has to stay between its two hosts, and take our own block there with it.
+// has to stay between its two hosts, and take our own block there with it. splitting.stet says
+// how this fits in.
 
 import ./agreement { Placer, is_agreement }
 import ./changes { Sides }

@@ -4,30 +4,29 @@
 // or repeated, and the agreed items can't change their order.
 
 part proofs/weave, proofs/places, proofs/riders, proofs/along, proofs/together
-part proofs/splitting
 
 import ./agreement { Placer, are_placers, equal_copies_are_agreed, is_agreement }
-import ./blocks { blocks_of }
-import ./carrying { Ride, find_rides, is_ride }
+import ./arrangement {
+  Arrangement, are_rides, fills, has_its_ride, is_beside_shared, is_in_its_piece,
+  pieces_are_listed_in_order,
+}
+import ./carrying { Ride }
 import ./chains {
-  Chains, Layout, Seat, ahead_of, are_apart, are_chains, are_heights, are_seats, has_had_its_turn,
-  holds_pieces, is_bound, is_tied, link, nests_pieces, piece_of, seats_of, seats_riders,
+  Chains, Layout, Seat, ahead_of, are_apart, are_chains, are_seats, has_had_its_turn, holds_pieces,
+  is_bound, is_tied, nests_pieces, piece_of, seats_riders,
 }
 import ./changes { Sides }
 import ./circles { member_leads_on }
 import ./context {
-  Context, block_is_one_stretch, has_its_role, hosts_are_chosen, is_disputed, may_split, opposite,
+  Context, block_is_one_stretch, has_its_role, hosts_are_chosen, is_disputed, opposite,
   shared_keep_order, stop_is_in_host, stretch_has_one_pair,
 }
 import ./landmarks { Gap }
 import ./nesting { Nesting, nested_is_shared }
 import ./numbering { Id, Listing, sorted_by_slot }
-import ./pieces {
-  Piece, are_pieces, find_pieces, is_outsider, is_view_of, is_whole, pieces_of, pull_of, side_of,
-}
-import ./pins { find_pins }
-import ./sweeping { Neighbors, is_sent_into, keeps_nothing_between, same_hosts }
-import ./tangles { untangled }
+import ./pieces { Piece, are_pieces, is_view_of, is_whole, side_of }
+import ./splitting { split_and_arrange }
+import ./sweeping { Neighbors, is_sent_into, keeps_nothing_between }
 import ./woven { Woven, keeps_unmoved }
 import ./yielding { Destination, find_yields }
 
@@ -38,23 +37,8 @@ type Slot = (Gap, Int, Bool, Size)
 // same gap and lean.
 data Spot { gap: Gap, lean: Int, yields: Bool }
 
-// Both sides' pieces, and what carries what. A rider went along if it was spliced into a chain, or
-// lands after an agreed item.
-data Arrangement {
-  pieces: List<Piece>,
-  seats: List<Seat?>,
-  rides: List<Ride?>,
-  chains: Chains,
-  went_along: List<Bool>,
-}
-
 // This is tighter than any tie.
 const riding_lean = -4
-
-// Closing a split can make a new circle, which leaves another idle, and so on. Following that one
-// step at a time could take quadratic time, so after this many rounds a whole tangle closes at
-// once. Any circle is inside one tangle, so the round after that is the last.
-const stepwise_rounds = 4
 
 internal fn weave(sides: Sides, nesting: Nesting, placers: [Placer]) -> Listing {
   proved require is_agreement(sides, nesting, placers) and placers.size < 1 << 32
@@ -106,134 +90,6 @@ internal fn weave(sides: Sides, nesting: Nesting, placers: [Placer]) -> Listing 
   }
 
   order
-}
-
-// A part can't go along with a block that it carries, and only linking shows which those are. So
-// this closes each idle split, which is one that no part went along with, and links again.
-fn split_and_arrange(sides: Sides, nesting: Nesting, placers: [Placer]) -> (Context, Arrangement) {
-  proved require is_agreement(sides, nesting, placers) and placers.size < 1 << 32
-  claim result.0.sides == sides and identical(result.0.nesting, nesting)
-  claim result.0.placers == placers
-  claim result.1.is_right(result.0)
-  claim every id, seen in result.0.their_view {
-    if seen != :nobody and is_disputed(id, sides, nesting, placers) {
-      result.1.carries_a_part(id, placers)
-    }
-  }
-
-  pins = find_pins(sides, nesting, placers)
-  var context = Context { sides, nesting, placers, pins, their_view: placers }
-  var splits = possible_splits(context), rounds = 0
-  loop {
-    invariant every id in splits { id < placers.size and may_split(id, nesting, context.pins) }
-    decreases splits.size
-
-    context.their_view = view_with(splits, context)
-    attempt = arrange(context)
-    is_carrier = carriers(attempt, placers)
-    kept = splits.filter(id => is_carrier[id])
-    if kept.size == splits.size { return (context, attempt) }
-    if rounds < stepwise_rounds {
-      splits = kept
-      rounds += 1
-    } else {
-      splits = untangled(kept, splits.filter(id => not is_carrier[id]), sides, nesting)
-    }
-  }
-}
-
-// Lists the disputed items that a part of their block would go along with, if no circle stopped it.
-fn possible_splits(context: Context) -> List<Id> {
-  proved require context.is_prepared()
-  claim every id in result {
-    context.has_dispute(id) and may_split(id, context.nesting, context.pins)
-  }
-
-  Context { sides, nesting, placers, pins, .. } = context
-  disputed = List.filled_by(placers.size, id => have_they_lost(id, context))
-  our_blocks = blocks_of(sides.ours, :ours, placers, nesting.ours.is_nested)
-  var splits = List<Id>()
-  for piece in pieces_of(sides.theirs, :theirs, placers, sides.ours.list) {
-    left = piece.left else continue
-    right = piece.right else continue
-
-    // A piece that's beside another item of their block has to stay with that one.
-    if [left, right].any(id => sides.theirs.has_placed(id) and not disputed[id]) { continue }
-    if our_blocks[left] is none or our_blocks[left] != our_blocks[right] { continue }
-    if pins.hold(left, piece.ids, right) { continue }
-    proof enclosed_piece_is_free(context, piece, left, right)
-    if disputed[left] { splits.push(left) }
-    if disputed[right] { splits.push(right) }
-  }
-
-  splits
-}
-
-// Gives their view, if their blocks are split at just these items and close up around the rest.
-fn view_with(splits: [Id], context: Context) -> List<Placer> {
-  proved require context.is_prepared() and every id in splits { id < context.placers.size }
-  claim result.size == context.placers.size
-  claim every id, seen in result {
-    seen
-      == if context.has_dispute(id) and not splits.has(id) { :nobody } else { context.placers[id] }
-  }
-
-  placers = context.placers
-  var view = List.filled_by(placers.size, id => {
-    if have_they_lost(id, context) { Placer.nobody } else { placers[id] }
-  })
-
-  for id in splits { view[id] = placers[id] }
-  view
-}
-
-// Whether the item is disputed, so that it goes to our place and not to theirs.
-fn have_they_lost(id: Id, context: Context) -> Bool {
-  proved require context.is_prepared() and id < context.placers.size
-
-  Context { sides, nesting, placers, .. } = context
-  placers[id] == :ours and sides.theirs.has_placed(id) and not nesting.theirs.is_nested[id]
-}
-
-fn arrange(context: Context) -> Arrangement {
-  proved require context.is_valid() and context.placers.size < 1 << 32
-  claim result.is_right(context)
-
-  Context { sides, placers, their_view, .. } = context
-  pieces = find_pieces(sides, placers, their_view)
-  proof pieces_are_apart(sides, placers, their_view, pieces)
-  seats = seats_of(pieces, placers.size)
-  rides = find_rides(context, pieces)
-  proof riders_are_lower(context, pieces, seats, rides)
-  chains = link(pieces, seats, rides, proof_only(heights_of(context, pieces)))
-  went_along = List.filled_by(pieces.size, index => {
-    chains.is_spliced[index] or (rides[index] is some(ride) and placers[ride.ahead] == :both)
-  })
-
-  Arrangement { pieces, seats, rides, chains, went_along }
-}
-
-// Marks both neighbors of each piece of theirs that went along with those.
-fn carriers(arrangement: Arrangement, placers: [Placer]) -> List<Bool> {
-  proved require are_apart(arrangement.pieces, placers.size)
-  proved require arrangement.rides.size == arrangement.pieces.size
-  proved require arrangement.went_along.size == arrangement.pieces.size
-  claim result.size == placers.size
-  claim every id, mark in result {
-    if mark { arrangement.carries_a_part(id, placers) }
-  }
-
-  var marks = List.filled(placers.size, false)
-  for index, piece in arrangement.pieces {
-    if placers[piece.ids[0]] == :theirs
-        and arrangement.went_along[index]
-        and arrangement.rides[index]?.is_bound == false {
-      if piece.left is some(id) { marks[id] = true }
-      if piece.right is some(id) { marks[id] = true }
-    }
-  }
-
-  marks
 }
 
 // An agreed item is in no chain, so a piece that lands just after one goes first in that gap.
@@ -321,33 +177,4 @@ fn piece_slots(pieces: [Piece], spots: [Spot], chains: Chains) -> List<Slot> {
   }
 
   slots
-}
-
-// The claims above are written in terms of these definitions, which are never compiled.
-
-spec fn Arrangement.is_right(self, context: Context) -> Bool {
-  (placers, is_spliced) = (context.placers, @chains.is_spliced)
-  layout: Layout = @chains.layout
-  are_rides(context, @pieces, @seats, @rides)
-    and are_apart(@pieces, placers.size)
-    and @chains.next.size == placers.size
-    and are_chains(@pieces, @chains.next, is_spliced, layout)
-    and holds_pieces(@seats, layout)
-    and seats_riders(@seats, @rides, is_spliced, layout)
-    and nests_pieces(@seats, @rides, is_spliced, layout)
-    and @went_along.size == @pieces.size
-    and every index, mark in @went_along {
-      ahead_of(index, @rides) < placers.size
-        and has_had_its_turn(index, @seats, @rides, is_spliced)
-        and mark == (is_spliced[index] or placers.get(ahead_of(index, @rides)) == :both)
-    }
-}
-
-spec fn Arrangement.carries_a_part(self, id: Int, placers: [Placer]) -> Bool {
-  any index, piece in @pieces {
-    piece.owner(placers) == :theirs
-      and @went_along.get(index) == true
-      and not is_bound(index, @rides)
-      and piece.is_beside(id)
-  }
 }

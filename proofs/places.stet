@@ -68,17 +68,6 @@ spec fn Plan.goes_with(self, id: Int, neighbor: Int) -> Bool {
     and piece.is_beside(neighbor)
 }
 
-spec fn are_rides(context: Context, pieces: [Piece], seats: [Seat?], rides: [Ride?]) -> Bool {
-  opaque
-
-  context.is_valid()
-    and are_pieces(context.sides, context.placers, context.their_view, pieces)
-    and seats.size == context.placers.size
-    and are_seats(pieces, seats)
-    and rides.size == pieces.size
-    and every index, piece in pieces { is_ride(rides[index], piece, context) }
-}
-
 spec fn is_laid_out(plan: Plan) -> Bool {
   Plan { context, pieces, seats, rides, is_spliced, layout, .. } = plan
   are_placers(context.sides, context.placers)
@@ -183,61 +172,6 @@ proof fn slots_follow_plan(plan: Plan, slots: [Slot]) {
   claim follows_plan(plan)
 }
 
-// An id's piece is one of its own side's, and all of that piece is in one gap.
-proof fn is_in_its_piece(
-  context: Context,
-  pieces: [Piece],
-  seats: [Seat?],
-  rides: [Ride?],
-  own: Placer,
-  id: Int,
-) {
-  require are_rides(context, pieces, seats, rides),
-    own is :ours | :theirs,
-    context.placer(id) == own
-  claim 0 <= piece_of(id, seats) < pieces.size and rides.size == pieces.size and context.is_valid()
-  claim fills(pieces[piece_of(id, seats)], context, seats, own, id)
-  claim is_ride(rides[piece_of(id, seats)], pieces[piece_of(id, seats)], context)
-
-  unfold are_rides(context, pieces, seats, rides)
-  piece = pieces[piece_of(id, seats)]
-  prove piece.owner(context.placers) == own
-  prove is_whole(piece, context.list(own), own, context.stance(own).view)
-  prove every other in 0..context.placers.size {
-    (piece_of(other, seats) == piece_of(id, seats)) == piece.ids.has(other)
-  }
-}
-
-// Whether the id's piece has just the survivors between its neighbors, and the gap and the lean
-// that go with those.
-spec fn fills(piece: Piece, context: Context, seats: [Seat?], own: Placer, id: Int) -> Bool {
-  (view, side, ours) = (context.stance(own).view, side_of(own, context.sides), context.list(:ours))
-  list = side.list
-  list.holds(id)
-    and context.placer(piece.first()) == own
-    and piece_of(piece.first(), seats) == piece_of(id, seats)
-    and piece.ids.has(id)
-    and (if piece.left is some(left) { is_outsider(left, own, view) and list.precedes(left, id) })
-    and (if piece.right is some(right) {
-      is_outsider(right, own, view) and list.precedes(id, right)
-    })
-    and piece.lean == pull_of(piece.right, side, view) - pull_of(piece.left, side, view)
-    and (piece.gap == -1 or (ours.ids.get(piece.gap) is some(start) and view.get(start) == :both))
-    and every other, placer in view {
-      is_inside = placer != :nobody
-        and list.holds(other)
-        and (if piece.left is some(left) { list.precedes(left, other) })
-        and (if piece.right is some(right) { list.precedes(other, right) })
-      is_inside == (piece_of(other, seats) == piece_of(id, seats))
-        and (if is_inside { placer == own })
-        and if placer == :both {
-          ours.indexes.get(other) is some(some(index))
-            and list.holds(other)
-            and (piece.gap < index) == list.precedes(id, other)
-        }
-    }
-}
-
 proof fn sits_in_its_piece(plan: Plan, own: Placer, id: Int) {
   require is_plan(plan), own is :ours | :theirs, plan.placer(id) == own
   claim plan.context.is_valid()
@@ -274,26 +208,6 @@ proof fn pieces_keep_order(plan: Plan, own: Placer, a: Int, b: Int) {
   pieces_are_listed_in_order(plan.context, plan.pieces, plan.seats, plan.rides, own, a, b)
   prove one.gap <= other.gap
   prove if one.gap == other.gap { one.lean <= 0 <= other.lean }
-}
-
-proof fn pieces_are_listed_in_order(
-  context: Context,
-  pieces: [Piece],
-  seats: [Seat?],
-  rides: [Ride?],
-  own: Placer,
-  a: Int,
-  b: Int,
-) {
-  require are_rides(context, pieces, seats, rides), own is :ours | :theirs
-  require context.placer(a) == own, context.placer(b) == own, context.list(own).precedes(a, b)
-  claim piece_of(a, seats) <= piece_of(b, seats)
-
-  unfold are_rides(context, pieces, seats, rides)
-  (one, other) = (pieces[piece_of(a, seats)], pieces[piece_of(b, seats)])
-  prove one.owner(context.placers) == own and other.owner(context.placers) == own
-  prove not context.list(own).precedes(a, one.first())
-    and not context.list(own).precedes(other.last(), b)
 }
 
 proof fn pair_keeps_order(plan: Plan, own: Placer, a: Int, b: Int) {

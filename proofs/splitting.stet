@@ -1,6 +1,6 @@
 // Why no possible split parts a visitor from its hosts.
 
-part of weave
+part of splitting
 
 // A disputed neighbor has the same hosts as the piece, which would be pinned if it had any.
 proof fn enclosed_piece_is_free(context: Context, piece: Piece, left: Id, right: Id) {

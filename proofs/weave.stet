@@ -63,12 +63,6 @@ proof fn same_order(list: Listing, ids: [Id]) {
   same_members_sorted(ids, list.ids, (a, b) => list.precedes(a, b))
 }
 
-proof fn pieces_are_apart(sides: Sides, placers: [Placer], their_view: [Placer], pieces: [Piece]) {
-  require are_placers(sides, placers), is_view_of(their_view, placers)
-  require are_pieces(sides, placers, their_view, pieces)
-  claim are_apart(pieces, placers.size)
-}
-
 // Each of the three rules holds for each side.
 proof fn plan_is_right(plan: Plan) {
   require is_plan(plan)
