@@ -28,7 +28,7 @@ internal fn find_circles(take outers: List<Id?>) -> Circles {
     invariant turn == is_left.count(mark => not mark)
     invariant every id in 0..start { loads[id] > 0 or not is_left[id] }
 
-    // As in `block_slots`, the test of the turn is there for an importer's compiler.
+    // As in `chain_slots`, the test of the turn is there for an importer's compiler.
     var cursor: Id? = start
     while cursor is some(id) and is_left[id] and loads[id] == 0 and turn < outers.size {
       invariant turn == is_left.count(mark => not mark)

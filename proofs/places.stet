@@ -9,10 +9,31 @@ spec data Plan {
   seats: List<Seat?>,
   rides: List<Ride?>,
   yielded: Set<Destination>,
-  spots: List<Spot>,
+  heads: List<Slot>,
   is_spliced: List<Bool>,
   layout: Layout,
   order: Listing,
+}
+
+spec fn plan_of(
+  context: Context,
+  arrangement: Arrangement,
+  yielded: Set<Destination>,
+  heads: [Slot],
+  order: Listing,
+) -> Plan {
+  Arrangement { pieces, seats, rides, chains, .. } = arrangement
+  Plan {
+    context,
+    pieces,
+    seats,
+    rides,
+    yielded,
+    heads,
+    is_spliced: chains.is_spliced,
+    layout: chains.layout,
+    order,
+  }
 }
 
 spec fn Plan.placer(self, id: Int) -> Placer { @context.placer(id) }
@@ -28,12 +49,12 @@ spec fn Plan.went_along(self, id: Int) -> Bool {
   @is_spliced.get(@piece(id)) == true or @placer(@ahead(id)) == :both
 }
 
-// The spot of the id's chain.
-spec fn Plan.gap(self, id: Int) -> Int { @spots.get(@layout.chain(id))?.gap else 0 }
+// These three are from the head of the id's chain.
+spec fn Plan.gap(self, id: Int) -> Int { @heads.get(@layout.chain(id))?.gap else 0 }
 
-spec fn Plan.lean(self, id: Int) -> Int { @spots.get(@layout.chain(id))?.lean else 0 }
+spec fn Plan.lean(self, id: Int) -> Int { @heads.get(@layout.chain(id))?.lean else 0 }
 
-spec fn Plan.yields(self, id: Int) -> Bool { @spots.get(@layout.chain(id))?.yields else false }
+spec fn Plan.yields(self, id: Int) -> Bool { @heads.get(@layout.chain(id))?.yields else false }
 
 spec fn Plan.goes_first(self, a: Int, b: Int) -> Bool {
   if @gap(a) != @gap(b) { return @gap(a) < @gap(b) }
@@ -80,7 +101,7 @@ spec fn is_laid_out(plan: Plan) -> Bool {
     and nests_pieces(seats, rides, is_spliced, layout)
     and (every index in 0..rides.size { has_had_its_turn(index, seats, rides, is_spliced) })
     and has_chains(plan)
-    and has_spots(plan)
+    and has_heads(plan)
     and follows_plan(plan)
 }
 
@@ -104,22 +125,8 @@ spec fn has_chains(plan: Plan) -> Bool {
   }
 }
 
-spec fn has_spots(plan: Plan) -> Bool {
-  plan.spots.size == plan.pieces.size and every index, spot in plan.spots {
-    ahead = ahead_of(index, plan.rides)
-    if plan.placer(ahead) == :both {
-      plan.list(:ours).indexes.get(ahead) is some(some(start))
-        and spot.gap == start
-        and spot.lean == riding_lean
-    } else {
-      spot.gap == plan.pieces[index].gap
-        and spot.lean == plan.pieces[index].lean
-        and spot.lean > riding_lean
-        and spot.yields
-          == (plan.placer(plan.pieces[index].first()) == :ours
-            and plan.yielded.has((spot.gap, spot.lean)))
-    }
-  }
+spec fn has_heads(plan: Plan) -> Bool {
+  are_heads(plan.heads, plan.context, plan.pieces, plan.rides, plan.yielded)
 }
 
 // Whether the order has the agreed items as we do, and the chains in their gaps.
@@ -149,15 +156,15 @@ proof fn chains_make_plan(plan: Plan, next: [Id?]) {
 }
 
 proof fn slots_follow_plan(plan: Plan, slots: [Slot]) {
-  require are_placers(plan.context.sides, plan.context.placers), has_chains(plan), has_spots(plan)
+  require are_placers(plan.context.sides, plan.context.placers), has_chains(plan), has_heads(plan)
   require slots.size == plan.context.placers.size, plan.order.indexes.size == slots.size
-  require are_slots(slots, plan.spots, plan.layout)
+  require are_slots(slots, plan.heads, plan.layout)
   require every id, placer in plan.context.placers {
     plan.order.holds(id) == (placer != :nobody)
       and if placer == :both {
         plan.list(:ours).indexes[id] is some(index)
-          and slots[id].0 == index
-          and slots[id].1 == Int.min_value()
+          and slots[id].gap == index
+          and slots[id].lean == Int.min_value()
       }
   }
 

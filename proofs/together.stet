@@ -149,6 +149,7 @@ proof fn piece_before_agreed(plan: Plan, own: Placer, a: Int, id: Int, b: Int) {
     prove woven.are_in_one_block(own, a, start) and woven.are_in_one_block(own, a, b)
     prove woven.is_put_inside(own, a, start, id, b)
   } else {
+    nested_is_shared(plan.context.sides, plan.context.nesting)
     prove piece.lean >= 2
     prove intruder.right is some(end)
       and plan.placer(end) == :both
