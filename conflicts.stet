@@ -2,6 +2,7 @@
 
 import ./agreement { Placer, equal_copies_are_agreed, is_agreement }
 import ./changes { Side, Sides }
+import ./nearest { nearest_after, nearest_before }
 import ./nesting { Nesting, nested_is_shared }
 import ./numbering { Id, Listing }
 
@@ -87,42 +88,15 @@ fn crossed_moves(side: Side, order: Listing) -> List<Bool> {
   claim result.size == side.changes.size
   claim every id, mark in result { mark == is_crossed(id, side, order) }
 
-  var marks = List.filled(side.changes.size, false), left: Id? = none
-  for at, id in side.list.ids {
-    invariant is_last_kept(left, at, side, order)
-    invariant every other, mark in marks {
-      mark
-        == (side.list.indexes[other] is some(index)
-          and index < at
-          and crosses_left(other, side, order))
-    }
-
-    index = order.indexes[id] else continue
-    if side.changes[id] == :kept { left = id }
-    if side.changes[id] == :moved and left is some(neighbor) and index < order.index(neighbor) {
-      marks[id] = true
-    }
-  }
-
-  var right: Id? = none
-  for at, id in reverse side.list.ids {
-    invariant is_first_kept(right, at, side, order)
-    invariant every other, mark in marks {
-      mark
-        == (crosses_left(other, side, order)
-          or (side.list.indexes[other] is some(index)
-            and index >= at
-            and crosses_right(other, side, order)))
-    }
-
-    index = order.indexes[id] else continue
-    if side.changes[id] == :kept { right = id }
-    if side.changes[id] == :moved and right is some(neighbor) and index > order.index(neighbor) {
-      marks[id] = true
-    }
-  }
-
-  marks
+  kept = List.filled_by(side.changes.size, id => side.changes[id] == :kept and order.has(id))
+  lefts = nearest_before(side.list, kept)
+  rights = nearest_after(side.list, kept)
+  List.filled_by(kept.size, id => {
+    if side.changes[id] != :moved { return false }
+    index = order.indexes[id] else return false
+    (lefts[id] is some(left) and index < order.index(left))
+      or (rights[id] is some(right) and index > order.index(right))
+  })
 }
 
 // The claims above are written in terms of these definitions, which are never compiled.
@@ -190,32 +164,4 @@ pub spec fn is_neighbor(neighbor: Int, id: Int, side: Side, order: Listing) -> B
 
 pub spec fn is_kept(id: Int, side: Side, order: Listing) -> Bool {
   side.changes.get(id) == :kept and order.holds(id)
-}
-
-spec fn is_last_kept(found: Id?, end: Int, side: Side, order: Listing) -> Bool {
-  (if found is some(id) {
-    is_kept(id, side, order)
-      and side.list.holds(id)
-      and side.list.indexes[id] is some(at)
-      and at < end
-  })
-    and every other, place in side.list.indexes {
-      if place is some(index) and index < end and is_kept(other, side, order) {
-        found is some(id) and not side.list.precedes(id, other)
-      }
-    }
-}
-
-spec fn is_first_kept(found: Id?, start: Int, side: Side, order: Listing) -> Bool {
-  (if found is some(id) {
-    is_kept(id, side, order)
-      and side.list.holds(id)
-      and side.list.indexes[id] is some(at)
-      and at >= start
-  })
-    and every other, place in side.list.indexes {
-      if place is some(index) and index >= start and is_kept(other, side, order) {
-        found is some(id) and not side.list.precedes(other, id)
-      }
-    }
 }

@@ -3,10 +3,10 @@
 
 import ./changes { Side }
 import ./landmarks { gaps }
-import ./nearest { is_last_mark }
+import ./nearest { nearest_after, nearest_before }
 import ./numbering { Id, Listing }
 
-// The nearest landmarks to the left and the right of an item that isn't one.
+// The nearest anchors to the left and the right of an item that isn't one.
 pub data Neighbors { left: Id, right: Id }
 
 // If `side` put an item between two which `other` moved together, those two are its hosts.
@@ -15,11 +15,15 @@ internal fn hosts_of(side: Side, other: Side) -> List<Neighbors?> {
   claim are_hosts(result, side, other)
 
   other_gaps = gaps(other.list, anchors(other, side), other.list)
-  neighbors_in(side.list, anchors(side, other)).map(found => {
-    Neighbors { left, right } = try found
+  own_anchors = anchors(side, other)
+  lefts = nearest_before(side.list, own_anchors)
+  rights = nearest_after(side.list, own_anchors)
+  List.filled_by(own_anchors.size, id => {
+    if own_anchors[id] { return none }
+    (left, right) = (try lefts[id], try rights[id])
     is_one_block =
       other.has_placed(left) and other.has_placed(right) and other_gaps[left] == other_gaps[right]
-    if is_one_block { found } else { none }
+    if is_one_block { Neighbors { left, right } } else { none }
   })
 }
 
@@ -32,7 +36,7 @@ internal fn is_swept_away(id: Id, hosts: [Neighbors?], other: Listing) -> Bool {
   hosts[id] is some(pair) and not other.has_between(pair.left, id, pair.right)
 }
 
-// Marks the survivors that `side` didn't move or add.
+// Marks the side's anchors, which are the survivors that it didn't move or add.
 internal fn anchors(side: Side, other: Side) -> List<Bool> {
   proved require side.changes.size == other.changes.size
   claim result.size == side.changes.size
@@ -43,65 +47,7 @@ internal fn anchors(side: Side, other: Side) -> List<Bool> {
   })
 }
 
-fn neighbors_in(list: Listing, is_landmark: [Bool]) -> List<Neighbors?> {
-  proved require is_landmark.size == list.indexes.size
-  claim result.size == is_landmark.size
-  claim every id, found in result { are_neighbors(found, id, list.ids.size, list, is_landmark) }
-
-  var found = List<Neighbors?>.filled(is_landmark.size, none), previous: Id? = none
-  for at, right in list.ids {
-    invariant found.size == is_landmark.size and is_last_mark(previous, at, list, is_landmark)
-    invariant every id, pair in found { are_neighbors(pair, id, at, list, is_landmark) }
-
-    if not is_landmark[right] { continue }
-    if previous is some(left) {
-      spec before = found
-      for index in list.index(left) + 1..at {
-        invariant found.size == before.size and every id, pair in found {
-          if list.precedes(left, id) and list.precedes(id, list.ids[index]) {
-            pair is some(both) and both.left == left and both.right == right
-          } else {
-            pair == before[id]
-          }
-        }
-
-        found[list.ids[index]] = Neighbors { left, right }
-      }
-    }
-
-    previous = right
-  }
-
-  found
-}
-
 // The claims above are written in terms of these definitions, which are never compiled.
-
-spec fn surround(left: Int, id: Int, right: Int, list: Listing, is_landmark: [Bool]) -> Bool {
-  is_landmark.get(left) == true
-    and is_landmark.get(right) == true
-    and list.precedes(left, id)
-    and list.precedes(id, right)
-    and every other, mark in is_landmark { not (mark and list.is_between(left, other, right)) }
-}
-
-// Whether these are the landmarks that surround the id, of those that are before `end`.
-spec fn are_neighbors(
-  found: Neighbors?,
-  id: Int,
-  end: Int,
-  list: Listing,
-  is_landmark: [Bool],
-) -> Bool {
-  (if found is some(pair) { surround(pair.left, id, pair.right, list, is_landmark) })
-    and every left in 0..is_landmark.size {
-      every right, place in list.indexes {
-        if place is some(index) and index < end and surround(left, id, right, list, is_landmark) {
-          found is some(pair) and pair.left == left and pair.right == right
-        }
-      }
-    }
-}
 
 pub spec fn are_comparable(side: Side, other: Side) -> Bool {
   count = side.changes.size
