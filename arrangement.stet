@@ -27,7 +27,7 @@ pub data Arrangement {
 }
 
 internal fn arrange(context: Context) -> Arrangement {
-  proved require context.is_valid() and context.placers.size < 1 << 32
+  proved require context.is_valid() and context.has_our_blocks() and context.placers.size < 1 << 32
   claim result.is_right(context)
 
   Context { sides, placers, their_view, .. } = context

@@ -14,14 +14,13 @@ import ./sweeping { Neighbors }
 pub data Ride { ahead: Id, is_bound: Bool }
 
 internal fn find_rides(context: Context, pieces: [Piece]) -> List<Ride?> {
-  proved require context.is_valid()
+  proved require context.is_valid() and context.has_our_blocks()
   proved require are_pieces(context.sides, context.placers, context.their_view, pieces)
   claim result.size == pieces.size
   claim every index, piece in pieces { is_ride(result[index], piece, context) }
 
-  Context { sides, nesting, placers, pins, their_view } = context
+  Context { sides, nesting, placers, pins, our_blocks, their_view } = context
   proof nested_is_shared(sides, nesting)
-  our_blocks = blocks_of(sides.ours, :ours, placers, nesting.ours.is_nested)
   their_blocks = blocks_of(sides.theirs, :theirs, their_view, nesting.theirs.is_nested)
   pieces.map(piece => {
     (left, id, right) = (try piece.left, piece.ids[0], try piece.right)

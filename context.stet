@@ -5,6 +5,7 @@ part proofs/context
 import ./agreement { Placer, is_agreement }
 import ./blocks { Stance }
 import ./changes { Sides }
+import ./landmarks { Gap }
 import ./nesting { Guests, Nesting, agrees_between, nested_is_shared }
 import ./numbering { Listing }
 import ./pieces { side_of, view_of }
@@ -18,6 +19,7 @@ pub data Context {
   nesting: read Nesting,
   placers: [Placer],
   pins: Pins,
+  our_blocks: List<Gap?>,
   their_view: List<Placer>,
 }
 
@@ -64,7 +66,7 @@ pub spec fn opposite(own: Placer) -> Placer {
   if own == :ours { :theirs } else { :ours }
 }
 
-// This is all but the view.
+// This much doesn't depend on where their blocks are split.
 pub spec fn Context.is_prepared(self) -> Bool {
   is_agreement(@sides, @nesting, @placers) and are_pins(@pins, @sides, @nesting, @placers)
 }
@@ -82,6 +84,8 @@ pub spec fn Context.list(self, own: Placer) -> Listing { side_of(own, @sides).li
 pub spec fn Context.stance(self, own: Placer) -> Stance {
   stance_of(own, @sides, @nesting, view_of(own, @placers, @their_view))
 }
+
+pub spec fn Context.has_our_blocks(self) -> Bool { @stance(:ours).has_blocks(@our_blocks) }
 
 pub spec fn Context.hosts(self, own: Placer, id: Int) -> Neighbors? {
   guests_of(own, @nesting).hosts.get(id) else none

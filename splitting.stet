@@ -45,7 +45,8 @@ internal fn split_and_arrange(
   }
 
   pins = find_pins(sides, nesting, placers)
-  var context = Context { sides, nesting, placers, pins, their_view: placers }
+  our_blocks = blocks_of(sides.ours, :ours, placers, nesting.ours.is_nested)
+  var context = Context { sides, nesting, placers, pins, our_blocks, their_view: placers }
   var splits = possible_splits(context), rounds = 0
   loop {
     invariant every id in splits { id < placers.size and may_split(id, nesting, context.pins) }
@@ -67,14 +68,14 @@ internal fn split_and_arrange(
 
 // Lists the disputed items that a part of their block would go along with, if no circle stopped it.
 fn possible_splits(context: Context) -> List<Id> {
-  proved require context.is_prepared()
+  proved require context.is_prepared() and context.has_our_blocks()
   claim every id in result {
     context.has_dispute(id) and may_split(id, context.nesting, context.pins)
   }
 
-  Context { sides, nesting, placers, pins, .. } = context
+  Context { sides, placers, pins, our_blocks, .. } = context
   disputed = List.filled_by(placers.size, id => have_they_lost(id, context))
-  our_blocks = blocks_of(sides.ours, :ours, placers, nesting.ours.is_nested)
+  if not disputed.has(true) { return [] }
   var splits = List<Id>()
   for piece in pieces_of(sides.theirs, :theirs, placers, sides.ours.list) {
     left = piece.left else continue
