@@ -21,10 +21,9 @@ pub spec fn Request.has_no_fault_before(self, end: Int) -> Bool {
   every index in 0..end { @fault_at(index) is none }
 }
 
+// Every conflict is over an item that a side moved or added.
 pub spec fn Request.can_be_chosen(self, item: T) -> Bool {
-  @has_placed(:ours, item)
-    or @has_placed(:theirs, item)
-    or any conflict in @plain.conflicts { conflict.item == item }
+  @has_placed(:ours, item) or @has_placed(:theirs, item)
 }
 
 pub spec fn Request.has_choice(self, item: T) -> Bool {

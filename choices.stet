@@ -111,7 +111,6 @@ pub spec fn fault_at(index: Int, plain: Outcome, picks: [Pick]) -> ChoiceFault? 
 pub spec fn can_be_chosen(id: Int, plain: Outcome) -> Bool {
   plain.sides.ours.changes.get(id) is some(:moved | :added)
     or plain.sides.theirs.changes.get(id) is some(:moved | :added)
-    or any finding in plain.findings { finding.id == id }
 }
 
 pub spec fn are_fates(fates: [Fate], plain: Outcome, picks: [Pick]) -> Bool {

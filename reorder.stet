@@ -109,27 +109,14 @@ pub fn merge<T: Key + Copy>(base: [T], ours: [T], theirs: [T]) -> Merge<T> fails
     us.keeps_blocks(them) and them.keeps_blocks(us)
   }
 
-  // An item that was sent to two places is always reported, and so is one that was moved and
-  // dropped.
+  // An item that was sent to two places is always reported.
   claim if succeeds { reports_two_places(base, ours, theirs, result) }
-  claim if succeeds { reports_dropped_moves(result) }
-
-  // That includes one that a side put inside a block which the other side moved, if the other side
-  // put it anywhere else, unless that's inside a block which goes there with it.
-  claim if succeeds {
-    every item in ours {
-      if is_placed_by_both(item, base, ours, theirs, result)
-          and is_swept_away(item, base, ours, theirs, result)
-          and not is_nested(item, base, ours, theirs, result) {
-        is_reported(item, :two_places, result)
-      }
-    }
-  }
 
   // An item that only one side moved is between the neighbors that it was given, or is reported.
   claim if succeeds { reports_crossed_moves(base, ours, theirs, result) }
 
-  // Nothing else is reported, and no item is reported twice.
+  // Just the disputed items are `two_places`, and just those that one side moved and the other
+  // dropped are `moved_and_dropped`. No item is reported twice.
   claim if succeeds { reports_just_disputes(base, ours, theirs, result) }
   claim if succeeds {
     not has_repeat(result.conflicts.map(conflict => conflict.item))

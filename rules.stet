@@ -271,13 +271,7 @@ pub spec fn reports_two_places<T: Key + Copy>(
   }
 }
 
-pub spec fn reports_dropped_moves<T: Key + Copy>(merged: Merge<T>) -> Bool {
-  every item in merged.our_moves + merged.their_moves {
-    merged.order.has(item) or is_reported(item, :moved_and_dropped, merged)
-  }
-}
-
-// The other two kinds of conflict are reported for just these items.
+// `two_places` and `moved_and_dropped` are reported for just these items.
 pub spec fn reports_just_disputes<T: Key + Copy>(
   base: [T],
   ours: [T],

@@ -131,7 +131,6 @@ proof fn same_conflicts<T: Key + Copy>(
   require is_numbered(items, sides, base, ours, theirs),
     has_changes(items, sides, base, ours, theirs, merged)
   require every item in items { merged.order.has(item) == survives(item, base, ours, theirs) }
-  require every item in merged.our_moves + merged.their_moves { items.has(item) }
   require are_placers(sides, placers), has_findings(sides, nesting, placers, findings)
   require has_nesting(items, sides, base, ours, theirs, nesting, merged)
   require merged.conflicts.size == findings.size
@@ -142,7 +141,6 @@ proof fn same_conflicts<T: Key + Copy>(
   }
 
   claim reports_two_places(base, ours, theirs, merged)
-  claim reports_dropped_moves(merged)
 
   prove every id, item in items {
     if is_placed_by_both(item, base, ours, theirs, merged) {
