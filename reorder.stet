@@ -132,31 +132,8 @@ pub fn merge<T: Key + Copy>(base: [T], ours: [T], theirs: [T]) -> Merge<T> fails
 
   numbering.Numbered { items, lists } = numbering.number(base, ours, theirs)
   outcome = decide(lists)
-  spec Outcome { sides, nesting, placers, order, findings, .. } = outcome
-  merged = with_items(outcome, items, ours, theirs)
-
-  proof same_changes(items, sides, base, ours, theirs, merged)
-  proof same_moves(items, sides.base, sides.ours, base, ours, merged.our_moves)
-  proof same_moves(items, sides.base, sides.theirs, base, theirs, merged.their_moves)
-  proof same_survivors(items, sides, base, ours, theirs, order.ids, merged)
-  proof same_unmoved_order(items, sides, base, ours, theirs, order.ids, merged)
-  proof same_nesting(items, sides, base, ours, theirs, nesting, merged)
-  proof same_conflicts(items, sides, base, ours, theirs, nesting, placers, findings, merged)
-  proof same_indexes(items, order, merged.order)
-  proof same_reports(items, findings, merged)
-  proof same_crossings(items, sides, base, ours, theirs, order, findings, merged)
-  proof same_disputes(items, sides, base, ours, theirs, nesting, placers, findings, merged)
-
-  spec woven = Woven { sides, nesting, placers, order }
-  spec (us, them) = proposals(base, ours, theirs, merged)
-  proof same_proposals(items, woven, base, ours, theirs, findings, merged)
-  proof same_places(items, woven, :ours, us, them, base, merged)
-  proof same_places(items, woven, :theirs, them, us, base, merged)
-  proof same_riders(items, woven, :ours, us, them)
-  proof same_riders(items, woven, :theirs, them, us)
-  proof same_intruders(items, woven, :ours, us, them)
-  proof same_intruders(items, woven, :theirs, them, us)
-  merged
+  proof same_merge(items, outcome, base, ours, theirs, with_items(outcome, items, ours, theirs))
+  with_items(outcome, items, ours, theirs)
 }
 
 // Merges as `merge` does, and then follows the choices. Each moves, restores or removes only its
@@ -223,34 +200,22 @@ pub fn settle<T: Key + Copy>(base: [T], ours: [T], theirs: [T], choices: [Choice
 
   numbering.Numbered { items, lists } = numbering.number(base, ours, theirs)
   picks = picks_of(choices, items)
-  decided = decide(lists)
+  var outcome = decide(lists)
 
-  spec merged = with_items(decided, items, ours, theirs)
-  spec given = Request { base, ours, theirs, choices, plain: merged }
-  prove if merge(base, ours, theirs) returns plain { plain == merged }
-  proof same_request(given, items, decided, picks)
-  proof same_faults(given, items, decided, picks)
+  spec plain = outcome
+  spec merged = with_items(plain, items, ours, theirs)
+  spec request = Request { base, ours, theirs, choices, plain: merged }
+  prove if merge(base, ours, theirs) returns same { same == merged }
+  proof same_faults(request, items, plain, picks)
 
-  own_fates = fates_of(decided, picks)
-  fates = loosen(own_fates, decided)
-  spec before = decided
-  applied = apply_fates(decided, fates)
-  spec after = applied
-  settled = with_items(applied, items, ours, theirs)
+  own_fates = fates_of(outcome, picks)
+  fates = loosen(own_fates, outcome)
+  outcome = apply_fates(outcome, fates)
 
-  spec remaining = what_remains(before.order, fates)
-  proof same_fates(given, items, before, picks, own_fates, fates)
-  proof same_new_order(given, items, before, picks, fates, remaining, after.order, settled.order)
-  proof same_unsettled(given, items, before, picks, fates, after, settled)
-  prove every source: Source {
-    if given.chooses_only(source) { given.is_all_of(source, settled.order) }
-  } by {
-    same_one_list(
-      given, items, before, picks, own_fates, fates, remaining, after.order, settled.order, source,
-    )
-  }
+  spec settled = with_items(outcome, items, ours, theirs)
+  proof same_settling(request, items, plain, picks, own_fates, fates, outcome, settled)
 
-  settled
+  with_items(outcome, items, ours, theirs)
 }
 
 // Gives the conflicts of what `merge` or `settle` returned, with one entry for each block.

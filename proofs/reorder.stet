@@ -2,6 +2,67 @@
 
 part of reorder
 
+// This is all that `merge` needs, and the other lemmas here are its steps.
+proof fn same_merge<T: Key + Copy>(
+  items: [T],
+  decided: Outcome,
+  base: [T],
+  ours: [T],
+  theirs: [T],
+  merged: Merge<T>,
+) {
+  require is_numbered(items, decided.sides, base, ours, theirs)
+  require outcome.is_right(decided), spells_outcome(items, decided, merged)
+
+  spec both = proposals(base, ours, theirs, merged)
+  spec (us, them) = (both.0, both.1)
+  claim every item: T { merged.order.has(item) == survives(item, base, ours, theirs) }
+  claim are_fewest_moves(base, ours, merged.our_moves)
+  claim are_fewest_moves(base, theirs, merged.their_moves)
+  claim keeps_unmoved_order(base, merged)
+  claim us.keeps_places(them, base, merged) and them.keeps_places(us, base, merged)
+  claim us.goes_along(them) and them.goes_along(us)
+  claim us.keeps_blocks(them) and them.keeps_blocks(us)
+  claim reports_two_places(base, ours, theirs, merged)
+  claim reports_crossed_moves(base, ours, theirs, merged)
+  claim reports_just_disputes(base, ours, theirs, merged)
+
+  Outcome { sides, nesting, placers, order, findings, .. } = decided
+  same_changes(items, sides, base, ours, theirs, merged)
+  same_moves(items, sides.base, sides.ours, base, ours, merged.our_moves)
+  same_moves(items, sides.base, sides.theirs, base, theirs, merged.their_moves)
+  same_survivors(items, sides, base, ours, theirs, order.ids, merged)
+  same_unmoved_order(items, sides, base, ours, theirs, order.ids, merged)
+  same_nesting(items, sides, base, ours, theirs, nesting, merged)
+  same_conflicts(items, sides, base, ours, theirs, nesting, placers, findings, merged)
+  same_indexes(items, order, merged.order)
+  same_reports(items, findings, merged)
+  same_crossings(items, sides, base, ours, theirs, order, findings, merged)
+  same_disputes(items, sides, base, ours, theirs, nesting, placers, findings, merged)
+
+  woven = Woven { sides, nesting, placers, order }
+  same_proposals(items, woven, base, ours, theirs, findings, merged)
+  same_places(items, woven, :ours, us, them, base, merged)
+  same_places(items, woven, :theirs, them, us, base, merged)
+  same_riders(items, woven, :ours, us, them)
+  same_riders(items, woven, :theirs, them, us)
+  same_intruders(items, woven, :ours, us, them)
+  same_intruders(items, woven, :theirs, them, us)
+}
+
+// Whether `merged` is the outcome, with each id replaced by its item.
+spec fn spells_outcome<T: Key + Copy>(items: [T], outcome: Outcome, merged: Merge<T>) -> Bool {
+  stands_for(outcome.order, items, merged.order)
+    and spells(items, outcome.our_moves, merged.our_moves)
+    and spells(items, outcome.their_moves, merged.their_moves)
+    and merged.conflicts.size == outcome.findings.size
+    and every index, finding in outcome.findings {
+      finding.id < items.size
+        and merged.conflicts[index].item == items[finding.id]
+        and merged.conflicts[index].kind == finding.kind
+    }
+}
+
 // Whether `list` is these ids, with each replaced by its item.
 spec fn spells<T: Key + Copy>(items: [T], ids: [Id], list: [T]) -> Bool {
   ids.size == list.size and every index, id in ids { id < items.size and items[id] == list[index] }

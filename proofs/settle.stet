@@ -2,19 +2,6 @@
 
 part of reorder
 
-// Whether `merged` is the outcome, with each id replaced by its item.
-spec fn spells_outcome<T: Key + Copy>(items: [T], outcome: Outcome, merged: Merge<T>) -> Bool {
-  stands_for(outcome.order, items, merged.order)
-    and spells(items, outcome.our_moves, merged.our_moves)
-    and spells(items, outcome.their_moves, merged.their_moves)
-    and merged.conflicts.size == outcome.findings.size
-    and every index, finding in outcome.findings {
-      finding.id < items.size
-        and merged.conflicts[index].item == items[finding.id]
-        and merged.conflicts[index].kind == finding.kind
-    }
-}
-
 spec fn are_picks<T: Key + Copy>(picks: [Pick], choices: [Choice<T>], items: [T]) -> Bool {
   picks.size == choices.size and every index, pick in picks {
     Choice { item, list } = choices[index]
@@ -33,7 +20,8 @@ spec fn Request.is_numbered_as(self, items: [T], plain: Outcome, picks: [Pick]) 
     and are_picks(picks, @choices, items)
 }
 
-proof fn same_request<T: Key + Copy>(
+// `settle` needs this before it can fail.
+proof fn same_faults<T: Key + Copy>(
   request: Request<T>,
   items: [T],
   plain: Outcome,
@@ -43,21 +31,47 @@ proof fn same_request<T: Key + Copy>(
   require outcome.is_right(plain), spells_outcome(items, plain, request.plain)
   require are_picks(picks, request.choices, items)
   claim request.is_numbered_as(items, plain, picks)
+  claim every index in 0..picks.size {
+    request.fault_at(index) == choosing.fault_at(index, plain, picks)
+  }
 
   same_changes(items, plain.sides, request.base, request.ours, request.theirs, request.plain)
   same_indexes(items, plain.order, request.plain.order)
   same_reports(items, plain.findings, request.plain)
 }
 
-proof fn same_faults<T: Key + Copy>(
+// This is the rest of what `settle` needs, and the lemmas below are its steps.
+proof fn same_settling<T: Key + Copy>(
   request: Request<T>,
   items: [T],
   plain: Outcome,
   picks: [Pick],
+  own_fates: [Fate],
+  fates: [Fate],
+  applied: Outcome,
+  settled: Merge<T>,
 ) {
-  require request.is_numbered_as(items, plain, picks)
-  claim every index in 0..picks.size {
-    request.fault_at(index) == choosing.fault_at(index, plain, picks)
+  spec remaining = what_remains(plain.order, fates)
+
+  require request.is_numbered_as(items, plain, picks), outcome.is_right(plain)
+  require request.has_no_fault_before(request.choices.size), are_fates(own_fates, plain, picks)
+  require are_loosened(fates, own_fates, plain), can_be_met(fates, plain.sides)
+  require is_put_back(applied.order, remaining, plain.sides, fates)
+  require applied.sides == plain.sides, has_unsettled_findings(applied, plain, fates)
+  require spells_outcome(items, applied, settled)
+
+  claim request.has_right_items(settled.order) and request.keeps_what_remains(settled.order)
+  claim request.places_afresh(settled.order) and request.keeps_chosen_orders(settled.order)
+  claim request.follows_one_list(settled.order) and request.reports_the_rest(settled)
+
+  (ids, order) = (applied.order, settled.order)
+  same_fates(request, items, plain, picks, own_fates, fates)
+  same_new_order(request, items, plain, picks, fates, remaining, ids, order)
+  same_unsettled(request, items, plain, picks, fates, applied, settled)
+  prove every source: Source {
+    if request.chooses_only(source) { request.is_all_of(source, order) }
+  } by {
+    same_one_list(request, items, plain, picks, own_fates, fates, remaining, ids, order, source)
   }
 }
 
