@@ -6,7 +6,8 @@ import reorder {
   BlockConflict, Choice, Conflict, Merge, Place, Source, conflicts_by_block, merge, settle,
 }
 import ../helpers { arrangements }
-import ./rules { edited, index_in, place_in, random_edits }
+import ./drawing { busy_copies }
+import ./lists { index_in, place_in }
 
 data Case { ours: List<u8>, theirs: List<u8>, merged: Merge<u8> }
 
@@ -98,9 +99,7 @@ test "it matches the model when both sides are busy in a longer list" {
   set_time_limit(120s)
   var rng = random.new(7)
   for _ in 0..20_000 {
-    base = "abcdefghijklmn".bytes[..6 + rng.below(9)]
-    ours = edited(base, random_edits(edit rng), "wxy".bytes)
-    theirs = edited(base, random_edits(edit rng), "xyz".bytes)
+    (base, ours, theirs) = busy_copies(edit rng)
     check_merged_and_settled(base, ours, theirs, edit rng)
   }
 }

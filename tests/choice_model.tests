@@ -5,9 +5,8 @@
 import random
 import reorder { Choice, Conflict, ConflictKind, Merge, Source, merge, settle }
 import ../helpers { arrangements }
-import ./rules {
-  Edits, copies_around_a_block, edited, index_in, place_in, precedes, random_edits, some_edits,
-}
+import ./drawing { Edits, busy_copies, copies_around_a_block, edited_copies }
+import ./lists { index_in, place_in, precedes }
 
 data Case { base: List<u8>, ours: List<u8>, theirs: List<u8>, plain: Merge<u8> }
 
@@ -328,9 +327,7 @@ test "it matches the model when both sides are busy in a longer list" {
   set_time_limit(120s)
   var rng = random.new(4)
   for _ in 0..20_000 {
-    base = "abcdefghijklmn".bytes[..6 + rng.below(9)]
-    ours = edited(base, random_edits(edit rng), "wxy".bytes)
-    theirs = edited(base, random_edits(edit rng), "xyz".bytes)
+    (base, ours, theirs) = busy_copies(edit rng)
     Case(base, ours, theirs).check_at_random(edit rng)
   }
 }
@@ -339,10 +336,7 @@ test "it matches the model around a block that one side moved" {
   set_time_limit(120s)
   var rng = random.new(5)
   for _ in 0..10_000 {
-    base = "abcdefghijklmn".bytes[..7 + rng.below(8)]
-    (moved, stayed) = copies_around_a_block(base, edit rng)
-    one = edited(moved, some_edits(rng.below(3), edit rng), "wxy".bytes)
-    other = edited(stayed, some_edits(rng.below(3), edit rng), "xyz".bytes)
+    (base, one, other) = copies_around_a_block(edit rng)
     Case(base, one, other).check_at_random(edit rng)
     Case(base, other, one).check_at_random(edit rng)
   }
@@ -353,14 +347,14 @@ test "just the conflicts, the moves and the additions can be chosen" (
   their_edits: Edits,
   list: Source,
 ) {
-  base = "abcdefgh".bytes
-  case = Case(base, edited(base, our_edits, "wxy".bytes), edited(base, their_edits, "xyz".bytes))
+  (base, ours, theirs) = edited_copies("abcdefgh".bytes, our_edits, their_edits)
+  case = Case(base, ours, theirs)
   for item in "abcdefghwxyz".bytes {
     choices = [Choice { item, list }]
     if case.choosable().has(item) {
       case.check(choices)
     } else {
-      expect settle(base, case.ours, case.theirs, choices) fails reorder.BadChoice {
+      expect settle(base, ours, theirs, choices) fails reorder.BadChoice {
         fault: :nothing_to_settle,
         index: 0,
       }

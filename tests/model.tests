@@ -1,7 +1,7 @@
 // Works out the whole merged order from NOTES.md, by searching and inserting in plain lists. It
 // uses none of the package's code.
 
-import ./rules { precedes }
+import ./lists { precedes }
 
 // One side's list, its surviving items, those whose place it chose, and those that it lost to the
 // other side's choice. Its guests have one place, inside a block of the other side's.

@@ -2,9 +2,10 @@
 // plain, and use none of the package's code.
 
 import random
-import reorder { Merge, Place, merge }
-import ../helpers { arrangements, fewest_move_keeps }
-import ./blame { check_blame, explained }
+import reorder { Merge, merge }
+import ../helpers { arrangements }
+import ./drawing { Edits, busy_copies, copies_around_a_block, edited, edited_copies, some_edits }
+import ./lists { index_in, place_in, precedes }
 import ./model { Proposal, expected_order }
 
 // One side's list, and the moves that the merge said it made.
@@ -65,10 +66,6 @@ fn Case.is_unmoved(self, item: u8) -> Bool {
 }
 
 fn Case.all_items(self) -> List<u8> { Set.of(concat([@base, @ours.list, @theirs.list])).keys() }
-
-pub fn index_in(list: [u8], item: u8) -> Int { list.find(item) else panic("the list has the item") }
-
-pub fn precedes(list: [u8], a: u8, b: u8) -> Bool { index_in(list, a) < index_in(list, b) }
 
 fn Case.check_survivors(self) {
   expect @merged.order.sorted() == @all_items().filter(item => @survives(item)).sorted()
@@ -186,11 +183,6 @@ fn Case.is_between_neighbors(self, side: Version, item: u8) -> Bool {
   if left is some(other) and not precedes(@merged.order, other, item) { return false }
   if right is some(other) and not precedes(@merged.order, item, other) { return false }
   true
-}
-
-pub fn place_in(list: [u8], item: u8) -> Place<u8>? {
-  index = try list.find(item)
-  Place { index, after: list[..index].last(), before: list[index + 1..].first() }
 }
 
 // One side's surviving items, and the blocks of them whose place it chose.
@@ -319,63 +311,9 @@ test "the rules hold for every two copies of a list of four, with or without one
   }
 }
 
-// Each number is taken modulo the count of choices that there are.
-pub type Edit =
-  | move_run(from: u8, size: u8, to: u8)
-  | reverse_run(from: u8, size: u8)
-  | add(item: u8, at: u8)
-  | drop(at: u8)
-
-pub type Edits = List<Edit> where it.size <= 6
-
-// It adds only the items in `additions`.
-pub fn edited(base: [u8], edits: [Edit], additions: [u8]) -> List<u8> {
-  var list = copy base
-  for change in edits {
-    match change {
-      :move_run(from, size, to) => {
-        (start, end) = run_in(list, from, size)
-        rest = list[..start] + list[end..]
-        at = Int(to) % (rest.size + 1)
-        list = concat([rest[..at], list[start..end], rest[at..]])
-      }
-      :reverse_run(from, size) => {
-        (start, end) = run_in(list, from, size)
-        list[start..end].reverse()
-      }
-      :add(pick, at) => {
-        item = additions[Int(pick) % additions.size]
-        if not list.has(item) { list.insert(Int(at) % (list.size + 1), item) }
-      }
-      :drop(at) => if not list.is_empty() { _ = list.remove(Int(at) % list.size) }
-    }
-  }
-
-  list
-}
-
-fn run_in(list: [u8], from: u8, size: u8) -> (Int, Int) {
-  start = Int(from) % (list.size + 1)
-  (start, min(start + 1 + Int(size) % 4, list.size))
-}
-
 test "the rules hold after any edits of a longer list" (our_edits: Edits, their_edits: Edits) {
-  base = "abcdefghijkl".bytes
-  check_merge(base, edited(base, our_edits, "wxy".bytes), edited(base, their_edits, "xyz".bytes))
-}
-
-pub fn random_edits(edit rng: random.Rng) -> List<Edit> { some_edits(1 + rng.below(5), edit rng) }
-
-pub fn some_edits(count: Size, edit rng: random.Rng) -> List<Edit> {
-  List.filled_by(count, _ => {
-    (a, b, c) = (u8(rng.below(256)), u8(rng.below(256)), u8(rng.below(256)))
-    match rng.below(8) {
-      0 => :drop(a)
-      1 => :reverse_run(a, b)
-      2 | 3 => :add(a, b)
-      else => :move_run(a, b, c)
-    }
-  })
+  (base, ours, theirs) = edited_copies("abcdefghijkl".bytes, our_edits, their_edits)
+  check_merge(base, ours, theirs)
 }
 
 // It takes thousands of merges to meet blocks that are carried by blocks that are carried.
@@ -383,46 +321,16 @@ test "the rules hold when both sides are busy in one stretch of the list" {
   set_time_limit(120s)
   var rng = random.new(1)
   for _ in 0..20_000 {
-    base = "abcdefghijklmn".bytes[..6 + rng.below(9)]
-    ours = edited(base, random_edits(edit rng), "wxy".bytes)
-    theirs = edited(base, random_edits(edit rng), "xyz".bytes)
+    (base, ours, theirs) = busy_copies(edit rng)
     check_merge(base, ours, theirs)
   }
-}
-
-// The first copy moves a block, perhaps reversed, and the second doesn't. Either or both may put
-// an item in the block, and both may put one where it goes.
-pub fn copies_around_a_block(base: [u8], edit rng: random.Rng) -> (List<u8>, List<u8>) {
-  start = rng.below(base.size - 3)
-  end = start + 2 + rng.below(3)
-  rest = base[..start] + base[end..]
-  to = rng.below(rest.size + 1)
-  var moved = copy base[start..end], unmoved = copy base[start..end], left_there = List<u8>()
-  if rng.below(4) == 0 { moved.reverse() }
-  for item in "stuv".bytes {
-    way = rng.below(6)
-    if way is 0 | 1 | 2 { moved.insert(rng.below(moved.size + 1), item) }
-    if way == 0 { left_there.push(item) }
-    if way is 2 | 3 { unmoved.insert(rng.below(unmoved.size + 1), item) }
-  }
-
-  stayed = if to < start {
-    concat([rest[..to], left_there, rest[to..start], unmoved, rest[start..]])
-  } else {
-    concat([rest[..start], unmoved, rest[start..to], left_there, rest[to..]])
-  }
-
-  (concat([rest[..to], moved, rest[to..]]), stayed)
 }
 
 test "the rules hold when both sides put items in a block that one of them moved" {
   set_time_limit(120s)
   var rng = random.new(3)
   for _ in 0..10_000 {
-    base = "abcdefghijklmn".bytes[..7 + rng.below(8)]
-    (moved, stayed) = copies_around_a_block(base, edit rng)
-    one = edited(moved, some_edits(rng.below(3), edit rng), "wxy".bytes)
-    other = edited(stayed, some_edits(rng.below(3), edit rng), "xyz".bytes)
+    (base, one, other) = copies_around_a_block(edit rng)
     check_merge(base, one, other)
     check_merge(base, other, one)
   }
@@ -503,29 +411,6 @@ test "two runs that were dragged to one place reverse no pair that both copies a
     for b in base {
       if precedes(ours, a, b) and precedes(theirs, a, b) { expect precedes(order, a, b) }
     }
-  }
-}
-
-test "nobody is said to have moved more than it takes" (our_edits: Edits, their_edits: Edits) {
-  base = "abcdefgh".bytes
-  ours = edited(base, our_edits, "wxy".bytes)
-  theirs = edited(base, their_edits, "xyz".bytes)
-  merged = merge(base, ours, theirs)
-  for (list, moves) in [(ours, merged.our_moves), (theirs, merged.their_moves)] {
-    expect moves == list.filter(item => base.has(item) and moves.has(item))
-    expect fewest_move_keeps(base, list)
-      .has(list.filter(item => base.has(item) and not moves.has(item)))
-  }
-}
-
-test "the blame is as NOTES.md says, after any edits of a longer list" {
-  set_time_limit(120s)
-  var rng = random.new(2)
-  base = "abcdefghi".bytes
-  for _ in 0..1_000 {
-    ours = edited(base, random_edits(edit rng), "wxy".bytes)
-    theirs = edited(base, random_edits(edit rng), "xyz".bytes)
-    check_blame(base, explained(base, ours), explained(base, theirs))
   }
 }
 
