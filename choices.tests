@@ -1,11 +1,9 @@
-import ./numbering { number }
-import ./outcome { decide }
+import ./helpers { Picked, picked }
 
 // Each letter is an item. This gives the fate of each chosen one.
 fn fates(base: Str, ours: Str, theirs: Str, choices: [(u8, Source)]) -> List<Fate> {
-  numbered = number(base.bytes, ours.bytes, theirs.bytes)
-  picks = choices.map(((item, list)) => Pick { id: numbered.items.find(item), list })
-  found = fates_of(decide(numbered.lists), picks)
+  Picked { plain, picks, .. } = picked(base, ours, theirs, choices)
+  found = fates_of(plain, picks)
   picks.filter_map(pick => found[try pick.id])
 }
 

@@ -1,4 +1,9 @@
-import ./numbering { Id, Listing }
+// What the modules' own tests share. Those in tests/ use some of it too.
+
+import ./choices { Pick }
+import ./numbering { Id, Listing, Source, number }
+import ./outcome { Outcome, decide }
+import ./reorder { Merge }
 
 // Every list that can be made by leaving out some of the items.
 pub fn subsequences<T: Copy + Owned>(items: [T]) -> List<List<T>> {
@@ -38,4 +43,20 @@ pub fn listing(letters: Str) -> Listing {
 // The letters that both have, in the first one's order.
 pub fn shared(one: Str, other: Str) -> List<u8> {
   one.bytes.filter(letter => other.bytes.has(letter))
+}
+
+// Each letter is an item. This gives the order, followed by the conflicts if there are any.
+pub fn summary(merged: Merge<u8>) -> Text {
+  var text = merged.order.utf8_lossy()
+  for conflict in merged.conflicts { text.add(", {Char(conflict.item)} {conflict.kind.name}") }
+  text
+}
+
+// What `settle` has before it works out the fates. Each letter is an item.
+pub data Picked { items: List<u8>, plain: Outcome, picks: List<Pick> }
+
+pub fn picked(base: Str, ours: Str, theirs: Str, choices: [(u8, Source)]) -> Picked {
+  numbered = number(base.bytes, ours.bytes, theirs.bytes)
+  picks = choices.map(((item, list)) => Pick { id: numbered.items.find(item), list })
+  Picked { items: numbered.items, plain: decide(numbered.lists), picks }
 }

@@ -1,9 +1,9 @@
-// Each letter is an item. This gives the merged order, followed by the conflicts if there are any.
+// Examples of plain merges. Each letter is an item.
+
+import ./helpers { summary }
+
 fn outcome(base: Str, ours: Str, theirs: Str) -> Text {
-  merged = merge(base.bytes, ours.bytes, theirs.bytes)
-  var text = merged.order.utf8_lossy()
-  for conflict in merged.conflicts { text.add(", {Char(conflict.item)} {conflict.kind.name}") }
-  text
+  summary(merge(base.bytes, ours.bytes, theirs.bytes))
 }
 
 // The outcome, which mustn't change if the two copies are swapped.

@@ -1,15 +1,13 @@
-import ./choices { Pick, fates_of }
-import ./numbering { Source, number }
-import ./outcome { decide }
+import ./choices { fates_of }
+import ./helpers { Picked, picked }
+import ./numbering { Source }
 
 // Each letter is an item. This gives the chosen ones that stay put.
 fn staying(base: Str, ours: Str, theirs: Str, choices: [(u8, Source)]) -> Text {
-  numbered = number(base.bytes, ours.bytes, theirs.bytes)
-  picks = choices.map(((item, list)) => Pick { id: numbered.items.find(item), list })
-  plain = decide(numbered.lists)
+  Picked { items, plain, picks } = picked(base, ours, theirs, choices)
   fates = loosen(fates_of(plain, picks), plain)
   ids = picks.filter_map(pick => pick.id).filter(id => fates[id] is :stays_put(_))
-  ids.map(id => numbered.items[id]).utf8_lossy()
+  ids.map(id => items[id]).utf8_lossy()
 }
 
 test "a span includes both its ends" {

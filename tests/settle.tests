@@ -1,17 +1,14 @@
 // Examples of settling conflicts by choice. Each letter is an item.
 
 import reorder { BadChoice, Choice, Duplicate, settle }
+import ../helpers { summary }
 
 data Copies { base: Text, ours: Text, theirs: Text }
 
 fn copies(base: Str, ours: Str, theirs: Str) -> Copies { Copies { base, ours, theirs } }
 
-// The settled order, followed by the conflicts if there are any.
 fn Copies.given(self, choices: [Choice<u8>]) -> Text {
-  settled = settle(@base.bytes, @ours.bytes, @theirs.bytes, choices)
-  var text = settled.order.utf8_lossy()
-  for conflict in settled.conflicts { text.add(", {Char(conflict.item)} {conflict.kind.name}") }
-  text
+  summary(settle(@base.bytes, @ours.bytes, @theirs.bytes, choices))
 }
 
 fn ours_for(item: u8) -> Choice<u8> { Choice { item, list: :ours } }
