@@ -68,14 +68,15 @@ fn Case.check(self) {
   expect conflicts_by_block(@merged) == expected
 }
 
-// Checks the plain merge, and what's left after choices for about a quarter of its items.
+// Checks the plain merge, and what's left after choices for about a quarter of its moves and
+// additions.
 fn check_merged_and_settled(base: [u8], ours: [u8], theirs: [u8], edit rng: random.Rng) {
   merged = merge(base, ours, theirs)
   Case { ours, theirs, merged }.check()
 
   var choices = List<Choice<u8>>()
-  reported = merged.conflicts.map(conflict => conflict.item)
-  for item in Set.of(merged.our_moves + merged.their_moves + reported) {
+  additions = (ours + theirs).filter(item => not base.has(item))
+  for item in Set.of(merged.our_moves + merged.their_moves + additions) {
     if rng.below(4) == 0 {
       choices.push(Choice { item, list: Source.all[rng.below(3)] })
     }
