@@ -75,10 +75,6 @@ pub spec fn Context.is_valid(self) -> Bool {
   @is_prepared() and is_their_view(@their_view, @sides, @nesting, @placers, @pins)
 }
 
-pub spec fn Context.has_dispute(self, id: Int) -> Bool {
-  is_disputed(id, @sides, @nesting, @placers)
-}
-
 pub spec fn Context.list(self, own: Placer) -> Listing { side_of(own, @sides).list }
 
 pub spec fn Context.stance(self, own: Placer) -> Stance {

@@ -16,7 +16,7 @@ import ./choices as choosing { Fate, Pick, are_fates, can_be_met, fates_of }
 import ./circles { Circles, are_circles }
 import ./conflicts { Finding, has_crossings, has_findings, is_found }
 import ./context { opposite }
-import ./entries { ConflictKey, Entry, are_entries, has_shared_index, entries_of }
+import ./entries { ConflictKey, Entry, are_entries, entries_of, has_shared_index }
 import ./nesting { Nesting, agrees_between, has_match, is_nesting, nested_is_shared }
 import ./numbering { Id, Listing, has_repeat, keeps_order, stands_for }
 import ./outcome { Outcome, decide }

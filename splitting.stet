@@ -7,6 +7,7 @@
 // 3. `arrange` cuts the blocks at those, finds the riders, and links them. A part can't go along
 //    with a block that it carries, and only linking shows which those are.
 // 4. A split is idle if no part went along with it. If any are, they close, and step 3 is repeated.
+//    If that goes on for long, `untangled` closes many at once.
 
 part proofs/splitting
 
@@ -46,7 +47,9 @@ internal fn split_and_arrange(
 
   pins = find_pins(sides, nesting, placers)
   our_blocks = blocks_of(sides.ours, :ours, placers, nesting.ours.is_nested)
-  var context = Context { sides, nesting, placers, pins, our_blocks, their_view: placers }
+
+  // Each round replaces the view before it's read.
+  var context = Context { sides, nesting, placers, pins, our_blocks, their_view: [] }
   var splits = possible_splits(context), rounds = 0
   loop {
     invariant every id in splits { id < placers.size and may_split(id, nesting, context.pins) }
@@ -70,11 +73,12 @@ internal fn split_and_arrange(
 fn possible_splits(context: Context) -> List<Id> {
   proved require context.is_prepared() and context.has_our_blocks()
   claim every id in result {
-    context.has_dispute(id) and may_split(id, context.nesting, context.pins)
+    is_disputed(id, context.sides, context.nesting, context.placers)
+      and may_split(id, context.nesting, context.pins)
   }
 
   Context { sides, placers, pins, our_blocks, .. } = context
-  disputed = List.filled_by(placers.size, id => have_they_lost(id, context))
+  disputed = List.filled_by(placers.size, id => is_in_dispute(id, context))
   if not disputed.has(true) { return [] }
   var splits = List<Id>()
   for piece in pieces_of(sides.theirs, :theirs, placers, sides.ours.list) {
@@ -98,21 +102,21 @@ fn view_with(splits: [Id], context: Context) -> List<Placer> {
   proved require context.is_prepared() and every id in splits { id < context.placers.size }
   claim result.size == context.placers.size
   claim every id, seen in result {
-    seen
-      == if context.has_dispute(id) and not splits.has(id) { :nobody } else { context.placers[id] }
+    Context { sides, nesting, placers, .. } = context
+    is_closed = is_disputed(id, sides, nesting, placers) and not splits.has(id)
+    seen == if is_closed { :nobody } else { placers[id] }
   }
 
   placers = context.placers
   var view = List.filled_by(placers.size, id => {
-    if have_they_lost(id, context) { Placer.nobody } else { placers[id] }
+    if is_in_dispute(id, context) { Placer.nobody } else { placers[id] }
   })
 
   for id in splits { view[id] = placers[id] }
   view
 }
 
-// Whether the item is disputed, so that it goes to our place and not to theirs.
-fn have_they_lost(id: Id, context: Context) -> Bool {
+fn is_in_dispute(id: Id, context: Context) -> Bool {
   proved require context.is_prepared() and id < context.placers.size
 
   Context { sides, nesting, placers, .. } = context
