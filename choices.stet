@@ -49,7 +49,6 @@ internal fn fates_of(plain: Outcome, picks: [Pick]) -> List<Fate> {
   var fates = List<Fate>.filled(plain.id_count, :no_choice)
   for index, pick in picks {
     invariant are_fates(fates, plain, picks[..index]) and can_be_met(fates, plain.sides)
-    invariant every earlier in 0..index { fault_at(earlier, plain, picks) is none }
 
     id = pick.id else fail BadChoice { fault: :nothing_to_settle, index }
     is_placed = plain.sides.ours.has_placed(id) or plain.sides.theirs.has_placed(id)

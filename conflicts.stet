@@ -44,7 +44,7 @@ internal fn find_conflicts(
   prove if sides.ours.list.ids == sides.theirs.list.ids {
     every placer in placers { placer is :both | :nobody }
   } by {
-    equal_copies_are_agreed(sides, nesting, placers)
+    equal_copies_are_agreed(sides, nesting, placers)  // So no side places an item alone.
   }
 
   our_crossed = crossed_moves(sides.ours, order)
@@ -53,6 +53,8 @@ internal fn find_conflicts(
   for id, placer in placers {
     // The items before this one have their findings, and no other has.
     invariant every found in findings { found.id < id }
+
+    // Of those, just the survivors that one side moved across a neighbor are `crossed`.
     invariant every earlier in 0..id {
       by_both = sides.ours.changes[earlier] == :moved and sides.theirs.changes[earlier] == :moved
       is_found(earlier, :crossed, findings)

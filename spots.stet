@@ -53,10 +53,6 @@ internal fn landings_of(chosen: Listing, remaining: Listing, is_unmoved: [Bool])
   }
 
   prove every id in 0..id_count {
-    if placing.agrees() { not placing.goes_along(id) }
-  }
-
-  prove every id in 0..id_count {
     if chosen.holds(id) and not remains[id] {
       placing.is_in_home(id, spot_at_home(earlier[id], later[id], remaining, is_unmoved))
     }

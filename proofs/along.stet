@@ -223,16 +223,12 @@ proof fn sent_lands_between(plan: Plan, own: Placer, left: Int, id: Int, right: 
   if plan.is_bound(own, id) {
     bound_lands_between(plan, own, id, pair)
   } else {
-    prove plan.placer(id) == own
     free_has_its_hosts(plan, own, id, pair)
-    hosts_are_chosen(plan.context, own, id, pair)
     ahead = plan.ahead(id)
     has_its_role(plan.context, opposite(own), ahead)
-    prove has_had_its_turn(plan.piece(id), plan.seats, plan.rides, plan.is_spliced)
     if plan.piece(ahead) == plan.piece(id) { piece_keeps_order(plan, own, id, ahead) }
     if plan.placer(ahead) == opposite(own) and plan.went_along(ahead) {
       rider_is_carried(plan, opposite(own), ahead)
-      prove plan.woven().is_sent_inside(opposite(own), ahead)
     }
 
     free_lands_between(plan, own, id, left, right)

@@ -113,7 +113,6 @@ proof fn same_block<T: Key + Copy>(
   }
 
   prove copies.is_block(shown.items, merged)
-  prove copies.is_whole(shown.items, merged)
   same_ends(
     shown.items,
     copies.ours,
@@ -144,7 +143,7 @@ proof fn same_ends<T: Key + Copy>(items: [T], list: [T], whole: Place<T>?, place
   claim is_place_around(items, list, whole)
 
   prove every at, place in places { is_later_by(at, places[0], place) } by {
-    counts_from_first(places, at)
+    counts_from_first(places, at)  // This is the induction.
   }
 }
 

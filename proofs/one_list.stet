@@ -62,12 +62,6 @@ proof fn same_choices_for_all<T: Key + Copy>(
   require are_fates(fates, plain, picks)
   claim are_all_for(source, fates, plain)
 
-  prove every found in plain.findings {
-    plain.sides.ours.has_placed(found.id) or plain.sides.theirs.has_placed(found.id)
-  } by {
-    cases found.kind
-  }
-
   prove every id, item in items {
     request.has_choice(item)
       == (plain.sides.ours.has_placed(id) or plain.sides.theirs.has_placed(id))

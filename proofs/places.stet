@@ -258,6 +258,4 @@ proof fn only_riders_are_tied_in(plan: Plan, a: Int, id: Int, b: Int) {
   require plan.layout.chain(a) >= 0, plan.layout.chain(a) == plan.layout.chain(b)
   require is_tied(a, id, b, plan.seats, plan.rides, plan.is_spliced)
   claim plan.rides_from(id, a)
-
-  prove plan.layout.precedes(a, id) and plan.layout.precedes(id, b)
 }

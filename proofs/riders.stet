@@ -28,7 +28,6 @@ proof fn bound_has_a_stop(plan: Plan, own: Placer, id: Int, pair: Neighbors) {
     or (plan.context.shares(own, plan.stop(own, id))
       and not plan.list(own).precedes(id, plan.stop(own, id)))
 
-  hosts_are_chosen(plan.context, own, id, pair)
   if plan.placer(id) == own {
     sits_in_its_piece(plan, own, id)
     has_its_ride(plan.context, plan.pieces, plan.seats, plan.rides, own, id)
@@ -80,7 +79,6 @@ proof fn stops_are_linked(plan: Plan, own: Placer, id: Int, pair: Neighbors, a: 
   claim plan.are_linked(opposite(own), a, b)
 
   context = plan.context
-  prove context.is_valid()
   hosts_are_chosen(context, own, id, pair)
   stop_is_in_host(context, own, id, pair, a)
   stop_is_in_host(context, own, id, pair, b)
@@ -94,7 +92,7 @@ proof fn stops_are_linked(plan: Plan, own: Placer, id: Int, pair: Neighbors, a: 
       }
     } by {
       split_stop_is_grounded(plan, id, pair, a, split)
-      split_stop_is_grounded(plan, id, pair, b, split)
+      split_stop_is_grounded(plan, id, pair, b, split)  // So is the other stop.
     }
   }
 }
@@ -178,7 +176,6 @@ proof fn block_keeps_order(plan: Plan, own: Placer, a: Int, b: Int) {
   } else if not context.are_together(own, a, b) or not context.goes(own, a) {
     if context.are_together(own, a, b) { pair_has_one_fate(plan, own, a, b) }
     pair_keeps_order(plan, own, a, b)
-    prove plan.ends_riders(a, b, b)
   } else if context.hosts(own, a) is some(pair) {
     pair_has_stops(plan, own, pair, a, b)
     (start, end) = (plan.stop(own, a), plan.stop(own, b))

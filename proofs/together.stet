@@ -54,7 +54,6 @@ proof fn rider_is_allowed(plan: Plan, own: Placer, a: Int, id: Int, b: Int) {
   rider_is_carried(plan, owner, id)
   (left, right) = plan.carriers(owner, id)
   if plan.ahead(id) != a {
-    prove woven.order.is_between(a, plan.ahead(id), b)
     prove woven.is_carried_inside(owner, a, left, id, right, b)
   } else if owner != own {
     prove woven.is_put_inside(own, a, left, id, right)
@@ -223,7 +222,7 @@ proof fn intruder_is_allowed(plan: Plan, own: Placer, a: Int, id: Int, b: Int) {
   pair_is_in_pieces(plan, own, a, b)
   if plan.placer(a) == own and plan.placer(b) == own {
     intruder_is_a_rider(plan, own, a, id, b)
-    rider_is_allowed(plan, own, a, id, b)
+    rider_is_allowed(plan, own, a, id, b)  // Any rider may get in.
     return
   }
 
@@ -234,7 +233,7 @@ proof fn intruder_is_allowed(plan: Plan, own: Placer, a: Int, id: Int, b: Int) {
       bound_has_a_stop(plan, own, b, pair)
       has_its_ride(plan.context, plan.pieces, plan.seats, plan.rides, own, b)
       only_riders_come_first(plan, id, b)
-      rider_is_allowed(plan, own, a, id, b)
+      rider_is_allowed(plan, own, a, id, b)  // So the intruder is a rider here too.
     } else {
       intruder_is_inside_host(plan, own, a, id, b, pair)
     }
@@ -289,7 +288,6 @@ proof fn plan_keeps_blocks(plan: Plan, own: Placer) {
       }
     }
   } by {
-    pair_is_in_order(plan, own, a, b)
     intruder_is_allowed(plan, own, a, id, b)
   }
 }

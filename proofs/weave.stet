@@ -21,9 +21,9 @@ proof fn plan_is_right(plan: Plan) {
   claim plan.woven().is_right()
 
   plan_keeps_places(plan, :ours)
-  plan_keeps_places(plan, :theirs)
+  plan_keeps_places(plan, :theirs)  // The same holds for their side.
   plan_goes_along(plan, :ours)
-  plan_goes_along(plan, :theirs)
+  plan_goes_along(plan, :theirs)  // The same holds for their side.
   plan_keeps_blocks(plan, :ours)
-  plan_keeps_blocks(plan, :theirs)
+  plan_keeps_blocks(plan, :theirs)  // The same holds for their side.
 }
