@@ -13,6 +13,7 @@ internal fn loosen(fates: [Fate], plain: Outcome) -> List<Fate> {
   proved require can_be_met(fates, plain.sides) and plain.order.indexes.size == fates.size
   claim are_loosened(result, fates, plain) and can_be_met(result, plain.sides)
 
+  if not fates.any(fate => fate is :stays_put(_)) { return fates }
   ours = broken_spans(plain.sides.ours, plain.order, fates)
   theirs = broken_spans(plain.sides.theirs, plain.order, fates)
   List.filled_by(fates.size, id => match fates[id] {
